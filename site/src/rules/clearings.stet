@@ -1,0 +1,82 @@
+// Finds the teeth of the sawtooth: each fall from a peak, and the low point that it ends in.
+import ./readings { Reading }
+import ./statistics { median }
+
+// Both are positions in the run's readings, so a trough can only ever be a reading.
+pub data Clearing { peak: Int, low: Int }
+
+// A clearing is a fall of at least `smallest` megabytes. It only counts once memory has climbed
+// back by half of that, since until then the low point may still be to come.
+pub fn find_clearings(run: [Reading], smallest: F64) -> List<Clearing> {
+  claim every clearing in result { is_clearing(run, clearing, smallest) }
+  claim every i in 1..result.size { result[i - 1].low < result[i].peak }
+
+  if run.is_empty() { return [] }
+  var clearings = List<Clearing>()
+  var peak = 0, low = 0
+  for i in 1..run.size {
+    invariant 0 <= peak <= low < i
+    invariant every j in peak..i { run[low].megabytes <= run[j].megabytes }
+
+    now = run[i].megabytes
+    has_fallen = peak < low and run[peak].megabytes - run[low].megabytes >= smallest
+    if now < run[low].megabytes {
+      low = i
+    } else if has_fallen and now - run[low].megabytes >= smallest / 2.0 {
+      clearings.push(Clearing { peak, low })
+      (peak, low) = (i, i)
+    } else if now >= run[peak].megabytes {
+      (peak, low) = (i, i)
+    }
+  }
+
+  clearings
+}
+
+// The fall is large enough, and nothing is lower from the peak to the reading after the low point.
+pub spec fn is_clearing(run: [Reading], clearing: Clearing, smallest: F64) -> Bool {
+  Clearing { peak, low } = clearing
+  0 <= peak < low < run.size - 1
+    and run[peak].megabytes - run[low].megabytes >= smallest
+    and every i in peak..=low + 1 { run[low].megabytes <= run[i].megabytes }
+}
+
+// Guesses the size that tells a clearing from noise: 40% of a typical fall, and no less than half
+// a percent of the memory in use.
+pub fn guess_smallest_clearing(run: [Reading]) -> F64 {
+  in_use = median(run.map(reading => F64(reading.megabytes)))
+  max(0.4 * typical_fall(falls(run)), max(0.005 * in_use, 1e-6))
+}
+
+// Measures each unbroken descent, since one clearing may be spread over several readings.
+fn falls(run: [Reading]) -> List<F64> {
+  var sizes = List<F64>()
+  var fallen = 0.0
+  for i in 1..run.size {
+    change = run[i].megabytes - run[i - 1].megabytes
+    if change <= 0.0 {
+      fallen -= change
+    } else if fallen > 0.0 {
+      sizes.push(fallen)
+      fallen = 0.0
+    }
+  }
+
+  sizes
+}
+
+// This is the median when each fall weighs its square, so a crowd of small wobbles can't outvote
+// the teeth. The two largest falls are capped, so that a glitch can't outvote them either.
+fn typical_fall(sizes: [F64]) -> F64 {
+  if sizes.is_empty() { return 0.0 }
+  sorted = sizes.sorted()
+  cap = 4.0 * sorted[max(0, sorted.size - 3)]
+  capped = sorted.map(size => min(size, cap))
+  var weight_left = capped.sum(size => size * size) / 2.0
+  for size in capped {
+    weight_left -= size * size
+    if weight_left <= 0.0 { return size }
+  }
+
+  cap
+}
