@@ -1,0 +1,72 @@
+// Fits a straight line that is allowed to step up or down between levels.
+import ./statistics { mean }
+
+// Neighbors with the same `level` lie on the same piece of the line.
+pub data Point { x: F64, y: F64, level: Int = 0 }
+
+pub data Line {
+  slope: F64,
+  // The true slope is very likely to be within this distance of `slope`.
+  margin: F64,
+  // This is the root mean square of the points' distances from the line.
+  scatter: F64,
+  // This is the height of the line at each point.
+  heights: List<F64>,
+  // This counts the points beyond those that it takes to fix the line.
+  spare_points: Int,
+}
+
+// Least squares, with one slope for all levels and an offset for each, so that a step between
+// levels adds nothing to the slope. It's none if the points can't show both a slope and its error.
+pub fn fit_line(points: [Point]) -> Line? {
+  centered = center_each_level(points)
+  spare_points = points.size - 1 - count_levels(points)
+  spread = centered.sum(point => point.x * point.x)
+  if spare_points < 1 or not (spread > 1e-12) { return none }
+
+  slope = centered.sum(point => point.x * point.y) / spread
+  misses = centered.map(point => point.y - slope * point.x)
+  squares = misses.sum(miss => miss * miss)
+  standard_error = (squares / F64(spare_points) / spread).sqrt()
+  Line {
+    slope,
+    margin: errors_to_be_sure(spare_points) * standard_error * wander_factor(misses),
+    scatter: (squares / F64(points.size)).sqrt(),
+    heights: List.filled_by(points.size, i => points[i].y - misses[i]),
+    spare_points,
+  }
+}
+
+// Whether this line fits the same points more closely than chance would explain.
+pub fn Line.is_clearly_closer(self, other: Line) -> Bool {
+  // The small constant keeps rounding errors from deciding between two perfect fits.
+  ratio = other.scatter / (@scatter + 1e-4)
+  evidence = (ratio * ratio - 1.0) * F64(@spare_points)
+  ratio >= 1.15 and evidence > errors_to_be_sure(@spare_points).powi(2)
+}
+
+fn count_levels(points: [Point]) -> Int { points.chunks_by(point => point.level).size }
+
+fn center_each_level(points: [Point]) -> List<Point> {
+  var centered = List<Point>()
+  for level in points.chunks_by(point => point.level) {
+    (x, y) = (mean(level.map(point => point.x)), mean(level.map(point => point.y)))
+    for point in level { centered.push(Point { x: point.x - x, y: point.y - y }) }
+  }
+
+  centered
+}
+
+// This is close to Student's t for 98% confidence, from three spare points up.
+fn errors_to_be_sure(spare_points: Int) -> F64 { 2.4 + 6.0 / F64(spare_points) }
+
+// When each miss resembles the one before, the points are wandering, and they say less about the
+// slope than their number suggests. This is the usual correction for lag-one autocorrelation.
+fn wander_factor(misses: [F64]) -> F64 {
+  squares = misses.sum(miss => miss * miss)
+  if squares == 0.0 { return 1.0 }
+  var products = 0.0
+  for i in 1..misses.size { products += misses[i - 1] * misses[i] }
+  likeness = (products / squares).clamp(0.0, 0.95)
+  ((1.0 + likeness) / (1.0 - likeness)).sqrt()
+}

@@ -1,0 +1,42 @@
+fn line_through(ys: [F64], new_level_at: Int = 99) -> Line {
+  points =
+    List.filled_by(ys.size, i => Point { x: F64(i), y: ys[i], level: Int(i >= new_level_at) })
+  fit_line(points) else panic("there is no line")
+}
+
+test "a fit matches one that was worked out by hand" {
+  line = line_through([1.0, 3.0, 2.0, 4.0])
+  expect line.slope.is_near(0.8, 1e-9)
+  expect line.heights.map(height => height.round_to(6)) == [1.3, 2.1, 2.9, 3.7]
+
+  // The misses are -0.3, 0.9, -0.9 and 0.3, whose squares add up to 1.8.
+  expect line.scatter.is_near((1.8 / 4.0).sqrt(), 1e-9)
+  expect line.margin.is_near(5.4 * (1.8 / 2.0 / 5.0).sqrt(), 1e-9)
+}
+
+test "a step between levels adds nothing to the slope" {
+  line = line_through([10.0, 11.0, 12.0, 513.0, 514.0, 515.0], new_level_at: 3)
+  expect line.slope == 1.0 and line.scatter == 0.0
+}
+
+test "two points, or points that all have the same x, give no line" {
+  expect fit_line([]) is none
+  expect fit_line([Point { x: 0.0, y: 1.0 }, Point { x: 1.0, y: 2.0 }]) is none
+  expect fit_line(List.filled_by(5, i => Point { x: 0.1, y: F64(i) })) is none
+}
+
+test "misses that come in streaks widen the margin" {
+  streaky = line_through([1.0, 1.0, -1.0, -1.0, -1.0, -1.0, 1.0, 1.0])
+  choppy = line_through([1.0, -1.0, 1.0, -1.0, -1.0, 1.0, -1.0, 1.0])
+  expect streaky.scatter == choppy.scatter
+  expect streaky.margin.is_near(choppy.margin * (11.0 / 5.0).sqrt(), 1e-9)
+}
+
+test "a line is only clearly closer when the gap is more than chance" {
+  perfect = line_through([0.0, 1.0, 2.0, 3.0, 4.0, 5.0])
+  rough = line_through([0.0, 2.0, 2.0, 4.0, 4.0, 6.0])
+  rougher = line_through([0.0, 2.5, 2.0, 4.5, 4.0, 6.5])
+  expect perfect.is_clearly_closer(rough)
+  expect not perfect.is_clearly_closer(perfect)
+  expect not rough.is_clearly_closer(rougher)
+}
