@@ -1,0 +1,91 @@
+// A floor is the trend beneath some troughs, fitted both against time and against traffic.
+import ./line { Line, Point, fit_line }
+import ./readings { Reading }
+import ./troughs { Trough }
+
+pub const fewest_troughs = 6
+
+// What the floor follows. It's `either` if both fit about as well, and `unknown` without counts.
+pub type Driver = time | traffic | either | unknown
+
+// Only `fit_floor` makes one, so `troughs` is all that the lines were fitted to.
+pub type Floor {
+  pub readonly troughs: List<Trough>,
+  // The slope is in megabytes a day.
+  pub readonly by_time: Line,
+  // The slope is in megabytes a request.
+  pub readonly by_traffic: Line?,
+  pub readonly driver: Driver,
+}
+  claim @troughs.size >= fewest_troughs
+
+pub data Jump { before: Reading, after: Reading, megabytes: F64 }
+
+pub fn fit_floor(troughs: [Trough]) -> Floor? {
+  claim if result is some(floor) { identical(floor.troughs, troughs) }
+
+  if troughs.size < fewest_troughs { return none }
+  by_time = try fit_line(points_by_time(troughs))
+  points = points_by_traffic(troughs)
+  is_counted = points.size == troughs.size
+  by_traffic = if is_counted { fit_line(points) } else { none }
+  driver = if is_counted { compare(by_time, by_traffic) } else { Driver.unknown }
+  Floor { troughs: troughs.list(), by_time, by_traffic, driver }
+}
+
+pub fn points_by_time(troughs: [Trough]) -> List<Point> {
+  troughs.map(trough => point_at(trough.days_since(troughs[0]), trough))
+}
+
+pub fn points_by_traffic(troughs: [Trough]) -> List<Point> {
+  troughs.filter_map(trough => trough.requests_since(troughs[0]).map(x => point_at(x, trough)))
+}
+
+fn point_at(x: F64, trough: Trough) -> Point {
+  Point { x, y: trough.megabytes(), level: trough.level }
+}
+
+fn compare(by_time: Line, by_traffic: Line?) -> Driver {
+  // Counts give no line when no request came at all, and then traffic can't be the cause.
+  traffic = by_traffic else return :time
+  if traffic.is_clearly_closer(by_time) { return :traffic }
+  if by_time.is_clearly_closer(traffic) { :time } else { :either }
+}
+
+// This is the line that is drawn and judged. It's the one by time unless traffic fits better.
+pub fn Floor.line(self) -> Line {
+  if @driver == :traffic and @by_traffic is some(line) { line } else { @by_time }
+}
+
+pub fn Floor.points(self) -> List<Point> {
+  if @driver == :traffic { points_by_traffic(@troughs) } else { points_by_time(@troughs) }
+}
+
+pub fn Floor.first(self) -> Trough { @troughs[0] }
+pub fn Floor.last(self) -> Trough { @troughs[@troughs.size - 1] }
+pub fn Floor.days(self) -> F64 { @last().days_since(@first()) }
+pub fn Floor.final_height(self) -> F64 { @line().heights[@troughs.size - 1] }
+
+pub fn Floor.requests_per_day(self) -> F64? { (try @last().requests_since(@first())) / @days() }
+
+// These two are in megabytes a day. A floor that follows traffic is taken at its average traffic.
+pub fn Floor.per_day(self) -> F64 { @line().slope * @x_per_day() }
+pub fn Floor.margin_per_day(self) -> F64 { @line().margin * @x_per_day() }
+
+fn Floor.x_per_day(self) -> F64 {
+  if @driver == :traffic and @requests_per_day() is some(requests) { requests } else { 1.0 }
+}
+
+// A jump's size leaves out what the floor would have grown in that time anyway.
+pub fn Floor.jumps(self) -> List<Jump> {
+  (line, points) = (@line(), @points())
+  var jumps = List<Jump>()
+  for i in 1..points.size {
+    if points[i].level == points[i - 1].level { continue }
+    growth = line.slope * (points[i].x - points[i - 1].x)
+    megabytes = line.heights[i] - line.heights[i - 1] - growth
+    jumps.push(Jump { before: @troughs[i - 1].reading, after: @troughs[i].reading, megabytes })
+  }
+
+  jumps
+}

@@ -1,0 +1,27 @@
+import random
+import ./readings { Reading, hour }
+import ./troughs { Trough }
+
+// The troughs are six hours apart, and each is 100 MB under its peak.
+pub fn troughs_of(heights: [F64]) -> List<Trough> {
+  List.filled_by(heights.size, i => {
+    Trough {
+      reading: Reading { at: i * 6 * hour, megabytes: heights[i] },
+      peak: heights[i] + 100.0,
+    }
+  })
+}
+
+pub fn with_requests(troughs: [Trough], totals: [F64]) -> List<Trough> {
+  List.filled_by(troughs.size, i => Trough { ..troughs[i], requests: totals.get(i) })
+}
+
+pub fn ramp(count: Int, from: F64, step: F64) -> List<F64> {
+  List.filled_by(count, i => from + step * F64(i))
+}
+
+// Moves each height by up to `size` megabytes either way.
+pub fn with_noise(heights: [F64], size: F64, seed: Int) -> List<F64> {
+  var dice = random.new(seed)
+  heights.map(height => height + size * (2.0 * dice.float() - 1.0))
+}

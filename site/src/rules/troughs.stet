@@ -1,0 +1,30 @@
+// A trough is the reading at the low point after a clearing.
+import ./readings { Reading, day }
+
+pub table Role | label: Str {
+  steady       | "On the floor"
+  warm_up      | "Warm-up"
+  // A stray is far from its neighbors, or was left by a clearing that only did part of the job.
+  stray        | "Stray"
+}
+
+pub data Trough {
+  reading: Reading,
+  // This is the top of the tooth that fell to this trough.
+  peak: F64,
+  // This is the running total of requests, if the counts cover this time.
+  requests: F64? = none,
+  role: Role = :steady,
+  // This counts the one-time jumps that came before, in this run.
+  level: Int = 0,
+}
+
+pub fn Trough.megabytes(self) -> F64 { @reading.megabytes }
+
+pub fn Trough.days_since(self, earlier: Trough) -> F64 {
+  F64(@reading.at - earlier.reading.at) / F64(day)
+}
+
+pub fn Trough.requests_since(self, earlier: Trough) -> F64? {
+  (try @requests) - (try earlier.requests)
+}
