@@ -25,3 +25,12 @@ pub fn with_noise(heights: [F64], size: F64, seed: Int) -> List<F64> {
   var dice = random.new(seed)
   heights.map(height => height + size * (2.0 * dice.float() - 1.0))
 }
+
+// Spells each trough as its level, or as w, s or p if it's warm-up, stray or partial.
+pub fn spelled(troughs: [Trough]) -> Text {
+  letters = troughs.map(trough => {
+    if trough.role == :steady { "{trough.level}" } else { "{trough.role.name.first_bytes(1)}" }
+  })
+
+  letters.join("")
+}

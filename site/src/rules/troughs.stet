@@ -1,11 +1,13 @@
 // A trough is the reading at the low point after a clearing.
 import ./readings { Reading, day }
 
+// Only steady troughs are fitted. A stray is far from its neighbors, and a partial one was left by
+// a clearing that did less than the deep ones around it.
 pub table Role | label: Str {
   steady       | "On the floor"
   warm_up      | "Warm-up"
-  // A stray is far from its neighbors, or was left by a clearing that only did part of the job.
   stray        | "Stray"
+  partial      | "Partial clearing"
 }
 
 pub data Trough {
@@ -27,4 +29,8 @@ pub fn Trough.days_since(self, earlier: Trough) -> F64 {
 
 pub fn Trough.requests_since(self, earlier: Trough) -> F64? {
   (try @requests) - (try earlier.requests)
+}
+
+pub fn steady_ones(troughs: [Trough]) -> List<Trough> {
+  troughs.filter(trough => trough.role == :steady)
 }

@@ -1,0 +1,132 @@
+// Finds where the floor steps suddenly, so that a one-time jump isn't mistaken for a leak.
+import ./statistics { median }
+import ./troughs { Trough }
+
+const shortest_plateau = 3
+
+// This many more steps one way than the other are a habit, and no longer one-time.
+const habit = 3
+
+// This is how the floor usually moves from one trough to the next.
+type Pace { per_day: F64, per_request: F64, tolerance: F64 }
+
+// The troughs from `start` up to `end` have no sudden change among them.
+type Plateau { start: Int, end: Int }
+
+// `at` is the first trough on the new level.
+type Step { at: Int, is_up: Bool }
+
+// Sets the level of each trough, and marks those that belong to no level.
+pub fn mark_jumps(edit troughs: [Trough]) {
+  steps = find_steps(edit troughs)
+  if net_rises(steps) <= -habit {
+    keep_deep_clearings(edit troughs, steps)
+  } else {
+    set_levels(edit troughs, steps)
+  }
+}
+
+// A floor that keeps stepping up is a leak that comes in lumps, so its steps stay in the trend.
+fn set_levels(edit troughs: [Trough], steps: [Step]) {
+  if net_rises(steps) >= habit { return }
+  for step in steps {
+    for edit trough in troughs[step.at..] { trough.level += 1 }
+  }
+}
+
+// A floor that keeps dropping is a second sawtooth, as minor and major collections make. The real
+// floor is under that one, at the troughs that follow the drops.
+fn keep_deep_clearings(edit troughs: [Trough], steps: [Step]) {
+  positions = steps.filter(step => not step.is_up).map(step => step.at)
+  var deep = positions.map(at => troughs[at])
+  deep_steps = find_steps(edit deep)
+  set_levels(edit deep, deep_steps)
+  for edit trough in troughs { trough.role = :partial }
+  for i, at in positions { troughs[at] = deep[i] }
+}
+
+fn net_rises(steps: [Step]) -> Int {
+  steps.sum(step => if step.is_up { 1 } else { -1 })
+}
+
+// Compares each plateau with the next, and marks the few troughs between them as strays. A long
+// steep climb is left alone, since that may be the very leak that someone is looking for.
+fn find_steps(edit troughs: [Trough]) -> List<Step> {
+  pace = pace_of(troughs)
+  plateaus = find_plateaus(troughs, pace)
+  var steps = List<Step>()
+  for i in 1..plateaus.size {
+    (end, start) = (plateaus[i - 1].end, plateaus[i].start)
+    if start - end > max(3, troughs.size / 10) { continue }
+    mark_strays(edit troughs[end..start])
+    (before, after) = (troughs[end - 1], troughs[start])
+    if pace.is_sudden(before, after) and stands_out(troughs, end - 1, start) {
+      steps.push(Step { at: start, is_up: after.megabytes() > before.megabytes() })
+    }
+  }
+
+  // It's too soon to say whether one or two odd troughs at the end are a new level.
+  if plateaus.last() is some(last) and troughs.size - last.end < shortest_plateau {
+    mark_strays(edit troughs[last.end..])
+  }
+
+  steps
+}
+
+fn mark_strays(edit troughs: [Trough]) {
+  for edit trough in troughs { trough.role = :stray }
+}
+
+// A jump has to be much larger than the floor's movement just before and after it.
+fn stands_out(troughs: [Trough], before: Int, after: Int) -> Bool {
+  nearby = max(distance(troughs, before - 2, before), distance(troughs, after, after + 2))
+  distance(troughs, before, after) / F64(after - before) > nearby
+}
+
+fn distance(troughs: [Trough], from: Int, to: Int) -> F64 {
+  (troughs[to].megabytes() - troughs[from].megabytes()).abs()
+}
+
+fn find_plateaus(troughs: [Trough], pace: Pace) -> List<Plateau> {
+  var plateaus = List<Plateau>()
+  var start = 0
+  for end in 1..=troughs.size {
+    if end < troughs.size and not pace.is_sudden(troughs[end - 1], troughs[end]) { continue }
+    if end - start >= shortest_plateau { plateaus.push(Plateau { start, end }) }
+    start = end
+  }
+
+  plateaus
+}
+
+// Medians are used throughout, so that the jumps themselves don't count as usual.
+fn pace_of(troughs: [Trough]) -> Pace {
+  var rises = List<F64>(), per_day = List<F64>(), per_request = List<F64>()
+  for i in 1..troughs.size {
+    (before, after) = (troughs[i - 1], troughs[i])
+    rise = after.megabytes() - before.megabytes()
+    rises.push(rise)
+    if after.reading.at > before.reading.at { per_day.push(rise / after.days_since(before)) }
+    if after.requests_since(before) is some(count) and count > 0.0 {
+      per_request.push(rise / count)
+    }
+  }
+
+  usual_rise = median(rises)
+  wobble = median(rises.map(rise => (rise - usual_rise).abs()))
+  height = median(troughs.map(trough => trough.megabytes()))
+  tolerance = max(7.0 * wobble, max(2.0 * usual_rise.abs(), 0.01 * height))
+  Pace { per_day: median(per_day), per_request: median(per_request), tolerance }
+}
+
+// A change is sudden if neither the time that passed nor the requests that came would explain it.
+fn Pace.is_sudden(self, before: Trough, after: Trough) -> Bool {
+  rise = after.megabytes() - before.megabytes()
+  if @explains(rise, @per_day * after.days_since(before)) { return false }
+  requests = after.requests_since(before) else return true
+  not @explains(rise, @per_request * requests)
+}
+
+fn Pace.explains(self, rise: F64, expected: F64) -> Bool {
+  (rise - expected).abs() <= @tolerance + expected.abs()
+}

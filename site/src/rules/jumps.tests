@@ -1,0 +1,58 @@
+import ./helpers { ramp, spelled, troughs_of, with_noise, with_requests }
+import ./readings { day }
+
+fn marked(take troughs: List<Trough>) -> Text {
+  mark_jumps(edit troughs)
+  spelled(troughs)
+}
+
+fn levels(heights: [F64]) -> Text { marked(troughs_of(heights)) }
+
+fn flat(count: Int, height: F64) -> List<F64> { ramp(count, height, 0.0) }
+
+test "a step up or down begins a new level" {
+  expect levels(flat(4, 500.0) + flat(4, 700.0) + flat(3, 600.0)) == "00001111222"
+}
+
+test "a jump is found on a rising, noisy floor" (seed: u8) {
+  heights = with_noise(ramp(20, 500.0, 4.0) + ramp(20, 800.0, 4.0), 5.0, seed)
+  expect levels(heights) == "0".repeat(20) + "1".repeat(20)
+}
+
+test "a trough that is partway up a jump is on neither level" {
+  expect levels(flat(5, 500.0) + [600.0] + flat(5, 700.0)) == "00000s11111"
+}
+
+test "one odd trough is a stray, and not two jumps" {
+  expect levels(flat(5, 500.0) + [900.0] + flat(5, 500.0)) == "00000s00000"
+  expect levels(flat(8, 500.0) + flat(2, 900.0)) == "00000000ss"
+}
+
+test "a floor that takes off at the end stays in the trend" {
+  expect levels(flat(12, 500.0) + ramp(6, 600.0, 100.0)) == "0".repeat(18)
+}
+
+test "three steps up are a staircase, which stays in the trend" {
+  stairs = flat(3, 500.0) + flat(3, 600.0) + flat(3, 700.0)
+  expect levels(stairs) == "000111222"
+  expect levels(stairs + flat(3, 800.0)) == "000000000000"
+}
+
+test "under a second sawtooth, only the deep clearings make the floor" {
+  tooth = ramp(6, 500.0, 20.0)
+  expect levels(tooth + tooth + tooth + tooth) == "pppppp0ppppp0ppppp0ppppp"
+}
+
+test "a rise that a burst of requests explains is no jump" {
+  heights = ramp(5, 500.0, 2.0) + ramp(5, 600.0, 2.0)
+  expect levels(heights) == "0000011111"
+  expect marked(with_requests(troughs_of(heights), heights)) == "0000000000"
+}
+
+test "a rise across a gap in the readings is no jump" {
+  var troughs = troughs_of(ramp(5, 500.0, 2.0) + ramp(5, 590.0, 2.0))
+  for edit trough in troughs[5..] { trough.reading.at += 10 * day }
+  expect marked(troughs) == "0000000000"
+}
+
+test "very few troughs are left alone" { expect levels([]) == "" and levels([5.0, 900.0]) == "00" }
