@@ -89,3 +89,9 @@ pub fn Floor.jumps(self) -> List<Jump> {
 
   jumps
 }
+
+// Says how far each trough is above the line.
+pub fn Floor.misses(self) -> List<F64> {
+  heights = @line().heights
+  List.filled_by(@troughs.size, i => @troughs[i].megabytes() - heights[i])
+}

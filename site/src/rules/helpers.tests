@@ -34,3 +34,8 @@ pub fn spelled(troughs: [Trough]) -> Text {
 
   letters.join("")
 }
+
+// Climbs 400 MB toward 900 MB, halving the gap every `half_life` troughs, and leaks as well.
+pub fn warming(count: Int, half_life: F64, leak: F64 = 0.0) -> List<F64> {
+  List.filled_by(count, i => 900.0 - 400.0 * (-F64(i) / half_life).exp2() + leak * F64(i))
+}

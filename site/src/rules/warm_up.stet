@@ -1,0 +1,46 @@
+// Finds the climb at the start of a run, while caches fill and code is compiled.
+import ./floors { fewest_troughs, fit_floor }
+import ./statistics { mean }
+import ./troughs { Trough, steady_ones }
+
+// Takes troughs off the start of the run for as long as they lie well under the line that the run
+// would get with them. The jumps have to be marked first.
+pub fn mark_warm_up(edit troughs: [Trough]) {
+  steady = steady_ones(troughs)
+  stride = max(1, steady.size / 100)
+  var count = count_opening_steps(steady)
+  while steady.size - count - stride >= fewest_troughs and starts_low(steady[count..]) {
+    count += stride
+  }
+
+  if count == 0 or not is_much_steeper(steady, count) { return }
+  for edit trough in troughs {
+    if trough.reading.at < steady[count].reading.at { trough.role = :warm_up }
+  }
+}
+
+// A step up within the first twentieth of a run is part of its warm-up.
+fn count_opening_steps(troughs: [Trough]) -> Int {
+  var count = 0
+  for i in 1..=troughs.size / 20 {
+    (before, after) = (troughs[i - 1], troughs[i])
+    if after.level != before.level and after.megabytes() > before.megabytes() { count = i }
+  }
+
+  count
+}
+
+fn starts_low(troughs: [Trough]) -> Bool {
+  floor = fit_floor(troughs) else return false
+  misses = floor.misses()
+  noise = max(floor.line().scatter, 0.0002 * floor.final_height())
+  misses[0] < -1.7 * noise or mean(misses[..3]) < -1.2 * noise
+}
+
+// Without this test, a leak that happened to begin on a low trough would be given a warm-up.
+fn is_much_steeper(troughs: [Trough], count: Int) -> Bool {
+  rest = fit_floor(troughs[count..]) else return false
+  climb = rest.line().heights[0] - troughs[0].megabytes()
+  steady_climb = rest.per_day() * troughs[count].days_since(troughs[0])
+  climb > 2.0 * steady_climb and climb > max(4.0 * rest.line().scatter, 0.005 * rest.final_height())
+}

@@ -1,0 +1,37 @@
+import ./helpers { ramp, spelled, troughs_of, warming, with_noise }
+import ./jumps { mark_jumps }
+
+fn marked(heights: [F64]) -> List<Trough> {
+  var troughs = troughs_of(heights)
+  mark_jumps(edit troughs)
+  mark_warm_up(edit troughs)
+  troughs
+}
+
+test "a climb that ends in a level floor is warm-up" {
+  expect spelled(marked([300.0, 420.0, 480.0] + ramp(9, 500.0, 0.0))) == "www000000000"
+  expect spelled(marked([300.0] + ramp(6, 500.0, 0.0))) == "w000000"
+}
+
+test "a cache that fills slowly and then stops is warm-up too" {
+  expect spelled(marked(ramp(15, 350.0, 10.0) + ramp(15, 500.0, 0.0)))
+    == "w".repeat(15) + "0".repeat(15)
+}
+
+test "an early step is warm-up, and no jump" {
+  expect spelled(marked(ramp(3, 300.0, 0.0) + ramp(60, 500.0, 0.0))) == "www" + "1".repeat(60)
+}
+
+test "a straight, noisy leak has no warm-up" (seed: u8) {
+  expect spelled(marked(with_noise(ramp(60, 500.0, 3.0), 10.0, seed))) == "0".repeat(60)
+}
+
+test "the leak under a warm-up is measured to within a tenth" (seed: u8) {
+  troughs = marked(with_noise(warming(80, 3.0, leak: 2.5), 8.0, seed))
+  floor = fit_floor(steady_ones(troughs)) else panic("there is no floor")
+  expect floor.per_day().is_near(10.0, 1.0)
+}
+
+test "a leak that begins late has no warm-up" {
+  expect spelled(marked(ramp(20, 500.0, 0.0) + ramp(20, 500.0, 4.0))) == "0".repeat(40)
+}
