@@ -1,0 +1,59 @@
+// Finds jumps that are too small to stand out from one trough to the next. They still tilt a line,
+// and so would pass for a slow leak.
+import ./floors { Floor, fit_floor }
+import ./statistics { mean }
+import ./troughs { Trough, steady_ones }
+
+// This many troughs on each side of a jump are averaged.
+const window = 6
+
+// A third would make a staircase, which belongs in the trend.
+const most_small_jumps = 2
+
+pub fn mark_small_jumps(edit troughs: [Trough]) {
+  var steady = steady_ones(troughs)
+  var times = List<Int>()
+  while find_small_jump(steady) is some(at) {
+    if times.size == most_small_jumps { return }
+    times.push(at)
+    begin_level(edit steady, at)
+  }
+
+  for at in times { begin_level(edit troughs, at) }
+}
+
+fn begin_level(edit troughs: [Trough], at: Int) {
+  for edit trough in troughs {
+    if trough.reading.at >= at { trough.level += 1 }
+  }
+}
+
+// Tries a step where the misses shift the most, and gives its time if the troughs bear it out.
+fn find_small_jump(troughs: [Trough]) -> Int? {
+  plain = try fit_floor(troughs)
+  misses = plain.misses()
+  places = List.filled_by(max(0, troughs.size - 2 * window + 1), i => window + i)
+  place = try places.max_by(i => shift_at(misses, i).abs())
+  at = troughs[place].reading.at
+
+  var split = troughs.list()
+  begin_level(edit split, at)
+  stepped = try fit_floor(split)
+  if stepped.line().is_clearly_closer(plain.line()) and is_sharp(stepped, place) {
+    at
+  } else {
+    none
+  }
+}
+
+// A step also brings a line closer to a smooth curve, but then the troughs don't step with it.
+fn is_sharp(floor: Floor, place: Int) -> Bool {
+  at = floor.troughs[place].reading.at
+  size = floor.jumps().filter(jump => jump.after.at == at).sum(jump => jump.megabytes.abs())
+  size > max(3.0 * floor.line().scatter, 0.001 * floor.final_height())
+    and shift_at(floor.misses(), place).abs() < 0.4 * size
+}
+
+fn shift_at(misses: [F64], place: Int) -> F64 {
+  mean(misses[place..place + window]) - mean(misses[place - window..place])
+}
