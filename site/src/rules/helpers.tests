@@ -39,3 +39,15 @@ pub fn spelled(troughs: [Trough]) -> Text {
 pub fn warming(count: Int, half_life: F64, leak: F64 = 0.0) -> List<F64> {
   List.filled_by(count, i => 900.0 - 400.0 * (-F64(i) / half_life).exp2() + leak * F64(i))
 }
+
+// Makes the readings that have these troughs, at 6, 12, 18… hours, with a peak between each two.
+pub fn sawtooth(heights: [F64]) -> List<Reading> {
+  var readings = List<Reading>()
+  for i, height in heights {
+    readings.push(Reading { at: (6 * i + 3) * hour, megabytes: height + 1000.0, line: 2 * i + 1 })
+    readings.push(Reading { at: (6 * i + 6) * hour, megabytes: height, line: 2 * i + 2 })
+  }
+
+  last_peak = (heights.last() else 0.0) + 1000.0
+  readings + [Reading { at: (6 * heights.size + 3) * hour, megabytes: last_peak }]
+}

@@ -1,0 +1,83 @@
+// Turns a recording into runs of the process, each with its troughs marked.
+import ./clearings { find_clearings, guess_smallest_clearing }
+import ./jumps { mark_jumps }
+import ./readings { Instant, Reading, is_same_process, split_at_restarts }
+import ./small_jumps { mark_small_jumps }
+import ./traffic { Total, total_at }
+import ./troughs { Trough }
+import ./warm_up { mark_warm_up }
+
+// The readings and the totals are in order of time.
+pub data Recording {
+  readings: List<Reading> = [],
+  totals: List<Total> = [],
+  restarts: List<Instant> = [],
+}
+
+pub data Run {
+  key number: Int,
+  readings: List<Reading>,
+  troughs: List<Trough>,
+  // This is the first restart after the run's readings, if there has been one.
+  restarted_at: Instant?,
+} where readings.size > 0
+
+pub fn Run.start(self) -> Int { @readings[0].at }
+pub fn Run.end(self) -> Int { @readings[@readings.size - 1].at }
+
+pub spec fn are_all_readings(troughs: [Trough], readings: [Reading]) -> Bool {
+  every trough in troughs {
+    any reading in readings { identical(reading, trough.reading) }
+  }
+}
+
+pub spec fn span_no_restart(troughs: [Trough], restarts: [Instant]) -> Bool {
+  every a in troughs {
+    every b in troughs { is_same_process(a.reading, b.reading, restarts) }
+  }
+}
+
+// If `smallest_clearing` is none, it's guessed for each run.
+pub fn find_runs(recording: Recording, smallest_clearing: F64? = none) -> List<Run> {
+  claim every run in result { are_all_readings(run.troughs, recording.readings) }
+  claim every run in result { span_no_restart(run.troughs, recording.restarts) }
+
+  var runs = List<Run>()
+  for i, readings in split_at_restarts(recording.readings, recording.restarts) {
+    smallest = smallest_clearing else guess_smallest_clearing(readings)
+    troughs = with_roles(find_troughs(readings, recording.totals, smallest))
+    restarted_at = recording.restarts.filter(at => at > readings[0].at).min()
+    runs.push(Run { number: i + 1, readings, troughs, restarted_at })
+  }
+
+  runs
+}
+
+fn find_troughs(readings: [Reading], totals: [Total], smallest: F64) -> List<Trough> {
+  claim are_all_readings(result, readings)
+
+  find_clearings(readings, smallest).map(clearing => {
+    reading = readings[clearing.low]
+    Trough {
+      reading,
+      peak: readings[clearing.peak].megabytes,
+      requests: total_at(totals, reading.at),
+    }
+  })
+}
+
+// The heuristics work on a copy, and only their labels are kept, so they can't alter a reading.
+fn with_roles(troughs: [Trough]) -> List<Trough> {
+  claim result.size == troughs.size
+  claim every i in 0..result.size { identical(result[i].reading, troughs[i].reading) }
+
+  var marked = troughs.list()
+  mark_jumps(edit marked)
+  mark_warm_up(edit marked)
+  mark_small_jumps(edit marked)
+  List.filled_by(troughs.size, i => Trough {
+    ..troughs[i],
+    role: marked[i].role,
+    level: marked[i].level,
+  })
+}
