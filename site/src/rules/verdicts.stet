@@ -1,0 +1,73 @@
+// Decides whether a floor is really rising.
+import ./floors { Floor, fit_floor }
+
+pub table Verdict | label: Str {
+  too_few         | "Too few troughs"
+  warming_up      | "Warming up"
+  level           | "Level"
+  falling         | "Falling"
+  given_back      | "Given back"
+  leveled_off     | "Leveled off"
+  rising          | "Rising"
+}
+
+// `is_near_warm_up` says that the run has been steady for less time than it took to warm up.
+pub fn judge(floor: Floor, is_near_warm_up: Bool) -> Verdict {
+  claim if result == :rising { floor.per_day() > 0.0 and floor.by_time.slope > 0.0 }
+
+  // Whatever the fit says, troughs that end at their lowest are not rising.
+  claim if result == :rising {
+    any trough in floor.troughs { trough.megabytes() < floor.last().megabytes() }
+  }
+
+  if not has_clear_slope(floor) { return :level }
+  if floor.per_day() < 0.0 { return :falling }
+  if is_given_back(floor) { return :given_back }
+  has_risen = floor.troughs.any(trough => trough.megabytes() < floor.last().megabytes())
+  if not (has_risen and floor.per_day() > 0.0 and floor.by_time.slope > 0.0) { return :level }
+  if has_leveled_off(floor) { return :leveled_off }
+  if is_near_warm_up and not keeps_its_pace(floor) { :warming_up } else { :rising }
+}
+
+// The slope has to beat its margin of error, and to move the floor by a thousandth in all.
+fn has_clear_slope(floor: Floor) -> Bool {
+  rate = floor.per_day().abs()
+  rate > floor.margin_per_day() and rate * floor.days() > 0.001 * floor.final_height()
+}
+
+// Memory that a deep clearing later frees was never lost.
+fn is_given_back(floor: Floor) -> Bool {
+  floor.jumps().sum(jump => jump.megabytes) <= -0.5 * floor.per_day() * floor.days()
+}
+
+// Either the last two thirds show no clear rise, or the last third is clearly close to level.
+fn has_leveled_off(floor: Floor) -> Bool {
+  late = last_thirds(floor, 1) else return false
+  later = last_thirds(floor, 2) else return false
+  later.per_day() <= later.margin_per_day() or pace_of(late, floor).most < 0.25
+}
+
+fn keeps_its_pace(floor: Floor) -> Bool {
+  late = last_thirds(floor, 1) else return false
+  pace_of(late, floor).least > 0.85
+}
+
+pub fn is_speeding_up(floor: Floor) -> Bool {
+  late = last_thirds(floor, 1) else return false
+  pace_of(late, floor).least > 1.5
+}
+
+fn last_thirds(floor: Floor, thirds: Int) -> Floor? {
+  fit_floor(floor.troughs.last_items(floor.troughs.size * thirds / 3))
+}
+
+// These bound a part's slope, as a multiple of the whole floor's.
+data Pace { least: F64, most: F64 }
+
+// A floor that follows traffic is compared per request, so a quiet weekend doesn't look like a
+// cure.
+fn pace_of(part: Floor, whole: Floor) -> Pace {
+  line = if whole.driver == :traffic { part.by_traffic else whole.line() } else { part.by_time }
+  slope = whole.line().slope
+  Pace { least: (line.slope - line.margin) / slope, most: (line.slope + line.margin) / slope }
+}

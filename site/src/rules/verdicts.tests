@@ -1,0 +1,49 @@
+import ./helpers { ramp, troughs_of, warming, with_noise, with_requests }
+import ./troughs { Trough }
+
+fn floor_of(troughs: [Trough]) -> Floor { fit_floor(troughs) else panic("there is no floor") }
+
+fn verdict(heights: [F64], is_near_warm_up: Bool = false) -> Verdict {
+  judge(floor_of(troughs_of(heights)), is_near_warm_up)
+}
+
+test "a straight floor is rising, level or falling" {
+  expect verdict(ramp(6, 500.0, 1.0)) == :rising
+  expect verdict(ramp(6, 500.1, 0.0)) == :level
+  expect verdict(ramp(6, 500.0, -1.0)) == :falling
+}
+
+test "a rise that is lost in the noise, or is under a thousandth, is level" {
+  expect verdict([500.0, 530.0, 490.0, 535.0, 505.0, 531.0]) == :level
+  expect verdict(ramp(11, 1000.0, 0.09)) == :level
+  expect verdict(ramp(11, 1000.0, 0.11)) == :rising
+}
+
+test "a noisy leak is rising" (seed: u8) {
+  expect verdict(with_noise(ramp(60, 500.0, 1.0), 10.0, seed)) == :rising
+}
+
+test "a floor that has stopped climbing has leveled off" {
+  expect verdict(ramp(20, 500.0, 5.0) + ramp(10, 600.0, 0.0)) == :leveled_off
+}
+
+test "a leak that only pauses because the traffic does is still rising" {
+  heights = ramp(20, 500.0, 5.0) + ramp(10, 600.0, 0.1)
+  expect judge(floor_of(with_requests(troughs_of(heights), heights)), false) == :rising
+}
+
+test "growth that a drop takes back is no leak" {
+  var troughs = troughs_of(ramp(8, 500.0, 10.0) + ramp(4, 500.0, 10.0))
+  for edit trough in troughs[8..] { trough.level = 1 }
+  expect judge(floor_of(troughs), false) == :given_back
+}
+
+test "soon after warm-up, only a floor that keeps its pace is rising" {
+  expect verdict(warming(30, 20.0), is_near_warm_up: true) == :warming_up
+  expect verdict(ramp(30, 500.0, 2.0), is_near_warm_up: true) == :rising
+}
+
+test "a floor that bends upward is speeding up" {
+  expect is_speeding_up(floor_of(troughs_of(ramp(20, 500.0, 1.0) + ramp(10, 520.0, 8.0))))
+  expect not is_speeding_up(floor_of(troughs_of(ramp(30, 500.0, 1.0))))
+}
