@@ -1,5 +1,7 @@
 // Decides whether a floor is really rising.
 import ./floors { Floor, fit_floor }
+import ./troughs { Trough }
+import ./warm_up { is_tail_of_warm_up }
 
 pub table Verdict | label: Str {
   too_few         | "Too few troughs"
@@ -11,8 +13,8 @@ pub table Verdict | label: Str {
   rising          | "Rising"
 }
 
-// `is_near_warm_up` says that the run has been steady for less time than it took to warm up.
-pub fn judge(floor: Floor, is_near_warm_up: Bool) -> Verdict {
+// `run` has all the troughs of the floor's run, since its warm-up may be outside the stretch.
+pub fn judge(floor: Floor, run: [Trough]) -> Verdict {
   claim if result == :rising { floor.per_day() > 0.0 and floor.by_time.slope > 0.0 }
 
   // Whatever the fit says, troughs that end at their lowest are not rising.
@@ -26,7 +28,7 @@ pub fn judge(floor: Floor, is_near_warm_up: Bool) -> Verdict {
   has_risen = floor.troughs.any(trough => trough.megabytes() < floor.last().megabytes())
   if not (has_risen and floor.per_day() > 0.0 and floor.by_time.slope > 0.0) { return :level }
   if has_leveled_off(floor) { return :leveled_off }
-  if is_near_warm_up and not keeps_its_pace(floor) { :warming_up } else { :rising }
+  if is_tail_of_warm_up(floor, run) { :warming_up } else { :rising }
 }
 
 // The slope has to beat its margin of error, and to move the floor by a thousandth in all.
@@ -45,11 +47,6 @@ fn has_leveled_off(floor: Floor) -> Bool {
   late = last_thirds(floor, 1) else return false
   later = last_thirds(floor, 2) else return false
   later.per_day() <= later.margin_per_day() or pace_of(late, floor).most < 0.25
-}
-
-fn keeps_its_pace(floor: Floor) -> Bool {
-  late = last_thirds(floor, 1) else return false
-  pace_of(late, floor).least > 0.85
 }
 
 pub fn is_speeding_up(floor: Floor) -> Bool {

@@ -3,9 +3,7 @@ import ./troughs { Trough }
 
 fn floor_of(troughs: [Trough]) -> Floor { fit_floor(troughs) else panic("there is no floor") }
 
-fn verdict(heights: [F64], is_near_warm_up: Bool = false) -> Verdict {
-  judge(floor_of(troughs_of(heights)), is_near_warm_up)
-}
+fn verdict(heights: [F64]) -> Verdict { judge(floor_of(troughs_of(heights)), []) }
 
 test "a straight floor is rising, level or falling" {
   expect verdict(ramp(6, 500.0, 1.0)) == :rising
@@ -29,18 +27,24 @@ test "a floor that has stopped climbing has leveled off" {
 
 test "a leak that only pauses because the traffic does is still rising" {
   heights = ramp(20, 500.0, 5.0) + ramp(10, 600.0, 0.1)
-  expect judge(floor_of(with_requests(troughs_of(heights), heights)), false) == :rising
+  expect judge(floor_of(with_requests(troughs_of(heights), heights)), []) == :rising
 }
 
 test "growth that a drop takes back is no leak" {
   var troughs = troughs_of(ramp(8, 500.0, 10.0) + ramp(4, 500.0, 10.0))
   for edit trough in troughs[8..] { trough.level = 1 }
-  expect judge(floor_of(troughs), false) == :given_back
+  expect judge(floor_of(troughs), []) == :given_back
 }
 
-test "soon after warm-up, only a floor that keeps its pace is rising" {
-  expect verdict(warming(30, 20.0), is_near_warm_up: true) == :warming_up
-  expect verdict(ramp(30, 500.0, 2.0), is_near_warm_up: true) == :rising
+fn verdict_after_warm_up(heights: [F64]) -> Verdict {
+  var run = troughs_of(heights)
+  for edit trough in run[..20] { trough.role = :warm_up }
+  judge(floor_of(run[20..]), run)
+}
+
+test "a climb that goes on fading is still warm-up, and one that doesn't is rising" {
+  expect verdict_after_warm_up(warming(50, 20.0)) == :warming_up
+  expect verdict_after_warm_up(warming(50, 4.0, leak: 2.0)) == :rising
 }
 
 test "a floor that bends upward is speeding up" {

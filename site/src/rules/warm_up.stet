@@ -1,5 +1,6 @@
 // Finds the climb at the start of a run, while caches fill and code is compiled.
-import ./floors { fewest_troughs, fit_floor }
+import ./floors { Floor, fewest_troughs, fit_floor, points_by_time }
+import ./line { Line, Point, fit_line }
 import ./statistics { mean }
 import ./troughs { Trough, steady_ones }
 
@@ -34,7 +35,11 @@ fn starts_low(troughs: [Trough]) -> Bool {
   floor = fit_floor(troughs) else return false
   misses = floor.misses()
   noise = max(floor.line().scatter, 0.0002 * floor.final_height())
-  misses[0] < -1.7 * noise or mean(misses[..3]) < -1.2 * noise
+
+  // The more troughs are averaged, the less they have to miss by.
+  misses[0] < -1.7 * noise
+    or mean(misses[..3]) < -1.2 * noise
+    or mean(misses[..max(6, misses.size / 6)]) < -0.7 * noise
 }
 
 // Without this test, a leak that happened to begin on a low trough would be given a warm-up.
@@ -43,4 +48,29 @@ fn is_much_steeper(troughs: [Trough], count: Int) -> Bool {
   climb = rest.line().heights[0] - troughs[0].megabytes()
   steady_climb = rest.per_day() * troughs[count].days_since(troughs[0])
   climb > 2.0 * steady_climb and climb > max(4.0 * rest.line().scatter, 0.005 * rest.final_height())
+}
+
+// A slow warm-up has no clear end, and its tail looks like a line. So this fits one curve that
+// fades away to the run so far, and asks whether that follows the floor's troughs as well as its
+// line does.
+pub fn is_tail_of_warm_up(floor: Floor, run: [Trough]) -> Bool {
+  warm = run.last_where(trough => trough.role == :warm_up) else return false
+  so_far = run.filter(trough => {
+    trough.role is :warm_up | :steady and trough.reading.at <= floor.last().reading.at
+  })
+
+  curve = fit_fading_curve(points_by_time(so_far), warm.days_since(run[0])) else return false
+  heights = curve.heights.last_items(floor.troughs.size)
+  squares = List.filled_by(heights.size, i => (floor.troughs[i].megabytes() - heights[i]).powi(2))
+  not floor.line().is_clearly_closer(Line { ..curve, scatter: mean(squares).sqrt() })
+}
+
+// Tries half-lives from twice the warm-up's length down to a twentieth of it.
+fn fit_fading_curve(points: [Point], warm_up_days: F64) -> Line? {
+  half_lives = List.filled_by(75, i => 2.0 * warm_up_days / 1.05.powi(i))
+  curves = half_lives.filter_map(half_life => {
+    fit_line(points.map(point => Point { ..point, x: (-point.x / half_life).exp2() }))
+  })
+
+  curves.min_by(curve => curve.scatter)
 }

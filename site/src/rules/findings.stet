@@ -1,0 +1,79 @@
+// What the page says about the stretch between the cursors.
+import ./floors { Floor, fewest_troughs, fit_floor }
+import ./forecasts { Forecast, Outlook, project }
+import ./readings { Instant }
+import ./runs { Run }
+import ./troughs { Trough, steady_ones }
+import ./verdicts { Verdict, judge }
+
+// Both ends are included.
+pub data Stretch { from: Int, to: Int }
+
+pub fn Stretch.has(self, at: Int) -> Bool { @from <= at <= @to }
+pub fn Stretch.length(self) -> Int { @to - @from }
+
+// This is about the part of one run that lies in a stretch.
+pub type Finding {
+  pub readonly run_number: Int,
+  pub readonly stretch: Stretch,
+  pub readonly restarted_at: Instant?,
+  // These include the troughs that the floor leaves out.
+  pub readonly troughs: List<Trough>,
+  pub readonly floor: Floor?,
+  pub readonly verdict: Verdict,
+  pub readonly forecast: Forecast?,
+}
+
+// A stretch that spans restarts gets a finding for each run, and never one for them together.
+pub fn examine(runs: [Run], stretch: Stretch, outlook: Outlook) -> List<Finding> {
+  touched = runs.filter(run => run.start() <= stretch.to and stretch.from <= run.end())
+  touched.map(run => examine_run(run, stretch, outlook))
+}
+
+pub fn examine_run(run: Run, stretch: Stretch, outlook: Outlook) -> Finding {
+  claim identical(result.troughs, run.troughs.filter(trough => stretch.has(trough.reading.at)))
+  claim if result.floor is some(floor) { identical(floor.troughs, steady_ones(result.troughs)) }
+  claim (result.forecast is not none) == (result.verdict == :rising and outlook.limit is not none)
+
+  troughs = run.troughs.filter(trough => stretch.has(trough.reading.at))
+  floor = fit_floor(steady_ones(troughs))
+  var verdict: Verdict = if troughs.any(is_warm_up) { :warming_up } else { :too_few }
+  var forecast: Forecast? = none
+  if floor is some(fitted) {
+    verdict = judge(fitted, run.troughs)
+    if verdict == :rising and outlook.limit is some(limit) {
+      forecast = project(fitted, limit, outlook.traffic)
+    }
+  }
+
+  Finding {
+    run_number: run.number,
+    stretch: Stretch { from: max(stretch.from, run.start()), to: min(stretch.to, run.end()) },
+    restarted_at: run.restarted_at,
+    troughs,
+    floor,
+    verdict,
+    forecast,
+  }
+}
+
+fn is_warm_up(trough: Trough) -> Bool { trough.role == :warm_up }
+
+// This divides the floor's growth among its causes, in megabytes.
+pub data Growth { warm_up: F64 = 0.0, jumps: F64 = 0.0, steady: F64 = 0.0 }
+
+pub fn Finding.growth(self) -> Growth {
+  var growth = Growth {}
+  if @troughs.first_where(is_warm_up) is some(first)
+      and @troughs.last_where(is_warm_up) is some(last) {
+    warm = @floor.map(floor => floor.line().heights[0]) else last.megabytes()
+    growth.warm_up = warm - first.megabytes()
+  }
+
+  if @floor is some(floor) {
+    growth.jumps = floor.jumps().sum(jump => jump.megabytes)
+    if @verdict != :level { growth.steady = floor.per_day() * floor.days() }
+  }
+
+  growth
+}
