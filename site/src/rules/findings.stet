@@ -26,11 +26,23 @@ pub type Finding {
 
 // A stretch that spans restarts gets a finding for each run, and never one for them together.
 pub fn examine(runs: [Run], stretch: Stretch, outlook: Outlook) -> List<Finding> {
+  claim every finding in result {
+    any run in runs { is_fitted_within(finding, run) }
+  }
+
   touched = runs.filter(run => run.start() <= stretch.to and stretch.from <= run.end())
   touched.map(run => examine_run(run, stretch, outlook))
 }
 
+pub spec fn is_fitted_within(finding: Finding, run: Run) -> Bool {
+  floor = finding.floor else return true
+  every fitted in floor.troughs {
+    any trough in run.troughs { identical(trough, fitted) }
+  }
+}
+
 pub fn examine_run(run: Run, stretch: Stretch, outlook: Outlook) -> Finding {
+  claim is_fitted_within(result, run)
   claim identical(result.troughs, run.troughs.filter(trough => stretch.has(trough.reading.at)))
   claim if result.floor is some(floor) { identical(floor.troughs, steady_ones(result.troughs)) }
   claim (result.forecast is not none) == (result.verdict == :rising and outlook.limit is not none)

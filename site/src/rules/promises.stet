@@ -1,0 +1,51 @@
+// The three rules of SPEC.md, stated from a recording all the way to what the page is given to
+// show.
+import ./findings { Stretch, examine }
+import ./forecasts { Outlook }
+import ./runs { Recording, Run, find_runs }
+
+pub proof fn no_trend_crosses_a_restart(
+  recording: Recording,
+  smallest_clearing: F64?,
+  stretch: Stretch,
+  outlook: Outlook,
+) {
+  claim if find_runs(recording, smallest_clearing) returns runs
+      and examine(runs, stretch, outlook) returns findings {
+    every finding in findings {
+      if finding.floor is some(floor) {
+        every restart in recording.restarts {
+          every a in floor.troughs {
+            every b in floor.troughs { not (a.reading.at < restart <= b.reading.at) }
+          }
+        }
+      }
+    }
+  }
+}
+
+pub proof fn every_trough_is_a_reading(recording: Recording, smallest_clearing: F64?) {
+  claim if find_runs(recording, smallest_clearing) returns runs {
+    every run in runs {
+      every trough in run.troughs {
+        any reading in recording.readings { identical(reading, trough.reading) }
+      }
+    }
+  }
+}
+
+pub proof fn only_a_rising_floor_gets_a_forecast(runs: [Run], stretch: Stretch, outlook: Outlook) {
+  claim if examine(runs, stretch, outlook) returns findings {
+    every finding in findings {
+      if finding.forecast is not none {
+        finding.floor is some(floor)
+          and floor.troughs.size >= 6
+          and every trough in floor.troughs {
+            stretch.from <= trough.reading.at <= stretch.to and trough.role == :steady
+          }
+          and floor.by_time.slope > 0.0
+          and any earlier in floor.troughs { earlier.megabytes() < floor.last().megabytes() }
+      }
+    }
+  }
+}
