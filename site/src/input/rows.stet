@@ -1,0 +1,53 @@
+// Splits pasted text into cells, whether it came from a CSV file, a spreadsheet or a terminal.
+import csv
+
+pub data Row { line: Int, cells: List<Text> } where cells.size > 0
+
+// Blank lines, and lines that begin with #, are left out.
+pub fn split_rows(text: Str) -> List<Row> {
+  var rows = List<Row>()
+  for i, untrimmed in (text.strip_prefix("\u{feff}") else text).lines() {
+    line = untrimmed.trim()
+    if line.starts_with("#") { continue }
+    cells = split_cells(line)
+    if cells.size > 0 { rows.push(Row { line: i + 1, cells }) }
+  }
+
+  rows
+}
+
+fn split_cells(line: Str) -> List<Text> {
+  if line.has('\t') { return split_at(line, '\t') }
+
+  // Spreadsheets separate by semicolons where the comma is the decimal mark.
+  if line.has(';') { return split_at(line.replace(",", "."), ';') }
+  if line.has(',') { split_at(line, ',') } else { split_at_spaces(line.replace("\"", "")) }
+}
+
+// A line with broken quotes stays whole, and is then reported as having no time.
+fn split_at(line: Str, separator: csv.Separator) -> List<Text> {
+  rows = csv.rows(line, separator) catch _ { return [line] }
+  rows.flat_map(cells => cells.map(cell => Text(cell.trim())))
+}
+
+fn split_at_spaces(line: Str) -> List<Text> {
+  var cells = List<Text>()
+  for word in line.words() {
+    if cells.size > 0 and continues_cell(word) {
+      cells[cells.size - 1] += " {word}"
+    } else {
+      cells.push(word)
+    }
+  }
+
+  cells
+}
+
+// A time of day, an offset, a zone and a unit all belong with the word before. Keeping a zone such
+// as PST with its time gets that time refused, where dropping it would shift the time unnoticed.
+fn continues_cell(word: Str) -> Bool {
+  is_clock_time = word.find(':') is some(1..=3)
+  is_offset = word.size == 5 and word[0] is '+' | '-'
+  is_abbreviation = word.size <= 4 and word.bytes.all(c => c is 'A'..='Z' | 'i' | 'k')
+  is_clock_time or is_offset or is_abbreviation or word == "am" or word == "pm"
+}
