@@ -1,0 +1,131 @@
+// Turns the three boxes of pasted text into a recording.
+import ./cells { Unit, parse_amount, parse_number, parse_time }
+import ./columns { find_columns, guess_unit, without_heading }
+import ./rows { Row, split_rows }
+import ../rules/readings { Instant, Megabytes, Reading }
+import ../rules/runs { Recording }
+import ../rules/statistics { median }
+import ../rules/traffic { Count, CountKind, Requests, guess_kind, running_totals }
+
+// The unit and the kind of count are guessed where they are none.
+pub data Paste {
+  readings: Text = "",
+  requests: Text = "",
+  restarts: Text = "",
+  unit: Unit? = none,
+  count_kind: CountKind? = none,
+}
+
+pub type Part = readings | requests | restarts
+pub data Problem { part: Part, line: Int, message: Text }
+
+pub data Parsed {
+  recording: Recording = Recording {},
+  unit: Unit = :megabytes,
+  count_kind: CountKind = :per_row,
+  problems: List<Problem> = [],
+}
+
+// A bad reading can be skipped. A bad restart can't, since a trend would then be fitted across it.
+pub fn Parsed.can_be_inspected(self) -> Bool {
+  @recording.readings.size >= 2 and not @problems.any(problem => problem.part == :restarts)
+}
+
+pub fn parse(paste: Paste) -> Parsed {
+  var parsed = Parsed {}
+  all_rows = split_rows(paste.readings)
+  (columns, rows) = (find_columns(all_rows), without_heading(all_rows))
+  parsed.unit = paste.unit else columns.unit else guess_unit(typical_number(rows, columns.memory))
+  parsed.read_readings(rows, columns.memory)
+  parsed.read_restarts(without_heading(split_rows(paste.restarts)))
+
+  var counts = List<Count>()
+  if not paste.requests.is_blank() {
+    counts = parsed.read_counts(:requests, without_heading(split_rows(paste.requests)), 1)
+  } else if columns.requests is some(column) {
+    counted = rows.filter(row => cell(row, column) != "" and parse_time(row.cells[0]) is not none)
+    counts = parsed.read_counts(:readings, counted, column)
+  }
+
+  parsed.count_kind = paste.count_kind else guess_kind(counts)
+  parsed.recording.totals = running_totals(counts, parsed.count_kind)
+  parsed.problems.sort_by(problem => problem.line)
+  parsed
+}
+
+fn cell(row: Row, column: Int) -> Str { row.cells.get(column) else "" }
+
+fn typical_number(rows: [Row], column: Int) -> F64 {
+  median(rows.filter_map(row => parse_number(cell(row, column))))
+}
+
+fn Parsed.read_readings(edit self, rows: [Row], column: Int) {
+  for (at, row) in @in_order_of_time(:readings, rows) {
+    if parse_megabytes(cell(row, column), @unit) is some(megabytes) {
+      @recording.readings.push(Reading { at, megabytes, line: row.line })
+    } else {
+      @complain(:readings, row, column, "a memory size")
+    }
+  }
+}
+
+pub fn parse_megabytes(text: Str, default_unit: Unit) -> Megabytes? {
+  amount = try parse_amount(text)
+  Megabytes.of(amount.number * (amount.unit else default_unit).in_megabytes)
+}
+
+fn Parsed.read_counts(edit self, part: Part, rows: [Row], column: Int) -> List<Count> {
+  var counts = List<Count>()
+  for (at, row) in @in_order_of_time(part, rows) {
+    if parse_number(cell(row, column)) is some(number) and Requests.of(number) is some(requests) {
+      counts.push(Count { at, requests })
+    } else {
+      @complain(part, row, column, "a request count")
+    }
+  }
+
+  counts
+}
+
+// A line may have several restarts, and notes after the first, such as "deploy 41".
+fn Parsed.read_restarts(edit self, rows: [Row]) {
+  for row in rows {
+    for column, text in row.cells {
+      if parse_time(text) is some(at) {
+        @recording.restarts.push(at)
+      } else if column == 0 or looks_like_a_date(text) {
+        @complain(:restarts, row, column, "a time")
+      }
+    }
+  }
+}
+
+fn looks_like_a_date(text: Str) -> Bool {
+  text.bytes.first() is some('0'..='9') and text.bytes.count(c => c is '-' | '/' | ':') >= 2
+}
+
+// Where several rows have the same time, the first is kept.
+fn Parsed.in_order_of_time(edit self, part: Part, rows: [Row]) -> List<(Instant, Row)> {
+  var timed = Map<Instant, Row>()
+  for row in rows {
+    at = parse_time(row.cells[0]) else {
+      @complain(part, row, 0, "a time")
+      continue
+    }
+
+    if timed.get(at) is some(first) {
+      message = "it repeats the time of line {first.line}"
+      @problems.push(Problem { part, line: row.line, message })
+    } else {
+      timed[at] = row
+    }
+  }
+
+  timed.map((at, row) => (at, row)).sorted_by(((at, _)) => at)
+}
+
+fn Parsed.complain(edit self, part: Part, row: Row, column: Int, wanted: Str) {
+  found = cell(row, column).first_bytes(40)
+  message = if found == "" { "{wanted} is missing" } else { "“{found}” isn't {wanted}" }
+  @problems.push(Problem { part, line: row.line, message })
+}

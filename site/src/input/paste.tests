@@ -1,0 +1,71 @@
+fn sizes(paste: Paste) -> List<F64> {
+  parse(paste).recording.readings.map(reading => F64(reading.megabytes))
+}
+
+fn totals(paste: Paste) -> List<F64> { parse(paste).recording.totals.map(total => total.requests) }
+
+fn problems(paste: Paste) -> List<Text> {
+  parse(paste).problems.map(problem => "{problem.part.name} {problem.line}: {problem.message}")
+}
+
+test "readings are put in order, and keep their times, values and lines" (values: List<u32>) {
+  var text = "", expected = List<Reading>()
+  for i, value in values {
+    reading = Reading {
+      at: 1_772_600_760_001 - 999 * i,
+      megabytes: F64(value) / 1000.0,
+      line: i + 1,
+    }
+
+    text += "{reading.at},{reading.megabytes}\n"
+    expected.insert(0, reading)
+  }
+
+  expect parse(Paste { readings: text, unit: :megabytes }).recording.readings == expected
+}
+
+test "a unit comes from the cell, the person's choice, the heading or the size, in that order" {
+  expect sizes(Paste { readings: "2026-03-04,2 GB", unit: :kilobytes }) == [2048.0]
+  expect sizes(Paste { readings: "time,rss_kb\n2026-03-04,2", unit: :gigabytes }) == [2048.0]
+  expect sizes(Paste { readings: "time,RSS (KiB)\n2026-03-04,2048" }) == [2.0]
+  expect sizes(Paste { readings: "2026-03-04,{each(512, 524_288, 536_870_912)}" }) == [512.0]
+}
+
+test "a heading says which column is which" {
+  paste = Paste { readings: "time,requests,cpu,heap\n2026-03-04,9,1,500\n2026-03-05,7,2,600" }
+  expect sizes(paste) == [500.0, 600.0] and totals(paste) == [0.0, 7.0]
+  expect totals(Paste { readings: "time,heap,cpu\n2026-03-04,500,9\n2026-03-05,600,7" }).is_empty()
+}
+
+test "counts in their own box replace those beside the readings" {
+  paste = Paste { readings: "2026-03-04,500,9\n2026-03-05,600,7" }
+  expect totals(paste) == [0.0, 7.0]
+  expect totals(Paste { ..paste, requests: "2026-03-01,50\n2026-03-09,40" }) == [0.0, 40.0]
+}
+
+test "bad lines are named and skipped" {
+  readings = "2026-03-04,500\nsoon,510\n2026-03-05,NaN\n2026-03-06\n2026-03-04,9\n2026-03-07,520,x"
+  expect sizes(Paste { readings }) == [500.0, 520.0]
+  expect parse(Paste { readings }).can_be_inspected()
+  expect problems(Paste { readings }) == [
+    "readings 2: “soon” isn't a time",
+    "readings 3: “NaN” isn't a memory size",
+    "readings 4: a memory size is missing",
+    "readings 5: it repeats the time of line 1",
+    "readings 6: “x” isn't a request count",
+  ]
+}
+
+test "restarts may have notes, and may share a line" {
+  restarts = "restarted at\n1772600760 deploy 41\n1772600761, 1772600762"
+  expect parse(Paste { restarts }).recording.restarts.map(at => at / 1000 % 10) == [0, 1, 2]
+}
+
+test "a restart that can't be read is never skipped" {
+  restarts = each("Mar 4 05:06", "2026-03-04 05:06 PM", "2026-03-04, 2026-03-44")
+  expect not parse(Paste { readings: "2026-03-04,5\n2026-03-05,6", restarts }).can_be_inspected()
+}
+
+test "any text can be pasted" (paste: Paste) {
+  expect parse(paste).recording.readings.size <= paste.readings.lines().size
+}
