@@ -1,0 +1,51 @@
+import ./paste { parse }
+import ../rules/findings { Finding, Stretch, examine }
+import ../rules/floors { Floor }
+import ../rules/forecasts { Outlook }
+import ../rules/runs { find_runs }
+
+// Each test checks that what was put into a simulated server is what the rules get out.
+fn findings_for(sample: Sample) -> List<Finding> {
+  parsed = parse(sample.server().record())
+  expect parsed.problems.is_empty() and parsed.recording.readings.size == 3025
+  examine(find_runs(parsed.recording), Stretch { from: 0, to: Int.max_value() }, Outlook {})
+}
+
+fn floor_of(finding: Finding) -> Floor { finding.floor else panic("there is no floor") }
+
+test "the checkout leaks 24 MB per million requests, apart from its jump of 170 MB" {
+  finding = findings_for(:checkout)[2]
+  expect finding.verdict == :rising and floor_of(finding).driver == :traffic
+  expect (floor_of(finding).line().slope * 1e6).is_near(24.0, 0.5)
+  expect floor_of(finding).jumps().size == 1 and finding.growth().jumps.is_near(170.0, 8.0)
+}
+
+test "the scheduler leaks 28 MB a day in both runs" {
+  for finding in findings_for(:scheduler) {
+    expect finding.verdict == :rising and floor_of(finding).driver == :time
+    expect floor_of(finding).per_day().is_near(28.0, 1.0)
+  }
+}
+
+test "the search service only warms up" {
+  for finding in findings_for(:search) {
+    expect finding.verdict != :rising and finding.growth().warm_up > 600.0
+    expect finding.growth().jumps == 0.0
+  }
+}
+
+test "the thumbnailer only jumps, by 410 MB" {
+  finding = findings_for(:thumbnails)[0]
+  expect finding.verdict == :level and finding.growth().jumps.is_near(410.0, 8.0)
+}
+
+test "the ledger leaks 40 MB a day under its deep clearings" {
+  finding = findings_for(:ledger)[0]
+  expect finding.verdict == :rising and floor_of(finding).per_day().is_near(40.0, 1.0)
+  expect floor_of(finding).troughs.size == finding.troughs.size / 7
+}
+
+test "the gateway's last run is too short to judge" {
+  verdicts = findings_for(:gateway).map(finding => finding.verdict)
+  expect verdicts == [:rising, :rising, :rising, :rising, :too_few]
+}
