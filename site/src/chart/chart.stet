@@ -1,0 +1,58 @@
+// The main chart: memory above, and traffic below on the same times.
+import page
+import ./frame { Frame, Scale }
+import ./layers { Axes, Floors, LimitLine, Restarts, Sawtooth, TrafficStrip, TroughDots }
+import ../rules/findings { examine }
+import ../rules/forecasts { Outlook }
+import ../state/source
+
+const plot_top = 30.0
+const plot_bottom = 370.0
+const strip_height = 74.0
+
+live peak = source.recording.readings.map(reading => F64(reading.megabytes)).max() else 0.0
+
+// A limit far above the readings is left off the chart, since it would squash them flat.
+live ceiling = if source.limit is some(limit) and limit <= 3.0 * @peak {
+  max(@peak, limit)
+} else {
+  @peak
+}
+
+live up = Scale { low: 0.0, high: 1.08 * @ceiling, start: plot_bottom, end: plot_top }
+
+pub view Chart() {
+  var width = 900.0
+  live frame = Frame { window: source.extent, left: 50.0, right: @width - 10.0, up: @up }
+  live has_traffic = source.recording.totals.size > 1
+  live height = plot_bottom + 26.0 + (if @has_traffic { strip_height } else { 0.0 })
+
+  // The drawing's units are screen pixels, so that its text keeps its size on any screen.
+  task measure {
+    await page.watch_rect("#chart", rect => {
+      if rect is some(box) { @width = max(240.0, box.width.round()) }
+    })
+  }
+
+  <svg id="chart" viewBox="0 0 {@width} {@height}" role="group" aria-label="Memory over time">
+    <clipPath id="plot">
+      <rect
+        x={@frame.left}
+        y={plot_top}
+        width={@frame.right - @frame.left}
+        height={plot_bottom - plot_top}
+      />
+    </clipPath>
+    <Axes frame={@frame}/>
+    <g clip-path="url(#plot)">
+      <Sawtooth runs={source.runs} frame={@frame}/>
+      <TroughDots runs={source.runs} frame={@frame}/>
+      <Floors findings={examine(source.runs, source.extent, Outlook {})} frame={@frame}/>
+    </g>
+    <Restarts times={source.recording.restarts} frame={@frame}/>
+    if source.limit is some(limit) { <LimitLine limit={limit} frame={@frame}/> }
+    if @has_traffic {
+      <TrafficStrip totals={source.recording.totals} frame={@frame} bottom={@height - 2.0}/>
+    }
+  </svg>
+}

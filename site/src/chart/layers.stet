@@ -1,0 +1,94 @@
+// The layers of the main chart. Each draws just what it's given.
+import ./frame { Frame, Scale }
+import ./paths { Spot, area_under, dots_at, floor_spots, line_through, sawtooth_spots }
+import ../rules/findings { Finding }
+import ../rules/readings { Instant, day }
+import ../rules/runs { Run }
+import ../rules/traffic { Total }
+import ../rules/troughs { Role }
+import ../words/format
+
+pub view Axes(frame: Frame) {
+  for value in frame.up.ticks(44.0) key "{value}" {
+    y = frame.y(value)
+    <line class="grid" x1={frame.left} x2={frame.right} y1={y} y2={y}/>
+    <text class="size-tick" x={frame.left - 8.0} y={y + 4.0} text-anchor="end">
+      {format.number(value)}
+    </text>
+  }
+  <text x={frame.left - 8.0} y={frame.top() - 10.0} text-anchor="end">"MB"</text>
+  for at in frame.time_ticks() {
+    if frame.x(at) > frame.right - 12.0 { continue }
+    <text class="time-tick" x={frame.x(at)} y={frame.bottom() + 18.0} text-anchor="middle">
+      {if at % day == 0 { format.date(at) } else { format.clock(at) }}
+    </text>
+  }
+}
+
+// Each run has a path of its own, so that no line is drawn across a restart either.
+pub view Sawtooth(runs: [Run], frame: Frame) {
+  for run in runs {
+    <path class="sawtooth" d={line_through(sawtooth_spots(run.readings, frame))}/>
+  }
+}
+
+pub view TroughDots(runs: [Run], frame: Frame) {
+  for role in Role.all {
+    troughs = runs.flat_map(run => run.troughs.filter(trough => trough.role == role))
+    <path class="dots role-{role.name}" d={dots_at(paths.trough_spots(troughs, frame))}/>
+  }
+}
+
+pub view Floors(findings: [Finding], frame: Frame) {
+  for finding in findings key finding.run_number {
+    floor = finding.floor else continue
+    <path class="floor" d={line_through(floor_spots(floor, frame))}/>
+    for jump in floor.jumps() key jump.after.at {
+      (before, after) = (paths.spot_of(jump.before, frame), paths.spot_of(jump.after, frame))
+      <path class="jump" d={line_through([before, after])}/>
+      <text class="jump-label" x={after.x + 4.0} y={max(before.y, after.y) + 14.0}>
+        "{format.change(jump.megabytes)}"
+      </text>
+    }
+  }
+}
+
+pub view Restarts(times: [Instant], frame: Frame) {
+  places = times.filter(at => frame.window.has(at)).sorted().map(at => frame.x(at))
+
+  for i, x in places key i {
+    <line class="restart" x1={x} x2={x} y1={frame.top()} y2={frame.bottom()}/>
+    has_room = (places.get(i + 1) else frame.right) - x > 48.0
+    if has_room {
+      <text x={x + 5.0} y={frame.bottom() - 7.0}>"restart"</text>
+    }
+  }
+}
+
+pub view LimitLine(limit: F64, frame: Frame) {
+  y = frame.y(limit).clamp(frame.top(), frame.bottom() - 20.0)
+  arrow = if limit > frame.up.high { " ↑" } else if limit < frame.up.low { " ↓" } else { "" }
+
+  if arrow == "" {
+    <line class="limit" x1={frame.left} x2={frame.right} y1={frame.y(limit)} y2={frame.y(limit)}/>
+  }
+  <text class="limit-label" x={frame.left + 8.0} y={y + 15.0}>
+    "Limit {format.size(limit)}{arrow}"
+  </text>
+}
+
+pub view TrafficStrip(totals: [Total], frame: Frame, bottom: F64) {
+  rates = paths.traffic_rates(totals, frame)
+  busiest = rates.map(rate => rate.per_minute).max() else 0.0
+  up = Scale { low: 0.0, high: max(busiest, 1e-9), start: bottom, end: bottom - 58.0 }
+  spots =
+    rates.map(rate => Spot { x: min(frame.x(rate.at), frame.right), y: up.pixel(rate.per_minute) })
+
+  <line class="grid" x1={frame.left} x2={frame.right} y1={up.end} y2={up.end}/>
+  <line class="grid" x1={frame.left} x2={frame.right} y1={bottom} y2={bottom}/>
+  <path class="traffic" d={area_under(spots, bottom)}/>
+  <text class="busiest" x={frame.left - 8.0} y={up.end + 4.0} text-anchor="end">
+    {format.count(busiest)}
+  </text>
+  <text x={frame.left + 8.0} y={up.end + 15.0}>"Requests a minute"</text>
+}
