@@ -21,3 +21,17 @@ h1 .badge { margin-inline-start: 0.6rem; vertical-align: middle }
 
 .setting { display: flex; align-items: center; gap: 0.6rem; white-space: nowrap }
 .setting .input { width: 8rem }
+
+/* The dialog for pasting */
+
+dialog.paste { width: 52rem }
+.paste form { max-width: none }
+.paste .columns { --column-width: 15rem; --gap: 1rem }
+.paste .choices { --column-width: 11rem }
+.text-box { display: grid; gap: 0.35rem; align-content: start }
+.text-box textarea { height: 4.5rem; field-sizing: fixed; font: 0.8rem/1.5 ui-monospace, monospace; white-space: pre }
+#pasted-readings { height: 9rem }
+.understood { flex: 1 1 14rem; align-self: center }
+
+.problems { padding: 0.5rem 0.75rem; border-radius: var(--radius); background: var(--warning-soft); font-size: 0.8rem }
+.problems.blocking { background: var(--destructive-soft) }

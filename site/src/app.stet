@@ -3,18 +3,26 @@ import widgets/menus
 import ./chart/chart { Chart }
 import ./input/samples { Sample }
 import ./state/source
+import ./views/paste_dialog { PasteDialog }
 import ./words/format
 
 view Page() {
   <div class="shell">
     <header>
       <span class="brand"><Logo/><span class="wide-only">"Memory Sawtooth Inspector"</span></span>
-      <div class="row end"><SampleMenu/></div>
+      <div class="row end">
+        <SampleMenu/>
+        <button class="primary" on.click={paste_dialog.open()}>
+          <Icon name={icons.clipboard_paste}/>
+          if source.sample is none { "Edit your data" } else { "Paste your data" }
+        </button>
+      </div>
     </header>
     <main class="flow">
       <Heading/>
       <div class="card"><Chart/></div>
     </main>
+    <PasteDialog/>
   </div>
 }
 
@@ -46,7 +54,11 @@ view Heading() {
 
   <header>
     <hgroup>
-      <h1>{source.sample.title} <span class="badge">"Simulated sample"</span></h1>
+      if source.sample is some(sample) {
+        <h1>"{sample.title} " <span class="badge">"Simulated sample"</span></h1>
+      } else {
+        <h1>"Your readings"</h1>
+      }
       <p>"{readings} over {format.span(source.extent.length())}, in {runs}. Times are in UTC."</p>
     </hgroup>
     <label class="setting">
@@ -56,9 +68,9 @@ view Heading() {
           aria-label="Memory limit"
           inputmode="decimal"
           value={source.limit}
-          on.input={source.set_limit(value)}
+          on.change={source.set_limit(value)}
         />
-        "MB"
+        <span>"MB"</span>
       </span>
     </label>
   </header>

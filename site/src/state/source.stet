@@ -1,23 +1,36 @@
-// The data that's being inspected.
-import ../input/paste { parse }
+// The data that's being inspected, which is either a sample or the person's own.
+import ../input/paste { Paste, parse }
 import ../input/samples { Sample }
 import ../rules/findings { Stretch }
 import ../rules/runs { find_runs }
 
 pub type Setting = F64 where 0.0 < it <= 1e12, "Enter a number of megabytes above 0."
 
-pub var sample = Sample.checkout
-pub var limit: Setting? = Setting.of(Sample.checkout.limit)
+pub data Dataset { paste: Paste = Paste {}, limit: Setting? = none }
 
-pub live recording = parse(@sample.server().record()).recording
+// This is none while the person's own data is open.
+pub var sample: Sample? = :checkout
+pub var shown = dataset_of(:checkout)
+
+pub live limit = @shown.limit
+live pasted = @shown.paste
+pub live recording = parse(@pasted).recording
 pub live runs = find_runs(@recording)
 
 // Nothing is opened unless it has readings, so there's always a run.
 pub live extent = Stretch { from: @runs[0].start(), to: @runs[@runs.size - 1].end() }
 
-pub fn open_sample(chosen: Sample) {
-  @sample = chosen
-  @limit = Setting.of(chosen.limit)
+fn dataset_of(chosen: Sample) -> Dataset {
+  Dataset { paste: chosen.server().record(), limit: Setting.of(chosen.limit) }
 }
 
-pub fn set_limit(megabytes: Setting?) { @limit = megabytes }
+pub fn open_sample(chosen: Sample) { open(dataset_of(chosen), chosen) }
+
+pub fn open_own(dataset: Dataset) { open(dataset, none) }
+
+fn open(dataset: Dataset, chosen: Sample?) {
+  @sample = chosen
+  @shown = dataset
+}
+
+pub fn set_limit(megabytes: Setting?) { @shown.limit = megabytes }

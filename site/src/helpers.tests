@@ -1,0 +1,32 @@
+import test_tabs { BrowserTab, open_tab }
+
+// This is midnight UTC on March 1, 2026, in Unix seconds.
+const start = 1_772_323_200
+
+pub fn time_at(hours: Int) -> Int { start + 3600 * hours }
+
+// Writes a sawtooth whose troughs are at 6, 12, 18… hours, each 200 MB under the peak before it.
+// `requests` has the count for each tooth, or is empty.
+pub fn sawtooth(troughs: [Int], requests: [Int] = []) -> Text {
+  var text = ""
+  for i, trough in troughs {
+    count = requests.get(i).map(total => ",{total / 2}") else ""
+    text += "{time_at(6 * i + 3)},{trough + 200}{count}\n{time_at(6 * i + 6)},{trough}{count}\n"
+  }
+
+  text + "{time_at(6 * troughs.size + 3)},{(troughs.last() else 0) + 200}\n"
+}
+
+pub fn ramp(count: Int, from: Int, step: Int) -> List<Int> {
+  List.filled_by(count, i => from + step * i)
+}
+
+pub fn inspect(readings: Str, restarts: Str = "", limit: Str = "1000") -> BrowserTab {
+  tab = open_tab("/")
+  tab.click("Paste your data")
+  tab.paste("Memory readings", readings)
+  tab.type("Restart times", restarts)
+  tab.type("Limit in MB", limit)
+  tab.click("Inspect")
+  tab
+}

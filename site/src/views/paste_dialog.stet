@@ -1,0 +1,162 @@
+// The dialog in which people paste their own data.
+import browser
+import uploads
+import widgets/dialog
+import ../input/cells { Unit }
+import ../input/paste { Parsed, Part, parse }
+import ../rules/traffic { CountKind }
+import ../state/source { Dataset }
+import ../words/format
+
+const problems_shown = 3
+
+var is_open = false
+
+// The draft outlasts the dialog, so that a stray click outside it loses nothing.
+var draft = Dataset {}
+
+pub fn open() { @is_open = true }
+
+pub view PasteDialog() {
+  if @is_open {
+    <dialog.Dialog class="paste" aria-label="Your data" on.close={@is_open = false}>
+      <Form/>
+    </dialog.Dialog>
+  }
+}
+
+view Form() {
+  live pasted = @draft.paste
+  live parsed = parse(@pasted)
+
+  fn inspect() {
+    if not @parsed.can_be_inspected() { return }
+    source.open_own(@draft)
+    @is_open = false
+  }
+
+  <form on.submit={inspect()}>
+    <hgroup>
+      <h2>"Your data"</h2>
+      <p>"Paste from a CSV file, a spreadsheet or a terminal. Nothing leaves this browser."</p>
+    </hgroup>
+    <TextBox part={:readings} text={edit @draft.paste.readings} parsed={@parsed}/>
+    <div class="columns">
+      <TextBox part={:restarts} text={edit @draft.paste.restarts} parsed={@parsed}/>
+      <TextBox part={:requests} text={edit @draft.paste.requests} parsed={@parsed}/>
+    </div>
+    <Choices parsed={@parsed}/>
+    <footer>
+      <p class="understood muted" role="status">{understood(@parsed)}</p>
+      <button type="button" on.click={@is_open = false}>"Close"</button>
+      <button class="primary" disabled={not @parsed.can_be_inspected()}>"Inspect"</button>
+    </footer>
+  </form>
+}
+
+table title_of(part: Part) -> Str {
+  :readings => "Memory readings"
+  :restarts => "Restart times"
+  :requests => "Request counts"
+}
+
+table hint_for(part: Part) -> Str {
+  :readings => "A time (ISO 8601 or Unix), the memory in use and, if you have it, a request count."
+  :restarts => "One on each line. Leave it empty if there were none."
+  :requests => "A time and a count, if they aren't beside the readings."
+}
+
+table example_of(part: Part) -> Str {
+  :readings => "time,memory_mb,requests\n2026-12-01 09:00,612.4,1830\n2026-12-01 09:05,640.1,1912"
+  :restarts => "2026-12-03 14:21"
+  :requests => "2026-12-01 09:00,22104"
+}
+
+view TextBox(part: Part, edit text: Text, parsed: Parsed) {
+  var is_unreadable = false
+
+  action open_file(files: List<File>) {
+    restart if running
+
+    file = files.first() else return
+    contents = await Files.read_text(file)
+    @is_unreadable = contents is none
+    if contents is some(found) { @text = found }
+  }
+
+  <uploads.DropZone class="text-box" on.files={open_file(value)}>
+    <div class="row">
+      <label for="pasted-{part.name}">{title_of(part)}</label>
+      <uploads.FileButton
+        class="link end"
+        aria-label="Open a file of {part.name}"
+        multiple={false}
+        on.files={open_file(value)}
+      >
+        "Open a file"
+      </uploads.FileButton>
+    </div>
+    <textarea
+      id="pasted-{part.name}"
+      placeholder={example_of(part)}
+      spellcheck="false"
+      value={edit @text}
+      on.input={@is_unreadable = false}
+    ></textarea>
+    <small class="muted">{hint_for(part)}</small>
+    if @is_unreadable {
+      <small class="danger" role="alert">"That file isn't UTF-8 text."</small>
+    }
+    <Problems part={part} parsed={parsed}/>
+  </uploads.DropZone>
+}
+
+view Problems(part: Part, parsed: Parsed) {
+  problems = parsed.problems.filter(problem => problem.part == part)
+
+  if problems.is_empty() { return }
+
+  lines = problems.size.with_noun("line", "lines")
+
+  <div class="problems" class.blocking={part == :restarts}>
+    <strong>
+      if part == :restarts {
+        "Mend {lines}, or a trend might be fitted across a restart."
+      } else {
+        "What can't be read on {lines} will be skipped."
+      }
+    </strong>
+    for i, problem in problems.first_items(problems_shown) key i {
+      <p>"Line {problem.line}: {problem.message}."</p>
+    }
+  </div>
+}
+
+view Choices(parsed: Parsed) {
+  <div class="columns choices">
+    <label>
+      "Memory is in"
+      <select value={parsed.unit} on.change={@draft.paste.unit = value}>
+        for unit in Unit.all { <option value={unit.name}>{unit.label}</option> }
+      </select>
+    </label>
+    <label>
+      "Each count is"
+      <select value={parsed.count_kind} on.change={@draft.paste.count_kind = value}>
+        for kind in CountKind.all { <option value={kind.name}>{kind.label}</option> }
+      </select>
+    </label>
+    <label>"Limit in MB" <input inputmode="decimal" value={edit @draft.limit}/></label>
+  </div>
+}
+
+// Saying what was read lets people catch a wrong unit or a wrong column before they go on.
+fn understood(parsed: Parsed) -> Text {
+  readings = parsed.recording.readings
+  if readings.size < 2 { return "It takes at least two readings." }
+  span = format.span(readings[readings.size - 1].at - readings[0].at)
+  peak = format.size(readings.map(reading => F64(reading.megabytes)).max() else 0.0)
+  counts = parsed.recording.totals.size.with_noun("request count", "request counts")
+  restarts = parsed.recording.restarts.size.with_noun("restart", "restarts")
+  "{readings.size.with_commas()} readings over {span}, up to {peak}. {counts} and {restarts}."
+}

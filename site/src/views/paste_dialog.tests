@@ -1,0 +1,54 @@
+import test_tabs { css, open_tab }
+import ../helpers { inspect, ramp, sawtooth, time_at }
+
+with test_tabs
+
+test "pasted readings and restarts are inspected" {
+  tab = inspect(sawtooth(ramp(12, 500, 10)), restarts: "{time_at(40)}")
+  expect tab.texts(css("h1")) == ["Your readings"]
+  expect tab.is_visible("25 readings over 3 days, in 2 runs. Times are in UTC.")
+  expect tab.value("Memory limit") == "1000"
+}
+
+test "the dialog says what it understood, and follows a change of unit" {
+  tab = open_tab("/")
+  tab.click("Paste your data")
+  expect tab.is_disabled("Inspect")
+  tab.type("Memory readings", "2026-03-01,2\noops,4\n2026-03-02,3")
+  tab.type("Request counts", "2026-03-01,7")
+  tab.type("Memory is in", "GB")
+  expect tab.is_visible("2 readings over 24 hours, up to 3,072 MB. 1 request count and 0 restarts.")
+  expect tab.texts(css(".problems p")) == ["Line 2: “oops” isn't a time."]
+  expect not tab.is_disabled("Inspect")
+}
+
+test "a restart that can't be read has to be mended first" {
+  tab = open_tab("/")
+  tab.click("Paste your data")
+  tab.type("Memory readings", "2026-03-01,2\n2026-03-02,3")
+  tab.type("Restart times", "Tuesday at 4")
+  expect tab.is_visible("Mend 1 line, or a trend might be fitted across a restart.")
+  tab.press_in("Limit in MB", "enter")
+  expect tab.is_disabled("Inspect")
+}
+
+test "a half-filled dialog keeps its text when it's closed, and changes nothing" {
+  tab = open_tab("/")
+  tab.click("Paste your data")
+  tab.type("Memory readings", "2026-03-01,2")
+  tab.press("escape")
+  expect tab.has_text(css("h1"), "Checkout API")
+  tab.click("Paste your data")
+  expect tab.value("Memory readings") == "2026-03-01,2"
+}
+
+test "a dropped file fills its box, unless it isn't text" {
+  tab = open_tab("/")
+  tab.click("Paste your data")
+  tab.add_file("heap.csv", "text/csv", "2026-03-01,2".bytes)
+  tab.add_file("heap.bin", "application/octet-stream", [255, 0, 200])
+  tab.drop_files("Memory readings", ["heap.csv"])
+  tab.drop_files("Memory readings", ["heap.bin"])
+  expect tab.value("Memory readings") == "2026-03-01,2"
+  expect tab.is_visible("That file isn't UTF-8 text.")
+}
