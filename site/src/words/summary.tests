@@ -1,0 +1,50 @@
+import ../rules/findings { Stretch, examine }
+import ../rules/forecasts { Outlook }
+import ../rules/helpers { ramp, sawtooth }
+import ../rules/readings { Instant, day }
+import ../rules/runs { Recording, find_runs }
+
+fn finding_for(heights: [F64], limit: F64? = 2000.0, restarts: List<Instant> = []) -> Finding {
+  runs = find_runs(Recording { readings: sawtooth(heights), restarts })
+  examine(runs, Stretch { from: 0, to: 99 * day }, Outlook { limit })[0]
+}
+
+fn last_fact(finding: Finding) -> Text {
+  fact = limit_fact(finding)
+  "{fact.label}: {fact.value}. {fact.note}"
+}
+
+// This floor ends at 600 MB at 18:00 on January 3, 1970, and climbs 40 MB a day.
+fn leak() -> List<F64> { ramp(11, 500.0, 10.0) }
+
+test "a level floor's headline names what did make it grow" {
+  level = ramp(8, 500.0, 0.0)
+  expect headline(finding_for(level)) == "The floor is level"
+  expect headline(finding_for([200.0, 400.0] + level)) == "A warm-up, and no leak"
+  expect headline(finding_for(level + ramp(8, 700.0, 0.0))) == "A one-time jump, and no leak"
+}
+
+test "a limit may be far, near, passed, out of sight or missing" {
+  expect last_fact(finding_for(leak()))
+    == "Reaches the limit: Feb 7, 1970. 35 days after the last trough. The peaks touch it after 10 days."
+  expect limit_fact(finding_for(leak(), limit: 620.0)).value == "Jan 4, 1970 06:00"
+  expect last_fact(finding_for(leak(), limit: 590.0))
+    == "Reaches the limit: Already. The floor is at 600 MB."
+  expect limit_fact(finding_for(leak(), limit: 1e12)).value == "In over ten years"
+  expect limit_fact(finding_for(leak(), limit: none)).note == "Enter a memory limit to get one."
+}
+
+test "a run that has ended is spoken of in the past" {
+  finding = finding_for(leak(), restarts: [3 * day])
+  expect limit_fact(finding).label == "Would have reached the limit"
+  expect cautions(finding) == ["This run ended in a restart on Jan 4 00:00."]
+}
+
+test "a distant forecast, an odd last trough and a quickening leak each get a caution" {
+  expect cautions(finding_for(leak(), limit: 700.0)).is_empty()
+  expect cautions(finding_for(leak()))
+    == ["That's a long way to look ahead from 2.5 days of troughs."]
+  expect cautions(finding_for(leak() + [900.0], limit: none))[0].starts_with("The last trough")
+  quickening = ramp(20, 500.0, 1.0) + ramp(10, 520.0, 5.0)
+  expect cautions(finding_for(quickening, limit: none))[0].starts_with("The leak is speeding up.")
+}
