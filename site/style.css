@@ -15,6 +15,11 @@
 
 main.flow { max-width: 88rem }
 
+.workbench { display: grid; grid-template-columns: minmax(0, 1fr); gap: 1rem }
+@media (width >= 64rem) {
+  .workbench { grid-template-columns: minmax(0, 1fr) 22rem }
+}
+
 h1 .badge { margin-inline-start: 0.6rem; vertical-align: middle }
 
 .two-lines { display: grid; text-align: start }

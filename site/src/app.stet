@@ -4,6 +4,7 @@ import ./chart/chart { Chart }
 import ./input/samples { Sample }
 import ./state/source
 import ./views/paste_dialog { PasteDialog }
+import ./views/verdict { VerdictPanel }
 import ./words/format
 
 view Page() {
@@ -20,7 +21,10 @@ view Page() {
     </header>
     <main class="flow">
       <Heading/>
-      <div class="card"><Chart/></div>
+      <div class="workbench">
+        <div class="card"><Chart/></div>
+        <VerdictPanel/>
+      </div>
     </main>
     <PasteDialog/>
   </div>

@@ -30,3 +30,10 @@ pub fn inspect(readings: Str, restarts: Str = "", limit: Str = "1000") -> Browse
   tab.click("Inspect")
   tab
 }
+
+// Busy and quiet teeth take turns, and the floor gains 1 MB for each 1,024 requests. That makes
+// 48 MB and 49,152 requests a day, up to 620 MB at 18:00 on March 3.
+pub fn traffic_leak() -> Text {
+  troughs = List.filled_by(11, i => 500 + 24 * (i / 2) + 20 * (i % 2))
+  sawtooth(troughs, List.filled_by(11, i => if i % 2 == 1 { 20_480 } else { 4096 }))
+}

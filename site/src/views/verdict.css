@@ -1,0 +1,26 @@
+.verdict { --gap: 0.9rem; align-content: start }
+h2 { font-size: 1.3rem; line-height: 1.25 }
+.leak h2 { color: var(--limit) }
+
+.facts { display: grid; grid-template-columns: repeat(auto-fit, minmax(13rem, 1fr)); gap: 0.8rem 1.5rem }
+.facts > div { display: block; padding-top: 0.7rem; border-top: 1px solid var(--border) }
+dt, .note { color: var(--muted-foreground); font-size: 0.82rem }
+dd { margin: 0 }
+.value { font-size: 1.25rem; font-weight: 600; font-variant-numeric: tabular-nums }
+
+.caution { padding: 0.5rem 0.75rem; border-radius: var(--radius); background: var(--warning-soft); font-size: 0.82rem }
+
+.growth {
+  display: grid;
+  grid-template-columns: auto 1fr auto;
+  align-items: center;
+  gap: 0.25rem 0.75rem;
+  padding-top: 0.8rem;
+  border-top: 1px solid var(--border);
+  font-size: 0.82rem;
+}
+.growth .number { text-align: end }
+.bar { height: 0.55rem; border-radius: 2px }
+.bar-warm-up { background: var(--warm-up) }
+.bar-jumps { background: var(--jump) }
+.bar-trend { background: var(--steady) }

@@ -1,0 +1,52 @@
+// The panel that says what's found between the cursors.
+import ../rules/findings { Finding, Growth }
+import ../state/cursors
+import ../words/format
+import ../words/summary
+
+pub view VerdictPanel() {
+  <aside class="card stack verdict" aria-label="Between the cursors">
+    if cursors.finding is some(finding) {
+      <Details finding={finding}/>
+    } else {
+      <h2>"No readings here"</h2>
+      <p class="muted">"The cursors are in a gap between two runs."</p>
+    }
+  </aside>
+}
+
+view Details(finding: Finding) {
+  <hgroup class.leak={finding.verdict == :rising}>
+    <small class="muted">
+      "Run {finding.run_number}, {format.moment(finding.stretch.from)} to {format.moment(finding.stretch.to)}"
+    </small>
+    <h2 aria-live="polite">{summary.headline(finding)}</h2>
+  </hgroup>
+  <dl class="facts">
+    for fact in summary.facts(finding) {
+      <div>
+        <dt>{fact.label}</dt><dd class="value">{fact.value}</dd><dd class="note">{fact.note}</dd>
+      </div>
+    }
+  </dl>
+  for caution in summary.cautions(finding) { <p class="caution">{caution}</p> }
+  <GrowthBars growth={finding.growth()}/>
+}
+
+view GrowthBars(growth: Growth) {
+  largest = max(growth.warm_up.abs(), max(growth.jumps.abs(), growth.steady.abs()))
+
+  if largest == 0.0 { return }
+
+  <div class="growth" role="group" aria-label="Where the growth came from">
+    <Bar cause="warm-up" label="Warm-up" megabytes={growth.warm_up} largest={largest}/>
+    <Bar cause="jumps" label="Jumps" megabytes={growth.jumps} largest={largest}/>
+    <Bar cause="trend" label="Trend" megabytes={growth.steady} largest={largest}/>
+  </div>
+}
+
+view Bar(cause: Literal, label: Str, megabytes: F64, largest: F64) {
+  <span>{label}</span>
+  <span class="bar bar-{cause}" style.width="{(100.0 * megabytes.abs() / largest).round()}%"></span>
+  <span class="number">{format.change(megabytes)}</span>
+}

@@ -1,0 +1,43 @@
+import test_tabs { css }
+import ../helpers { inspect, ramp, sawtooth, traffic_leak }
+
+with test_tabs
+
+test "a leak in step with the requests follows traffic" {
+  tab = inspect(traffic_leak(), limit: "1100")
+  expect tab.texts(css(".verdict h2")) == ["A leak that follows traffic"]
+  expect tab.texts(css(".value")) == ["+48 MB a day", "Traffic", "Mar 13, 2026"]
+  expect tab.texts(css(".note")) == [
+    "Give or take 0 MB, from 11 troughs.",
+    "+1 KB a request.",
+    "10 days after the last trough. The peaks touch it after 5.8 days.",
+  ]
+}
+
+test "an even leak under uneven requests follows time, and its date follows the limit" {
+  tab = inspect(sawtooth(ramp(11, 500, 10), List.filled_by(11, i => 100 + 900 * (i % 2))))
+  expect tab.texts(css(".value")) == ["+40 MB a day", "Time", "Mar 13, 2026"]
+  tab.type("Memory limit", "800")
+  tab.press("enter")
+  expect tab.texts(css(".value"))[2] == "Mar 8, 2026"
+  tab.type("Memory limit", "")
+  tab.press("enter")
+  expect tab.texts(css(".value"))[2] == "No forecast"
+}
+
+test "too few troughs, a level floor and a falling floor get no forecast" {
+  (troughs, reason) = each(
+    (ramp(5, 500, 10), "A floor takes 6 troughs, and this stretch has 5 to fit."),
+    (ramp(12, 500, 0), "The slope is too slight to tell from level."),
+    (ramp(12, 500, -10), "A falling floor never gets there."),
+  )
+
+  tab = inspect(sawtooth(troughs))
+  expect tab.is_visible("No forecast") and tab.is_visible(reason)
+}
+
+test "the growth is divided among warm-up, jumps and the trend" {
+  tab = inspect(sawtooth([200, 400] + ramp(8, 500, 1) + ramp(8, 758, 1)))
+  expect tab.texts(css(".growth .number")) == ["+300 MB", "+250 MB", "+15 MB"]
+  expect tab.texts(css(".jump-label")) == ["+250 MB"]
+}
