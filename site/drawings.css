@@ -1,6 +1,6 @@
 /* These are shared by every drawing, so that a color means the same thing everywhere. */
 
-#chart { display: block; width: 100%; user-select: none }
+#chart { display: block; width: 100%; user-select: none; touch-action: pan-y; cursor: crosshair }
 
 svg text {
   fill: var(--muted-foreground);
@@ -21,6 +21,8 @@ svg text {
 .role-stray, .role-partial { --mark: var(--sawtooth) }
 
 .floor { fill: none; stroke: var(--floor); stroke-width: 1.5; stroke-linejoin: round }
+.whole-runs { opacity: 0.4 }
+.between-cursors .floor { stroke-width: 2 }
 .jump { stroke: var(--jump); stroke-width: 4; stroke-linecap: round }
 .jump-label { fill: var(--jump); font-weight: 600 }
 

@@ -1,6 +1,7 @@
 import icons { Icon }
 import widgets/menus
 import ./chart/chart { Chart }
+import ./chart/drag
 import ./input/samples { Sample }
 import ./state/source
 import ./views/paste_dialog { PasteDialog }
@@ -8,7 +9,7 @@ import ./views/verdict { VerdictPanel }
 import ./words/format
 
 view Page() {
-  <div class="shell">
+  <div class="shell" on.keydown.escape={drag.cancel()}>
     <header>
       <span class="brand"><Logo/><span class="wide-only">"Memory Sawtooth Inspector"</span></span>
       <div class="row end">

@@ -1,4 +1,4 @@
-import test_tabs { BrowserTab, open_tab }
+import test_tabs { BrowserTab, css, open_tab }
 
 // This is midnight UTC on March 1, 2026, in Unix seconds.
 const start = 1_772_323_200
@@ -36,4 +36,22 @@ pub fn inspect(readings: Str, restarts: Str = "", limit: Str = "1000") -> Browse
 pub fn traffic_leak() -> Text {
   troughs = List.filled_by(11, i => 500 + 24 * (i / 2) + 20 * (i % 2))
   sawtooth(troughs, List.filled_by(11, i => if i % 2 == 1 { 20_480 } else { 4096 }))
+}
+
+pub data Spot { x: F64, y: F64 }
+
+// Reads the corners or the dots back from a path that the page has drawn.
+pub fn spots(tab: BrowserTab, selector: Str) -> List<Spot> {
+  path = tab.attribute(css(selector), "d") else panic("there is no path")
+  pairs = path.replace("h0", "").replace("Z", "").replace("L", " ").replace("M", " ")
+  pairs.words().list().filter_map(pair => {
+    (x, y) = pair.cut(',')
+    Spot { x: try x.to_float(), y: try (try y).to_float() }
+  })
+}
+
+pub fn cursor_times(tab: BrowserTab) -> Text {
+  times =
+    ["First cursor", "Second cursor"].filter_map(name => tab.attribute(name, "aria-valuetext"))
+  times.join(" to ")
 }

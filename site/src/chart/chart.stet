@@ -1,9 +1,10 @@
 // The main chart: memory above, and traffic below on the same times.
 import page
+import ./cursor_marks { CursorMarks, Selection }
+import ./drag
 import ./frame { Frame, Scale }
-import ./layers { Axes, Floors, LimitLine, Restarts, Sawtooth, TrafficStrip, TroughDots }
-import ../rules/findings { examine }
-import ../rules/forecasts { Outlook }
+import ./layers { Axes, Floors, Jumps, LimitLine, Restarts, Sawtooth, TrafficStrip, TroughDots }
+import ../state/cursors
 import ../state/source
 
 const plot_top = 30.0
@@ -34,7 +35,16 @@ pub view Chart() {
     })
   }
 
-  <svg id="chart" viewBox="0 0 {@width} {@height}" role="group" aria-label="Memory over time">
+  <svg
+    id="chart"
+    viewBox="0 0 {@width} {@height}"
+    role="group"
+    aria-label="Memory over time"
+    on.pointerdown={drag.press(event)}
+    on.pointermove={drag.follow(event, @frame)}
+    on.pointerup={drag.release(event, @frame)}
+    on.pointercancel={drag.cancel()}
+  >
     <clipPath id="plot">
       <rect
         x={@frame.left}
@@ -43,16 +53,20 @@ pub view Chart() {
         height={plot_bottom - plot_top}
       />
     </clipPath>
+    <Selection frame={@frame} bottom={@height}/>
     <Axes frame={@frame}/>
     <g clip-path="url(#plot)">
       <Sawtooth runs={source.runs} frame={@frame}/>
       <TroughDots runs={source.runs} frame={@frame}/>
-      <Floors findings={examine(source.runs, source.extent, Outlook {})} frame={@frame}/>
+      <g class="whole-runs"><Floors findings={source.whole_runs} frame={@frame}/></g>
+      <g class="between-cursors"><Floors findings={cursors.findings} frame={@frame}/></g>
+      <Jumps findings={source.whole_runs} frame={@frame}/>
     </g>
     <Restarts times={source.recording.restarts} frame={@frame}/>
     if source.limit is some(limit) { <LimitLine limit={limit} frame={@frame}/> }
     if @has_traffic {
       <TrafficStrip totals={source.recording.totals} frame={@frame} bottom={@height - 2.0}/>
     }
+    <CursorMarks frame={@frame} bottom={@height}/>
   </svg>
 }

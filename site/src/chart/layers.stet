@@ -43,6 +43,12 @@ pub view Floors(findings: [Finding], frame: Frame) {
   for finding in findings key finding.run_number {
     floor = finding.floor else continue
     <path class="floor" d={line_through(floor_spots(floor, frame))}/>
+  }
+}
+
+pub view Jumps(findings: [Finding], frame: Frame) {
+  for finding in findings key finding.run_number {
+    floor = finding.floor else continue
     for jump in floor.jumps() key jump.after.at {
       (before, after) = (paths.spot_of(jump.before, frame), paths.spot_of(jump.after, frame))
       <path class="jump" d={line_through([before, after])}/>

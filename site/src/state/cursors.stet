@@ -2,9 +2,56 @@
 import ./source
 import ../rules/findings { Stretch, examine }
 import ../rules/forecasts { Outlook }
+import ../rules/runs { Run }
 
-pub live stretch = Stretch { from: source.runs[source.runs.size - 1].start(), to: source.extent.to }
+pub table Cursor | label: Str {
+  first          | "First cursor"
+  second         | "Second cursor"
+}
+
+// Until they are moved, the cursors are around the latest run.
+var chosen: Stretch? = none
+
+pub live stretch = @chosen else stretch_of(source.runs[source.runs.size - 1])
 pub live findings = examine(source.runs, @stretch, Outlook { limit: source.limit })
 
 // Where the cursors span restarts, the latest run that has a floor is the one to talk about.
 pub live finding = @findings.last_where(found => found.floor is not none) else @findings.last()
+
+pub fn stretch_of(run: Run) -> Stretch { Stretch { from: run.start(), to: run.end() } }
+
+pub fn time_of(cursor: Cursor) -> Int {
+  if cursor == :first { @stretch.from } else { @stretch.to }
+}
+
+pub fn select(wanted: Stretch) { place(wanted.from, wanted.to) }
+
+// The two times may be in either order.
+pub fn place(one: Int, other: Int) {
+  Stretch { from, to } = source.extent
+  @chosen = Stretch { from: min(one, other).clamp(from, to), to: max(one, other).clamp(from, to) }
+}
+
+// A cursor that's moved this way stops at the other one.
+pub fn move_to(cursor: Cursor, at: Int) {
+  Stretch { from, to } = @stretch
+  if cursor == :first { place(min(at, to), to) } else { place(from, max(at, from)) }
+}
+
+pub fn move_to_trough(cursor: Cursor, steps: Int) {
+  now = time_of(cursor)
+  times = source.runs.flat_map(run => run.troughs.map(trough => Int(trough.reading.at)))
+  if steps > 0 {
+    move_to(
+      cursor,
+      times.get(times.partition_point(at => at <= now) + steps - 1) else source.extent.to,
+    )
+  } else {
+    move_to(
+      cursor,
+      times.get(times.partition_point(at => at < now) + steps) else source.extent.from,
+    )
+  }
+}
+
+pub fn reset() { @chosen = none }

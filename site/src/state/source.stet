@@ -1,7 +1,9 @@
 // The data that's being inspected, which is either a sample or the person's own.
+import ./cursors
 import ../input/paste { Paste, parse }
 import ../input/samples { Sample }
-import ../rules/findings { Stretch }
+import ../rules/findings { Stretch, examine }
+import ../rules/forecasts { Outlook }
 import ../rules/runs { find_runs }
 
 pub type Setting = F64 where 0.0 < it <= 1e12, "Enter a number of megabytes above 0."
@@ -19,6 +21,7 @@ pub live runs = find_runs(@recording)
 
 // Nothing is opened unless it has readings, so there's always a run.
 pub live extent = Stretch { from: @runs[0].start(), to: @runs[@runs.size - 1].end() }
+pub live whole_runs = examine(@runs, @extent, Outlook { limit: @limit })
 
 fn dataset_of(chosen: Sample) -> Dataset {
   Dataset { paste: chosen.server().record(), limit: Setting.of(chosen.limit) }
@@ -31,6 +34,7 @@ pub fn open_own(dataset: Dataset) { open(dataset, none) }
 fn open(dataset: Dataset, chosen: Sample?) {
   @sample = chosen
   @shown = dataset
+  cursors.reset()
 }
 
 pub fn set_limit(megabytes: Setting?) { @shown.limit = megabytes }

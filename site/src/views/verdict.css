@@ -24,3 +24,5 @@ dd { margin: 0 }
 .bar-warm-up { background: var(--warm-up) }
 .bar-jumps { background: var(--jump) }
 .bar-trend { background: var(--steady) }
+
+.each-run { display: flex; flex-wrap: wrap; gap: 0.35rem; max-height: 7rem; overflow-y: auto }

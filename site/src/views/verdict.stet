@@ -8,6 +8,7 @@ pub view VerdictPanel() {
   <aside class="card stack verdict" aria-label="Between the cursors">
     if cursors.finding is some(finding) {
       <Details finding={finding}/>
+      if cursors.findings.size > 1 { <EachRun/> }
     } else {
       <h2>"No readings here"</h2>
       <p class="muted">"The cursors are in a gap between two runs."</p>
@@ -31,6 +32,17 @@ view Details(finding: Finding) {
   </dl>
   for caution in summary.cautions(finding) { <p class="caution">{caution}</p> }
   <GrowthBars growth={finding.growth()}/>
+}
+
+view EachRun() {
+  <p class="note">"The cursors span {cursors.findings.size} runs, and each is fitted by itself."</p>
+  <div class="each-run">
+    for finding in cursors.findings key finding.run_number {
+      <button class="small" on.click={cursors.select(finding.stretch)}>
+        "Run {finding.run_number}: {finding.verdict.label}"
+      </button>
+    }
+  </div>
 }
 
 view GrowthBars(growth: Growth) {
