@@ -27,4 +27,7 @@ svg text {
 .jump-label { fill: var(--jump); font-weight: 600 }
 
 .limit { stroke: var(--limit); stroke-width: 1.5 }
-.limit-label { fill: var(--limit); font-weight: 600 }
+.limit-label, .crossing-label { fill: var(--limit); font-weight: 600 }
+.forecast { fill: none; stroke: var(--limit); stroke-width: 2; stroke-dasharray: 6 4 }
+.margin { fill: var(--limit); opacity: 0.15 }
+.crossing { fill: var(--limit) }

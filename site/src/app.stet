@@ -2,6 +2,7 @@ import icons { Icon }
 import widgets/menus
 import ./chart/chart { Chart }
 import ./chart/drag
+import ./chart/legend { Legend }
 import ./input/samples { Sample }
 import ./state/source
 import ./views/paste_dialog { PasteDialog }
@@ -23,7 +24,7 @@ view Page() {
     <main class="flow">
       <Heading/>
       <div class="workbench">
-        <div class="card"><Chart/></div>
+        <div class="card stack"><Legend/><Chart/></div>
         <VerdictPanel/>
       </div>
     </main>

@@ -3,9 +3,12 @@ import page
 import ./cursor_marks { CursorMarks, Selection }
 import ./drag
 import ./frame { Frame, Scale }
-import ./layers { Axes, Floors, Jumps, LimitLine, Restarts, Sawtooth, TrafficStrip, TroughDots }
+import ./layers {
+  Axes, Floors, Jumps, LimitLine, Projection, Restarts, Sawtooth, TrafficStrip, TroughDots,
+}
 import ../state/cursors
 import ../state/source
+import ../state/viewport
 
 const plot_top = 30.0
 const plot_bottom = 370.0
@@ -24,7 +27,7 @@ live up = Scale { low: 0.0, high: 1.08 * @ceiling, start: plot_bottom, end: plot
 
 pub view Chart() {
   var width = 900.0
-  live frame = Frame { window: source.extent, left: 50.0, right: @width - 10.0, up: @up }
+  live frame = Frame { window: viewport.whole, left: 50.0, right: @width - 10.0, up: @up }
   live has_traffic = source.recording.totals.size > 1
   live height = plot_bottom + 26.0 + (if @has_traffic { strip_height } else { 0.0 })
 
@@ -61,6 +64,7 @@ pub view Chart() {
       <g class="whole-runs"><Floors findings={source.whole_runs} frame={@frame}/></g>
       <g class="between-cursors"><Floors findings={cursors.findings} frame={@frame}/></g>
       <Jumps findings={source.whole_runs} frame={@frame}/>
+      if cursors.finding is some(finding) { <Projection finding={finding} frame={@frame}/> }
     </g>
     <Restarts times={source.recording.restarts} frame={@frame}/>
     if source.limit is some(limit) { <LimitLine limit={limit} frame={@frame}/> }

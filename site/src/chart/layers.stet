@@ -98,3 +98,33 @@ pub view TrafficStrip(totals: [Total], frame: Frame, bottom: F64) {
   </text>
   <text x={frame.left + 8.0} y={up.end + 15.0}>"Requests a minute"</text>
 }
+
+// The line stops at the limit, at the run's restart or at the chart's edge, whichever comes first.
+pub view Projection(finding: Finding, frame: Frame) {
+  forecast = finding.forecast else return
+  crossing = forecast.time_after(forecast.days())
+  last = min(frame.window.to, finding.restarted_at.map(at => Int(at)) else frame.window.to)
+  end = min(last, crossing else last)
+
+  if end <= forecast.at { return }
+
+  days = F64(end - forecast.at) / F64(day)
+  start = Spot { x: frame.x(forecast.at), y: frame.y(forecast.height) }
+  tips = [forecast.per_day, forecast.slowest, forecast.fastest].map(per_day => {
+    Spot { x: frame.x(end), y: frame.y(forecast.height + per_day * days) }
+  })
+
+  <path class="margin" d={line_through([start, tips[1], tips[2]])}/>
+  <path class="forecast" d={line_through([start, tips[0]])}/>
+  if crossing == end {
+    <circle class="crossing" cx={tips[0].x} cy={tips[0].y} r="5"/>
+    <text
+      class="crossing-label"
+      x={min(tips[0].x, frame.right - 22.0)}
+      y={tips[0].y - 10.0}
+      text-anchor="middle"
+    >
+      {format.date(end)}
+    </text>
+  }
+}

@@ -15,9 +15,9 @@ pub fn Sample.server(self) -> Server {
     :checkout => Server {
       seed: 1,
       base: 430.0,
-      tooth: 340.0,
+      tooth: 260.0,
       warm_up: 260.0,
-      leak_per_million_requests: 24.0,
+      leak_per_million_requests: 34.0,
       jump: 170.0,
       jump_day: 14.4,
       restart_days: [3.6, 8.4],

@@ -13,10 +13,10 @@ fn findings_for(sample: Sample) -> List<Finding> {
 
 fn floor_of(finding: Finding) -> Floor { finding.floor else panic("there is no floor") }
 
-test "the checkout leaks 24 MB per million requests, apart from its jump of 170 MB" {
+test "the checkout leaks 34 MB per million requests, apart from its jump of 170 MB" {
   finding = findings_for(:checkout)[2]
   expect finding.verdict == :rising and floor_of(finding).driver == :traffic
-  expect (floor_of(finding).line().slope * 1e6).is_near(24.0, 0.5)
+  expect (floor_of(finding).line().slope * 1e6).is_near(34.0, 0.5)
   expect floor_of(finding).jumps().size == 1 and finding.growth().jumps.is_near(170.0, 8.0)
 }
 

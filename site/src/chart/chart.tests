@@ -1,0 +1,46 @@
+import test_tabs { BrowserTab, css }
+import ../helpers { inspect, ramp, sawtooth, spots, time_at, traffic_leak }
+
+with test_tabs
+
+fn number_in(tab: BrowserTab, target: Str, attribute: Str) -> F64 {
+  tab.attribute(target, attribute)?.to_float() else panic("there is no such number")
+}
+
+// Reads a path against the chart's own axes, as hours since March 1 and megabytes.
+fn read_off(tab: BrowserTab, selector: Str) -> List<(Int, Int)> {
+  march_2 = number_in(tab, css(".time-tick", text: "Mar 2"), "x")
+  march_3 = number_in(tab, css(".time-tick", text: "Mar 3"), "x")
+  limit = tab.value("Memory limit").to_float() else panic("there is no limit")
+  limit_y = number_in(tab, css("#chart .limit"), "y1")
+  spots(tab, selector).map(spot => {
+    hours = 24.0 + 24.0 * (spot.x - march_2) / (march_3 - march_2)
+    megabytes = limit * (plot_bottom - spot.y) / (plot_bottom - limit_y)
+    (hours.round().to_int_clamped(), megabytes.round().to_int_clamped())
+  })
+}
+
+test "troughs are drawn at their readings, and the floor at its fit" {
+  tab = inspect(sawtooth([510, 500, 520, 530, 530, 560]), limit: "600")
+  expect read_off(tab, "#chart .sawtooth")[..3] == [(3, 710), (6, 510), (9, 700)]
+  expect read_off(tab, "#chart .role-steady")
+    == [(6, 510), (12, 500), (18, 520), (24, 530), (30, 530), (36, 560)]
+  expect read_off(tab, ".between-cursors .floor")
+    == [(6, 500), (12, 510), (18, 520), (24, 530), (30, 540), (36, 550)]
+}
+
+test "the forecast runs from the end of the floor to the limit" {
+  tab = inspect(traffic_leak(), limit: "668")
+  expect read_off(tab, "#chart .forecast") == [(66, 620), (90, 668)]
+  expect tab.texts(css(".crossing-label")) == ["Mar 4"]
+
+  // The busiest tooth has 20,480 requests in six hours.
+  expect tab.texts(css(".busiest")) == ["56.9"]
+}
+
+test "a forecast isn't drawn past its run's restart" {
+  tab = inspect(sawtooth(ramp(12, 500, 12)), restarts: "{time_at(52)}")
+  expect tab.count(css("#chart .forecast")) == 0
+  tab.press_in("First cursor", "home")
+  expect read_off(tab, "#chart .forecast") == [(48, 584), (52, 592)]
+}
