@@ -14,11 +14,19 @@
 }
 
 main.flow { max-width: 88rem }
+@media (width >= 64rem) {
+  .shell > header { padding-inline: max(2.5rem, (100% - 83rem) / 2) }
+}
 
 .workbench { display: grid; grid-template-columns: minmax(0, 1fr); gap: 1rem }
 @media (width >= 64rem) {
   .workbench { grid-template-columns: minmax(0, 1fr) 22rem }
 }
+
+.workbench > .stack:first-child { --gap: 0.6rem; align-content: start }
+.zoom { font-size: 0.82rem }
+.zoom > :first-child { flex: 1 1 14rem }
+.zoom label { font-size: inherit }
 
 h1 .badge { margin-inline-start: 0.6rem; vertical-align: middle }
 

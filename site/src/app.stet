@@ -3,6 +3,7 @@ import widgets/menus
 import ./chart/chart { Chart }
 import ./chart/drag
 import ./chart/legend { Legend }
+import ./chart/viewport { ZoomControls }
 import ./input/samples { Sample }
 import ./state/source
 import ./views/paste_dialog { PasteDialog }
@@ -24,7 +25,7 @@ view Page() {
     <main class="flow">
       <Heading/>
       <div class="workbench">
-        <div class="card stack"><Legend/><Chart/></div>
+        <div class="card stack"><Legend/><Chart/><ZoomControls/></div>
         <VerdictPanel/>
       </div>
     </main>

@@ -6,28 +6,24 @@ import ./frame { Frame, Scale }
 import ./layers {
   Axes, Floors, Jumps, LimitLine, Projection, Restarts, Sawtooth, TrafficStrip, TroughDots,
 }
+import ./viewport
 import ../state/cursors
 import ../state/source
-import ../state/viewport
 
 const plot_top = 30.0
 const plot_bottom = 370.0
 const strip_height = 74.0
 
-live peak = source.recording.readings.map(reading => F64(reading.megabytes)).max() else 0.0
-
-// A limit far above the readings is left off the chart, since it would squash them flat.
-live ceiling = if source.limit is some(limit) and limit <= 3.0 * @peak {
-  max(@peak, limit)
-} else {
-  @peak
+live up = Scale {
+  low: viewport.sizes.low,
+  high: viewport.sizes.high,
+  start: plot_bottom,
+  end: plot_top,
 }
-
-live up = Scale { low: 0.0, high: 1.08 * @ceiling, start: plot_bottom, end: plot_top }
 
 pub view Chart() {
   var width = 900.0
-  live frame = Frame { window: viewport.whole, left: 50.0, right: @width - 10.0, up: @up }
+  live frame = Frame { window: viewport.window, left: 50.0, right: @width - 10.0, up: @up }
   live has_traffic = source.recording.totals.size > 1
   live height = plot_bottom + 26.0 + (if @has_traffic { strip_height } else { 0.0 })
 

@@ -44,3 +44,26 @@ test "a forecast isn't drawn past its run's restart" {
   tab.press_in("First cursor", "home")
   expect read_off(tab, "#chart .forecast") == [(48, 584), (52, 592)]
 }
+
+test "zooming shows the troughs between the cursors, until all is shown or other data is opened" {
+  tab = inspect(sawtooth(ramp(20, 500, 0)))
+  tab.press_in("Second cursor", "pagedown")
+  tab.click("Zoom to cursors")
+  tab.click("Zoom to cursors")
+  expect read_off(tab, "#chart .role-steady").map(spot => spot.0) == ramp(11, 6, 6)
+  tab.click("Show all")
+  expect spots(tab, "#chart .role-steady").size == 20
+
+  tab.type("Earliest shown", "500")
+  expect spots(tab, "#chart .role-steady").size == 10
+  tab.click("Samples")
+  tab.click("Ledger")
+  expect tab.is_disabled("Show all")
+}
+
+test "magnifying the floor fits the sizes to the troughs" {
+  tab = inspect(sawtooth(ramp(11, 500, 10)))
+  tab.click("Magnify the floor")
+  expect tab.texts(css("#chart .size-tick")) == ["500", "520", "540", "560", "580", "600"]
+  expect tab.texts(css(".limit-label")) == ["Limit 1,000 MB ↑"]
+}

@@ -14,6 +14,10 @@ pub data Recording {
   restarts: List<Instant> = [],
 }
 
+pub fn Recording.peak(self) -> F64 {
+  @readings.map(reading => F64(reading.megabytes)).max() else 0.0
+}
+
 pub data Run {
   key number: Int,
   readings: List<Reading>,

@@ -155,7 +155,7 @@ fn understood(parsed: Parsed) -> Text {
   readings = parsed.recording.readings
   if readings.size < 2 { return "It takes at least two readings." }
   span = format.span(readings[readings.size - 1].at - readings[0].at)
-  peak = format.size(readings.map(reading => F64(reading.megabytes)).max() else 0.0)
+  peak = format.size(parsed.recording.peak())
   counts = parsed.recording.totals.size.with_noun("request count", "request counts")
   restarts = parsed.recording.restarts.size.with_noun("restart", "restarts")
   "{readings.size.with_commas()} readings over {span}, up to {peak}. {counts} and {restarts}."
