@@ -6,6 +6,7 @@ import ./frame { Frame, Scale }
 import ./layers {
   Axes, Floors, Jumps, LimitLine, Projection, Restarts, Sawtooth, TrafficStrip, TroughDots,
 }
+import ./readout { Readout }
 import ./viewport
 import ../state/cursors
 import ../state/source
@@ -23,6 +24,7 @@ live up = Scale {
 
 pub view Chart() {
   var width = 900.0
+  var pointer_x: F64? = none
   live frame = Frame { window: viewport.window, left: 50.0, right: @width - 10.0, up: @up }
   live has_traffic = source.recording.totals.size > 1
   live height = plot_bottom + 26.0 + (if @has_traffic { strip_height } else { 0.0 })
@@ -40,7 +42,11 @@ pub view Chart() {
     role="group"
     aria-label="Memory over time"
     on.pointerdown={drag.press(event)}
-    on.pointermove={drag.follow(event, @frame)}
+    on.pointermove={
+      drag.follow(event, @frame)
+      @pointer_x = event.x
+    }
+    on.pointerleave={@pointer_x = none}
     on.pointerup={drag.release(event, @frame)}
     on.pointercancel={drag.cancel()}
   >
@@ -68,5 +74,6 @@ pub view Chart() {
       <TrafficStrip totals={source.recording.totals} frame={@frame} bottom={@height - 2.0}/>
     }
     <CursorMarks frame={@frame} bottom={@height}/>
+    if @pointer_x is some(x) and not drag.is_held { <Readout pointer_x={x} frame={@frame}/> }
   </svg>
 }

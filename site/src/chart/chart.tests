@@ -67,3 +67,14 @@ test "magnifying the floor fits the sizes to the troughs" {
   expect tab.texts(css("#chart .size-tick")) == ["500", "520", "540", "560", "580", "600"]
   expect tab.texts(css(".limit-label")) == ["Limit 1,000 MB ↑"]
 }
+
+test "pointing near a trough or a peak shows the reading that it is" {
+  tab = inspect(sawtooth(ramp(11, 500, 10)))
+  readings = spots(tab, "#chart .sawtooth")
+  tab.point_at(css("#chart"), readings[5].x + 3.0, 100.0)
+  expect tab.texts(css(".readout text")) == ["520 MB", "2026-03-01 18:00:00", "Trough on line 6"]
+  tab.point_at(css("#chart"), readings[6].x, 100.0)
+  expect tab.texts(css(".readout text")) == ["730 MB", "2026-03-01 21:00:00", "Reading on line 7"]
+  tab.hover("Samples")
+  expect tab.count(css(".readout")) == 0
+}

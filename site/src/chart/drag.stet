@@ -16,6 +16,7 @@ data Drag {
 }
 
 var drag: Drag? = none
+pub live is_held = @drag is not none
 
 // A cursor hears its press just before the chart does, and leaves its name here.
 var grabbed: Cursor? = none

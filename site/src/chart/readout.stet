@@ -1,0 +1,55 @@
+// Shows the reading under the pointer.
+import ./frame { Frame }
+import ./paths { spot_of }
+import ../rules/readings { Reading }
+import ../state/source
+import ../words/format
+
+const box_width = 176.0
+const box_height = 58.0
+
+// A trough within this many pixels is preferred to the readings around it.
+const reach = 8.0
+
+data Pick { reading: Reading, kind: Text }
+
+fn pick_at(x: F64, frame: Frame) -> Pick? {
+  at = frame.time_at(x)
+  furthest = frame.time_at(x + reach) - at
+  troughs = source.runs.flat_map(
+    run => run.troughs.filter(trough => distance(trough.reading, at) <= furthest)
+  )
+  if troughs.min_by(trough => distance(trough.reading, at)) is some(trough) {
+    return Pick { reading: trough.reading, kind: "Trough" }
+  }
+
+  if not source.extent.has(at) { return none }
+  Pick {
+    reading: try source.recording.readings.min_by(reading => distance(reading, at)),
+    kind: "Reading",
+  }
+}
+
+fn distance(reading: Reading, at: Int) -> Int { (reading.at - at).abs() }
+
+pub view Readout(pointer_x: F64, frame: Frame) {
+  pick = pick_at(pointer_x, frame) else return
+
+  if not frame.window.has(pick.reading.at) { return }
+
+  spot = spot_of(pick.reading, frame)
+  left = (spot.x - box_width / 2.0).clamp(frame.left, frame.right - box_width)
+  fits_below = spot.y + 14.0 + box_height <= frame.bottom()
+  wanted_top = if fits_below { spot.y + 14.0 } else { spot.y - 14.0 - box_height }
+  top = wanted_top.clamp(frame.top(), frame.bottom() - box_height)
+
+  <g class="readout">
+    <circle cx={spot.x} cy={spot.y} r="6" clip-path="url(#plot)"/>
+    <rect x={left} y={top} width={box_width} height={box_height} rx="6"/>
+    <text class="size" x={left + 10.0} y={top + 19.0}>
+      "{format.exactly(pick.reading.megabytes.round_to(6))} MB"
+    </text>
+    <text x={left + 10.0} y={top + 35.0}>{format.exact_moment(pick.reading.at)}</text>
+    <text x={left + 10.0} y={top + 50.0}>"{pick.kind} on line {pick.reading.line}"</text>
+  </g>
+}
