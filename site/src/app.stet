@@ -6,6 +6,7 @@ import ./chart/legend { Legend }
 import ./chart/viewport { ZoomControls }
 import ./input/samples { Sample }
 import ./state/source
+import ./views/comparison { Comparison }
 import ./views/paste_dialog { PasteDialog }
 import ./views/verdict { VerdictPanel }
 import ./words/format
@@ -28,6 +29,7 @@ view Page() {
         <div class="card stack"><Legend/><Chart/><ZoomControls/></div>
         <VerdictPanel/>
       </div>
+      <Comparison/>
     </main>
     <PasteDialog/>
   </div>
