@@ -12,8 +12,12 @@ pub table Cursor | label: Str {
 // Until they are moved, the cursors are around the latest run.
 var chosen: Stretch? = none
 
+// This is the traffic that a forecast expects, compared with that between the cursors.
+pub var traffic_percent = 100
+
 pub live stretch = @chosen else stretch_of(source.runs[source.runs.size - 1])
-pub live findings = examine(source.runs, @stretch, Outlook { limit: source.limit })
+live outlook = Outlook { limit: source.limit, traffic: F64(@traffic_percent) / 100.0 }
+pub live findings = examine(source.runs, @stretch, @outlook)
 
 // Where the cursors span restarts, the latest run that has a floor is the one to talk about.
 pub live finding = @findings.last_where(found => found.floor is not none) else @findings.last()
@@ -54,4 +58,9 @@ pub fn move_to_trough(cursor: Cursor, steps: Int) {
   }
 }
 
-pub fn reset() { @chosen = none }
+pub fn expect_traffic(percent: Int) { @traffic_percent = percent }
+
+pub fn reset() {
+  @chosen = none
+  @traffic_percent = 100
+}

@@ -8,6 +8,7 @@ dt, .note { color: var(--muted-foreground); font-size: 0.82rem }
 dd { margin: 0 }
 .value { font-size: 1.25rem; font-weight: 600; font-variant-numeric: tabular-nums }
 
+.what-if { gap: 0.1rem; font-size: 0.82rem; font-weight: 400 }
 .caution { padding: 0.5rem 0.75rem; border-radius: var(--radius); background: var(--warning-soft); font-size: 0.82rem }
 
 .growth {

@@ -30,8 +30,32 @@ view Details(finding: Finding) {
       </div>
     }
   </dl>
+  <TrafficToCome finding={finding}/>
   for caution in summary.cautions(finding) { <p class="caution">{caution}</p> }
   <GrowthBars growth={finding.growth()}/>
+}
+
+view TrafficToCome(finding: Finding) {
+  floor = finding.floor else return
+
+  if floor.driver != :traffic or finding.forecast is none { return }
+
+  requests = (floor.requests_per_day() else return) * F64(cursors.traffic_percent) / 100.0
+
+  <label class="what-if">
+    <span>
+      "At {cursors.traffic_percent}% of this traffic: {format.count(requests)} requests a day"
+    </span>
+    <input
+      type="range"
+      aria-label="Traffic to come"
+      min="25"
+      max="400"
+      step="25"
+      value={cursors.traffic_percent}
+      on.input={cursors.expect_traffic(value)}
+    />
+  </label>
 }
 
 view EachRun() {

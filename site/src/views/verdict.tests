@@ -41,3 +41,10 @@ test "the growth is divided among warm-up, jumps and the trend" {
   expect tab.texts(css(".growth .number")) == ["+300 MB", "+250 MB", "+15 MB"]
   expect tab.texts(css(".jump-label")) == ["+250 MB"]
 }
+
+test "twice the traffic halves the time left" {
+  tab = inspect(traffic_leak(), limit: "1100")
+  tab.type("Traffic to come", "200")
+  expect tab.is_visible("At 200% of this traffic: 98.3k requests a day")
+  expect tab.texts(css(".value")) == ["+48 MB a day", "Traffic", "Mar 8, 2026"]
+}
