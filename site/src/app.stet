@@ -8,6 +8,7 @@ import ./input/samples { Sample }
 import ./state/source
 import ./views/comparison { Comparison }
 import ./views/paste_dialog { PasteDialog }
+import ./views/tables { Tables }
 import ./views/verdict { VerdictPanel }
 import ./words/format
 
@@ -30,6 +31,7 @@ view Page() {
         <VerdictPanel/>
       </div>
       <Comparison/>
+      <Tables/>
     </main>
     <PasteDialog/>
   </div>
