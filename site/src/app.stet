@@ -1,4 +1,5 @@
 import icons { Icon }
+import widgets/dialog
 import widgets/menus
 import ./chart/chart { Chart }
 import ./chart/drag
@@ -20,7 +21,7 @@ view Page() {
         <SampleMenu/>
         <button class="primary" on.click={paste_dialog.open()}>
           <Icon name={icons.clipboard_paste}/>
-          if source.sample is none { "Edit your data" } else { "Paste your data" }
+          if source.own is none { "Paste your data" } else { "Edit your data" }
         </button>
       </div>
     </header>
@@ -34,6 +35,7 @@ view Page() {
       <Tables/>
     </main>
     <PasteDialog/>
+    <dialog.ConfirmDialog/>
   </div>
 }
 
@@ -54,6 +56,11 @@ view SampleMenu() {
         on.click={source.open_sample(sample)}
       >
         <span class="two-lines">{sample.title}<small class="muted">{sample.story}</small></span>
+      </menus.RadioItem>
+    }
+    if source.own is not none {
+      <menus.RadioItem checked={source.sample is none} on.click={source.reopen_own()}>
+        "Back to your readings"
       </menus.RadioItem>
     }
   </menus.Menu>

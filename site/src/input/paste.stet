@@ -1,4 +1,5 @@
 // Turns the three boxes of pasted text into a recording.
+import json { Json }
 import ./cells { Unit, parse_amount, parse_number, parse_time }
 import ./columns { find_columns, guess_unit, without_heading }
 import ./rows { Row, split_rows }
@@ -15,6 +16,8 @@ pub data Paste {
   unit: Unit? = none,
   count_kind: CountKind? = none,
 }
+
+pub Paste is Json
 
 pub type Part = readings | requests | restarts
 pub data Problem { part: Part, line: Int, message: Text }

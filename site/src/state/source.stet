@@ -1,4 +1,6 @@
 // The data that's being inspected, which is either a sample or the person's own.
+import json { Json }
+import storage
 import ./cursors
 import ../input/paste { Paste, parse }
 import ../input/samples { Sample }
@@ -10,9 +12,15 @@ pub type Setting = F64 where 0.0 < it <= 1e12, "Enter a number of megabytes abov
 
 pub data Dataset { paste: Paste = Paste {}, limit: Setting? = none }
 
+pub Dataset is Json
+
+live saved = storage.slot("own-data", Dataset {})
+
 // This is none while the person's own data is open.
 pub var sample: Sample? = :checkout
-pub var shown = dataset_of(:checkout)
+var shown = dataset_of(:checkout)
+
+pub live own: Dataset? = if @sample is none { @shown } else { @saved.found }
 
 pub live limit = @shown.limit
 live pasted = @shown.paste
@@ -29,7 +37,27 @@ fn dataset_of(chosen: Sample) -> Dataset {
 
 pub fn open_sample(chosen: Sample) { open(dataset_of(chosen), chosen) }
 
-pub fn open_own(dataset: Dataset) { open(dataset, none) }
+pub fn open_own(dataset: Dataset) {
+  open(dataset, none)
+  save()
+}
+
+// What's saved may have been edited by hand, so it's checked like anything else that's pasted.
+pub fn reopen_own() {
+  if @own is some(dataset) and parse(dataset.paste).can_be_inspected() { open(dataset, none) }
+}
+
+task start_with_own { reopen_own() }
+
+pub fn forget_own() {
+  _ = Storage.set(:local, "own-data", none)
+  @saved.read_again()
+  if @sample is none { open_sample(:checkout) }
+}
+
+fn save() {
+  if @sample is none { @saved.set(@shown) }
+}
 
 fn open(dataset: Dataset, chosen: Sample?) {
   @sample = chosen
@@ -37,4 +65,7 @@ fn open(dataset: Dataset, chosen: Sample?) {
   cursors.reset()
 }
 
-pub fn set_limit(megabytes: Setting?) { @shown.limit = megabytes }
+pub fn set_limit(megabytes: Setting?) {
+  @shown.limit = megabytes
+  save()
+}

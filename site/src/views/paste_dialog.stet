@@ -15,7 +15,32 @@ var is_open = false
 // The draft outlasts the dialog, so that a stray click outside it loses nothing.
 var draft = Dataset {}
 
-pub fn open() { @is_open = true }
+var last_seen = Dataset {}
+
+// The draft takes up whatever has changed outside the dialog since it was last open.
+pub fn open() {
+  own = source.own else Dataset {}
+  if own.paste != @last_seen.paste { @draft.paste = own.paste }
+  if own.limit != @last_seen.limit { @draft.limit = own.limit }
+  @last_seen = own
+  @is_open = true
+}
+
+action forget() {
+  skip if running
+
+  if not await dialog.confirm(
+    "Remove your data from this browser?",
+    accept: "Remove",
+    is_destructive: true,
+  ) {
+    return
+  }
+
+  source.forget_own()
+  @draft = Dataset {}
+  @last_seen = Dataset {}
+}
 
 pub view PasteDialog() {
   if @is_open {
@@ -32,13 +57,16 @@ view Form() {
   fn inspect() {
     if not @parsed.can_be_inspected() { return }
     source.open_own(@draft)
+    @last_seen = @draft
     @is_open = false
   }
 
   <form on.submit={inspect()}>
     <hgroup>
       <h2>"Your data"</h2>
-      <p>"Paste from a CSV file, a spreadsheet or a terminal. Nothing leaves this browser."</p>
+      <p>
+        "Paste from a CSV file, a spreadsheet or a terminal. It's kept in this browser, and sent nowhere."
+      </p>
     </hgroup>
     <TextBox part={:readings} text={edit @draft.paste.readings} parsed={@parsed}/>
     <div class="columns">
@@ -48,6 +76,9 @@ view Form() {
     <Choices parsed={@parsed}/>
     <footer>
       <p class="understood muted" role="status">{understood(@parsed)}</p>
+      if source.own is not none {
+        <button type="button" class="ghost" on.click={forget()}>"Forget my data"</button>
+      }
       <button type="button" on.click={@is_open = false}>"Close"</button>
       <button class="primary" disabled={not @parsed.can_be_inspected()}>"Inspect"</button>
     </footer>

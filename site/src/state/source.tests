@@ -1,0 +1,48 @@
+import test_tabs { css, open_tab }
+import ../helpers { inspect, ramp, sawtooth }
+
+with test_tabs
+
+test "own data and its limit outlast a reload and a look at a sample" {
+  readings = sawtooth(ramp(8, 500, 10))
+  tab = inspect(readings)
+  tab.type("Memory limit", "900")
+  tab.click("Samples")
+  tab.click("Ledger")
+  tab.type("Memory limit", "5000")
+  tab.click("Samples")
+  tab.click("Back to your readings")
+  expect tab.value("Memory limit") == "900"
+
+  tab.reload()
+  expect tab.texts(css("h1")) == ["Your readings"]
+  tab.click("Edit your data")
+  expect tab.value("Memory readings") == readings and tab.value("Limit in MB") == "900"
+}
+
+test "forgotten data is gone from the page, the dialog and the browser" {
+  tab = inspect(sawtooth(ramp(8, 500, 10)))
+  expect tab.stored(:local, "own-data") is not none
+  tab.click("Edit your data")
+  tab.click("Forget my data")
+  tab.click("Remove")
+  expect tab.value("Memory readings") == "" and tab.stored(:local, "own-data") is none
+  tab.click("Close")
+  expect tab.has_text(css("h1"), "Checkout API") and tab.is_visible("Paste your data")
+}
+
+test "data that's too large to save can still be inspected" {
+  tab = open_tab("/")
+  tab.set_storage_full(true)
+  tab.click("Paste your data")
+  tab.paste("Memory readings", sawtooth(ramp(8, 500, 10)))
+  tab.click("Inspect")
+  expect tab.texts(css(".value"))[0] == "+40 MB a day"
+}
+
+test "saved data with no readings is passed over" {
+  tab = open_tab("/")
+  tab.store(:local, "own-data", `{"paste":{"readings":"junk"}}`)
+  tab.reload()
+  expect tab.has_text(css("h1"), "Checkout API")
+}
