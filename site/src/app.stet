@@ -8,6 +8,7 @@ import ./chart/viewport { ZoomControls }
 import ./input/samples { Sample }
 import ./state/source
 import ./views/comparison { Comparison }
+import ./views/notices { Notices }
 import ./views/paste_dialog { PasteDialog }
 import ./views/tables { Tables }
 import ./views/verdict { VerdictPanel }
@@ -27,6 +28,7 @@ view Page() {
     </header>
     <main class="flow">
       <Heading/>
+      <Notices/>
       <div class="workbench">
         <div class="card stack"><Legend/><Chart/><ZoomControls/></div>
         <VerdictPanel/>

@@ -7,6 +7,7 @@ import ../input/samples { Sample }
 import ../rules/findings { Stretch, examine }
 import ../rules/forecasts { Outlook }
 import ../rules/runs { find_runs }
+import ../words/format
 
 pub type Setting = F64 where 0.0 < it <= 1e12, "Enter a number of megabytes above 0."
 
@@ -24,7 +25,9 @@ pub live own: Dataset? = if @sample is none { @shown } else { @saved.found }
 
 pub live limit = @shown.limit
 live pasted = @shown.paste
-pub live recording = parse(@pasted).recording
+live parsed = parse(@pasted)
+pub live problem_count = @parsed.problems.size
+pub live recording = @parsed.recording
 pub live runs = find_runs(@recording)
 
 // Nothing is opened unless it has readings, so there's always a run.
@@ -67,5 +70,12 @@ fn open(dataset: Dataset, chosen: Sample?) {
 
 pub fn set_limit(megabytes: Setting?) {
   @shown.limit = megabytes
+  save()
+}
+
+pub fn add_restarts(times: [Int]) {
+  @shown.paste.restarts =
+    "{@shown.paste.restarts.trim()}\n{times.map(format.exact_moment).join("\n")}".trim()
+  cursors.reset()
   save()
 }

@@ -1,0 +1,30 @@
+import test_tabs { css }
+import ../helpers { inspect, ramp, sawtooth }
+
+with test_tabs
+
+const question = "The floor drops sharply on Mar 3 06:00. Did the process restart?"
+
+fn with_a_drop() -> Text { sawtooth(ramp(8, 500, 20) + ramp(8, 500, 10)) }
+
+test "a restart that wasn't listed can be added, and then splits the trend" {
+  tab = inspect(with_a_drop())
+  expect tab.is_visible(question)
+  tab.click("Yes, split the run there")
+  expect not tab.is_visible(question)
+  expect tab.texts(css(".value"))[0] == "+40 MB a day"
+  tab.click("Edit your data")
+  expect tab.value("Restart times") == "2026-03-03 06:00:00"
+}
+
+test "the question can be declined, but skipped lines stay in view" {
+  tab = inspect(with_a_drop() + "oops\n")
+  tab.click("No")
+  expect not tab.is_visible(question) and tab.count(css("#chart .restart")) == 0
+  expect tab.is_visible("Something was skipped on 1 line. Edit your data to see why.")
+}
+
+test "one high trough raises no question" {
+  tab = inspect(sawtooth(ramp(4, 500, 0) + [680] + ramp(4, 500, 0)))
+  expect tab.count(css("main .alert")) == 0
+}
