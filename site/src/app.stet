@@ -1,6 +1,8 @@
 import icons { Icon }
 import widgets/dialog
 import widgets/menus
+import widgets/toasts
+import widgets/tooltips
 import ./chart/chart { Chart }
 import ./chart/drag
 import ./chart/legend { Legend }
@@ -38,6 +40,8 @@ view Page() {
     </main>
     <PasteDialog/>
     <dialog.ConfirmDialog/>
+    <toasts.ToastList/>
+    <tooltips.Tooltips/>
   </div>
 }
 

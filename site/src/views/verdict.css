@@ -1,4 +1,5 @@
-.verdict { --gap: 0.9rem; align-content: start }
+.verdict { position: relative; --gap: 0.9rem; align-content: start }
+.copy { position: absolute; top: 0.6rem; right: 0.6rem }
 h2 { font-size: 1.3rem; line-height: 1.25 }
 .leak h2 { color: var(--limit) }
 

@@ -1,14 +1,35 @@
 // The panel that says what's found between the cursors.
+import icons { Icon }
+import widgets/toasts
 import ../rules/findings { Finding, Growth }
 import ../state/cursors
 import ../words/format
+import ../words/report { report }
 import ../words/summary
+
+action copy_report() {
+  skip if running
+
+  if await Clipboard.write(report(cursors.findings, cursors.traffic_percent)) {
+    toasts.show("Copied the findings.")
+  } else {
+    toasts.show("This browser wouldn't copy the findings.", kind: :error)
+  }
+}
 
 pub view VerdictPanel() {
   <aside class="card stack verdict" aria-label="Between the cursors">
     if cursors.finding is some(finding) {
       <Details finding={finding}/>
       if cursors.findings.size > 1 { <EachRun/> }
+      <button
+        class="copy icon ghost small"
+        aria-label="Copy the findings"
+        data-tip="Copy the findings"
+        on.click={copy_report()}
+      >
+        <Icon name={icons.clipboard_copy}/>
+      </button>
     } else {
       <h2>"No readings here"</h2>
       <p class="muted">"The cursors are in a gap between two runs."</p>

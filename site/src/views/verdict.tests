@@ -48,3 +48,17 @@ test "twice the traffic halves the time left" {
   expect tab.is_visible("At 200% of this traffic: 98.3k requests a day")
   expect tab.texts(css(".value")) == ["+48 MB a day", "Traffic", "Mar 8, 2026"]
 }
+
+test "the findings are copied with what they assume" {
+  tab = inspect(traffic_leak(), limit: "1100")
+  tab.type("Traffic to come", "200")
+  tab.click("Copy the findings")
+  expect tab.copied() == """
+    Run 1, 2026-03-01 03:00:00 to 2026-03-03 21:00:00 UTC
+    A leak that follows traffic
+    - The floor's slope: +48 MB a day. Give or take 0 MB, from 11 troughs.
+    - Growth follows: Traffic. +1 KB a request.
+    - Reaches the limit: Mar 8, 2026. 5 days after the last trough. The peaks touch it after 2.9 days.
+    - That's for a limit of 1,100 MB and 200% of this traffic.
+    """
+}

@@ -1,0 +1,29 @@
+// Writes findings as plain text, to paste into a bug report.
+import ./format
+import ./summary
+import ../rules/findings { Finding }
+
+pub fn report(findings: [Finding], traffic_percent: Int) -> Text {
+  findings.map(finding => lines_for(finding, traffic_percent).join("\n")).join("\n\n")
+}
+
+fn lines_for(finding: Finding, traffic_percent: Int) -> List<Text> {
+  (from, to) = (format.exact_moment(finding.stretch.from), format.exact_moment(finding.stretch.to))
+  var lines: List<Text> = [
+    "Run {finding.run_number}, {from} to {to} UTC",
+    summary.headline(finding),
+  ]
+  for fact in summary.facts(finding) { lines.push("- {fact.label}: {fact.value}. {fact.note}") }
+
+  if finding.forecast is some(forecast) {
+    traffic = if finding.floor?.driver == :traffic {
+      " and {traffic_percent}% of this traffic"
+    } else {
+      ""
+    }
+
+    lines.push("- That's for a limit of {format.size(forecast.limit)}{traffic}.")
+  }
+
+  lines + summary.cautions(finding).map(caution => "- {caution}")
+}
