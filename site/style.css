@@ -32,8 +32,9 @@ h1 .badge { margin-inline-start: 0.6rem; vertical-align: middle }
 
 .two-lines { display: grid; text-align: start }
 
+.settings { --gap: 0.5rem 1.25rem }
 .setting { display: flex; align-items: center; gap: 0.6rem; white-space: nowrap }
-.setting .input { width: 8rem }
+.setting .input { width: 7rem }
 
 /* The dialog for pasting */
 

@@ -1,3 +1,4 @@
+// The page's frame. The rules are in rules/, and the parts of the page are in chart/ and views/.
 import icons { Icon }
 import widgets/dialog
 import widgets/menus
@@ -10,11 +11,11 @@ import ./chart/viewport { ZoomControls }
 import ./input/samples { Sample }
 import ./state/source
 import ./views/comparison { Comparison }
+import ./views/heading { Heading }
 import ./views/notices { Notices }
 import ./views/paste_dialog { PasteDialog }
 import ./views/tables { Tables }
 import ./views/verdict { VerdictPanel }
-import ./words/format
 
 view Page() {
   <div class="shell" on.keydown.escape={drag.cancel()}>
@@ -70,32 +71,4 @@ view SampleMenu() {
       </menus.RadioItem>
     }
   </menus.Menu>
-}
-
-view Heading() {
-  readings = source.recording.readings.size.with_noun("reading", "readings")
-  runs = source.runs.size.with_noun("run", "runs")
-
-  <header>
-    <hgroup>
-      if source.sample is some(sample) {
-        <h1>"{sample.title} " <span class="badge">"Simulated sample"</span></h1>
-      } else {
-        <h1>"Your readings"</h1>
-      }
-      <p>"{readings} over {format.span(source.extent.length())}, in {runs}. Times are in UTC."</p>
-    </hgroup>
-    <label class="setting">
-      "Memory limit"
-      <span class="input">
-        <input
-          aria-label="Memory limit"
-          inputmode="decimal"
-          value={source.limit}
-          on.change={source.set_limit(value)}
-        />
-        <span>"MB"</span>
-      </span>
-    </label>
-  </header>
 }

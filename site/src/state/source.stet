@@ -11,7 +11,11 @@ import ../words/format
 
 pub type Setting = F64 where 0.0 < it <= 1e12, "Enter a number of megabytes above 0."
 
-pub data Dataset { paste: Paste = Paste {}, limit: Setting? = none }
+pub data Dataset {
+  paste: Paste = Paste {},
+  limit: Setting? = none,
+  smallest_clearing: Setting? = none,
+}
 
 pub Dataset is Json
 
@@ -24,11 +28,12 @@ var shown = dataset_of(:checkout)
 pub live own: Dataset? = if @sample is none { @shown } else { @saved.found }
 
 pub live limit = @shown.limit
+pub live smallest_clearing = @shown.smallest_clearing
 live pasted = @shown.paste
 live parsed = parse(@pasted)
 pub live problem_count = @parsed.problems.size
 pub live recording = @parsed.recording
-pub live runs = find_runs(@recording)
+pub live runs = find_runs(@recording, @smallest_clearing)
 
 // Nothing is opened unless it has readings, so there's always a run.
 pub live extent = Stretch { from: @runs[0].start(), to: @runs[@runs.size - 1].end() }
@@ -70,6 +75,11 @@ fn open(dataset: Dataset, chosen: Sample?) {
 
 pub fn set_limit(megabytes: Setting?) {
   @shown.limit = megabytes
+  save()
+}
+
+pub fn set_smallest_clearing(megabytes: Setting?) {
+  @shown.smallest_clearing = megabytes
   save()
 }
 

@@ -22,6 +22,7 @@ pub fn open() {
   own = source.own else Dataset {}
   if own.paste != @last_seen.paste { @draft.paste = own.paste }
   if own.limit != @last_seen.limit { @draft.limit = own.limit }
+  @draft.smallest_clearing = own.smallest_clearing
   @last_seen = own
   @is_open = true
 }
