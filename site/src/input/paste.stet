@@ -2,7 +2,7 @@
 import json { Json }
 import ./cells { Unit, parse_amount, parse_number, parse_time }
 import ./columns { find_columns, guess_unit, without_heading }
-import ./rows { Row, split_rows }
+import ./rows { Row, has_digit, split_rows }
 import ../rules/readings { Instant, Megabytes, Reading }
 import ../rules/runs { Recording }
 import ../rules/statistics { median }
@@ -40,7 +40,7 @@ pub fn parse(paste: Paste) -> Parsed {
   (columns, rows) = (find_columns(all_rows), without_heading(all_rows))
   parsed.unit = paste.unit else columns.unit else guess_unit(typical_number(rows, columns.memory))
   parsed.read_readings(rows, columns.memory)
-  parsed.read_restarts(without_heading(split_rows(paste.restarts)))
+  parsed.read_restarts(split_rows(paste.restarts))
 
   var counts = List<Count>()
   if not paste.requests.is_blank() {
@@ -92,19 +92,22 @@ fn Parsed.read_counts(edit self, part: Part, rows: [Row], column: Int) -> List<C
 
 // A line may have several restarts, and notes after the first, such as "deploy 41".
 fn Parsed.read_restarts(edit self, rows: [Row]) {
-  for row in rows {
+  for i, row in rows {
+    is_heading = i == 0 and not row.cells.any(text => has_digit(text))
+    if is_heading { continue }
     for column, text in row.cells {
       if parse_time(text) is some(at) {
         @recording.restarts.push(at)
-      } else if column == 0 or looks_like_a_date(text) {
+      } else if column == 0 or looks_like_a_time(text) {
         @complain(:restarts, row, column, "a time")
       }
     }
   }
 }
 
-fn looks_like_a_date(text: Str) -> Bool {
-  text.bytes.first() is some('0'..='9') and text.bytes.count(c => c is '-' | '/' | ':') >= 2
+fn looks_like_a_time(text: Str) -> Bool {
+  text.bytes.first() is some('0'..='9')
+    and (text.has(':') or text.bytes.count(c => c is '-' | '/') >= 2)
 }
 
 // Where several rows have the same time, the first is kept.

@@ -62,7 +62,13 @@ test "restarts may have notes, and may share a line" {
 }
 
 test "a restart that can't be read is never skipped" {
-  restarts = each("Mar 4 05:06", "2026-03-04 05:06 PM", "2026-03-04, 2026-03-44")
+  restarts = each(
+    "Mar 4 05:06",
+    "2026-03-04 05:06 PM",
+    "2026-03-04, 2026-03-44",
+    "[2026-03-04T05:06Z]",
+    "2026-03-04,05:06",
+  )
   expect not parse(Paste { readings: "2026-03-04,5\n2026-03-05,6", restarts }).can_be_inspected()
 }
 

@@ -33,7 +33,7 @@ fn split_at(line: Str, separator: csv.Separator) -> List<Text> {
 fn split_at_spaces(line: Str) -> List<Text> {
   var cells = List<Text>()
   for word in line.words() {
-    if cells.size > 0 and continues_cell(word) {
+    if cells.last() is some(last) and has_digit(last) and continues_cell(word) {
       cells[cells.size - 1] += " {word}"
     } else {
       cells.push(word)
@@ -47,7 +47,9 @@ fn split_at_spaces(line: Str) -> List<Text> {
 // as PST with its time gets that time refused, where dropping it would shift the time unnoticed.
 fn continues_cell(word: Str) -> Bool {
   is_clock_time = word.find(':') is some(1..=3)
-  is_offset = word.size == 5 and word[0] is '+' | '-'
+  is_offset = word.size is 3 | 5 and word[0] is '+' | '-'
   is_abbreviation = word.size <= 4 and word.bytes.all(c => c is 'A'..='Z' | 'i' | 'k')
   is_clock_time or is_offset or is_abbreviation or word == "am" or word == "pm"
 }
+
+pub fn has_digit(cell: Str) -> Bool { cell.bytes.any(c => c.is_digit()) }

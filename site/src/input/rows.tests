@@ -23,3 +23,7 @@ test "rows keep their line numbers past blank lines and comments" {
 }
 
 test "a line with a broken quote stays whole" { expect cells("\"a,b") == ["\"a,b"] }
+
+test "a heading in capitals keeps its columns" {
+  expect cells("TIME RSS REQS") == ["TIME", "RSS", "REQS"]
+}
