@@ -16,6 +16,7 @@ svg text {
 .restart { stroke: var(--muted-foreground); stroke-dasharray: 2 4 }
 
 .dots { stroke: var(--mark); stroke-width: 6; stroke-linecap: round }
+.dots.crowded { stroke-width: 2.5 }
 .role-steady { --mark: var(--steady) }
 .role-warm_up { --mark: var(--warm-up) }
 .role-stray, .role-partial { --mark: var(--sawtooth) }

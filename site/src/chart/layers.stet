@@ -33,9 +33,16 @@ pub view Sawtooth(runs: [Run], frame: Frame) {
 }
 
 pub view TroughDots(runs: [Run], frame: Frame) {
+  visible = runs.flat_map(run => run.troughs.filter(trough => frame.window.has(trough.reading.at)))
+
   for role in Role.all {
-    troughs = runs.flat_map(run => run.troughs.filter(trough => trough.role == role))
-    <path class="dots role-{role.name}" d={dots_at(paths.trough_spots(troughs, frame))}/>
+    spots =
+      visible.filter(trough => trough.role == role).map(it => paths.spot_of(it.reading, frame))
+    <path
+      class="dots role-{role.name}"
+      class.crowded={visible.size > paths.crowd}
+      d={dots_at(spots)}
+    />
   }
 }
 

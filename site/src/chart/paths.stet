@@ -3,9 +3,11 @@ import ./frame { Frame }
 import ../rules/floors { Floor }
 import ../rules/readings { Reading, minute }
 import ../rules/traffic { Total, total_at }
-import ../rules/troughs { Trough }
 
 pub data Spot { x: F64, y: F64 }
+
+// More dots than this are drawn small, or they would run together.
+pub const crowd = 400
 
 pub fn line_through(spots: [Spot]) -> Text {
   if spots.is_empty() { "" } else { "M" + spots.map(written).join("L") }
@@ -43,11 +45,6 @@ pub fn sawtooth_spots(readings: [Reading], frame: Frame) -> List<Spot> {
   }
 
   spots
-}
-
-pub fn trough_spots(troughs: [Trough], frame: Frame) -> List<Spot> {
-  visible = troughs.filter(trough => frame.window.has(trough.reading.at))
-  visible.map(trough => spot_of(trough.reading, frame))
 }
 
 pub fn floor_spots(floor: Floor, frame: Frame) -> List<Spot> {

@@ -62,7 +62,7 @@ view Plot(
   ...figure,
 ) {
   (troughs, fitted) = place(points, fit)
-  misses = List.filled_by(troughs.size, i => line_through([troughs[i], fitted[i]]))
+  is_crowded = troughs.size > paths.crowd
 
   <figure class="card" ...>
     <figcaption class="row">
@@ -76,8 +76,11 @@ view Plot(
       role="img"
       aria-label="Troughs and their line"
     >
-      <path class="misses" d={misses.join("")}/>
-      <path class="dots role-steady" d={dots_at(troughs)}/>
+      if not is_crowded {
+        misses = List.filled_by(troughs.size, i => line_through([troughs[i], fitted[i]]))
+        <path class="misses" d={misses.join("")}/>
+      }
+      <path class="dots role-steady" class.crowded={is_crowded} d={dots_at(troughs)}/>
       <path class="floor" d={line_through([fitted[0], fitted[fitted.size - 1]])}/>
     </svg>
     <div class="row figures"><span>"0"</span><span class="extent end">{extent}</span></div>
