@@ -25,10 +25,12 @@ main.flow { max-width: 88rem }
 
 .workbench > .stack:first-child { --gap: 0.6rem; align-content: start }
 .zoom { font-size: 0.82rem }
-.zoom > :first-child { flex: 1 1 14rem }
+.zoom > div { flex: 1 1 12rem }
 .zoom label { font-size: inherit }
 
 h1 .badge { margin-inline-start: 0.6rem; vertical-align: middle }
+
+.method { --column-width: 14rem }
 
 .two-lines { display: grid; text-align: start }
 

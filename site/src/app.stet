@@ -12,6 +12,7 @@ import ./input/samples { Sample }
 import ./state/source
 import ./views/comparison { Comparison }
 import ./views/heading { Heading }
+import ./views/method { Method }
 import ./views/notices { Notices }
 import ./views/paste_dialog { PasteDialog }
 import ./views/tables { Tables }
@@ -33,11 +34,19 @@ view Page() {
       <Heading/>
       <Notices/>
       <div class="workbench">
-        <div class="card stack"><Legend/><Chart/><ZoomControls/></div>
+        <div class="card stack">
+          <div class="row">
+            <Legend/>
+            <small class="muted end">"Drag a cursor, sweep a stretch or click a run."</small>
+          </div>
+          <Chart/>
+          <ZoomControls/>
+        </div>
         <VerdictPanel/>
       </div>
       <Comparison/>
       <Tables/>
+      <Method/>
     </main>
     <PasteDialog/>
     <dialog.ConfirmDialog/>

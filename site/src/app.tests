@@ -31,3 +31,33 @@ test "a month of readings by the minute, each at a random point of its tooth, sh
   expect tab.texts(css(".verdict h2")) == ["A leak"] and slope.is_near(10.0, 0.2)
   expect tab.count(css("main .alert")) == 0
 }
+
+test "odd but readable data is drawn, and gets no forecast" {
+  set_time_limit(120s)
+  readings = each(
+    "1772323200000,0\n1772323200001,0",
+    "1970-01-01,5,0\n9999-12-31,1000000000000 MB,0",
+    "2026-03-01,0.001\n2026-03-03,0.002",
+  )
+
+  tab = inspect(readings, restarts: "2026-03-02\n2026-03-02", limit: "")
+  tab.click("Zoom to cursors")
+  tab.click("Magnify the floor")
+  expect tab.is_visible("No forecast") and tab.count(css("#chart .size-tick")) > 0
+  expect tab.count(css("[d*=NaN], [d*=inf]")) == 0
+}
+
+test "the page and its dialog fit a phone" {
+  tab = open_tab("/")
+  tab.resize(340, 700)
+  expect not tab.overflows_horizontally(css("html"))
+  tab.click("Paste your data")
+  expect not tab.overflows_horizontally(css("dialog"))
+}
+
+test "random use never breaks the page" {
+  set_time_limit(120s)
+  tab = open_tab("/")
+  tab.run_random_steps(60)
+  expect tab.count(css("#chart")) == 1
+}

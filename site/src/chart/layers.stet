@@ -85,7 +85,11 @@ pub view LimitLine(limit: F64, frame: Frame) {
   if arrow == "" {
     <line class="limit" x1={frame.left} x2={frame.right} y1={frame.y(limit)} y2={frame.y(limit)}/>
   }
-  <text class="limit-label" x={frame.left + 8.0} y={y + 15.0}>
+  <text
+    class="limit-label"
+    x={frame.left + 8.0}
+    y={if y - frame.top() > 18.0 { y - 6.0 } else { y + 15.0 }}
+  >
     "Limit {format.size(limit)}{arrow}"
   </text>
 }

@@ -72,6 +72,7 @@ fn zoom_to_cursors() {
 
 pub view ZoomControls() {
   <div class="row zoom">
+    <span class="muted">"Zoom"</span>
     <range_slider.Slider
       aria-label="Times shown"
       low_label="Earliest shown"

@@ -1,4 +1,5 @@
 figure { display: grid; gap: 0.5rem; margin: 0 }
+figcaption { min-height: 1.6rem }
 h3 { color: var(--foreground) }
 svg { width: 100%; height: 13rem; overflow: visible; border-bottom: 1px solid var(--border) }
 path { vector-effect: non-scaling-stroke }

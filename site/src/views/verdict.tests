@@ -26,6 +26,7 @@ test "an even leak under uneven requests follows time, and its date follows the 
 }
 
 test "too few troughs, a level floor and a falling floor get no forecast" {
+  set_time_limit(120s)
   (troughs, reason) = each(
     (ramp(5, 500, 10), "A floor takes 6 troughs, and this stretch has 5 to fit."),
     (ramp(12, 500, 0), "The slope is too slight to tell from level."),

@@ -28,9 +28,13 @@ table leak_headline(driver: Driver) -> Str {
 
 fn level_headline(finding: Finding) -> Text {
   jumps = finding.floor.map(floor => floor.jumps().size) else 0
-  if jumps == 1 { return "A one-time jump, and no leak" }
-  if jumps > 1 { return "{jumps} jumps, and no leak" }
-  if finding.growth().warm_up > 0.0 { "A warm-up, and no leak" } else { "The floor is level" }
+  if jumps == 1 { return "A one-time jump, and no sign of a leak" }
+  if jumps > 1 { return "{jumps} jumps, and no sign of a leak" }
+  if finding.growth().warm_up > 0.0 {
+    "A warm-up, and no sign of a leak"
+  } else {
+    "The floor is level"
+  }
 }
 
 pub fn facts(finding: Finding) -> List<Fact> {

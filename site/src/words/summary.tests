@@ -20,8 +20,9 @@ fn leak() -> List<F64> { ramp(11, 500.0, 10.0) }
 test "a level floor's headline names what did make it grow" {
   level = ramp(8, 500.0, 0.0)
   expect headline(finding_for(level)) == "The floor is level"
-  expect headline(finding_for([200.0, 400.0] + level)) == "A warm-up, and no leak"
-  expect headline(finding_for(level + ramp(8, 700.0, 0.0))) == "A one-time jump, and no leak"
+  expect headline(finding_for([200.0, 400.0] + level)) == "A warm-up, and no sign of a leak"
+  expect headline(finding_for(level + ramp(8, 700.0, 0.0)))
+    == "A one-time jump, and no sign of a leak"
 }
 
 test "a limit may be far, near, passed, out of sight or missing" {
