@@ -32,7 +32,7 @@ h1 .badge { margin-inline-start: 0.6rem; vertical-align: middle }
 
 .method { --column-width: 14rem }
 
-.two-lines { display: grid; text-align: start }
+.two-lines { display: grid; padding-block: 0.35rem; text-align: start }
 
 .settings { --gap: 0.5rem 1.25rem }
 .setting { display: flex; align-items: center; gap: 0.6rem; white-space: nowrap }

@@ -10,7 +10,7 @@ test "a leak in step with the requests follows traffic" {
   expect tab.texts(css(".note")) == [
     "Give or take 0 MB, from 11 troughs.",
     "+1 KB a request.",
-    "10 days after the last trough. The peaks touch it after 5.8 days.",
+    "10 days after the last fitted trough. The peaks touch it after 5.8 days.",
   ]
 }
 
@@ -59,7 +59,7 @@ test "the findings are copied with what they assume" {
     A leak that follows traffic
     - The floor's slope: +48 MB a day. Give or take 0 MB, from 11 troughs.
     - Growth follows: Traffic. +1 KB a request.
-    - Reaches the limit: Mar 8, 2026. 5 days after the last trough. The peaks touch it after 2.9 days.
+    - Reaches the limit: Mar 8, 2026. 5 days after the last fitted trough. The peaks touch it after 2.9 days.
     - That's for a limit of 1,100 MB and 200% of this traffic.
     """
 }

@@ -113,7 +113,7 @@ fn time_left(forecast: Forecast) -> Text {
     "after {format.duration(forecast.peak_days())}"
   }
 
-  "{format.duration(forecast.days())} after the last trough{range}. The peaks touch it {peaks}."
+  "{format.duration(forecast.days())} after the last fitted trough{range}. The peaks touch it {peaks}."
 }
 
 fn why_no_forecast(finding: Finding) -> Text {

@@ -27,7 +27,7 @@ test "a level floor's headline names what did make it grow" {
 
 test "a limit may be far, near, passed, out of sight or missing" {
   expect last_fact(finding_for(leak()))
-    == "Reaches the limit: Feb 7, 1970. 35 days after the last trough. The peaks touch it after 10 days."
+    == "Reaches the limit: Feb 7, 1970. 35 days after the last fitted trough. The peaks touch it after 10 days."
   expect limit_fact(finding_for(leak(), limit: 620.0)).value == "Jan 4, 1970 06:00"
   expect last_fact(finding_for(leak(), limit: 590.0))
     == "Reaches the limit: Already. The floor is at 600 MB."
