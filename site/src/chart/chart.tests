@@ -78,3 +78,15 @@ test "pointing near a trough or a peak shows the reading that it is" {
   tab.hover("Samples")
   expect tab.count(css(".readout")) == 0
 }
+
+test "warm-up, strays and restarts are drawn where they are" {
+  troughs = [200, 400] + ramp(6, 500, 0) + [600] + ramp(5, 500, 0)
+  tab = inspect(sawtooth(troughs), restarts: "{time_at(83)}")
+  expect read_off(tab, "#chart .role-warm_up") == [(6, 200), (12, 400)]
+  expect read_off(tab, "#chart .role-stray") == [(54, 600)]
+
+  // The last two troughs are at 72 and 78 hours.
+  last = spots(tab, "#chart .role-steady").reversed()
+  restart_x = last[0].x + (last[0].x - last[1].x) * 5.0 / 6.0
+  expect number_in(tab, css("#chart .restart"), "x1").is_near(restart_x, 0.3)
+}

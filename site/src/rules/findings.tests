@@ -18,6 +18,12 @@ test "a leak of 40 MB a day, with 1,400 MB to go, has 35 days left" {
   expect forecast.peak_days() == 10.0
 }
 
+test "more traffic doesn't hurry a leak that isn't known to follow it" {
+  runs = find_runs(Recording { readings: sawtooth(ramp(11, 500.0, 10.0)) })
+  finding = examine(runs, always, Outlook { limit: 2000.0, traffic: 2.0 })[0]
+  expect finding.forecast.map(it => it.days()) == 35.0
+}
+
 test "a floor that is already over the limit has no time left" {
   expect finding_for(ramp(11, 500.0, 10.0), limit: 550.0).forecast.map(it => it.days()) == 0.0
 }

@@ -40,6 +40,7 @@ test "too few troughs, a level floor and a falling floor get no forecast" {
 test "the growth is divided among warm-up, jumps and the trend" {
   tab = inspect(sawtooth([200, 400] + ramp(8, 500, 1) + ramp(8, 758, 1)))
   expect tab.texts(css(".growth .number")) == ["+300 MB", "+250 MB", "+15 MB"]
+  expect tab.attribute(css(".bar-trend"), "style") == "width: 5%;"
   expect tab.texts(css(".jump-label")) == ["+250 MB"]
 }
 
@@ -48,6 +49,10 @@ test "twice the traffic halves the time left" {
   tab.type("Traffic to come", "200")
   expect tab.is_visible("At 200% of this traffic: 98.3k requests a day")
   expect tab.texts(css(".value")) == ["+48 MB a day", "Traffic", "Mar 8, 2026"]
+
+  tab.click("Samples")
+  tab.click("Checkout API")
+  expect tab.value("Traffic to come") == "100"
 }
 
 test "the findings are copied with what they assume" {
@@ -62,4 +67,13 @@ test "the findings are copied with what they assume" {
     - Reaches the limit: Mar 8, 2026. 5 days after the last fitted trough. The peaks touch it after 2.9 days.
     - That's for a limit of 1,100 MB and 200% of this traffic.
     """
+}
+
+test "a rough floor's forecast starts from its line, and has a wide range" {
+  // The line ends at 550 MB. Its margin is 3.9 standard errors of 9.56 MB a day.
+  tab = inspect(sawtooth([510, 500, 520, 530, 530, 560]), limit: "950")
+  expect tab.texts(css(".value")) == ["+40 MB a day", "Can't tell", "Mar 12, 2026"]
+  expect tab.is_visible("Give or take 37.3 MB, from 6 troughs.")
+  expect tab.texts(css(".note"))[2]
+    .starts_with("10 days after the last fitted trough (5.2 days to 148 days).")
 }
