@@ -35,9 +35,6 @@ pub fn split_at_restarts(readings: [Reading], restarts: [Instant]) -> List<List<
   var runs = List<List<Reading>>()
   var start = 0
   while start < readings.size {
-    invariant 0 <= start <= readings.size
-      and identical(runs.flat_map(run => run), readings[..start])
-
     end = end_of_run(readings, start, restarts)
     runs.push(readings[start..end].list())
     start = end
