@@ -20,6 +20,13 @@ pub fn ramp(count: Int, from: F64, step: F64) -> List<F64> {
   List.filled_by(count, i => from + step * F64(i))
 }
 
+// Starts at 500 MB, and for each leg adds that many troughs, which each gain that many megabytes.
+pub fn bent(legs: [(Int, F64)]) -> List<F64> {
+  var heights: List<F64> = [500.0]
+  for (count, gain) in legs { heights.extend(ramp(count, heights[heights.size - 1] + gain, gain)) }
+  heights
+}
+
 // Moves each height by up to `size` megabytes either way.
 pub fn with_noise(heights: [F64], size: F64, seed: Int) -> List<F64> {
   var dice = random.new(seed)

@@ -1,0 +1,63 @@
+import ../rules/findings { Stretch, examine }
+import ../rules/forecasts { Outlook }
+import ../rules/helpers { bent }
+import ../rules/readings { Reading, hour }
+import ../rules/runs { Recording, find_runs }
+
+// Troughs are four hours apart, and are counted from midnight UTC on December 1, 2026.
+fn time_of(trough: Int) -> Int { 1_796_083_200_000 + 4 * trough * hour }
+
+fn finding_for(heights: [F64], until: Int = 999) -> Finding {
+  var readings = List<Reading>()
+  for i, height in heights {
+    readings.push(Reading { at: time_of(i + 1) - 2 * hour, megabytes: height + 200.0 })
+    readings.push(Reading { at: time_of(i + 1), megabytes: height })
+  }
+
+  last = readings[readings.size - 1]
+  readings.push(Reading { at: last.at + 2 * hour, megabytes: last.megabytes + 200.0 })
+  stretch = Stretch { from: 0, to: time_of(until) }
+  examine(find_runs(Recording { readings }), stretch, Outlook { limit: 2048.0 })[0]
+}
+
+fn gist(finding: Finding) -> Text {
+  "{summary.headline(finding)} | {summary.facts(finding).map(fact => fact.value).join(" | ")}"
+}
+
+test "a leak that begins or quickens late is measured from then, and has no jump" {
+  (heights, expected) = each(
+    (bent([(47, 0.0), (36, 10.0)]), "A leak | +60 MB a day | Can't tell | Jan 3, 2027"),
+    (bent([(71, 0.0), (12, 50.0)]), "A leak | +300 MB a day | Can't tell | Dec 18, 2026"),
+    (bent([(41, 0.0), (42, 10.0)]), "A leak | +60 MB a day | Can't tell | Jan 2, 2027"),
+    (
+      bent([(59, 1.0), (24, 11.0)]).map(height => height + 1.0),
+      "A leak | +66 MB a day | Can't tell | Jan 2, 2027",
+    ),
+  )
+
+  finding = finding_for(heights)
+  expect gist(finding) == expected
+  expect finding.troughs.all(trough => trough.level == 0 and trough.role == :steady)
+}
+
+test "a late leak is found under a wobble" {
+  var heights = bent([(47, 0.0), (36, 10.0)])
+  for i in 0..heights.size by 2 { heights[i] += 4.0 }
+  expect finding_for(heights).forecast is some(forecast) and 57.0 <= forecast.per_day <= 63.0
+}
+
+test "the floor is level up to where a late leak begins" {
+  expect gist(finding_for(bent([(47, 0.0), (36, 10.0)]), until: 48))
+    == "The floor is level | 0 MB a day | No forecast"
+}
+
+test "a climb that has stopped gets no forecast" {
+  finding = finding_for(bent([(47, 0.0), (18, 10.0), (18, 0.0)]))
+  expect summary.headline(finding) == "It grew, and has leveled off" and finding.forecast is none
+}
+
+test "a late step is still a one-time jump" {
+  finding = finding_for(bent([(71, 0.0), (1, 300.0), (11, 0.0)]))
+  expect gist(finding) == "A one-time jump, and no sign of a leak | 0 MB a day | No forecast"
+  expect finding.growth().jumps == 300.0
+}
