@@ -1,4 +1,4 @@
-import ./helpers { ramp, sawtooth, warming, with_noise }
+import ./helpers { bent, ramp, sawtooth, warming, with_noise }
 import ./readings { Reading, day, hour }
 import ./runs { Recording, find_runs }
 import ./traffic { Total }
@@ -101,4 +101,73 @@ test "any readings at all give findings whose figures are finite" (rows: List<(u
       expect 0.0 <= forecast.soonest_days() <= forecast.days() <= forecast.latest_days() < 1e30
     }
   }
+}
+
+// This is what a run may have been through before the part that a test is about.
+type Past = nothing | warm_up | jump | drop | climb | fall | bump
+
+fn legs_of(past: Past) -> List<(Int, F64)> {
+  match past {
+    :nothing => []
+    :warm_up => [(1, 160.0), (1, 80.0), (1, 40.0), (1, 20.0), (1, 10.0)]
+    :jump => [(12, 0.0), (1, 300.0)]
+    :drop => [(12, 0.0), (1, -200.0)]
+    :climb => [(12, 0.0), (12, 10.0)]
+    :fall => [(20, -5.0)]
+    :bump => [(12, 0.0), (10, 10.0), (10, -10.0)]
+  }
+}
+
+// The troughs are six hours apart, so a gain at each is a quarter of that in a day.
+type Gain = Int where 1 <= it <= 100
+type Rest = Int where 12 <= it <= 2000
+type Length = Int where 6 <= it <= 100
+
+fn has_jump(troughs: [Trough]) -> Bool {
+  troughs.any(trough => trough.level != troughs[0].level or trough.role == :stray)
+}
+
+test "a floor that ends in a steady climb is a leak at that pace, whatever came before" (
+  past: Past,
+  rest: Rest,
+  length: Length,
+  gain: Gain,
+) {
+  finding = finding_for(bent(legs_of(past) + [(rest, 0.0), (length, F64(gain))]))
+  expect finding.forecast is some(forecast) and forecast.per_day.is_near(4.0 * F64(gain), 0.01)
+}
+
+test "a climb that's well clear of its noise is never called level" (
+  past: Past,
+  rest: Rest,
+  length: Length,
+  gain: Gain,
+  seed: u8,
+) {
+  heights = bent(legs_of(past) + [(rest, 0.0), (length, F64(gain))])
+  expect finding_for(with_noise(heights, 0.2 * F64(gain), seed)).verdict == :rising
+}
+
+test "an even climb that has stopped is no jump, and gets no forecast" (
+  past: Past,
+  rest: Rest,
+  length: Length,
+  gain: Gain,
+  after: Length,
+) {
+  // Three troughs are enough for the climb, and for the stop.
+  finding =
+    finding_for(bent(legs_of(past) + [(rest, 0.0), (length - 3, F64(gain)), (after - 3, 0.0)]))
+  expect finding.forecast is none
+  expect not has_jump(finding.troughs.last_items(length + after))
+}
+
+test "a leak that doubles or halves its pace is forecast at the new one" (
+  before: Length,
+  after: Length,
+  gain: Gain,
+) {
+  now = each(2.0, 0.5) * F64(gain)
+  finding = finding_for(bent([(before, F64(gain)), (after, now)]))
+  expect finding.forecast is some(forecast) and forecast.per_day.is_near(4.0 * now, 0.01)
 }
