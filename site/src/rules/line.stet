@@ -70,3 +70,39 @@ fn wander_factor(misses: [F64]) -> F64 {
   likeness = (products / squares).clamp(0.0, 0.95)
   ((1.0 + likeness) / (1.0 - likeness)).sqrt()
 }
+
+// `height` is the line's at its last point, and `squares` adds up the squares of the misses.
+pub data Fit { slope: F64, height: F64, squares: F64, spare_points: Int }
+
+// Unlike a line's scatter, this allows for how closely a line can hug a few points by chance.
+pub fn Fit.noise(self) -> F64 { (@squares / F64(max(1, @spare_points))).sqrt() }
+
+// Fits the first point, the first two and so on, as `fit_line` would, but all in one pass.
+pub fn running_fits(points: [Point]) -> List<Fit> {
+  var fits = List<Fit>()
+
+  // The means are those of the latest level, and the sums of products cover all the levels.
+  var levels = 0, count = 0.0, mean_x = 0.0, mean_y = 0.0, xx = 0.0, xy = 0.0, yy = 0.0
+  for i, point in points {
+    if i == 0 or point.level != points[i - 1].level {
+      (levels, count, mean_x, mean_y) = (levels + 1, 0.0, point.x, point.y)
+    }
+
+    (dx, dy) = (point.x - mean_x, point.y - mean_y)
+    count += 1.0
+    mean_x += dx / count
+    mean_y += dy / count
+    xx += dx * (point.x - mean_x)
+    xy += dx * (point.y - mean_y)
+    yy += dy * (point.y - mean_y)
+    slope = if xx > 1e-12 { xy / xx } else { 0.0 }
+    fits.push(Fit {
+      slope,
+      height: mean_y + slope * (point.x - mean_x),
+      squares: max(0.0, yy - slope * xy),
+      spare_points: i - levels,
+    })
+  }
+
+  fits
+}

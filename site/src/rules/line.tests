@@ -40,3 +40,16 @@ test "a line is only clearly closer when the gap is more than chance" {
   expect not perfect.is_clearly_closer(perfect)
   expect not rough.is_clearly_closer(rougher)
 }
+
+test "each running fit is the line through the points so far" (ys: List<u8>, new_level_at: u8) {
+  points = List.filled_by(ys.size, i => {
+    Point { x: F64(i * i), y: F64(ys[i]), level: Int(i >= new_level_at) }
+  })
+
+  for i, fit in running_fits(points) {
+    line = fit_line(points[..=i]) else continue
+    expect fit.slope.is_near(line.slope, 1e-6) and fit.height.is_near(line.heights[i], 1e-6)
+    expect fit.squares.is_near(line.scatter.powi(2) * F64(i + 1), 1e-4)
+    expect fit.spare_points == line.spare_points
+  }
+}
