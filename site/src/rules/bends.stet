@@ -1,0 +1,175 @@
+// Finds where the floor plainly changes pace. It cuts the troughs into straight pieces, and keeps
+// the cuts at which the lines on either side part by far more than the noise.
+import ./clearings { find_clearings }
+import ./floors { fewest_troughs, points_by_time, points_by_traffic }
+import ./line { Fit, Point, running_fits }
+import ./statistics { median }
+import ./troughs { Trough }
+
+// A pace has to last for this many troughs after the one where it begins.
+pub const shortest_pace = 3
+
+// A change is plain if the lines part by this many times the noise.
+const plain = 7.0
+
+// The trough at this time ends one pace and begins the next.
+pub data Bend { at: Int, is_faster: Bool }
+
+// These are the lines on either side of the trough at `place`, and `reach` is the shorter's length.
+type Corner { place: Int, before: Fit, after: Fit, reach: F64 }
+
+pub fn find_bends(troughs: [Trough]) -> List<Bend> {
+  if troughs.size <= 2 * shortest_pace { return [] }
+
+  // A change has to move the floor by a thousandth, as any slope does.
+  noise = max(typical_noise(troughs), 0.001 * troughs[troughs.size - 1].megabytes() / plain)
+  bends = bends_clear_of(troughs, noise)
+  if bends.is_empty() { return bends }
+
+  // A daily or weekly rhythm bends the floor over and over, and counts as noise.
+  rhythm = max(noise_of_waves(troughs), noise_of_swings(troughs, bends))
+  if rhythm > noise { bends_clear_of(troughs, rhythm) } else { bends }
+}
+
+// A floor comes in waves if its large falls are all gradual, and two take a good part of the
+// stretch.
+fn noise_of_waves(troughs: [Trough]) -> F64 {
+  var top = troughs[0].reading, height = 0.0
+  for trough in troughs {
+    if trough.megabytes() > top.megabytes { top = trough.reading }
+    height = max(height, top.megabytes - trough.megabytes())
+  }
+
+  // The top is added so that a fall which is still going on counts too.
+  falls = find_clearings(troughs.map(trough => trough.reading) + [top], 0.6 * height)
+  for fall in falls {
+    for i in fall.peak..fall.low {
+      if troughs[i].megabytes() - troughs[i + 1].megabytes() > height / 2.0 { return 0.0 }
+    }
+  }
+
+  long_falls = falls.count(fall => 16 * (fall.low - fall.peak) >= troughs.size)
+  if long_falls >= 2 { height / 2.0 } else { 0.0 }
+}
+
+// A pace swings if it has gone back and forth five times, and hasn't settled since.
+fn noise_of_swings(troughs: [Trough], bends: [Bend]) -> F64 {
+  if bends.chunks_by(bend => bend.is_faster).size < 5 { return 0.0 }
+  places = bends.map(bend => troughs.partition_point(trough => trough.reading.at < bend.at))
+  lengths = List.filled_by(places.size, i => (places.get(i + 1) else troughs.size) - places[i])
+  longest = lengths[..lengths.size - 2].max() else 0
+  if lengths.last_items(2).any(length => length >= 2 * longest) { return 0.0 }
+
+  // The sides of a swing part by about seven times its scatter, so it has to count for more.
+  1.5 * median(List.filled_by(places.size - 2, i => noise_of(troughs[places[i]..=places[i + 2]])))
+}
+
+// Works back from the end, and compares each piece with all that follows it up to the next bend.
+// So the treads of a staircase make one climb.
+fn bends_clear_of(troughs: [Trough], noise: F64) -> List<Bend> {
+  starts = piece_starts(troughs, noise)
+  var bends = List<Bend>()
+  var end = troughs.size
+  for i in reverse 1..starts.size {
+    start = max(0, min(starts[i - 1], starts[i] - shortest_pace))
+    corner = best_corner_near(troughs[start..end], starts[i] - start) else continue
+    if not corner.is_bend(noise) { continue }
+    end = start + corner.place + 1
+    is_faster = corner.after.slope > corner.before.slope
+    bends.push(Bend { at: troughs[end - 1].reading.at, is_faster })
+  }
+
+  bends.reversed()
+}
+
+// This is the rule. A few troughs say little about their noise, so they have to clear it by more.
+fn Corner.is_bend(self, noise: F64) -> Bool {
+  times = plain + 24.0 / F64(max(1, @before.spare_points + @after.spare_points))
+  if @parting() <= times * max(noise, max(@before.noise(), @after.noise())) { return false }
+
+  // A pace that's too new for a floor would cost a leak its forecast, so it has to differ more.
+  is_too_new = @after.spare_points + 2 < fewest_troughs
+  @turn() >= (if is_too_new { 0.75 } else { 0.25 }) * @steepest()
+}
+
+fn Corner.steepest(self) -> F64 { max(@before.slope.abs(), @after.slope.abs()) }
+fn Corner.turn(self) -> F64 { (@after.slope - @before.slope).abs() }
+fn Corner.parting(self) -> F64 { @turn() * @reach }
+fn Corner.gap(self) -> F64 { (@after.height - @before.height).abs() }
+fn Corner.squares(self) -> F64 { @before.squares + @after.squares }
+
+// A cut may be a few troughs off, so this looks for where the two lines fit best and also meet.
+// A pace that begins with a jump is measured from after the jump.
+fn best_corner_near(troughs: [Trough], cut: Int) -> Corner? {
+  near = corners(troughs).filter(corner => {
+    shortest_pace <= corner.place < troughs.size - shortest_pace
+      and (corner.place - cut).abs() <= shortest_pace
+  })
+
+  near.min_by(corner => {
+    is_before_jump = troughs[corner.place].level != troughs[corner.place + shortest_pace].level
+    (is_before_jump, corner.squares() + 0.5 * corner.gap().powi(2))
+  })
+}
+
+// Cuts where two lines fit best, and goes on cutting each side until it's straight.
+fn piece_starts(troughs: [Trough], least_noise: F64) -> List<Int> {
+  var starts: List<Int> = [0]
+  var pieces: List<(Int, Int, F64)> = [(0, troughs.size, least_noise)]
+  while pieces.pop() is some((start, end, noise_around)) {
+    piece = troughs[start..end]
+
+    // A piece may be noisier than the rest, but in a short one the bends would pass for noise.
+    noise = if piece.size < 16 { noise_around } else { max(noise_around, typical_noise(piece)) }
+    cuts = corners(piece).filter(corner => corner.parting() + corner.gap() > plain * noise)
+    cut = start + (cuts.min_by(corner => corner.squares()) else continue).place
+    starts.push(cut)
+    pieces.extend([(start, cut + 1, noise), (cut, end, noise)])
+  }
+
+  starts.sorted()
+}
+
+// Gives a corner for each trough but the first and the last.
+fn corners(troughs: [Trough]) -> List<Corner> {
+  by_time = corners_along(points_by_time(troughs))
+  by_traffic = corners_along(points_by_traffic(troughs))
+  if by_traffic.size < by_time.size { return by_time }
+  List.filled_by(by_time.size, i => straighter(by_time[i], by_traffic[i]))
+}
+
+// A quiet weekend bends a floor against time, and not against traffic, or the other way about. So
+// the straighter of the two counts, unless it fits much worse.
+fn straighter(one: Corner, other: Corner) -> Corner {
+  (mild, sharp) = if one.parting() <= other.parting() { (one, other) } else { (other, one) }
+  if mild.squares() > 2.0 * sharp.squares() + 1e-4 { sharp } else { mild }
+}
+
+fn corners_along(points: [Point]) -> List<Corner> {
+  (forward, backward) = (running_fits(points), running_fits(points.reversed()))
+  last = points.size - 1
+  List.filled_by(max(0, points.size - 2), i => {
+    place = i + 1
+    reach = min(points[place].x - points[0].x, points[last].x - points[place].x)
+    Corner { place, before: forward[place], after: backward[last - place], reach }
+  })
+}
+
+// This is the middle one of up to seven parts, so that those with a bend in them don't count. In
+// case most have one, it's at most twice the lower quartile.
+fn typical_noise(troughs: [Trough]) -> F64 {
+  parts = (troughs.size / (shortest_pace + 1)).clamp(1, 7)
+  noises = List.filled_by(parts, i => {
+    noise_of(troughs[troughs.size * i / parts..troughs.size * (i + 1) / parts])
+  })
+
+  sorted = noises.sorted()
+  min(sorted[(parts - 1) / 2], 2.0 * sorted[parts / 4])
+}
+
+// Measures how far troughs miss one line, against time or traffic, whichever fits better.
+fn noise_of(troughs: [Trough]) -> F64 {
+  last = troughs.size - 1
+  by_time = running_fits(points_by_time(troughs))[last].noise()
+  min(by_time, running_fits(points_by_traffic(troughs)).get(last)?.noise() else by_time)
+}

@@ -1,0 +1,68 @@
+import ./helpers { bent, ramp, troughs_of, with_noise, with_requests }
+import ./readings { hour }
+
+// Spells each bend as its trough's position, and whether the floor gets faster or slower there.
+fn spelled(troughs: [Trough]) -> Text {
+  find_bends(troughs)
+    .map(bend => "{bend.at / (6 * hour)}{if bend.is_faster { "+" } else { "-" }}")
+    .join(" ")
+}
+
+fn bends(heights: [F64]) -> Text { spelled(troughs_of(heights)) }
+
+test "each change of pace is found at its trough" {
+  expect bends(bent([(47, 0.0), (18, 10.0), (18, 0.0)])) == "47+ 65-"
+  expect bends(bent([(30, 0.0), (10, 10.0), (10, -10.0), (20, 0.0), (8, 5.0)])) == "30+ 40- 50+ 70+"
+  expect bends([]) == "" and bends(ramp(84, 500.0, 3.3)) == ""
+}
+
+test "a change has to move the floor by a thousandth, and the faster pace by a quarter" {
+  expect bends(bent([(40, 0.0), (10, 0.04)])) == ""
+    and bends(bent([(40, 0.0), (10, 0.06)])) == "40+"
+  expect bends(bent([(40, 10.0), (40, 8.0)])) == ""
+    and bends(bent([(40, 10.0), (40, 7.0)])) == "40-"
+}
+
+test "a pace that's too new for a floor has to differ by three quarters" {
+  expect bends(bent([(40, 10.0), (3, 20.0)])) == ""
+    and bends(bent([(40, 10.0), (3, 50.0)])) == "40+"
+}
+
+test "a change has to be seven times the noise" {
+  (gain, count) = each((0.3, 0), (0.4, 1))
+  var heights = bent([(80, 0.0), (40, gain)])
+
+  // Each trough misses by 2 MB, and the floor climbs by 12 or 16 MB.
+  for i in 0..heights.size by 2 { heights[i] += 4.0 }
+  expect find_bends(troughs_of(heights)).size == count
+}
+
+test "noise bends a straight floor at most twice in a hundred" {
+  heights = ramp(each(8, 12, 20, 80), 500.0, each(0.0, 10.0))
+  noisy = List.filled_by(100, seed => with_noise(heights, 10.0, seed))
+  expect noisy.count(it => bends(it) != "") <= 2
+}
+
+test "a floor that keeps swinging has no bend" (phase: u8) {
+  period = each(6.0, 12.0, 24.0, 42.0)
+  wave =
+    List.filled_by(126, i => 500.0 + 20.0 * (360.0 * F64(i + phase) / period).to_radians().sin())
+  expect bends(with_noise(wave, 2.0, phase)) == ""
+}
+
+test "a staircase is one climb" {
+  stairs = List.filled_by(40, i => 500.0 + 50.0 * F64(i / 8))
+  expect bends(stairs) == ""
+  expect find_bends(troughs_of(ramp(60, 500.0, 0.0) + stairs)).map(bend => bend.is_faster) == [true]
+}
+
+test "a quiet spell is no bend, whether the leak follows time or traffic" {
+  quieter = bent([(30, 10.0), (12, 2.0)])
+  expect bends(quieter) == "30-"
+  expect spelled(with_requests(troughs_of(each(quieter, ramp(43, 500.0, 5.0))), quieter)) == ""
+}
+
+test "a leak that begins when the requests stop is a bend" {
+  troughs = troughs_of(bent([(30, 0.0), (12, 5.0)]))
+  expect spelled(with_requests(troughs, bent([(30, 10.0), (12, 0.0)]))) == "30+"
+}
