@@ -157,7 +157,7 @@ fn corners_along(points: [Point]) -> List<Corner> {
 
 // This is the middle one of up to seven parts, so that those with a bend in them don't count. In
 // case most have one, it's at most twice the lower quartile.
-fn typical_noise(troughs: [Trough]) -> F64 {
+pub fn typical_noise(troughs: [Trough]) -> F64 {
   parts = (troughs.size / (shortest_pace + 1)).clamp(1, 7)
   noises = List.filled_by(parts, i => {
     noise_of(troughs[troughs.size * i / parts..troughs.size * (i + 1) / parts])

@@ -1,4 +1,5 @@
 // Finds where the floor steps suddenly, so that a one-time jump isn't mistaken for a leak.
+import ./bends { shortest_pace }
 import ./statistics { median }
 import ./troughs { Trough }
 
@@ -91,12 +92,36 @@ fn find_plateaus(troughs: [Trough], pace: Pace) -> List<Plateau> {
   var plateaus = List<Plateau>()
   var start = 0
   for end in 1..=troughs.size {
-    if end < troughs.size and not pace.is_sudden(troughs[end - 1], troughs[end]) { continue }
+    if end < troughs.size and not ends_plateau(troughs, end, pace) { continue }
     if end - start >= shortest_plateau { plateaus.push(Plateau { start, end }) }
     start = end
   }
 
   plateaus
+}
+
+fn ends_plateau(troughs: [Trough], next: Int, pace: Pace) -> Bool {
+  if not pace.is_sudden(troughs[next - 1], troughs[next]) { return false }
+
+  // A rise that's unusual for the run may be quite usual for the troughs around it.
+  for start in max(0, next - shortest_pace)..min(next, troughs.size - shortest_pace) {
+    if is_even_climb(troughs[start..=start + shortest_pace], pace.tolerance) { return false }
+  }
+
+  true
+}
+
+// Each trough takes a real share of the climb, and none is sudden at the climb's own pace.
+fn is_even_climb(troughs: [Trough], tolerance: F64) -> Bool {
+  pace = Pace { ..pace_of(troughs), tolerance }
+  for i in 1..troughs.size {
+    (before, after) = (troughs[i - 1], troughs[i])
+    least = 0.2 * pace.per_day.abs() * after.days_since(before)
+    if after.megabytes() - before.megabytes() <= least { return false }
+    if pace.is_sudden(before, after) { return false }
+  }
+
+  true
 }
 
 // Medians are used throughout, so that the jumps themselves don't count as usual.

@@ -32,6 +32,16 @@ test "a floor that takes off at the end stays in the trend" {
   expect levels(flat(12, 500.0) + ramp(6, 600.0, 100.0)) == "0".repeat(18)
 }
 
+test "three even rises are a climb, and uneven ones are a jump" {
+  expect levels(flat(6, 500.0) + [600.0, 700.0] + flat(6, 800.0)) == "0".repeat(14)
+  expect levels(flat(6, 500.0) + [520.0, 770.0] + flat(6, 800.0)) == "000000ss111111"
+}
+
+test "a jump is found in the middle of a late climb" {
+  expect levels(flat(20, 500.0) + ramp(5, 520.0, 20.0) + ramp(5, 900.0, 20.0))
+    == "0".repeat(25) + "11111"
+}
+
 test "three steps up are a staircase, which stays in the trend" {
   stairs = flat(3, 500.0) + flat(3, 600.0) + flat(3, 700.0)
   expect levels(stairs) == "000111222"

@@ -1,5 +1,6 @@
 // Finds jumps that are too small to stand out from one trough to the next. They still tilt a line,
 // and so would pass for a slow leak.
+import ./bends { find_bends, typical_noise }
 import ./floors { Floor, fit_floor }
 import ./statistics { mean }
 import ./troughs { Trough, steady_ones }
@@ -10,16 +11,37 @@ const window = 6
 // A third would make a staircase, which belongs in the trend.
 const most_small_jumps = 2
 
+// Each pace is searched by itself, since a step would bring a line closer to a bent floor too.
 pub fn mark_small_jumps(edit troughs: [Trough]) {
-  var steady = steady_ones(troughs)
+  steady = steady_ones(troughs)
+  var bends = find_bends(steady)
+  if bends.last()?.is_faster == false and is_straight_but_for_steps(steady) { bends.clear() }
+  for pace in steady.chunks_by(
+    trough => bends.partition_point(bend => bend.at <= trough.reading.at)
+  ) {
+    for at in find_small_jumps(pace) { begin_level(edit troughs, at) }
+  }
+}
+
+// Noise can blur a small step until it looks like a short climb.
+fn is_straight_but_for_steps(troughs: [Trough]) -> Bool {
+  var stepped = troughs.list()
+  for at in find_small_jumps(troughs) { begin_level(edit stepped, at) }
+  floor = fit_floor(stepped) else return false
+  noise = typical_noise(troughs)
+  floor.misses().all(miss => miss.abs() < 4.0 * noise)
+}
+
+fn find_small_jumps(troughs: [Trough]) -> List<Int> {
+  var steady = troughs.list()
   var times = List<Int>()
   while find_small_jump(steady) is some(at) {
-    if times.size == most_small_jumps { return }
+    if times.size == most_small_jumps { return [] }
     times.push(at)
     begin_level(edit steady, at)
   }
 
-  for at in times { begin_level(edit troughs, at) }
+  times
 }
 
 fn begin_level(edit troughs: [Trough], at: Int) {
@@ -50,7 +72,11 @@ fn find_small_jump(troughs: [Trough]) -> Int? {
 fn is_sharp(floor: Floor, place: Int) -> Bool {
   at = floor.troughs[place].reading.at
   size = floor.jumps().filter(jump => jump.after.at == at).sum(jump => jump.megabytes.abs())
-  size > max(3.0 * floor.line().scatter, 0.001 * floor.final_height())
+
+  // Noise alone often makes what looks like a step in a short climb.
+  is_climbing = floor.per_day() > floor.margin_per_day()
+  times = if is_climbing { 3.0 + 60.0 / F64(floor.line().spare_points) } else { 3.0 }
+  size > max(times * floor.line().scatter, 0.001 * floor.final_height())
     and shift_at(floor.misses(), place).abs() < 0.4 * size
 }
 

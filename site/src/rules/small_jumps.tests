@@ -18,3 +18,8 @@ test "a noisy leak has no small jump" (seed: u8) {
 test "a bend is no jump" {
   expect spelled(marked(ramp(30, 500.0, 0.0) + ramp(30, 500.0, 4.0))) == "0".repeat(60)
 }
+
+test "a late climb is no jump, and doesn't hide an earlier one" {
+  heights = ramp(30, 500.0, 0.0) + ramp(30, 503.0, 0.0) + ramp(12, 553.0, 50.0)
+  expect spelled(marked(heights)) == "0".repeat(30) + "1".repeat(42)
+}

@@ -1,4 +1,5 @@
 // Finds the climb at the start of a run, while caches fill and code is compiled.
+import ./bends { find_bends }
 import ./floors { Floor, fewest_troughs, fit_floor, points_by_time }
 import ./line { Line, Point, fit_line }
 import ./statistics { mean }
@@ -7,7 +8,7 @@ import ./troughs { Trough, steady_ones }
 // Takes troughs off the start of the run for as long as they lie well under the line that the run
 // would get with them. The jumps have to be marked first.
 pub fn mark_warm_up(edit troughs: [Trough]) {
-  steady = steady_ones(troughs)
+  steady = until_it_quickens(steady_ones(troughs))
   stride = max(1, steady.size / 100)
   var count = count_opening_steps(steady)
   while steady.size - count - stride >= fewest_troughs and starts_low(steady[count..]) {
@@ -18,6 +19,14 @@ pub fn mark_warm_up(edit troughs: [Trough]) {
   for edit trough in troughs {
     if trough.reading.at < steady[count].reading.at { trough.role = :warm_up }
   }
+}
+
+// A climb that begins after the first twentieth of a run is no part of its warm-up.
+fn until_it_quickens(troughs: [Trough]) -> List<Trough> {
+  bend = find_bends(troughs)
+    .first_where(it => it.is_faster and it.at > troughs[troughs.size / 20].reading.at)
+  end = bend?.at else Int.max_value()
+  troughs.filter(trough => trough.reading.at < end)
 }
 
 // A step up within the first twentieth of a run is part of its warm-up.

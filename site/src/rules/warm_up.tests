@@ -35,3 +35,9 @@ test "the leak under a warm-up is measured to within a tenth" (seed: u8) {
 test "a leak that begins late has no warm-up" {
   expect spelled(marked(ramp(20, 500.0, 0.0) + ramp(20, 500.0, 4.0))) == "0".repeat(40)
 }
+
+test "a later climb neither hides a warm-up nor passes for one" {
+  later = ramp(10, 500.0, 0.0) + ramp(18, 510.0, 10.0)
+  expect spelled(marked([300.0, 420.0, 480.0] + later)) == "www" + "0".repeat(28)
+  expect spelled(marked(later + ramp(56, 680.0, 0.0))) == "0".repeat(84)
+}
