@@ -31,23 +31,20 @@ pub fn find_bends(troughs: [Trough]) -> List<Bend> {
   if rhythm > noise { bends_clear_of(troughs, rhythm) } else { bends }
 }
 
-// A floor comes in waves if its large falls are all gradual, and two take a good part of the
-// stretch.
+// A floor comes in waves if it never drops sharply, and has twice sunk for a good while.
 fn noise_of_waves(troughs: [Trough]) -> F64 {
-  var top = troughs[0].reading, height = 0.0
-  for trough in troughs {
-    if trough.megabytes() > top.megabytes { top = trough.reading }
-    height = max(height, top.megabytes - trough.megabytes())
+  var top = troughs[0].reading, height = 0.0, sharpest_drop = 0.0
+  for i in 1..troughs.size {
+    now = troughs[i].megabytes()
+    if now > top.megabytes { top = troughs[i].reading }
+    height = max(height, top.megabytes - now)
+    sharpest_drop = max(sharpest_drop, troughs[i - 1].megabytes() - now)
   }
+
+  if 2.5 * sharpest_drop >= height { return 0.0 }
 
   // The top is added so that a fall which is still going on counts too.
   falls = find_clearings(troughs.map(trough => trough.reading) + [top], 0.6 * height)
-  for fall in falls {
-    for i in fall.peak..fall.low {
-      if troughs[i].megabytes() - troughs[i + 1].megabytes() > height / 2.0 { return 0.0 }
-    }
-  }
-
   long_falls = falls.count(fall => 16 * (fall.low - fall.peak) >= troughs.size)
   if long_falls >= 2 { height / 2.0 } else { 0.0 }
 }

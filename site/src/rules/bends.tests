@@ -1,3 +1,4 @@
+import random
 import ./helpers { bent, ramp, troughs_of, with_noise, with_requests }
 import ./readings { hour }
 
@@ -48,6 +49,16 @@ test "a floor that keeps swinging has no bend" (phase: u8) {
   wave =
     List.filled_by(126, i => 500.0 + 20.0 * (360.0 * F64(i + phase) / period).to_radians().sin())
   expect bends(with_noise(wave, 2.0, phase)) == ""
+}
+
+test "noise rarely passes for waves" {
+  var dice = random.new(1), waves = 0
+  for _ in 0..500 {
+    troughs = troughs_of(List.filled_by(60, _ => 500.0 + 3.0 * dice.normal()))
+    if noise_of_waves(troughs) > 0.0 { waves += 1 }
+  }
+
+  expect waves <= 1
 }
 
 test "a staircase is one climb" {
