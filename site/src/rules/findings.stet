@@ -1,10 +1,11 @@
 // What the page says about the stretch between the cursors.
+import ./bends { Bend, find_bends }
 import ./floors { Floor, fewest_troughs, fit_floor }
 import ./forecasts { Forecast, Outlook, project }
 import ./readings { Instant }
 import ./runs { Run }
-import ./troughs { Trough, steady_ones }
-import ./verdicts { Verdict, judge }
+import ./troughs { Trough, since, steady_ones }
+import ./verdicts { Verdict, judge_stretch }
 
 // Both ends are included.
 pub data Stretch { from: Int, to: Int }
@@ -19,6 +20,8 @@ pub type Finding {
   pub readonly restarted_at: Instant?,
   // These include the troughs that the floor leaves out.
   pub readonly troughs: List<Trough>,
+  // This is the last change of pace in the stretch. The floor is fitted from there on.
+  pub readonly bend: Bend?,
   pub readonly floor: Floor?,
   pub readonly verdict: Verdict,
   pub readonly forecast: Forecast?,
@@ -44,18 +47,18 @@ pub spec fn is_fitted_within(finding: Finding, run: Run) -> Bool {
 pub fn examine_run(run: Run, stretch: Stretch, outlook: Outlook) -> Finding {
   claim is_fitted_within(result, run)
   claim identical(result.troughs, run.troughs.filter(trough => stretch.has(trough.reading.at)))
-  claim if result.floor is some(floor) { identical(floor.troughs, steady_ones(result.troughs)) }
+  claim if result.floor is some(floor) { identical(floor.troughs, result.troughs_to_fit()) }
   claim (result.forecast is not none) == (result.verdict == :rising and outlook.limit is not none)
 
   troughs = run.troughs.filter(trough => stretch.has(trough.reading.at))
-  floor = fit_floor(steady_ones(troughs))
-  var verdict: Verdict = if troughs.any(is_warm_up) { :warming_up } else { :too_few }
+  steady = steady_ones(troughs)
+  bends = find_bends(steady)
+  bend = bends.last()
+  floor = fit_floor(since(steady, bend?.at))
+  verdict = judge_stretch(troughs, bends, floor, run.troughs)
   var forecast: Forecast? = none
-  if floor is some(fitted) {
-    verdict = judge(fitted, run.troughs)
-    if verdict == :rising and outlook.limit is some(limit) {
-      forecast = project(fitted, limit, outlook.traffic)
-    }
+  if verdict == :rising and floor is some(fitted) and outlook.limit is some(limit) {
+    forecast = project(fitted, limit, outlook.traffic)
   }
 
   Finding {
@@ -63,11 +66,14 @@ pub fn examine_run(run: Run, stretch: Stretch, outlook: Outlook) -> Finding {
     stretch: Stretch { from: max(stretch.from, run.start()), to: min(stretch.to, run.end()) },
     restarted_at: run.restarted_at,
     troughs,
+    bend,
     floor,
     verdict,
     forecast,
   }
 }
+
+pub fn Finding.troughs_to_fit(self) -> List<Trough> { since(steady_ones(@troughs), @bend?.at) }
 
 fn is_warm_up(trough: Trough) -> Bool { trough.role == :warm_up }
 

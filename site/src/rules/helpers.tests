@@ -23,7 +23,10 @@ pub fn ramp(count: Int, from: F64, step: F64) -> List<F64> {
 // Starts at 500 MB, and for each leg adds that many troughs, which each gain that many megabytes.
 pub fn bent(legs: [(Int, F64)]) -> List<F64> {
   var heights: List<F64> = [500.0]
-  for (count, gain) in legs { heights.extend(ramp(count, heights[heights.size - 1] + gain, gain)) }
+  for (count, gain) in legs {
+    heights.extend(ramp(count, heights[heights.size - 1] + gain, gain))
+  }
+
   heights
 }
 

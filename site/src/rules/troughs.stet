@@ -34,3 +34,8 @@ pub fn Trough.requests_since(self, earlier: Trough) -> F64? {
 pub fn steady_ones(troughs: [Trough]) -> List<Trough> {
   troughs.filter(trough => trough.role == :steady)
 }
+
+// Keeps the troughs from that time on, or all of them if there's no time.
+pub fn since(troughs: [Trough], at: Int?) -> List<Trough> {
+  troughs.filter(trough => trough.reading.at >= (at else 0))
+}

@@ -1,6 +1,7 @@
 // Decides whether a floor is really rising.
+import ./bends { Bend }
 import ./floors { Floor, fit_floor }
-import ./troughs { Trough }
+import ./troughs { Trough, since }
 import ./warm_up { is_tail_of_warm_up }
 
 pub table Verdict | label: Str {
@@ -11,6 +12,20 @@ pub table Verdict | label: Str {
   given_back      | "Given back"
   leveled_off     | "Leveled off"
   rising          | "Rising"
+}
+
+// `troughs` are those of the stretch, and `floor` is fitted from the last of their `bends`.
+pub fn judge_stretch(troughs: [Trough], bends: [Bend], floor: Floor?, run: [Trough]) -> Verdict {
+  fitted = floor else {
+    is_warming = bends.is_empty() and troughs.any(trough => trough.role == :warm_up)
+    return if is_warming { :warming_up } else { :too_few }
+  }
+
+  // A climb that began later can't be the tail of the run's warm-up.
+  quickened_at = bends.last_where(bend => bend.is_faster)?.at
+  verdict = judge(fitted, since(run, quickened_at))
+  has_slowed = bends.last()?.is_faster == false
+  if verdict == :level and has_slowed { :leveled_off } else { verdict }
 }
 
 // `run` has all the troughs of the floor's run, since its warm-up may be outside the stretch.

@@ -3,7 +3,6 @@ import ./format
 import ../rules/findings { Finding }
 import ../rules/floors { Driver, Floor, fewest_troughs }
 import ../rules/forecasts { Forecast }
-import ../rules/troughs { steady_ones }
 import ../rules/verdicts { is_speeding_up }
 
 pub data Fact { key label: Text, value: Text, note: Text }
@@ -118,7 +117,8 @@ fn time_left(forecast: Forecast) -> Text {
 
 fn why_no_forecast(finding: Finding) -> Text {
   match finding.verdict {
-    :too_few => "A floor takes {fewest_troughs} troughs, and this stretch has {steady_ones(finding.troughs).size} to fit."
+    :too_few if finding.bend is not none => "A floor takes {fewest_troughs} troughs, and the new pace has {finding.troughs_to_fit().size}."
+    :too_few => "A floor takes {fewest_troughs} troughs, and this stretch has {finding.troughs_to_fit().size} to fit."
     :warming_up => "The climb is fading, as it does while caches fill."
     :level => "The slope is too slight to tell from level."
     :falling => "A falling floor never gets there."
