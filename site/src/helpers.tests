@@ -38,6 +38,9 @@ pub fn traffic_leak() -> Text {
   sawtooth(troughs, List.filled_by(11, i => if i % 2 == 1 { 20_480 } else { 4096 }))
 }
 
+// The floor jumps by 100 MB, is flat until midnight on March 7, and then climbs 40 MB a day to 700.
+pub fn late_leak() -> Text { sawtooth(ramp(12, 500, 0) + ramp(12, 600, 0) + ramp(10, 610, 10)) }
+
 pub data Spot { x: F64, y: F64 }
 
 // Reads the corners or the dots back from a path that the page has drawn.

@@ -1,5 +1,5 @@
 import test_tabs { BrowserTab, css }
-import ../helpers { inspect, ramp, sawtooth, spots, time_at, traffic_leak }
+import ../helpers { inspect, late_leak, ramp, sawtooth, spots, time_at, traffic_leak }
 
 with test_tabs
 
@@ -36,6 +36,14 @@ test "the forecast runs from the end of the floor to the limit" {
 
   // The busiest tooth has 20,480 requests in six hours.
   expect tab.texts(css(".busiest")) == ["56.9"]
+}
+
+test "a late leak's floor is drawn from where it began, and an earlier jump stays marked" {
+  tab = inspect(late_leak(), limit: "740")
+  expect read_off(tab, ".between-cursors .floor")
+    == List.filled_by(11, i => (144 + 6 * i, 600 + 10 * i))
+  expect read_off(tab, "#chart .forecast") == [(204, 700), (228, 740)]
+  expect read_off(tab, "#chart .jump") == [(72, 500), (78, 600)]
 }
 
 test "a forecast isn't drawn past its run's restart" {

@@ -55,8 +55,7 @@ pub view Floors(findings: [Finding], frame: Frame) {
 
 pub view Jumps(findings: [Finding], frame: Frame) {
   for finding in findings key finding.run_number {
-    floor = finding.floor else continue
-    for jump in floor.jumps() key jump.after.at {
+    for jump in finding.jumps() key jump.after.at {
       (before, after) = (paths.spot_of(jump.before, frame), paths.spot_of(jump.after, frame))
       <path class="jump" d={line_through([before, after])}/>
       <text class="jump-label" x={after.x + 4.0} y={max(before.y, after.y) + 14.0}>

@@ -1,11 +1,11 @@
 // What the page says about the stretch between the cursors.
 import ./bends { Bend, find_bends }
-import ./floors { Floor, fewest_troughs, fit_floor }
+import ./floors { Floor, Jump, fewest_troughs, fit_floor }
 import ./forecasts { Forecast, Outlook, project }
 import ./readings { Instant }
 import ./runs { Run }
 import ./troughs { Trough, since, steady_ones }
-import ./verdicts { Verdict, judge_stretch }
+import ./verdicts { Verdict, has_clear_slope, judge_stretch }
 
 // Both ends are included.
 pub data Stretch { from: Int, to: Int }
@@ -77,21 +77,55 @@ pub fn Finding.troughs_to_fit(self) -> List<Trough> { since(steady_ones(@troughs
 
 fn is_warm_up(trough: Trough) -> Bool { trough.role == :warm_up }
 
-// This divides the floor's growth among its causes, in megabytes.
-pub data Growth { warm_up: F64 = 0.0, jumps: F64 = 0.0, steady: F64 = 0.0 }
+// These are all the jumps in the stretch. One that the floor doesn't cover is sized from nearby.
+pub fn Finding.jumps(self) -> List<Jump> {
+  on_floor = @floor?.jumps() else []
+  if @bend is none { return on_floor }
 
-pub fn Finding.growth(self) -> Growth {
-  var growth = Growth {}
-  if @troughs.first_where(is_warm_up) is some(first)
-      and @troughs.last_where(is_warm_up) is some(last) {
-    warm = @floor.map(floor => floor.line().heights[0]) else last.megabytes()
-    growth.warm_up = warm - first.megabytes()
+  steady = steady_ones(@troughs)
+  var jumps = List<Jump>()
+  for i in 1..=steady.size - (@floor?.troughs.size else 1) {
+    if steady[i].level == steady[i - 1].level { continue }
+    near = fit_floor(steady[max(0, i - fewest_troughs)..min(steady.size, i + fewest_troughs)])
+      else continue
+    jumps.extend(near.jumps().filter(jump => jump.after == steady[i].reading))
   }
 
-  if @floor is some(floor) {
-    growth.jumps = floor.jumps().sum(jump => jump.megabytes)
-    if @verdict != :level { growth.steady = floor.per_day() * floor.days() }
+  jumps + on_floor
+}
+
+// This divides the floor's growth among its causes, in megabytes. If the pace changed, `earlier` is
+// the trend until then, and `steady` is the trend since.
+pub data Growth { warm_up: F64 = 0.0, jumps: F64 = 0.0, earlier: F64? = none, steady: F64 = 0.0 }
+
+pub fn Finding.growth(self) -> Growth {
+  jumps = @jumps()
+  var growth = Growth { jumps: jumps.sum(jump => jump.megabytes) }
+  var warm = @floor.map(floor => floor.line().heights[0])
+  if @floor is some(floor) and @has_trend() { growth.steady = floor.per_day() * floor.days() }
+
+  if @bend is some(bend) {
+    (first, latest) = (steady_ones(@troughs)[0].megabytes(), @troughs_to_fit())
+    corner = warm else latest[0].megabytes()
+    jumped = jumps.filter(jump => jump.after.at <= bend.at).sum(jump => jump.megabytes)
+
+    // A flat start mustn't show a rounding error as growth.
+    growth.earlier = (corner - first - jumped).round_to(6)
+    if @floor is none {
+      growth.steady = latest[latest.size - 1].megabytes() - corner - (growth.jumps - jumped)
+    }
+
+    warm = first
+  }
+
+  if @troughs.first_where(is_warm_up) is some(first)
+      and @troughs.last_where(is_warm_up) is some(last) {
+    growth.warm_up = (warm else last.megabytes()) - first.megabytes()
   }
 
   growth
+}
+
+pub fn Finding.has_trend(self) -> Bool {
+  @verdict != :level and @floor is some(floor) and has_clear_slope(floor)
 }

@@ -53,6 +53,15 @@ test "growth is divided among warm-up, jumps and the leak" {
   expect finding.growth() == Growth { warm_up: 300.0, jumps: 250.0, steady: 15.0 }
 }
 
+test "growth from before a change of pace is kept apart, with its warm-up and jumps" {
+  past = [200.0, 400.0] + bent([(19, 1.0), (1, 251.0), (20, 1.0)])
+
+  // The second climb is too short for a floor.
+  (count, steady) = each((10, 200.0), (3, 60.0))
+  expect finding_for(past + ramp(count, 810.0, 20.0)).growth()
+    == Growth { warm_up: 300.0, jumps: 250.0, earlier: 40.0, steady }
+}
+
 test "a stretch inside the warm-up gets no forecast" {
   finding = finding_for(warming(80, 4.0), stretch: Stretch { from: 0, to: 3 * day })
   expect finding.verdict == :warming_up and finding.forecast is none

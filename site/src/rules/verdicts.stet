@@ -47,7 +47,7 @@ pub fn judge(floor: Floor, run: [Trough]) -> Verdict {
 }
 
 // The slope has to beat its margin of error, and to move the floor by a thousandth in all.
-fn has_clear_slope(floor: Floor) -> Bool {
+pub fn has_clear_slope(floor: Floor) -> Bool {
   rate = floor.per_day().abs()
   rate > floor.margin_per_day() and rate * floor.days() > 0.001 * floor.final_height()
 }

@@ -25,6 +25,7 @@ dd { margin: 0 }
 .bar { height: 0.55rem; border-radius: 2px }
 .bar-warm-up { background: var(--warm-up) }
 .bar-jumps { background: var(--jump) }
+.bar-earlier { background: var(--steady); opacity: 0.4 }
 .bar-trend { background: var(--steady) }
 
 .each-run { display: flex; flex-wrap: wrap; gap: 0.35rem; max-height: 7rem; overflow-y: auto }

@@ -91,13 +91,19 @@ view EachRun() {
 }
 
 view GrowthBars(growth: Growth) {
-  largest = max(growth.warm_up.abs(), max(growth.jumps.abs(), growth.steady.abs()))
+  largest = [growth.warm_up, growth.jumps, growth.earlier else 0.0, growth.steady]
+      .map(it => it.abs())
+      .max()
+    else 0.0
 
   if largest == 0.0 { return }
 
   <div class="growth" role="group" aria-label="Where the growth came from">
     <Bar cause="warm-up" label="Warm-up" megabytes={growth.warm_up} largest={largest}/>
     <Bar cause="jumps" label="Jumps" megabytes={growth.jumps} largest={largest}/>
+    if growth.earlier is some(earlier) {
+      <Bar cause="earlier" label="Earlier trend" megabytes={earlier} largest={largest}/>
+    }
     <Bar cause="trend" label="Trend" megabytes={growth.steady} largest={largest}/>
   </div>
 }

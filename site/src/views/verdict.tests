@@ -1,5 +1,5 @@
 import test_tabs { css }
-import ../helpers { inspect, ramp, sawtooth, traffic_leak }
+import ../helpers { inspect, late_leak, ramp, sawtooth, traffic_leak }
 
 with test_tabs
 
@@ -76,4 +76,13 @@ test "a rough floor's forecast starts from its line, and has a wide range" {
   expect tab.is_visible("Give or take 37.3 MB, from 6 troughs.")
   expect tab.texts(css(".note"))[2]
     .starts_with("10 days after the last fitted trough (5.2 days to 148 days).")
+}
+
+test "the panel, the bars, the plots and the table agree about a late leak" {
+  tab = inspect(late_leak(), limit: "1100")
+  expect tab.texts(css(".value")) == ["+40 MB a day", "Can't tell", "Mar 19, 2026"]
+  expect tab.texts(css(".growth .number")) == ["0 MB", "+100 MB", "0 MB", "+100 MB"]
+  expect tab.texts(css("figcaption .figures")) == ["+40 MB a day, typical miss 0 MB"]
+  expect tab.texts(css(".extent")) == ["2.5 days"]
+  expect tab.texts(css("tbody tr > *"))[4..].join(" | ") == "0 MB | +100 MB | +40 MB | A leak"
 }

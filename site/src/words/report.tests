@@ -53,7 +53,8 @@ test "the floor is level up to where a late leak begins" {
 
 test "a climb that has stopped gets no forecast" {
   finding = finding_for(bent([(47, 0.0), (18, 10.0), (18, 0.0)]))
-  expect summary.headline(finding) == "It grew, and has leveled off" and finding.forecast is none
+  expect gist(finding) == "It grew, and has leveled off | 0 MB a day | No forecast"
+  expect finding.growth().earlier == 180.0 and finding.growth().steady == 0.0
 }
 
 test "a late step is still a one-time jump" {

@@ -26,7 +26,7 @@ table leak_headline(driver: Driver) -> Str {
 }
 
 fn level_headline(finding: Finding) -> Text {
-  jumps = finding.floor.map(floor => floor.jumps().size) else 0
+  jumps = finding.jumps().size
   if jumps == 1 { return "A one-time jump, and no sign of a leak" }
   if jumps > 1 { return "{jumps} jumps, and no sign of a leak" }
   if finding.growth().warm_up > 0.0 {
@@ -40,7 +40,7 @@ pub fn facts(finding: Finding) -> List<Fact> {
   var found = List<Fact>()
   if finding.floor is some(floor) {
     found.push(slope_fact(floor))
-    if finding.verdict is not :level | :falling { found.push(driver_fact(floor)) }
+    if finding.has_trend() and finding.verdict != :falling { found.push(driver_fact(floor)) }
   }
 
   found + [limit_fact(finding)]
