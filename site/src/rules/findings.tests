@@ -1,3 +1,4 @@
+import ./floors { Driver }
 import ./helpers { bent, ramp, sawtooth, warming, with_noise }
 import ./readings { Reading, day, hour }
 import ./runs { Recording, find_runs }
@@ -179,4 +180,17 @@ test "a leak that doubles or halves its pace is forecast at the new one" (
   now = each(2.0, 0.5) * F64(gain)
   finding = finding_for(bent([(before, F64(gain)), (after, now)]))
   expect finding.forecast is some(forecast) and forecast.per_day.is_near(4.0 * now, 0.01)
+}
+
+test "a late leak follows whichever has driven it since it began" {
+  driver = each(Driver.time, Driver.traffic)
+  requests = List.filled_by(60, i => F64(1000 * (i / 2) + 800 * (i % 2)))
+  heights = List.filled_by(60, i => {
+    500.0 + max(0.0, if driver == :time { 10.0 * F64(i - 40) } else { requests[i] / 50.0 - 400.0 })
+  })
+
+  totals = List.filled_by(60, i => Total { at: 6 * (i + 1) * hour, requests: requests[i] })
+  runs = find_runs(Recording { readings: sawtooth(heights), totals })
+  floor = examine(runs, always, Outlook {})[0].floor else panic("there is no floor")
+  expect floor.driver == driver and floor.troughs.size == 20
 }

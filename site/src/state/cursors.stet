@@ -19,8 +19,8 @@ pub live stretch = @chosen else stretch_of(source.runs[source.runs.size - 1])
 live outlook = Outlook { limit: source.limit, traffic: F64(@traffic_percent) / 100.0 }
 pub live findings = examine(source.runs, @stretch, @outlook)
 
-// Where the cursors span restarts, the latest run that has a floor is the one to talk about.
-pub live finding = @findings.last_where(found => found.floor is not none) else @findings.last()
+// Where the cursors span restarts, this is the latest run that has a floor or a new pace.
+pub live finding = @findings.last_where(found => found.floor is not none or found.bend is not none) else @findings.last()
 
 pub fn stretch_of(run: Run) -> Stretch { Stretch { from: run.start(), to: run.end() } }
 

@@ -11,7 +11,8 @@ pub view Method() {
       </Point>
       <Point title="Floors">
         "A floor is a line through the troughs of one run, and never crosses a restart. "
-        "It leaves out the warm-up, and steps over one-time jumps."
+        "It leaves out the warm-up, and steps over one-time jumps. "
+        "If the pace plainly changes, it starts at the last change."
       </Point>
       <Point title="Time or traffic">
         "The line is fitted against both. Quiet days tell them apart, since a leak in a timer "

@@ -5,7 +5,7 @@ h2 { font-size: 1.3rem; line-height: 1.25 }
 
 .facts { display: grid; grid-template-columns: repeat(auto-fit, minmax(13rem, 1fr)); gap: 0.8rem 1.5rem }
 .facts > div { display: block; padding-top: 0.7rem; border-top: 1px solid var(--border) }
-dt, .note { color: var(--muted-foreground); font-size: 0.82rem }
+dt, .note, .since { color: var(--muted-foreground); font-size: 0.82rem }
 dd { margin: 0 }
 .value { font-size: 1.25rem; font-weight: 600; font-variant-numeric: tabular-nums }
 

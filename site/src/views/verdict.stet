@@ -43,6 +43,7 @@ view Details(finding: Finding) {
       "Run {finding.run_number}, {format.moment(finding.stretch.from)} to {format.moment(finding.stretch.to)}"
     </small>
     <h2 aria-live="polite">{summary.headline(finding)}</h2>
+    if summary.measured_since(finding) is some(since) { <p class="since">{since}</p> }
   </hgroup>
   <dl class="facts">
     for fact in summary.facts(finding) {

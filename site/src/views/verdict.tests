@@ -1,5 +1,5 @@
 import test_tabs { css }
-import ../helpers { inspect, late_leak, ramp, sawtooth, traffic_leak }
+import ../helpers { inspect, late_leak, ramp, sawtooth, time_at, traffic_leak }
 
 with test_tabs
 
@@ -80,9 +80,19 @@ test "a rough floor's forecast starts from its line, and has a wide range" {
 
 test "the panel, the bars, the plots and the table agree about a late leak" {
   tab = inspect(late_leak(), limit: "1100")
+  expect tab.is_visible("Measured since Mar 7 00:00, when the pace changed.")
   expect tab.texts(css(".value")) == ["+40 MB a day", "Can't tell", "Mar 19, 2026"]
   expect tab.texts(css(".growth .number")) == ["0 MB", "+100 MB", "0 MB", "+100 MB"]
   expect tab.texts(css("figcaption .figures")) == ["+40 MB a day, typical miss 0 MB"]
   expect tab.texts(css(".extent")) == ["2.5 days"]
   expect tab.texts(css("tbody tr > *"))[4..].join(" | ") == "0 MB | +100 MB | +40 MB | A leak"
+}
+
+test "a climb that's too new for a forecast isn't hidden behind an earlier, level run" {
+  tab = inspect(sawtooth(ramp(24, 500, 0) + ramp(3, 550, 50)), restarts: "{time_at(62)}")
+  tab.press_in("First cursor", "home")
+  expect tab.texts(css(".verdict h2")) == ["Too few troughs to tell"]
+  expect tab.is_visible("A floor takes 6 troughs, and the new pace has 4.")
+  expect tab.is_visible("The floor has climbed 150 MB since the change. It may be a leak.")
+  expect tab.is_visible("There are too few troughs to plot since the pace changed.")
 }

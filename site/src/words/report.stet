@@ -13,6 +13,8 @@ fn lines_for(finding: Finding, traffic_percent: Int) -> List<Text> {
     "Run {finding.run_number}, {from} to {to} UTC",
     summary.headline(finding),
   ]
+
+  if summary.measured_since(finding) is some(since) { lines.push(since) }
   for fact in summary.facts(finding) { lines.push("- {fact.label}: {fact.value}. {fact.note}") }
 
   if finding.forecast is some(forecast) {

@@ -36,6 +36,16 @@ fn level_headline(finding: Finding) -> Text {
   }
 }
 
+// Says where the figures start, if a change of pace or a warm-up puts that after the first cursor.
+pub fn measured_since(finding: Finding) -> Text? {
+  if finding.bend is some(bend) {
+    return "Measured since {format.moment(bend.at)}, when the pace changed."
+  }
+
+  if not finding.troughs.any(trough => trough.role == :warm_up) { return none }
+  "Measured since {format.moment((try finding.floor).first().reading.at)}, after the opening climb."
+}
+
 pub fn facts(finding: Finding) -> List<Fact> {
   var found = List<Fact>()
   if finding.floor is some(floor) {
@@ -130,8 +140,15 @@ fn why_no_forecast(finding: Finding) -> Text {
 
 // These are reasons not to take the finding at its word.
 pub fn cautions(finding: Finding) -> List<Text> {
-  floor = finding.floor else return []
   var found = List<Text>()
+  if finding.verdict == :too_few and finding.bend?.is_faster == true {
+    climb = finding.growth().steady
+    if climb > 0.0 {
+      found.push("The floor has climbed {format.size(climb)} since the change. It may be a leak.")
+    }
+  }
+
+  floor = finding.floor else return found
   if finding.troughs.last()?.role == :stray {
     found.push("The last trough is well off the floor. It may be the start of a jump.")
   }
