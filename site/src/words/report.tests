@@ -75,3 +75,9 @@ test "a late step is still a one-time jump" {
   expect gist(finding) == "A one-time jump, and no sign of a leak | 0 MB a day | No forecast"
   expect finding.growth().jumps == 300.0
 }
+
+test "a day-old process whose gains fade is warming up" {
+  finding = finding_for([500.0, 580.0, 630.0, 660.0, 680.0, 690.0, 696.0])
+  expect gist(finding) == "Still warming up | No forecast"
+  expect finding.growth().warm_up == 196.0 and finding.growth().steady == 0.0
+}
