@@ -194,3 +194,22 @@ test "a late leak follows whichever has driven it since it began" {
   floor = examine(runs, always, Outlook {})[0].floor else panic("there is no floor")
   expect floor.driver == driver and floor.troughs.size == 20
 }
+
+type HalfLives = Int where 3 <= it <= 8
+
+test "a fading climb gets no forecast, however short it is and whenever it begins" (
+  length: Length,
+  half_lives: HalfLives,
+  rest: Rest?,
+) {
+  heights = ramp(rest else 0, 500.0, 0.0) + warming(length, F64(length - 1) / F64(half_lives))
+  expect finding_for(heights).forecast is none
+}
+
+test "a climb that fades to a steady leak is a leak, however short the run" (
+  length: Length,
+  gain: Gain,
+) {
+  warm_up = [(1, 80.0), (1, 50.0), (1, 30.0), (1, 20.0)].map(leg => (1, leg.1 + F64(gain)))
+  expect finding_for(bent(warm_up + [(length, F64(gain))])).verdict == :rising
+}
