@@ -39,7 +39,9 @@ pub fn traffic_leak() -> Text {
 }
 
 // The floor jumps by 100 MB, is flat until midnight on March 7, and then climbs 40 MB a day to 700.
-pub fn late_leak() -> Text { sawtooth(ramp(12, 500, 0) + ramp(12, 600, 0) + ramp(10, 610, 10)) }
+pub fn late_leak() -> Text {
+  sawtooth(ramp(12, 500, 0) + ramp(12, 600, 0) + ramp(10, 610, 10))
+}
 
 pub data Spot { x: F64, y: F64 }
 

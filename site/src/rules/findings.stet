@@ -123,7 +123,12 @@ pub fn Finding.growth(self) -> Growth {
     growth.warm_up = (warm else last.megabytes()) - first.megabytes()
   }
 
-  growth
+  // All of a climb that's fading is warm-up, including the part that has a floor.
+  if @verdict != :warming_up { return growth }
+  Growth {
+    warm_up: growth.warm_up + (growth.earlier else 0.0) + growth.steady,
+    jumps: growth.jumps,
+  }
 }
 
 pub fn Finding.has_trend(self) -> Bool {

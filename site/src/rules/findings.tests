@@ -213,3 +213,18 @@ test "a climb that fades to a steady leak is a leak, however short the run" (
   warm_up = [(1, 80.0), (1, 50.0), (1, 30.0), (1, 20.0)].map(leg => (1, leg.1 + F64(gain)))
   expect finding_for(bent(warm_up + [(length, F64(gain))])).verdict == :rising
 }
+
+test "a jump that's still settling gets no forecast" {
+  expect finding_for(ramp(12, 500.0, 0.0) + warming(11, 10.0 / 7.0)).forecast is none
+}
+
+test "all the growth of a fading climb counts as warm-up" {
+  growth = finding_for(warming(9, 2.0)).growth()
+  expect growth.warm_up.is_near(375.0, 25.0) and growth.steady == 0.0 and growth.earlier is none
+}
+
+test "under noise, a short warm-up is still told from a short leak" {
+  expect count_forecasts(warming(each(7, 9), 1.5)) <= 2
+  expect count_forecasts(ramp(7, 500.0, 20.0)) == 100
+  expect count_forecasts(warming(20, 2.0, leak: 20.0)) == 100
+}

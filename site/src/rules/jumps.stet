@@ -8,8 +8,9 @@ const shortest_plateau = 3
 // This many more steps one way than the other are a habit, and no longer one-time.
 const habit = 3
 
-// This is how the floor usually moves from one trough to the next.
-type Pace { per_day: F64, per_request: F64, tolerance: F64 }
+// This is how the floor usually moves from one trough to the next. A rise may be off by
+// `tolerance` megabytes, and by `slack` times what was expected as well.
+type Pace { per_day: F64, per_request: F64, tolerance: F64, slack: F64 = 1.0 }
 
 // The troughs from `start` up to `end` have no sudden change among them.
 type Plateau { start: Int, end: Int }
@@ -113,7 +114,7 @@ fn ends_plateau(troughs: [Trough], next: Int, pace: Pace) -> Bool {
 
 // Each trough takes a real share of the climb, and none is sudden at the climb's own pace.
 fn is_even_climb(troughs: [Trough], tolerance: F64) -> Bool {
-  pace = Pace { ..pace_of(troughs), tolerance }
+  pace = Pace { ..pace_of(troughs), tolerance, slack: 0.4 }
   for i in 1..troughs.size {
     (before, after) = (troughs[i - 1], troughs[i])
     least = 0.2 * pace.per_day.abs() * after.days_since(before)
@@ -153,5 +154,5 @@ fn Pace.is_sudden(self, before: Trough, after: Trough) -> Bool {
 }
 
 fn Pace.explains(self, rise: F64, expected: F64) -> Bool {
-  (rise - expected).abs() <= @tolerance + expected.abs()
+  (rise - expected).abs() <= @tolerance + @slack * expected.abs()
 }

@@ -1,7 +1,8 @@
 // Decides whether a floor is really rising.
 import ./bends { Bend }
+import ./fading { is_fading }
 import ./floors { Floor, fit_floor }
-import ./troughs { Trough, since }
+import ./troughs { Trough, since, steady_ones }
 import ./warm_up { is_tail_of_warm_up }
 
 pub table Verdict | label: Str {
@@ -16,16 +17,30 @@ pub table Verdict | label: Str {
 
 // `troughs` are those of the stretch, and `floor` is fitted from the last of their `bends`.
 pub fn judge_stretch(troughs: [Trough], bends: [Bend], floor: Floor?, run: [Trough]) -> Verdict {
-  fitted = floor else {
-    is_warming = bends.is_empty() and troughs.any(trough => trough.role == :warm_up)
-    return if is_warming { :warming_up } else { :too_few }
-  }
-
   // A climb that began later can't be the tail of the run's warm-up.
   quickened_at = bends.last_where(bend => bend.is_faster)?.at
-  verdict = judge(fitted, since(run, quickened_at))
+  verdict: Verdict = if floor is some(fitted) {
+    judge(fitted, since(run, quickened_at))
+  } else if bends.is_empty() and troughs.any(trough => trough.role == :warm_up) {
+    :warming_up
+  } else {
+    :too_few
+  }
+
+  if verdict is :rising | :too_few and ends_by_fading(since(troughs, quickened_at), bends.last()) {
+    return :warming_up
+  }
+
   has_slowed = bends.last()?.is_faster == false
   if verdict == :level and has_slowed { :leveled_off } else { verdict }
+}
+
+// The climb that's judged takes in the warm-up, and goes back no further than the last jump.
+fn ends_by_fading(troughs: [Trough], bend: Bend?) -> Bool {
+  latest = since(steady_ones(troughs), bend?.at)
+  level = latest.last()?.level else return false
+  climb = troughs.filter(trough => trough.role is :warm_up | :steady and trough.level == level)
+  is_fading(climb, latest.size)
 }
 
 // `run` has all the troughs of the floor's run, since its warm-up may be outside the stretch.

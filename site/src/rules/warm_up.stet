@@ -1,7 +1,7 @@
 // Finds the climb at the start of a run, while caches fill and code is compiled.
 import ./bends { find_bends }
+import ./fading { ends_as_close, fit_fading_curve, is_fading }
 import ./floors { Floor, fewest_troughs, fit_floor, points_by_time }
-import ./line { Line, Point, fit_line }
 import ./statistics { mean }
 import ./troughs { Trough, steady_ones }
 
@@ -15,9 +15,15 @@ pub fn mark_warm_up(edit troughs: [Trough]) {
     count += stride
   }
 
-  if count == 0 or not is_much_steeper(steady, count) { return }
+  // A short run may be all warm-up, with no floor after it to compare it with.
+  if count == 0 or not is_much_steeper(steady, count) {
+    if not is_fading(steady, steady.size) { return }
+    count = steady.size
+  }
+
+  end = steady.get(count).map(it => Int(it.reading.at)) else (steady[count - 1].reading.at + 1)
   for edit trough in troughs {
-    if trough.reading.at < steady[count].reading.at { trough.role = :warm_up }
+    if trough.reading.at < end { trough.role = :warm_up }
   }
 }
 
@@ -69,17 +75,5 @@ pub fn is_tail_of_warm_up(floor: Floor, run: [Trough]) -> Bool {
   })
 
   curve = fit_fading_curve(points_by_time(so_far), warm.days_since(run[0])) else return false
-  heights = curve.heights.last_items(floor.troughs.size)
-  squares = List.filled_by(heights.size, i => (floor.troughs[i].megabytes() - heights[i]).powi(2))
-  not floor.line().is_clearly_closer(Line { ..curve, scatter: mean(squares).sqrt() })
-}
-
-// Tries half-lives from twice the warm-up's length down to a twentieth of it.
-fn fit_fading_curve(points: [Point], warm_up_days: F64) -> Line? {
-  half_lives = List.filled_by(75, i => 2.0 * warm_up_days / 1.05.powi(i))
-  curves = half_lives.filter_map(half_life => {
-    fit_line(points.map(point => Point { ..point, x: (-point.x / half_life).exp2() }))
-  })
-
-  curves.min_by(curve => curve.scatter)
+  ends_as_close(curve, floor.troughs, floor.line())
 }

@@ -20,7 +20,8 @@ live outlook = Outlook { limit: source.limit, traffic: F64(@traffic_percent) / 1
 pub live findings = examine(source.runs, @stretch, @outlook)
 
 // Where the cursors span restarts, this is the latest run that has a floor or a new pace.
-pub live finding = @findings.last_where(found => found.floor is not none or found.bend is not none) else @findings.last()
+pub live finding = @findings.last_where(found => found.floor is not none or found.bend is not none)
+  else @findings.last()
 
 pub fn stretch_of(run: Run) -> Stretch { Stretch { from: run.start(), to: run.end() } }
 

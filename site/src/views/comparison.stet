@@ -16,6 +16,8 @@ pub view Comparison() {
     </hgroup>
     if cursors.finding?.floor is some(floor) {
       <Plots floor={floor}/>
+    } else if cursors.finding?.verdict == :warming_up {
+      <p class="empty">"There's no floor to plot until the warm-up is over."</p>
     } else if cursors.finding?.bend is not none {
       <p class="empty">"There are too few troughs to plot since the pace changed."</p>
     } else {

@@ -96,3 +96,11 @@ test "a climb that's too new for a forecast isn't hidden behind an earlier, leve
   expect tab.is_visible("The floor has climbed 150 MB since the change. It may be a leak.")
   expect tab.is_visible("There are too few troughs to plot since the pace changed.")
 }
+
+test "a run that's all warm-up has no floor and no forecast" {
+  tab = inspect(sawtooth([500, 580, 630, 660, 680, 690, 696]))
+  expect tab.texts(css(".verdict h2")) == ["Still warming up"]
+  expect tab.texts(css(".growth .number")) == ["+196 MB", "0 MB", "0 MB"]
+  expect tab.count(css("#chart .floor, #chart .forecast")) == 0
+  expect tab.is_visible("There's no floor to plot until the warm-up is over.")
+}
