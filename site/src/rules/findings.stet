@@ -48,6 +48,10 @@ pub fn examine_run(run: Run, stretch: Stretch, outlook: Outlook) -> Finding {
   claim is_fitted_within(result, run)
   claim identical(result.troughs, run.troughs.filter(trough => stretch.has(trough.reading.at)))
   claim if result.floor is some(floor) { identical(floor.troughs, result.troughs_to_fit()) }
+  claim if result.floor is some(floor) {
+    every fitted in floor.troughs { fitted.role == :steady and stretch.has(fitted.reading.at) }
+  }
+
   claim (result.forecast is not none) == (result.verdict == :rising and outlook.limit is not none)
 
   troughs = run.troughs.filter(trough => stretch.has(trough.reading.at))

@@ -1,5 +1,5 @@
 // The three rules of SPEC.md, stated from a recording all the way to what the page is given to
-// show.
+// show, and one about a floor that bends.
 import ./findings { Stretch, examine }
 import ./forecasts { Outlook }
 import ./runs { Recording, Run, find_runs }
@@ -45,6 +45,22 @@ pub proof fn only_a_rising_floor_gets_a_forecast(runs: [Run], stretch: Stretch, 
           }
           and floor.by_time.slope > 0.0
           and any earlier in floor.troughs { earlier.megabytes() < floor.last().megabytes() }
+      }
+    }
+  }
+}
+
+// Nothing from before the change is fitted, and nothing steady is left out from then on.
+pub proof fn a_floor_covers_just_its_latest_pace(runs: [Run], stretch: Stretch, outlook: Outlook) {
+  claim if examine(runs, stretch, outlook) returns findings {
+    every finding in findings {
+      if finding.floor is some(floor) and finding.bend is some(bend) {
+        every fitted in floor.troughs { fitted.reading.at >= bend.at }
+          and every trough in finding.troughs {
+            if trough.role == :steady and trough.reading.at >= bend.at {
+              any fitted in floor.troughs { identical(fitted, trough) }
+            }
+          }
       }
     }
   }
