@@ -228,3 +228,12 @@ test "under noise, a short warm-up is still told from a short leak" {
   expect count_forecasts(ramp(7, 500.0, 20.0)) == 100
   expect count_forecasts(warming(20, 2.0, leak: 20.0)) == 100
 }
+
+test "a floor that climbs in spells hasn't leveled off while one is under way" (
+  rest: Rest,
+  length: Length,
+) {
+  spells = [(14, 0.0), (10, 10.0), (14, 0.0), (10, 10.0)]
+  expect finding_for(bent(spells.list() + [(each(15, rest), 0.0), (length, 2.0)])).verdict
+    == :rising
+}

@@ -1,5 +1,5 @@
 // Decides whether a floor is really rising.
-import ./bends { Bend }
+import ./bends { Bend, find_bends }
 import ./fading { is_fading }
 import ./floors { Floor, fit_floor }
 import ./troughs { Trough, since, steady_ones }
@@ -76,7 +76,10 @@ fn is_given_back(floor: Floor) -> Bool {
 fn has_leveled_off(floor: Floor) -> Bool {
   late = last_thirds(floor, 1) else return false
   later = last_thirds(floor, 2) else return false
-  later.per_day() <= later.margin_per_day() or pace_of(late, floor).most < 0.25
+  has_slowed = later.per_day() <= later.margin_per_day() or pace_of(late, floor).most < 0.25
+
+  // A floor that climbs in spells has no bends as a whole, and its next spell may have begun.
+  has_slowed and find_bends(later.troughs).last()?.is_faster != true
 }
 
 pub fn is_speeding_up(floor: Floor) -> Bool {

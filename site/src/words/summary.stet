@@ -153,6 +153,11 @@ pub fn cautions(finding: Finding) -> List<Text> {
     found.push("The last trough is well off the floor. It may be the start of a jump.")
   }
 
+  since_jump = floor.troughs.count(trough => trough.level == floor.last().level)
+  if finding.verdict == :given_back and since_jump >= fewest_troughs {
+    found.push("The floor is climbing again. If no further drop comes, that's a leak.")
+  }
+
   if finding.verdict == :rising and is_speeding_up(floor) {
     found.push("The leak is speeding up. Move the first cursor later to see its latest pace.")
   }

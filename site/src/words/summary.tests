@@ -54,3 +54,9 @@ test "a distant forecast, an odd last trough and a quickening leak each get a ca
   faint = List.filled_by(120, i => 500.0 + 0.1 * F64(i + 3 * max(0, i - 80)) + F64(5 * (i % 2)))
   expect cautions(finding_for(faint, limit: none))[0].starts_with("The leak is speeding up.")
 }
+
+test "growth that was given back isn't an all-clear once the floor is climbing again" {
+  expect cautions(finding_for(leak() + ramp(5, 500.0, 10.0))).is_empty()
+  expect cautions(finding_for(leak() + ramp(6, 500.0, 10.0)))
+    == ["The floor is climbing again. If no further drop comes, that's a leak."]
+}
