@@ -3,7 +3,8 @@
 A server's memory climbs and drops all day, and that hides slow leaks. This page marks the trough
 after each clearing, fits a floor under each run of the process, and tells a steady leak from a
 warm-up or a one-time jump. Between two cursors, it says whether the growth follows time or traffic,
-and when the limit would be reached.
+and when the limit would be reached. If the floor plainly changes pace, all of that is about what it
+has done since, and the page says from when.
 
 It runs in the browser, with no server. It's written in Stet, whose pages are experimental, and it
 has only been tried in Chromium.
@@ -41,13 +42,23 @@ These are **proved** for any readings, restarts and cursors, in
 
 It's also proved that splitting at restarts loses no reading, that each clearing found is a large
 enough fall with its trough at the bottom, and that a floor which is judged to be rising always gets
-a forecast if there's a limit.
+a forecast if there's a limit. Where a change of pace was found, the floor is proved to take no
+trough from before it, and to leave out none after it but warm-up, strays and partial clearings.
 
 The rest is **only tested**: reading the pasted text, finding every clearing, the arithmetic of the
-slopes and dates, telling warm-up and jumps from a leak, choosing time or traffic, and all that the
-page draws and says. The tests use answers worked out by hand, and simulated servers whose leaks are
-known. No recording from a real server was at hand. Telling a leak from noise is statistical, and
-the tests allow two false alarms in a hundred noisy runs.
+slopes and dates, finding a change of pace, telling warm-up and jumps from a leak, choosing time or
+traffic, and all that the page draws and says. So are these three rules, on generated runs, and they
+hold within the limits under "A change of pace" below:
+
+- A floor that ends in a steady climb, well clear of its noise, is never called level or free of a
+  leak, however long it was flat before.
+- A climb that has stopped, or is plainly fading, gets no forecast.
+- An even climb is never marked as a jump.
+
+The tests use answers worked out by hand, and simulated servers whose leaks are known. No recording
+from a real server was at hand. Telling a leak from noise is statistical, and the tests allow two
+false alarms in a hundred noisy runs. A floor that wanders at random, with no level to come back to,
+raises many more.
 
 ## What the spec left open
 
@@ -61,10 +72,26 @@ the tests allow two false alarms in a hundred noisy runs.
   marked once memory has climbed back by half of that.
 - **Warm-up and jumps** are found in the whole run, so they don't change as the cursors move. A
   floor that keeps stepping up is a leak. Under one that keeps stepping down, only the deep
-  clearings are fitted.
+  clearings are fitted. Three or more even rises in a row are a climb, and no jump.
+- **A change of pace** counts when the lines before and after it part by **seven times the noise**,
+  over the shorter of the two. The last one between the cursors is where the floor starts.
+  - *How faint.* The noise is the troughs' typical miss, and a few troughs have to clear it by more.
+    The lines also have to part by a thousandth of the floor, and their slopes have to differ by a
+    quarter of the steeper.
+  - *How short.* It takes three troughs on each side. Until the new pace has six, counting the one
+    where it began, the slopes have to differ by three quarters, and the verdict is "Too few troughs
+    to tell", with a caution if the floor has turned upward.
+  - *What isn't one.* A change that the request counts explain doesn't count. Nor does a rhythm,
+    which is a floor that has sunk in two waves, or a pace that has gone back and forth five times
+    and not settled. Without counts, a quiet weekend can look like a change.
+  - *What came before.* Earlier jumps stay marked, and earlier growth has a bar of its own.
+- **Plainly fading** means that, over six troughs or more, the pace has halved and follows a curve
+  that dies away, with no steady leak under it. That counts as warm-up, whenever it begins, and a
+  short run may be nothing else.
 - **Level** means a slope that's within its margin of error, or that moves the floor by less than a
   thousandth. A rise that has stopped, is fading like a warm-up or was given back gets no forecast
-  either.
+  either. If it was given back and has climbed again for six troughs, the page cautions that it may
+  be a leak.
 - **Time or traffic** goes to whichever fits clearly better, and otherwise the page says that it
   can't tell. Rows that are missing from per-row counts are taken as having no requests.
 - **The date** is when the floor reaches the limit, and the page also says when the peaks would. Its
