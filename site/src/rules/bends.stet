@@ -28,7 +28,12 @@ pub fn find_bends(troughs: [Trough]) -> List<Bend> {
 
   // A daily or weekly rhythm bends the floor over and over, and counts as noise.
   rhythm = max(noise_of_waves(troughs), noise_of_swings(troughs, bends))
-  if rhythm > noise { bends_clear_of(troughs, rhythm) } else { bends }
+  if rhythm <= noise { return bends }
+  larger = bends_clear_of(troughs, rhythm)
+
+  // If a slowing counts, so does whatever follows it, or a climb that resumed would seem stopped.
+  last = larger.last() else return larger
+  if last.is_faster { larger } else { larger + bends.filter(bend => bend.at > last.at) }
 }
 
 // A floor comes in waves if it never drops sharply, and has twice sunk for a good while.

@@ -237,3 +237,8 @@ test "a floor that climbs in spells hasn't leveled off while one is under way" (
   expect finding_for(bent(spells.list() + [(each(15, rest), 0.0), (length, 2.0)])).verdict
     == :rising
 }
+
+test "a rest that stands out from the spells doesn't hide the one after it" {
+  heights = bent([(8, 0.0), (20, 10.0), (8, 0.0), (20, 10.0), (25, 0.0), (6, 10.0)])
+  expect finding_for(heights).forecast?.per_day == 40.0
+}
