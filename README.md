@@ -83,7 +83,10 @@ raises many more.
     to tell", with a caution if the floor has turned upward.
   - *What isn't one.* A change that the request counts explain doesn't count. Nor does a rhythm,
     which is a floor that has sunk in two waves, or a pace that has gone back and forth five times
-    and not settled. Without counts, a quiet weekend can look like a change.
+    and not settled. Until the fifth turn, a quiet weekend with no counts looks like a change.
+  - *What ends a rhythm.* It has settled once a rest has lasted twice as long as any earlier rest,
+    or a climb twice as long as any earlier climb. So a leak that rests at weekends has leveled off
+    after four quiet days. A pace well beyond those of the last two swings is a change at once.
   - *What came before.* Earlier jumps stay marked, and earlier growth has a bar of its own.
 - **Plainly fading** means that, over six troughs or more, the pace has halved and follows a curve
   that dies away, with no steady leak under it. That counts as warm-up, whenever it begins, and a

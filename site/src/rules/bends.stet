@@ -4,6 +4,7 @@ import ./clearings { find_clearings }
 import ./floors { fewest_troughs, points_by_time, points_by_traffic }
 import ./line { Fit, Point, running_fits }
 import ./statistics { median }
+import ./swings { Swings, find_swings }
 import ./troughs { Trough }
 
 // A pace has to last for this many troughs after the one where it begins.
@@ -18,16 +19,27 @@ pub data Bend { at: Int, is_faster: Bool }
 // These are the lines on either side of the trough at `place`, and `reach` is the shorter's length.
 type Corner { place: Int, before: Fit, after: Fit, reach: F64 }
 
+// Swings add to the noise as it's usually measured, which can hide some of their own turns. So
+// they're counted by a finer measure.
+type Gauge = usual | fine
+
 pub fn find_bends(troughs: [Trough]) -> List<Bend> {
   if troughs.size <= 2 * shortest_pace { return [] }
 
   // A change has to move the floor by a thousandth, as any slope does.
-  noise = max(typical_noise(troughs), 0.001 * troughs[troughs.size - 1].megabytes() / plain)
+  least_noise = 0.001 * troughs[troughs.size - 1].megabytes() / plain
+  noise = max(typical_noise(troughs), least_noise)
   bends = bends_clear_of(troughs, noise)
   if bends.is_empty() { return bends }
 
   // A daily or weekly rhythm bends the floor over and over, and counts as noise.
-  rhythm = max(noise_of_waves(troughs), noise_of_swings(troughs, bends))
+  rhythm = max(noise, noise_of_waves(troughs))
+  finer = bends_clear_of(troughs, max(Gauge.fine.noise(troughs), least_noise), :fine)
+  turns = if finer.size > bends.size { finer } else { bends }
+  if find_swings(troughs, turns, bends[bends.size - 1]) is some(swings) {
+    return bends_beyond(swings, troughs, bends, rhythm)
+  }
+
   if rhythm <= noise { return bends }
   larger = bends_clear_of(troughs, rhythm)
 
@@ -54,22 +66,21 @@ fn noise_of_waves(troughs: [Trough]) -> F64 {
   if long_falls >= 2 { height / 2.0 } else { 0.0 }
 }
 
-// A pace swings if it has gone back and forth five times, and hasn't settled since.
-fn noise_of_swings(troughs: [Trough], bends: [Bend]) -> F64 {
-  if bends.chunks_by(bend => bend.is_faster).size < 5 { return 0.0 }
-  places = bends.map(bend => troughs.partition_point(trough => trough.reading.at < bend.at))
-  lengths = List.filled_by(places.size, i => (places.get(i + 1) else troughs.size) - places[i])
-  longest = lengths[..lengths.size - 2].max() else 0
-  if lengths.last_items(2).any(length => length >= 2 * longest) { return 0.0 }
+// Keeps the bends from before the swings, and finds any that are large even beside them.
+fn bends_beyond(swings: Swings, troughs: [Trough], bends: [Bend], noise: F64) -> List<Bend> {
+  // The sides of a swing part by up to ten times its scatter, so that has to count for more.
+  larger = bends_clear_of(troughs, max(noise, 2.5 * swings.scatter)).filter(bend => {
+    // Until five turns have followed a slowing, it may only be a longer rest.
+    bend.at >= swings.under_way_at and (bend.is_faster or bend.at <= swings.latest_at)
+  })
 
-  // The sides of a swing part by about seven times its scatter, so it has to count for more.
-  1.5 * median(List.filled_by(places.size - 2, i => noise_of(troughs[places[i]..=places[i + 2]])))
+  bends.filter(bend => bend.at < swings.under_way_at) + larger
 }
 
 // Works back from the end, and compares each piece with all that follows it up to the next bend.
 // So the treads of a staircase make one climb.
-fn bends_clear_of(troughs: [Trough], noise: F64) -> List<Bend> {
-  starts = piece_starts(troughs, noise)
+fn bends_clear_of(troughs: [Trough], noise: F64, gauge: Gauge = :usual) -> List<Bend> {
+  starts = piece_starts(troughs, noise, gauge)
   var bends = List<Bend>()
   var end = troughs.size
   for i in reverse 1..starts.size {
@@ -115,14 +126,16 @@ fn best_corner_near(troughs: [Trough], cut: Int) -> Corner? {
 }
 
 // Cuts where two lines fit best, and goes on cutting each side until it's straight.
-fn piece_starts(troughs: [Trough], least_noise: F64) -> List<Int> {
+fn piece_starts(troughs: [Trough], least_noise: F64, gauge: Gauge) -> List<Int> {
   var starts: List<Int> = [0]
   var pieces: List<(Int, Int, F64)> = [(0, troughs.size, least_noise)]
   while pieces.pop() is some((start, end, noise_around)) {
+    // The latest pieces are cut first, and they are enough to count turns in.
+    if gauge == :fine and starts.count(cut => cut >= end) >= 32 { break }
     piece = troughs[start..end]
 
     // A piece may be noisier than the rest, but in a short one the bends would pass for noise.
-    noise = if piece.size < 16 { noise_around } else { max(noise_around, typical_noise(piece)) }
+    noise = if piece.size < 16 { noise_around } else { max(noise_around, gauge.noise(piece)) }
     cuts = corners(piece).filter(corner => corner.parting() + corner.gap() > plain * noise)
     cut = start + (cuts.min_by(corner => corner.squares()) else continue).place
     starts.push(cut)
@@ -157,6 +170,15 @@ fn corners_along(points: [Point]) -> List<Corner> {
   })
 }
 
+// The fine measure takes four troughs at a time. It stops at a third of the usual one, since swings
+// that are fainter still make no bends, and could be very many.
+fn Gauge.noise(self, troughs: [Trough]) -> F64 {
+  usual = typical_noise(troughs)
+  if self == :usual { return usual }
+  jitter = median(List.filled_by(15, i => noise_of(troughs[(troughs.size - 4) * i / 14..][..4])))
+  min(usual, max(usual / 3.0, jitter))
+}
+
 // This is the middle one of up to seven parts, so that those with a bend in them don't count. In
 // case most have one, it's at most twice the lower quartile.
 pub fn typical_noise(troughs: [Trough]) -> F64 {
@@ -170,7 +192,7 @@ pub fn typical_noise(troughs: [Trough]) -> F64 {
 }
 
 // Measures how far troughs miss one line, against time or traffic, whichever fits better.
-fn noise_of(troughs: [Trough]) -> F64 {
+pub fn noise_of(troughs: [Trough]) -> F64 {
   last = troughs.size - 1
   by_time = running_fits(points_by_time(troughs))[last].noise()
   min(by_time, running_fits(points_by_traffic(troughs)).get(last)?.noise() else by_time)

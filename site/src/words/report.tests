@@ -81,3 +81,21 @@ test "a day-old process whose gains fade is warming up" {
   expect gist(finding) == "Still warming up | No forecast"
   expect finding.growth().warm_up == 196.0 and finding.growth().steady == 0.0
 }
+
+// December 1 is a Tuesday. A trough gains 15 MB if its four hours were on a weekday.
+fn weekday_leak(count: Int) -> List<F64> {
+  bent(List.filled_by(count, i => (1, if (1 + i / 6) % 7 < 5 { 15.0 } else { 0.0 })))[1..].list()
+}
+
+test "a leak that rests at weekends is still a leak on its fourth Sunday night" {
+  expect gist(finding_for(weekday_leak(120)))
+    == "A leak | +64.4 MB a day | Can't tell | Dec 24, 2026"
+  expect gist(finding_for(weekday_leak(162))) == "A leak | +64.3 MB a day | Can't tell | Already"
+}
+
+// The fifth turn is at trough 108, and takes three more to show. A week gains 450 MB.
+test "from its fifth turn on, it's measured as a whole, wherever the recording ends" {
+  finding = finding_for(weekday_leak(each(111..=400)))
+  expect finding.bend is none
+  expect finding.forecast is some(forecast) and forecast.per_day.is_near(450.0 / 7.0, 1.0)
+}

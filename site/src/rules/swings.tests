@@ -1,0 +1,69 @@
+import ./findings { Finding, Stretch, examine }
+import ./forecasts { Outlook }
+import ./helpers { bent, sawtooth, with_noise }
+import ./runs { Recording, find_runs }
+
+fn finding_for(heights: [F64]) -> Finding {
+  runs = find_runs(Recording { readings: sawtooth(heights) })
+  examine(runs, Stretch { from: 0, to: Int.max_value() }, Outlook { limit: 1e6 })[0]
+}
+
+// A climb and a rest are counted in troughs.
+type Length = Int where 6 <= it <= 40
+type Gain = Int where 3 <= it <= 100
+type Rounds = Int where 3 <= it <= 8
+type Rhythm { climb: Length, rest: Length, gain: Gain, rounds: Rounds }
+
+// Each round is a rest and then a climb, so three of them make five turns.
+fn Rhythm.legs(self) -> List<(Int, F64)> {
+  List.filled_by(2 * @rounds, i => if i % 2 == 0 {
+    (Int(@rest), 0.0)
+  } else {
+    (Int(@climb), F64(@gain))
+  })
+}
+
+const weekdays = Rhythm { climb: 30, rest: 12, gain: 15, rounds: 4 }
+
+test "a rhythm is one leak, wherever in a swing the recording ends" (rhythm: Rhythm, more: u8) {
+  round = rhythm.legs()[..2].list()
+  heights = bent(rhythm.legs() + round)
+  finding = finding_for(heights[..heights.size - more % (rhythm.climb + rhythm.rest)])
+  expect finding.verdict == :rising and finding.bend is none
+}
+
+test "a rhythm of short spells is one leak too" {
+  legs = Rhythm { climb: 6, rest: 6, gain: 40, rounds: 4 }.legs() + [(4, 0.0)]
+  expect finding_for(bent(legs)).verdict == :rising
+}
+
+test "a rhythm that begins late is a leak since it began" (rhythm: Rhythm, seed: u8) {
+  heights = bent([(400, 0.0)] + rhythm.legs() + [(Int(rhythm.rest), 0.0)])
+  finding = finding_for(with_noise(heights, 0.2 * F64(rhythm.gain), seed))
+  expect finding.verdict == :rising
+  since_it_began = heights.size - 400 - rhythm.rest
+  expect finding.floor is some(floor) and (floor.troughs.size - since_it_began).abs() <= 3
+}
+
+test "a rest ends a rhythm once it has lasted twice as long as the others" {
+  expect finding_for(bent(weekdays.legs() + [(each(3..24), 0.0)])).verdict == :rising
+  expect finding_for(bent(weekdays.legs() + [(each(24, 60, 300), 0.0)])).verdict == :leveled_off
+}
+
+test "a holiday doesn't turn the next weekend into a cure" {
+  legs = weekdays.legs() + [(each(18, 24, 36), 0.0), (30, 15.0), (each(3..=12), 0.0)]
+  expect finding_for(bent(legs)).verdict == :rising
+}
+
+test "a pace that breaks away from a rhythm is a change" {
+  expect finding_for(bent(weekdays.legs() + [(10, 60.0)])).forecast?.per_day == 240.0
+  expect finding_for(bent(weekdays.legs() + [(20, -15.0)])).verdict == :falling
+}
+
+test "a climb that stops under a wave gets no forecast" {
+  phase = each(0..12)
+  heights = bent([(40, 0.0), (60, 10.0), (18, 0.0)])
+  waved =
+    List.filled_by(heights.size, i => heights[i] + 15.0 * F64(30 * (i + phase)).to_radians().sin())
+  expect finding_for(waved).forecast is none
+}
