@@ -1,5 +1,5 @@
 // A floor is the trend beneath some troughs, fitted both against time and against traffic.
-import ./line { Line, Point, fit_line }
+import ./line { Line, Point, fit_line, is_least_squares }
 import ./readings { Reading }
 import ./troughs { Trough }
 
@@ -18,6 +18,29 @@ pub type Floor {
   pub readonly driver: Driver,
 }
   claim @troughs.size >= fewest_troughs
+  // Each line is the least-squares line of these troughs, and of all of them.
+  claim is_least_squares(@by_time, against_days(@troughs))
+  claim if @by_traffic is some(line) {
+    is_least_squares(line, against_requests(@troughs))
+      and every trough in @troughs { trough.requests is not none }
+  }
+  claim if @driver == :traffic { @by_traffic is not none }
+
+pub spec fn against_days(troughs: [Trough]) -> [Point] {
+  troughs.map(trough => Point {
+    x: F64(trough.reading.at - troughs[0].reading.at) / 86_400_000.0,
+    y: trough.reading.megabytes,
+    level: trough.level,
+  })
+}
+
+pub spec fn against_requests(troughs: [Trough]) -> [Point] {
+  troughs.map(trough => Point {
+    x: (trough.requests else 0.0) - (troughs[0].requests else 0.0),
+    y: trough.reading.megabytes,
+    level: trough.level,
+  })
+}
 
 pub data Jump { before: Reading, after: Reading, megabytes: F64 }
 

@@ -1,5 +1,5 @@
 // Fits a straight line that is allowed to step up or down between levels.
-import ./statistics { mean }
+import ./statistics { average, mean }
 
 // Neighbors with the same `level` lie on the same piece of the line.
 pub data Point { x: F64, y: F64, level: Int = 0 }
@@ -19,6 +19,8 @@ pub data Line {
 // Least squares, with one slope for all levels and an offset for each, so that a step between
 // levels adds nothing to the slope. It's none if the points can't show both a slope and its error.
 pub fn fit_line(points: [Point]) -> Line? {
+  claim if result is some(line) { is_least_squares(line, points) }
+
   centered = center_each_level(points)
   spare_points = points.size - 1 - count_levels(points)
   spread = centered.sum(point => point.x * point.x)
@@ -26,6 +28,7 @@ pub fn fit_line(points: [Point]) -> Line? {
 
   slope = centered.sum(point => point.x * point.y) / spread
   misses = centered.map(point => point.y - slope * point.x)
+  prove identical(misses, from_level_means(points).map(it => it.y - slope * it.x))
   squares = misses.sum(miss => miss * miss)
   standard_error = (squares / F64(spare_points) / spread).sqrt()
   Line {
@@ -35,6 +38,38 @@ pub fn fit_line(points: [Point]) -> Line? {
     heights: List.filled_by(points.size, i => points[i].y - misses[i]),
     spare_points,
   }
+}
+
+// These are the textbook formulas, with the same roundings as the code.
+pub spec fn is_least_squares(line: Line, points: [Point]) -> Bool {
+  opaque
+
+  if points.size > Size.max_items() { return false }
+  offsets = from_level_means(points)
+  if offsets.size != points.size { return false }
+  spread = offsets.sum(it => it.x * it.x)
+  misses = offsets.map(it => it.y - line.slope * it.x)
+  squares = misses.sum(miss => miss * miss)
+  standard_error = (squares / F64(line.spare_points) / spread).sqrt()
+  identical(line.slope, offsets.sum(it => it.x * it.y) / spread)
+    and identical(line.scatter, (squares / F64(points.size)).sqrt())
+    and line.spare_points == points.size - 1 - points.chunks_by(point => point.level).size
+    and line.spare_points >= 1
+    and identical(
+      line.margin,
+      (2.4 + 6.0 / F64(line.spare_points)) * standard_error * wander_factor(misses),
+    )
+    and line.heights.size == points.size
+    and every i, point in points { identical(line.heights[i], point.y - misses[i]) }
+}
+
+spec fn from_level_means(points: [Point]) -> [Point] {
+  points.chunks_by(point => point.level).flat_map(level => from_mean(level))
+}
+
+spec fn from_mean(points: [Point]) -> [Point] {
+  (x, y) = (average(points.map(point => point.x)), average(points.map(point => point.y)))
+  points.map(point => Point { x: point.x - x, y: point.y - y })
 }
 
 // Whether this line fits the same points more closely than chance would explain.
@@ -48,13 +83,28 @@ pub fn Line.is_clearly_closer(self, other: Line) -> Bool {
 fn count_levels(points: [Point]) -> Int { points.chunks_by(point => point.level).size }
 
 fn center_each_level(points: [Point]) -> List<Point> {
+  claim identical(result, from_level_means(points)) and result.size == points.size
+
+  levels = points.chunks_by(point => point.level)
   var centered = List<Point>()
-  for level in points.chunks_by(point => point.level) {
-    (x, y) = (mean(level.map(point => point.x)), mean(level.map(point => point.y)))
-    for point in level { centered.push(Point { x: point.x - x, y: point.y - y }) }
+  for i, level in levels {
+    invariant identical(centered, levels[..i].flat_map(it => from_mean(it)))
+    invariant centered.size == levels[..i].flat_map(it => it).size
+
+    centered.append(center(level))
   }
 
   centered
+}
+
+fn center(points: [Point]) -> List<Point> {
+  claim identical(result, from_mean(points))
+
+  (xs, ys) = (points.map(point => point.x), points.map(point => point.y))
+  prove identical(xs, points.map(point => point.x))
+  prove identical(ys, points.map(point => point.y))
+  (x, y) = (mean(xs), mean(ys))
+  points.map(point => Point { x: point.x - x, y: point.y - y })
 }
 
 // This is close to Student's t for 98% confidence, from three spare points up.
@@ -63,6 +113,9 @@ fn errors_to_be_sure(spare_points: Int) -> F64 { 2.4 + 6.0 / F64(spare_points) }
 // When each miss resembles the one before, the points are wandering, and they say less about the
 // slope than their number suggests. This is the usual correction for lag-one autocorrelation.
 fn wander_factor(misses: [F64]) -> F64 {
+  // It never narrows a margin.
+  claim not (result < 1.0)
+
   squares = misses.sum(miss => miss * miss)
   if squares == 0.0 { return 1.0 }
   var products = 0.0

@@ -53,3 +53,29 @@ test "each running fit is the line through the points so far" (ys: List<u8>, new
     expect fit.spare_points == line.spare_points
   }
 }
+
+// The claim has the same formulas as the code, so this asks what they are for.
+test "no tilt of the line, and no shift of a level, brings it closer" (
+  rows: List<(u8, u16)>,
+  new_level_at: u8,
+) {
+  points = List.filled_by(rows.size, i => {
+    Point { x: F64(rows[i].0), y: F64(rows[i].1), level: Int(i >= new_level_at) }
+  })
+
+  line = fit_line(points) else return
+  nudge = each(-0.1, 0.1)
+  (tilt, level) = each((1.0, 9), (0.0, 0), (0.0, 1))
+  var fitted = 0.0, nudged = 0.0
+  for i, point in points {
+    miss = point.y - line.heights[i]
+    fitted += miss.powi(2)
+    nudged += (miss - nudge * (tilt * point.x + F64(Int(point.level == level)))).powi(2)
+    if i > 0 and point.level == points[i - 1].level {
+      rise = line.heights[i] - line.heights[i - 1]
+      expect rise.is_near(line.slope * (point.x - points[i - 1].x), 1e-6)
+    }
+  }
+
+  expect fitted <= nudged
+}

@@ -1,6 +1,11 @@
 // Averages. Each is 0 for an empty list.
 
+// Only a proof's list can be longer than `max_items`.
+pub spec fn average(values: [F64]) -> F64 { values.sum() / F64(min(values.size, Size.max_items())) }
+
 pub fn mean(values: [F64]) -> F64 {
+  claim if not values.is_empty() { identical(result, average(values)) }
+
   if values.is_empty() { 0.0 } else { values.sum() / F64(values.size) }
 }
 
