@@ -5,7 +5,7 @@ import ./forecasts { Forecast, Outlook, project }
 import ./readings { Instant }
 import ./runs { Run }
 import ./troughs { Trough, since, steady_ones }
-import ./verdicts { Verdict, has_clear_slope, judge_stretch }
+import ./verdicts { Verdict, clearly_rises, has_clear_slope, judge_stretch }
 
 // Both ends are included.
 pub data Stretch { from: Int, to: Int }
@@ -26,6 +26,8 @@ pub type Finding {
   pub readonly verdict: Verdict,
   pub readonly forecast: Forecast?,
 }
+  claim if @forecast is not none { @verdict == :rising }
+  claim if @verdict == :rising { @floor is some(floor) and clearly_rises(floor) }
 
 // A stretch that spans restarts gets a finding for each run, and never one for them together.
 pub fn examine(runs: [Run], stretch: Stretch, outlook: Outlook) -> List<Finding> {
@@ -53,6 +55,11 @@ pub fn examine_run(run: Run, stretch: Stretch, outlook: Outlook) -> Finding {
   }
 
   claim (result.forecast is not none) == (result.verdict == :rising and outlook.limit is not none)
+
+  // A clear rise is never passed off as level, as falling or as too short to tell.
+  claim if result.floor is some(floor) and clearly_rises(floor) {
+    result.verdict is not :level | :falling | :too_few
+  }
 
   troughs = run.troughs.filter(trough => stretch.has(trough.reading.at))
   steady = steady_ones(troughs)

@@ -20,8 +20,10 @@ pub type Floor {
   claim @troughs.size >= fewest_troughs
   // Each line is the least-squares line of these troughs, and of all of them.
   claim is_least_squares(@by_time, against_days(@troughs))
+    and @by_time.heights.size == @troughs.size
   claim if @by_traffic is some(line) {
     is_least_squares(line, against_requests(@troughs))
+      and line.heights.size == @troughs.size
       and every trough in @troughs { trough.requests is not none }
   }
   claim if @driver == :traffic { @by_traffic is not none }
@@ -40,6 +42,28 @@ pub spec fn against_requests(troughs: [Trough]) -> [Point] {
     y: trough.reading.megabytes,
     level: trough.level,
   })
+}
+
+// This is what a floor comes to, in megabytes and days. Claims go by it, and not by the methods
+// below, so that a slip in one of those can't change what's claimed too.
+pub data Trend { days: F64, height: F64, per_day: F64, margin: F64 }
+
+pub spec fn trend_of(floor: Floor) -> Trend {
+  end = floor.troughs.size - 1
+  (first, last) = (floor.troughs[0], floor.troughs[end])
+  days = F64(last.reading.at - first.reading.at) / 86_400_000.0
+  if floor.driver == :traffic and floor.by_traffic is some(line) {
+    requests = ((last.requests else 0.0) - (first.requests else 0.0)) / days
+    (per_day, margin) = (line.slope * requests, line.margin * requests)
+    return Trend { days, height: line.heights[end], per_day, margin }
+  }
+
+  Trend {
+    days,
+    height: floor.by_time.heights[end],
+    per_day: floor.by_time.slope,
+    margin: floor.by_time.margin,
+  }
 }
 
 pub data Jump { before: Reading, after: Reading, megabytes: F64 }
@@ -92,11 +116,24 @@ pub fn Floor.final_height(self) -> F64 { @line().heights[@troughs.size - 1] }
 pub fn Floor.requests_per_day(self) -> F64? { (try @last().requests_since(@first())) / @days() }
 
 // These two are in megabytes a day. A floor that follows traffic is taken at its average traffic.
-pub fn Floor.per_day(self) -> F64 { @line().slope * @x_per_day() }
-pub fn Floor.margin_per_day(self) -> F64 { @line().margin * @x_per_day() }
+pub fn Floor.per_day(self) -> F64 {
+  claim identical(result, trend_of(self).per_day)
 
-fn Floor.x_per_day(self) -> F64 {
-  if @driver == :traffic and @requests_per_day() is some(requests) { requests } else { 1.0 }
+  @in_a_day(@line().slope)
+}
+
+pub fn Floor.margin_per_day(self) -> F64 {
+  claim identical(result, trend_of(self).margin)
+
+  @in_a_day(@line().margin)
+}
+
+fn Floor.in_a_day(self, slope: F64) -> F64 {
+  if @driver == :traffic and @requests_per_day() is some(requests) {
+    slope * requests
+  } else {
+    slope
+  }
 }
 
 // A jump's size leaves out what the floor would have grown in that time anyway.

@@ -1,6 +1,7 @@
 // The three rules of SPEC.md, stated from a recording all the way to what the page is given to
 // show, and one about a floor that bends.
 import ./findings { Stretch, examine }
+import ./floors { trend_of }
 import ./forecasts { Outlook }
 import ./runs { Recording, Run, find_runs }
 
@@ -45,6 +46,19 @@ pub proof fn only_a_rising_floor_gets_a_forecast(runs: [Run], stretch: Stretch, 
           }
           and floor.by_time.slope > 0.0
           and any earlier in floor.troughs { earlier.megabytes() < floor.last().megabytes() }
+      }
+    }
+  }
+}
+
+// The slope is beyond its margin of error, and lifts the floor by more than a thousandth.
+pub proof fn a_level_floor_gets_no_forecast(runs: [Run], stretch: Stretch, outlook: Outlook) {
+  claim if examine(runs, stretch, outlook) returns findings {
+    every finding in findings {
+      if finding.forecast is not none {
+        finding.floor is some(floor)
+          and trend_of(floor).per_day > trend_of(floor).margin
+          and trend_of(floor).per_day * trend_of(floor).days > 0.001 * trend_of(floor).height
       }
     }
   }

@@ -1,7 +1,7 @@
 // Decides whether a floor is really rising.
 import ./bends { Bend, find_bends }
 import ./fading { is_fading }
-import ./floors { Floor, fit_floor }
+import ./floors { Floor, Trend, fit_floor, trend_of }
 import ./troughs { Trough, since, steady_ones }
 import ./warm_up { is_tail_of_warm_up }
 
@@ -15,8 +15,30 @@ pub table Verdict | label: Str {
   rising          | "Rising"
 }
 
+// This is README.md's meaning. A slope is level unless it's beyond its margin of error, and also
+// moves the floor by more than a thousandth.
+pub spec fn is_level(trend: Trend) -> Bool {
+  not (trend.per_day.abs() > trend.margin
+    and trend.per_day.abs() * trend.days > 0.001 * trend.height)
+}
+
+// Whatever the fit says, troughs that end at their lowest are not rising.
+pub spec fn clearly_rises(floor: Floor) -> Bool {
+  not is_level(trend_of(floor))
+    and trend_of(floor).per_day > 0.0
+    and floor.by_time.slope > 0.0
+    and any trough in floor.troughs {
+      trough.reading.megabytes < floor.troughs[floor.troughs.size - 1].reading.megabytes
+    }
+}
+
 // `troughs` are those of the stretch, and `floor` is fitted from the last of their `bends`.
 pub fn judge_stretch(troughs: [Trough], bends: [Bend], floor: Floor?, run: [Trough]) -> Verdict {
+  claim if result == :rising { floor is some(fitted) and clearly_rises(fitted) }
+  claim if floor is some(fitted) and clearly_rises(fitted) {
+    result is not :level | :falling | :too_few
+  }
+
   // A climb that began later can't be the tail of the run's warm-up.
   quickened_at = bends.last_where(bend => bend.is_faster)?.at
   verdict: Verdict = if floor is some(fitted) {
@@ -45,12 +67,9 @@ fn ends_by_fading(troughs: [Trough], bend: Bend?) -> Bool {
 
 // `run` has all the troughs of the floor's run, since its warm-up may be outside the stretch.
 pub fn judge(floor: Floor, run: [Trough]) -> Verdict {
-  claim if result == :rising { floor.per_day() > 0.0 and floor.by_time.slope > 0.0 }
-
-  // Whatever the fit says, troughs that end at their lowest are not rising.
-  claim if result == :rising {
-    any trough in floor.troughs { trough.megabytes() < floor.last().megabytes() }
-  }
+  claim if result == :rising { clearly_rises(floor) }
+  claim if is_level(trend_of(floor)) { result == :level }
+  claim if clearly_rises(floor) { result is not :level | :falling | :too_few }
 
   if not has_clear_slope(floor) { return :level }
   if floor.per_day() < 0.0 { return :falling }
@@ -61,8 +80,9 @@ pub fn judge(floor: Floor, run: [Trough]) -> Verdict {
   if is_tail_of_warm_up(floor, run) { :warming_up } else { :rising }
 }
 
-// The slope has to beat its margin of error, and to move the floor by a thousandth in all.
 pub fn has_clear_slope(floor: Floor) -> Bool {
+  claim result == not is_level(trend_of(floor))
+
   rate = floor.per_day().abs()
   rate > floor.margin_per_day() and rate * floor.days() > 0.001 * floor.final_height()
 }
