@@ -112,7 +112,7 @@ pub view TrafficStrip(totals: [Total], frame: Frame, bottom: F64) {
 // The line stops at the limit, at the run's restart or at the chart's edge, whichever comes first.
 pub view Projection(finding: Finding, frame: Frame) {
   forecast = finding.forecast else return
-  crossing = forecast.time_after(forecast.days())
+  crossing = forecast.date()
   last = min(frame.window.to, finding.restarted_at.map(at => Int(at)) else frame.window.to)
   end = min(last, crossing else last)
 

@@ -1,7 +1,7 @@
 // What the page says about the stretch between the cursors.
 import ./bends { Bend, find_bends }
 import ./floors { Floor, Jump, fewest_troughs, fit_floor }
-import ./forecasts { Forecast, Outlook, project }
+import ./forecasts { Forecast, Outlook, carries_on, project }
 import ./readings { Instant }
 import ./runs { Run }
 import ./troughs { Trough, since, steady_ones }
@@ -55,6 +55,11 @@ pub fn examine_run(run: Run, stretch: Stretch, outlook: Outlook) -> Finding {
   }
 
   claim (result.forecast is not none) == (result.verdict == :rising and outlook.limit is not none)
+  claim if result.forecast is some(forecast) {
+    result.floor is some(floor)
+      and carries_on(forecast, floor, outlook.traffic)
+      and identical(outlook.limit, some(forecast.limit))
+  }
 
   // A clear rise is never passed off as level, as falling or as too short to tell.
   claim if result.floor is some(floor) and clearly_rises(floor) {

@@ -2,7 +2,7 @@
 // show, and one about a floor that bends.
 import ./findings { Stretch, examine }
 import ./floors { trend_of }
-import ./forecasts { Outlook }
+import ./forecasts { Outlook, carries_on }
 import ./runs { Recording, Run, find_runs }
 
 pub proof fn no_trend_crosses_a_restart(
@@ -59,6 +59,18 @@ pub proof fn a_level_floor_gets_no_forecast(runs: [Run], stretch: Stretch, outlo
         finding.floor is some(floor)
           and trend_of(floor).per_day > trend_of(floor).margin
           and trend_of(floor).per_day * trend_of(floor).days > 0.001 * trend_of(floor).height
+      }
+    }
+  }
+}
+
+pub proof fn a_forecast_carries_on_its_own_floor(runs: [Run], stretch: Stretch, outlook: Outlook) {
+  claim if examine(runs, stretch, outlook) returns findings {
+    every finding in findings {
+      if finding.forecast is some(forecast) {
+        finding.floor is some(floor)
+          and carries_on(forecast, floor, outlook.traffic)
+          and identical(outlook.limit, some(forecast.limit))
       }
     }
   }

@@ -100,7 +100,7 @@ fn limit_fact(finding: Finding) -> Fact {
 // The time of day is only given for a date that's close.
 pub fn limit_date(forecast: Forecast) -> Text {
   if forecast.days() == 0.0 { return "Already" }
-  at = forecast.time_after(forecast.days()) else return "In over ten years"
+  at = forecast.date() else return "In over ten years"
   if forecast.days() < 2.0 {
     "{format.full_date(at)} {format.clock(at)}"
   } else {
@@ -109,7 +109,7 @@ pub fn limit_date(forecast: Forecast) -> Text {
 }
 
 fn time_left(forecast: Forecast) -> Text {
-  if forecast.days() == 0.0 or forecast.time_after(forecast.days()) is none {
+  if forecast.days() == 0.0 or forecast.date() is none {
     return "The floor is at {format.size(forecast.height)}."
   }
 
