@@ -3,7 +3,7 @@
 import ./findings { Stretch, examine }
 import ./floors { trend_of }
 import ./forecasts { Outlook, carries_on }
-import ./runs { Recording, Run, find_runs }
+import ./runs { Recording, Run, find_runs, mark_every_tooth }
 
 pub proof fn no_trend_crosses_a_restart(
   recording: Recording,
@@ -31,6 +31,15 @@ pub proof fn every_trough_is_a_reading(recording: Recording, smallest_clearing: 
       every trough in run.troughs {
         any reading in recording.readings { identical(reading, trough.reading) }
       }
+    }
+  }
+}
+
+// Every reading is in a run, and every tooth of a run has its low point marked.
+pub proof fn no_trough_is_missed(recording: Recording, smallest_clearing: F64?) {
+  claim if find_runs(recording, smallest_clearing) returns runs {
+    identical(runs.flat_map(run => run.readings), recording.readings) and every run in runs {
+      mark_every_tooth(run.troughs, run.readings, smallest_clearing else run.smallest_clearing)
     }
   }
 }

@@ -1,5 +1,5 @@
 // Turns a recording into runs of the process, each with its troughs marked.
-import ./clearings { find_clearings, guess_smallest_clearing }
+import ./clearings { Tooth, find_clearings, guess_smallest_clearing, is_tooth }
 import ./jumps { mark_jumps }
 import ./readings { Instant, Reading, is_same_process, split_at_restarts }
 import ./small_jumps { mark_small_jumps }
@@ -21,6 +21,8 @@ pub fn Recording.peak(self) -> F64 {
 pub data Run {
   key number: Int,
   readings: List<Reading>,
+  // A fall of this size counts as a clearing. It was either chosen or guessed.
+  smallest_clearing: F64,
   troughs: List<Trough>,
   // This is the first restart after the run's readings, if there has been one.
   restarted_at: Instant?,
@@ -41,17 +43,33 @@ pub spec fn span_no_restart(troughs: [Trough], restarts: [Instant]) -> Bool {
   }
 }
 
+pub spec fn mark_every_tooth(troughs: [Trough], readings: [Reading], smallest: F64) -> Bool {
+  every tooth: Tooth {
+    if is_tooth(readings, tooth, smallest) {
+      any trough in troughs { identical(trough.reading, readings[tooth.low]) }
+    }
+  }
+}
+
 // If `smallest_clearing` is none, it's guessed for each run.
 pub fn find_runs(recording: Recording, smallest_clearing: F64? = none) -> List<Run> {
   claim every run in result { are_all_readings(run.troughs, recording.readings) }
   claim every run in result { span_no_restart(run.troughs, recording.restarts) }
+  claim identical(result.flat_map(run => run.readings), recording.readings)
+  claim every run in result {
+    mark_every_tooth(run.troughs, run.readings, run.smallest_clearing)
+  }
+
+  claim every run in result {
+    if smallest_clearing is some(size) { identical(run.smallest_clearing, size) }
+  }
 
   var runs = List<Run>()
   for i, readings in split_at_restarts(recording.readings, recording.restarts) {
     smallest = smallest_clearing else guess_smallest_clearing(readings)
     troughs = with_roles(find_troughs(readings, recording.totals, smallest))
     restarted_at = recording.restarts.filter(at => at > readings[0].at).min()
-    runs.push(Run { number: i + 1, readings, troughs, restarted_at })
+    runs.push(Run { number: i + 1, readings, smallest_clearing: smallest, troughs, restarted_at })
   }
 
   runs
@@ -59,6 +77,7 @@ pub fn find_runs(recording: Recording, smallest_clearing: F64? = none) -> List<R
 
 fn find_troughs(readings: [Reading], totals: [Total], smallest: F64) -> List<Trough> {
   claim are_all_readings(result, readings)
+  claim mark_every_tooth(result, readings, smallest)
 
   find_clearings(readings, smallest).map(clearing => {
     reading = readings[clearing.low]
