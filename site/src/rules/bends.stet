@@ -23,7 +23,14 @@ type Corner { place: Int, before: Fit, after: Fit, reach: F64 }
 // they're counted by a finer measure.
 type Gauge = usual | fine
 
+// It's at a trough that has three more on each side.
+spec fn is_well_inside(bend: Bend, troughs: [Trough]) -> Bool {
+  any place in 3..troughs.size - 3 { troughs[place].reading.at == bend.at }
+}
+
 pub fn find_bends(troughs: [Trough]) -> List<Bend> {
+  claim every bend in result { is_well_inside(bend, troughs) }
+
   if troughs.size <= 2 * shortest_pace { return [] }
 
   // A change has to move the floor by a thousandth, as any slope does.
@@ -80,6 +87,8 @@ fn bends_beyond(swings: Swings, troughs: [Trough], bends: [Bend], noise: F64) ->
 // Works back from the end, and compares each piece with all that follows it up to the next bend.
 // So the treads of a staircase make one climb.
 fn bends_clear_of(troughs: [Trough], noise: F64, gauge: Gauge = :usual) -> List<Bend> {
+  claim every bend in result { is_well_inside(bend, troughs) }
+
   starts = piece_starts(troughs, noise, gauge)
   var bends = List<Bend>()
   var end = troughs.size
@@ -114,6 +123,8 @@ fn Corner.squares(self) -> F64 { @before.squares + @after.squares }
 // A cut may be a few troughs off, so this looks for where the two lines fit best and also meet.
 // A pace that begins with a jump is measured from after the jump.
 fn best_corner_near(troughs: [Trough], cut: Int) -> Corner? {
+  claim if result is some(corner) { 3 <= corner.place < troughs.size - 3 }
+
   near = corners(troughs).filter(corner => {
     shortest_pace <= corner.place < troughs.size - shortest_pace
       and (corner.place - cut).abs() <= shortest_pace
@@ -182,6 +193,11 @@ fn Gauge.noise(self, troughs: [Trough]) -> F64 {
 // This is the middle one of up to seven parts, so that those with a bend in them don't count. In
 // case most have one, it's at most twice the lower quartile.
 pub fn typical_noise(troughs: [Trough]) -> F64 {
+  // Seven troughs have room for a bend, but only for two parts if those share the middle one.
+  if troughs.size == 2 * shortest_pace + 1 {
+    return min(noise_of(troughs[..=shortest_pace]), noise_of(troughs[shortest_pace..]))
+  }
+
   parts = (troughs.size / (shortest_pace + 1)).clamp(1, 7)
   noises = List.filled_by(parts, i => {
     noise_of(troughs[troughs.size * i / parts..troughs.size * (i + 1) / parts])

@@ -77,3 +77,45 @@ test "a leak that begins when the requests stop is a bend" {
   troughs = troughs_of(bent([(30, 0.0), (12, 5.0)]))
   expect spelled(with_requests(troughs, bent([(30, 10.0), (12, 0.0)]))) == "30+"
 }
+
+// This is README.md's rule, for two straight legs with no noise. It's none where the rule leaves
+// room, since a few troughs may have to part by up to two thousandths.
+fn should_count(before: (Int, F64), after: (Int, F64), height: F64) -> Bool? {
+  shorter = min(before.0, after.0)
+  turn = (after.1 - before.1).abs()
+  thousandths = 1000.0 * turn * F64(shorter) / height
+  least_turn = (if after.0 < 5 { 0.75 } else { 0.25 }) * max(before.1.abs(), after.1.abs())
+  if thousandths < 1.0 or turn < least_turn { return false }
+  if thousandths > 2.0 { true } else { none }
+}
+
+test "two straight legs have a bend just when the rule says, and at their corner" {
+  lengths = [3, 4, 5, 6, 7, 9, 12, 17, 30, 100]
+  gains = [-21.0, -5.0, -0.3, 0.0, 0.01, 0.3, 1.0, 5.0, 7.0, 9.0, 21.0, 300.0]
+  legs = lengths.flat_map(length => gains.map(gain => (length, gain)))
+  for before in legs {
+    for after in legs {
+      heights = bent([before, after]).map(height => height + 4000.0)
+      counts = should_count(before, after, heights[heights.size - 1]) else continue
+      corner = "{before.0}{if after.1 > before.1 { "+" } else { "-" }}"
+      expect (before, after, bends(heights))
+        == (before, after, if counts { corner } else { Text("") })
+    }
+  }
+}
+
+type Gap = Int where 2 <= it <= 8
+type Gaps = List<Gap> where 6 <= it.size <= 100
+
+test "a plain change is found among troughs that are unevenly spaced" (before: Gaps, after: Gaps) {
+  (first, second) = each((0.0, 2.0), (2.0, 0.0), (1.0, 3.0), (1.0, -0.5))
+  var troughs = troughs_of([500.0])
+  for i, gap in before + after {
+    var next = copy troughs[i]
+    next.reading.at += gap * hour
+    next.reading.megabytes += F64(gap) * if i < before.size { first } else { second }
+    troughs.push(next)
+  }
+
+  expect find_bends(troughs) == [Bend { at: before.sum() * hour, is_faster: second > first }]
+}

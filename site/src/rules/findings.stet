@@ -35,6 +35,14 @@ pub fn examine(runs: [Run], stretch: Stretch, outlook: Outlook) -> List<Finding>
     any run in runs { is_fitted_within(finding, run) }
   }
 
+  claim every run in runs {
+    if run.readings[0].at <= stretch.to and stretch.from <= run.readings[run.readings.size - 1].at {
+      any finding in result {
+        finding.run_number == run.number and has_all_within(finding, run, stretch)
+      }
+    }
+  }
+
   touched = runs.filter(run => run.start() <= stretch.to and stretch.from <= run.end())
   touched.map(run => examine_run(run, stretch, outlook))
 }
@@ -46,9 +54,17 @@ pub spec fn is_fitted_within(finding: Finding, run: Run) -> Bool {
   }
 }
 
+pub spec fn has_all_within(finding: Finding, run: Run, stretch: Stretch) -> Bool {
+  identical(
+    finding.troughs,
+    run.troughs.filter(trough => stretch.from <= trough.reading.at <= stretch.to),
+  )
+}
+
 pub fn examine_run(run: Run, stretch: Stretch, outlook: Outlook) -> Finding {
   claim is_fitted_within(result, run)
-  claim identical(result.troughs, run.troughs.filter(trough => stretch.has(trough.reading.at)))
+  claim result.run_number == run.number and has_all_within(result, run, stretch)
+  claim if find_bends(steady_ones(result.troughs)) returns found { result.bend == found.last() }
   claim if result.floor is some(floor) { identical(floor.troughs, result.troughs_to_fit()) }
   claim if result.floor is some(floor) {
     every fitted in floor.troughs { fitted.role == :steady and stretch.has(fitted.reading.at) }

@@ -242,3 +242,8 @@ test "a rest that stands out from the spells doesn't hide the one after it" {
   heights = bent([(8, 0.0), (20, 10.0), (8, 0.0), (20, 10.0), (25, 0.0), (6, 10.0)])
   expect finding_for(heights).forecast?.per_day == 40.0
 }
+
+test "seven troughs that end in a climb aren't called level" {
+  finding = finding_for(bent([(3, 0.0), (3, 10.0)]))
+  expect finding.verdict == :too_few and finding.bend?.is_faster == true
+}

@@ -100,3 +100,15 @@ pub proof fn a_floor_covers_just_its_latest_pace(runs: [Run], stretch: Stretch, 
     }
   }
 }
+
+pub proof fn a_floor_with_no_change_covers_it_all(runs: [Run], stretch: Stretch, outlook: Outlook) {
+  claim if examine(runs, stretch, outlook) returns findings {
+    every finding in findings {
+      if finding.floor is some(floor) and finding.bend is none {
+        every trough in finding.troughs {
+          if trough.role == :steady { any fitted in floor.troughs { identical(fitted, trough) } }
+        }
+      }
+    }
+  }
+}
