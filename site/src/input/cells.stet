@@ -13,12 +13,21 @@ pub data Amount { number: F64, unit: Unit? }
 
 // Reads ISO 8601, which is in UTC unless it has an offset, or Unix seconds or milliseconds.
 pub fn parse_time(cell: Str) -> Instant? {
-  if cell.to_float() is some(number) { return parse_unix_time(number) }
+  if cell.to_float() is some(number) {
+    return if is_two_times(cell) { none } else { parse_unix_time(number) }
+  }
+
   text = (cell.strip_suffix("UTC") else cell).trim().replace("/", "-")
   parsed = try zone.parse_iso8601(text)
   var in_utc = copy parsed
   in_utc.offset = parsed.offset else 0
   Instant.of((try in_utc.moment()).ms())
+}
+
+// Beside a semicolon, the comma between two Unix times is read as a decimal mark.
+fn is_two_times(cell: Str) -> Bool {
+  (whole, some(fraction)) = cell.cut('.') else return false
+  whole.size > 9 and fraction.size > 9
 }
 
 // Smaller numbers are refused, since they are more likely to be sizes than times before 1973.
@@ -28,12 +37,39 @@ fn parse_unix_time(number: F64) -> Instant? {
   Instant.of(try milliseconds.round().to_int())
 }
 
+// Whether a cell that can't be read as a time seems meant as one, or has one inside it.
+pub fn looks_like_a_time(cell: Str) -> Bool {
+  begins_like_one = cell.bytes.first() is some('0'..='9')
+    and (cell.has(':') or cell.bytes.count(c => c is '-' | '/') >= 2)
+  shape = " {cell.lower_ascii().bytes.map(shape_of).utf8_lossy()} "
+  begins_like_one or time_shapes.any(part => shape.contains(part))
+}
+
+const time_shapes: List<Text> = [" 9999999999", "9999-99-99", " 9:99", " 99:99", "9am ", "9pm "]
+
+fn shape_of(byte: u8) -> u8 {
+  match byte {
+    '0'..='9' => '9'
+    '-' | '/' => '-'
+    'a'..='z' | ':' | '.' => byte
+    else => ' '
+  }
+}
+
 // Commas may only group thousands.
 pub fn parse_number(cell: Str) -> F64? {
-  groups = cell.cut('.').0.split(',').list()
-  if groups.size > 1 and groups[1..].any(group => group.size != 3) { return none }
+  if cell.has(',') and not groups_thousands(cell) { return none }
   number = try cell.replace(",", "").to_float()
   if number.is_finite() and number >= 0.0 { number } else { none }
+}
+
+fn groups_thousands(cell: Str) -> Bool {
+  (whole, fraction) = cell.cut('.')
+  groups = whole.split(',').list()
+  groups[0].size is 1..=3
+    and not whole.starts_with("0")
+    and groups[1..].all(group => group.size == 3)
+    and fraction?.has(',') != true
 }
 
 pub fn parse_amount(cell: Str) -> Amount? {

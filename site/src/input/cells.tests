@@ -28,3 +28,7 @@ test "a size may have a unit, and commas between its thousands" {
 test "a size that could be misread is refused" {
   expect parse_amount(each("", "NaN", "-5", "512,5", "80%", "1e999", "é5é")) is none
 }
+
+test "a decimal comma is never taken to group thousands where it couldn't" {
+  expect parse_amount(each("0,512 GB", "1234,567", ",512", "1.234,5")) is none
+}

@@ -1,6 +1,6 @@
 // Turns the three boxes of pasted text into a recording.
 import json { Json }
-import ./cells { Unit, parse_amount, parse_number, parse_time }
+import ./cells { Unit, looks_like_a_time, parse_amount, parse_number, parse_time }
 import ./columns { find_columns, guess_unit, without_heading }
 import ./rows { Row, has_digit, split_rows }
 import ../rules/readings { Instant, Megabytes, Reading }
@@ -103,11 +103,6 @@ fn Parsed.read_restarts(edit self, rows: [Row]) {
       }
     }
   }
-}
-
-fn looks_like_a_time(text: Str) -> Bool {
-  text.bytes.first() is some('0'..='9')
-    and (text.has(':') or text.bytes.count(c => c is '-' | '/') >= 2)
 }
 
 // Where several rows have the same time, the first is kept.

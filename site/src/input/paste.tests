@@ -72,6 +72,26 @@ test "a restart that can't be read is never skipped" {
   expect not parse(Paste { readings: "2026-03-04,5\n2026-03-05,6", restarts }).can_be_inspected()
 }
 
+test "a second restart on a line is never taken for a note" {
+  restarts = each(
+    "1772600760 1772700000 OOM",
+    "1772600760, 1772700000 1772800000",
+    "1772600760 1772700000000000",
+    "1772600760,1772700000;1772800000",
+    "2026-03-04 05:06, and 2026-03-05",
+    "2026-03-04 05:06, Mar 5 6:00",
+    "2026-03-04 05:06 (2026/03/05)",
+    "2026-03-04 5pm",
+  )
+  expect not parse(Paste { readings: "2026-03-04,5\n2026-03-05,6", restarts }).can_be_inspected()
+}
+
+test "a note may have numbers that aren't times" {
+  note = each("v1.22.3", "OPS-1234", "pod api-7d9-2x", "on node1:8080", "commit a1234567890bc")
+  parsed = parse(Paste { restarts: "1772600760{each(" ", ", ", "\t")}deploy {note}" })
+  expect parsed.recording.restarts == [1_772_600_760_000] and parsed.problems.is_empty()
+}
+
 test "any text can be pasted" (paste: Paste) {
   expect parse(paste).recording.readings.size <= paste.readings.lines().size
 }
