@@ -3,6 +3,9 @@ import json { Json }
 import ./cells { Unit, looks_like_a_time, parse_amount, parse_number, parse_time }
 import ./columns { find_columns, guess_unit, without_heading }
 import ./rows { Row, has_digit, split_rows }
+import ./tracing {
+  are_all_from, has_a_bad_time, has_every_time, is_named, is_read_or_named, names_bad_restarts,
+}
 import ../rules/readings { Instant, Megabytes, Reading }
 import ../rules/runs { Recording }
 import ../rules/statistics { median }
@@ -35,6 +38,22 @@ pub fn Parsed.can_be_inspected(self) -> Bool {
 }
 
 pub fn parse(paste: Paste) -> Parsed {
+  claim if split_rows(paste.readings) returns pasted and find_columns(pasted) returns found {
+    are_all_from(result.recording.readings, without_heading(pasted), found.memory, result.unit)
+      and every row in without_heading(pasted) {
+        is_read_or_named(row, result.recording.readings, result.problems)
+      }
+  }
+
+  claim every i in 1..result.recording.readings.size {
+    result.recording.readings[i - 1].at < result.recording.readings[i].at
+  }
+
+  claim if split_rows(paste.restarts) returns pasted {
+    names_bad_restarts(result.problems, pasted)
+      and every row in pasted { has_every_time(result.recording.restarts, row.cells) }
+  }
+
   var parsed = Parsed {}
   all_rows = split_rows(paste.readings)
   (columns, rows) = (find_columns(all_rows), without_heading(all_rows))
@@ -63,7 +82,19 @@ fn typical_number(rows: [Row], column: Int) -> F64 {
 }
 
 fn Parsed.read_readings(edit self, rows: [Row], column: Int) {
-  for (at, row) in @in_order_of_time(:readings, rows) {
+  proved require @recording.readings.is_empty()
+  claim are_all_from(@recording.readings, rows, column, @unit) and @unit == old @unit
+  claim every row in rows { is_read_or_named(row, @recording.readings, @problems) }
+  claim every i in 1..@recording.readings.size {
+    @recording.readings[i - 1].at < @recording.readings[i].at
+  }
+
+  timed = @in_order_of_time(:readings, rows)
+  spec named = @problems
+  for i, (at, row) in timed {
+    invariant named.is_prefix_of(@problems)
+    invariant every done in timed[..i] { is_read_or_named(done.1, @recording.readings, @problems) }
+
     if parse_megabytes(cell(row, column), @unit) is some(megabytes) {
       @recording.readings.push(Reading { at, megabytes, line: row.line })
     } else {
@@ -78,6 +109,8 @@ pub fn parse_megabytes(text: Str, default_unit: Unit) -> Megabytes? {
 }
 
 fn Parsed.read_counts(edit self, part: Part, rows: [Row], column: Int) -> List<Count> {
+  claim (old @problems).is_prefix_of(@problems)
+
   var counts = List<Count>()
   for (at, row) in @in_order_of_time(part, rows) {
     if parse_number(cell(row, column)) is some(number) and Requests.of(number) is some(requests) {
@@ -92,13 +125,27 @@ fn Parsed.read_counts(edit self, part: Part, rows: [Row], column: Int) -> List<C
 
 // A line may have several restarts, and notes after the first, such as "deploy 41".
 fn Parsed.read_restarts(edit self, rows: [Row]) {
+  claim every row in rows { has_every_time(@recording.restarts, row.cells) }
+  claim names_bad_restarts(@problems, rows)
+  claim (old @problems).is_prefix_of(@problems)
+
   for i, row in rows {
+    invariant every done in rows[..i] { has_every_time(@recording.restarts, done.cells) }
+    invariant names_bad_restarts(@problems, rows[..i])
+
+    spec before = self
     is_heading = i == 0 and not row.cells.any(text => has_digit(text))
-    if is_heading { continue }
     for column, text in row.cells {
+      invariant before.recording.restarts.is_prefix_of(@recording.restarts)
+      invariant before.problems.is_prefix_of(@problems)
+      invariant has_every_time(@recording.restarts, row.cells[..column])
+      invariant if has_a_bad_time(row.cells[..column]) and not is_heading {
+        is_named(row, :restarts, @problems)
+      }
+
       if parse_time(text) is some(at) {
         @recording.restarts.push(at)
-      } else if column == 0 or looks_like_a_time(text) {
+      } else if not is_heading and (column == 0 or looks_like_a_time(text)) {
         @complain(:restarts, row, column, "a time")
       }
     }
@@ -107,8 +154,25 @@ fn Parsed.read_restarts(edit self, rows: [Row]) {
 
 // Where several rows have the same time, the first is kept.
 fn Parsed.in_order_of_time(edit self, part: Part, rows: [Row]) -> List<(Instant, Row)> {
+  claim every timed in result {
+    rows.has(timed.1) and parse_time(timed.1.cells[0]) == timed.0
+  }
+
+  claim every row in rows {
+    is_named(row, part, @problems) or any timed in result { timed.1 == row }
+  }
+
+  claim every i in 1..result.size { result[i - 1].0 < result[i].0 }
+  claim (old @problems).is_prefix_of(@problems)
+
   var timed = Map<Instant, Row>()
-  for row in rows {
+  for i, row in rows {
+    invariant every time, kept in timed { rows.has(kept) and parse_time(kept.cells[0]) == time }
+    invariant every done in rows[..i] {
+      is_named(done, part, @problems)
+        or (parse_time(done.cells[0]) is some(time) and timed.get(time) == done)
+    }
+
     at = parse_time(row.cells[0]) else {
       @complain(part, row, 0, "a time")
       continue

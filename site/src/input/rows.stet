@@ -5,6 +5,15 @@ pub data Row { line: Int, cells: List<Text> } where cells.size > 0
 
 // Blank lines, and lines that begin with #, are left out.
 pub fn split_rows(text: Str) -> List<Row> {
+  spec lines = (text.strip_prefix("\u{feff}") else text).lines()
+  claim every row in result {
+    1 <= row.line <= lines.size and has_cells_of(row, lines[row.line - 1])
+  }
+
+  claim every at, pasted in lines {
+    is_left_out(pasted) or any row in result { row.line == at + 1 }
+  }
+
   var rows = List<Row>()
   for i, untrimmed in (text.strip_prefix("\u{feff}") else text).lines() {
     line = untrimmed.trim()
@@ -14,6 +23,12 @@ pub fn split_rows(text: Str) -> List<Row> {
   }
 
   rows
+}
+
+spec fn has_cells_of(row: Row, line: Str) -> Bool { row.cells == split_cells(line.trim()) }
+
+spec fn is_left_out(line: Str) -> Bool {
+  line.trim().starts_with("#") or split_cells(line.trim()).is_empty()
 }
 
 fn split_cells(line: Str) -> List<Text> {

@@ -106,7 +106,9 @@ pub proof fn a_floor_with_no_change_covers_it_all(runs: [Run], stretch: Stretch,
     every finding in findings {
       if finding.floor is some(floor) and finding.bend is none {
         every trough in finding.troughs {
-          if trough.role == :steady { any fitted in floor.troughs { identical(fitted, trough) } }
+          if trough.role == :steady {
+            any fitted in floor.troughs { identical(fitted, trough) }
+          }
         }
       }
     }

@@ -1,0 +1,58 @@
+// The first two rules of SPEC.md, stated from the pasted text. Reading one cell is only tested.
+import ./cells { parse_time }
+import ./columns { find_columns }
+import ./paste { Paste, parse }
+import ./rows { has_digit, split_rows }
+import ./tracing { has_a_bad_time, is_read_from }
+import ../rules/findings { Stretch, examine }
+import ../rules/forecasts { Outlook }
+import ../rules/runs { find_runs }
+
+pub proof fn no_trend_crosses_a_pasted_restart(
+  paste: Paste,
+  smallest_clearing: F64?,
+  stretch: Stretch,
+  outlook: Outlook,
+) {
+  claim if split_rows(paste.restarts) returns rows
+      and parse(paste) returns parsed
+      and find_runs(parsed.recording, smallest_clearing) returns runs
+      and examine(runs, stretch, outlook) returns findings {
+    every finding in findings {
+      every row in rows {
+        every cell in row.cells {
+          if parse_time(cell) is some(restart) and finding.floor is some(floor) {
+            every a in floor.troughs {
+              every b in floor.troughs { not (a.reading.at < restart <= b.reading.at) }
+            }
+          }
+        }
+      }
+    }
+  }
+}
+
+pub proof fn a_bad_restart_has_to_be_mended(paste: Paste) {
+  claim if split_rows(paste.restarts) returns rows and parse(paste) returns parsed {
+    every i, row in rows {
+      if has_a_bad_time(row.cells) and parsed.can_be_inspected() {
+        i == 0 and not row.cells.any(text => has_digit(text))
+      }
+    }
+  }
+}
+
+pub proof fn every_trough_is_as_it_was_pasted(paste: Paste, smallest_clearing: F64?) {
+  claim if split_rows(paste.readings) returns rows
+      and find_columns(rows) returns columns
+      and parse(paste) returns parsed
+      and find_runs(parsed.recording, smallest_clearing) returns runs {
+    every run in runs {
+      every trough in run.troughs {
+        any row in rows {
+          is_read_from(trough.reading, row, columns.memory, parsed.unit)
+        }
+      }
+    }
+  }
+}
