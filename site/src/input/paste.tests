@@ -1,3 +1,7 @@
+import time
+import ../rules/readings { minute }
+import ../words/format
+
 fn sizes(paste: Paste) -> List<F64> {
   parse(paste).recording.readings.map(reading => F64(reading.megabytes))
 }
@@ -94,4 +98,76 @@ test "a note may have numbers that aren't times" {
 
 test "any text can be pasted" (paste: Paste) {
   expect parse(paste).recording.readings.size <= paste.readings.lines().size
+}
+
+// The proofs take each cell as it's read. These tests write out known values, and read them back.
+type Second = Int where 1_000_000_000 <= it <= 9_999_999_999
+type Quarters = Int where -48 <= it <= 56
+type Style = seconds | milliseconds | as_shown | slashed | offset(Quarters)
+
+table Separator | text: Str {
+  comma         | ","
+  tab           | "\t"
+  semicolon     | "; "
+  spaces        | "  "
+}
+
+fn written(second: Second, style: Style) -> Text {
+  match style {
+    :seconds => "{second}"
+    :milliseconds => "{second}000"
+    :as_shown => format.exact_moment(1000 * second)
+    :slashed => "{iso(1000 * second).replace("-", "/").replace("T", " ")} UTC"
+    :offset(quarters) => {
+      (sign, minutes) = (if quarters < 0 { "-" } else { "+" }, 15 * quarters.abs())
+      local = iso(1000 * second + 15 * minute * quarters)
+      "{local}{sign}{(minutes / 60).zero_pad(2)}:{(minutes % 60).zero_pad(2)}"
+    }
+  }
+}
+
+fn iso(at: Int) -> Text {
+  time.format(Moment.checked_from_ms(at) else panic("it's out of range")).first_bytes(19)
+}
+
+test "a reading comes back exactly, however it's written" (
+  second: Second,
+  style: Style,
+  separator: Separator,
+  eighths: u16,
+) {
+  (unit, times) = each(("", 1.0), (" MB", 1.0), ("Gi", 1024.0), (" kB", 1.0 / 1024.0))
+  size = F64(eighths) / 8.0
+  digits = size.to_fixed(3).replace(".", if separator == :semicolon { "," } else { "." })
+  readings = "# exported\r\n\r\n{written(second, style)}{separator.text}{digits}{unit}\r\n"
+  expect parse(Paste { readings, unit: :megabytes }).recording.readings
+    == [Reading { at: 1000 * second, megabytes: size * times, line: 3 }]
+}
+
+test "every restart comes back exactly, however many share a line" (
+  lines: List<(Separator, List<(Second, Style)>)>,
+) {
+  var restarts = "", expected = List<Int>()
+  for (separator, times) in lines {
+    restarts += times.map(((second, style)) => written(second, style)).join(separator.text) + "\n"
+    expected.extend(times.map(((second, _)) => 1000 * second))
+  }
+
+  parsed = parse(Paste { restarts })
+  expect parsed.problems.is_empty() and parsed.recording.restarts.map(at => Int(at)) == expected
+}
+
+test "a restart that the page adds itself reads back to the millisecond" (at: Instant) {
+  expect parse(Paste { restarts: format.exact_moment(at) }).recording.restarts == [at]
+}
+
+test "whatever stands between two restarts, both are read or the line is refused" {
+  styles = [Style.seconds, :milliseconds, :as_shown, :slashed, :offset(-32)]
+  (first, second) =
+    (written(1_772_600_760, styles[each(0..5)]), written(1_772_700_001, styles[each(0..5)]))
+  between = each(" ", ",", ";", " and ", ", then ", " / ", " - ", " (", " | ", " OOM ")
+  after = each("", " OOM", ")", ".", "; deploy", ", deploy", "\tdeploy")
+  parsed = parse(Paste { restarts: "{first}{between}{second}{after}" })
+  expect not parsed.problems.is_empty()
+    or parsed.recording.restarts == [1_772_600_760_000, 1_772_700_001_000]
 }
