@@ -32,3 +32,8 @@ test "a size that could be misread is refused" {
 test "a decimal comma is never taken to group thousands where it couldn't" {
   expect parse_amount(each("0,512 GB", "1234,567", ",512", "1.234,5")) is none
 }
+
+test "a Unix time is in milliseconds once it has twelve digits" {
+  expect parse_time("99999999999") == 99_999_999_999_000
+  expect parse_time("100000000000") == 100_000_000_000
+}

@@ -85,6 +85,7 @@ test "a second restart on a line is never taken for a note" {
     "2026-03-04 05:06, and 2026-03-05",
     "2026-03-04 05:06, Mar 5 6:00",
     "2026-03-04 05:06 (2026/03/05)",
+    "2026-03-04 05:06, and again at 17:30",
     "2026-03-04 5pm",
   )
   expect not parse(Paste { readings: "2026-03-04,5\n2026-03-05,6", restarts }).can_be_inspected()

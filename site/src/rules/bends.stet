@@ -41,8 +41,7 @@ pub fn find_bends(troughs: [Trough]) -> List<Bend> {
 
   // A daily or weekly rhythm bends the floor over and over, and counts as noise.
   rhythm = max(noise, noise_of_waves(troughs))
-  finer = bends_clear_of(troughs, max(Gauge.fine.noise(troughs), least_noise), :fine)
-  turns = if finer.size > bends.size { finer } else { bends }
+  turns = bends_clear_of(troughs, max(Gauge.fine.noise(troughs), least_noise), :fine)
   if find_swings(troughs, turns, bends[bends.size - 1]) is some(swings) {
     return bends_beyond(swings, troughs, bends, rhythm)
   }
@@ -76,12 +75,9 @@ fn noise_of_waves(troughs: [Trough]) -> F64 {
 // Keeps the bends from before the swings, and finds any that are large even beside them.
 fn bends_beyond(swings: Swings, troughs: [Trough], bends: [Bend], noise: F64) -> List<Bend> {
   // The sides of a swing part by up to ten times its scatter, so that has to count for more.
-  larger = bends_clear_of(troughs, max(noise, 2.5 * swings.scatter)).filter(bend => {
-    // Until five turns have followed a slowing, it may only be a longer rest.
-    bend.at >= swings.under_way_at and (bend.is_faster or bend.at <= swings.latest_at)
-  })
-
-  bends.filter(bend => bend.at < swings.under_way_at) + larger
+  larger = bends_clear_of(troughs, max(noise, 2.5 * swings.scatter))
+  from = swings.under_way_at
+  bends.filter(bend => bend.at < from) + larger.filter(bend => bend.at >= from)
 }
 
 // Works back from the end, and compares each piece with all that follows it up to the next bend.

@@ -56,11 +56,13 @@ pub fn find_clearings(run: [Reading], smallest: F64) -> List<Clearing> {
 }
 
 // The fall is large enough, and nothing is lower from the peak to the reading after the low point.
+// Memory later climbs back by half of the smallest fall.
 pub spec fn is_clearing(run: [Reading], clearing: Clearing, smallest: F64) -> Bool {
   Clearing { peak, low } = clearing
   0 <= peak < low < run.size - 1
     and run[peak].megabytes - run[low].megabytes >= smallest
     and every i in peak..=low + 1 { run[low].megabytes <= run[i].megabytes }
+    and any back in low + 1..run.size { run[back].megabytes - run[low].megabytes >= smallest / 2.0 }
 }
 
 // These are positions in a run's readings, where memory falls from `top` to `low` and climbs again.

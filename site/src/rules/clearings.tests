@@ -56,3 +56,8 @@ test "the guess follows the teeth, and not the wobbles or a glitch" {
   values[99] = 0
   expect guess_smallest_clearing(run_of(values)) == 80.0
 }
+
+test "memory that only wobbles has no clearings" {
+  values = List.filled_by(50, i => 5000 + 20 * (i % 2))
+  expect lows(values, guess_smallest_clearing(run_of(values))).is_empty()
+}

@@ -27,3 +27,8 @@ test "a chosen size of clearing replaces the guess" {
   expect find_runs(recording, 1000.0)[0].troughs.size == 3
   expect find_runs(recording, 1001.0)[0].troughs.is_empty()
 }
+
+test "a run that begins at the instant of a restart wasn't ended by it" {
+  runs = find_runs(Recording { readings: sawtooth(ramp(5, 500.0, 10.0)), restarts: [18 * hour] })
+  expect runs[0].restarted_at == 18 * hour and runs[1].restarted_at is none
+}

@@ -15,8 +15,6 @@ fn Spell.middle(self) -> Int { (@start + @end) / 2 }
 pub data Swings {
   // Whatever bent the floor before this time was no part of the swings.
   under_way_at: Int,
-  // The latest five turns begin at this time.
-  latest_at: Int,
   // This is how far the troughs of one swing typically miss a line.
   scatter: F64,
 }
@@ -34,7 +32,6 @@ pub fn find_swings(troughs: [Trough], bends: [Bend], change: Bend) -> Swings? {
 
   Swings {
     under_way_at: troughs[first.map(i => spells[i].middle()) else 0].reading.at,
-    latest_at: bends[bends.size - fewest_turns].at,
     scatter: median(swings.map(((start, end)) => noise_of(troughs[start..=end]))),
   }
 }

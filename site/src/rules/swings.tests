@@ -51,8 +51,14 @@ test "a rest ends a rhythm once it has lasted twice as long as the others" {
 }
 
 test "a holiday doesn't turn the next weekend into a cure" {
-  legs = weekdays.legs() + [(each(18, 24, 36), 0.0), (30, 15.0), (each(3..=12), 0.0)]
+  legs = weekdays.legs() + [(each(18, 24, 36, 42), 0.0), (30, 15.0), (each(3..=12), 0.0)]
   expect finding_for(bent(legs)).verdict == :rising
+}
+
+// A run's first weeks would pass for a warm-up if such a long rest followed them.
+test "nor does a long one, in a rhythm that began late" {
+  holiday = [(each(40, 50, 60, 70, 80), 0.0), (30, 15.0), (each(6, 12), 0.0)]
+  expect finding_for(bent([(400, 0.0)] + weekdays.legs() + holiday)).verdict == :rising
 }
 
 test "a pace that breaks away from a rhythm is a change" {
@@ -66,4 +72,18 @@ test "a climb that stops under a wave gets no forecast" {
   waved =
     List.filled_by(heights.size, i => heights[i] + 15.0 * F64(30 * (i + phase)).to_radians().sin())
   expect finding_for(waved).forecast is none
+}
+
+// The floor gains on 30 of every 42 troughs, and there are four in a day.
+test "a rhythm that has been stronger or weaker for weeks is forecast at its new pace" {
+  (before, now) = each((15, 45), (45, 15))
+  legs = Rhythm { ..weekdays, gain: before }.legs() + Rhythm { ..weekdays, gain: now }.legs()
+  forecast = finding_for(bent([(400, 0.0)] + legs + [(12, 0.0)])).forecast
+  expect forecast is some(found) and (found.per_day / F64(now)).is_near(4.0 * 30.0 / 42.0, 0.1)
+}
+
+test "a rest that stands out from earlier waves doesn't hide the climb after it" {
+  waves = [(20, 5.0), (20, -5.0), (20, 5.0), (20, -5.0)]
+  heights = bent(waves.list() + [(50, 20.0), (50, 0.0), (8, 5.0)])
+  expect finding_for(heights).forecast?.per_day == 20.0
 }

@@ -36,6 +36,14 @@ test "growth that a drop takes back is no leak" {
   expect judge(floor_of(troughs), []) == :given_back
 }
 
+test "a drop has to take back half of the growth" {
+  // The floor grows by 110 MB.
+  (drop, expected) = each((54.0, Verdict.rising), (56.0, Verdict.given_back))
+  var troughs = troughs_of(ramp(8, 500.0, 10.0) + ramp(4, 580.0 - drop, 10.0))
+  for edit trough in troughs[8..] { trough.level = 1 }
+  expect judge(floor_of(troughs), []) == expected
+}
+
 fn verdict_after_warm_up(heights: [F64]) -> Verdict {
   var run = troughs_of(heights)
   for edit trough in run[..20] { trough.role = :warm_up }
