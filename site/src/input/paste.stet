@@ -90,9 +90,7 @@ fn Parsed.read_readings(edit self, rows: [Row], column: Int) {
   }
 
   timed = @in_order_of_time(:readings, rows)
-  spec named = @problems
   for i, (at, row) in timed {
-    invariant named.is_prefix_of(@problems)
     invariant every done in timed[..i] { is_read_or_named(done.1, @recording.readings, @problems) }
 
     if parse_megabytes(cell(row, column), @unit) is some(megabytes) {
@@ -130,14 +128,8 @@ fn Parsed.read_restarts(edit self, rows: [Row]) {
   claim (old @problems).is_prefix_of(@problems)
 
   for i, row in rows {
-    invariant every done in rows[..i] { has_every_time(@recording.restarts, done.cells) }
-    invariant names_bad_restarts(@problems, rows[..i])
-
-    spec before = self
     is_heading = i == 0 and not row.cells.any(text => has_digit(text))
     for column, text in row.cells {
-      invariant before.recording.restarts.is_prefix_of(@recording.restarts)
-      invariant before.problems.is_prefix_of(@problems)
       invariant has_every_time(@recording.restarts, row.cells[..column])
       invariant if has_a_bad_time(row.cells[..column]) and not is_heading {
         is_named(row, :restarts, @problems)

@@ -101,8 +101,6 @@ fn center(points: [Point]) -> List<Point> {
   claim identical(result, from_mean(points))
 
   (xs, ys) = (points.map(point => point.x), points.map(point => point.y))
-  prove identical(xs, points.map(point => point.x))
-  prove identical(ys, points.map(point => point.y))
   (x, y) = (mean(xs), mean(ys))
   points.map(point => Point { x: point.x - x, y: point.y - y })
 }
