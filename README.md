@@ -30,30 +30,54 @@ total. The dialog guesses that and the unit of memory, and you can change either
 
 ## The rules, and how they're checked
 
-These are **proved** for any readings, restarts and cursors, in
-[promises.stet](site/src/rules/promises.stet):
+These are **proved** for any pasted text and any cursors. The main claims are in
+[input/promises.stet](site/src/input/promises.stet) and
+[rules/promises.stet](site/src/rules/promises.stet), and the rest stand beside their functions. None
+of them covers a call that panics.
 
-1. **No trend is fitted across a restart.** No listed restart falls between any two troughs of a
-   floor. Cursors that span restarts get a separate finding for each run.
-2. **Every marked trough is an actual reading,** with the same time, value and line number.
+1. **No trend is fitted across a restart.** No time that's read in the restart box falls between two
+   troughs of a floor. A row there that doesn't begin with a time makes the data unfit to inspect,
+   unless it's a heading. Each run that the cursors touch gets a finding of its own.
+2. **Every marked trough is an actual reading,** with the time and size that were read from its
+   pasted line. Every line but a blank, a comment or the heading becomes a reading or is named as a
+   problem. Every reading is in a run, and only a restart ends a run.
 3. **Too few troughs, or a level or falling floor, get no forecast.** A forecast takes at least six
-   fitted troughs between the cursors, a fitted slope above zero, and a last trough that's higher
-   than an earlier one.
+   fitted troughs between the cursors, a slope that's above its margin of error and lifts the floor
+   by more than a thousandth, and a last trough that's higher than an earlier one. A floor that has
+   all that, and rises against time, is never called level or falling. One that's judged to be
+   rising always gets a forecast if there's a limit.
+4. **No trough is missed.** Wherever memory falls by the smallest clearing, and climbs back by half
+   of that after the fall but not during it, the low point is marked. Each clearing that's found is
+   a large enough fall, with its trough at the bottom and such a climb after it.
+5. **A floor is the least-squares line of its troughs,** with a step at each jump. Its slope,
+   heights and margin follow the usual formulas, as floats round them. It takes all the run's
+   troughs between the cursors but warm-up, strays, partial clearings and those before the last
+   change of pace that was found. A change has three troughs on each side.
+6. **A forecast carries on its own floor.** It starts at the last fitted trough's time and at the
+   line's height there, and climbs at the line's pace, scaled by the traffic to come if the floor
+   follows traffic. Its date is when that climb reaches the limit, to a hundredth of an MB and the
+   nearest millisecond. That last part leaves out paces under a byte in three years.
 
-It's also proved that splitting at restarts loses no reading, that each clearing found is a large
-enough fall with its trough at the bottom, and that a floor which is judged to be rising always gets
-a forecast if there's a limit. Where a change of pace was found, the floor is proved to take no
-trough from before it, and to leave out none after it but warm-up, strays and partial clearings.
+The proofs stop at these jobs, which are **only tested**:
 
-The rest is **only tested**: reading the pasted text, finding every clearing, the arithmetic of the
-slopes and dates, finding a change of pace, telling warm-up and jumps from a leak, choosing time or
-traffic, and all that the page draws and says. So are these three rules, on generated runs, and they
-hold within the limits under "A change of pace" below:
+- Splitting a line into cells, and reading a cell as a time or a size. Telling a heading from data
+  and a note from a mistyped time, and choosing the columns and the unit.
+- Turning request counts into totals, and guessing the smallest clearing.
+- That six troughs do get a floor, how much rounding costs a fit, and how far wandering troughs
+  widen the margin. It's proved that they never narrow it.
+- Finding a change of pace. No proof rules out finding none, so a test sets the rule below against
+  some 14,000 floors of two straight legs.
+- Telling warm-up, jumps and a rise that has stopped from a leak, and choosing time or traffic.
+- When the peaks reach the limit, and all that the page passes to the rules, draws and says.
+
+These four rules are only tested too, on generated runs, and they hold within the limits under "A
+change of pace" below:
 
 - A floor that ends in a steady climb, well clear of its noise, is never called level or free of a
   leak, however long it was flat before.
 - A climb that has stopped, or is plainly fading, gets no forecast.
 - An even climb is never marked as a jump.
+- A leak that climbs and rests in an even rhythm is one leak, wherever in a swing the readings end.
 
 The tests use answers worked out by hand, and simulated servers whose leaks are known. No recording
 from a real server was at hand. Telling a leak from noise is statistical, and the tests allow two
@@ -88,7 +112,10 @@ raises many more.
     and not settled. Until the fifth turn, a quiet weekend with no counts looks like a change.
   - *What ends a rhythm.* It has settled once a rest has lasted twice as long as any earlier rest,
     or a climb twice as long as any earlier climb. So a leak that rests at weekends has leveled off
-    after four quiet days. A pace well beyond those of the last two swings is a change at once.
+    after four quiet days. A pace well beyond those of the last two swings ends it too. Either has
+    to clear the noise as any change does, and over many swings that noise includes them.
+  - *Where a rhythm can be missed.* Turns during a warm-up aren't counted. A run's first weeks can
+    pass for one if the rhythm then weakens a lot, or rests for over a week.
   - *What came before.* Earlier jumps stay marked, and earlier growth has a bar of its own.
 - **Plainly fading** means that, over six troughs or more, the pace has halved and follows a curve
   that dies away, with no steady leak under it. That counts as warm-up, whenever it begins, and a
