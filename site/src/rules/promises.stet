@@ -1,5 +1,5 @@
 // The three rules of SPEC.md, stated from a recording all the way to what the page is given to
-// show, and one about a floor that bends.
+// show. The others rule out keeping those three by showing nothing, or the wrong figures.
 import ./findings { Stretch, examine }
 import ./floors { trend_of }
 import ./forecasts { Outlook, carries_on }

@@ -56,6 +56,10 @@ pub fn find_runs(recording: Recording, smallest_clearing: F64? = none) -> List<R
   claim every run in result { are_all_readings(run.troughs, recording.readings) }
   claim every run in result { span_no_restart(run.troughs, recording.restarts) }
   claim identical(result.flat_map(run => run.readings), recording.readings)
+  claim every i in 1..result.size {
+    not is_same_process(result[i - 1].readings[0], result[i].readings[0], recording.restarts)
+  }
+
   claim every run in result {
     mark_every_tooth(run.troughs, run.readings, run.smallest_clearing)
   }
