@@ -247,3 +247,16 @@ test "seven troughs that end in a climb aren't called level" {
   finding = finding_for(bent([(3, 0.0), (3, 10.0)]))
   expect finding.verdict == :too_few and finding.bend?.is_faster == true
 }
+
+// Each deep clearing frees what the partial ones before it left, and is `gain` above the last.
+fn second_sawtooth(teeth: Int, width: Int, gain: F64) -> List<F64> {
+  List.filled_by(teeth * width + 1, i => 500.0 + gain * F64(i / width) + 20.0 * F64(i % width))
+}
+
+test "a floor that's flat for weeks after its last deep clearing gets no forecast" {
+  expect finding_for(second_sawtooth(10, 6, 20.0) + ramp(100, 700.0, 0.0)).forecast is none
+}
+
+test "a floor that climbs for weeks after its last deep clearing is a leak" {
+  expect finding_for(second_sawtooth(8, 6, 0.0) + ramp(60, 520.0, 20.0)).verdict == :rising
+}
