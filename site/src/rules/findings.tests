@@ -260,3 +260,27 @@ test "a floor that's flat for weeks after its last deep clearing gets no forecas
 test "a floor that climbs for weeks after its last deep clearing is a leak" {
   expect finding_for(second_sawtooth(8, 6, 0.0) + ramp(60, 520.0, 20.0)).verdict == :rising
 }
+
+type Teeth = Int where 3 <= it <= 30
+type Width = Int where 6 <= it <= 30
+type Drift = Int where -5 <= it <= 20
+
+test "once the deep clearings have stopped, the floor is what the troughs have done since" (
+  teeth: Teeth,
+  width: Width,
+  drift: Drift,
+  length: Length,
+  gain: Gain,
+) {
+  past = second_sawtooth(teeth, width, F64(drift))
+  pace = each(F64(gain), 0.0, -2.0)
+  since_then = ramp(2 * width + length - 6, past[past.size - 1] + pace, pace)
+  finding = finding_for(past + since_then)
+  expect (finding.forecast is not none) == (pace > 0.0)
+  expect finding.troughs.last_items(since_then.size).all(trough => trough.role != :partial)
+}
+
+test "a deep clearing that's only late raises no alarm" (teeth: Teeth, width: Width) {
+  finding = finding_for(second_sawtooth(teeth, width, 0.0) + ramp(2 * width - 1, 520.0, 20.0))
+  expect finding.forecast is none and finding.troughs_to_fit().size == teeth
+}
