@@ -98,7 +98,8 @@ raises many more.
   marked once memory has climbed back by half of that.
 - **Warm-up and jumps** are found in the whole run, so they don't change as the cursors move. A
   floor that keeps stepping up is a leak. Under one that keeps stepping down, only the deep
-  clearings are fitted. Three or more even rises in a row are a climb, and no jump.
+  clearings are fitted, until the wait for the next is twice as many troughs as any before. All the
+  troughs since the last one then count. Three or more even rises in a row are a climb, and no jump.
 - **A change of pace** counts when the lines before and after it part by **seven times the noise**,
   over the shorter of the two. The last one between the cursors is where the floor starts.
   - *How faint.* The noise is the troughs' typical miss, and a few troughs have to clear it by more.

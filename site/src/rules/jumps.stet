@@ -39,12 +39,22 @@ fn set_levels(edit troughs: [Trough], steps: [Step]) {
 // A floor that keeps dropping is a second sawtooth, as minor and major collections make. The real
 // floor is under that one, at the troughs that follow the drops.
 fn keep_deep_clearings(edit troughs: [Trough], steps: [Step]) {
-  positions = steps.filter(step => not step.is_up).map(step => step.at)
+  drops = steps.filter(step => not step.is_up).map(step => step.at)
+  positions = drops + after_drops_stop(drops, troughs.size)
   var deep = positions.map(at => troughs[at])
   deep_steps = find_steps(edit deep)
   set_levels(edit deep, deep_steps)
   for edit trough in troughs { trough.role = :partial }
   for i, at in positions { troughs[at] = deep[i] }
+}
+
+// The drops have stopped once the wait for the next is twice as long as any before. The troughs
+// since then are all the floor that there is, and this gives their positions.
+fn after_drops_stop(drops: [Int], trough_count: Int) -> List<Int> {
+  next = drops[drops.size - 1] + 1
+  waits = List.filled_by(drops.size - 1, i => drops[i + 1] - drops[i])
+  if waits.any(wait => trough_count - next < 2 * wait) { return [] }
+  List.filled_by(trough_count - next, i => next + i)
 }
 
 fn net_rises(steps: [Step]) -> Int {
