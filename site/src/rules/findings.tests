@@ -284,3 +284,8 @@ test "a deep clearing that's only late raises no alarm" (teeth: Teeth, width: Wi
   finding = finding_for(second_sawtooth(teeth, width, 0.0) + ramp(2 * width - 1, 520.0, 20.0))
   expect finding.forecast is none and finding.troughs_to_fit().size == teeth
 }
+
+test "a jump that's not much more than the run's earlier rises is still a jump" {
+  finding = finding_for(bent([(20, 20.0), (10, 0.0), (1, 50.0), (10, 0.0)]))
+  expect finding.forecast is none and finding.jumps().size == 1
+}

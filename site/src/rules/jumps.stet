@@ -149,10 +149,16 @@ fn pace_of(troughs: [Trough]) -> Pace {
   }
 
   usual_rise = median(rises)
-  wobble = median(rises.map(rise => (rise - usual_rise).abs()))
   height = median(troughs.map(trough => trough.megabytes()))
-  tolerance = max(7.0 * wobble, max(2.0 * usual_rise.abs(), 0.01 * height))
+  tolerance = max(7.0 * wobble_of(rises, usual_rise), max(2.0 * usual_rise.abs(), 0.01 * height))
   Pace { per_day: median(per_day), per_request: median(per_request), tolerance }
+}
+
+// Where a run has two paces, half of its rises are far from the usual one, but not from the next.
+// That second measure is doubled, so that it seldom wins by chance.
+fn wobble_of(rises: [F64], usual: F64) -> F64 {
+  from_next = List.filled_by(max(0, rises.size - 1), i => (rises[i] - rises[i + 1]).abs())
+  min(median(rises.map(rise => (rise - usual).abs())), 2.0 * median(from_next))
 }
 
 // A change is sudden if neither the time that passed nor the requests that came would explain it.

@@ -68,6 +68,6 @@ test "a rise across a gap in the readings is no jump" {
 test "very few troughs are left alone" { expect levels([]) == "" and levels([5.0, 900.0]) == "00" }
 
 test "a step is found in a run that's half at one pace and half at another" {
-  heights = ramp(21, 500.0, 20.0) + flat(10, 900.0) + flat(11, each(850.0, 950.0))
+  heights = ramp(21, 500.0, 20.0) + flat(10, 900.0) + flat(11, each(850.0, 1000.0))
   expect levels(heights) == "0".repeat(31) + "1".repeat(11)
 }
