@@ -73,7 +73,7 @@ test "a restart that can't be read is never skipped" {
     "[2026-03-04T05:06Z]",
     "2026-03-04,05:06",
   )
-  expect not parse(Paste { readings: "2026-03-04,5\n2026-03-05,6", restarts }).can_be_inspected()
+  expect not accepts_restarts(restarts)
 }
 
 test "a second restart on a line is never taken for a note" {
@@ -88,7 +88,7 @@ test "a second restart on a line is never taken for a note" {
     "2026-03-04 05:06, and again at 17:30",
     "2026-03-04 5pm",
   )
-  expect not parse(Paste { readings: "2026-03-04,5\n2026-03-05,6", restarts }).can_be_inspected()
+  expect not accepts_restarts(restarts)
 }
 
 test "a note may have numbers that aren't times" {
@@ -171,4 +171,34 @@ test "whatever stands between two restarts, both are read or the line is refused
   parsed = parse(Paste { restarts: "{first}{between}{second}{after}" })
   expect not parsed.problems.is_empty()
     or parsed.recording.restarts == [1_772_600_760_000, 1_772_700_001_000]
+}
+
+fn accepts_restarts(restarts: Str) -> Bool {
+  parse(Paste { readings: "2026-03-04,5\n2026-03-05,6", restarts }).can_be_inspected()
+}
+
+test "part of a restart's time is never taken for a note" {
+  expect not accepts_restarts(
+    each(
+      "2026-03-04 05:06 p.m.",
+      "2026-03-04 05:06 GMT+2",
+      "2026-03-04 05:06,PST",
+      "2026-03-04 05:06:00,123 +0200",
+      "2026-03-04 14h21",
+      "2026-03-04 at noon",
+    )
+  )
+}
+
+test "a date that's run together isn't taken for a Unix time" {
+  expect not accepts_restarts(each("202603040506", "20260304050600"))
+}
+
+test "a first restart in words isn't taken for a heading" {
+  expect not accepts_restarts("yesterday\n2026-03-04 05:06")
+}
+
+test "a reading doesn't lose a time of day or a zone that's in the next column" {
+  row = each("2026-03-04,05:06", "2026-03-04 05:06,PST")
+  expect sizes(Paste { readings: "date,at,heap\n{row},500" }).is_empty()
 }
