@@ -202,3 +202,47 @@ test "a reading doesn't lose a time of day or a zone that's in the next column" 
   row = each("2026-03-04,05:06", "2026-03-04 05:06,PST")
   expect sizes(Paste { readings: "date,at,heap\n{row},500" }).is_empty()
 }
+
+// Each of these says that a clock is this many hours ahead of UTC.
+const qualifiers: List<(Text, Int)> = [
+  ("PST", -8), ("cet", 1), ("(EDT)", -4), ("Pacific time", -8), ("Asia/Tokyo", 9), ("GMT+2", 2),
+  ("UTC-0500", -5), ("+1", 1), ("-0800", -8), ("+09:00", 9), ("pm", -12), ("P.M.", -12),
+]
+
+test "a time with a word that shifts it is read right or refused" (
+  second: Second,
+  separator: Separator,
+) {
+  (qualifier, hours) = qualifiers[each(0..qualifiers.size)]
+  local = "{written(second, :as_shown)}{separator.text}{qualifier}"
+  at = 1000 * (second - 3600 * hours)
+
+  restarts = local + each("", "{separator.text}deploy")
+  expect not accepts_restarts(restarts) or parse(Paste { restarts }).recording.restarts == [at]
+
+  readings = "{["time", "zone", "heap"].join(separator.text)}\n{local}{separator.text}500"
+  expect parse(Paste { readings }).recording.readings.all(reading => reading.at == at)
+}
+
+test "a time that has its offset may be followed by its zone" (second: Second, quarters: Quarters) {
+  restarts = "{written(second, each(Style.seconds, :offset(quarters)))},{each("CET", "Asia/Tokyo")}"
+  expect accepts_restarts(restarts)
+    and parse(Paste { restarts }).recording.restarts == [1000 * second]
+}
+
+test "an ordinary note leaves a restart as it is" (second: Second, separator: Separator) {
+  note = each("deploy 41", "kill -9", "41", "test", "- rollback", "api/web", "v1.2", "(UTC)")
+  restarts = "{written(second, :as_shown)}{separator.text}{note}"
+  expect accepts_restarts(restarts)
+    and parse(Paste { restarts }).recording.restarts == [1000 * second]
+}
+
+test "a first line is only a heading if it names a column of times" (separator: Separator) {
+  rest = each("", "{separator.text}reason") + "\n1772600760"
+  name =
+    each("time", "Timestamp", "restarts", "restarted at", "startedAt", "boot_time", "Date (UTC)")
+  expect accepts_restarts(name + rest)
+
+  when = each("", "restarted ", "at ") + each("yesterday", "Monday", "last night", "lunchtime")
+  expect not accepts_restarts(when + rest)
+}
