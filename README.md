@@ -87,13 +87,15 @@ raises many more.
 ## What the spec left open
 
 - **Time.** Times are ISO 8601, or Unix seconds or milliseconds. One with no offset is in UTC, and
-  all are shown in UTC. A reading at the instant of a restart belongs to the new run.
+  all are shown in UTC. A reading at the instant of a restart belongs to the new run. A time is
+  refused if the next word or cell would shift it, as "p.m.", "GMT+2" or a common zone's name would.
+  So is a restart that has a note and no time of day, and a date that's run together as 202603040506.
 - **Size.** Everything is shown in MB, and an MB is 1,024 KB.
 - **Bad lines.** A reading that can't be read, or that repeats a time, is named and skipped. A
   restart that can't be read has to be mended first, and so does a note beside one that seems to
-  hold another time. A first line with no digit is a heading, and a line that begins with # is a
-  comment. If the floor drops sharply where no restart is listed, the page asks whether there was
-  one.
+  hold another time. A first line of restarts is a heading if it's a name such as "time" or
+  "restarted at". A line that begins with # is a comment. If the floor drops sharply where no
+  restart is listed, the page asks whether there was one.
 - **A clearing** is a fall of 40% of the run's typical tooth, unless you set a size. Its trough is
   marked once memory has climbed back by half of that.
 - **Warm-up and jumps** are found in the whole run, so they don't change as the cursors move. A

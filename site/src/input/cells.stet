@@ -17,11 +17,14 @@ pub fn parse_time(cell: Str) -> Instant? {
     return if is_two_times(cell) { none } else { parse_unix_time(number) }
   }
 
-  text = (cell.strip_suffix("UTC") else cell).trim().replace("/", "-")
-  parsed = try zone.parse_iso8601(text)
+  parsed = try parse_iso(cell)
   var in_utc = copy parsed
   in_utc.offset = parsed.offset else 0
   Instant.of((try in_utc.moment()).ms())
+}
+
+pub fn parse_iso(cell: Str) -> zone.ParsedTime? {
+  zone.parse_iso8601((cell.strip_suffix("UTC") else cell).trim().replace("/", "-"))
 }
 
 // Beside a semicolon, the comma between two Unix times is read as a decimal mark.
@@ -33,6 +36,9 @@ fn is_two_times(cell: Str) -> Bool {
 // Smaller numbers are refused, since they are more likely to be sizes than times before 1973.
 fn parse_unix_time(number: F64) -> Instant? {
   if not (1e8 <= number < 1e14) { return none }
+
+  // These are dates such as 202603040506, with or without seconds, and not times in 1976 or 2612.
+  if 2e11 <= number < 2.1e11 or 2e13 <= number < 2.1e13 { return none }
   milliseconds = if number < 1e11 { number * 1000.0 } else { number }
   Instant.of(try milliseconds.round().to_int())
 }

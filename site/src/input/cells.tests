@@ -4,6 +4,7 @@ test "one instant can be written in many ways" {
     "2026-03-04 05:06",
     "2026/03/04 05:06:00 UTC",
     "2026-03-04T06:06:00+01:00",
+    "2026-03-04 06:06+01:00",
     "2026-03-03 21:06:00 -0800",
     "1772600760",
     "1772600760.000",

@@ -1,6 +1,7 @@
 // Works out what each column of the readings holds.
 import ./cells { Unit, parse_unit }
-import ./rows { Row }
+import ./names { words_of }
+import ./rows { Row, has_digit }
 
 // The time is always in the first column.
 pub data Columns { memory: Int = 1, requests: Int? = 2, unit: Unit? = none }
@@ -12,6 +13,22 @@ const request_words: List<Text> = ["req", "rps", "qps", "hits", "calls", "traffi
 pub fn has_heading(rows: [Row]) -> Bool {
   first = rows.first() else return false
   not first.cells.any(cell => cell.bytes.first() is some('0'..='9'))
+}
+
+const time_words: List<Text> = ["time", "times", "timestamp", "ts", "date", "datetime"]
+const restart_words: List<Text> = [
+  "restart", "restarts", "restarted", "start", "started", "deploy", "deploys", "deployed", "created", "process", "at", "when", "utc", "unix", "epoch", "seconds", "reason", "note", "notes",
+]
+
+// A restart in words, such as "last night", has no digit either, and mustn't pass for a heading.
+pub fn is_heading_of_restarts(row: Row) -> Bool {
+  claim if result { not row.cells.any(text => has_digit(text)) }
+
+  if row.cells.any(text => has_digit(text)) { return false }
+  first = words_of(row.cells[0])
+  first.any(word => time_words.has(word))
+    or first is [_, .., "at"]
+    or words_of(row.cells.join(" ")).all(word => time_words.has(word) or restart_words.has(word))
 }
 
 pub fn without_heading(rows: [Row]) -> [Row] {

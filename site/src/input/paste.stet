@@ -1,8 +1,9 @@
 // Turns the three boxes of pasted text into a recording.
 import json { Json }
 import ./cells { Unit, looks_like_a_time, parse_amount, parse_number, parse_time }
-import ./columns { find_columns, guess_unit, without_heading }
-import ./rows { Row, has_digit, split_rows }
+import ./columns { find_columns, guess_unit, is_heading_of_restarts, without_heading }
+import ./qualifiers { goes_on_into, may_go_on_into_note }
+import ./rows { Row, split_rows }
 import ./tracing {
   are_all_from, has_a_bad_time, has_every_time, is_named, is_read_or_named, names_bad_restarts,
 }
@@ -128,7 +129,7 @@ fn Parsed.read_restarts(edit self, rows: [Row]) {
   claim (old @problems).is_prefix_of(@problems)
 
   for i, row in rows {
-    is_heading = i == 0 and not row.cells.any(text => has_digit(text))
+    is_heading = i == 0 and is_heading_of_restarts(row)
     for column, text in row.cells {
       invariant has_every_time(@recording.restarts, row.cells[..column])
       invariant if has_a_bad_time(row.cells[..column]) and not is_heading {
@@ -139,6 +140,8 @@ fn Parsed.read_restarts(edit self, rows: [Row]) {
         @recording.restarts.push(at)
       } else if not is_heading and (column == 0 or looks_like_a_time(text)) {
         @complain(:restarts, row, column, "a time")
+      } else if column > 0 and may_go_on_into_note(row.cells[column - 1], text) {
+        @problems.push(Problem { part: :restarts, line: row.line, message: split_time(text) })
       }
     }
   }
@@ -170,7 +173,9 @@ fn Parsed.in_order_of_time(edit self, part: Part, rows: [Row]) -> List<(Instant,
       continue
     }
 
-    if timed.get(at) is some(first) {
+    if goes_on_into(row.cells[0], cell(row, 1)) {
+      @problems.push(Problem { part, line: row.line, message: split_time(cell(row, 1)) })
+    } else if timed.get(at) is some(first) {
       message = "it repeats the time of line {first.line}"
       @problems.push(Problem { part, line: row.line, message })
     } else {
@@ -185,4 +190,8 @@ fn Parsed.complain(edit self, part: Part, row: Row, column: Int, wanted: Str) {
   found = cell(row, column).first_bytes(40)
   message = if found == "" { "{wanted} is missing" } else { "“{found}” isn't {wanted}" }
   @problems.push(Problem { part, line: row.line, message })
+}
+
+fn split_time(rest: Str) -> Text {
+  "“{rest.first_bytes(40)}” may be part of the time, so write that like 2026-12-03 14:21+01:00"
 }

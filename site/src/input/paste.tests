@@ -204,7 +204,7 @@ test "a reading doesn't lose a time of day or a zone that's in the next column" 
 }
 
 // Each of these says that a clock is this many hours ahead of UTC.
-const qualifiers: List<(Text, Int)> = [
+const shifts: List<(Text, Int)> = [
   ("PST", -8), ("cet", 1), ("(EDT)", -4), ("Pacific time", -8), ("Asia/Tokyo", 9), ("GMT+2", 2),
   ("UTC-0500", -5), ("+1", 1), ("-0800", -8), ("+09:00", 9), ("pm", -12), ("P.M.", -12),
 ]
@@ -213,7 +213,7 @@ test "a time with a word that shifts it is read right or refused" (
   second: Second,
   separator: Separator,
 ) {
-  (qualifier, hours) = qualifiers[each(0..qualifiers.size)]
+  (qualifier, hours) = shifts[each(0..shifts.size)]
   local = "{written(second, :as_shown)}{separator.text}{qualifier}"
   at = 1000 * (second - 3600 * hours)
 
