@@ -16,8 +16,10 @@ pub fn has_heading(rows: [Row]) -> Bool {
 }
 
 const time_words: List<Text> = ["time", "times", "timestamp", "ts", "date", "datetime"]
+
 const restart_words: List<Text> = [
-  "restart", "restarts", "restarted", "start", "started", "deploy", "deploys", "deployed", "created", "process", "at", "when", "utc", "unix", "epoch", "seconds", "reason", "note", "notes",
+  "restart", "restarts", "restarted", "start", "started", "deploy", "deploys", "deployed",
+  "created", "process", "at", "when", "utc", "unix", "epoch", "seconds", "reason", "note", "notes",
 ]
 
 // A restart in words, such as "last night", has no digit either, and mustn't pass for a heading.
