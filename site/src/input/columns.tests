@@ -1,3 +1,4 @@
+import random
 import ./paste { Paste, parse }
 
 // Gives the sizes, and the requests that came between the first row and the last.
@@ -26,4 +27,54 @@ test "a name of two words doesn't shift the columns" {
 
 test "a unit or a rate that's in the heading is used" {
   expect read(Paste { readings: under("time,heapUsedGB,rps") }) == ([9216.0, 7168.0], 24_000.0)
+}
+
+const memory_names: List<(Text, F64)> = [
+  ("heapUsed", 1.0),
+  ("mem_used_gb", 1024.0),
+  ("RSS (GiB)", 1024.0),
+  ("VmRSS_kB", 1.0 / 1024.0),
+  ("heap_gigabytes", 1024.0),
+  ("container_memory_usage_bytes", 1.0 / 1_048_576.0),
+  ("mem [G]", 1024.0),
+]
+
+const request_names: List<(Text, F64)> = [
+  ("requests", 1.0), ("RequestCount", 1.0), ("hits", 1.0), ("QPS", 60.0), ("req/s", 60.0),
+  ("requests_per_second", 60.0),
+]
+
+const other_names: List<Text> = [
+  "heapTotal", "heap_max", "heap_committed", "MemFree", "MemAvailable", "memory_limit", "%MEM",
+  "memory_percent", "memory_request", "swap_used", "disk_used", "cpu_used", "non_heap_used",
+  "request_errors", "req_latency", "request_duration_ms", "cache_hits", "cpu_freq", "5xx",
+  "threads",
+]
+
+test "memory and requests are found among any other columns, in any order" (
+  memory: u8,
+  requests: u8,
+  others: List<u8>,
+  seed: u8,
+) {
+  (memory_name, megabytes) = memory_names[memory % memory_names.size]
+  (request_name, seconds) = request_names[requests % request_names.size]
+  var columns = others.map(i => (other_names[i % other_names.size], "2", "1"))
+  columns.extend([(memory_name, "500", "400"), (request_name, "9", "7")])
+  var dice = random.new(seed)
+  dice.shuffle(edit columns)
+  columns.insert(0, (each("timestamp", "Date Time"), "2026-03-04 05:06", "2026-03-04 05:07"))
+
+  separator = each(",", "\t", ";", " ")
+  rows = [columns.map(it => it.0[..]), columns.map(it => it.1), columns.map(it => it.2)]
+  text = rows.map(cells => cells.join(separator)).join("\n")
+  expect read(Paste { readings: text, requests: each("", text) })
+    == ([500.0 * megabytes, 400.0 * megabytes], 7.0 * seconds)
+}
+
+test "a column that's the only candidate is read, whatever else is in its name" {
+  name = each("value", "heap_max", "total_rss", "rate-limit heap", "request-router memory")
+  text = "time,{name}\n2026-03-04,500\n2026-03-05,400"
+  expect read(Paste { readings: text }) == ([500.0, 400.0], none)
+  expect read(Paste { requests: text }).1 == 400.0
 }
