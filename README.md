@@ -28,6 +28,10 @@ Commas, tabs, semicolons or spaces separate the cells, and the heading is option
 may stand beside the readings or have their own times. They may be per row, per second or a running
 total. The dialog guesses that and the unit of memory, and you can change either.
 
+A heading may name many columns. Memory in use is preferred to a total or a maximum, and those to
+free memory, a limit or a percentage. Of names that fit equally, such as rss and heap, the first is
+read. Where spaces separate the cells, a name has to be one word, with any unit in brackets.
+
 ## The rules, and how they're checked
 
 These are **proved** for any pasted text and any cursors. The main claims are in

@@ -87,9 +87,9 @@ pub fn parse_amount(cell: Str) -> Amount? {
 }
 
 pub table parse_unit(word: Str) -> Unit? {
-  "b" or "bytes"               => :bytes
-  "k" or "kb" or "ki" or "kib" => :kilobytes
-  "m" or "mb" or "mi" or "mib" => :megabytes
-  "g" or "gb" or "gi" or "gib" => :gigabytes
-  else                         => none
+  "b" or "bytes"                              => :bytes
+  "k" or "kb" or "ki" or "kib" or "kilobytes" => :kilobytes
+  "m" or "mb" or "mi" or "mib" or "megabytes" => :megabytes
+  "g" or "gb" or "gi" or "gib" or "gigabytes" => :gigabytes
+  else                                        => none
 }

@@ -1,18 +1,53 @@
-// Works out what each column of the readings holds.
-import ./cells { Unit, parse_unit }
-import ./names { words_of }
+// Finds a heading, and works out from it what each column holds.
+import ./cells { Unit, looks_like_a_time, parse_amount, parse_time }
+import ./names { fit_as_memory, is_a_rate, names_requests, unit_in, words_of }
 import ./rows { Row, has_digit }
+import ../rules/traffic { CountKind }
 
 // The time is always in the first column.
-pub data Columns { memory: Int = 1, requests: Int? = 2, unit: Unit? = none }
+pub data Columns {
+  memory: Int = 1,
+  requests: Int? = 2,
+  unit: Unit? = none,
+  count_kind: CountKind? = none,
+}
 
-const memory_words: List<Text> = ["mem", "heap", "rss", "used"]
-const request_words: List<Text> = ["req", "rps", "qps", "hits", "calls", "traffic"]
-
-// Only a first row can be a heading, and only if nothing in it looks like a time.
+// Only a first row can be a heading, and only if nothing in it looks like a time or an amount.
 pub fn has_heading(rows: [Row]) -> Bool {
   first = rows.first() else return false
-  not first.cells.any(cell => cell.bytes.first() is some('0'..='9'))
+  parse_time(first.cells[0]) is none and not first.cells.any(cell => is_data(cell))
+}
+
+fn is_data(cell: Str) -> Bool {
+  cell.bytes.first() is some('0'..='9')
+    and (looks_like_a_time(cell) or parse_amount(cell) is not none)
+}
+
+pub fn without_heading(rows: [Row]) -> [Row] {
+  if has_heading(rows) { rows[1..] } else { rows }
+}
+
+// Under a heading, a column only counts as requests if its name says so.
+pub fn find_columns(rows: [Row]) -> Columns {
+  if not has_heading(rows) { return Columns {} }
+  names = rows[0].cells
+  places = List.filled_by(names.size - 1, i => i + 1)
+  requests = places.first_where(i => names_requests(names[i]))
+  memory =
+    places.filter(i => i != requests).min_by(i => Int(fit_as_memory(names[i]))) else names.size
+  Columns {
+    memory,
+    requests,
+    unit: unit_in(names.get(memory) else ""),
+    count_kind: if requests is some(i) and is_a_rate(names[i]) { :per_second } else { none },
+  }
+}
+
+// In a box of their own, the counts are in the second column, unless a heading names another.
+pub fn find_counts(rows: [Row]) -> (Int, CountKind?) {
+  if not has_heading(rows) { return (1, none) }
+  columns = find_columns(rows)
+  (columns.requests else 1, columns.count_kind)
 }
 
 const time_words: List<Text> = ["time", "times", "timestamp", "ts", "date", "datetime"]
@@ -31,30 +66,6 @@ pub fn is_heading_of_restarts(row: Row) -> Bool {
   first.any(word => time_words.has(word))
     or first is [_, .., "at"]
     or words_of(row.cells.join(" ")).all(word => time_words.has(word) or restart_words.has(word))
-}
-
-pub fn without_heading(rows: [Row]) -> [Row] {
-  if has_heading(rows) { rows[1..] } else { rows }
-}
-
-// Under a heading, a column only counts as requests if its name says so.
-pub fn find_columns(rows: [Row]) -> Columns {
-  if not has_heading(rows) { return Columns {} }
-  names = rows[0].cells.map(cell => cell.lower_ascii())
-  requests = find_named(names, request_words)
-  memory = find_named(names, memory_words) else if requests == 1 { 2 } else { 1 }
-  unit = if names.get(memory) is some(name) { unit_in(name) } else { none }
-  Columns { memory, requests: if requests == memory { none } else { requests }, unit }
-}
-
-fn find_named(names: [Text], words: [Text]) -> Int? {
-  (try names[1..].find_where(name => words.any(word => name.contains(word)))) + 1
-}
-
-// Finds the unit in a name such as heap_used_bytes or "RSS (KiB)".
-fn unit_in(name: Str) -> Unit? {
-  spaced = name.bytes.map(c => if c is 'a'..='z' { c } else { u8(' ') }).utf8_lossy()
-  spaced.words().list().filter(word => word.size > 1).filter_map(word => parse_unit(word)).first()
 }
 
 // A server seldom uses more than 50 GB, or less than 20 MB.

@@ -1,4 +1,53 @@
-// Takes apart the names in a heading.
+// Tells from a column's name what it holds.
+import ./cells { Unit, parse_unit }
+
+// These go from the best name for the memory in use to the worst.
+pub type MemoryFit = memory | something_used | upper_bound | unknown | other_memory | other
+
+const memory_parts: List<Text> = ["mem", "heap", "rss"]
+const bound_parts: List<Text> = ["max", "total", "commit", "capacity", "peak", "reserved"]
+
+const other_parts: List<Text> = [
+  "free", "avail", "limit", "request", "%", "percent", "pct", "cpu", "swap", "disk", "nonheap",
+  "non_heap", "non-heap",
+]
+
+pub fn fit_as_memory(name: Str) -> MemoryFit {
+  is_memory = mentions(name, memory_parts)
+  if mentions(name, other_parts) {
+    return if is_memory { :other_memory } else { :other }
+  }
+
+  if not (is_memory or mentions(name, ["used", "usage"])) { return :unknown }
+  if mentions(name, bound_parts) { return :upper_bound }
+  if is_memory { :memory } else { :something_used }
+}
+
+const request_parts: List<Text> = ["req", "rps", "qps", "hits", "calls", "traffic"]
+
+const other_measures: List<Text> = [
+  "error", "errors", "failed", "latency", "duration", "time", "ms", "bytes", "size", "cache", "cpu",
+  "mem", "memory", "heap", "rss", "freq", "frequency",
+]
+
+pub fn names_requests(name: Str) -> Bool {
+  mentions(name, request_parts) and not words_of(name).any(word => other_measures.has(word))
+}
+
+pub fn is_a_rate(name: Str) -> Bool {
+  words = words_of(name)
+  words.has("rps") or words.has("qps") or words is [.., "sec" | "second"] or name.ends_with("/s")
+}
+
+// A letter by itself, as in k8s, only counts if it's in brackets.
+pub fn unit_in(name: Str) -> Unit? {
+  words = words_of(name).filter(word => word.size > 1 or mentions(name, ["({word})", "[{word}]"]))
+  words.filter_map(word => parse_unit(word)).first()
+}
+
+fn mentions(name: Str, parts: [Text]) -> Bool {
+  parts.any(part => name.lower_ascii().contains(part))
+}
 
 // Gives the words of a name such as heap_used, heapUsedMB or "RSS (KiB)", in lower case.
 pub fn words_of(name: Str) -> List<Text> {

@@ -1,7 +1,7 @@
 // Turns the three boxes of pasted text into a recording.
 import json { Json }
 import ./cells { Unit, looks_like_a_time, parse_amount, parse_number, parse_time }
-import ./columns { find_columns, guess_unit, is_heading_of_restarts, without_heading }
+import ./columns { find_columns, find_counts, guess_unit, is_heading_of_restarts, without_heading }
 import ./qualifiers { goes_on_into, may_go_on_into_note }
 import ./rows { Row, split_rows }
 import ./tracing {
@@ -62,15 +62,18 @@ pub fn parse(paste: Paste) -> Parsed {
   parsed.read_readings(rows, columns.memory)
   parsed.read_restarts(split_rows(paste.restarts))
 
-  var counts = List<Count>()
+  var counts = List<Count>(), named_kind = columns.count_kind
   if not paste.requests.is_blank() {
-    counts = parsed.read_counts(:requests, without_heading(split_rows(paste.requests)), 1)
+    own_rows = split_rows(paste.requests)
+    (column, kind) = find_counts(own_rows)
+    counts = parsed.read_counts(:requests, without_heading(own_rows), column)
+    named_kind = kind
   } else if columns.requests is some(column) {
     counted = rows.filter(row => cell(row, column) != "" and parse_time(row.cells[0]) is not none)
     counts = parsed.read_counts(:readings, counted, column)
   }
 
-  parsed.count_kind = paste.count_kind else guess_kind(counts)
+  parsed.count_kind = paste.count_kind else named_kind else guess_kind(counts)
   parsed.recording.totals = running_totals(counts, parsed.count_kind)
   parsed.problems.sort_by(problem => problem.line)
   parsed

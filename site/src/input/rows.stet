@@ -48,19 +48,22 @@ fn split_at(line: Str, separator: csv.Separator) -> List<Text> {
 fn split_at_spaces(line: Str) -> List<Text> {
   var cells = List<Text>()
   for word in line.words() {
-    if cells.last() is some(last) and has_digit(last) and continues_cell(word) {
-      cells[cells.size - 1] += " {word}"
-    } else {
-      cells.push(word)
-    }
+    if continues_last(cells, word) { cells[cells.size - 1] += " {word}" } else { cells.push(word) }
   }
 
   cells
 }
 
+// A heading's first name may be "date time", and any name may have a unit in brackets.
+fn continues_last(cells: [Text], word: Str) -> Bool {
+  last = cells.last() else return false
+  if has_digit(cells[0]) { return has_digit(last) and continues_value(word) }
+  word[0] is '(' | '[' or (cells.size == 1 and word.lower_ascii() == "time")
+}
+
 // A time of day, an offset, a zone and a unit all belong with the word before. Keeping a zone such
 // as PST with its time gets that time refused, where dropping it would shift the time unnoticed.
-fn continues_cell(word: Str) -> Bool {
+fn continues_value(word: Str) -> Bool {
   is_clock_time = word.find(':') is some(1..=3)
   is_offset = word.size is 3 | 5 and word[0] is '+' | '-'
   is_abbreviation = word.size <= 4 and word.bytes.all(c => c is 'A'..='Z' | 'i' | 'k')
