@@ -246,3 +246,13 @@ test "a first line is only a heading if it names a column of times" (separator: 
   when = each("", "restarted ", "at ") + each("yesterday", "Monday", "last night", "lunchtime")
   expect not accepts_restarts(when + rest)
 }
+
+test "a unit in small letters stays with its size" {
+  expect sizes(Paste { readings: "2026-03-04 900 mb\n2026-03-05 1.5 gb" }) == [900.0, 1536.0]
+}
+
+test "a size that a comma has cut in two is named, and not read as its first half" {
+  paste = Paste { readings: "time,heap\n2026-03-04,999.5\n2026-03-05,1,024.5" }
+  expect sizes(paste) == [999.5]
+  expect problems(paste) == ["readings 3: it has more numbers than the heading has names"]
+}
