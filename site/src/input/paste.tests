@@ -256,3 +256,23 @@ test "a size that a comma has cut in two is named, and not read as its first hal
   expect sizes(paste) == [999.5]
   expect problems(paste) == ["readings 3: it has more numbers than the heading has names"]
 }
+
+test "a unit is read in any case, after any separator" (unit: Unit, separator: Separator) {
+  label = each(unit.label, unit.name, unit.label.replace("B", "iB"), unit.label.replace("B", "b"))
+  word = each(label.lower_ascii(), label.upper_ascii(), label)
+  readings = "2026-03-04{separator.text}3{each("", " ")}{word}"
+  expect sizes(Paste { readings }) == [3.0 * unit.in_megabytes]
+}
+
+test "under a heading, numbers with commas in them are read whole or named" (
+  size: u32,
+  count: u32,
+) {
+  separator = each(",", "\t", " ")
+  row = ["2026-03-05", Int(size).with_commas(), Int(count).with_commas()].join(separator)
+  text = "time,heap_mb,requests\n2026-03-04,1,0\n".replace(",", separator) + row
+  paste = Paste { readings: text, requests: each("", text) }
+  has_problem = not problems(paste).is_empty()
+  expect sizes(paste) == [1.0, F64(size)] or (sizes(paste) == [1.0] and has_problem)
+  expect totals(paste) == [0.0, F64(count)] or (totals(paste) == [0.0] and has_problem)
+}
