@@ -94,7 +94,9 @@ raises many more.
   all are shown in UTC. A reading at the instant of a restart belongs to the new run. A time is
   refused if the next word or cell would shift it, as "p.m.", "GMT+2" or a common zone's name would.
   So is a restart that has a note and no time of day, and a date that's run together as 202603040506.
-- **Size.** Everything is shown in MB, and an MB is 1,024 KB.
+- **Size.** Everything is shown in MB, and an MB is 1,024 KB. A comma in a number is a decimal mark
+  if semicolons separate the cells, and otherwise groups thousands. That takes tabs or quotes, and
+  only a heading lets the page notice where they're missing.
 - **Bad lines.** A reading that can't be read, or that repeats a time, is named and skipped. A
   restart that can't be read has to be mended first, and so does a note beside one that seems to
   hold another time. A first line of restarts is a heading if it's a name such as "time" or

@@ -27,6 +27,18 @@ pub fn without_heading(rows: [Row]) -> [Row] {
   if has_heading(rows) { rows[1..] } else { rows }
 }
 
+pub fn heading_of(rows: [Row]) -> Row? {
+  if has_heading(rows) { rows[0] } else { none }
+}
+
+// A comma inside a number pushes the rest of the row past the heading's last name. Or else, as in
+// "2026-03-05 10,000", the number's first half passes for an hour.
+pub fn has_a_cut_number(row: Row, heading: Row) -> Bool {
+  ends_in_an_hour = row.cells[0].cut(' ').1?.size == 2
+  (row.cells.get(heading.cells.size) is some(extra) and parse_amount(extra) is not none)
+    or (ends_in_an_hour and row.separator == ',' and heading.separator == ' ')
+}
+
 // Under a heading, a column only counts as requests if its name says so.
 pub fn find_columns(rows: [Row]) -> Columns {
   if not has_heading(rows) { return Columns {} }

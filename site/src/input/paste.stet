@@ -1,7 +1,10 @@
 // Turns the three boxes of pasted text into a recording.
 import json { Json }
 import ./cells { Unit, looks_like_a_time, parse_amount, parse_number, parse_time }
-import ./columns { find_columns, find_counts, guess_unit, is_heading_of_restarts, without_heading }
+import ./columns {
+  find_columns, find_counts, guess_unit, heading_of, is_heading_of_restarts, has_a_cut_number,
+  without_heading,
+}
 import ./qualifiers { goes_on_into, may_go_on_into_note }
 import ./rows { Row, split_rows }
 import ./tracing {
@@ -59,18 +62,18 @@ pub fn parse(paste: Paste) -> Parsed {
   all_rows = split_rows(paste.readings)
   (columns, rows) = (find_columns(all_rows), without_heading(all_rows))
   parsed.unit = paste.unit else columns.unit else guess_unit(typical_number(rows, columns.memory))
-  parsed.read_readings(rows, columns.memory)
+  parsed.read_readings(rows, columns.memory, heading_of(all_rows))
   parsed.read_restarts(split_rows(paste.restarts))
 
   var counts = List<Count>(), named_kind = columns.count_kind
   if not paste.requests.is_blank() {
     own_rows = split_rows(paste.requests)
     (column, kind) = find_counts(own_rows)
-    counts = parsed.read_counts(:requests, without_heading(own_rows), column)
+    counts = parsed.read_counts(:requests, without_heading(own_rows), column, heading_of(own_rows))
     named_kind = kind
   } else if columns.requests is some(column) {
     counted = rows.filter(row => cell(row, column) != "" and parse_time(row.cells[0]) is not none)
-    counts = parsed.read_counts(:readings, counted, column)
+    counts = parsed.read_counts(:readings, counted, column, heading_of(all_rows))
   }
 
   parsed.count_kind = paste.count_kind else named_kind else guess_kind(counts)
@@ -85,7 +88,7 @@ fn typical_number(rows: [Row], column: Int) -> F64 {
   median(rows.filter_map(row => parse_number(cell(row, column))))
 }
 
-fn Parsed.read_readings(edit self, rows: [Row], column: Int) {
+fn Parsed.read_readings(edit self, rows: [Row], column: Int, heading: Row?) {
   proved require @recording.readings.is_empty()
   claim are_all_from(@recording.readings, rows, column, @unit) and @unit == old @unit
   claim every row in rows { is_read_or_named(row, @recording.readings, @problems) }
@@ -93,7 +96,7 @@ fn Parsed.read_readings(edit self, rows: [Row], column: Int) {
     @recording.readings[i - 1].at < @recording.readings[i].at
   }
 
-  timed = @in_order_of_time(:readings, rows)
+  timed = @in_order_of_time(:readings, rows, heading)
   for i, (at, row) in timed {
     invariant every done in timed[..i] { is_read_or_named(done.1, @recording.readings, @problems) }
 
@@ -110,11 +113,17 @@ pub fn parse_megabytes(text: Str, default_unit: Unit) -> Megabytes? {
   Megabytes.of(amount.number * (amount.unit else default_unit).in_megabytes)
 }
 
-fn Parsed.read_counts(edit self, part: Part, rows: [Row], column: Int) -> List<Count> {
+fn Parsed.read_counts(
+  edit self,
+  part: Part,
+  rows: [Row],
+  column: Int,
+  heading: Row?,
+) -> List<Count> {
   claim (old @problems).is_prefix_of(@problems)
 
   var counts = List<Count>()
-  for (at, row) in @in_order_of_time(part, rows) {
+  for (at, row) in @in_order_of_time(part, rows, heading) {
     if parse_number(cell(row, column)) is some(number) and Requests.of(number) is some(requests) {
       counts.push(Count { at, requests })
     } else {
@@ -151,7 +160,12 @@ fn Parsed.read_restarts(edit self, rows: [Row]) {
 }
 
 // Where several rows have the same time, the first is kept.
-fn Parsed.in_order_of_time(edit self, part: Part, rows: [Row]) -> List<(Instant, Row)> {
+fn Parsed.in_order_of_time(
+  edit self,
+  part: Part,
+  rows: [Row],
+  heading: Row?,
+) -> List<(Instant, Row)> {
   claim every timed in result {
     rows.has(timed.1) and parse_time(timed.1.cells[0]) == timed.0
   }
@@ -178,6 +192,9 @@ fn Parsed.in_order_of_time(edit self, part: Part, rows: [Row]) -> List<(Instant,
 
     if goes_on_into(row.cells[0], cell(row, 1)) {
       @problems.push(Problem { part, line: row.line, message: split_time(cell(row, 1)) })
+    } else if heading is some(names) and has_a_cut_number(row, names) {
+      message = "its numbers don't line up with the heading"
+      @problems.push(Problem { part, line: row.line, message })
     } else if timed.get(at) is some(first) {
       message = "it repeats the time of line {first.line}"
       @problems.push(Problem { part, line: row.line, message })

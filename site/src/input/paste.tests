@@ -254,7 +254,9 @@ test "a unit in small letters stays with its size" {
 test "a size that a comma has cut in two is named, and not read as its first half" {
   paste = Paste { readings: "time,heap\n2026-03-04,999.5\n2026-03-05,1,024.5" }
   expect sizes(paste) == [999.5]
-  expect problems(paste) == ["readings 3: it has more numbers than the heading has names"]
+  expect problems(paste) == ["readings 3: its numbers don't line up with the heading"]
+  expect sizes(Paste { readings: "time heap\n2026-03-05 10,000" }).is_empty()
+  expect sizes(Paste { readings: "time,heap\n2026-03-05 10,500" }) == [500.0]
 }
 
 test "a unit is read in any case, after any separator" (unit: Unit, separator: Separator) {

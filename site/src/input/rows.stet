@@ -1,7 +1,8 @@
 // Splits pasted text into cells, whether it came from a CSV file, a spreadsheet or a terminal.
 import csv
+import ./cells { parse_unit }
 
-pub data Row { line: Int, cells: List<Text> } where cells.size > 0
+pub data Row { line: Int, cells: List<Text>, separator: u8 } where cells.size > 0
 
 // Blank lines, and lines that begin with #, are left out.
 pub fn split_rows(text: Str) -> List<Row> {
@@ -19,7 +20,9 @@ pub fn split_rows(text: Str) -> List<Row> {
     line = untrimmed.trim()
     if line.starts_with("#") { continue }
     cells = split_cells(line)
-    if cells.size > 0 { rows.push(Row { line: i + 1, cells }) }
+    if cells.size > 0 {
+      rows.push(Row { line: i + 1, cells, separator: separator_of(line) })
+    }
   }
 
   rows
@@ -31,12 +34,16 @@ spec fn is_left_out(line: Str) -> Bool {
   line.trim().starts_with("#") or split_cells(line.trim()).is_empty()
 }
 
-fn split_cells(line: Str) -> List<Text> {
-  if line.has('\t') { return split_at(line, '\t') }
+fn separator_of(line: Str) -> u8 { "\t;,".bytes.first_where(byte => line.has(byte)) else ' ' }
 
-  // Spreadsheets separate by semicolons where the comma is the decimal mark.
-  if line.has(';') { return split_at(line.replace(",", "."), ';') }
-  if line.has(',') { split_at(line, ',') } else { split_at_spaces(line.replace("\"", "")) }
+fn split_cells(line: Str) -> List<Text> {
+  match separator_of(line) {
+    '\t' => split_at(line, '\t')
+    // Spreadsheets separate by semicolons where the comma is the decimal mark.
+    ';' => split_at(line.replace(",", "."), ';')
+    ',' => split_at(line, ',')
+    else => split_at_spaces(line.replace("\"", ""))
+  }
 }
 
 // A line with broken quotes stays whole, and is then reported as having no time.
@@ -67,7 +74,8 @@ fn continues_value(word: Str) -> Bool {
   is_clock_time = word.find(':') is some(1..=3)
   is_offset = word.size is 3 | 5 and word[0] is '+' | '-'
   is_abbreviation = word.size <= 4 and word.bytes.all(c => c is 'A'..='Z' | 'i' | 'k')
-  is_clock_time or is_offset or is_abbreviation or word == "am" or word == "pm"
+  is_unit = parse_unit(word.lower_ascii()) is not none
+  is_clock_time or is_offset or is_abbreviation or is_unit or word == "am" or word == "pm"
 }
 
 pub fn has_digit(cell: Str) -> Bool { cell.bytes.any(c => c.is_digit()) }
