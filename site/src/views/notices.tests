@@ -28,3 +28,8 @@ test "one high trough raises no question" {
   tab = inspect(sawtooth(ramp(4, 500, 0) + [680] + ramp(4, 500, 0)))
   expect tab.count(css("main .alert")) == 0
 }
+
+test "a repeated line that has a request count is one skipped line" {
+  tab = inspect("2026-03-04,500,9\n2026-03-05,510,7\n2026-03-05,510,7")
+  expect tab.is_visible("Something was skipped on 1 line. Edit your data to see why.")
+}
