@@ -9,6 +9,7 @@ import ./qualifiers { goes_on_into, may_go_on_into_note }
 import ./rows { Row, split_rows }
 import ./tracing {
   are_all_from, has_a_bad_time, has_every_time, is_named, is_read_or_named, names_bad_restarts,
+  names_no_line_twice,
 }
 import ../rules/readings { Instant, Megabytes, Reading }
 import ../rules/runs { Recording }
@@ -57,6 +58,8 @@ pub fn parse(paste: Paste) -> Parsed {
     names_bad_restarts(result.problems, pasted)
       and every row in pasted { has_every_time(result.recording.restarts, row.cells) }
   }
+
+  claim names_no_line_twice(result.problems)
 
   var parsed = Parsed {}
   all_rows = split_rows(paste.readings)

@@ -32,7 +32,10 @@ fn is_offset(word: Str) -> Bool {
 }
 
 const shifting_words: List<Text> = [
-  "am", "pm", "local", "pacific", "mountain", "central", "eastern", "pt", "mt", "ct", "et", "pst", "pdt", "mst", "mdt", "cst", "cdt", "est", "edt", "ast", "adt", "akst", "akdt", "hst", "brt", "bst", "cet", "cest", "eet", "eest", "msk", "sast", "ist", "sgt", "hkt", "jst", "kst", "awst", "acst", "acdt", "aest", "aedt", "nzst", "nzdt",
+  "am", "pm", "local", "pacific", "mountain", "central", "eastern", "pt", "mt", "ct", "et", "pst",
+  "pdt", "mst", "mdt", "cst", "cdt", "est", "edt", "ast", "adt", "akst", "akdt", "hst", "brt",
+  "bst", "cet", "cest", "eet", "eest", "msk", "sast", "ist", "sgt", "hkt", "jst", "kst", "awst",
+  "acst", "acdt", "aest", "aedt", "nzst", "nzdt",
 ]
 
 const zone_areas: List<Text> = [

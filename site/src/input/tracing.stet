@@ -20,6 +20,12 @@ pub spec fn is_named(row: Row, part: Part, problems: [Problem]) -> Bool {
   any problem in problems { problem.part == part and problem.line == row.line }
 }
 
+pub spec fn names_no_line_twice(problems: [Problem]) -> Bool {
+  every i, later in problems {
+    every earlier in problems[..i] { earlier.part != later.part or earlier.line != later.line }
+  }
+}
+
 pub spec fn is_read_or_named(row: Row, readings: [Reading], problems: [Problem]) -> Bool {
   is_named(row, :readings, problems) or any reading in readings { reading.line == row.line }
 }
