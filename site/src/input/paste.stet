@@ -81,8 +81,26 @@ pub fn parse(paste: Paste) -> Parsed {
 
   parsed.count_kind = paste.count_kind else named_kind else guess_kind(counts)
   parsed.recording.totals = running_totals(counts, parsed.count_kind)
-  parsed.problems.sort_by(problem => problem.line)
+  parsed.problems = first_of_each_line(parsed.problems.sorted_by(problem => problem.line))
   parsed
+}
+
+fn first_of_each_line(problems: [Problem]) -> List<Problem> {
+  claim names_no_line_twice(result)
+  claim every problem in problems {
+    any first in result { first.part == problem.part and first.line == problem.line }
+  }
+
+  var firsts = Map<(Part, Int), Problem>()
+  for problem in problems {
+    invariant every place, first in firsts { place == (first.part, first.line) }
+
+    if not firsts.has((problem.part, problem.line)) {
+      firsts[(problem.part, problem.line)] = problem
+    }
+  }
+
+  firsts.values()
 }
 
 fn cell(row: Row, column: Int) -> Str { row.cells.get(column) else "" }
