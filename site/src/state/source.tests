@@ -1,4 +1,4 @@
-import test_tabs { css, open_tab }
+import test_tabs { BrowserTab, css, open_tab }
 import ../helpers { inspect, ramp, sawtooth }
 
 with test_tabs
@@ -45,4 +45,21 @@ test "saved data with no readings is passed over" {
   tab.store(:local, "own-data", `{"paste":{"readings":"junk"}}`)
   tab.reload()
   expect tab.has_text(css("h1"), "Checkout API")
+}
+
+fn edit_box(tab: BrowserTab, label: Str, text: Str) {
+  tab.click("Edit your data")
+  tab.type(label, text)
+  tab.click("Inspect")
+}
+
+test "a limit that's set in one tab doesn't undo what was entered in another" {
+  set_time_limit(120s)
+  (first, second) = (inspect(sawtooth(ramp(8, 500, 10))), open_tab("/"))
+  edit_box(second, "Restart times", "2026-03-02 01:00")
+  first.type("Memory limit", "900")
+  first.press("enter")
+  second.reload()
+  second.click("Edit your data")
+  expect second.value("Restart times") == "2026-03-02 01:00"
 }
