@@ -1,5 +1,5 @@
 import test_tabs { BrowserTab, css, open_tab }
-import ../helpers { inspect, ramp, sawtooth }
+import ../helpers { inspect, ramp, sawtooth, time_at }
 
 with test_tabs
 
@@ -62,4 +62,40 @@ test "a limit that's set in one tab doesn't undo what was entered in another" {
   second.reload()
   second.click("Edit your data")
   expect second.value("Restart times") == "2026-03-02 01:00"
+}
+
+const fields: List<Text> = ["Memory limit", "Smallest clearing", "Restart times"]
+
+test "whichever two fields are changed in two tabs, both changes are kept" {
+  set_time_limit(120s)
+  tabs = [inspect(sawtooth(ramp(8, 500, 10))), open_tab("/")]
+  var latest = Map<Text, Text>(), number = time_at(0)
+  for one in fields {
+    for other in fields {
+      for i, field in [one, other] {
+        number += 1
+        latest[field] = "{number}"
+        if field == "Restart times" {
+          edit_box(tabs[i], field, "{number}")
+        } else {
+          tabs[i].type(field, "{number}")
+          tabs[i].press("enter")
+        }
+
+        stored = tabs[i].stored(:local, "own-data") else panic("nothing is saved")
+        expect latest.all((_, text) => stored.contains(text))
+      }
+    }
+  }
+}
+
+test "data that's forgotten in one tab can't be saved again by another" {
+  set_time_limit(120s)
+  (first, second) = (inspect(sawtooth(ramp(8, 500, 10))), open_tab("/"))
+  second.click("Edit your data")
+  second.click("Forget my data")
+  second.click("Remove")
+  first.type("Memory limit", "900")
+  first.press("enter")
+  expect first.stored(:local, "own-data") is none and first.has_text(css("h1"), "Checkout API")
 }
