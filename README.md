@@ -16,7 +16,8 @@ samples.
 
 - **Drag a cursor,** sweep out a stretch, or click a run. The arrow keys move a focused cursor from
   trough to trough, and Escape undoes a drag.
-- **Paste your data,** or open a file. It's kept in the browser until you choose "Forget my data".
+- **Paste your data,** or open a file. It's kept in the browser, the same in every tab, until you
+  choose "Forget my data".
 
 ```
 time,memory_mb,requests

@@ -19,7 +19,7 @@ pub data Dataset {
 
 pub Dataset is Json
 
-live saved = storage.slot("own-data", Dataset {})
+live saved = storage.slot("own-data", Dataset {}, on.outside_change: follow_other_tab())
 
 // This is none while the person's own data is open.
 pub var sample: Sample? = :checkout
@@ -56,6 +56,16 @@ pub fn reopen_own() {
 }
 
 task start_with_own { reopen_own() }
+
+// A tab that kept its older copy would save that over the other tab's work.
+fn follow_other_tab() {
+  if @sample is not none { return }
+  match @saved.found {
+    some(newer) if newer.paste == @shown.paste => @shown = newer
+    some(newer) if parse(newer.paste).can_be_inspected() => open(newer, none)
+    else => open_sample(:checkout)
+  }
+}
 
 pub fn forget_own() {
   _ = Storage.set(:local, "own-data", none)
