@@ -43,6 +43,9 @@ pub fn late_leak() -> Text {
   sawtooth(ramp(12, 500, 0) + ramp(12, 600, 0) + ramp(10, 610, 10))
 }
 
+// The floor drops at 06:00 on March 3, as it would at a restart.
+pub fn with_a_drop() -> Text { sawtooth(ramp(8, 500, 20) + ramp(8, 500, 10)) }
+
 pub data Spot { x: F64, y: F64 }
 
 // Reads the corners or the dots back from a path that the page has drawn.

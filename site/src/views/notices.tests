@@ -1,11 +1,9 @@
 import test_tabs { css }
-import ../helpers { inspect, ramp, sawtooth }
+import ../helpers { inspect, ramp, sawtooth, with_a_drop }
 
 with test_tabs
 
 const question = "The floor drops sharply on Mar 3 06:00. Did the process restart?"
-
-fn with_a_drop() -> Text { sawtooth(ramp(8, 500, 20) + ramp(8, 500, 10)) }
 
 test "a restart that wasn't listed can be added, and then splits the trend" {
   tab = inspect(with_a_drop())

@@ -1,5 +1,5 @@
 import test_tabs { css, open_tab }
-import ../helpers { inspect, ramp, sawtooth, time_at }
+import ../helpers { inspect, ramp, sawtooth, time_at, with_a_drop }
 
 with test_tabs
 
@@ -51,4 +51,28 @@ test "a dropped file fills its box, unless it isn't text" {
   tab.drop_files("Memory readings", ["heap.bin"])
   expect tab.value("Memory readings") == "2026-03-01,2"
   expect tab.is_visible("That file isn't UTF-8 text.")
+}
+
+test "splitting a run keeps what's been typed in the closed dialog" {
+  tab = inspect(with_a_drop())
+  tab.click("Edit your data")
+  tab.type("Request counts", "2026-03-02 01:00,5")
+  tab.type("Restart times", "2026-03-01 13:00")
+  tab.click("Close")
+  tab.click("Yes, split the run there")
+  tab.click("Edit your data")
+  expect tab.value("Request counts") == "2026-03-02 01:00,5"
+  expect tab.value("Restart times") == "2026-03-01 13:00\n2026-03-03 06:00:00"
+}
+
+test "a dialog that's open doesn't undo what another tab saves meanwhile" {
+  set_time_limit(120s)
+  (first, second) = (inspect(with_a_drop()), open_tab("/"))
+  first.click("Edit your data")
+  first.type("Request counts", "2026-03-02 01:00,5")
+  second.click("Yes, split the run there")
+  first.click("Inspect")
+  second.click("Edit your data")
+  expect second.value("Request counts") == "2026-03-02 01:00,5"
+  expect second.value("Restart times") == "2026-03-03 06:00:00"
 }
