@@ -3,6 +3,7 @@ import browser
 import uploads
 import widgets/dialog
 import ../input/cells { Unit }
+import ../input/drafts { catch_up }
 import ../input/paste { Parsed, Part, parse }
 import ../rules/traffic { CountKind }
 import ../state/source { Dataset }
@@ -20,7 +21,7 @@ var last_seen = Dataset {}
 // The draft takes up whatever has changed outside the dialog since it was last open.
 pub fn open() {
   own = source.own else Dataset {}
-  if own.paste != @last_seen.paste { @draft.paste = own.paste }
+  @draft.paste = catch_up(@draft.paste, @last_seen.paste, own.paste)
   if own.limit != @last_seen.limit { @draft.limit = own.limit }
   @draft.smallest_clearing = own.smallest_clearing
   @last_seen = own
