@@ -18,14 +18,17 @@ var draft = Dataset {}
 
 var last_seen = Dataset {}
 
-// The draft takes up whatever has changed outside the dialog since it was last open.
-pub fn open() {
+pub fn open() { @is_open = true }
+
+// The draft takes up whatever changes outside the dialog, in this tab or another.
+task follow_own_data {
+  restart on source.own
+
   own = source.own else Dataset {}
   @draft.paste = catch_up(@draft.paste, @last_seen.paste, own.paste)
   if own.limit != @last_seen.limit { @draft.limit = own.limit }
   @draft.smallest_clearing = own.smallest_clearing
   @last_seen = own
-  @is_open = true
 }
 
 action forget() {
