@@ -1,4 +1,4 @@
-import test_tabs { css }
+import test_tabs { css, open_tab }
 import ../helpers { inspect, ramp, sawtooth, with_a_drop }
 
 with test_tabs
@@ -30,4 +30,25 @@ test "one high trough raises no question" {
 test "a repeated line that has a request count is one skipped line" {
   tab = inspect("2026-03-04,500,9\n2026-03-05,510,7\n2026-03-05,510,7")
   expect tab.is_visible("Something was skipped on 1 line. Edit your data to see why.")
+}
+
+test "saved data that's refused says so, until it's mended" {
+  notice = "Your saved data can't be inspected as it is. Edit your data to see why."
+  tab = open_tab("/")
+  tab.store(
+    :local,
+    "own-data",
+    each(
+      `{"paste":{"readings":"2026-03-04,5\n2026-03-05,6","restarts":"yesterday"}}`,
+      `{"paste":{"readings":"junk"}}`,
+    ),
+  )
+
+  tab.reload()
+  expect tab.is_visible(notice)
+  tab.click("Edit your data")
+  tab.type("Memory readings", "2026-03-04,5\n2026-03-06,6")
+  tab.type("Restart times", "2026-03-05 09:00")
+  tab.click("Inspect")
+  expect tab.texts(css("h1")) == ["Your readings"] and not tab.is_visible(notice)
 }
