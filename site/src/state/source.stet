@@ -27,6 +27,9 @@ var shown = dataset_of(:checkout)
 
 pub live own: Dataset? = if @sample is none { @shown } else { @saved.found }
 
+// What's saved may be from another version of the page, so it's checked like anything that's pasted.
+pub live is_own_refused = @sample is not none and @saved.found is some(dataset) and not parse(dataset.paste).can_be_inspected()
+
 pub live limit = @shown.limit
 pub live smallest_clearing = @shown.smallest_clearing
 live pasted = @shown.paste
@@ -50,9 +53,8 @@ pub fn open_own(dataset: Dataset) {
   save()
 }
 
-// What's saved may have been edited by hand, so it's checked like anything else that's pasted.
 pub fn reopen_own() {
-  if @own is some(dataset) and parse(dataset.paste).can_be_inspected() { open(dataset, none) }
+  if @own is some(dataset) and not @is_own_refused { open(dataset, none) }
 }
 
 task start_with_own { reopen_own() }

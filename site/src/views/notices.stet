@@ -4,6 +4,11 @@ import ../state/source
 import ../words/format
 
 pub view Notices() {
+  if source.is_own_refused {
+    <p class="alert warning">
+      "Your saved data can't be inspected as it is. Edit your data to see why."
+    </p>
+  }
   if source.sample is not none { return }
   if source.problem_count > 0 {
     <p class="alert">
