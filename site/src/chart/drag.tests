@@ -97,3 +97,15 @@ test "opening other data puts the cursors around its latest run" {
   tab.click("Job scheduler")
   expect cursor_times(tab) == "Dec 6 12:00 to Dec 21 00:00"
 }
+
+test "a cursor stays in view and in focus, whichever key moves it out of the zoom" {
+  tab = two_runs()
+  for key in ["left", "down", "pagedown", "home", "right", "up", "pageup", "end"] {
+    goes_back = key is "left" | "down" | "pagedown" | "home"
+    (run, cursor) = if goes_back { ("Run 2", "First cursor") } else { ("Run 1", "Second cursor") }
+    tab.click(run)
+    tab.click("Zoom to cursors")
+    tab.press_in(cursor, key)
+    expect tab.count(css("#chart .cursor")) == 2 and tab.is_focused(cursor)
+  }
+}
