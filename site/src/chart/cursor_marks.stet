@@ -1,6 +1,7 @@
 // Draws the cursors, each as a line with a flag that gives its time.
 import ./drag
 import ./frame { Frame }
+import ./viewport
 import ../state/cursors { Cursor }
 import ../state/source
 import ../words/format
@@ -70,5 +71,6 @@ fn move_by_key(cursor: Cursor, event: KeyEvent) {
     else => return
   }
 
+  viewport.bring_into_view(cursors.time_of(cursor))
   event.prevent_default()
 }

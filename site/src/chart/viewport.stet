@@ -20,6 +20,7 @@ pub live window = Stretch {
 }
 
 fn time_at(part: Int) -> Int { @whole.from + @whole.length() * part / parts }
+fn part_at(at: Int) -> Int { (at - @whole.from) * parts / @whole.length() }
 
 // There's room on the right for the latest run's forecast, up to half as long again as the
 // readings. It doesn't depend on the cursors, since the chart would then shift under a drag.
@@ -63,9 +64,14 @@ task show_all_of_new_data {
   show_all()
 }
 
+pub fn bring_into_view(at: Int) {
+  if @window.has(at) { return }
+  part = part_at(at)
+  @zoom = Range { low: min(@zoom.low, part), high: max(@zoom.high, min(parts, part + 1)) }
+}
+
 fn zoom_to_cursors() {
-  low = (cursors.stretch.from - @whole.from) * parts / @whole.length()
-  high = (cursors.stretch.to - @whole.from) * parts / @whole.length()
+  (low, high) = (part_at(cursors.stretch.from), part_at(cursors.stretch.to))
   padding = 1 + (high - low) / 20
   @zoom = Range { low: max(0, low - padding), high: min(parts, high + padding) }
 }
