@@ -98,3 +98,15 @@ test "warm-up, strays and restarts are drawn where they are" {
   restart_x = last[0].x + (last[0].x - last[1].x) * 5.0 / 6.0
   expect number_in(tab, css("#chart .restart"), "x1").is_near(restart_x, 0.3)
 }
+
+test "the keys show a trough or any other reading, as the pointer does" {
+  tab = inspect(sawtooth(ramp(200, 500, 10)))
+  tab.press_in("First cursor", "right")
+  expect tab.texts(css(".readout text")) == ["500 MB", "2026-03-01 06:00:00", "Trough on line 2"]
+  tab.press_in("First cursor", "shift+right")
+  expect tab.texts(css(".readout text")) == ["710 MB", "2026-03-01 09:00:00", "Reading on line 3"]
+  tab.press_in("First cursor", "shift+left")
+  expect tab.texts(css(".readout text"))[2] == "Trough on line 2"
+  tab.focus("Samples")
+  expect tab.count(css(".readout")) == 0
+}
