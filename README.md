@@ -15,7 +15,7 @@ Run `stet run --watch`, and open the address that it prints. The page opens on o
 samples.
 
 - **Drag a cursor,** sweep out a stretch, or click a run. The arrow keys move a focused cursor from
-  trough to trough, and Escape undoes a drag.
+  trough to trough, or with Shift from reading to reading, and show each one. Escape undoes a drag.
 - **Paste your data,** or open a file. It's kept in the browser, the same in every tab, until you
   choose "Forget my data".
 

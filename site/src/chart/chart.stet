@@ -6,7 +6,7 @@ import ./frame { Frame, Scale }
 import ./layers {
   Axes, Floors, Jumps, LimitLine, Projection, Restarts, Sawtooth, TrafficStrip, TroughDots,
 }
-import ./readout { Readout }
+import ./readout { PointerReadout, Readout }
 import ./viewport
 import ../state/cursors
 import ../state/source
@@ -45,6 +45,7 @@ pub view Chart() {
     on.pointermove={
       drag.follow(event, @frame)
       @pointer_x = event.x
+      cursor_marks.leave_keys()
     }
     on.pointerleave={@pointer_x = none}
     on.pointerup={drag.release(event, @frame)}
@@ -74,6 +75,10 @@ pub view Chart() {
       <TrafficStrip totals={source.recording.totals} frame={@frame} bottom={@height - 2.0}/>
     }
     <CursorMarks frame={@frame} bottom={@height}/>
-    if @pointer_x is some(x) and not drag.is_held { <Readout pointer_x={x} frame={@frame}/> }
+    if cursor_marks.keyed is some(cursor) {
+      <Readout at={cursors.time_of(cursor)} frame={@frame}/>
+    } else if @pointer_x is some(x) and not drag.is_held {
+      <PointerReadout x={x} frame={@frame}/>
+    }
   </svg>
 }

@@ -8,6 +8,11 @@ import ../words/format
 
 const flag_width = 88.0
 
+// This is the cursor that the keys are moving, until it loses the focus or the pointer takes over.
+pub var keyed: Cursor? = none
+
+pub fn leave_keys() { @keyed = none }
+
 pub view Selection(frame: Frame, bottom: F64) {
   (left, right) = (x_of(:first, frame), x_of(:second, frame))
 
@@ -52,6 +57,7 @@ view Mark(cursor: Cursor, flag_x: F64, frame: Frame, bottom: F64) {
     aria-valuetext={format.moment(at)}
     on.pointerdown={drag.grab(cursor)}
     on.keydown={move_by_key(cursor, event)}
+    on.blur={leave_keys()}
   >
     <rect class="grip" x={x - 10.0} y="0" width="20" height={bottom}/>
     <line x1={x} x2={x} y1="6" y2={bottom}/>
@@ -62,6 +68,8 @@ view Mark(cursor: Cursor, flag_x: F64, frame: Frame, bottom: F64) {
 
 fn move_by_key(cursor: Cursor, event: KeyEvent) {
   match event.key {
+    "ArrowLeft" | "ArrowDown" if event.shift => cursors.move_to_reading(cursor, -1)
+    "ArrowRight" | "ArrowUp" if event.shift => cursors.move_to_reading(cursor, 1)
     "ArrowLeft" | "ArrowDown" => cursors.move_to_trough(cursor, -1)
     "ArrowRight" | "ArrowUp" => cursors.move_to_trough(cursor, 1)
     "PageDown" => cursors.move_to_trough(cursor, -10)
@@ -71,6 +79,7 @@ fn move_by_key(cursor: Cursor, event: KeyEvent) {
     else => return
   }
 
+  @keyed = cursor
   viewport.bring_into_view(cursors.time_of(cursor))
   event.prevent_default()
 }

@@ -1,4 +1,4 @@
-// Shows the reading under the pointer.
+// Shows the reading under the pointer, or under a cursor that the keys are moving.
 import ./frame { Frame }
 import ./paths { spot_of }
 import ../rules/readings { Reading }
@@ -13,9 +13,7 @@ const reach = 8.0
 
 data Pick { reading: Reading, kind: Text }
 
-fn pick_at(x: F64, frame: Frame) -> Pick? {
-  at = frame.time_at(x)
-  furthest = frame.time_at(x + reach) - at
+fn pick_at(at: Int, furthest: Int) -> Pick? {
   troughs = source.runs.flat_map(
     run => run.troughs.filter(trough => distance(trough.reading, at) <= furthest)
   )
@@ -32,8 +30,14 @@ fn pick_at(x: F64, frame: Frame) -> Pick? {
 
 fn distance(reading: Reading, at: Int) -> Int { (reading.at - at).abs() }
 
-pub view Readout(pointer_x: F64, frame: Frame) {
-  pick = pick_at(pointer_x, frame) else return
+pub view PointerReadout(x: F64, frame: Frame) {
+  at = frame.time_at(x)
+
+  <Readout at={at} furthest={frame.time_at(x + reach) - at} frame={frame}/>
+}
+
+pub view Readout(at: Int, frame: Frame, furthest: Int = 0) {
+  pick = pick_at(at, furthest) else return
 
   if not frame.window.has(pick.reading.at) { return }
 

@@ -44,8 +44,16 @@ pub fn move_to(cursor: Cursor, at: Int) {
 }
 
 pub fn move_to_trough(cursor: Cursor, steps: Int) {
-  now = time_of(cursor)
   times = source.runs.flat_map(run => run.troughs.map(trough => Int(trough.reading.at)))
+  step_along(cursor, times, steps)
+}
+
+pub fn move_to_reading(cursor: Cursor, steps: Int) {
+  step_along(cursor, source.recording.readings.map(reading => Int(reading.at)), steps)
+}
+
+fn step_along(cursor: Cursor, times: [Int], steps: Int) {
+  now = time_of(cursor)
   if steps > 0 {
     move_to(
       cursor,
