@@ -44,16 +44,17 @@ of them covers a call that panics.
    troughs of a floor. A row there that doesn't begin with a time makes the data unfit to inspect,
    unless it's a heading. Each run that the cursors touch gets a finding of its own.
 2. **Every marked trough is an actual reading,** with the time and size that were read from its
-   pasted line. Every line but a blank, a comment or the heading becomes a reading or is named as a
-   problem. Every reading is in a run, and only a restart ends a run.
+   pasted line. Every line but a blank, a comment or the heading becomes a reading or is named once as
+   a problem. Every reading is in a run, and only a time from the restart box ends a run.
 3. **Too few troughs, or a level or falling floor, get no forecast.** A forecast takes at least six
    fitted troughs between the cursors, a slope that's above its margin of error and lifts the floor
    by more than a thousandth, and a last trough that's higher than an earlier one. A floor that has
    all that, and rises against time, is never called level or falling. One that's judged to be
    rising always gets a forecast if there's a limit.
 4. **No trough is missed.** Wherever memory falls by the smallest clearing, and climbs back by half
-   of that after the fall but not during it, the low point is marked. Each clearing that's found is
-   a large enough fall, with its trough at the bottom and such a climb after it.
+   of that after the fall but not during it, the low point is marked. Each marked trough is at the
+   bottom of a large enough fall in its own run, with such a climb after it. Where a run's readings
+   are in order of time, none is marked twice.
 5. **A floor is the least-squares line of its troughs,** with a step at each jump. Its slope,
    heights and margin follow the usual formulas, as floats round them. It takes all the run's
    troughs between the cursors but warm-up, strays, partial clearings and those before the last

@@ -12,7 +12,11 @@ pub fn catch_up(draft: Paste, seen: Paste, saved: Paste) -> Paste {
     requests: if draft.requests == seen.requests { saved.requests } else { draft.requests },
     restarts: with_new_lines(draft.restarts, seen.restarts, saved.restarts),
     unit: if draft.unit == seen.unit { saved.unit } else { draft.unit },
-    count_kind: if draft.count_kind == seen.count_kind { saved.count_kind } else { draft.count_kind },
+    count_kind: if draft.count_kind == seen.count_kind {
+      saved.count_kind
+    } else {
+      draft.count_kind
+    },
   }
 }
 

@@ -8,8 +8,8 @@ import ./columns {
 import ./qualifiers { goes_on_into, may_go_on_into_note }
 import ./rows { Row, split_rows }
 import ./tracing {
-  are_all_from, has_a_bad_time, has_every_time, is_named, is_read_or_named, names_bad_restarts,
-  names_no_line_twice,
+  are_all_from, are_all_pasted, has_a_bad_time, has_every_time, is_named, is_read_or_named,
+  names_bad_restarts, names_no_line_twice,
 }
 import ../rules/readings { Instant, Megabytes, Reading }
 import ../rules/runs { Recording }
@@ -56,6 +56,7 @@ pub fn parse(paste: Paste) -> Parsed {
 
   claim if split_rows(paste.restarts) returns pasted {
     names_bad_restarts(result.problems, pasted)
+      and are_all_pasted(result.recording.restarts, pasted)
       and every row in pasted { has_every_time(result.recording.restarts, row.cells) }
   }
 
@@ -157,6 +158,8 @@ fn Parsed.read_counts(
 
 // A line may have several restarts, and notes after the first, such as "deploy 41".
 fn Parsed.read_restarts(edit self, rows: [Row]) {
+  proved require @recording.restarts.is_empty()
+  claim are_all_pasted(@recording.restarts, rows)
   claim every row in rows { has_every_time(@recording.restarts, row.cells) }
   claim names_bad_restarts(@problems, rows)
   claim (old @problems).is_prefix_of(@problems)

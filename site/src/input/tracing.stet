@@ -36,6 +36,14 @@ pub spec fn has_every_time(restarts: [Instant], cells: [Text]) -> Bool {
   }
 }
 
+pub spec fn are_all_pasted(restarts: [Instant], rows: [Row]) -> Bool {
+  every at in restarts {
+    any row in rows {
+      any text in row.cells { parse_time(text) == at }
+    }
+  }
+}
+
 // The first cell has to be a time, and so does any other that looks like one.
 pub spec fn has_a_bad_time(cells: [Text]) -> Bool {
   any column, text in cells {

@@ -1,5 +1,7 @@
 // Turns a recording into runs of the process, each with its troughs marked.
-import ./clearings { Tooth, find_clearings, guess_smallest_clearing, is_tooth }
+import ./clearings {
+  Clearing, Tooth, find_clearings, guess_smallest_clearing, is_clearing, is_tooth,
+}
 import ./jumps { mark_jumps }
 import ./readings { Instant, Reading, is_same_process, split_at_restarts }
 import ./small_jumps { mark_small_jumps }
@@ -51,6 +53,26 @@ pub spec fn mark_every_tooth(troughs: [Trough], readings: [Reading], smallest: F
   }
 }
 
+// Nothing else is marked, such as a peak or a reading of another run.
+pub spec fn mark_only_clearings(troughs: [Trough], readings: [Reading], smallest: F64) -> Bool {
+  every trough in troughs {
+    any clearing: Clearing {
+      is_clearing(readings, clearing, smallest)
+        and identical(trough.reading, readings[clearing.low])
+    }
+  }
+}
+
+// One trough that was marked six times would otherwise be enough for a forecast.
+pub spec fn mark_none_twice(troughs: [Trough], readings: [Reading]) -> Bool {
+  is_in_order = every j in 0..readings.size {
+    every i in 0..j { readings[i].at < readings[j].at }
+  }
+
+  not is_in_order
+    or every i in 1..troughs.size { troughs[i - 1].reading.at < troughs[i].reading.at }
+}
+
 // If `smallest_clearing` is none, it's guessed for each run.
 pub fn find_runs(recording: Recording, smallest_clearing: F64? = none) -> List<Run> {
   claim every run in result { are_all_readings(run.troughs, recording.readings) }
@@ -62,6 +84,11 @@ pub fn find_runs(recording: Recording, smallest_clearing: F64? = none) -> List<R
 
   claim every run in result {
     mark_every_tooth(run.troughs, run.readings, run.smallest_clearing)
+  }
+
+  claim every run in result {
+    mark_only_clearings(run.troughs, run.readings, run.smallest_clearing)
+      and mark_none_twice(run.troughs, run.readings)
   }
 
   claim every run in result {
@@ -82,6 +109,7 @@ pub fn find_runs(recording: Recording, smallest_clearing: F64? = none) -> List<R
 fn find_troughs(readings: [Reading], totals: [Total], smallest: F64) -> List<Trough> {
   claim are_all_readings(result, readings)
   claim mark_every_tooth(result, readings, smallest)
+  claim mark_only_clearings(result, readings, smallest) and mark_none_twice(result, readings)
 
   find_clearings(readings, smallest).map(clearing => {
     reading = readings[clearing.low]
