@@ -16,8 +16,8 @@ samples.
 
 - **Drag a cursor,** sweep out a stretch, or click a run. The arrow keys move a focused cursor from
   trough to trough, or with Shift from reading to reading, and show each one. Escape undoes a drag.
-- **Paste your data,** or open a file. It's kept in the browser, the same in every tab, until you
-  choose "Forget my data".
+- **Paste your data,** or open a file. Once you choose "Inspect", it's kept in the browser, the same
+  in every tab, until you choose "Forget my data".
 
 ```
 time,memory_mb,requests
@@ -44,8 +44,8 @@ of them covers a call that panics.
    troughs of a floor. A row there that doesn't begin with a time makes the data unfit to inspect,
    unless it's a heading. Each run that the cursors touch gets a finding of its own.
 2. **Every marked trough is an actual reading,** with the time and size that were read from its
-   pasted line. Every line but a blank, a comment or the heading becomes a reading or is named once as
-   a problem. Every reading is in a run, and only a time from the restart box ends a run.
+   pasted line. Every line but a blank, a comment or the heading becomes a reading or is named once
+   as a problem. Every reading is in a run, and only a time from the restart box ends a run.
 3. **Too few troughs, or a level or falling floor, get no forecast.** A forecast takes at least six
    fitted troughs between the cursors, a slope that's above its margin of error and lifts the floor
    by more than a thousandth, and a last trough that's higher than an earlier one. A floor that has
@@ -63,6 +63,8 @@ of them covers a call that panics.
    line's height there, and climbs at the line's pace, scaled by the traffic to come if the floor
    follows traffic. Its date is when that climb reaches the limit, to a hundredth of an MB and the
    nearest millisecond. That last part leaves out paces under a byte in three years.
+7. **The dialog's three boxes keep what's typed in them** when the saved data changes meanwhile. A
+   box that hasn't been touched shows what's saved.
 
 The proofs stop at these jobs, which are **only tested**:
 
@@ -73,11 +75,14 @@ The proofs stop at these jobs, which are **only tested**:
   widen the margin. It's proved that they never narrow it.
 - Finding a change of pace. No proof rules out finding none, so a test sets the rule below against
   some 14,000 floors of two straight legs.
+- Which troughs are left out of a floor as warm-up, strays or partial clearings. Rule 3 is about the
+  troughs that are fitted, so no proof rules out a forecast that ignores later, level ones.
 - Telling warm-up, jumps and a rise that has stopped from a leak, and choosing time or traffic.
+- Saving, and following what another tab saves.
 - When the peaks reach the limit, and all that the page passes to the rules, draws and says.
 
-These four rules are only tested too, on generated runs, and they hold within the limits under "A
-change of pace" below:
+These four rules are only tested too, on generated runs, and they hold within the limits under
+"Warm-up and jumps" and "A change of pace" below:
 
 - A floor that ends in a steady climb, well clear of its noise, is never called level or free of a
   leak, however long it was flat before.
@@ -95,7 +100,7 @@ raises many more.
 - **Time.** Times are ISO 8601, or Unix seconds or milliseconds. One with no offset is in UTC, and
   all are shown in UTC. A reading at the instant of a restart belongs to the new run. A time is
   refused if the next word or cell would shift it, as "p.m.", "GMT+2" or a common zone's name would.
-  So is a restart that has a note and no time of day, and a date that's run together as 202603040506.
+  So is a restart that has a note and no time of day, and a date written as 202603040506.
 - **Size.** Everything is shown in MB, and an MB is 1,024 KB. A comma in a number is a decimal mark
   if semicolons separate the cells, and otherwise groups thousands. That takes tabs or quotes, and
   only a heading lets the page notice where they're missing.
@@ -110,6 +115,8 @@ raises many more.
   floor that keeps stepping up is a leak. Under one that keeps stepping down, only the deep
   clearings are fitted, until the wait for the next is twice as many troughs as any before. All the
   troughs since the last one then count. Three or more even rises in a row are a climb, and no jump.
+  A jump of under 1% takes six troughs on each side to be found, and in a short run it can pass for
+  a slow leak.
 - **A change of pace** counts when the lines before and after it part by **seven times the noise**,
   over the shorter of the two. The last one between the cursors is where the floor starts.
   - *How faint.* The noise is the troughs' typical miss, and a few troughs have to clear it by more.

@@ -2,7 +2,7 @@
 import json { Json }
 import ./cells { Unit, looks_like_a_time, parse_amount, parse_number, parse_time }
 import ./columns {
-  find_columns, find_counts, guess_unit, heading_of, is_heading_of_restarts, has_a_cut_number,
+  find_columns, find_counts, guess_unit, has_a_cut_number, heading_of, is_heading_of_restarts,
   without_heading,
 }
 import ./qualifiers { goes_on_into, may_go_on_into_note }

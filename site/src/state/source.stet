@@ -27,8 +27,7 @@ var shown = dataset_of(:checkout)
 
 pub live own: Dataset? = if @sample is none { @shown } else { @saved.found }
 
-// What's saved may be from another version of the page, so it's checked like anything that's
-// pasted.
+// What's saved may be from another version of the page, so it's checked as pasted text is.
 pub live is_own_refused = @sample is not none
   and @saved.found is some(dataset)
   and not parse(dataset.paste).can_be_inspected()
