@@ -203,6 +203,11 @@ test "a reading doesn't lose a time of day or a zone that's in the next column" 
   expect sizes(Paste { readings: "date,at,heap\n{row},500" }).is_empty()
 }
 
+test "a number after a date is never taken for its time of day" (drawn: u32) {
+  bytes = each(2_147_483_648, Int(drawn))
+  expect sizes(Paste { readings: "2026-03-04,{bytes}", unit: :bytes }) == [F64(bytes) / 1_048_576.0]
+}
+
 // Each of these says that a clock is this many hours ahead of UTC.
 const shifts: List<(Text, Int)> = [
   ("PST", -8), ("cet", 1), ("(EDT)", -4), ("Pacific time", -8), ("Asia/Tokyo", 9), ("GMT+2", 2),
