@@ -1,9 +1,9 @@
 // Spots a time that goes on into the next cell, and so would be misread from its own cell alone.
-import ./cells { looks_like_a_time, parse_iso }
+import ./cells { parse_iso }
 
 // The next cell has the time of day, a zone or a half of the day.
 pub fn goes_on_into(time: Str, next: Str) -> Bool {
-  if looks_like_a_time(next) and is_bare_date(time) { return true }
+  if next.find(':') is some(1..=2) and is_bare_date(time) { return true }
   shifts_a_time(next) and parse_iso(time) is some(parsed) and parsed.offset is none
 }
 
