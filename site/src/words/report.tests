@@ -99,3 +99,29 @@ test "from its fifth turn on, it's measured as a whole, wherever the recording e
   expect finding.bend is none
   expect finding.forecast is some(forecast) and forecast.per_day.is_near(450.0 / 7.0, 1.0)
 }
+
+// Gives what the copied findings say of a quiet or busy spell.
+fn doubts(finding: Finding) -> List<Text> {
+  lines = report([finding], 100).lines().filter(line => line.contains("quiet or busy"))
+  lines.map(line => Text(line))
+}
+
+fn doubt_of(pace: Str) -> Text {
+  "- With no request counts, this may be only a quiet or busy spell. Over the whole stretch the floor moved {pace} MB a day, jumps aside."
+}
+
+// Each weekday trough gains 15 MB, and the 78th ends the second Sunday.
+fn two_weeks(weekend_gain: F64) -> List<F64> {
+  bent([(24, 15.0), (12, weekend_gain), (30, 15.0), (12, weekend_gain)])[1..].list()
+}
+
+test "a weekday leak that ends on a quiet weekend gets a caution" {
+  (count, expected, pace) = each(
+    (78, "It grew, and has leveled off", "+61.9"),
+    (36, "A warm-up, and no sign of a leak", "+59.1"),
+  )
+
+  finding = finding_for(two_weeks(0.0)[..count])
+  expect gist(finding) == "{expected} | 0 MB a day | No forecast"
+  expect doubts(finding) == [doubt_of(pace)]
+}
