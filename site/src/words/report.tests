@@ -1,6 +1,6 @@
 import ../rules/findings { Stretch, examine }
 import ../rules/forecasts { Outlook }
-import ../rules/helpers { bent }
+import ../rules/helpers { bent, with_noise }
 import ../rules/readings { Reading, hour }
 import ../rules/runs { Recording, find_runs }
 
@@ -124,4 +124,41 @@ test "a weekday leak that ends on a quiet weekend gets a caution" {
   finding = finding_for(two_weeks(0.0)[..count])
   expect gist(finding) == "{expected} | 0 MB a day | No forecast"
   expect doubts(finding) == [doubt_of(pace)]
+}
+
+// A day has six troughs. Its gain comes on the last `busy` of them, as it may in working hours.
+type Days = Int where 3 <= it <= 30
+type Busy = Int where 1 <= it <= 6
+type Gain = Int where 30 <= it <= 600
+type Working { days: Days, busy: Busy, gain: Gain }
+
+fn Working.legs(self) -> List<(Int, F64)> {
+  gain = F64(@gain) / F64(@busy)
+  List.filled_by(2 * @days, i => if i % 2 == 0 { (6 - @busy, 0.0) } else { (Int(@busy), gain) })
+}
+
+fn is_a_bare_all_clear(finding: Finding) -> Bool {
+  finding.verdict is not :rising | :too_few | :warming_up
+    and not summary.cautions(finding).any(caution => caution.contains("request counts"))
+}
+
+test "a few quiet days after days of climbing never get an all-clear without a caution" (
+  flat: u8,
+  working: Working,
+  seed: u8,
+) {
+  quiet = each(3, 6, 12, 18, 24, 36)
+  heights = bent([(Int(flat), 0.0)] + working.legs() + [(quiet, 0.0)])
+  noise = each(0.0, 0.03 * F64(working.gain))
+  expect not is_a_bare_all_clear(finding_for(with_noise(heights, noise, seed), until: 9999))
+}
+
+test "nor do they if the climb came in lumps, and no change of pace is found" {
+  (flat, days, quiet, expected) =
+    each((0, 4, 12, "It grew, and has leveled off"), (60, 3, 12, "The floor is level"))
+
+  lumps = Working { days, busy: 1, gain: 90 }.legs()
+  finding = finding_for(bent([(flat, 0.0)] + lumps + [(quiet, 0.0)]))
+  expect summary.headline(finding) == expected and summary.measured_since(finding) is none
+  expect not is_a_bare_all_clear(finding)
 }
