@@ -135,6 +135,11 @@ raises many more.
   - *Where a rhythm can be missed.* Turns during a warm-up aren't counted. A run's first weeks can
     pass for one if the rhythm then weakens a lot, or rests for over a week.
   - *What came before.* Earlier jumps stay marked, and earlier growth has a bar of its own.
+- **A quiet or busy spell** looks like a lasting change unless request counts explain it, and the
+  page uses no calendar. So it adds a caution if the floor is measured since a change of pace or an
+  opening climb, begins two days or more after the run's first trough between the cursors, spans
+  under seven days, and isn't covered by counts. The caution gives the growth bars other than Jumps,
+  over the days from that first trough to the last fitted one. It changes no verdict or figure.
 - **Plainly fading** means that, over six troughs or more, the pace has halved and follows a curve
   that dies away, with no steady leak under it. That counts as warm-up, whenever it begins, and a
   short run may be nothing else.

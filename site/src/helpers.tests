@@ -63,3 +63,9 @@ pub fn cursor_times(tab: BrowserTab) -> Text {
     ["First cursor", "Second cursor"].filter_map(name => tab.attribute(name, "aria-valuetext"))
   times.join(" to ")
 }
+
+// Writes a sawtooth with a trough every four hours from midnight UTC on December 1, 2026.
+pub fn december(troughs: [F64], tooth: F64 = 200.0, ending: Str = "") -> Text {
+  sizes = troughs.flat_map(trough => [trough + tooth, trough]) + [(troughs.last() else 0.0) + tooth]
+  List.filled_by(sizes.size, i => "{1_796_083_200 + 7200 * (i + 1)},{sizes[i]}{ending}\n").join("")
+}

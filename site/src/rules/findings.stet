@@ -109,6 +109,8 @@ pub fn Finding.troughs_to_fit(self) -> List<Trough> { since(steady_ones(@troughs
 
 fn is_warm_up(trough: Trough) -> Bool { trough.role == :warm_up }
 
+pub fn Finding.has_warm_up(self) -> Bool { @troughs.any(is_warm_up) }
+
 // These are all the jumps in the stretch. One that the floor doesn't cover is sized from nearby.
 pub fn Finding.jumps(self) -> List<Jump> {
   on_floor = @floor?.jumps() else []

@@ -1,5 +1,6 @@
 import test_tabs { css }
-import ../helpers { inspect, late_leak, ramp, sawtooth, time_at, traffic_leak }
+import ../helpers { december, inspect, late_leak, ramp, sawtooth, time_at, traffic_leak }
+import ../rules/helpers as shapes { bent }
 
 with test_tabs
 
@@ -103,4 +104,24 @@ test "a run that's all warm-up has no floor and no forecast" {
   expect tab.texts(css(".growth .number")) == ["+196 MB", "0 MB", "0 MB"]
   expect tab.count(css("#chart .floor, #chart .forecast")) == 0
   expect tab.is_visible("There's no floor to plot until the warm-up is over.")
+}
+
+// The floor gains 795 MB in two working weeks, and ends on a Sunday.
+fn weekday_leak() -> List<F64> {
+  bent([(24, 15.0), (12, 0.0), (30, 15.0), (12, 0.0)])[1..].list()
+}
+
+test "a quiet weekend's caution is shown and copied" {
+  caution = "With no request counts, this may be only a quiet or busy spell. Over the whole stretch the floor moved +61.9 MB a day, jumps aside."
+  tab = inspect(december(weekday_leak()), limit: "2048")
+  expect tab.texts(css(".verdict h2")) == ["It grew, and has leveled off"]
+  expect tab.texts(css(".caution")) == [caution]
+  tab.click("Copy the findings")
+  expect tab.copied()?.lines().last() == "- {caution}"
+}
+
+test "request counts that cover the floor take that caution away" {
+  tab = inspect(december(weekday_leak(), ending: ",100"), limit: "2048")
+  expect tab.texts(css(".verdict h2")) == ["It grew, and has leveled off"]
+  expect tab.count(css(".caution")) == 0
 }

@@ -1,13 +1,13 @@
 import ../rules/findings { Stretch, examine }
 import ../rules/forecasts { Outlook }
-import ../rules/helpers { bent, with_noise }
+import ../rules/helpers { bent, ramp, with_noise }
 import ../rules/readings { Reading, hour }
 import ../rules/runs { Recording, find_runs }
 
 // Troughs are four hours apart, and are counted from midnight UTC on December 1, 2026.
 fn time_of(trough: Int) -> Int { 1_796_083_200_000 + 4 * trough * hour }
 
-fn finding_for(heights: [F64], until: Int = 999) -> Finding {
+fn finding_for(heights: [F64], from: Int = 0, until: Int = 999) -> Finding {
   var readings = List<Reading>()
   for i, height in heights {
     readings.push(Reading { at: time_of(i + 1) - 2 * hour, megabytes: height + 200.0 })
@@ -16,7 +16,7 @@ fn finding_for(heights: [F64], until: Int = 999) -> Finding {
 
   last = readings[readings.size - 1]
   readings.push(Reading { at: last.at + 2 * hour, megabytes: last.megabytes + 200.0 })
-  stretch = Stretch { from: 0, to: time_of(until) }
+  stretch = Stretch { from: time_of(from), to: time_of(until) }
   examine(find_runs(Recording { readings }), stretch, Outlook { limit: 2048.0 })[0]
 }
 
@@ -124,6 +124,40 @@ test "a weekday leak that ends on a quiet weekend gets a caution" {
   finding = finding_for(two_weeks(0.0)[..count])
   expect gist(finding) == "{expected} | 0 MB a day | No forecast"
   expect doubts(finding) == [doubt_of(pace)]
+}
+
+test "a leak that slows at weekends keeps its forecast, and gets the caution too" {
+  finding = finding_for(two_weeks(6.0))
+  expect gist(finding) == "A leak | +36 MB a day | Can't tell | Dec 30, 2026"
+  expect doubts(finding) == [doubt_of("+73.2")]
+}
+
+test "the caution lasts until the floor spans seven days" {
+  expect doubts(finding_for(two_weeks(0.0) + ramp(29, 1310.0, 0.0))) == [doubt_of("+45")]
+  expect summary.cautions(finding_for(two_weeks(0.0) + ramp(30, 1310.0, 0.0))).is_empty()
+}
+
+test "it takes two days between the cursors before the floor begins" {
+  // The first leg of each is a warm-up, and then a flat start.
+  (before, after, pace) = each((15.0, 0.0, "+30"), (0.0, 15.0, "+60"))
+  expect doubts(finding_for(bent([(12, before), (24, after)]))) == [doubt_of(pace)]
+  expect doubts(finding_for(bent([(11, before), (24, after)]))).is_empty()
+
+  // The pace changes at trough 66.
+  expect doubts(finding_for(two_weeks(0.0), from: 54)) == [doubt_of("+45")]
+  expect summary.cautions(finding_for(two_weeks(0.0), from: 55)).is_empty()
+}
+
+test "the pace of the whole stretch leaves out jumps, and ends at the last fitted trough" {
+  heights = bent([(12, 0.0), (1, 300.0), (11, 0.0), (24, 15.0), (12, 0.0), (2, 400.0)])
+  expect doubts(finding_for(heights)) == [doubt_of("+36")]
+}
+
+test "a short floor that's the whole stretch, or follows partial clearings, gets no such caution" {
+  deep = List.filled_by(6, _ => ramp(6, 500.0, 20.0)).flat_map(tooth => tooth)
+  heights = each(ramp(36, 500.0, 15.0), ramp(36, 500.0, 0.0), ramp(12, 380.0, 20.0) + deep)
+  finding = finding_for(heights)
+  expect finding.floor is not none and doubts(finding).is_empty()
 }
 
 // A day has six troughs. Its gain comes on the last `busy` of them, as it may in working hours.

@@ -3,6 +3,7 @@ import ./format
 import ../rules/findings { Finding }
 import ../rules/floors { Driver, Floor, fewest_troughs }
 import ../rules/forecasts { Forecast }
+import ../rules/short_spells { pace_around_a_spell }
 import ../rules/verdicts { is_speeding_up }
 
 pub data Fact { key label: Text, value: Text, note: Text }
@@ -42,7 +43,7 @@ pub fn measured_since(finding: Finding) -> Text? {
     return "Measured since {format.moment(bend.at)}, when the pace changed."
   }
 
-  if not finding.troughs.any(trough => trough.role == :warm_up) { return none }
+  if not finding.has_warm_up() { return none }
   "Measured since {format.moment((try finding.floor).first().reading.at)}, after the opening climb."
 }
 
@@ -149,6 +150,7 @@ pub fn cautions(finding: Finding) -> List<Text> {
   }
 
   floor = finding.floor else return found
+  if spell_caution(finding) is some(caution) { found.push(caution) }
   if finding.troughs.last()?.role == :stray {
     found.push("The last trough is well off the floor. It may be the start of a jump.")
   }
@@ -170,4 +172,9 @@ pub fn cautions(finding: Finding) -> List<Text> {
   }
 
   found
+}
+
+fn spell_caution(finding: Finding) -> Text? {
+  pace = format.change(try pace_around_a_spell(finding))
+  "With no request counts, this may be only a quiet or busy spell. Over the whole stretch the floor moved {pace} a day, jumps aside."
 }

@@ -50,7 +50,10 @@ test "a distant forecast, an odd last trough and a quickening leak each get a ca
   // A plain quickening is measured from where it began, so only one that's lost in a wobble needs
   // it.
   quickening = ramp(20, 500.0, 1.0) + ramp(10, 520.0, 5.0)
-  expect cautions(finding_for(quickening, limit: none)).is_empty()
+  expect cautions(finding_for(quickening, limit: none)) == [
+    "With no request counts, this may be only a quiet or busy spell. Over the whole stretch the floor moved +8.97 MB a day, jumps aside.",
+  ]
+
   faint = List.filled_by(120, i => 500.0 + 0.1 * F64(i + 3 * max(0, i - 80)) + F64(5 * (i % 2)))
   expect cautions(finding_for(faint, limit: none))[0].starts_with("The leak is speeding up.")
 }
