@@ -81,14 +81,16 @@ The proofs stop at these jobs, which are **only tested**:
 - Saving, and following what another tab saves.
 - When the peaks reach the limit, and all that the page passes to the rules, draws and says.
 
-These four rules are only tested too, on generated runs, and they hold within the limits under
-"Warm-up and jumps" and "A change of pace" below:
+These five rules are only tested too, on generated runs, and they hold within the limits under
+"Warm-up and jumps", "A change of pace" and "A quiet or busy spell" below:
 
 - A floor that ends in a steady climb, well clear of its noise, is never called level or free of a
   leak, however long it was flat before.
 - A climb that has stopped, or is plainly fading, gets no forecast.
 - An even climb is never marked as a jump.
 - A leak that climbs and rests in an even rhythm is one leak, wherever in a swing the readings end.
+- With no request counts, a few quiet days after days of climbing never give an all-clear without a
+  caution.
 
 The tests use answers worked out by hand, and simulated servers whose leaks are known. No recording
 from a real server was at hand. Telling a leak from noise is statistical, and the tests allow two
@@ -140,6 +142,12 @@ raises many more.
   opening climb, begins two days or more after the run's first trough between the cursors, spans
   under seven days, and isn't covered by counts. The caution gives the growth bars other than Jumps,
   over the days from that first trough to the last fitted one. It changes no verdict or figure.
+  - *A climb inside a level floor.* Lumps or noise can hide the change of pace. So a floor of over
+    two days with no counts, which is called level or leveled off, gets a second kind of caution if
+    its whole last day is above a whole day a week before, by more than one-time jumps explain.
+  - *What gets neither.* A climb of two or three lumps that all pass for jumps, or one that's lost
+    in its noise. Nor does a climb with no floor, since "Still warming up" and "Too few troughs to
+    tell" are no all-clear.
 - **Plainly fading** means that, over six troughs or more, the pace has halved and follows a curve
   that dies away, with no steady leak under it. That counts as warm-up, whenever it begins, and a
   short run may be nothing else.

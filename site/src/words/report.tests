@@ -194,5 +194,32 @@ test "nor do they if the climb came in lumps, and no change of pace is found" {
   lumps = Working { days, busy: 1, gain: 90 }.legs()
   finding = finding_for(bent([(flat, 0.0)] + lumps + [(quiet, 0.0)]))
   expect summary.headline(finding) == expected and summary.measured_since(finding) is none
-  expect not is_a_bare_all_clear(finding)
+  expect summary.cautions(finding) == [
+    "The troughs have climbed in the last week. It takes request counts to tell a lasting stop from a few quiet days.",
+  ]
+}
+
+test "nor if one of the lumps passes for a jump" {
+  (flat, days, noise, seed) =
+    each((30, 12, 0.0, 0), (31, 15, 0.0, 0), (10, 3, 0.9, 0), (26, 6, 0.9, 27))
+  heights = bent([(flat, 0.0)] + Working { days, busy: 2, gain: 30 }.legs() + [(36, 0.0)])
+  finding = finding_for(with_noise(heights, noise, seed))
+  expect not finding.jumps().is_empty() and not is_a_bare_all_clear(finding)
+}
+
+test "a quiet week, a day's warm-up or a one-time jump gets its all-clear with no caution" {
+  legs = each(
+    Working { days: 4, busy: 1, gain: 90 }.legs() + [(42, 0.0)],
+    [(6, 50.0), (24, 0.0)],
+    [(30, 0.0), (1, 300.0), (12, 0.0)],
+  )
+
+  finding = finding_for(bent(legs))
+  expect finding.verdict is :level | :leveled_off and summary.cautions(finding).is_empty()
+}
+
+test "noise, with or without a jump, gets that caution at most once in a hundred" {
+  flat = ramp(each(14, 20, 40, 100), 500.0, 0.0) + ramp(each(0, 12), 800.0, 0.0)
+  findings = List.filled_by(200, seed => finding_for(with_noise(flat, 10.0, seed)))
+  expect findings.count(finding => report([finding], 100).contains("last week")) <= 2
 }

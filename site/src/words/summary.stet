@@ -3,7 +3,7 @@ import ./format
 import ../rules/findings { Finding }
 import ../rules/floors { Driver, Floor, fewest_troughs }
 import ../rules/forecasts { Forecast }
-import ../rules/short_spells { pace_around_a_spell }
+import ../rules/short_spells { has_climbed_lately, pace_around_a_spell }
 import ../rules/verdicts { is_speeding_up }
 
 pub data Fact { key label: Text, value: Text, note: Text }
@@ -175,6 +175,10 @@ pub fn cautions(finding: Finding) -> List<Text> {
 }
 
 fn spell_caution(finding: Finding) -> Text? {
-  pace = format.change(try pace_around_a_spell(finding))
-  "With no request counts, this may be only a quiet or busy spell. Over the whole stretch the floor moved {pace} a day, jumps aside."
+  if pace_around_a_spell(finding) is some(pace) {
+    return "With no request counts, this may be only a quiet or busy spell. Over the whole stretch the floor moved {format.change(pace)} a day, jumps aside."
+  }
+
+  if not has_climbed_lately(finding) { return none }
+  "The troughs have climbed in the last week. It takes request counts to tell a lasting stop from a few quiet days."
 }
