@@ -145,6 +145,7 @@ raises many more.
   - *A climb inside a level floor.* Lumps or noise can hide the change of pace. So a floor of over
     two days with no counts, which is called level or leveled off, gets a second kind of caution if
     its whole last day is above a whole day a week before, by more than one-time jumps explain.
+  - *In a list of runs,* a warning sign stands in for either caution.
   - *What gets neither.* A climb of two or three lumps that all pass for jumps, or one that's lost
     in its noise. Nor does a climb with no floor, since "Still warming up" and "Too few troughs to
     tell" are no all-clear.

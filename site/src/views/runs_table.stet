@@ -1,6 +1,7 @@
 // Lists each whole run with its floor, which shows at a glance which deploy brought a leak.
 import fields
 import extra/data_table { column }
+import ./verdict { Unsure }
 import ../rules/findings { Finding }
 import ../state/cursors
 import ../state/source
@@ -14,6 +15,7 @@ pub data RunRow {
   troughs: Int,
   verdict: Text,
   is_leaking: Bool,
+  is_unsure: Bool,
   slope: F64?,
   warm_up: F64,
   jumps: F64,
@@ -30,6 +32,7 @@ fn row_for(finding: Finding) -> RunRow {
     troughs: finding.troughs.size,
     verdict: summary.headline(finding),
     is_leaking: finding.verdict == :rising,
+    is_unsure: summary.spell_caution(finding) is not none,
     slope: finding.floor.map(floor => floor.per_day()),
     warm_up: growth.warm_up,
     jumps: growth.jumps,
@@ -65,7 +68,10 @@ view Cell(row: RunRow, field: Str) {
     "warm_up" => "{format.change(row.warm_up)}"
     "jumps" => "{format.change(row.jumps)}"
     "slope" => "{row.slope.map(format.change) else "No floor"}"
-    else => <span class="status" class.danger={row.is_leaking}>{row.verdict}</span>
+    else => <span class="status" class.danger={row.is_leaking}>
+      {row.verdict}
+      if row.is_unsure { <Unsure/> }
+    </span>
   }
 }
 

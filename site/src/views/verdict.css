@@ -29,3 +29,4 @@ dd { margin: 0 }
 .bar-trend { background: var(--steady) }
 
 .each-run { display: flex; flex-wrap: wrap; gap: 0.35rem; max-height: 7rem; overflow-y: auto }
+.unsure { display: inline-flex; color: var(--warning) }

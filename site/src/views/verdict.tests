@@ -125,3 +125,14 @@ test "request counts that cover the floor take that caution away" {
   expect tab.texts(css(".verdict h2")) == ["It grew, and has leveled off"]
   expect tab.count(css(".caution")) == 0
 }
+
+test "a run's verdict is marked wherever it's listed without that caution" {
+  readings = december(weekday_leak() + shapes.ramp(12, 500.0, 0.0))
+  tab = inspect(readings, restarts: "2026-12-14 03:00")
+  tab.press_in("First cursor", "home")
+  expect tab.texts(css(".verdict h2")) == ["The floor is level"] and tab.count(css(".caution")) == 0
+  expect tab.texts(css(".each-run button:has(.unsure)")) == ["Run 1: Leveled off"]
+  expect tab.texts(css("td:has(.unsure)")) == ["It grew, and has leveled off"]
+  tab.click("Run 1: Leveled off")
+  expect tab.count(css(".caution")) == 1
+}

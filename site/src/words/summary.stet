@@ -174,7 +174,7 @@ pub fn cautions(finding: Finding) -> List<Text> {
   found
 }
 
-fn spell_caution(finding: Finding) -> Text? {
+pub fn spell_caution(finding: Finding) -> Text? {
   if pace_around_a_spell(finding) is some(pace) {
     return "With no request counts, this may be only a quiet or busy spell. Over the whole stretch the floor moved {format.change(pace)} a day, jumps aside."
   }
