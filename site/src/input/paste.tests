@@ -283,3 +283,31 @@ test "under a heading, numbers with commas in them are read whole or named" (
   expect sizes(paste) == [1.0, F64(size)] or (sizes(paste) == [1.0] and has_problem)
   expect totals(paste) == [0.0, F64(count)] or (totals(paste) == [0.0] and has_problem)
 }
+
+const december_8 = 1_796_706_000_000
+
+fn reads_restarts(restarts: Str, expected: [Int]) -> Bool {
+  accepts_restarts(restarts)
+    and parse(Paste { restarts }).recording.restarts.map(at => Int(at)) == expected
+}
+
+fn is_refused_with_advice(restarts: Str) -> Bool {
+  not accepts_restarts(restarts)
+    and problems(Paste { restarts }).all(problem => problem.contains("put # before a note"))
+}
+
+test "a word beside a restart has to be mended" {
+  rest = each(",MEZ", " Berlin", " build 1796500000", "/06:00")
+  expect is_refused_with_advice("2026-12-08 05:00{rest}")
+}
+
+test "a note is ignored, even if it holds a time" {
+  restarts = each(
+    "2026-12-08 05:00 # OOM, release-2026-12-05",
+    "2026-12-08 05:00 # was due 2026-12-05 04:00",
+    "time,reason\n2026-12-08 05:00,build 1796500000",
+    "time,reason\n2026-12-08 05:00,1796500000",
+  )
+
+  expect reads_restarts(restarts, [december_8])
+}
