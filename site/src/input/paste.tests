@@ -311,3 +311,75 @@ test "a note is ignored, even if it holds a time" {
 
   expect reads_restarts(restarts, [december_8])
 }
+
+type Letter = u8 where 'a' <= it <= 'z'
+type Word = List<Letter> where 2 <= it.size <= 8
+
+test "any word beside a restart has to be mended" (
+  second: Second,
+  style: Style,
+  separator: Separator,
+  letters: Word,
+) {
+  small = letters.map(letter => u8(letter)).utf8_lossy()
+  if small == "utc" { return }
+  (at, word) = (written(second, style), each(small, small.upper_ascii(), "{small}-1796500000"))
+  line = each("{at}|{word}", "{word}|{at}", "{at}|{word}|{at}").replace("|", separator.text)
+  expect is_refused_with_advice(each("", "time{separator.text}pod\n") + line)
+}
+
+// A note is made of these, so it may hold times, separators, quotes or anything else.
+type Scrap = time(Second, Style) | separator(Separator) | quote | hash | other(Text)
+
+fn note_of(scraps: [Scrap]) -> Text {
+  parts = scraps.map(scrap => match scrap {
+    :time(second, style) => written(second, style)
+    :separator(separator) => Text(separator.text)
+    :quote => "\""
+    :hash => "#"
+    :other(text) => text.replace("\n", " ").replace("\r", " ")
+  })
+
+  parts.join("")
+}
+
+test "whatever follows a # changes nothing" (
+  times: List<(Second, Style)>,
+  separator: Separator,
+  scraps: List<Scrap>,
+) {
+  line = times.map(((second, style)) => written(second, style)).join(separator.text)
+  note = "{each("", " ", "\t")}#{note_of(scraps)}"
+  restarts = "{each("", "time{note}\n")}{line}{note}"
+  expect reads_restarts(restarts, times.map(((second, _)) => 1000 * second))
+}
+
+test "whatever is quoted in a column of notes changes nothing" (
+  second: Second,
+  style: Style,
+  scraps: List<Scrap>,
+) {
+  (separator, name) = (each(",", "\t", ";"), each("reason", "Note", "NOTES"))
+  (at, note) = (written(second, style), "\"{note_of(scraps).replace("\"", "\"\"")}\"")
+  expect reads_restarts("time{separator}{name}\n{at}{separator}{note}", [1000 * second])
+
+  // A # would make a note of the time too.
+  before = "{name}{separator}boot_time\n{note}{separator}{at}"
+  expect if note.has('#') {
+    not accepts_restarts(before)
+  } else {
+    reads_restarts(before, [1000 * second])
+  }
+}
+
+test "a note that isn't quoted may have to be mended, but never adds a restart" (
+  second: Second,
+  style: Style,
+  scraps: List<Scrap>,
+) {
+  (separator, at, note) = (each(",", "\t", ";"), written(second, style), note_of(scraps))
+  restarts = "time{separator}reason\n{at}{separator}{note}"
+  needs_quotes = note.contains(separator) or note.has('"')
+  expect reads_restarts(restarts, [1000 * second])
+    or (needs_quotes and is_refused_with_advice(restarts))
+}

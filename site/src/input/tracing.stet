@@ -1,5 +1,5 @@
 // What it means for a recording to come from the pasted rows. Only claims use these.
-import ./cells { Unit, looks_like_a_time, parse_time }
+import ./cells { Unit, parse_time }
 import ./paste { Part, Problem, parse_megabytes }
 import ./rows { Row, has_digit }
 import ../rules/readings { Instant, Reading }
@@ -44,10 +44,10 @@ pub spec fn are_all_pasted(restarts: [Instant], rows: [Row]) -> Bool {
   }
 }
 
-// The first cell has to be a time, and so does any other that looks like one.
+// The first cell has to be a time, and so does any other that isn't empty.
 pub spec fn has_a_bad_time(cells: [Text]) -> Bool {
   any column, text in cells {
-    parse_time(text) is none and (column == 0 or looks_like_a_time(text))
+    parse_time(text) is none and (column == 0 or not text.is_empty())
   }
 }
 
