@@ -33,6 +33,10 @@ A heading may name many columns. Memory in use is preferred to a total or a maxi
 free memory, a limit or a percentage. Of names that fit equally, such as rss and heap, the first is
 read. Where spaces separate the cells, a name has to be one word, with any unit in brackets.
 
+A line of restarts may list several. Put # before a note, or keep notes in a column headed "reason",
+"note" or "notes", with commas, tabs or semicolons between the cells. A note is ignored, even if it
+holds a time. Any other text that isn't a time or the heading has to be mended, in saved data too.
+
 ## The rules, and how they're checked
 
 These are **proved** for any pasted text and any cursors. The main claims are in
@@ -40,12 +44,14 @@ These are **proved** for any pasted text and any cursors. The main claims are in
 [rules/promises.stet](site/src/rules/promises.stet), and the rest stand beside their functions. None
 of them covers a call that panics.
 
-1. **No trend is fitted across a restart.** No time that's read in the restart box falls between two
-   troughs of a floor. A row there that doesn't begin with a time makes the data unfit to inspect,
-   unless it's a heading. Each run that the cursors touch gets a finding of its own.
+1. **No trend is fitted across a restart.** Once the notes are taken out of the restart box, no time
+   that's read there falls between two troughs of a floor. Any other text that's left makes the data
+   unfit to inspect, unless it's a first row with no digit, which may be a heading. Each run that
+   the cursors touch gets a finding of its own.
 2. **Every marked trough is an actual reading,** with the time and size that were read from its
    pasted line. Every line but a blank, a comment or the heading becomes a reading or is named once
-   as a problem. Every reading is in a run, and only a time from the restart box ends a run.
+   as a problem. Every reading is in a run, and only a time from the restart box, once its notes
+   are out, ends a run.
 3. **Too few troughs, or a level or falling floor, get no forecast.** A forecast takes at least six
    fitted troughs between the cursors, a slope that's above its margin of error and lifts the floor
    by more than a thousandth, and a last trough that's higher than an earlier one. A floor that has
@@ -68,8 +74,8 @@ of them covers a call that panics.
 
 The proofs stop at these jobs, which are **only tested**:
 
-- Splitting a line into cells, and reading a cell as a time or a size. Telling a heading from data
-  and a note from a mistyped time, and choosing the columns and the unit.
+- Splitting a line into cells, and reading a cell as a time or a size. Telling a heading from data,
+  taking the notes out of the restart box, and choosing the columns and the unit.
 - Turning request counts into totals, and guessing the smallest clearing.
 - That six troughs do get a floor, how much rounding costs a fit, and how far wandering troughs
   widen the margin. It's proved that they never narrow it.
@@ -99,18 +105,20 @@ raises many more.
 
 ## What the spec left open
 
-- **Time.** Times are ISO 8601, or Unix seconds or milliseconds. One with no offset is in UTC, and
-  all are shown in UTC. A reading at the instant of a restart belongs to the new run. A time is
-  refused if the next word or cell would shift it, as "p.m.", "GMT+2" or a common zone's name would.
-  So is a restart that has a note and no time of day, and a date written as 202603040506.
+- **Time.** Times are ISO 8601, or Unix seconds or milliseconds. One with no offset is in UTC,
+  whatever its heading says, and all are shown in UTC. A reading at the instant of a restart belongs to the new run. A reading's
+  or a count's time is refused if the next word or cell would shift it, as "p.m.", "GMT+2" or a
+  common zone's name would. A date written as 202603040506 is always refused.
 - **Size.** Everything is shown in MB, and an MB is 1,024 KB. A comma in a number is a decimal mark
   if semicolons separate the cells, and otherwise groups thousands. That takes tabs or quotes, and
   only a heading lets the page notice where they're missing.
 - **Bad lines.** A reading that can't be read, or that repeats a time, is named and skipped. A
-  restart that can't be read has to be mended first, and so does a note beside one that seems to
-  hold another time. A first line of restarts is a heading if it's a name such as "time" or
-  "restarted at". A line that begins with # is a comment. If the floor drops sharply where no
-  restart is listed, the page asks whether there was one.
+  restart that can't be read has to be mended first. A first line of restarts is a heading if it's a
+  name such as "time" or "restarted at". A line that begins with # is a comment. If the floor drops
+  sharply where no restart is listed, the page asks whether there was one.
+- **A column of notes.** Its rows are split at the heading's separator, so a note that holds that
+  separator needs quotes or a #. A row with a cell past the heading's end, or with a note and no
+  time, has to be mended. A zone or a time of day in a note is ignored like the rest of it.
 - **A clearing** is a fall of 40% of the run's typical tooth, unless you set a size. Its trough is
   marked once memory has climbed back by half of that.
 - **Warm-up and jumps** are found in the whole run, so they don't change as the cursors move. A

@@ -23,8 +23,11 @@ pub fn parse_time(cell: Str) -> Instant? {
   Instant.of((try in_utc.moment()).ms())
 }
 
+// Slashes may stand for a date's dashes. A later one would turn what follows it into an offset.
 pub fn parse_iso(cell: Str) -> zone.ParsedTime? {
-  zone.parse_iso8601((cell.strip_suffix("UTC") else cell).trim().replace("/", "-"))
+  text = (cell.strip_suffix("UTC") else cell).trim()
+  date = text.first_bytes(10)
+  zone.parse_iso8601(date.replace("/", "-") + (try text.strip_prefix(date)))
 }
 
 // Beside a semicolon, the comma between two Unix times is read as a decimal mark.

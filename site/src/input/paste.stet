@@ -1,11 +1,12 @@
 // Turns the three boxes of pasted text into a recording.
 import json { Json }
-import ./cells { Unit, looks_like_a_time, parse_amount, parse_number, parse_time }
+import ./cells { Unit, parse_amount, parse_number, parse_time }
 import ./columns {
   find_columns, find_counts, guess_unit, has_a_cut_number, heading_of, is_heading_of_restarts,
   without_heading,
 }
-import ./qualifiers { goes_on_into, may_go_on_into_note }
+import ./notes { split_restarts }
+import ./qualifiers { goes_on_into }
 import ./rows { Row, split_rows }
 import ./tracing {
   are_all_from, are_all_pasted, has_a_bad_time, has_every_time, is_named, is_read_or_named,
@@ -54,7 +55,7 @@ pub fn parse(paste: Paste) -> Parsed {
     result.recording.readings[i - 1].at < result.recording.readings[i].at
   }
 
-  claim if split_rows(paste.restarts) returns pasted {
+  claim if split_restarts(paste.restarts) returns pasted {
     names_bad_restarts(result.problems, pasted)
       and are_all_pasted(result.recording.restarts, pasted)
       and every row in pasted { has_every_time(result.recording.restarts, row.cells) }
@@ -67,7 +68,7 @@ pub fn parse(paste: Paste) -> Parsed {
   (columns, rows) = (find_columns(all_rows), without_heading(all_rows))
   parsed.unit = paste.unit else columns.unit else guess_unit(typical_number(rows, columns.memory))
   parsed.read_readings(rows, columns.memory, heading_of(all_rows))
-  parsed.read_restarts(split_rows(paste.restarts))
+  parsed.read_restarts(split_restarts(paste.restarts))
 
   var counts = List<Count>(), named_kind = columns.count_kind
   if not paste.requests.is_blank() {
@@ -156,7 +157,7 @@ fn Parsed.read_counts(
   counts
 }
 
-// A line may have several restarts, and notes after the first, such as "deploy 41".
+// A line may have several restarts. The rows have no notes, so any other word may change a time.
 fn Parsed.read_restarts(edit self, rows: [Row]) {
   proved require @recording.restarts.is_empty()
   claim are_all_pasted(@recording.restarts, rows)
@@ -174,10 +175,9 @@ fn Parsed.read_restarts(edit self, rows: [Row]) {
 
       if parse_time(text) is some(at) {
         @recording.restarts.push(at)
-      } else if not is_heading and (column == 0 or looks_like_a_time(text)) {
-        @complain(:restarts, row, column, "a time")
-      } else if column > 0 and may_go_on_into_note(row.cells[column - 1], text) {
-        @problems.push(Problem { part: :restarts, line: row.line, message: split_time(text) })
+      } else if not is_heading and (column == 0 or not text.is_empty()) {
+        message = "{mismatch(text, "a time")}. {restart_advice}"
+        @problems.push(Problem { part: :restarts, line: row.line, message })
       }
     }
   }
@@ -231,10 +231,15 @@ fn Parsed.in_order_of_time(
 }
 
 fn Parsed.complain(edit self, part: Part, row: Row, column: Int, wanted: Str) {
-  found = cell(row, column).first_bytes(40)
-  message = if found == "" { "{wanted} is missing" } else { "“{found}” isn't {wanted}" }
-  @problems.push(Problem { part, line: row.line, message })
+  @problems.push(Problem { part, line: row.line, message: mismatch(cell(row, column), wanted) })
 }
+
+fn mismatch(found: Str, wanted: Str) -> Text {
+  if found == "" { "{wanted} is missing" } else { "“{found.first_bytes(40)}” isn't {wanted}" }
+}
+
+// The example has an offset, so that a zone isn't just turned into a note.
+const restart_advice = "Write a time like 2026-12-03 14:21+01:00, and put # before a note"
 
 fn split_time(rest: Str) -> Text {
   "“{rest.first_bytes(40)}” may be part of the time, so write that like 2026-12-03 14:21+01:00"

@@ -61,7 +61,7 @@ test "bad lines are named and skipped" {
 }
 
 test "restarts may have notes, and may share a line" {
-  restarts = "restarted at\n1772600760 deploy 41\n1772600761, 1772600762"
+  restarts = "restarted at\n1772600760 # deploy 41\n1772600761, 1772600762"
   expect parse(Paste { restarts }).recording.restarts.map(at => at / 1000 % 10) == [0, 1, 2]
 }
 
@@ -93,7 +93,7 @@ test "a second restart on a line is never taken for a note" {
 
 test "a note may have numbers that aren't times" {
   note = each("v1.22.3", "OPS-1234", "pod api-7d9-2x", "on node1:8080", "commit a1234567890bc")
-  parsed = parse(Paste { restarts: "1772600760{each(" ", ", ", "\t")}deploy {note}" })
+  parsed = parse(Paste { restarts: "1772600760{each(" ", ", ", "\t")}# deploy {note}" })
   expect parsed.recording.restarts == [1_772_600_760_000] and parsed.problems.is_empty()
 }
 
@@ -229,15 +229,16 @@ test "a time with a word that shifts it is read right or refused" (
   expect parse(Paste { readings }).recording.readings.all(reading => reading.at == at)
 }
 
-test "a time that has its offset may be followed by its zone" (second: Second, quarters: Quarters) {
-  restarts = "{written(second, each(Style.seconds, :offset(quarters)))},{each("CET", "Asia/Tokyo")}"
+test "a time that has its offset may have its zone as a note" (second: Second, quarters: Quarters) {
+  restarts =
+    "{written(second, each(Style.seconds, :offset(quarters)))},#{each("CET", "Asia/Tokyo")}"
   expect accepts_restarts(restarts)
     and parse(Paste { restarts }).recording.restarts == [1000 * second]
 }
 
 test "an ordinary note leaves a restart as it is" (second: Second, separator: Separator) {
   note = each("deploy 41", "kill -9", "41", "test", "- rollback", "api/web", "v1.2", "(UTC)")
-  restarts = "{written(second, :as_shown)}{separator.text}{note}"
+  restarts = "{written(second, :as_shown)}{separator.text}#{note}"
   expect accepts_restarts(restarts)
     and parse(Paste { restarts }).recording.restarts == [1000 * second]
 }
@@ -382,4 +383,53 @@ test "a note that isn't quoted may have to be mended, but never adds a restart" 
   needs_quotes = note.contains(separator) or note.has('"')
   expect reads_restarts(restarts, [1000 * second])
     or (needs_quotes and is_refused_with_advice(restarts))
+}
+
+test "a note's cell may hold quotes, other separators or a time of day" {
+  restarts = each(
+    "time,reason\n2026-12-08 05:00,the \"big\" deploy",
+    "time, reason\n2026-12-08 05:00, \"OOM, 2026-12-05\"",
+    "time,reason\n2026-12-08 05:00,OOM;\t2026-12-05",
+    "\u{feff}time\treason\tnotes\r\n2026-12-08 05:00\t\t2026-12-05\r\n",
+    "note\ttime\treason\n\t2026-12-08 05:00\t2026-12-05",
+    "# exported\n\ntime;note\n2026-12-08 05:00;1,5;",
+  )
+
+  expect reads_restarts(restarts, [december_8])
+  expect reads_restarts("2026-12-08 # 05:00", [december_8 - 300 * minute])
+}
+
+test "a note never stands in for a missing time, or runs on into one" {
+  restarts = each(
+    "time\treason\n\t2026-12-05 04:00",
+    "reason\ttime\n2026-12-05 04:00\t",
+    "reason,time\n2026-12-05 04:00 #12,2026-12-08 05:00",
+    "reason,time\n\"#12\",2026-12-08 05:00",
+    "time,reason\n2026-12-08 05:00,was due,2026-12-05 04:00",
+    "time,reason\n2026-12-08 05:00,\"fix #12\n2026-12-05 04:00\"",
+  )
+
+  expect is_refused_with_advice(restarts)
+}
+
+test "only a heading with commas, tabs or semicolons makes a column of notes" {
+  restarts = each(
+    "time reason\n2026-12-08 05:00 deploy",
+    "time,reason\n2026-12-08 05:00 deploy",
+    "time,cause\n2026-12-08 05:00,deploy",
+    "2026-12-07,reason\n2026-12-08 05:00,deploy",
+    "2026-12-07\ntime,reason\n2026-12-08 05:00,deploy",
+  )
+
+  expect is_refused_with_advice(restarts)
+}
+
+test "under such a heading, a line may still list restarts, and the page may add one" {
+  restarts = each(
+    "time,reason\n1796706000 1796706001",
+    "started at,note,restarted at\n1796706000,OOM,1796706001",
+    "reason,time\nOOM,1796706000\n{format.exact_moment(december_8 + 1000)}",
+  )
+
+  expect reads_restarts(restarts, [december_8, december_8 + 1000])
 }

@@ -1,6 +1,7 @@
 // The first two rules of SPEC.md, stated from the pasted text. Reading one cell is only tested.
 import ./cells { parse_time }
 import ./columns { find_columns }
+import ./notes { split_restarts }
 import ./paste { Paste, parse }
 import ./rows { has_digit, split_rows }
 import ./tracing { has_a_bad_time, is_read_from }
@@ -14,7 +15,7 @@ pub proof fn no_trend_crosses_a_pasted_restart(
   stretch: Stretch,
   outlook: Outlook,
 ) {
-  claim if split_rows(paste.restarts) returns rows
+  claim if split_restarts(paste.restarts) returns rows
       and parse(paste) returns parsed
       and find_runs(parsed.recording, smallest_clearing) returns runs
       and examine(runs, stretch, outlook) returns findings {
@@ -33,7 +34,7 @@ pub proof fn no_trend_crosses_a_pasted_restart(
 }
 
 pub proof fn a_bad_restart_has_to_be_mended(paste: Paste) {
-  claim if split_rows(paste.restarts) returns rows and parse(paste) returns parsed {
+  claim if split_restarts(paste.restarts) returns rows and parse(paste) returns parsed {
     every i, row in rows {
       if has_a_bad_time(row.cells) and parsed.can_be_inspected() {
         i == 0 and not row.cells.any(text => has_digit(text))

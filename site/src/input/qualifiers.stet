@@ -7,16 +7,6 @@ pub fn goes_on_into(time: Str, next: Str) -> Bool {
   shifts_a_time(next) and parse_iso(time) is some(parsed) and parsed.offset is none
 }
 
-// There are too many ways to write a time of day, so any note after a bare date may be one.
-pub fn may_go_on_into_note(time: Str, note: Str) -> Bool {
-  // A comma before the milliseconds puts them in the note, ahead of any zone.
-  milliseconds = note.first_bytes(note.bytes.skip(0, digits))
-  rest = note.strip_prefix(milliseconds) else note
-  not note.is_empty() and (is_bare_date(time) or goes_on_into(time, rest))
-}
-
-const digits = ascii_set("0123456789")
-
 fn is_bare_date(time: Str) -> Bool { time.size <= 10 and parse_iso(time) is not none }
 
 fn shifts_a_time(cell: Str) -> Bool {

@@ -19,25 +19,26 @@ pub fn split_rows(text: Str) -> List<Row> {
   for i, untrimmed in (text.strip_prefix("\u{feff}") else text).lines() {
     line = untrimmed.trim()
     if line.starts_with("#") { continue }
-    cells = split_cells(line)
-    if cells.size > 0 {
-      rows.push(Row { line: i + 1, cells, separator: separator_of(line) })
-    }
+    separator = separator_of(line)
+    cells = split_cells(line, separator)
+    if cells.size > 0 { rows.push(Row { line: i + 1, cells, separator }) }
   }
 
   rows
 }
 
-spec fn has_cells_of(row: Row, line: Str) -> Bool { row.cells == split_cells(line.trim()) }
-
-spec fn is_left_out(line: Str) -> Bool {
-  line.trim().starts_with("#") or split_cells(line.trim()).is_empty()
+spec fn has_cells_of(row: Row, line: Str) -> Bool {
+  row.cells == split_cells(line.trim(), separator_of(line.trim()))
 }
 
-fn separator_of(line: Str) -> u8 { "\t;,".bytes.first_where(byte => line.has(byte)) else ' ' }
+spec fn is_left_out(line: Str) -> Bool {
+  line.trim().starts_with("#") or split_cells(line.trim(), separator_of(line.trim())).is_empty()
+}
 
-fn split_cells(line: Str) -> List<Text> {
-  match separator_of(line) {
+pub fn separator_of(line: Str) -> u8 { "\t;,".bytes.first_where(byte => line.has(byte)) else ' ' }
+
+pub fn split_cells(line: Str, separator: u8) -> List<Text> {
+  match separator {
     '\t' => split_at(line, '\t')
     // Spreadsheets separate by semicolons where the comma is the decimal mark.
     ';' => split_at(line.replace(",", "."), ';')

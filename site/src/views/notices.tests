@@ -33,6 +33,7 @@ test "a repeated line that has a request count is one skipped line" {
 }
 
 test "saved data that's refused says so, until it's mended" {
+  set_time_limit(120s)
   notice = "Your saved data can't be inspected as it is. Edit your data to see why."
   tab = open_tab("/")
   tab.store(
@@ -40,6 +41,7 @@ test "saved data that's refused says so, until it's mended" {
     "own-data",
     each(
       `{"paste":{"readings":"2026-03-04,5\n2026-03-05,6","restarts":"yesterday"}}`,
+      `{"paste":{"readings":"2026-03-04,5\n2026-03-05,6","restarts":"2026-03-04 05:00 Berlin"}}`,
       `{"paste":{"readings":"junk"}}`,
     ),
   )

@@ -98,7 +98,7 @@ table title_of(part: Part) -> Str {
 
 table hint_for(part: Part) -> Str {
   :readings => "A time (ISO 8601 or Unix), the memory in use and, if you have it, a request count."
-  :restarts => "One on each line. Leave it empty if there were none."
+  :restarts => "One on each line, if there were any. Put # before a note."
   :requests => "A time and a count, if they aren't beside the readings."
 }
 

@@ -76,3 +76,19 @@ test "a dialog that's open doesn't undo what another tab saves meanwhile" {
   expect second.value("Request counts") == "2026-03-02 01:00,5"
   expect second.value("Restart times") == "2026-03-03 06:00:00"
 }
+
+test "the hint and the message say to put # before a note, and that mends the line" {
+  tab = open_tab("/")
+  tab.click("Paste your data")
+  expect tab.is_visible("One on each line, if there were any. Put # before a note.")
+  tab.type("Memory readings", "2026-12-01,2\n2026-12-09,3")
+  tab.type("Restart times", "2026-12-08 05:00 build 1796500000")
+  expect tab.is_disabled("Inspect")
+    and tab.texts(css(".problems p")) == [
+      "Line 1: “build” isn't a time. Write a time like 2026-12-03 14:21+01:00, and put # before a note.",
+    ]
+
+  tab.type("Restart times", "2026-12-08 05:00 # build 1796500000")
+  expect tab.is_visible("2 readings over 8 days, up to 3 MB. 0 request counts and 1 restart.")
+  expect not tab.is_disabled("Inspect")
+}
