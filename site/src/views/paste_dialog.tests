@@ -1,5 +1,5 @@
-import test_tabs { css, open_tab }
-import ../helpers { inspect, ramp, sawtooth, time_at, with_a_drop }
+import test_tabs { BrowserTab, css, open_tab }
+import ../helpers { december, inspect, ramp, sawtooth, time_at, with_a_drop }
 
 with test_tabs
 
@@ -91,4 +91,56 @@ test "the hint and the message say to put # before a note, and that mends the li
   tab.type("Restart times", "2026-12-08 05:00 # build 1796500000")
   expect tab.is_visible("2 readings over 8 days, up to 3 MB. 0 request counts and 1 restart.")
   expect not tab.is_disabled("Inspect")
+}
+
+// The troughs are 510, 520… 740 MB, as bare numbers of GB.
+fn in_gigabytes() -> Text {
+  december(List.filled_by(24, i => F64(510 + 10 * i) / 1024.0), tooth: 200.0 / 1024.0)
+}
+
+// These are the same troughs in MB, with teeth of only 50.
+fn another_server() -> Text {
+  "time,heap_mb\n" + december(List.filled_by(24, i => F64(510 + 10 * i)), tooth: 50.0)
+}
+
+fn set_clearing(tab: BrowserTab, megabytes: Str) {
+  tab.type("Smallest clearing", megabytes)
+  tab.press("enter")
+}
+
+fn with_choices() -> BrowserTab {
+  tab = open_tab("/")
+  tab.click("Paste your data")
+  tab.type("Memory readings", in_gigabytes())
+  tab.type("Restart times", "2026-11-30 12:00")
+  tab.type("Limit in MB", "2048")
+  tab.type("Memory is in", "GB")
+  tab.type("Each count is", "a running total")
+  tab.click("Inspect")
+  set_clearing(tab, "150")
+  tab
+}
+
+fn choices(tab: BrowserTab) -> List<Text> {
+  ["Memory is in", "Each count is"].map(label => tab.value(label))
+}
+
+test "choices outlast a new last line, and not a new first reading" {
+  set_time_limit(120s)
+  tab = with_choices()
+  tab.click("Edit your data")
+  tab.type("Memory readings", in_gigabytes() + "2026-12-05 03:00,0.95")
+  expect choices(tab) == ["gigabytes", "running_total"]
+  tab.click("Inspect")
+  expect tab.value("Smallest clearing") == "150" and tab.texts(css(".value"))[0] == "+60 MB a day"
+
+  tab.click("Edit your data")
+  tab.type("Memory readings", another_server())
+  expect choices(tab) == ["megabytes", "per_row"]
+  expect tab.value("Restart times") == "2026-11-30 12:00"
+  tab.click("Inspect")
+  expect tab.value("Smallest clearing") == "" and tab.value("Memory limit") == "2048"
+  expect tab.texts(css(".verdict h2")) == ["A leak"]
+  expect tab.texts(css(".value"))[0] == "+60 MB a day"
+  expect tab.is_visible("Give or take 0 MB, from 24 troughs.")
 }
