@@ -87,6 +87,20 @@ pub fn parse(paste: Paste) -> Parsed {
   parsed
 }
 
+// This is the topmost line that's read as a reading. It's asked for at each key press, and is
+// nearly always near the top, so the top is tried first.
+pub fn first_reading_line(readings: Str) -> Text? {
+  lines = readings.lines()
+  for count in [20, lines.size] {
+    // In the smallest unit, no size is too large to be read.
+    top = parse(Paste { readings: lines.first_items(count).join("\n"), unit: :bytes })
+    number = top.recording.readings.map(reading => reading.line).min() else continue
+    return Text(lines[number - 1].trim())
+  }
+
+  none
+}
+
 fn first_of_each_line(problems: [Problem]) -> List<Problem> {
   claim names_no_line_twice(result)
   claim every problem in problems {

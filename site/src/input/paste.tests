@@ -433,3 +433,9 @@ test "under such a heading, a line may still list restarts, and the page may add
 
   expect reads_restarts(restarts, [december_8, december_8 + 1000])
 }
+
+test "the first reading's line is found below a heading, comments and any bad lines" {
+  above = each("", "time,heap\n", "# exported\n\n", "2026-03-09,NaN\n", "soon,5\n".repeat(50))
+  expect first_reading_line("{above} 2026-03-05,600\r\n2026-03-04,500") == "2026-03-05,600"
+  expect first_reading_line(above) is none
+}

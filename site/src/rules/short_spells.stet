@@ -6,8 +6,8 @@ import ./troughs { Trough, steady_ones }
 
 const days_in_a_week = 7.0
 
-// If the floor covers only a short spell at the end of the stretch, this gives the pace of the whole
-// stretch in megabytes a day, jumps aside.
+// If the floor covers only a short spell at the end of the stretch, this gives the pace of the
+// whole stretch in megabytes a day, jumps aside.
 pub fn pace_around_a_spell(finding: Finding) -> F64? {
   floor = try finding.floor
   first = finding.troughs[0]

@@ -3,9 +3,9 @@ import browser
 import uploads
 import widgets/dialog
 import ../input/cells { Unit }
-import ../input/drafts { catch_up }
 import ../input/paste { Parsed, Part, parse }
 import ../rules/traffic { CountKind }
+import ../state/drafts { catch_up, with_readings }
 import ../state/source { Dataset }
 import ../words/format
 
@@ -25,10 +25,16 @@ task follow_own_data {
   restart on source.own
 
   own = source.own else Dataset {}
-  @draft.paste = catch_up(@draft.paste, @last_seen.paste, own.paste)
-  if own.limit != @last_seen.limit { @draft.limit = own.limit }
-  @draft.smallest_clearing = own.smallest_clearing
+  @draft = catch_up(@draft, @last_seen, own)
   @last_seen = own
+}
+
+fn fill_box(part: Part, text: Str) {
+  match part {
+    :readings => @draft = with_readings(@draft, text)
+    :restarts => @draft.paste.restarts = text
+    :requests => @draft.paste.requests = text
+  }
 }
 
 action forget() {
@@ -73,10 +79,10 @@ view Form() {
         "Paste from a CSV file, a spreadsheet or a terminal. It's kept in this browser, and sent nowhere."
       </p>
     </hgroup>
-    <TextBox part={:readings} text={edit @draft.paste.readings} parsed={@parsed}/>
+    <TextBox part={:readings} text={@pasted.readings} parsed={@parsed}/>
     <div class="columns">
-      <TextBox part={:restarts} text={edit @draft.paste.restarts} parsed={@parsed}/>
-      <TextBox part={:requests} text={edit @draft.paste.requests} parsed={@parsed}/>
+      <TextBox part={:restarts} text={@pasted.restarts} parsed={@parsed}/>
+      <TextBox part={:requests} text={@pasted.requests} parsed={@parsed}/>
     </div>
     <Choices parsed={@parsed}/>
     <footer>
@@ -108,7 +114,7 @@ table example_of(part: Part) -> Str {
   :requests => "2026-12-01 09:00,22104"
 }
 
-view TextBox(part: Part, edit text: Text, parsed: Parsed) {
+view TextBox(part: Part, text: Text, parsed: Parsed) {
   var is_unreadable = false
 
   action open_file(files: List<File>) {
@@ -117,7 +123,7 @@ view TextBox(part: Part, edit text: Text, parsed: Parsed) {
     file = files.first() else return
     contents = await Files.read_text(file)
     @is_unreadable = contents is none
-    if contents is some(found) { @text = found }
+    if contents is some(found) { fill_box(part, found) }
   }
 
   <uploads.DropZone class="text-box" on.files={open_file(value)}>
@@ -136,8 +142,11 @@ view TextBox(part: Part, edit text: Text, parsed: Parsed) {
       id="pasted-{part.name}"
       placeholder={example_of(part)}
       spellcheck="false"
-      value={edit @text}
-      on.input={@is_unreadable = false}
+      value={text}
+      on.input={
+        @is_unreadable = false
+        fill_box(part, value)
+      }
     ></textarea>
     <small class="muted">{hint_for(part)}</small>
     if @is_unreadable {
