@@ -29,6 +29,10 @@ Commas, tabs, semicolons or spaces separate the cells, and the heading is option
 may stand beside the readings or have their own times. They may be per row, per second or a running
 total. The dialog guesses that and the unit of memory, and you can change either.
 
+When the line of the first reading changes, the unit, the kind of count and the smallest clearing go
+back to being guessed. A choice that's made after that stands. Changes to other lines reset nothing,
+and the limit and the other boxes stay.
+
 A heading may name many columns. Memory in use is preferred to a total or a maximum, and those to
 free memory, a limit or a percentage. Of names that fit equally, such as rss and heap, the first is
 read. Where spaces separate the cells, a name has to be one word, with any unit in brackets.
@@ -71,6 +75,10 @@ of them covers a call that panics.
    nearest millisecond. That last part leaves out paces under a byte in three years.
 7. **The dialog's three boxes keep what's typed in them** when the saved data changes meanwhile. A
    box that hasn't been touched shows what's saved.
+8. **A draft keeps a choice only for the readings that it was made for.** When its readings are
+   changed, it has the last unit, kind of count and smallest clearing only if they were chosen under
+   the same first reading, or with the box empty. Otherwise all three are guessed. If the saved data
+   changes and begins differently, whichever readings the draft then shows bring their own choices.
 
 The proofs stop at these jobs, which are **only tested**:
 
@@ -84,7 +92,8 @@ The proofs stop at these jobs, which are **only tested**:
 - Which troughs are left out of a floor as warm-up, strays or partial clearings. Rule 3 is about the
   troughs that are fitted, so no proof rules out a forecast that ignores later, level ones.
 - Telling warm-up, jumps and a rise that has stopped from a leak, and choosing time or traffic.
-- Saving, and following what another tab saves.
+- Saving, and following what another tab saves. Finding the first reading's line, how long its
+  choices wait while it's retyped, and which of two tabs' choices wins for the same readings.
 - When the peaks reach the limit, and all that the page passes to the rules, draws and says.
 
 These five rules are only tested too, on generated runs, and they hold within the limits under
@@ -119,6 +128,9 @@ raises many more.
 - **A column of notes.** Its rows are split at the heading's separator, so a note that holds that
   separator needs quotes or a #. A row with a cell past the heading's end, or with a note and no
   time, has to be mended. A zone or a time of day in a note is ignored like the rest of it.
+- **The first reading** is the topmost line that can be read as one, whatever its time. If the box
+  is emptied or that line is retyped, its choices come back when the same line does, unless another
+  first reading came between. A new heading above the same line resets nothing.
 - **A clearing** is a fall of 40% of the run's typical tooth, unless you set a size. Its trough is
   marked once memory has climbed back by half of that.
 - **Warm-up and jumps** are found in the whole run, so they don't change as the cursors move. A
@@ -176,7 +188,7 @@ raises many more.
 | rules/ | Runs, troughs, floors and forecasts, with their claims. It has no vars or views. |
 | input/ | Reads pasted text, and simulates the samples. |
 | words/ | Puts findings into sentences. |
-| state/ | The open data and the cursors. |
+| state/ | The open data, the cursors and the rules of the dialog's draft. |
 | chart/, views/ | The parts of the page. |
 
 The page uses Stet's look, data table, dialog, menus, tabs, range slider, toasts, tooltips, uploads

@@ -5,7 +5,7 @@ import widgets/dialog
 import ../input/cells { Unit }
 import ../input/paste { Parsed, Part, parse }
 import ../rules/traffic { CountKind }
-import ../state/drafts { catch_up, with_readings }
+import ../state/drafts { catch_up, set_readings }
 import ../state/source { Dataset }
 import ../words/format
 
@@ -16,6 +16,7 @@ var is_open = false
 // The draft outlasts the dialog, so that a stray click outside it loses nothing.
 var draft = Dataset {}
 
+var set_aside = Dataset {}
 var last_seen = Dataset {}
 
 pub fn open() { @is_open = true }
@@ -31,7 +32,7 @@ task follow_own_data {
 
 fn fill_box(part: Part, text: Str) {
   match part {
-    :readings => @draft = with_readings(@draft, text)
+    :readings => set_readings(edit @draft, edit @set_aside, text)
     :restarts => @draft.paste.restarts = text
     :requests => @draft.paste.requests = text
   }
@@ -50,6 +51,7 @@ action forget() {
 
   source.forget_own()
   @draft = Dataset {}
+  @set_aside = Dataset {}
   @last_seen = Dataset {}
 }
 

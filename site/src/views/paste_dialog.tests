@@ -111,7 +111,7 @@ fn set_clearing(tab: BrowserTab, megabytes: Str) {
 fn with_choices() -> BrowserTab {
   tab = open_tab("/")
   tab.click("Paste your data")
-  tab.type("Memory readings", in_gigabytes())
+  tab.paste("Memory readings", in_gigabytes())
   tab.type("Restart times", "2026-11-30 12:00")
   tab.type("Limit in MB", "2048")
   tab.type("Memory is in", "GB")
@@ -135,7 +135,8 @@ test "choices outlast a new last line, and not a new first reading" {
   expect tab.value("Smallest clearing") == "150" and tab.texts(css(".value"))[0] == "+60 MB a day"
 
   tab.click("Edit your data")
-  tab.type("Memory readings", another_server())
+  tab.type("Memory readings", "")
+  tab.paste("Memory readings", another_server())
   expect choices(tab) == ["megabytes", "per_row"]
   expect tab.value("Restart times") == "2026-11-30 12:00"
   tab.click("Inspect")
@@ -143,4 +144,24 @@ test "choices outlast a new last line, and not a new first reading" {
   expect tab.texts(css(".verdict h2")) == ["A leak"]
   expect tab.texts(css(".value"))[0] == "+60 MB a day"
   expect tab.is_visible("Give or take 0 MB, from 24 troughs.")
+}
+
+test "a file resets the choices too, and only those that are made for it stand" {
+  set_time_limit(120s)
+  tab = with_choices()
+  tab.click("Edit your data")
+  tab.add_file("heap.csv", "text/csv", another_server().bytes)
+  tab.drop_files("Memory readings", ["heap.csv"])
+  expect choices(tab) == ["megabytes", "per_row"]
+  tab.type("Memory is in", "KB")
+
+  // The old readings are still open, so this is a choice for them.
+  tab.click("Close")
+  set_clearing(tab, "120")
+  tab.click("Edit your data")
+  tab.click("Inspect")
+  tab.reload()
+  expect tab.value("Smallest clearing") == ""
+  tab.click("Edit your data")
+  expect choices(tab) == ["kilobytes", "per_row"]
 }
