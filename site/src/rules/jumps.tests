@@ -71,3 +71,37 @@ test "a step is found in a run that's half at one pace and half at another" {
   heights = ramp(21, 500.0, 20.0) + flat(10, 900.0) + flat(11, each(850.0, 1000.0))
   expect levels(heights) == "0".repeat(31) + "1".repeat(11)
 }
+
+// Large and small rises take turns, so this is neither a plateau nor an even climb.
+fn uneven_climb(count: Int) -> List<F64> {
+  List.filled_by(count, i => 600.0 + 110.0 * F64(i / 2) + 10.0 * F64(i % 2))
+}
+
+test "one or two odd troughs at the end are strays, and any more stay in the trend" {
+  (before, count) = (each(40, 400), each(1..=30))
+  ending = if count <= 2 { "s" } else { "0" }
+  expect levels(flat(before, 500.0) + uneven_climb(count))
+    == "0".repeat(before) + ending.repeat(count)
+}
+
+test "a jump takes up to three troughs, or a tenth of the run, and a longer climb is none" {
+  (total, longest) = each((16, 3), (39, 3), (40, 4), (49, 4), (50, 5), (199, 19), (200, 20))
+  count = each(1..=min(2 * longest, total / 2))
+  before = total - count - 6
+  heights = flat(before, 500.0) + uneven_climb(count) + flat(6, 9000.0)
+  ending = if count <= longest { "s".repeat(count) + "111111" } else { "0".repeat(count + 6) }
+  expect levels(heights) == "0".repeat(before) + ending
+}
+
+type Wait = Int where 6 <= it <= 30
+type Waits = List<Wait> where 3 <= it.size <= 8
+
+test "the drops have stopped just when the wait is twice the longest between any two" (
+  first: Wait,
+  waits: Waits,
+) {
+  teeth = ramp(first, 500.0, 20.0) + waits.flat_map(wait => ramp(wait, 500.0, 20.0))
+  due = 2 * (waits.max() else panic("there are no waits"))
+  (count, letter) = each((due - 1, "p"), (due, "0"))
+  expect levels(teeth + ramp(1 + count, 500.0, 20.0)).ends_with("p0" + letter.repeat(count))
+}
