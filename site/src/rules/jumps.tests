@@ -105,3 +105,37 @@ test "the drops have stopped just when the wait is twice the longest between any
   (count, letter) = each((due - 1, "p"), (due, "0"))
   expect levels(teeth + ramp(1 + count, 500.0, 20.0)).ends_with("p0" + letter.repeat(count))
 }
+
+test "two steps down are jumps, and three are a second sawtooth" {
+  stairs = flat(3, 800.0) + flat(3, 700.0) + flat(3, 600.0)
+  expect levels(stairs) == "000111222"
+  expect levels(stairs + flat(3, 500.0)) == "ppp0pp0pp0pp"
+}
+
+test "the deep clearings may have a jump of their own" {
+  bases = flat(4, 500.0) + flat(3, 400.0)
+  expect levels(bases.flat_map(base => ramp(6, base, 20.0))).replace("p", "") == "000111"
+}
+
+test "a stray between two levels that are nearly the same makes no jump" {
+  expect levels(flat(5, 500.0) + [900.0] + flat(5, 502.0)) == "00000s00000"
+}
+
+test "a step that's no steeper than the climb beside it is no jump" {
+  climb = flat(20, 500.0) + ramp(4, 600.0, 100.0)
+  expect levels(climb + flat(6, 930.0)) == "0".repeat(30)
+  expect not levels(climb + [930.0, 1130.0] + flat(6, 1160.0)).has('1')
+}
+
+test "two rises and a token third are no even climb" {
+  expect levels(flat(6, 500.0) + [508.0, 516.0] + flat(6, 517.0)) == "000000s1111111"
+}
+
+test "a jump has to clear the floor's usual rise, and seven times its wobble" {
+  leak = ramp(10, 500.0, 20.0)
+  jitter = List.filled_by(15, i => if i % 3 == 1 { 504.0 } else { 500.0 })
+  wave = List.filled_by(36, i => 500.0 + 10.0 * F64(30 * i).to_radians().sin())
+  (before, too_small, enough) = each((leak, 250.0, 270.0), (jitter, 25.0, 35.0), (wave, 20.0, 40.0))
+  expect not levels(before + before.map(height => height + too_small)).has('1')
+  expect levels(before + before.map(height => height + enough)).ends_with("1".repeat(before.size))
+}
