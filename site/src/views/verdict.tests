@@ -126,6 +126,15 @@ test "request counts that cover the floor take that caution away" {
   expect tab.count(css(".caution")) == 0
 }
 
+test "a climb in lumps gets its own caution, unless counts cover it" {
+  set_time_limit(120s)
+  (ending, cautions) = each(("", 1), (",100", 0))
+  lumps = List.filled_by(4, _ => (5, 0.0)).flat_map(rest => [rest, (1, 90.0)])
+  tab = inspect(december(bent(lumps + [(12, 0.0)]), ending: ending))
+  expect tab.texts(css(".verdict h2")) == ["It grew, and has leveled off"]
+  expect tab.texts(css(".caution")).count(text => text.contains("the last week")) == cautions
+}
+
 test "a run's verdict is marked wherever it's listed without that caution" {
   readings = december(weekday_leak() + shapes.ramp(12, 500.0, 0.0))
   tab = inspect(readings, restarts: "2026-12-14 03:00")
