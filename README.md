@@ -17,7 +17,8 @@ samples.
 - **Drag a cursor,** sweep out a stretch, or click a run. The arrow keys move a focused cursor from
   trough to trough, or with Shift from reading to reading, and show each one. Escape undoes a drag.
 - **Paste your data,** or open a file. Once you choose "Inspect", it's kept in the browser, the same
-  in every tab, until you choose "Forget my data".
+  in every tab, until you choose "Forget my data". Only "Inspect" saves a draft, so a reload loses
+  one that hasn't been inspected.
 
 ```
 time,memory_mb,requests
@@ -54,8 +55,8 @@ of them covers a call that panics.
    the cursors touch gets a finding of its own.
 2. **Every marked trough is an actual reading,** with the time and size that were read from its
    pasted line. Every line but a blank, a comment or the heading becomes a reading or is named once
-   as a problem. Every reading is in a run, and only a time from the restart box, once its notes
-   are out, ends a run.
+   as a problem. Every reading is in a run, and only a time from the restart box, once its notes are
+   out, ends a run.
 3. **Too few troughs, or a level or falling floor, get no forecast.** A forecast takes at least six
    fitted troughs between the cursors, a slope that's above its margin of error and lifts the floor
    by more than a thousandth, and a last trough that's higher than an earlier one. A floor that has
@@ -115,9 +116,10 @@ raises many more.
 ## What the spec left open
 
 - **Time.** Times are ISO 8601, or Unix seconds or milliseconds. One with no offset is in UTC,
-  whatever its heading says, and all are shown in UTC. A reading at the instant of a restart belongs to the new run. A reading's
-  or a count's time is refused if the next word or cell would shift it, as "p.m.", "GMT+2" or a
-  common zone's name would. A date written as 202603040506 is always refused.
+  whatever its heading says, and all are shown in UTC. A reading at the instant of a restart belongs
+  to the new run. A reading's or a count's time is refused if the next word or cell would shift it,
+  as "p.m.", "GMT+2" or a common zone's name would. A date written as 202603040506 is always
+  refused.
 - **Size.** Everything is shown in MB, and an MB is 1,024 KB. A comma in a number is a decimal mark
   if semicolons separate the cells, and otherwise groups thousands. That takes tabs or quotes, and
   only a heading lets the page notice where they're missing.
@@ -138,7 +140,8 @@ raises many more.
   clearings are fitted, until the wait for the next is twice as many troughs as any before. All the
   troughs since the last one then count. Three or more even rises in a row are a climb, and no jump.
   A jump of under 1% takes six troughs on each side to be found, and in a short run it can pass for
-  a slow leak.
+  a slow leak. Up to three odd troughs between two levels, or a tenth of the run, are strays, and so
+  are one or two at the end. A longer climb stays in the trend.
 - **A change of pace** counts when the lines before and after it part by **seven times the noise**,
   over the shorter of the two. The last one between the cursors is where the floor starts.
   - *How faint.* The noise is the troughs' typical miss, and a few troughs have to clear it by more.
