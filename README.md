@@ -39,8 +39,45 @@ free memory, a limit or a percentage. Of names that fit equally, such as rss and
 read. Where spaces separate the cells, a name has to be one word, with any unit in brackets.
 
 A line of restarts may list several. Put # before a note, or keep notes in a column headed "reason",
-"note" or "notes", with commas, tabs or semicolons between the cells. A note is ignored, even if it
-holds a time. Any other text that isn't a time or the heading has to be mended, in saved data too.
+"note" or "notes", with commas, tabs or semicolons between the cells. A note labels the run that its
+restart began, and never moves or adds a restart, even if it holds a time. Restarts on one line
+share its note, and a time that's listed again keeps the first note that it was given. Any other
+text that isn't a time or the heading has to be mended, in saved data too.
+
+## Comparing runs
+
+With daily deploys, warm-up hides a leak. So with two runs or more, "Compare runs" sets each run
+against a baseline at equal age, and says which restart made things worse. It ignores the cursors,
+changes no trough, floor, verdict or forecast, and makes no forecast.
+
+- **A trough's age** is the time since the last restart at or before it. A run with no such restart
+  is "Start unknown".
+- **Counted troughs** are those before the run's first jump, including warm-up, but no strays or
+  partial clearings.
+- **The baseline** is the earliest run with a known start and six counted troughs, unless you choose
+  another such run. Your choice isn't saved, and lapses when the readings, the restarts or the
+  smallest clearing change.
+- **A gap** is a later run's counted trough, less the baseline's height at that age, on the straight
+  line between its counted troughs. There are gaps only from the age of the baseline's first counted
+  trough to its last. The early and late gaps are the medians of the first and last thirds, whose
+  count is rounded down. The tolerance is 3% of the baseline's height at the last gap.
+
+A run gets the first result that fits. "Grows faster" and "Sits higher" are *worse*.
+
+| Result | When |
+|-|-|
+| Too little overlap | It has under six gaps. |
+| Traffic differs | Between the ages of its first and last gaps, it would be worse and served over 1.5 times the baseline's requests, or it wouldn't and the baseline served over 1.5 times its own. |
+| Grows faster | Late less early exceeds the tolerance. That's also given in MB a day, over the time between those thirds' median ages. |
+| Sits higher | Late exceeds the tolerance. |
+| Sits lower | Late is below minus the tolerance. |
+| No change | Otherwise. |
+
+Where counts don't cover both runs, a worse result cautions that traffic may explain it.
+
+The summary skips runs with the first two results. If the last run that remains isn't worse, it says
+so, which never means that there's no leak. Otherwise it names the first of that unbroken row of
+worse runs, along with any skipped runs just before it. A row of one cautions that it may be chance.
 
 ## The rules, and how they're checked
 
@@ -129,7 +166,7 @@ raises many more.
   sharply where no restart is listed, the page asks whether there was one.
 - **A column of notes.** Its rows are split at the heading's separator, so a note that holds that
   separator needs quotes or a #. A row with a cell past the heading's end, or with a note and no
-  time, has to be mended. A zone or a time of day in a note is ignored like the rest of it.
+  time, has to be mended. A zone or a time of day in a note is just part of the label.
 - **The first reading** is the topmost line that can be read as one, whatever its time. If the box
   is emptied or that line is retyped, its choices come back when the same line does, unless another
   first reading came between. A new heading above the same line resets nothing.
