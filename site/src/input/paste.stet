@@ -5,7 +5,7 @@ import ./columns {
   find_columns, find_counts, guess_unit, has_a_cut_number, heading_of, is_heading_of_restarts,
   without_heading,
 }
-import ./notes { split_restarts }
+import ./notes { read_notes, split_restarts }
 import ./qualifiers { goes_on_into }
 import ./rows { Row, split_rows }
 import ./tracing {
@@ -68,7 +68,9 @@ pub fn parse(paste: Paste) -> Parsed {
   (columns, rows) = (find_columns(all_rows), without_heading(all_rows))
   parsed.unit = paste.unit else columns.unit else guess_unit(typical_number(rows, columns.memory))
   parsed.read_readings(rows, columns.memory, heading_of(all_rows))
-  parsed.read_restarts(split_restarts(paste.restarts))
+  restart_rows = split_restarts(paste.restarts)
+  parsed.read_restarts(restart_rows)
+  parsed.recording.notes = read_notes(paste.restarts, restart_rows)
 
   var counts = List<Count>(), named_kind = columns.count_kind
   if not paste.requests.is_blank() {

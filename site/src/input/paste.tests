@@ -302,7 +302,7 @@ test "a word beside a restart has to be mended" {
   expect is_refused_with_advice("2026-12-08 05:00{rest}")
 }
 
-test "a note is ignored, even if it holds a time" {
+test "a note adds no restart, even if it holds a time" {
   restarts = each(
     "2026-12-08 05:00 # OOM, release-2026-12-05",
     "2026-12-08 05:00 # was due 2026-12-05 04:00",
@@ -344,7 +344,7 @@ fn note_of(scraps: [Scrap]) -> Text {
   parts.join("")
 }
 
-test "whatever follows a # changes nothing" (
+test "whatever follows a # changes no restart" (
   times: List<(Second, Style)>,
   separator: Separator,
   scraps: List<Scrap>,
@@ -355,7 +355,7 @@ test "whatever follows a # changes nothing" (
   expect reads_restarts(restarts, times.map(((second, _)) => 1000 * second))
 }
 
-test "whatever is quoted in a column of notes changes nothing" (
+test "whatever is quoted in a column of notes changes no restart" (
   second: Second,
   style: Style,
   scraps: List<Scrap>,
@@ -432,6 +432,47 @@ test "under such a heading, a line may still list restarts, and the page may add
   )
 
   expect reads_restarts(restarts, [december_8, december_8 + 1000])
+}
+
+fn notes(restarts: Str) -> List<Text> {
+  recording = parse(Paste { restarts }).recording
+  expect accepts_restarts(restarts) and recording.notes.all((at, _) => recording.restarts.has(at))
+  recording.restarts.map(at => recording.notes.get(at) else "")
+}
+
+test "restarts on a line share its note, and a repeated time takes its first" {
+  expect notes("time # UTC\n1796706000, 1796706001 # build 412\n# a comment\n1796706002")
+    == ["build 412", "build 412", ""]
+  expect notes("1796706000 #\n2026-12-08 05:00 # first\n2026-12-08 06:00+01:00 # second")
+    == ["first", "first", "first"]
+  expect notes("started at,note,restarted at\n1796706000,OOM,1796706001") == ["OOM", "OOM"]
+}
+
+test "a note is kept as it was written" {
+  (restarts, note) = each(
+    ("time;note\n1796706000;heap 1,5 GB", "heap 1,5 GB"),
+    ("time,reason\n1796706000,fix #12, again", "fix #12, again"),
+    ("time,reason\n1796706000,PR#12", "PR#12"),
+    ("time,reason\n1796706000, # build 412", "build 412"),
+    ("time,reason\n1796706000,the \"big\" deploy", "the \"big\" deploy"),
+    ("\u{feff}note\ttime\treason\r\nOOM\t1796706000\t2026-12-05\r\n", "OOM, 2026-12-05"),
+    ("# exported\n\nreason,time\n,1796706000 # a;b", "a;b"),
+    ("reason,time\n2026-12-08 05:00:00", ""),
+    ("\"2026-12-08 05:00 # build 412\"", "build 412"),
+  )
+
+  expect notes(restarts) == [note]
+}
+
+test "whatever follows a # is the note" (second: Second, style: Style, scraps: List<Scrap>) {
+  note = note_of(scraps)
+  expect notes("{written(second, style)} #{note}") == [Text(note.trim())]
+}
+
+test "whatever is quoted in a column of notes is the note" (second: Second, scraps: List<Scrap>) {
+  (separator, note) = (each(",", "\t", ";"), note_of(scraps))
+  row = "{written(second, :as_shown)}{separator}\"{note.replace("\"", "\"\"")}\""
+  expect notes("time{separator}reason\n{row}") == [Text(note.trim())]
 }
 
 test "the first reading's line is found below a heading, comments and any bad lines" {

@@ -48,7 +48,7 @@ pub fn split_cells(line: Str, separator: u8) -> List<Text> {
 }
 
 // A line with broken quotes stays whole, and is then reported as having no time.
-fn split_at(line: Str, separator: csv.Separator) -> List<Text> {
+pub fn split_at(line: Str, separator: csv.Separator) -> List<Text> {
   rows = csv.rows(line, separator) catch _ { return [line] }
   rows.flat_map(cells => cells.map(cell => Text(cell.trim())))
 }

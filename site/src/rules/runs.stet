@@ -14,6 +14,8 @@ pub data Recording {
   readings: List<Reading> = [],
   totals: List<Total> = [],
   restarts: List<Instant> = [],
+  // These label the restarts that have a note.
+  notes: Map<Instant, Text> = Map(),
 }
 
 pub fn Recording.peak(self) -> F64 {
