@@ -136,5 +136,6 @@ fn with_roles(troughs: [Trough]) -> List<Trough> {
     ..troughs[i],
     role: marked[i].role,
     level: marked[i].level,
+    is_odd_warm_up: marked[i].is_odd_warm_up,
   })
 }

@@ -19,6 +19,8 @@ pub data Trough {
   role: Role = :steady,
   // This counts the one-time jumps that came before, in this run.
   level: Int = 0,
+  // A warm-up takes in any strays and partial clearings among its troughs. This was one of those.
+  is_odd_warm_up: Bool = false,
 }
 
 pub fn Trough.megabytes(self) -> F64 { @reading.megabytes }

@@ -23,7 +23,9 @@ pub fn mark_warm_up(edit troughs: [Trough]) {
 
   end = steady.get(count).map(it => Int(it.reading.at)) else (steady[count - 1].reading.at + 1)
   for edit trough in troughs {
-    if trough.reading.at < end { trough.role = :warm_up }
+    if trough.reading.at >= end { continue }
+    trough.is_odd_warm_up = trough.role != :steady
+    trough.role = :warm_up
   }
 }
 

@@ -1,0 +1,42 @@
+// Measures each run from its own restart, so that runs can be set side by side.
+import ./readings { Instant, Reading }
+import ./runs { Recording, Run }
+import ./troughs { Trough }
+
+// `age` is in milliseconds since the restart.
+pub data Counted { age: Int, reading: Reading }
+
+pub data AgedRun {
+  key number: Int,
+  // If no restart is listed before the run, it has no ages, and so no counted troughs.
+  started_at: Instant?,
+  note: Text = "",
+  counted: List<Counted> = [],
+}
+
+pub fn age_run(run: Run, recording: Recording) -> AgedRun {
+  start = recording.restarts.filter(at => at <= run.start()).max()
+    else return AgedRun { number: run.number, started_at: none }
+
+  AgedRun {
+    number: run.number,
+    started_at: start,
+    note: recording.notes.get(start) else "",
+    counted: counted_ones(run.troughs).map(trough => {
+      Counted { age: trough.reading.at - start, reading: trough.reading }
+    }),
+  }
+}
+
+// These are the troughs before the first jump, with the warm-up, but no strays or partial
+// clearings.
+fn counted_ones(troughs: [Trough]) -> List<Trough> {
+  kept = troughs.filter(trough => trough.role is :steady | :warm_up and not trough.is_odd_warm_up)
+  for i in 1..kept.size {
+    // As in `mark_warm_up`, a step in the first twentieth of a run is no jump.
+    is_opening = i <= kept.size / 20 and kept[i - 1].role == :warm_up
+    if kept[i].level != kept[i - 1].level and not is_opening { return kept[..i].list() }
+  }
+
+  kept
+}
