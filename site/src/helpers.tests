@@ -1,4 +1,5 @@
 import test_tabs { BrowserTab, css, open_tab }
+import ./input/paste { Paste }
 
 // This is midnight UTC on March 1, 2026, in Unix seconds.
 const start = 1_772_323_200
@@ -68,4 +69,38 @@ pub fn cursor_times(tab: BrowserTab) -> Text {
 pub fn december(troughs: [F64], tooth: F64 = 200.0, ending: Str = "") -> Text {
   sizes = troughs.flat_map(trough => [trough + tooth, trough]) + [(troughs.last() else 0.0) + tooth]
   List.filled_by(sizes.size, i => "{1_796_083_200 + 7200 * (i + 1)},{sizes[i]}{ending}\n").join("")
+}
+
+// One run of a server that's deployed every three days. Its trough k is at an age of 4k hours,
+// plus `delay`, and `count` is the number of requests beside each of its readings.
+pub data Deploy { troughs: List<F64>, count: Int? = none, delay: Int = 0 }
+
+pub fn healthy(troughs: Int = 12, count: Int? = none) -> Deploy {
+  warm_up = [500.0, 580.0, 630.0, 660.0, 680.0, 690.0]
+  Deploy { troughs: List.filled_by(troughs, i => warm_up.get(i) else 696.0), count }
+}
+
+pub fn leaking(troughs: Int = 12, count: Int? = none) -> Deploy {
+  heights = healthy(troughs).troughs
+  Deploy { troughs: List.filled_by(troughs, i => heights[i] + 10.0 * F64(i + 1)), count }
+}
+
+pub fn straight(from: F64, step: F64 = 0.0, troughs: Int = 12) -> Deploy {
+  Deploy { troughs: List.filled_by(troughs, i => from + step * F64(i)) }
+}
+
+// The first restart is at midnight UTC on December 1, 2026, and the fourth is build 412.
+pub fn deploys(runs: [Deploy]) -> Paste {
+  var paste = Paste {}
+  for i, run in runs {
+    began = 1_796_083_200 + 72 * 3600 * i
+    paste.restarts += if i == 3 { "2026-12-10 00:00 # build 412\n" } else { "{began}\n" }
+    last_peak = (run.troughs.last() else 0.0) + 200.0
+    count = run.count.map(requests => ",{requests}") else ""
+    for k, size in run.troughs.flat_map(trough => [trough + 200.0, trough]) + [last_peak] {
+      paste.readings += "{began + 3600 * (2 * k + 2 + run.delay)},{size}{count}\n"
+    }
+  }
+
+  paste
 }

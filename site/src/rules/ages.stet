@@ -1,6 +1,7 @@
 // Measures each run from its own restart, so that runs can be set side by side.
 import ./readings { Instant, Reading }
 import ./runs { Recording, Run }
+import ./traffic { Total, total_at }
 import ./troughs { Trough }
 
 // `age` is in milliseconds since the restart.
@@ -12,12 +13,14 @@ pub data AgedRun {
   started_at: Instant?,
   note: Text = "",
   counted: List<Counted> = [],
+  has_counts: Bool = false,
 }
 
 pub fn age_run(run: Run, recording: Recording) -> AgedRun {
   start = recording.restarts.filter(at => at <= run.start()).max()
     else return AgedRun { number: run.number, started_at: none }
 
+  next_count = recording.totals.get(recording.totals.partition_point(total => total.at < start))
   AgedRun {
     number: run.number,
     started_at: start,
@@ -25,7 +28,15 @@ pub fn age_run(run: Run, recording: Recording) -> AgedRun {
     counted: counted_ones(run.troughs).map(trough => {
       Counted { age: trough.reading.at - start, reading: trough.reading }
     }),
+    has_counts: next_count is some(count) and count.at < (run.restarted_at else count.at + 1),
   }
+}
+
+// Counts that skip a whole run don't cover it, though a total can be read off across the hole.
+pub fn AgedRun.requests_between(self, from: Int, to: Int, totals: [Total]) -> F64? {
+  if not @has_counts { return none }
+  start = try @started_at
+  (try total_at(totals, start + to)) - (try total_at(totals, start + from))
 }
 
 // These are the troughs before the first jump, with the warm-up, but no strays or partial
