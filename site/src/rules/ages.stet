@@ -12,6 +12,8 @@ pub data AgedRun {
   // If no restart is listed before the run, it has no ages, and so no counted troughs.
   started_at: Instant?,
   note: Text = "",
+  // This is the first restart after the run's readings, if there has been one.
+  ended_at: Instant? = none,
   counted: List<Counted> = [],
   has_counts: Bool = false,
 }
@@ -25,6 +27,7 @@ pub fn age_run(run: Run, recording: Recording) -> AgedRun {
     number: run.number,
     started_at: start,
     note: recording.notes.get(start) else "",
+    ended_at: run.restarted_at,
     counted: counted_ones(run.troughs).map(trough => {
       Counted { age: trough.reading.at - start, reading: trough.reading }
     }),

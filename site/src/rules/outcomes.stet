@@ -17,6 +17,7 @@ pub table Outcome    | label: Str {
 }
 
 pub fn Outcome.is_worse(self) -> Bool { self is :grows_faster | :sits_higher }
+pub fn Outcome.is_no_worse(self) -> Bool { self is :sits_lower | :no_change }
 
 // These are the requests that each served, between the ages of the first and last gaps.
 pub data Served { run: F64, baseline: F64 }
