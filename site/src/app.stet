@@ -10,6 +10,7 @@ import ./chart/legend { Legend }
 import ./chart/viewport { ZoomControls }
 import ./input/samples { Sample }
 import ./state/source
+import ./views/compare_runs { CompareRuns }
 import ./views/comparison { Comparison }
 import ./views/heading { Heading }
 import ./views/method { Method }
@@ -46,6 +47,7 @@ view Page() {
       </div>
       <Comparison/>
       <Tables/>
+      <CompareRuns/>
       <Method/>
     </main>
     <PasteDialog/>

@@ -32,6 +32,17 @@ pub fn inspect(readings: Str, restarts: Str = "", limit: Str = "1000") -> Browse
   tab
 }
 
+pub fn inspect_deploys(runs: [Deploy]) -> BrowserTab {
+  paste = deploys(runs)
+  inspect(paste.readings, restarts: paste.restarts)
+}
+
+pub fn edit_box(tab: BrowserTab, label: Str, text: Str) {
+  tab.click("Edit your data")
+  tab.type(label, text)
+  tab.click("Inspect")
+}
+
 // Busy and quiet teeth take turns, and the floor gains 1 MB for each 1,024 requests. That makes
 // 48 MB and 49,152 requests a day, up to 620 MB at 18:00 on March 3.
 pub fn traffic_leak() -> Text {

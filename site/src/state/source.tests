@@ -1,5 +1,5 @@
-import test_tabs { BrowserTab, css, open_tab }
-import ../helpers { inspect, ramp, sawtooth, time_at }
+import test_tabs { css, open_tab }
+import ../helpers { edit_box, inspect, ramp, sawtooth, time_at }
 
 with test_tabs
 
@@ -45,12 +45,6 @@ test "saved data with no readings is passed over" {
   tab.store(:local, "own-data", `{"paste":{"readings":"junk"}}`)
   tab.reload()
   expect tab.has_text(css("h1"), "Checkout API")
-}
-
-fn edit_box(tab: BrowserTab, label: Str, text: Str) {
-  tab.click("Edit your data")
-  tab.type(label, text)
-  tab.click("Inspect")
 }
 
 test "a limit that's set in one tab doesn't undo what was entered in another" {

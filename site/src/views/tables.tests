@@ -6,9 +6,9 @@ with test_tabs
 test "each run is listed with its own floor, and can be selected" {
   troughs = [200, 400] + ramp(8, 500, 1) + ramp(9, 758, 1) + ramp(3, 300, 10)
   tab = inspect(sawtooth(troughs), restarts: "{time_at(113)}")
-  expect tab.texts(css("tbody tr:first-child > *")).join(" | ")
+  expect tab.texts(css("[role=tabpanel] tbody tr:first-child > *")).join(" | ")
     == "Run 1 | Mar 1 03:00 | 4.5 days | 18 | +300 MB | +250 MB | +4 MB | A leak"
-  expect tab.texts(css("tbody tr:last-child > *")).join(" | ")
+  expect tab.texts(css("[role=tabpanel] tbody tr:last-child > *")).join(" | ")
     == "Run 2 | Mar 5 18:00 | 21 hours | 3 | 0 MB | 0 MB | No floor | Too few troughs to tell"
   tab.click("Run 1")
   expect cursor_times(tab) == "Mar 1 03:00 to Mar 5 15:00"

@@ -2,15 +2,19 @@
 import icons { Icon }
 import widgets/toasts
 import ../rules/findings { Finding, Growth }
+import ../state/baseline
 import ../state/cursors
 import ../words/format
-import ../words/report { report }
+import ../words/report { comparison_report, report }
 import ../words/summary
 
 action copy_report() {
   skip if running
 
-  if await Clipboard.write(report(cursors.findings, cursors.traffic_percent)) {
+  var text = report(cursors.findings, cursors.traffic_percent)
+  if baseline.has_runs_to_compare { text += "\n\n{comparison_report(baseline.compared)}" }
+
+  if await Clipboard.write(text) {
     toasts.show("Copied the findings.")
   } else {
     toasts.show("This browser wouldn't copy the findings.", kind: :error)

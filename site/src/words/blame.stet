@@ -2,6 +2,7 @@
 import ./format
 import ../rules/ages { AgedRun }
 import ../rules/conclusions { conclude }
+import ../rules/gaps { fewest_gaps }
 import ../rules/outcomes { Compared, Outcome }
 
 pub data Blame { headline: Text, details: List<Text>, cautions: List<Text> = [] }
@@ -89,6 +90,27 @@ fn missing(runs: [Compared]) -> List<Text> {
 
   unknown = with_outcome(runs, :start_unknown)
   lines + skipped(runs) + unknown.map(run => "List the restart that began run {run.number}.")
+}
+
+// This goes beside a run's result.
+pub fn remark(run: Compared) -> Text {
+  var parts = List<Text>()
+  if run.outcome == :start_unknown { parts.push("List the restart that began it.") }
+  if run.outcome == :too_little_overlap {
+    parts.push("It has {run.gap_count} of the {fewest_gaps} troughs that it needs at shared ages.")
+  }
+
+  if run.outcome == :traffic_differs and run.served is some(served) {
+    (own, other) = (format.count(served.run), format.count(served.baseline))
+    parts.push("It served {own} requests, and the baseline {other}.")
+  }
+
+  if run.outcome == :grows_faster and run.overlap is some(overlap) {
+    parts.push("By {format.size(overlap.per_day)} a day.")
+  }
+
+  if run.may_be_traffic() { parts.push("Traffic may explain it.") }
+  parts.join(" ")
 }
 
 fn with_outcome(runs: [Compared], outcome: Outcome) -> List<AgedRun> {

@@ -1,10 +1,20 @@
 // Writes findings as plain text, to paste into a bug report.
+import ./blame { blame }
 import ./format
 import ./summary
 import ../rules/findings { Finding }
+import ../rules/outcomes { Compared }
 
 pub fn report(findings: [Finding], traffic_percent: Int) -> Text {
   findings.map(finding => lines_for(finding, traffic_percent).join("\n")).join("\n\n")
+}
+
+pub fn comparison_report(runs: [Compared]) -> Text {
+  found = blame(runs)
+  baseline = runs.first_where(it => it.outcome == :baseline)
+  against = baseline.map(it => " against run {it.run.number}") else ""
+  points = (found.details + found.cautions).map(line => "\n- {line}")
+  "Compare runs{against}, with times in UTC\n{found.headline}{points.join("")}"
 }
 
 fn lines_for(finding: Finding, traffic_percent: Int) -> List<Text> {

@@ -1,0 +1,5 @@
+.summary { --gap: 0.7rem; align-content: start; overflow-wrap: anywhere }
+h3 { color: var(--foreground); font-size: 1.3rem; line-height: 1.25 }
+ul { max-height: 14rem; margin: 0; padding: 0; overflow-y: auto; list-style: none }
+.doubt { padding: 0.5rem 0.75rem; border-radius: var(--radius); background: var(--warning-soft); font-size: 0.82rem }
+select { width: 12rem; text-overflow: ellipsis }
