@@ -27,6 +27,10 @@ svg text {
 .jump { stroke: var(--jump); stroke-width: 4; stroke-linecap: round }
 .jump-label { fill: var(--jump); font-weight: 600 }
 
+.as-other { --mark: var(--sawtooth) }
+.as-baseline { --mark: var(--floor) }
+.as-highlighted { --mark: var(--highlight) }
+
 .limit { stroke: var(--limit); stroke-width: 1.5 }
 .limit-label, .crossing-label { fill: var(--limit); font-weight: 600 }
 .forecast { fill: none; stroke: var(--limit); stroke-width: 2; stroke-dasharray: 6 4 }

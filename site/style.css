@@ -10,6 +10,7 @@
   --warm-up: light-dark(#d97706, #fbbf24);
   --jump: light-dark(#7c3aed, #b79bff);
   --limit: light-dark(#d42a3c, #ff7a85);
+  --highlight: light-dark(#db2777, #f472b6);
   --traffic: light-dark(#3b82f6, #60a5fa);
 }
 

@@ -8,7 +8,7 @@ import ../rules/traffic { Total }
 import ../rules/troughs { Role }
 import ../words/format
 
-pub view Axes(frame: Frame) {
+pub view SizeAxis(frame: Frame) {
   for value in frame.up.ticks(44.0) key "{value}" {
     y = frame.y(value)
     <line class="grid" x1={frame.left} x2={frame.right} y1={y} y2={y}/>
@@ -17,6 +17,10 @@ pub view Axes(frame: Frame) {
     </text>
   }
   <text x={frame.left - 8.0} y={frame.top() - 10.0} text-anchor="end">"MB"</text>
+}
+
+pub view Axes(frame: Frame) {
+  <SizeAxis frame={frame}/>
   for at in frame.time_ticks() {
     if frame.x(at) > frame.right - 12.0 { continue }
     <text class="time-tick" x={frame.x(at)} y={frame.bottom() + 18.0} text-anchor="middle">

@@ -1,6 +1,6 @@
 // Shows the reading under the pointer, or under a cursor that the keys are moving.
 import ./frame { Frame }
-import ./paths { spot_of }
+import ./paths { Spot, spot_of }
 import ../rules/readings { Reading }
 import ../state/source
 import ../words/format
@@ -42,18 +42,31 @@ pub view Readout(at: Int, frame: Frame, furthest: Int = 0) {
   if not frame.window.has(pick.reading.at) { return }
 
   spot = spot_of(pick.reading, frame)
+
+  <g class="readout">
+    <circle cx={spot.x} cy={spot.y} r="6" clip-path="url(#plot)"/>
+    <Label reading={pick.reading} kind={pick.kind} spot={spot} frame={frame}/>
+  </g>
+}
+
+// This is for a drawing that places a reading by something other than its time.
+pub view ReadoutAt(spot: Spot, reading: Reading, kind: Str, frame: Frame) {
+  <g class="readout">
+    <circle cx={spot.x} cy={spot.y} r="6"/>
+    <Label reading={reading} kind={kind} spot={spot} frame={frame}/>
+  </g>
+}
+
+view Label(reading: Reading, kind: Str, spot: Spot, frame: Frame) {
   left = (spot.x - box_width / 2.0).clamp(frame.left, frame.right - box_width)
   fits_below = spot.y + 14.0 + box_height <= frame.bottom()
   wanted_top = if fits_below { spot.y + 14.0 } else { spot.y - 14.0 - box_height }
   top = wanted_top.clamp(frame.top(), frame.bottom() - box_height)
 
-  <g class="readout">
-    <circle cx={spot.x} cy={spot.y} r="6" clip-path="url(#plot)"/>
-    <rect x={left} y={top} width={box_width} height={box_height} rx="6"/>
-    <text class="size" x={left + 10.0} y={top + 19.0}>
-      "{format.exactly(pick.reading.megabytes.round_to(6))} MB"
-    </text>
-    <text x={left + 10.0} y={top + 35.0}>{format.exact_moment(pick.reading.at)}</text>
-    <text x={left + 10.0} y={top + 50.0}>"{pick.kind} on line {pick.reading.line}"</text>
-  </g>
+  <rect x={left} y={top} width={box_width} height={box_height} rx="6"/>
+  <text class="size" x={left + 10.0} y={top + 19.0}>{exact_size(reading)}</text>
+  <text x={left + 10.0} y={top + 35.0}>{format.exact_moment(reading.at)}</text>
+  <text x={left + 10.0} y={top + 50.0}>"{kind} on line {reading.line}"</text>
 }
+
+pub fn exact_size(reading: Reading) -> Text { "{format.exactly(reading.megabytes.round_to(6))} MB" }

@@ -1,5 +1,6 @@
 // The section that sets each run against a baseline at equal age.
 import ./results_table { ResultsTable }
+import ../chart/age_chart { AgeChart }
 import ../rules/ages { AgedRun }
 import ../state/baseline
 import ../words/blame { blame }
@@ -12,15 +13,10 @@ pub view CompareRuns() {
       <h2>"Compare runs"</h2>
       <p>"Each run against a baseline at equal age, so that their warm-ups cancel out."</p>
     </hgroup>
-    <Summary/>
-    if baseline.number is some(number) {
-      <RunChoice
-        label="Baseline"
-        runs={baseline.candidates}
-        number={number}
-        on.change={baseline.choose(value)}
-      />
-    }
+    <div class="overview">
+      <Summary/>
+      <Overlay/>
+    </div>
     <ResultsTable runs={baseline.compared}/>
   </section>
 }
@@ -37,8 +33,44 @@ view Summary() {
   </div>
 }
 
-view RunChoice(label: Str, runs: [AgedRun], number: Int, on.change: Int) {
+view Overlay() {
+  if baseline.drawn.is_empty() {
+    <p class="empty">"No run with a listed restart has a counted trough to draw."</p>
+    return
+  }
+
+  <div class="card stack">
+    <div class="row settings">
+      if baseline.number is some(number) {
+        <RunChoice
+          label="Baseline"
+          class="as-baseline"
+          runs={baseline.candidates}
+          number={number}
+          on.change={baseline.choose(value)}
+        />
+      }
+      if baseline.highlighted is some(number) {
+        <RunChoice
+          label="Highlight"
+          class="as-highlighted"
+          runs={baseline.others}
+          number={number}
+          on.change={baseline.pick(value)}
+        />
+      }
+    </div>
+    <AgeChart runs={baseline.drawn} baseline={baseline.number} highlighted={baseline.highlighted}/>
+    <small class="muted">
+      "Point at a trough, or use the arrow keys: left and right along a run, up and down between runs."
+    </small>
+  </div>
+}
+
+// The swatch makes each choice the chart's legend too.
+view RunChoice(label: Str, runs: [AgedRun], number: Int, on.change: Int, ...span) {
   <label class="setting">
+    <span class="swatch" ...></span>
     {label}
     <select aria-label={label} value={number} on.change={on.change(value)}>
       for run in runs {

@@ -68,6 +68,14 @@ pub fn duration(days: F64) -> Text {
 
 pub fn span(milliseconds: Int) -> Text { duration(F64(milliseconds) / F64(day)) }
 
+// Unlike a span, this isn't rounded to one unit, so it tells the ticks of an axis apart.
+pub fn age(milliseconds: Int) -> Text {
+  counts = [milliseconds / day, milliseconds % day / hour, milliseconds % hour / minute]
+  units = ["d", "h", "m"]
+  parts = [0, 1, 2].filter(i => counts[i] > 0).map(i => "{counts[i]}{units[i]}")
+  if parts.is_empty() { "0" } else { parts.join(" ") }
+}
+
 fn amount_of(amount: F64, noun: Str) -> Text {
   if amount == 1.0 { "1 {noun}" } else { "{exactly(amount)} {noun}s" }
 }

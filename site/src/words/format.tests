@@ -24,3 +24,8 @@ test "times are written in UTC" {
 test "a forecast past the year 9999 can still be written" {
   expect not full_date(253_402_300_799_999 + 3650 * day).is_empty()
 }
+
+test "an age is given to the minute" {
+  expect [0, 15 * minute, 75 * minute, 36 * hour, 14 * day].map(age)
+    == ["0", "15m", "1h 15m", "1d 12h", "14d"]
+}
