@@ -46,8 +46,8 @@ view Page() {
         <VerdictPanel/>
       </div>
       <Comparison/>
-      <Tables/>
       <CompareRuns/>
+      <Tables/>
       <Method/>
     </main>
     <PasteDialog/>

@@ -8,6 +8,7 @@ pub table Sample | title: Str       | story: Str                       | limit: 
   thumbnails     | "Thumbnailer"    | "One bad afternoon"              | 1536.0
   ledger         | "Ledger"         | "A sawtooth on a sawtooth"       | 3072.0
   gateway        | "Gateway"        | "Restarted too soon to tell"     | 1024.0
+  storefront     | "Storefront"     | "One daily deploy begins a leak" | 2048.0
 }
 
 pub fn Sample.server(self) -> Server {
@@ -46,6 +47,19 @@ pub fn Sample.server(self) -> Server {
       tooth: 220.0,
       leak_per_day: 90.0,
       restart_days: [5.2, 10.3, 15.3, 20.4],
+    }
+    :storefront => Server {
+      seed: 7,
+      base: 480.0,
+      tooth: 160.0,
+      days: 11,
+      idle_share: 0.07,
+      warm_up: 520.0,
+      warm_up_half_life: 0.22,
+      leak_per_day: 90.0,
+      leak_from_day: 8.0,
+      restart_days: List.filled_by(11, i => F64(i)),
+      first_build: 404,
     }
   }
 }

@@ -1,7 +1,10 @@
 import ./paste { parse }
+import ../rules/ages { age_run }
+import ../rules/conclusions { conclude }
 import ../rules/findings { Finding, Stretch, examine }
 import ../rules/floors { Floor }
 import ../rules/forecasts { Outlook }
+import ../rules/outcomes { Outcome, compare_runs }
 import ../rules/runs { find_runs }
 
 // Each test checks that what was put into a simulated server is what the rules get out.
@@ -48,4 +51,19 @@ test "the ledger leaks 40 MB a day under its deep clearings" {
 test "the gateway's last run is too short to judge" {
   verdicts = findings_for(:gateway).map(finding => finding.verdict)
   expect verdicts == [:rising, :rising, :rising, :rising, :too_few]
+}
+
+test "every run of the storefront is warming up, and build 412 began a leak of 90 MB a day" {
+  recording = parse(Sample.storefront.server().record()).recording
+  runs = find_runs(recording)
+  findings = examine(runs, Stretch { from: 0, to: Int.max_value() }, Outlook {})
+  expect findings.size == 11 and findings.all(finding => finding.verdict == :warming_up)
+
+  compared = compare_runs(runs.map(run => age_run(run, recording)), none, recording.totals)
+  expect conclude(compared) == :worse(8, 8, 10) and compared[8].run.note == "build 412"
+  expect compared[8..].all(run => run.overlap?.per_day.is_near(90.0, 25.0) == true)
+
+  // The weekend is too quiet to clear its runs.
+  expect compared[1..8].map(run => run.outcome)
+    == List.filled_by(7, i => if i is 4 | 5 { Outcome.traffic_differs } else { :no_change })
 }

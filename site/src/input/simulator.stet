@@ -1,4 +1,4 @@
-// Simulates three weeks of a server, and writes them out as the text that someone might paste.
+// Simulates some weeks of a server, and writes them out as the text that someone might paste.
 import random
 import time
 import ./paste { Paste }
@@ -13,15 +13,21 @@ pub data Server {
   seed: Int,
   base: F64,
   tooth: F64,
+  days: Int = 21,
+  // With no traffic, this share of a tooth is allocated between two readings.
+  idle_share: F64 = 0.02,
   warm_up: F64 = 0.0,
   warm_up_half_life: F64 = 0.2,
   leak_per_day: F64 = 0.0,
   leak_per_million_requests: F64 = 0.0,
+  leak_from_day: F64 = 0.0,
   jump: F64 = 0.0,
   jump_day: F64 = 0.0,
   // This much survives each clearing, until every seventh one frees it all.
   survivors: F64 = 0.0,
   restart_days: List<F64> = [],
+  // If there is one, each restart has a note with the next build's number.
+  first_build: Int? = none,
 }
 
 type Process { age: F64 = 0.0, lost: F64 = 0.0, garbage: F64 = 0.0, clearings: Int = 0 }
@@ -30,16 +36,18 @@ pub fn Server.record(self) -> Paste {
   var dice = random.new(@seed)
   var paste = Paste { readings: "time,memory_mb,requests\n" }
   var process = Process {}
-  for tick in 0..=21 * ticks_per_day {
+  for tick in 0..=@days * ticks_per_day {
     at = start + tick * 10 * minute
-    if @restart_days.any(days => tick_of(days) == tick) {
+    if @restart_days.find_where(days => tick_of(days) == tick) is some(i) {
       process = Process {}
-      paste.restarts += "{timestamp(at - 3 * minute)}\n"
+      note = @first_build.map(first => " # build {first + i}") else ""
+      paste.restarts += "{timestamp(at - 3 * minute)}{note}\n"
     }
 
     load = load_on(F64(tick) / F64(ticks_per_day)) * (0.9 + 0.2 * dice.float())
     requests = (14_000.0 * load).round()
     if tick == tick_of(@jump_day) { process.lost += @jump }
+    if tick >= tick_of(@leak_from_day) { process.lost += @leak_in_a_tick(requests) }
     @serve(edit process, requests, luck: dice.float())
     megabytes = @in_use(process) + 2.0 * dice.normal()
     paste.readings += "{timestamp(at)},{megabytes.to_fixed(1)},{requests.to_fixed(0)}\n"
@@ -48,10 +56,13 @@ pub fn Server.record(self) -> Paste {
   paste
 }
 
+fn Server.leak_in_a_tick(self, requests: F64) -> F64 {
+  @leak_per_day / F64(ticks_per_day) + @leak_per_million_requests * requests / 1e6
+}
+
 fn Server.serve(self, edit process: Process, requests: F64, luck: F64) {
   process.age += 1.0 / F64(ticks_per_day)
-  process.lost += @leak_per_day / F64(ticks_per_day) + @leak_per_million_requests * requests / 1e6
-  allocated = @tooth * (0.02 + requests / 1e6)
+  allocated = @tooth * (@idle_share + requests / 1e6)
   process.garbage += allocated
   if process.garbage > @tooth {
     // The clearing came at some moment since the last reading, so there's new garbage already.

@@ -13,11 +13,13 @@ pub view CompareRuns() {
       <h2>"Compare runs"</h2>
       <p>"Each run against a baseline at equal age, so that their warm-ups cancel out."</p>
     </hgroup>
-    <div class="overview">
-      <Summary/>
-      <Overlay/>
-    </div>
+    <Summary/>
+    <Overlay/>
     <ResultsTable runs={baseline.compared}/>
+    <small class="muted">
+      "A gap is how far a trough is above the baseline at the same age. The early and late gaps are "
+      "the medians of the first and last thirds. Up to 3% of the baseline counts as no change."
+    </small>
   </section>
 }
 

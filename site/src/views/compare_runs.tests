@@ -16,11 +16,11 @@ test "the section names the deploy that began a leak, wherever the cursors are" 
   tab = inspect_deploys(five_runs())
   for key in ["end", "home", "pageup"] {
     expect rows(tab) == [
-      "1|Dec 1 00:00||Baseline||",
-      "2|Dec 4 00:00||No change|0 MB|0 MB",
-      "3|Dec 7 00:00||No change|0 MB|0 MB",
-      "4|Dec 10 00:00|build 412|Grows faster By 60 MB a day. Traffic may explain it.|+25 MB|+105 MB",
-      "5|Dec 13 00:00||Grows faster By 60 MB a day. Traffic may explain it.|+25 MB|+105 MB",
+      "Run 1|Dec 1 00:00||Baseline||",
+      "Run 2|Dec 4 00:00||No change|0 MB|0 MB",
+      "Run 3|Dec 7 00:00||No change|0 MB|0 MB",
+      "Run 4|Dec 10 00:00|build 412|Grows faster By 60 MB a day. Traffic may explain it.|+25 MB|+105 MB",
+      "Run 5|Dec 13 00:00||Grows faster By 60 MB a day. Traffic may explain it.|+25 MB|+105 MB",
     ]
     expect summary(tab)[..2] == ["Worse since run 4", "Run 4 began on Dec 10 00:00: build 412"]
     tab.press_in("First cursor", key)
@@ -43,13 +43,13 @@ test "another baseline changes no verdict or forecast, and lapses with the resta
   before = tab.texts(others)
   tab.type("Baseline", "Run 4: build 412")
   expect summary(tab)[0] == "Run 5 is no worse than run 4"
-  expect rows(tab)[2] == "3|Dec 7 00:00||Before the baseline||"
-  expect rows(tab)[4] == "5|Dec 13 00:00||No change|0 MB|0 MB"
+  expect rows(tab)[2] == "Run 3|Dec 7 00:00||Before the baseline||"
+  expect rows(tab)[4] == "Run 5|Dec 13 00:00||No change|0 MB|0 MB"
   expect tab.texts(css(".verdict h2")) == ["A leak"] and tab.texts(others) == before
 
   edit_box(tab, "Restart times", deploys(five_runs()).restarts.lines()[1..].join("\n"))
   expect rows(tab)[..2]
-    == ["1|||Start unknown List the restart that began it.||", "2|Dec 4 00:00||Baseline||"]
+    == ["Run 1|||Start unknown List the restart that began it.||", "Run 2|Dec 4 00:00||Baseline||"]
   expect summary(tab)[0] == "Worse since run 4" and tab.value("Baseline") == "2"
   expect tab.texts(css("[aria-label=Baseline] option"))
     == ["Run 2", "Run 3", "Run 4: build 412", "Run 5"]
@@ -88,8 +88,8 @@ test "a chosen baseline outlasts a new limit or new counts, but not new troughs 
 test "a skipped run says why" {
   tab = inspect_deploys([healthy(count: 100), leaking(5, count: 100), leaking(count: 200)])
   expect rows(tab)[1..] == [
-    "2|Dec 4 00:00||Too little overlap It has 5 of the 6 troughs that it needs at shared ages.||",
-    "3|Dec 7 00:00||Traffic differs It served 4,400 requests, and the baseline 2,200.|+25 MB|+105 MB",
+    "Run 2|Dec 4 00:00||Too little overlap It has 5 of the 6 troughs that it needs at shared ages.||",
+    "Run 3|Dec 7 00:00||Traffic differs It served 4,400 requests, and the baseline 2,200.|+25 MB|+105 MB",
   ]
 }
 
@@ -113,4 +113,13 @@ test "a note is shown as plain text" {
   expect tab.texts(css(".run-note")) == [note, note]
   expect summary(tab)[1] == "Run 2 began on Dec 4 00:00: {note}"
   expect tab.count(css("#compare-runs :is(b, img)")) == 0
+}
+
+test "the section fits a phone, however long a note is" {
+  paste = deploys(five_runs())
+  tab = inspect(paste.readings, restarts: paste.restarts.replace("412", "0123456789".repeat(30)))
+  for width in [340, 800] {
+    tab.resize(width, 700)
+    expect not tab.overflows_horizontally(css("html"))
+  }
 }

@@ -52,9 +52,9 @@ pub view ResultsTable(runs: [Compared]) {
 
 view Cell(row: ResultRow, field: Str) {
   match field {
-    "number" => "{row.number}"
+    "number" => "Run {row.number}"
     "restart" => "{row.restart.map(format.moment) else ""}"
-    "note" => <span class="run-note">{row.note}</span>
+    "note" => if not row.note.is_empty() { <span class="run-note">{row.note}</span> }
     "early" => "{row.early.map(format.change) else ""}"
     "late" => "{row.late.map(format.change) else ""}"
     else => <span class="outcome">
