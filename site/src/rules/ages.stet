@@ -19,6 +19,20 @@ pub data AgedRun {
 }
 
 pub fn age_run(run: Run, recording: Recording) -> AgedRun {
+  claim result.number == run.number
+  claim (result.started_at is none) == recording.restarts.all(at => at > run.readings[0].at)
+  claim if result.started_at is some(began) {
+    recording.restarts.has(began)
+      and began <= run.readings[0].at
+      and every at in recording.restarts { not (began < at <= run.readings[0].at) }
+  }
+
+  claim every counted in result.counted {
+    result.started_at == counted.reading.at - counted.age and any trough in run.troughs {
+      identical(trough.reading, counted.reading) and trough.role is not :stray | :partial
+    }
+  }
+
   start = recording.restarts.filter(at => at <= run.start()).max()
     else return AgedRun { number: run.number, started_at: none }
 

@@ -1,6 +1,6 @@
 // Sets each run against the baseline, and gives it a result.
 import ./ages { AgedRun }
-import ./gaps { Overlap, fewest_gaps, find_gaps, measure }
+import ./gaps { Overlap, fewest_gaps, find_gaps, measure, repeats }
 import ./traffic { Total }
 
 pub table Outcome    | label: Str {
@@ -56,6 +56,8 @@ fn why_not_compared(run: AgedRun, place: Int, baseline: Int?) -> Outcome {
 }
 
 fn compare(run: AgedRun, baseline: AgedRun, totals: [Total]) -> Compared {
+  claim if repeats(run.counted, baseline.counted) { not result.outcome.is_worse() }
+
   gaps = find_gaps(run.counted, baseline.counted)
   overlap = measure(gaps)
     else return Compared { run, outcome: :too_little_overlap, gap_count: gaps.size }

@@ -10,6 +10,8 @@ pub fn mean(values: [F64]) -> F64 {
 }
 
 pub fn median(values: [F64]) -> F64 {
+  claim if values.all(value => value == 0.0) { result == 0.0 }
+
   if values.is_empty() { return 0.0 }
   sorted = values.sorted()
   (sorted[(sorted.size - 1) / 2] + sorted[sorted.size / 2]) / 2.0

@@ -11,8 +11,8 @@ pub fn report(findings: [Finding], traffic_percent: Int) -> Text {
 
 pub fn comparison_report(runs: [Compared]) -> Text {
   found = blame(runs)
-  baseline = runs.first_where(it => it.outcome == :baseline)
-  against = baseline.map(it => " against run {it.run.number}") else ""
+  number = runs.first_where(it => it.outcome == :baseline)?.run.number
+  against = number.map(baseline => " against run {baseline}") else ""
   points = (found.details + found.cautions).map(line => "\n- {line}")
   "Compare runs{against}, with times in UTC\n{found.headline}{points.join("")}"
 }
