@@ -32,6 +32,26 @@ test "a month of readings by the minute, each at a random point of its tooth, sh
   expect tab.count(css("main .alert")) == 0
 }
 
+test "a month of readings by the minute, with a deploy each day, shows which began a leak" {
+  set_time_limit(120s)
+  var dice = random.new(1), text = "", restarts = ""
+  for minute in 0..43_200 {
+    (days, age, at) = (minute / 1440, minute % 1440, time_at(0) + 60 * minute)
+    if age == 0 { restarts += "{at} # build {400 + days}\n" }
+    leaked = if days >= 27 { age / 16 } else { 0 }
+    text += "{at},{500 + min(age, 600) / 2 + leaked + 20 * (age % 15) + dice.below(10)}\n"
+  }
+
+  tab = open_tab("/")
+  tab.click("Paste your data")
+  tab.add_file("month.csv", "text/csv", text.bytes)
+  tab.drop_files("Memory readings", ["month.csv"])
+  tab.paste("Restart times", restarts)
+  tab.click("Inspect")
+  expect tab.texts(css(".summary :is(h3, li)"))
+    == ["Worse since run 28", "Run 28 began on Mar 28 00:00: build 427"]
+}
+
 test "odd but readable data is drawn, and gets no forecast" {
   set_time_limit(120s)
   readings = each(

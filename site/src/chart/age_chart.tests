@@ -86,3 +86,17 @@ test "with no counted trough there's no chart" {
   tab = inspect("2026-03-01,500\n2026-03-03,600", restarts: "2026-03-02")
   expect tab.is_visible("No run with a listed restart has a counted trough to draw.")
 }
+
+test "a lone trough is drawn, whether it's a millisecond old or thousands of years" {
+  set_time_limit(120s)
+  (start, times) = each(
+    ("1772323200000", ["1772323200000", "1772323200001", "1772323200002", "2026-03-03"]),
+    ("1970-01-01", ["9999-12-01", "9999-12-02", "9999-12-03", "9999-12-31"]),
+  )
+
+  readings = "{times[0]},900\n{times[1]},0\n{times[2]},900\n{times[3]},900"
+  tab = inspect(readings, restarts: "{start}\n{times[3]}")
+  tab.press_in("Troughs by age", "end")
+  expect readout(tab).starts_with("0 MB") and tab.count(css("[d*=NaN], [d*=inf]")) == 0
+  expect tab.is_visible("No run could be compared")
+}

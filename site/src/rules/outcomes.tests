@@ -1,4 +1,6 @@
 import ./ages { Counted, age_run }
+import ./findings { Stretch, examine }
+import ./forecasts { Outlook }
 import ./readings { Reading, hour }
 import ./runs { find_runs }
 import ../helpers { Deploy, deploys, healthy, leaking, straight }
@@ -56,8 +58,15 @@ test "a tie with the tolerance isn't broken by rounding" (tenths: u16) {
 
 test "a longer run is compared only at the baseline's ages, between its troughs" {
   longer = Deploy { ..straight(512.5, 10.0, troughs: 17), delay: 1 }
-  run = compared(deploys([straight(510.0, 10.0), longer]))[1]
+  paste = deploys([straight(510.0, 10.0), longer])
+  run = compared(paste)[1]
   expect run.outcome == :no_change and figures(run) == (11, 0.0, 0.0, 0.0)
+
+  // No change is no all-clear, and both keep their leak.
+  runs = find_runs(parse(paste).recording)
+  for finding in examine(runs, Stretch { from: 0, to: Int.max_value() }, Outlook {}) {
+    expect finding.verdict == :rising and finding.floor?.per_day().round_to(6) == 60.0
+  }
 }
 
 test "it takes six gaps" {
