@@ -4,14 +4,15 @@ A server's memory climbs and drops all day, and that hides slow leaks. This page
 after each clearing, fits a floor under each run of the process, and tells a steady leak from a
 warm-up or a one-time jump. Between two cursors, it says whether the growth follows time or traffic,
 and when the limit would be reached. If the floor plainly changes pace, all of that is about what it
-has done since, and the page says from when.
+has done since, and the page says from when. It also compares runs at equal age, to find the deploy
+that began a leak.
 
 It runs in the browser, with no server. It's written in Stet, whose pages are experimental, and it
 has only been tried in Chromium.
 
 ## Using it
 
-Run `stet run --watch`, and open the address that it prints. The page opens on one of six simulated
+Run `stet run --watch`, and open the address that it prints. The page opens on one of seven simulated
 samples.
 
 - **Drag a cursor,** sweep out a stretch, or click a run. The arrow keys move a focused cursor from
@@ -48,7 +49,9 @@ text that isn't a time or the heading has to be mended, in saved data too.
 
 With daily deploys, warm-up hides a leak. So with two runs or more, "Compare runs" sets each run
 against a baseline at equal age, and says which restart made things worse. It ignores the cursors,
-changes no trough, floor, verdict or forecast, and makes no forecast.
+changes no trough, floor, verdict or forecast, and makes no forecast. The Storefront sample shows
+it. In its chart, point at a trough to see its time and size, or use the arrow keys: left and right
+go along a run, and up and down between runs.
 
 - **A trough's age** is the time since the last restart at or before it. A run with no such restart
   is "Start unknown".
@@ -78,13 +81,48 @@ Where counts don't cover both runs, a worse result cautions that traffic may exp
 The summary skips runs with the first two results. If the last run that remains isn't worse, it says
 so, which never means that there's no leak. Otherwise it names the first of that unbroken row of
 worse runs, along with any skipped runs just before it. A row of one cautions that it may be chance.
+The copied findings end with the summary.
+
+### Its limits
+
+- **Memory that moves with load** can pass for a worse deploy, or hide one. Requests are only added
+  up, so the check misses traffic that's within 1.5 times, that comes at other ages, or that's of a
+  costlier kind. Runs that begin at other times of the day or week are the most at risk. The Checkout
+  sample shows this: its runs have the same leak for each request, but the baseline had a quiet
+  weekend, so run 3 "Grows faster".
+- **A leak that the baseline has too** is "No change". So is one that adds under 3% in the shared
+  ages, or that begins after them. Nothing after a jump is compared.
+- **The tolerance ignores noise.** With six gaps, a third is two troughs, so a noisy floor can be
+  worse by chance. A baseline with few troughs in a steep warm-up has lines that cut under the
+  curve, which raises the early gap.
+- **Worse needn't be a leak.** A larger cache grows faster or sits higher too. Every run is set
+  against the one baseline, so to look for a second bad deploy, choose a later one.
+- **A restart that's missing or listed at the wrong time** shifts the ages.
+
+### What the ticket left open
+
+- A warm-up's label can hide a stray, a partial clearing or a jump. They're still treated as such
+  here, so fewer troughs may be counted than the main chart suggests. A step in a run's first
+  twentieth is warm-up, and no jump.
+- Counts don't cover a run that has none between its restart and the next, though there are some on
+  both sides of it.
+- A run before the baseline is "Before the baseline", and isn't compared. If no run can be the
+  baseline, those with a known start are "No baseline".
+- A skipped run doesn't break a row of worse runs, or count toward its length.
+- If several restarts have no readings between them, the run has the time and note of the last. A
+  summary that blames it cautions that an earlier one may be the cause.
+- Your baseline lapses with any change to the box of readings or of restarts, even to a note, and
+  with the unit. It outlasts a change to the limit or to the box of request counts.
+- In a column of notes, a # after the start of a note is part of it, as in "fix #12". Several such
+  columns are joined with commas.
 
 ## The rules, and how they're checked
 
 These are **proved** for any pasted text and any cursors. The main claims are in
-[input/promises.stet](site/src/input/promises.stet) and
-[rules/promises.stet](site/src/rules/promises.stet), and the rest stand beside their functions. None
-of them covers a call that panics.
+[input/promises.stet](site/src/input/promises.stet),
+[rules/promises.stet](site/src/rules/promises.stet) and
+[rules/comparison_promises.stet](site/src/rules/comparison_promises.stet), and the rest stand beside
+their functions. None of them covers a call that panics.
 
 1. **No trend is fitted across a restart.** Once the notes are taken out of the restart box, no time
    that's read there falls between two troughs of a floor. Any other text that's left makes the data
@@ -117,6 +155,14 @@ of them covers a call that panics.
    changed, it has the last unit, kind of count and smallest clearing only if they were chosen under
    the same first reading, or with the box empty. Otherwise all three are guessed. If the saved data
    changes and begins differently, whichever readings the draft then shows bring their own choices.
+9. **Runs are compared only at ages that both reached.** Ages are from the last restart at or before
+   a run's first reading, and each counted trough is one of that run's own. The baseline is the
+   chosen run if that can be one, and otherwise the earliest that can. A later run is judged just if
+   six of its counted troughs are within the baseline's ages. One that repeats the baseline's, for
+   a longer or shorter time, is never worse, given that the baseline's are in order of age.
+10. **One restart is named as the start only if the run just before it is the baseline, or was
+    compared and wasn't worse.** The summary goes by the last run that wasn't skipped. It names the
+    first of the unbroken row of worse runs, and just the skipped runs before it.
 
 The proofs stop at these jobs, which are **only tested**:
 
@@ -132,6 +178,10 @@ The proofs stop at these jobs, which are **only tested**:
 - Telling warm-up, jumps and a rise that has stopped from a leak, and choosing time or traffic.
 - Saving, and following what another tab saves. Finding the first reading's line, how long its
   choices wait while it's retyped, and which of two tabs' choices wins for the same readings.
+- Which troughs are counted, the size of a gap, and which result a judged run gets. A test sets the
+  gaps and results against a plain model. So rule 9 would hold if no run were ever found worse.
+- The check on traffic, reading a restart's note, when a chosen baseline lapses, and that comparing
+  leaves the rest of the page as it was.
 - When the peaks reach the limit, and all that the page passes to the rules, draws and says.
 
 These five rules are only tested too, on generated runs, and they hold within the limits under
@@ -225,10 +275,10 @@ raises many more.
 
 | In site/src | |
 |-|-|
-| rules/ | Runs, troughs, floors and forecasts, with their claims. It has no vars or views. |
+| rules/ | Runs, troughs, floors, forecasts and comparisons, with their claims. It has no vars or views. |
 | input/ | Reads pasted text, and simulates the samples. |
 | words/ | Puts findings into sentences. |
-| state/ | The open data, the cursors and the rules of the dialog's draft. |
+| state/ | The open data, the cursors, the baseline and the rules of the dialog's draft. |
 | chart/, views/ | The parts of the page. |
 
 The page uses Stet's look, data table, dialog, menus, tabs, range slider, toasts, tooltips, uploads
@@ -237,4 +287,5 @@ and icons. It leaves these parts:
 - **zoomable** scales a whole picture, and this chart zooms only time and redraws its axes.
 - **code_view** is for code, and a plain text box is enough for many thousands of rows of numbers.
 - **panes** would add a divider to a page that scrolls, and whose one panel needs no resizing.
-- **shortcuts** is for commands, and the keys here only move a cursor or undo its drag.
+- **shortcuts** is for commands, and the keys here only move about a chart or undo a drag.
+- **combobox** is for picking by typing, and a plain select is enough for a few dozen runs in order.
