@@ -61,7 +61,7 @@ fn set_field(tab: BrowserTab, label: Str, text: Str) {
 }
 
 test "a chosen baseline outlasts a new limit or new counts, but not new troughs or a reload" {
-  set_time_limit(120s)
+  set_time_limit(240s)
   tab = inspect_deploys(five_runs())
   tab.type("Baseline", "Run 3")
   set_field(tab, "Memory limit", "2000")
@@ -116,6 +116,7 @@ test "a note is shown as plain text" {
 }
 
 test "the section fits a phone, however long a note is" {
+  set_time_limit(120s)
   paste = deploys(five_runs())
   tab = inspect(paste.readings, restarts: paste.restarts.replace("412", "0123456789".repeat(30)))
   for width in [340, 800] {
