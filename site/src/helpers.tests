@@ -76,10 +76,15 @@ pub fn cursor_times(tab: BrowserTab) -> Text {
   times.join(" to ")
 }
 
-// Writes a sawtooth with a trough every four hours from midnight UTC on December 1, 2026.
-pub fn december(troughs: [F64], tooth: F64 = 200.0, ending: Str = "") -> Text {
+// Writes a sawtooth with a trough every so many hours from midnight UTC on December 1, 2026.
+pub fn december(troughs: [F64], tooth: F64 = 200.0, ending: Str = "", hours: Int = 4) -> Text {
   sizes = troughs.flat_map(trough => [trough + tooth, trough]) + [(troughs.last() else 0.0) + tooth]
-  List.filled_by(sizes.size, i => "{1_796_083_200 + 7200 * (i + 1)},{sizes[i]}{ending}\n").join("")
+  List.filled_by(sizes.size, i => "{1_796_083_200 + 1800 * hours * (i + 1)},{sizes[i]}{ending}\n").join("")
+}
+
+// These hourly troughs climb for eight hours, and then stay near 695 MB.
+pub fn noisy_warm_up() -> List<F64> {
+  [550.0, 595.0, 615.0, 655.0, 640.0, 690.0, 675.0, 710.0, 685.0, 690.0, 695.0, 700.0, 695.0, 695.0]
 }
 
 // One run of a server that's deployed every three days. Its trough k is at an age of 4k hours,

@@ -1,3 +1,5 @@
+import ../helpers as pasted { december, noisy_warm_up }
+import ../input/paste { Paste, parse }
 import ../rules/findings { Stretch, examine }
 import ../rules/forecasts { Outlook }
 import ../rules/helpers { bent, ramp, with_noise }
@@ -242,4 +244,28 @@ test "a deep clearing isn't overdue while the wait is under twice the longest be
   finding = finding_for([6, 6, 18, 6, 6, 6, 6, 16].flat_map(count => ramp(count, 500.0, 20.0)))
   expect gist(finding) == "The floor is level | 0 MB a day | No forecast"
   expect finding.floor?.final_height() == 500.0
+}
+
+// Trough k is k hours after midnight UTC on December 1, 2026, and `until` is one of them.
+fn hourly(
+  heights: [F64],
+  restarts: Str = "2026-12-01 00:00",
+  until: Int = 999,
+  limit: F64? = 2048.0,
+) -> Finding {
+  recording = parse(Paste { readings: december(heights, hours: 1), restarts }).recording
+  stretch = Stretch { from: 0, to: time_of(0) + until * hour }
+  examine(find_runs(recording), stretch, Outlook { limit })[0]
+}
+
+test "a noisy warm-up that has stopped in a run's first day gets no forecast" {
+  expect gist(hourly(noisy_warm_up()))
+    == "Still warming up | +227 MB a day | Can't tell | No forecast"
+}
+
+test "nor does the last of a warm-up, after a change of pace" {
+  finding =
+    hourly([565.0, 590.0, 610.0, 660.0, 675.0, 690.0, 685.0, 685.0, 700.0, 695.0, 695.0, 700.0])
+  expect summary.measured_since(finding) == "Measured since Dec 1 05:00, when the pace changed."
+  expect gist(finding) == "Still warming up | +70 MB a day | Can't tell | No forecast"
 }
