@@ -1,0 +1,110 @@
+import ./findings { Finding, Stretch, examine }
+import ./floors { Floor }
+import ./forecasts { Outlook }
+import ./readings { Reading, day, minute }
+import ./runs { Recording, find_runs }
+import ./statistics { mean }
+import ./traffic { Total }
+import ../input/paste { parse }
+import ../input/simulator { Server }
+
+// Each step gives the minutes since the last trough, and the megabytes gained since then.
+type Wait = Int where 20 <= it <= 70
+type Gain = Int where -5 <= it <= 40
+type Steps = List<(Wait, Gain)> where 8 <= it.size <= 20
+
+// A jump of 300 MB comes before the trough at `jump`, if there's one there. With counts, the
+// requests are in step with the gains, so the floor follows traffic.
+type Place = Int where 3 <= it <= 20
+type Climb { steps: Steps, jump: Place, has_counts: Bool }
+
+// The last trough is at noon on January 10, 1970, and the restart is `age` before it.
+fn Climb.finding(self, age: Int) -> Finding {
+  end = 9 * day + 720 * minute
+  var recording = Recording { restarts: [end - age] }
+  var at = end - minute * @steps.sum(step => Int(step.0)), height = 500.0, requests = 0.0
+  for i, (wait, gain) in @steps {
+    at += wait * minute
+    height += F64(gain) + (if i == @jump { 300.0 } else { 0.0 })
+    requests += F64(1000 * max(0, gain))
+    recording.readings.push(Reading { at: at - 10 * minute, megabytes: height + 1000.0 })
+    recording.readings.push(Reading { at, megabytes: height })
+    if @has_counts { recording.totals.push(Total { at, requests }) }
+  }
+
+  recording.readings.push(Reading { at: end + 10 * minute, megabytes: height + 1000.0 })
+  examine(find_runs(recording), Stretch { from: 0, to: 99 * day }, Outlook { limit: 9000.0 })[0]
+}
+
+// Gives the slopes of the earlier and later halves, with each level moved to start at zero.
+fn model_slopes(floor: Floor) -> (F64, F64) {
+  points = floor.troughs.map(trough => {
+    level = floor.troughs.filter(other => other.level == trough.level)
+    start =
+      mean(level.map(it => it.megabytes() - floor.by_time.slope * it.days_since(floor.first())))
+    (trough.days_since(floor.first()), trough.megabytes() - start)
+  })
+
+  half = points.size / 2
+  (model_slope(points[..points.size - half]), model_slope(points[half..]))
+}
+
+// A least-squares slope is the average of the slopes between all pairs of points, each weighted by
+// the square of the time between them.
+fn model_slope(points: [(F64, F64)]) -> F64 {
+  points.sum(a => points.sum(b => (b.0 - a.0) * (b.1 - a.1)))
+    / points.sum(a => points.sum(b => (b.0 - a.0) * (b.0 - a.0)))
+}
+
+test "a young floor is judged as an old one is, but is no leak if its pace has halved" (
+  climb: Climb,
+) {
+  (young, aged) = (climb.finding(day - 1), climb.finding(each(day, 9 * day)))
+  expect young.troughs == aged.troughs and young.floor == aged.floor
+  if aged.verdict == :rising and aged.floor is some(floor) {
+    (earlier, later) = model_slopes(floor)
+    if (later - earlier / 2.0).round_to(6) < 0.0 {
+      expect young.verdict == :warming_up and young.forecast is none
+      return
+    }
+  }
+
+  expect young.verdict == aged.verdict and young.forecast == aged.forecast
+}
+
+test "an even climb keeps its leak and its date, however young it is" (
+  waits: List<Wait>,
+  jump: Place,
+  has_counts: Bool,
+) {
+  // It gains half a megabyte a minute.
+  steps: Steps =
+    (List.filled(8, Wait(60)) + waits).first_items(20).map(wait => (wait / 2 * 2, wait / 2))
+  climb = Climb { steps, jump, has_counts }
+  finding = climb.finding(minute * steps.sum(step => Int(step.0)))
+  expect finding.verdict == :rising and finding.forecast == climb.finding(9 * day).forecast
+}
+
+// Counts the forecasts in a hundred runs, at two deploys a day.
+fn count_forecasts(warm_up: F64, leak_per_day: F64) -> Int {
+  server = Server {
+    seed: 1,
+    base: 500.0,
+    tooth: 200.0,
+    days: 50,
+    idle_share: 0.15,
+    warm_up,
+    warm_up_half_life: 0.1,
+    leak_per_day,
+    restart_days: List.filled_by(100, i => F64(i) / 2.0),
+  }
+
+  runs = find_runs(parse(server.record()).recording)
+  examine(runs, Stretch { from: 0, to: Int.max_value() }, Outlook { limit: 2048.0 })
+    .count(finding => finding.forecast is not none)
+}
+
+test "at two deploys a day, a warm-up is told from a leak" {
+  expect count_forecasts(warm_up: 200.0, leak_per_day: 0.0) <= 2
+  expect count_forecasts(warm_up: 0.0, leak_per_day: 1000.0) == 100
+}
