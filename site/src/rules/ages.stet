@@ -19,22 +19,14 @@ pub data AgedRun {
 }
 
 pub fn age_run(run: Run, recording: Recording) -> AgedRun {
-  claim result.number == run.number
-  claim (result.started_at is none) == recording.restarts.all(at => at > run.readings[0].at)
-  claim if result.started_at is some(began) {
-    recording.restarts.has(began)
-      and began <= run.readings[0].at
-      and every at in recording.restarts { not (began < at <= run.readings[0].at) }
-  }
-
+  claim result.number == run.number and result.started_at == run.started_at
   claim every counted in result.counted {
     result.started_at == counted.reading.at - counted.age and any trough in run.troughs {
       identical(trough.reading, counted.reading) and trough.role is not :stray | :partial
     }
   }
 
-  start = recording.restarts.filter(at => at <= run.start()).max()
-    else return AgedRun { number: run.number, started_at: none }
+  start = run.started_at else return AgedRun { number: run.number, started_at: none }
 
   next_count = recording.totals.get(recording.totals.partition_point(total => total.at < start))
   AgedRun {

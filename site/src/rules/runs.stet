@@ -28,6 +28,8 @@ pub data Run {
   // A fall of this size counts as a clearing. It was either chosen or guessed.
   smallest_clearing: F64,
   troughs: List<Trough>,
+  // This is the last restart at or before the run's first reading, if one is listed.
+  started_at: Instant?,
   // This is the first restart after the run's readings, if there has been one.
   restarted_at: Instant?,
 } where readings.size > 0
@@ -75,10 +77,17 @@ pub spec fn mark_none_twice(troughs: [Trough], readings: [Reading]) -> Bool {
     or every i in 1..troughs.size { troughs[i - 1].reading.at < troughs[i].reading.at }
 }
 
+pub spec fn starts_at_its_restart(run: Run, restarts: [Instant]) -> Bool {
+  first = run.readings[0].at
+  began = run.started_at else return every at in restarts { at > first }
+  restarts.has(began) and began <= first and every at in restarts { not (began < at <= first) }
+}
+
 // If `smallest_clearing` is none, it's guessed for each run.
 pub fn find_runs(recording: Recording, smallest_clearing: F64? = none) -> List<Run> {
   claim every run in result { are_all_readings(run.troughs, recording.readings) }
   claim every run in result { span_no_restart(run.troughs, recording.restarts) }
+  claim every run in result { starts_at_its_restart(run, recording.restarts) }
   claim identical(result.flat_map(run => run.readings), recording.readings)
   claim every i in 1..result.size {
     not is_same_process(result[i - 1].readings[0], result[i].readings[0], recording.restarts)
@@ -101,8 +110,16 @@ pub fn find_runs(recording: Recording, smallest_clearing: F64? = none) -> List<R
   for i, readings in split_at_restarts(recording.readings, recording.restarts) {
     smallest = smallest_clearing else guess_smallest_clearing(readings)
     troughs = with_roles(find_troughs(readings, recording.totals, smallest))
+    started_at = recording.restarts.filter(at => at <= readings[0].at).max()
     restarted_at = recording.restarts.filter(at => at > readings[0].at).min()
-    runs.push(Run { number: i + 1, readings, smallest_clearing: smallest, troughs, restarted_at })
+    runs.push(Run {
+      number: i + 1,
+      readings,
+      smallest_clearing: smallest,
+      troughs,
+      started_at,
+      restarted_at,
+    })
   }
 
   runs
