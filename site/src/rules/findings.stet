@@ -6,6 +6,7 @@ import ./readings { Instant }
 import ./runs { Run }
 import ./troughs { Trough, since, steady_ones }
 import ./verdicts { Verdict, clearly_rises, has_clear_slope, judge_stretch }
+import ./young_floors { age_if_young, slows_by_half }
 
 // Both ends are included.
 pub data Stretch { from: Int, to: Int }
@@ -87,7 +88,12 @@ pub fn examine_run(run: Run, stretch: Stretch, outlook: Outlook) -> Finding {
   bends = find_bends(steady)
   bend = bends.last()
   floor = fit_floor(since(steady, bend?.at))
-  verdict = judge_stretch(troughs, bends, floor, run.troughs)
+  young_age = if floor is some(fitted) { age_if_young(fitted, run) } else { none }
+  var verdict = judge_stretch(troughs, bends, floor, run.troughs)
+  if verdict == :rising and young_age is not none and floor is some(fitted) and slows_by_half(fitted) {
+    verdict = :warming_up
+  }
+
   var forecast: Forecast? = none
   if verdict == :rising and floor is some(fitted) and outlook.limit is some(limit) {
     forecast = project(fitted, limit, outlook.traffic)

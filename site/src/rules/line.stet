@@ -80,6 +80,20 @@ pub fn Line.is_clearly_closer(self, other: Line) -> Bool {
   ratio >= 1.15 and evidence > errors_to_be_sure(@spare_points).powi(2)
 }
 
+// Moves each level of the points that this line was fitted to, so that the line runs straight from
+// zero.
+pub fn Line.without_steps(self, points: [Point]) -> List<Point> {
+  List.filled_by(points.size, i => {
+    Point { x: points[i].x, y: @slope * points[i].x + points[i].y - @heights[i] }
+  })
+}
+
+// This is the least-squares slope of points on one level, however close together they are.
+pub fn slope_of(points: [Point]) -> F64 {
+  centered = center(points)
+  centered.sum(point => point.x * point.y) / centered.sum(point => point.x * point.x)
+}
+
 fn count_levels(points: [Point]) -> Int { points.chunks_by(point => point.level).size }
 
 fn center_each_level(points: [Point]) -> List<Point> {

@@ -94,7 +94,7 @@ view Plot(
 // Gives where each trough is drawn, and where the line passes it.
 fn place(points: [Point], fit: Line) -> (List<Spot>, List<Spot>) {
   on_line = points.map(point => fit.slope * point.x)
-  actual = List.filled_by(points.size, i => on_line[i] + points[i].y - fit.heights[i])
+  actual = fit.without_steps(points).map(point => point.y)
   all = on_line + actual
   across = Scale { low: 0.0, high: points[points.size - 1].x, start: 0.0, end: 600.0 }
 

@@ -1,5 +1,7 @@
 import test_tabs { css }
-import ../helpers { december, inspect, late_leak, ramp, sawtooth, time_at, traffic_leak }
+import ../helpers {
+  december, inspect, late_leak, noisy_warm_up, ramp, sawtooth, time_at, traffic_leak,
+}
 import ../rules/helpers as shapes { bent }
 
 with test_tabs
@@ -144,4 +146,17 @@ test "a run's verdict is marked wherever it's listed without that caution" {
   expect tab.texts(css("td:has(.unsure)")) == ["It grew, and has leveled off"]
   tab.click("Run 1: Leveled off")
   expect tab.count(css(".caution")) == 1
+}
+
+test "a young floor whose pace has halved is warming up, in the panel and the table" {
+  readings = december(noisy_warm_up(), hours: 1)
+  tab = inspect(readings, restarts: "2026-12-01 00:00", limit: "2048")
+  expect tab.texts(css(".verdict h2")) == ["Still warming up"]
+  expect tab.texts(css(".value")) == ["+227 MB a day", "Can't tell", "No forecast"]
+
+  // The chart draws the whole run's floor, and the one between the cursors.
+  expect tab.count(css("#chart .floor")) == 2
+  expect tab.count(css("#chart .forecast, .caution, .unsure, .leak, .danger")) == 0
+  expect tab.texts(css("tbody tr > *"))[4..].join(" | ")
+    == "+123 MB | 0 MB | +227 MB | Still warming up"
 }

@@ -269,3 +269,22 @@ test "nor does the last of a warm-up, after a change of pace" {
   expect summary.measured_since(finding) == "Measured since Dec 1 05:00, when the pace changed."
   expect gist(finding) == "Still warming up | +70 MB a day | Can't tell | No forecast"
 }
+
+test "a young floor at exactly half its pace is still a leak" {
+  heights: List<F64> = [500.0, 530.0, 540.0, 555.0, 570.0]
+  expect gist(hourly(heights + [575.0])) == "A leak | +350 MB a day | Can't tell | Dec 5, 2026"
+  expect gist(hourly(heights + [574.0]))
+    == "Still warming up | +346 MB a day | Can't tell | No forecast"
+}
+
+test "rounding doesn't break that tie" (tenths: u16, scale: u8) {
+  gains = [0.0, 30.0, 40.0, 55.0, 70.0, 75.0]
+  heights = gains.map(gain => ((F64(tenths) + gain * F64(Int(scale) + 5)) / 10.0).round_to(1))
+  expect hourly(heights).verdict == :rising
+}
+
+test "a young floor's halves are fitted with its jumps taken out" {
+  finding = hourly(ramp(6, 510.0, 10.0) + ramp(14, 870.0, 10.0))
+  expect gist(finding) == "A leak | +240 MB a day | Can't tell | Dec 6, 2026"
+  expect finding.jumps().map(jump => jump.megabytes.round_to(6)) == [300.0]
+}
