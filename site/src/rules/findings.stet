@@ -24,6 +24,8 @@ pub type Finding {
   // This is the last change of pace in the stretch. The floor is fitted from there on.
   pub readonly bend: Bend?,
   pub readonly floor: Floor?,
+  // This is the age of the floor's last trough in milliseconds, if that's under a day.
+  pub readonly young_age: Int?,
   pub readonly verdict: Verdict,
   pub readonly forecast: Forecast?,
 }
@@ -106,6 +108,7 @@ pub fn examine_run(run: Run, stretch: Stretch, outlook: Outlook) -> Finding {
     troughs,
     bend,
     floor,
+    young_age,
     verdict,
     forecast,
   }

@@ -1,6 +1,6 @@
 import ./findings { Finding, Stretch, examine }
 import ./forecasts { Outlook }
-import ./readings { Reading, minute }
+import ./readings { Instant, Reading, minute }
 import ./runs { Recording, find_runs }
 import ./statistics { mean }
 import ./traffic { Total }
@@ -17,11 +17,12 @@ type Steps = List<(Wait, Gain)> where 8 <= it.size <= 20
 type Place = Int where 3 <= it <= 20
 type Climb { steps: Steps, jump: Place, has_counts: Bool }
 
-// The last trough is at noon on January 10, 1970, and the restart is `age` before it.
-fn Climb.finding(self, age: Int) -> Finding {
-  end = 9 * day + 720 * minute
-  var recording = Recording { restarts: [end - age] }
-  var at = end - minute * @steps.sum(step => Int(step.0)), height = 500.0, requests = 0.0
+const start = 9 * day
+
+// The steps begin at `start`, and take under a day.
+fn Climb.finding(self, restart: Instant) -> Finding {
+  var recording = Recording { restarts: [restart] }
+  var at = start, height = 500.0, requests = 0.0
   for i, (wait, gain) in @steps {
     at += wait * minute
     height += F64(gain) + (if i == @jump { 300.0 } else { 0.0 })
@@ -31,7 +32,7 @@ fn Climb.finding(self, age: Int) -> Finding {
     if @has_counts { recording.totals.push(Total { at, requests }) }
   }
 
-  recording.readings.push(Reading { at: end + 10 * minute, megabytes: height + 1000.0 })
+  recording.readings.push(Reading { at: at + 10 * minute, megabytes: height + 1000.0 })
   examine(find_runs(recording), Stretch { from: 0, to: 99 * day }, Outlook { limit: 9000.0 })[0]
 }
 
@@ -39,9 +40,9 @@ fn Climb.finding(self, age: Int) -> Finding {
 fn has_halved(floor: Floor) -> Bool {
   points = floor.troughs.map(trough => {
     level = floor.troughs.filter(other => other.level == trough.level)
-    start =
+    offset =
       mean(level.map(it => it.megabytes() - floor.by_time.slope * it.days_since(floor.first())))
-    (trough.days_since(floor.first()), trough.megabytes() - start)
+    (trough.days_since(floor.first()), trough.megabytes() - offset)
   })
 
   half = points.size / 2
@@ -59,8 +60,10 @@ fn model_slope(points: [(F64, F64)]) -> F64 {
 test "a young floor is judged as an old one is, but is no leak if its pace has halved" (
   climb: Climb,
 ) {
-  (young, aged) = (climb.finding(day - 1), climb.finding(each(day, 9 * day)))
+  fitted_until = climb.finding(0).floor?.last().reading.at else start
+  (young, aged) = (climb.finding(fitted_until - day + 1), climb.finding(each(fitted_until - day, 0)))
   expect young.troughs == aged.troughs and young.floor == aged.floor
+  expect young.young_age == young.floor.map(_ => day - 1) and aged.young_age is none
   if aged.verdict == :rising and aged.floor is some(floor) and has_halved(floor) {
     expect young.verdict == :warming_up and young.forecast is none
   } else {
@@ -77,8 +80,8 @@ test "an even climb keeps its leak and its date, however young it is" (
   steps: Steps =
     (List.filled(8, Wait(60)) + waits).first_items(20).map(wait => (wait / 2 * 2, wait / 2))
   climb = Climb { steps, jump, has_counts }
-  finding = climb.finding(minute * steps.sum(step => Int(step.0)))
-  expect finding.verdict == :rising and finding.forecast == climb.finding(9 * day).forecast
+  finding = climb.finding(start)
+  expect finding.verdict == :rising and finding.forecast == climb.finding(0).forecast
 }
 
 // Gives those of a hundred runs that get a forecast, at two deploys a day.
@@ -103,6 +106,7 @@ fn leaks_among(warm_up: F64, leak_per_day: F64) -> List<Finding> {
 test "at two deploys a day, a warm-up only passes for a leak if noise hides its slowing" {
   false_alarms = leaks_among(warm_up: 200.0, leak_per_day: 0.0)
   expect false_alarms.size == 9
+  expect false_alarms.all(finding => finding.young_age is not none)
   expect false_alarms.all(finding => finding.floor is some(floor) and not has_halved(floor))
   expect leaks_among(warm_up: 0.0, leak_per_day: 1000.0).size == 100
 }

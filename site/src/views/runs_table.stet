@@ -32,7 +32,7 @@ fn row_for(finding: Finding) -> RunRow {
     troughs: finding.troughs.size,
     verdict: summary.headline(finding),
     is_leaking: finding.verdict == :rising,
-    is_unsure: summary.spell_caution(finding) is not none,
+    is_unsure: summary.is_unsure(finding),
     slope: finding.floor.map(floor => floor.per_day()),
     warm_up: growth.warm_up,
     jumps: growth.jumps,

@@ -88,7 +88,7 @@ view EachRun() {
   <p class="note">"The cursors span {cursors.findings.size} runs, and each is fitted by itself."</p>
   <div class="each-run">
     for finding in cursors.findings key finding.run_number {
-      tip = summary.spell_caution(finding).map(_ => unsure_tip)
+      tip = if summary.is_unsure(finding) { some(unsure_tip) } else { none }
       <button class="small" data-tip={tip} on.click={cursors.select(finding.stretch)}>
         "Run {finding.run_number}: {finding.verdict.label}"
         if tip is not none { <Unsure aria-hidden="true"/> }
@@ -99,7 +99,8 @@ view EachRun() {
 
 const unsure_tip = "It's too soon to be sure. Select the run to see why."
 
-// Where a verdict is only listed, this stands in for its caution about a quiet or busy spell.
+// Where a verdict is only listed, this stands in for its caution about a young run, or a quiet
+// or busy spell.
 pub view Unsure(...span) {
   <span class="unsure" role="img" aria-label={unsure_tip} data-tip={unsure_tip} ...>
     <Icon name={icons.triangle_alert}/>

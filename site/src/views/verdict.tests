@@ -160,3 +160,19 @@ test "a young floor whose pace has halved is warming up, in the panel and the ta
   expect tab.texts(css("tbody tr > *"))[4..].join(" | ")
     == "+123 MB | 0 MB | +227 MB | Still warming up"
 }
+
+test "a young leak's caution is shown and copied, and is a sign in both lists of runs" {
+  set_time_limit(120s)
+  caution = "It's early. The last fitted trough is only 12 hours into this run, which may still be warming up."
+  readings = december(shapes.ramp(12, 510.0, 10.0) + shapes.ramp(25, 510.0, 10.0), hours: 1)
+  tab = inspect(readings, restarts: "2026-12-01 00:00\n2026-12-01 12:45", limit: "2048")
+  tab.press_in("First cursor", "home")
+  expect tab.texts(css(".each-run button")) == ["Run 1: Rising", "Run 2: Rising"]
+  expect tab.texts(css(".each-run button:has(.unsure)")) == ["Run 1: Rising"]
+  expect tab.texts(css("tr:has(.unsure) .link")) == ["Run 1"]
+  expect not tab.is_visible(caution)
+  tab.click("Copy the findings")
+  expect tab.copied()?.lines().count(line => line == "- {caution}") == 1
+  tab.click("Run 1: Rising")
+  expect tab.texts(css(".verdict h2")) == ["A leak"] and tab.texts(css(".caution"))[0] == caution
+}

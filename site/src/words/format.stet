@@ -68,6 +68,16 @@ pub fn duration(days: F64) -> Text {
 
 pub fn span(milliseconds: Int) -> Text { duration(F64(milliseconds) / F64(day)) }
 
+// This rounds down, so that a span of under a day never reads as 24 hours.
+pub fn short_span(milliseconds: Int) -> Text {
+  if milliseconds >= hour {
+    return amount_of(F64(10 * milliseconds / hour) / 10.0, "hour")
+  }
+
+  if milliseconds >= minute { return amount_of(F64(milliseconds / minute), "minute") }
+  amount_of(F64(milliseconds) / 1000.0, "second")
+}
+
 // Unlike a span, this isn't rounded to one unit, so it tells the ticks of an axis apart.
 pub fn age(milliseconds: Int) -> Text {
   counts = [milliseconds / day, milliseconds % day / hour, milliseconds % hour / minute]

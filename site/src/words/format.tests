@@ -29,3 +29,8 @@ test "an age is given to the minute" {
   expect [0, 15 * minute, 75 * minute, 36 * hour, 14 * day].map(age)
     == ["0", "15m", "1h 15m", "1d 12h", "14d"]
 }
+
+test "a short span is rounded down" {
+  expect [1500, minute, hour - 1, hour, 690 * minute, 23 * hour, day - 1].map(short_span)
+    == ["1.5 seconds", "1 minute", "59 minutes", "1 hour", "11.5 hours", "23 hours", "23.9 hours"]
+}

@@ -270,9 +270,58 @@ test "nor does the last of a warm-up, after a change of pace" {
   expect gist(finding) == "Still warming up | +70 MB a day | Can't tell | No forecast"
 }
 
+// Gives what the copied findings say of its being early.
+fn early(finding: Finding) -> List<Text> {
+  lines = report([finding], 100).lines().filter(line => line.contains("may still be warming up"))
+  lines.map(line => Text(line))
+}
+
+fn early_at(age: Str) -> Text {
+  "- It's early. The last fitted trough is only {age} into this run, which may still be warming up."
+}
+
+test "a leak has a caution until its last fitted trough is 24 hours old" {
+  (young, aged) = (hourly(ramp(23, 510.0, 10.0)), hourly(ramp(24, 510.0, 10.0)))
+  expect gist(young) == "A leak | +240 MB a day | Can't tell | Dec 7, 2026"
+  expect gist(aged) == gist(young)
+  expect early(young) == [early_at("23 hours")] and early(aged).is_empty()
+
+  // A stray isn't fitted, so it doesn't make the floor older.
+  expect early(hourly(ramp(23, 510.0, 10.0) + [1200.0])) == [early_at("23 hours")]
+}
+
+test "an old run's floor is young if the second cursor is in its first day" {
+  (whole, part) = (hourly(ramp(48, 510.0, 10.0)), hourly(ramp(48, 510.0, 10.0), until: 12))
+  expect gist(whole) == "A leak | +240 MB a day | Can't tell | Dec 7, 2026"
+  expect gist(part) == gist(whole)
+  expect early(whole).is_empty() and early(part) == [early_at("12 hours")]
+}
+
+test "the age is from the last restart before the run, or else from its first reading" {
+  heights = ramp(12, 510.0, 10.0)
+  expect early(hourly(heights, restarts: "2026-11-30 12:00")).is_empty()
+  expect early(hourly(heights, restarts: "")) == [early_at("11.5 hours")]
+  expect early(hourly(heights, restarts: "2026-11-30 20:00\n2026-11-30 12:00"))
+    == [early_at("16 hours")]
+}
+
+test "the caution comes with no limit too, and after the run has ended" {
+  heights = ramp(12, 510.0, 10.0)
+  expect early(hourly(heights, limit: none)) == [early_at("12 hours")]
+  ended = hourly(heights, restarts: "2026-12-01 00:00\n2026-12-01 13:00")
+  expect early(ended) == [early_at("12 hours")]
+  expect summary.cautions(ended)[1..] == ["This run ended in a restart on Dec 1 13:00."]
+}
+
+test "a young floor that's no leak has no such caution" {
+  finding = hourly(each(noisy_warm_up(), ramp(12, 500.0, 0.0), ramp(12, 500.0, -10.0)))
+  expect summary.cautions(finding).is_empty() and not summary.is_unsure(finding)
+}
+
 test "a young floor at exactly half its pace is still a leak" {
   heights: List<F64> = [500.0, 530.0, 540.0, 555.0, 570.0]
   expect gist(hourly(heights + [575.0])) == "A leak | +350 MB a day | Can't tell | Dec 5, 2026"
+  expect early(hourly(heights + [575.0])) == [early_at("6 hours")]
   expect gist(hourly(heights + [574.0]))
     == "Still warming up | +346 MB a day | Can't tell | No forecast"
 }
@@ -287,4 +336,5 @@ test "a young floor's halves are fitted with its jumps taken out" {
   finding = hourly(ramp(6, 510.0, 10.0) + ramp(14, 870.0, 10.0))
   expect gist(finding) == "A leak | +240 MB a day | Can't tell | Dec 6, 2026"
   expect finding.jumps().map(jump => jump.megabytes.round_to(6)) == [300.0]
+  expect early(finding) == [early_at("20 hours")]
 }

@@ -142,6 +142,7 @@ fn why_no_forecast(finding: Finding) -> Text {
 // These are reasons not to take the finding at its word.
 pub fn cautions(finding: Finding) -> List<Text> {
   var found = List<Text>()
+  if early_caution(finding) is some(caution) { found.push(caution) }
   if finding.verdict == :too_few and finding.bend?.is_faster == true {
     climb = finding.growth().steady
     if climb > 0.0 {
@@ -174,7 +175,18 @@ pub fn cautions(finding: Finding) -> List<Text> {
   found
 }
 
-pub fn spell_caution(finding: Finding) -> Text? {
+// In a list of runs, a warning sign stands in for these cautions.
+pub fn is_unsure(finding: Finding) -> Bool {
+  early_caution(finding) is not none or spell_caution(finding) is not none
+}
+
+fn early_caution(finding: Finding) -> Text? {
+  if finding.verdict != :rising { return none }
+  age = format.short_span(try finding.young_age)
+  "It's early. The last fitted trough is only {age} into this run, which may still be warming up."
+}
+
+fn spell_caution(finding: Finding) -> Text? {
   if pace_around_a_spell(finding) is some(pace) {
     return "With no request counts, this may be only a quiet or busy spell. Over the whole stretch the floor moved {format.change(pace)} a day, jumps aside."
   }
