@@ -124,3 +124,14 @@ test "the section fits a phone, however long a note is" {
     expect not tab.overflows_horizontally(css("html"))
   }
 }
+
+test "the opening sample gives the traffic of the run that it blames" {
+  served = "At the ages compared, run 3 served 7.67M requests, and the baseline 5.71M."
+  tab = open_tab("/")
+  expect summary(tab)[0] == "Worse since run 3"
+  expect tab.texts(css(".summary li")).last() == served
+  expect tab.texts(css(".doubt")) == ["That rests on one run, so it may be chance."]
+  expect rows(tab)[2].contains(" a day. It served 7.67M requests, and the baseline 5.71M.|")
+  tab.click("Copy the findings")
+  expect tab.copied()?.contains("\n- {served}\n") == true
+}
