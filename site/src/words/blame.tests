@@ -104,3 +104,44 @@ test "if no run could be compared, it says what's missing" {
   found = blame(compared(paste))
   expect found.headline == "No run could be compared" and found.details.join(" ") == details
 }
+
+// A run sits higher, grows faster or repeats the baseline, with that count beside each reading.
+type Change = higher | faster | same
+type Count = Int where 60 <= it <= 170
+type LaterRuns = List<(Change, Count?)> where 1 <= it.size <= 3
+
+// There are 22 readings after the first gap, up to the last.
+fn figures(count: Int) -> Text {
+  "served {(22 * count).with_commas()} requests, and the baseline 2,200."
+}
+
+test "whatever is called worse comes with its requests, or else with a caution" (later: LaterRuns) {
+  var runs: List<Deploy> = [Deploy { ..straight(500.0), count: 100 }]
+  for (change, count) in later {
+    run = straight(
+      if change == :higher { 600.0 } else { 500.0 },
+      if change == :faster { 10.0 } else { 0.0 },
+    )
+    runs.push(Deploy { ..run, count: count.map(it => Int(it)) })
+  }
+
+  results = compared(deploys(runs))
+  for i, result in results {
+    has_figures = result.outcome is :grows_faster | :sits_higher | :traffic_differs
+    if has_figures and runs[i].count is some(count) {
+      expect remark(result).ends_with("It {figures(count)}")
+    } else {
+      expect not remark(result).contains("served")
+      expect remark(result).contains("Traffic may explain it.") == has_figures
+    }
+  }
+
+  var expected = List<Text>()
+  if conclude(results) is :worse(_, first, _) and runs[first].count is some(count) {
+    expected.push("At the ages compared, run {first + 1} {figures(count)}")
+  }
+
+  found = blame(results)
+  expect found.details.filter(line => line.contains("served")) == expected
+  expect not found.cautions.any(line => line.contains("served"))
+}
