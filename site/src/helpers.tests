@@ -79,7 +79,9 @@ pub fn cursor_times(tab: BrowserTab) -> Text {
 // Writes a sawtooth with a trough every so many hours from midnight UTC on December 1, 2026.
 pub fn december(troughs: [F64], tooth: F64 = 200.0, ending: Str = "", hours: Int = 4) -> Text {
   sizes = troughs.flat_map(trough => [trough + tooth, trough]) + [(troughs.last() else 0.0) + tooth]
-  List.filled_by(sizes.size, i => "{1_796_083_200 + 1800 * hours * (i + 1)},{sizes[i]}{ending}\n").join("")
+  List
+    .filled_by(sizes.size, i => "{1_796_083_200 + 1800 * hours * (i + 1)},{sizes[i]}{ending}\n")
+    .join("")
 }
 
 // These hourly troughs climb for eight hours, and then stay near 695 MB.

@@ -92,7 +92,10 @@ pub fn examine_run(run: Run, stretch: Stretch, outlook: Outlook) -> Finding {
   floor = fit_floor(since(steady, bend?.at))
   young_age = if floor is some(fitted) { age_if_young(fitted, run) } else { none }
   var verdict = judge_stretch(troughs, bends, floor, run.troughs)
-  if verdict == :rising and young_age is not none and floor is some(fitted) and slows_by_half(fitted) {
+  if verdict == :rising
+      and young_age is not none
+      and floor is some(fitted)
+      and slows_by_half(fitted) {
     verdict = :warming_up
   }
 

@@ -61,7 +61,8 @@ test "a young floor is judged as an old one is, but is no leak if its pace has h
   climb: Climb,
 ) {
   fitted_until = climb.finding(0).floor?.last().reading.at else start
-  (young, aged) = (climb.finding(fitted_until - day + 1), climb.finding(each(fitted_until - day, 0)))
+  (young, aged) =
+    (climb.finding(fitted_until - day + 1), climb.finding(each(fitted_until - day, 0)))
   expect young.troughs == aged.troughs and young.floor == aged.floor
   expect young.young_age == young.floor.map(_ => day - 1) and aged.young_age is none
   if aged.verdict == :rising and aged.floor is some(floor) and has_halved(floor) {

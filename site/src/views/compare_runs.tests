@@ -93,6 +93,23 @@ test "a skipped run says why" {
   ]
 }
 
+test "a worse run gives its requests and the baseline's, and no caution about them" {
+  set_time_limit(120s)
+  tab = inspect_deploys(
+    List.filled(3, healthy(count: 100)) + [leaking(count: 150), leaking(count: 100)]
+  )
+  expect summary(tab) == [
+    "Worse since run 4",
+    "Run 4 began on Dec 10 00:00: build 412",
+    "At the ages compared, run 4 served 3,300 requests, and the baseline 2,200.",
+  ]
+  expect rows(tab)[2..] == [
+    "Run 3|Dec 7 00:00||No change|0 MB|0 MB",
+    "Run 4|Dec 10 00:00|build 412|Grows faster By 60 MB a day. It served 3,300 requests, and the baseline 2,200.|+25 MB|+105 MB",
+    "Run 5|Dec 13 00:00||Grows faster By 60 MB a day. It served 2,200 requests, and the baseline 2,200.|+25 MB|+105 MB",
+  ]
+}
+
 test "it takes two runs to show the section, and six shared troughs to compare them" {
   set_time_limit(120s)
   tab = inspect_deploys([healthy()])
@@ -126,6 +143,7 @@ test "the section fits a phone, however long a note is" {
 }
 
 test "the opening sample gives the traffic of the run that it blames" {
+  set_time_limit(120s)
   served = "At the ages compared, run 3 served 7.67M requests, and the baseline 5.71M."
   tab = open_tab("/")
   expect summary(tab)[0] == "Worse since run 3"

@@ -3,7 +3,7 @@ import ./format
 import ../rules/ages { AgedRun }
 import ../rules/conclusions { conclude }
 import ../rules/gaps { fewest_gaps }
-import ../rules/outcomes { Compared, Outcome }
+import ../rules/outcomes { Compared, Outcome, Served }
 
 pub data Blame { headline: Text, details: List<Text>, cautions: List<Text> = [] }
 
@@ -46,13 +46,18 @@ fn worse(runs: [Compared], earliest: Int, first: Int, last: Int) -> Blame {
   }
 
   (from, to) = (runs[earliest].run.number, runs[first].run.number)
+  var details = runs[earliest..=first].map(it => restart_of(it.run))
+  if runs[first].served is some(served) {
+    details.push("At the ages compared, run {to} {requests_of(served)}.")
+  }
+
   Blame {
     headline: if from == to {
       "Worse since run {to}"
     } else {
       "Worse since one of runs {from} to {to}"
     },
-    details: runs[earliest..=first].map(it => restart_of(it.run)) + skipped(runs[last + 1..]),
+    details: details + skipped(runs[last + 1..]),
     cautions,
   }
 }
@@ -61,6 +66,10 @@ fn restart_of(run: AgedRun) -> Text {
   start = run.started_at else panic("a run with no start was compared")
   note = if run.note.is_empty() { "." } else { ": {run.note}" }
   "Run {run.number} began on {format.moment(start)}{note}"
+}
+
+fn requests_of(served: Served) -> Text {
+  "served {format.count(served.run)} requests, and the baseline {format.count(served.baseline)}"
 }
 
 fn skipped(runs: [Compared]) -> List<Text> {
@@ -100,13 +109,12 @@ pub fn remark(run: Compared) -> Text {
     parts.push("It has {run.gap_count} of the {fewest_gaps} troughs that it needs at shared ages.")
   }
 
-  if run.outcome == :traffic_differs and run.served is some(served) {
-    (own, other) = (format.count(served.run), format.count(served.baseline))
-    parts.push("It served {own} requests, and the baseline {other}.")
-  }
-
   if run.outcome == :grows_faster and run.overlap is some(overlap) {
     parts.push("By {format.size(overlap.per_day)} a day.")
+  }
+
+  if (run.outcome.is_worse() or run.outcome == :traffic_differs) and run.served is some(served) {
+    parts.push("It {requests_of(served)}.")
   }
 
   if run.may_be_traffic() { parts.push("Traffic may explain it.") }

@@ -52,12 +52,21 @@ test "a short run just before the row is named with it" {
 }
 
 test "runs whose traffic differs are skipped" {
-  expect with_counts([100, 100, 100, 150, 100])
-    == Blame { headline: "Worse since run 4", details: [build_412] }
+  expect with_counts([100, 100, 100, 150, 100]) == Blame {
+    headline: "Worse since run 4",
+    details: [
+      build_412,
+      "At the ages compared, run 4 served 3,300 requests, and the baseline 2,200.",
+    ],
+  }
+
   expect with_counts([100, 100, 100, 200, 100]).headline == "Worse since one of runs 4 to 5"
   expect with_counts([100, 100, 50, 100, 100]).headline == "Worse since one of runs 3 to 4"
-  expect with_counts([100, 100, 100, 100, 200]).details
-    == [build_412, "Skipped run 5: Traffic differs."]
+  expect with_counts([100, 100, 100, 100, 200]).details == [
+    build_412,
+    "At the ages compared, run 4 served 2,200 requests, and the baseline 2,200.",
+    "Skipped run 5: Traffic differs.",
+  ]
 
   busy = with_counts([100, 100, 100, 200, 200])
   expect busy.headline == "Run 3 is no worse than run 1"
