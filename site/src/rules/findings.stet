@@ -31,6 +31,10 @@ pub type Finding {
 }
   claim if @forecast is not none { @verdict == :rising }
   claim if @verdict == :rising { @floor is some(floor) and clearly_rises(floor) }
+  // In a run's first day, a floor whose pace has fallen below half is never a leak.
+  claim if @verdict == :rising and @young_age is not none {
+    @floor is some(floor) and not slows_by_half(floor)
+  }
 
 // A stretch that spans restarts gets a finding for each run, and never one for them together.
 pub fn examine(runs: [Run], stretch: Stretch, outlook: Outlook) -> List<Finding> {
@@ -83,6 +87,19 @@ pub fn examine_run(run: Run, stretch: Stretch, outlook: Outlook) -> Finding {
   // A clear rise is never passed off as level, as falling or as too short to tell.
   claim if result.floor is some(floor) and clearly_rises(floor) {
     result.verdict is not :level | :falling | :too_few
+  }
+
+  claim if result.floor is some(floor) { result.young_age == age_if_young(floor, run) }
+
+  // Youth changes no other verdict.
+  claim if find_bends(steady_ones(result.troughs)) returns found
+      and judge_stretch(result.troughs, found, result.floor, run.troughs) returns usual
+      and result.verdict != usual {
+    usual == :rising
+      and result.verdict == :warming_up
+      and result.young_age is not none
+      and result.floor is some(floor)
+      and slows_by_half(floor)
   }
 
   troughs = run.troughs.filter(trough => stretch.has(trough.reading.at))

@@ -1,6 +1,6 @@
 // The three rules of SPEC.md, stated from a recording all the way to what the page is given to
 // show. The others rule out keeping those three by showing nothing, or the wrong figures.
-import ./findings { Stretch, examine }
+import ./findings { Stretch, examine, examine_run }
 import ./floors { trend_of }
 import ./forecasts { Outlook, carries_on }
 import ./runs { Recording, Run, find_runs, mark_every_tooth }
@@ -109,6 +109,29 @@ pub proof fn a_floor_with_no_change_covers_it_all(runs: [Run], stretch: Stretch,
           if trough.role == :steady {
             any fitted in floor.troughs { identical(fitted, trough) }
           }
+        }
+      }
+    }
+  }
+}
+
+// The age is from the last restart at or before the last fitted trough, or else from the run's
+// first reading.
+pub proof fn a_floor_is_young_for_just_24_hours(
+  recording: Recording,
+  smallest_clearing: F64?,
+  stretch: Stretch,
+  outlook: Outlook,
+) {
+  claim if find_runs(recording, smallest_clearing) returns runs {
+    every run in runs {
+      if examine_run(run, stretch, outlook) returns finding and finding.floor is some(floor) {
+        at = floor.troughs[floor.troughs.size - 1].reading.at
+        began = recording.restarts.filter(restart => restart <= at).max() else run.readings[0].at
+        if at - began < 86_400_000 {
+          finding.young_age == at - began
+        } else {
+          finding.young_age is none
         }
       }
     }

@@ -88,6 +88,12 @@ pub fn find_runs(recording: Recording, smallest_clearing: F64? = none) -> List<R
   claim every run in result { are_all_readings(run.troughs, recording.readings) }
   claim every run in result { span_no_restart(run.troughs, recording.restarts) }
   claim every run in result { starts_at_its_restart(run, recording.restarts) }
+  claim every run in result {
+    every trough in run.troughs {
+      is_same_process(run.readings[0], trough.reading, recording.restarts)
+    }
+  }
+
   claim identical(result.flat_map(run => run.readings), recording.readings)
   claim every i in 1..result.size {
     not is_same_process(result[i - 1].readings[0], result[i].readings[0], recording.restarts)

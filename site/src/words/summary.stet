@@ -141,6 +141,10 @@ fn why_no_forecast(finding: Finding) -> Text {
 
 // These are reasons not to take the finding at its word.
 pub fn cautions(finding: Finding) -> List<Text> {
+  claim if finding.verdict == :rising and finding.young_age is not none {
+    result.size > 0 and result[0].ends_with("may still be warming up.")
+  }
+
   var found = List<Text>()
   if early_caution(finding) is some(caution) { found.push(caution) }
   if finding.verdict == :too_few and finding.bend?.is_faster == true {
@@ -177,6 +181,8 @@ pub fn cautions(finding: Finding) -> List<Text> {
 
 // In a list of runs, a warning sign stands in for these cautions.
 pub fn is_unsure(finding: Finding) -> Bool {
+  claim if finding.verdict == :rising and finding.young_age is not none { result }
+
   early_caution(finding) is not none or spell_caution(finding) is not none
 }
 
