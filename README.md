@@ -45,6 +45,27 @@ restart began, and never moves or adds a restart, even if it holds a time. Resta
 share its note, and a time that's listed again keeps the first note that it was given. Any other
 text that isn't a time or the heading has to be mended, in saved data too.
 
+## A run's first day
+
+Early in a run, the readings often can't tell a warm-up from a leak. A floor is **young** if its
+last fitted trough's age is under 24 hours, even where that's only because of the second cursor. Age
+is the time since the last restart. For this rule alone, a run with no listed restart before it is
+aged from its first reading.
+
+A young floor that would be called a leak is split into an earlier and a later half, which share the
+middle trough if the count is odd. With any jumps taken out, as in the plot against time, each half
+gets a least-squares line against time. That's so even if the floor follows traffic.
+
+- **If the later slope is under half of the earlier,** it's "Still warming up", with no forecast. The
+  troughs, the floor and its slope are as they were.
+- **Otherwise it keeps its verdict and its date,** even at exactly half. It gets a caution that the
+  run may still be warming up, with the age rounded down, as in "11.5 hours". That comes with or
+  without a limit, and after the run has ended too. In a list of runs, it's a warning sign.
+
+The rule has limits. A real leak under a warm-up, or one that slows at night, may be "Still warming
+up" for its first day. With daily deploys that's the whole run, so look at "Compare runs". A slow or
+noisy warm-up may still pass for a leak, as it does in 9 of 100 runs of one simulated server.
+
 ## Comparing runs
 
 With daily deploys, warm-up hides a leak. So with two runs or more, "Compare runs" sets each run
@@ -76,12 +97,15 @@ A run gets the first result that fits. "Grows faster" and "Sits higher" are *wor
 | Sits lower | Late is below minus the tolerance. |
 | No change | Otherwise. |
 
-Where counts don't cover both runs, a worse result cautions that traffic may explain it.
+Where counts cover both runs, a worse result gives the requests that each served between those ages,
+as "Traffic differs" does. They're figures, and no caution. Where counts don't cover both, a worse
+result cautions that traffic may explain it.
 
 The summary skips runs with the first two results. If the last run that remains isn't worse, it says
 so, which never means that there's no leak. Otherwise it names the first of that unbroken row of
-worse runs, along with any skipped runs just before it. A row of one cautions that it may be chance.
-The copied findings end with the summary.
+worse runs, along with any skipped runs just before it. It gives that first worse run's requests and
+the baseline's, if counts cover both. A row of one cautions that it may be chance. The copied
+findings end with the summary.
 
 ### Its limits
 
@@ -89,7 +113,7 @@ The copied findings end with the summary.
   up, so the check misses traffic that's within 1.5 times, that comes at other ages, or that's of a
   costlier kind. Runs that begin at other times of the day or week are the most at risk. The Checkout
   sample shows this: its runs have the same leak for each request, but the baseline had a quiet
-  weekend, so run 3 "Grows faster".
+  weekend, so run 3 "Grows faster". It served 7.67M requests, and the baseline 5.71M.
 - **A leak that the baseline has too** is "No change". So is one that adds under 3% in the shared
   ages, or that begins after them. Nothing after a jump is compared.
 - **The tolerance ignores noise.** With six gaps, a third is two troughs, so a noisy floor can be
@@ -100,6 +124,8 @@ The copied findings end with the summary.
 - **A restart that's missing or listed at the wrong time** shifts the ages.
 
 ### What the ticket left open
+
+The owner has accepted all of these.
 
 - A warm-up's label can hide a stray, a partial clearing or a jump. They're still treated as such
   here, so fewer troughs may be counted than the main chart suggests. A step in a run's first
@@ -163,6 +189,10 @@ their functions. None of them covers a call that panics.
 10. **One restart is named as the start only if the run just before it is the baseline, or was
     compared and wasn't worse.** The summary goes by the last run that wasn't skipped. It names the
     first of the unbroken row of worse runs, and just the skipped runs before it.
+11. **In a run's first day, a floor that's found to have lost over half its pace is never a leak,**
+    and any leak's first caution says that the run may still be warming up. A floor is young just if
+    its last fitted trough's age is under 24 hours. Being young changes a verdict only for such a
+    slowing floor, and only from a leak to "Still warming up".
 
 The proofs stop at these jobs, which are **only tested**:
 
@@ -176,6 +206,8 @@ The proofs stop at these jobs, which are **only tested**:
 - Which troughs are left out of a floor as warm-up, strays or partial clearings. Rule 3 is about the
   troughs that are fitted, so no proof rules out a forecast that ignores later, level ones.
 - Telling warm-up, jumps and a rise that has stopped from a leak, and choosing time or traffic.
+- The slopes of a young floor's halves, and whether one is under half of the other. A test sets that
+  against a plain model, and another checks that an even climb keeps its leak and its date.
 - Saving, and following what another tab saves. Finding the first reading's line, how long its
   choices wait while it's retyped, and which of two tabs' choices wins for the same readings.
 - Which troughs are counted, the size of a gap, and which result a judged run gets. A test sets the
@@ -185,7 +217,8 @@ The proofs stop at these jobs, which are **only tested**:
 - When the peaks reach the limit, and all that the page passes to the rules, draws and says.
 
 These five rules are only tested too, on generated runs, and they hold within the limits under
-"Warm-up and jumps", "A change of pace" and "A quiet or busy spell" below:
+"A run's first day" above, and "Warm-up and jumps", "A change of pace" and "A quiet or busy spell"
+below:
 
 - A floor that ends in a steady climb, well clear of its noise, is never called level or free of a
   leak, however long it was flat before.
@@ -197,8 +230,8 @@ These five rules are only tested too, on generated runs, and they hold within th
 
 The tests use answers worked out by hand, and simulated servers whose leaks are known. No recording
 from a real server was at hand. Telling a leak from noise is statistical, and the tests allow two
-false alarms in a hundred noisy runs. A floor that wanders at random, with no level to come back to,
-raises many more.
+false alarms in a hundred noisy runs. A warm-up in its first day raises more, and a floor that
+wanders at random, with no level to come back to, raises many more.
 
 ## What the spec left open
 

@@ -20,6 +20,7 @@ pub view Method() {
       </Point>
       <Point title="Forecasts">
         "A forecast takes at least {fewest_troughs} troughs and a clear rise that isn't fading. "
+        "In a run's first day, a rise that has lost over half its pace counts as warm-up. "
         "It assumes that the process runs on as it has."
       </Point>
     </div>
