@@ -45,6 +45,36 @@ restart began, and never moves or adds a restart, even if it holds a time. Resta
 share its note, and a time that's listed again keeps the first note that it was given. Any other
 text that isn't a time or the heading has to be mended, in saved data too.
 
+## Restart times in your own zone
+
+"Restart times are in" offers UTC and the named zones, such as Europe/Berlin. It begins at UTC, and
+is never guessed.
+
+- **A restart with no offset** is local time in that zone, with the offset that applied on its own
+  date. A bare date is that day's local midnight.
+- **A time with an offset, a Z or "UTC"** ignores the zone, and so does a Unix time. Notes and
+  headings choose no zone.
+- **Only the restart box is affected.** Readings and counts with no offset are in UTC, and the page
+  shows every time in UTC.
+- **Your text stays as you typed it.** With any zone but UTC, the dialog says when the earliest
+  restart is in UTC, so that you can catch a wrong choice.
+- **"Inspect" saves the zone** with your data, the same in every tab, and it stays when any box
+  changes. Data that was saved without one opens with UTC, and "Forget my data" goes back to UTC.
+  The samples ignore it.
+
+The ticket left these open, and the owner hasn't yet seen them:
+
+- **A local time that came twice, or never,** because the clocks changed, has to be mended by adding
+  its offset. A guess could be an hour out, and a trend would then be fitted across the restart. A
+  bare date is the first instant of its day, even where the clocks skip or repeat midnight.
+- **A restart that the page adds itself,** at "Yes, split the run there", ends in "UTC", so that no
+  zone moves it, even one that's chosen later. One that it added before there were zones has no such
+  mark, so add "UTC" to it before you choose a zone.
+- **Only names with a slash are offered,** beside UTC. The rest are other names for those, and some
+  mislead: EST has no summer time.
+- **If saved data names a zone that the page doesn't know,** its local times aren't read until you
+  choose another.
+
 ## A run's first day
 
 Early in a run, the readings often can't tell a warm-up from a leak. A floor is **young** if its
@@ -79,8 +109,8 @@ go along a run, and up and down between runs.
 - **Counted troughs** are those before the run's first jump, including warm-up, but no strays or
   partial clearings.
 - **The baseline** is the earliest run with a known start and six counted troughs, unless you choose
-  another such run. Your choice isn't saved, and lapses when the readings, the restarts or the
-  smallest clearing change.
+  another such run. Your choice isn't saved, and lapses when the readings, the restarts, their zone
+  or the smallest clearing change.
 - **A gap** is a later run's counted trough, less the baseline's height at that age, on the straight
   line between its counted troughs. There are gaps only from the age of the baseline's first counted
   trough to its last. The early and late gaps are the medians of the first and last thirds, whose
@@ -236,10 +266,10 @@ wanders at random, with no level to come back to, raises many more.
 ## What the spec left open
 
 - **Time.** Times are ISO 8601, or Unix seconds or milliseconds. One with no offset is in UTC,
-  whatever its heading says, and all are shown in UTC. A reading at the instant of a restart belongs
-  to the new run. A reading's or a count's time is refused if the next word or cell would shift it,
-  as "p.m.", "GMT+2" or a common zone's name would. A date written as 202603040506 is always
-  refused.
+  whatever its heading says, unless it's a restart and you've chosen a zone. All are shown in UTC. A
+  reading at the instant of a restart belongs to the new run. A reading's or a count's time is
+  refused if the next word or cell would shift it, as "p.m.", "GMT+2" or a common zone's name would.
+  A date written as 202603040506 is always refused.
 - **Size.** Everything is shown in MB, and an MB is 1,024 KB. A comma in a number is a decimal mark
   if semicolons separate the cells, and otherwise groups thousands. That takes tabs or quotes, and
   only a heading lets the page notice where they're missing.
