@@ -1,8 +1,8 @@
 // Takes the notes out of the box of restarts. Whatever is left has to be a time or the heading.
 import csv
-import ./cells { parse_time }
 import ./columns { is_heading_of_restarts }
 import ./rows { Row, separator_of, split_at, split_cells, split_rows }
+import ./zones { Clocks, parse_restart }
 import ../rules/readings { Instant }
 
 const note_names: List<Text> = ["reason", "note", "notes"]
@@ -81,14 +81,14 @@ fn outside_notes(cells: [Text], heading: Row) -> List<Text> {
 
 // Gives each restart the first note that's beside it. `rows` are what `split_restarts` made of the
 // text, so a time in a note is never looked at.
-pub fn read_notes(text: Str, rows: [Row]) -> Map<Instant, Text> {
+pub fn read_notes(text: Str, rows: [Row], clocks: Clocks) -> Map<Instant, Text> {
   var notes = Map<Instant, Text>()
   (lines, first) = (text.lines(), rows.first() else return notes)
   heading = heading_with_notes(split_rows(before_hash(lines[first.line - 1])))
   for row in rows {
     note = note_on(lines[row.line - 1], heading)
     if note.is_empty() { continue }
-    for at in row.cells.filter_map(parse_time) {
+    for at in row.cells.filter_map(cell => parse_restart(cell, clocks)) {
       if not notes.has(at) { notes[at] = note }
     }
   }

@@ -12,6 +12,7 @@ import ./tracing {
   are_all_from, are_all_pasted, has_a_bad_time, has_every_time, is_named, is_read_or_named,
   names_bad_restarts, names_no_line_twice,
 }
+import ./zones { Clocks, clocks_in, parse_restart, trouble_with_zone, utc }
 import ../rules/readings { Instant, Megabytes, Reading }
 import ../rules/runs { Recording }
 import ../rules/statistics { median }
@@ -24,6 +25,7 @@ pub data Paste {
   restarts: Text = "",
   unit: Unit? = none,
   count_kind: CountKind? = none,
+  restart_zone: Text = utc,
 }
 
 pub Paste is Json
@@ -55,10 +57,11 @@ pub fn parse(paste: Paste) -> Parsed {
     result.recording.readings[i - 1].at < result.recording.readings[i].at
   }
 
-  claim if split_restarts(paste.restarts) returns pasted {
-    names_bad_restarts(result.problems, pasted)
-      and are_all_pasted(result.recording.restarts, pasted)
-      and every row in pasted { has_every_time(result.recording.restarts, row.cells) }
+  claim if split_restarts(paste.restarts) returns pasted
+      and clocks_in(paste.restart_zone) returns chosen {
+    names_bad_restarts(result.problems, pasted, chosen)
+      and are_all_pasted(result.recording.restarts, pasted, chosen)
+      and every row in pasted { has_every_time(result.recording.restarts, row.cells, chosen) }
   }
 
   claim names_no_line_twice(result.problems)
@@ -68,9 +71,9 @@ pub fn parse(paste: Paste) -> Parsed {
   (columns, rows) = (find_columns(all_rows), without_heading(all_rows))
   parsed.unit = paste.unit else columns.unit else guess_unit(typical_number(rows, columns.memory))
   parsed.read_readings(rows, columns.memory, heading_of(all_rows))
-  restart_rows = split_restarts(paste.restarts)
-  parsed.read_restarts(restart_rows)
-  parsed.recording.notes = read_notes(paste.restarts, restart_rows)
+  (restart_rows, clocks) = (split_restarts(paste.restarts), clocks_in(paste.restart_zone))
+  parsed.read_restarts(restart_rows, clocks)
+  parsed.recording.notes = read_notes(paste.restarts, restart_rows, clocks)
 
   var counts = List<Count>(), named_kind = columns.count_kind
   if not paste.requests.is_blank() {
@@ -174,25 +177,26 @@ fn Parsed.read_counts(
 }
 
 // A line may have several restarts. The rows have no notes, so any other word may change a time.
-fn Parsed.read_restarts(edit self, rows: [Row]) {
+fn Parsed.read_restarts(edit self, rows: [Row], clocks: Clocks) {
   proved require @recording.restarts.is_empty()
-  claim are_all_pasted(@recording.restarts, rows)
-  claim every row in rows { has_every_time(@recording.restarts, row.cells) }
-  claim names_bad_restarts(@problems, rows)
+  claim are_all_pasted(@recording.restarts, rows, clocks)
+  claim every row in rows { has_every_time(@recording.restarts, row.cells, clocks) }
+  claim names_bad_restarts(@problems, rows, clocks)
   claim (old @problems).is_prefix_of(@problems)
 
   for i, row in rows {
     is_heading = i == 0 and is_heading_of_restarts(row)
     for column, text in row.cells {
-      invariant has_every_time(@recording.restarts, row.cells[..column])
-      invariant if has_a_bad_time(row.cells[..column]) and not is_heading {
+      invariant has_every_time(@recording.restarts, row.cells[..column], clocks)
+      invariant if has_a_bad_time(row.cells[..column], clocks) and not is_heading {
         is_named(row, :restarts, @problems)
       }
 
-      if parse_time(text) is some(at) {
+      if parse_restart(text, clocks) is some(at) {
         @recording.restarts.push(at)
       } else if not is_heading and (column == 0 or not text.is_empty()) {
-        message = "{mismatch(text, "a time")}. {restart_advice}"
+        message =
+          trouble_with_zone(text, clocks) else "{mismatch(text, "a time")}. {restart_advice}"
         @problems.push(Problem { part: :restarts, line: row.line, message })
       }
     }

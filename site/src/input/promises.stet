@@ -1,10 +1,10 @@
 // The first two rules of SPEC.md, stated from the pasted text. Reading one cell is only tested.
-import ./cells { parse_time }
 import ./columns { find_columns }
 import ./notes { split_restarts }
 import ./paste { Paste, parse }
 import ./rows { has_digit, split_rows }
 import ./tracing { has_a_bad_time, is_read_from }
+import ./zones { clocks_in, parse_restart }
 import ../rules/findings { Stretch, examine }
 import ../rules/forecasts { Outlook }
 import ../rules/runs { find_runs }
@@ -16,13 +16,14 @@ pub proof fn no_trend_crosses_a_pasted_restart(
   outlook: Outlook,
 ) {
   claim if split_restarts(paste.restarts) returns rows
+      and clocks_in(paste.restart_zone) returns clocks
       and parse(paste) returns parsed
       and find_runs(parsed.recording, smallest_clearing) returns runs
       and examine(runs, stretch, outlook) returns findings {
     every finding in findings {
       every row in rows {
         every cell in row.cells {
-          if parse_time(cell) is some(restart) and finding.floor is some(floor) {
+          if parse_restart(cell, clocks) is some(restart) and finding.floor is some(floor) {
             every a in floor.troughs {
               every b in floor.troughs { not (a.reading.at < restart <= b.reading.at) }
             }
@@ -34,9 +35,11 @@ pub proof fn no_trend_crosses_a_pasted_restart(
 }
 
 pub proof fn a_bad_restart_has_to_be_mended(paste: Paste) {
-  claim if split_restarts(paste.restarts) returns rows and parse(paste) returns parsed {
+  claim if split_restarts(paste.restarts) returns rows
+      and clocks_in(paste.restart_zone) returns clocks
+      and parse(paste) returns parsed {
     every i, row in rows {
-      if has_a_bad_time(row.cells) and parsed.can_be_inspected() {
+      if has_a_bad_time(row.cells, clocks) and parsed.can_be_inspected() {
         i == 0 and not row.cells.any(text => has_digit(text))
       }
     }

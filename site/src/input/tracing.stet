@@ -2,6 +2,7 @@
 import ./cells { Unit, parse_time }
 import ./paste { Part, Problem, parse_megabytes }
 import ./rows { Row, has_digit }
+import ./zones { Clocks, parse_restart }
 import ../rules/readings { Instant, Reading }
 
 pub spec fn is_read_from(reading: Reading, row: Row, column: Int, unit: Unit) -> Bool {
@@ -30,31 +31,31 @@ pub spec fn is_read_or_named(row: Row, readings: [Reading], problems: [Problem])
   is_named(row, :readings, problems) or any reading in readings { reading.line == row.line }
 }
 
-pub spec fn has_every_time(restarts: [Instant], cells: [Text]) -> Bool {
+pub spec fn has_every_time(restarts: [Instant], cells: [Text], clocks: Clocks) -> Bool {
   every text in cells {
-    if parse_time(text) is some(at) { restarts.has(at) }
+    if parse_restart(text, clocks) is some(at) { restarts.has(at) }
   }
 }
 
-pub spec fn are_all_pasted(restarts: [Instant], rows: [Row]) -> Bool {
+pub spec fn are_all_pasted(restarts: [Instant], rows: [Row], clocks: Clocks) -> Bool {
   every at in restarts {
     any row in rows {
-      any text in row.cells { parse_time(text) == at }
+      any text in row.cells { parse_restart(text, clocks) == at }
     }
   }
 }
 
 // The first cell has to be a time, and so does any other that isn't empty.
-pub spec fn has_a_bad_time(cells: [Text]) -> Bool {
+pub spec fn has_a_bad_time(cells: [Text], clocks: Clocks) -> Bool {
   any column, text in cells {
-    parse_time(text) is none and (column == 0 or not text.is_empty())
+    parse_restart(text, clocks) is none and (column == 0 or not text.is_empty())
   }
 }
 
 // Only a first row that has no digit is let off, as a heading.
-pub spec fn names_bad_restarts(problems: [Problem], rows: [Row]) -> Bool {
+pub spec fn names_bad_restarts(problems: [Problem], rows: [Row], clocks: Clocks) -> Bool {
   every i, row in rows {
-    if has_a_bad_time(row.cells) and (i > 0 or row.cells.any(text => has_digit(text))) {
+    if has_a_bad_time(row.cells, clocks) and (i > 0 or row.cells.any(text => has_digit(text))) {
       is_named(row, :restarts, problems)
     }
   }

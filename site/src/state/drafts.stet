@@ -76,6 +76,9 @@ pub fn catch_up(draft: Dataset, seen: Dataset, saved: Dataset) -> Dataset {
       readings: edited_or_saved(draft.paste.readings, seen.paste.readings, saved.paste.readings),
       requests: edited_or_saved(draft.paste.requests, seen.paste.requests, saved.paste.requests),
       restarts: with_new_lines(draft.paste.restarts, seen.paste.restarts, saved.paste.restarts),
+      restart_zone: edited_or_saved(
+        draft.paste.restart_zone, seen.paste.restart_zone, saved.paste.restart_zone,
+      ),
     },
     limit: if saved.limit == seen.limit { draft.limit } else { saved.limit },
   }

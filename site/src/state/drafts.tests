@@ -121,3 +121,20 @@ test "whatever two tabs do, no readings get a choice that was made for others" (
     expect drafts.all(draft => has_only_its_own_choices(draft))
   }
 }
+
+fn in_zone(restart_zone: Str, readings: Str = first) -> Dataset {
+  Dataset { paste: Paste { readings, restart_zone } }
+}
+
+test "the zone stays when the readings change" {
+  readings = each("", other)
+  expect with_readings(in_zone("Asia/Tokyo"), [readings])
+    == in_zone("Asia/Tokyo", readings: readings)
+}
+
+test "a zone that's been chosen in the draft stands, and otherwise the saved one is taken up" {
+  readings = each(first, other)
+  (seen, saved) = (in_zone("Asia/Tokyo"), in_zone("Europe/Berlin", readings: readings))
+  expect catch_up(seen, seen, saved) == saved
+  expect catch_up(in_zone("UTC"), seen, saved) == in_zone("UTC", readings: readings)
+}
