@@ -160,6 +160,9 @@ test "every restart comes back exactly, however many share a line" (
 
 test "a restart that the page adds itself reads back to the millisecond" (at: Instant) {
   expect parse(Paste { restarts: format.exact_moment(at) }).recording.restarts == [at]
+  restarts = each("", "reason,time\n") + format.restart_line(at)
+  restart_zone = each("UTC", "Europe/Berlin", "America/New_York")
+  expect parse(Paste { restarts, restart_zone }).recording.restarts == [at]
 }
 
 test "whatever stands between two restarts, both are read or the line is refused" {

@@ -102,7 +102,7 @@ pub fn set_smallest_clearing(megabytes: Setting?) {
 
 pub fn add_restarts(times: [Int]) {
   @shown.paste.restarts =
-    "{@shown.paste.restarts.trim()}\n{times.map(format.exact_moment).join("\n")}".trim()
+    "{@shown.paste.restarts.trim()}\n{times.map(format.restart_line).join("\n")}".trim()
   cursors.reset()
   save()
 }

@@ -12,7 +12,7 @@ test "a restart that wasn't listed can be added, and then splits the trend" {
   expect not tab.is_visible(question)
   expect tab.texts(css(".value"))[0] == "+40 MB a day"
   tab.click("Edit your data")
-  expect tab.value("Restart times") == "2026-03-03 06:00:00"
+  expect tab.value("Restart times") == "2026-03-03 06:00:00 UTC"
 }
 
 test "the question can be declined, but skipped lines stay in view" {

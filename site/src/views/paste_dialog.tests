@@ -62,7 +62,7 @@ test "splitting a run keeps what's been typed in the closed dialog" {
   tab.click("Yes, split the run there")
   tab.click("Edit your data")
   expect tab.value("Request counts") == "2026-03-02 01:00,5"
-  expect tab.value("Restart times") == "2026-03-01 13:00\n2026-03-03 06:00:00"
+  expect tab.value("Restart times") == "2026-03-01 13:00\n2026-03-03 06:00:00 UTC"
 }
 
 test "a dialog that's open doesn't undo what another tab saves meanwhile" {
@@ -74,7 +74,7 @@ test "a dialog that's open doesn't undo what another tab saves meanwhile" {
   first.click("Inspect")
   second.click("Edit your data")
   expect second.value("Request counts") == "2026-03-02 01:00,5"
-  expect second.value("Restart times") == "2026-03-03 06:00:00"
+  expect second.value("Restart times") == "2026-03-03 06:00:00 UTC"
 }
 
 test "the hint and the message say to put # before a note, and that mends the line" {

@@ -110,6 +110,9 @@ pub fn exact_moment(at: Int) -> Text {
   "{date_of(at)} {clock(at)}:{(milliseconds / 1000).zero_pad(2)}{fraction}"
 }
 
+// No zone can move this in the box of restarts, even one that's chosen later.
+pub fn restart_line(at: Int) -> Text { "{exact_moment(at)} UTC" }
+
 fn date_of(at: Int) -> time.Date {
   time.date(Moment.checked_from_ms(at) else panic("the time is out of range"))
 }
