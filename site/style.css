@@ -48,6 +48,8 @@ dialog.paste { width: 52rem }
 .text-box { display: grid; gap: 0.35rem; align-content: start }
 .text-box textarea { height: 4.5rem; field-sizing: fixed; font: 0.8rem/1.5 ui-monospace, monospace; white-space: pre }
 #pasted-readings { height: 9rem }
+.zone-choice { --gap: 0.35rem 0.75rem }
+#restart-zone { width: 16rem; max-width: 100% }
 .understood { flex: 1 1 14rem; align-self: center }
 
 .problems { padding: 0.5rem 0.75rem; border-radius: var(--radius); background: var(--warning-soft); font-size: 0.8rem }

@@ -6,6 +6,9 @@ import ../rules/readings { Instant }
 
 pub const utc = "UTC"
 
+// A name with no slash is another name for one of these, and some mislead: EST has no summer time.
+pub fn zone_names() -> List<Text> { [Text(utc)] + tzdata.names().filter(name => name.has('/')) }
+
 // Saved data may name a zone that only another version of the page knows.
 pub type Clocks = universal | local(zone.Zone) | unknown
 

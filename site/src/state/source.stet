@@ -41,7 +41,8 @@ pub live recording = @parsed.recording
 pub live runs = find_runs(@recording, @smallest_clearing)
 
 // A run keeps its number and its troughs for as long as this stays the same.
-pub live basis_of_troughs = (@pasted.readings, @parsed.unit, @pasted.restarts, @pasted.restart_zone, @smallest_clearing)
+pub live basis_of_troughs =
+  (@pasted.readings, @parsed.unit, @pasted.restarts, @pasted.restart_zone, @smallest_clearing)
 
 // Nothing is opened unless it has readings, so there's always a run.
 pub live extent = Stretch { from: @runs[0].start(), to: @runs[@runs.size - 1].end() }

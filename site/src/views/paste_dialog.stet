@@ -2,6 +2,7 @@
 import browser
 import uploads
 import widgets/dialog
+import ./zone_choice { ZoneChoice }
 import ../input/cells { Unit }
 import ../input/paste { Parsed, Part, parse }
 import ../rules/traffic { CountKind }
@@ -18,6 +19,7 @@ var draft = Dataset {}
 
 var set_aside = Dataset {}
 var last_seen = Dataset {}
+var half_typed_zone: Text? = none
 
 pub fn open() { @is_open = true }
 
@@ -53,6 +55,7 @@ action forget() {
   @draft = Dataset {}
   @set_aside = Dataset {}
   @last_seen = Dataset {}
+  @half_typed_zone = none
 }
 
 pub view PasteDialog() {
@@ -66,9 +69,10 @@ pub view PasteDialog() {
 view Form() {
   live pasted = @draft.paste
   live parsed = parse(@pasted)
+  live is_ready = @parsed.can_be_inspected() and @half_typed_zone is none
 
   fn inspect() {
-    if not @parsed.can_be_inspected() { return }
+    if not @is_ready { return }
     source.open_own(@draft)
     @last_seen = @draft
     @is_open = false
@@ -86,6 +90,11 @@ view Form() {
       <TextBox part={:restarts} text={@pasted.restarts} parsed={@parsed}/>
       <TextBox part={:requests} text={@pasted.requests} parsed={@parsed}/>
     </div>
+    <ZoneChoice
+      chosen={edit @draft.paste.restart_zone}
+      half_typed={edit @half_typed_zone}
+      restarts={@parsed.recording.restarts}
+    />
     <Choices parsed={@parsed}/>
     <footer>
       <p class="understood muted" role="status">{understood(@parsed)}</p>
@@ -93,7 +102,7 @@ view Form() {
         <button type="button" class="ghost" on.click={forget()}>"Forget my data"</button>
       }
       <button type="button" on.click={@is_open = false}>"Close"</button>
-      <button class="primary" disabled={not @parsed.can_be_inspected()}>"Inspect"</button>
+      <button class="primary" disabled={not @is_ready}>"Inspect"</button>
     </footer>
   </form>
 }
