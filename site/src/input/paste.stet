@@ -71,9 +71,6 @@ pub fn parse(paste: Paste) -> Parsed {
   (columns, rows) = (find_columns(all_rows), without_heading(all_rows))
   parsed.unit = paste.unit else columns.unit else guess_unit(typical_number(rows, columns.memory))
   parsed.read_readings(rows, columns.memory, heading_of(all_rows))
-  (restart_rows, clocks) = (split_restarts(paste.restarts), clocks_in(paste.restart_zone))
-  parsed.read_restarts(restart_rows, clocks)
-  parsed.recording.notes = read_notes(paste.restarts, restart_rows, clocks)
 
   var counts = List<Count>(), named_kind = columns.count_kind
   if not paste.requests.is_blank() {
@@ -88,6 +85,11 @@ pub fn parse(paste: Paste) -> Parsed {
 
   parsed.count_kind = paste.count_kind else named_kind else guess_kind(counts)
   parsed.recording.totals = running_totals(counts, parsed.count_kind)
+
+  // The zone comes in last, so nothing that's read above can depend on it.
+  (restart_rows, clocks) = (split_restarts(paste.restarts), clocks_in(paste.restart_zone))
+  parsed.read_restarts(restart_rows, clocks)
+  parsed.recording.notes = read_notes(paste.restarts, restart_rows, clocks)
   parsed.problems = first_of_each_line(parsed.problems.sorted_by(problem => problem.line))
   parsed
 }

@@ -60,3 +60,10 @@ pub proof fn every_trough_is_as_it_was_pasted(paste: Paste, smallest_clearing: F
     }
   }
 }
+
+pub proof fn the_zone_moves_no_reading_or_count(paste: Paste, restart_zone: Text) {
+  claim if parse(paste) returns one and parse(Paste { ..paste, restart_zone }) returns other {
+    identical(one.recording.readings, other.recording.readings)
+      and identical(one.recording.totals, other.recording.totals)
+  }
+}

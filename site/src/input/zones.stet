@@ -20,6 +20,13 @@ pub fn clocks_in(zone_name: Str) -> Clocks {
 // A local time that came twice, or never, isn't read. A guess could be an hour out, and a trend
 // would then be fitted across the restart.
 pub fn parse_restart(cell: Str, clocks: Clocks) -> Instant? {
+  claim if parse_iso(cell) is some(parsed)
+      and is_unmarked(cell, parsed)
+      and not is_just_a_date(cell)
+      and clocks is :local(place) {
+    is_when_clocks_showed(result, place, parsed.local_time())
+  }
+
   if clocks is :universal { return parse_time(cell) }
   wall = parse_local_time(cell) else return parse_time(cell)
   :local(place) = clocks else return none
@@ -53,6 +60,29 @@ pub fn trouble_with_zone(cell: Str, clocks: Clocks) -> Text? {
       }
       :skipped(..) =>
         "“{cell}” was skipped, as the clocks went forward. Check the zone, or add its offset"
+    }
+  }
+}
+
+pub proof fn only_a_local_time_is_moved(cell: Str, zone_name: Str) {
+  claim if clocks_in(zone_name) returns clocks and parse_restart(cell, clocks) returns restart {
+    restart == parse_time(cell)
+      or (zone_name != "UTC" and parse_iso(cell) is some(parsed) and is_unmarked(cell, parsed))
+  }
+}
+
+spec fn is_unmarked(cell: Str, parsed: zone.ParsedTime) -> Bool {
+  parsed.offset is none and not cell.ends_with("UTC") and cell.to_float() is none
+}
+
+// There's a restart just if the clocks showed that time once, and then it's at that instant.
+spec fn is_when_clocks_showed(restart: Instant?, place: zone.Zone, wall: zone.LocalTime) -> Bool {
+  if 0 < wall.date.year < 9999 {
+    (restart is none or any shown: Moment { place.shows(shown, wall) }) and every shown: Moment {
+      if place.shows(shown, wall) {
+        is_only = every other: Moment { other == shown or not place.shows(other, wall) }
+        restart == if is_only { Instant.of(shown.ms()) } else { none }
+      }
     }
   }
 }

@@ -19,6 +19,7 @@ pub fn set_readings(edit draft: Dataset, edit set_aside: Dataset, readings: Str)
   claim draft.paste.readings == readings and identical(draft.limit, old draft.limit)
   claim draft.paste.requests == old draft.paste.requests
     and draft.paste.restarts == old draft.paste.restarts
+    and draft.paste.restart_zone == old draft.paste.restart_zone
 
   spec latest = if has_choices(old draft) { old draft } else { old set_aside }
   claim if has_choices_for(latest, readings) returns is_kept {
@@ -59,6 +60,8 @@ pub fn catch_up(draft: Dataset, seen: Dataset, saved: Dataset) -> Dataset {
   claim keeps_edits(result.paste.readings, typed.readings, was.readings, now.readings)
   claim keeps_edits(result.paste.requests, typed.requests, was.requests, now.requests)
   claim keeps_edits(result.paste.restarts, typed.restarts, was.restarts, now.restarts)
+  claim result.paste.restart_zone
+    == if typed.restart_zone == was.restart_zone { now.restart_zone } else { typed.restart_zone }
 
   // Of two different sets of readings, the one that's shown brings its own choices.
   claim if begin_alike(typed.readings, now.readings) returns false {
