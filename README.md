@@ -48,7 +48,8 @@ text that isn't a time or the heading has to be mended, in saved data too.
 ## Restart times in your own zone
 
 "Restart times are in" offers UTC and the named zones, such as Europe/Berlin. It begins at UTC, and
-is never guessed.
+is never guessed. Type part of a name, such as "new york", and pick it from the list. "Inspect" waits
+until the field has a whole name.
 
 - **A restart with no offset** is local time in that zone, with the offset that applied on its own
   date. A bare date is that day's local midnight.
@@ -74,6 +75,9 @@ The ticket left these open, and the owner hasn't yet seen them:
   mislead: EST has no summer time.
 - **If saved data names a zone that the page doesn't know,** its local times aren't read until you
   choose another.
+
+The zones come from a copy of the IANA database, version 2026f, that's built into the page. It's 90
+KB of the 240 KB download. If a country changes its clocks, the page needs a build with a newer copy.
 
 ## A run's first day
 
@@ -181,9 +185,9 @@ These are **proved** for any pasted text and any cursors. The main claims are in
 their functions. None of them covers a call that panics.
 
 1. **No trend is fitted across a restart.** Once the notes are taken out of the restart box, no time
-   that's read there falls between two troughs of a floor. Any other text that's left makes the data
-   unfit to inspect, unless it's a first row with no digit, which may be a heading. Each run that
-   the cursors touch gets a finding of its own.
+   that's read there, in the chosen zone, falls between two troughs of a floor. Any other text that's
+   left makes the data unfit to inspect, unless it's a first row with no digit, which may be a
+   heading. Each run that the cursors touch gets a finding of its own.
 2. **Every marked trough is an actual reading,** with the time and size that were read from its
    pasted line. Every line but a blank, a comment or the heading becomes a reading or is named once
    as a problem. Every reading is in a run, and only a time from the restart box, once its notes are
@@ -223,11 +227,19 @@ their functions. None of them covers a call that panics.
     and any leak's first caution says that the run may still be warming up. A floor is young just if
     its last fitted trough's age is under 24 hours. Being young changes a verdict only for such a
     slowing floor, and only from a leak to "Still warming up".
+12. **The zone moves only local restarts.** The readings and the counts are the same in any zone.
+    With UTC chosen, or with an offset, a Z, "UTC" or a Unix time, a restart's cell is read as a
+    reading's time would be. Given the zone's rules, a local date with a time of day is read just if
+    the clocks showed it once, and as that instant. That leaves out years before 1970 or after 9998.
+    A draft keeps its zone when its readings change, and takes up a saved one unless it has its own.
 
 The proofs stop at these jobs, which are **only tested**:
 
 - Splitting a line into cells, and reading a cell as a time or a size. Telling a heading from data,
   taking the notes out of the restart box, and choosing the columns and the unit.
+- Finding a zone's rules by its name, and telling a bare date from a time and placing it. That a
+  local restart gives the same recording, with its note, as that instant with its offset is tested
+  in drawn zones, around their changes of the clocks.
 - Turning request counts into totals, and guessing the smallest clearing.
 - That six troughs do get a floor, how much rounding costs a fit, and how far wandering troughs
   widen the margin. It's proved that they never narrow it.
@@ -344,11 +356,12 @@ wanders at random, with no level to come back to, raises many more.
 | state/ | The open data, the cursors, the baseline and the rules of the dialog's draft. |
 | chart/, views/ | The parts of the page. |
 
-The page uses Stet's look, data table, dialog, menus, tabs, range slider, toasts, tooltips, uploads
-and icons. It leaves these parts:
+The page uses Stet's look, data table, dialog, menus, tabs, range slider, toasts, tooltips, uploads,
+combobox and icons. It leaves these parts:
 
 - **zoomable** scales a whole picture, and this chart zooms only time and redraws its axes.
 - **code_view** is for code, and a plain text box is enough for many thousands of rows of numbers.
 - **panes** would add a divider to a page that scrolls, and whose one panel needs no resizing.
 - **shortcuts** is for commands, and the keys here only move about a chart or undo a drag.
-- **combobox** is for picking by typing, and a plain select is enough for a few dozen runs in order.
+- **combobox** picks only the zone, since a plain select is enough for a few dozen runs in order. Its
+  SearchableSelect is for a form that's sent, and this dialog needs the zone as soon as it's chosen.
