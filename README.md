@@ -178,60 +178,63 @@ The owner has accepted all of these.
 
 ## The rules, and how they're checked
 
-These are **proved** for any pasted text and any cursors. The main claims are in
-[input/promises.stet](site/src/input/promises.stet),
+These rules are **proved** for any pasted text and any cursors, unless the code panics. None of them
+says that a leak is always found. They take the smallest clearing, the jumps and the warm-up as they
+were found, and finding those is only tested, as are the other jobs in the list that follows them.
+
+1. **No trend is fitted across a listed restart.** No time that's read from the restart box falls
+   between two troughs of a floor. Any other text there has to be mended, unless it's a note, a
+   comment, or a first row with no digit, which may be a heading. Each run that the cursors touch is
+   judged by itself.
+2. **Every marked trough is an actual reading,** with the time and size that were read from its
+   line. Every line but a blank, a comment or the heading becomes a reading or is named once as a
+   problem. Every reading is in a run, and only a time from the restart box ends a run.
+3. **Too few troughs, or a level or falling floor, get no forecast.** A forecast takes six fitted
+   troughs between the cursors, with the last higher than an earlier one. Their slope has to be above
+   its margin of error, and lift the floor by more than a thousandth. A floor that has all that, and
+   rises against time, is never called level or falling. One that's called a leak always gets a
+   forecast if there's a limit. No proof stops a wide margin from hiding a steep climb.
+4. **No fall as large as the smallest clearing is missed.** Its low point is marked if memory climbs
+   back by half of that size after the fall, and not during it. Only low points after such large
+   falls are marked, and none twice. Smaller teeth get no trough, so a guess at the smallest clearing
+   that's too large can hide a leak.
+5. **A floor is the least-squares line of its troughs,** with a step at each jump. It takes all the
+   run's troughs between the cursors but warm-up, strays, partial clearings and those before the
+   last change of pace. A change has three troughs on each side. The slope's margin of error is at
+   least 2.4 standard errors.
+6. **A forecast carries on its own floor.** It starts on the line at the last fitted trough, and
+   climbs at the line's pace, scaled by the traffic to come if the floor follows traffic. Its date is
+   when that climb reaches the limit, to a hundredth of an MB, and there's no date beyond ten years.
+   The proof of the date leaves out paces under a byte in three years.
+7. **The dialog's three boxes keep what you've typed** when the saved data changes meanwhile, as it
+   may in another tab. A box or a zone that you haven't changed shows what's saved.
+8. **Your choices stay with the readings that you made them for.** When you change the readings, the
+   unit, the kind of count and the smallest clearing are kept only if you chose them under the same
+   first reading, or with the box empty. Otherwise they're guessed. If another tab saves readings
+   that begin differently, whichever readings the dialog then shows bring their own choices.
+9. **Runs are compared only at ages that both reached.** Ages are from the last restart at or before
+   a run's first reading, and each counted trough is one of that run's own. The baseline is the run
+   that you chose if that can be one, and otherwise the earliest that can. A later run is judged if
+   six of its counted troughs are within the baseline's ages, and no other run is. One that repeats
+   the baseline's troughs, for a longer or shorter time, is never worse, given that those are in
+   order of age.
+10. **One restart is blamed only if the run just before it is the baseline, or was compared and
+    wasn't worse.** The summary goes by the last run that wasn't skipped. If that's worse, it names
+    the first of the unbroken row of worse runs, and any skipped runs just before it.
+11. **In a run's first day, a floor that's found to have lost over half its pace is never a leak.**
+    It's "Still warming up" instead, and this rule changes no other verdict. Any leak in that day
+    has a caution that the run may still be warming up. A floor is in the first day if its last
+    fitted trough's age is under 24 hours, and not otherwise.
+12. **The zone moves only local restarts.** The readings and the counts are the same in any zone.
+    With UTC chosen, or with an offset, a Z, "UTC" or a Unix time, a restart is read as a reading's
+    time would be. A local date and time, from 1970 to 9998, is read as the instant when the zone's
+    clocks showed it, and refused if they showed it twice or never. Changing the readings keeps the
+    zone.
+
+The main claims are in [input/promises.stet](site/src/input/promises.stet),
 [rules/promises.stet](site/src/rules/promises.stet) and
 [rules/comparison_promises.stet](site/src/rules/comparison_promises.stet), and the rest stand beside
-their functions. None of them covers a call that panics.
-
-1. **No trend is fitted across a restart.** Once the notes are taken out of the restart box, no time
-   that's read there, in the chosen zone, falls between two troughs of a floor. Any other text that's
-   left makes the data unfit to inspect, unless it's a first row with no digit, which may be a
-   heading. Each run that the cursors touch gets a finding of its own.
-2. **Every marked trough is an actual reading,** with the time and size that were read from its
-   pasted line. Every line but a blank, a comment or the heading becomes a reading or is named once
-   as a problem. Every reading is in a run, and only a time from the restart box, once its notes are
-   out, ends a run.
-3. **Too few troughs, or a level or falling floor, get no forecast.** A forecast takes at least six
-   fitted troughs between the cursors, a slope that's above its margin of error and lifts the floor
-   by more than a thousandth, and a last trough that's higher than an earlier one. A floor that has
-   all that, and rises against time, is never called level or falling. One that's judged to be
-   rising always gets a forecast if there's a limit.
-4. **No trough is missed.** Wherever memory falls by the smallest clearing, and climbs back by half
-   of that after the fall but not during it, the low point is marked. Each marked trough is at the
-   bottom of a large enough fall in its own run, with such a climb after it. Where a run's readings
-   are in order of time, none is marked twice.
-5. **A floor is the least-squares line of its troughs,** with a step at each jump. Its slope,
-   heights and margin follow the usual formulas, as floats round them. It takes all the run's
-   troughs between the cursors but warm-up, strays, partial clearings and those before the last
-   change of pace that was found. A change has three troughs on each side.
-6. **A forecast carries on its own floor.** It starts at the last fitted trough's time and at the
-   line's height there, and climbs at the line's pace, scaled by the traffic to come if the floor
-   follows traffic. Its date is when that climb reaches the limit, to a hundredth of an MB and the
-   nearest millisecond. That last part leaves out paces under a byte in three years.
-7. **The dialog's three boxes keep what's typed in them** when the saved data changes meanwhile. A
-   box that hasn't been touched shows what's saved.
-8. **A draft keeps a choice only for the readings that it was made for.** When its readings are
-   changed, it has the last unit, kind of count and smallest clearing only if they were chosen under
-   the same first reading, or with the box empty. Otherwise all three are guessed. If the saved data
-   changes and begins differently, whichever readings the draft then shows bring their own choices.
-9. **Runs are compared only at ages that both reached.** Ages are from the last restart at or before
-   a run's first reading, and each counted trough is one of that run's own. The baseline is the
-   chosen run if that can be one, and otherwise the earliest that can. A later run is judged just if
-   six of its counted troughs are within the baseline's ages. One that repeats the baseline's, for
-   a longer or shorter time, is never worse, given that the baseline's are in order of age.
-10. **One restart is named as the start only if the run just before it is the baseline, or was
-    compared and wasn't worse.** The summary goes by the last run that wasn't skipped. It names the
-    first of the unbroken row of worse runs, and just the skipped runs before it.
-11. **In a run's first day, a floor that's found to have lost over half its pace is never a leak,**
-    and any leak's first caution says that the run may still be warming up. A floor is young just if
-    its last fitted trough's age is under 24 hours. Being young changes a verdict only for such a
-    slowing floor, and only from a leak to "Still warming up".
-12. **The zone moves only local restarts.** The readings and the counts are the same in any zone.
-    With UTC chosen, or with an offset, a Z, "UTC" or a Unix time, a restart's cell is read as a
-    reading's time would be. Given the zone's rules, a local date with a time of day is read just if
-    the clocks showed it once, and as that instant. That leaves out years before 1970 or after 9998.
-    A draft keeps its zone when its readings change, and takes up a saved one unless it has its own.
+their functions.
 
 The proofs stop at these jobs, which are **only tested**:
 
@@ -241,8 +244,8 @@ The proofs stop at these jobs, which are **only tested**:
   local restart gives the same recording, with its note, as that instant with its offset is tested
   in drawn zones, around their changes of the clocks.
 - Turning request counts into totals, and guessing the smallest clearing.
-- That six troughs do get a floor, how much rounding costs a fit, and how far wandering troughs
-  widen the margin. It's proved that they never narrow it.
+- That six troughs do get a floor, how much rounding costs a fit, and how far the margin is widened
+  for troughs that wander from their line.
 - Finding a change of pace. No proof rules out finding none, so a test sets the rule below against
   some 14,000 floors of two straight legs.
 - Which troughs are left out of a floor as warm-up, strays or partial clearings. Rule 3 is about the
@@ -269,6 +272,10 @@ below:
 - A leak that climbs and rests in an even rhythm is one leak, wherever in a swing the readings end.
 - With no request counts, a few quiet days after days of climbing never give an all-clear without a
   caution.
+
+The first of those doesn't always hold today. A leak can be called level, with no caution, if its
+teeth shrink, if several readings are 0, or if it speeds up sharply. [REVIEWS.md](REVIEWS.md) has the
+cases. If the chart shows teeth with no trough marked, set a lower smallest clearing.
 
 The tests use answers worked out by hand, and simulated servers whose leaks are known. No recording
 from a real server was at hand. Telling a leak from noise is statistical, and the tests allow two
