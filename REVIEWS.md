@@ -98,3 +98,88 @@ These follow README.md, or fall in gaps that it names, but each could hurt a use
   limit.
 - **Four weeks of readings at 15 seconds, with ISO times, bytes and counts, are too large to save.**
   The page says that it couldn't save them, and a reload brings back the data from before.
+
+## 2027-01-08, a second look, at d48639d
+
+I drove the built page in Chromium, and looked where the review above didn't. I tried floors that
+move with the time of day, daily jobs, minor and major collections, and 260 simulated heaps with known
+leaks. I also tried other exports and units, bad counters, and two servers in one file.
+
+I found nothing wrong in typing a limit, splitting a run with a second tab open, the downloaded
+troughs or the copied findings. 346 recordings with extreme times and sizes gave no panic as the
+cursors and the zoom moved. Four weeks of readings with 20,000 troughs, or with 672 restarts, took
+under 5 s. None of the 57 simulated heaps with no leak was called a leak.
+
+The inputs below are written as in the review above.
+
+### Bugs, worst first
+
+**7. A daily job that keeps most of what it takes is "no sign of a leak".**
+
+- *Input:* 75 troughs, in threes: 500, 500, 500, 620, 620, 620, and then the same six again each day,
+  100 higher each time. So the job takes 120 MB, and gives back 20. The last three are at 1,700.
+- *Right:* a leak of 100 MB a day that reaches the limit on Dec 16, three days on. The page says so
+  if the job gives back nothing. README.md says that a floor that keeps stepping up is a leak, and
+  that one that climbs and rests in an even rhythm is one leak.
+- *Seen:* "23 jumps, and no sign of a leak" and "0 MB a day", with no forecast, caution or notice.
+  It's the same with a count of 100 beside each reading. With hourly troughs and a six-hour job, all
+  96 recordings that I tried, of four sizes, were "no sign of a leak" too. So were 19 of 20 noisy ones.
+- *"Compare runs" clears it too:* run 1 has 22 troughs of 500. Run 2 begins on Dec 5, and has six of
+  500 and three each of 620, 600, 720, 700 and 820. Both restarts are listed. That's "Run 2 is no
+  worse than run 1", and "5 jumps, and no sign of a leak".
+
+**8. A steady leak under a daily swing "has leveled off".**
+
+- *Input:* 42 troughs of 505, 510, … 710. Add 0, 100, 200, 200, 100 and 0 to each day's six, as memory
+  that's held under load would.
+- *Right:* a leak of 30 MB a day, as the page says without the swing, or at least no all-clear.
+  Nothing has slowed: every trough is exactly 30 above the one a day before. README.md says that a
+  leak in an even rhythm is one leak, wherever in a swing the readings end.
+- *Seen:* "It grew, and has leveled off" and "The later troughs show no clear rise", with no forecast
+  or caution, with or without counts of 100. That's the verdict for every length from 39 to 62
+  troughs, and only 6 of those 24 have a caution. Hourly troughs that gain 1 MB each, under a daily
+  sine wave of ±100 MB, have still "leveled off" after 14 days, with no caution.
+
+**9. A two-day warm-up hides the twelve days of steady leak that follow it.**
+
+- *Input:* 84 troughs of 800, 804, … 1,132. Add 0, 90, 90, 0, −90 and −90 to each day's six. Then take
+  300, 275, … 25 off the first twelve.
+- *Right:* a leak of about 24 MB a day. Without the warm-up the page says so, and gives Jan 23. From
+  the fourth day on, every trough is 24 above the one a day before. README.md says that fading
+  means "no steady leak under it".
+- *Seen:* "Still warming up" and "The climb is fading", with no forecast or caution. All 634 MB of
+  growth is put down to warm-up. With 81 or 87 troughs it's "A leak", with 90 it's warming up again,
+  and with 78 it has "leveled off".
+
+**10. System calls are read as requests, though a column is named "requests".**
+
+- *Input:* 84 troughs from 510, each 10 above the last, but only 2 for troughs 31 to 42 and 73 to 84.
+  The heading is `time,memory_mb,syscalls,requests`, and syscalls is always 3. Beside each trough and
+  the peak before it, requests is 500 for each MB that the trough gained. The last peak has 1,000.
+- *Right:* "A leak that follows traffic", and Jan 3, as the page says if the third column is named
+  `threads`.
+- *Seen:* +12 MB a day and Feb 28, eight weeks late, and nothing says which column was read. So it is
+  with `requests_5xx` and `active_requests`. If the third column goes 3, 4, 5, 3, … instead, it's "A
+  leak that follows time", "busy or not". This is like bug 4, but for the counts.
+
+### For the owner to decide
+
+- **Daily counts are taken a day early.** Take the troughs of bug 10, with a line such as
+  `2026-12-01,60000` for each day in the box of counts. Those are read as the requests before that
+  midnight, so "follows traffic" and Jan 3 become "Can't tell" and Feb 28. Dating each a day later
+  mends it.
+- **One missed reading of a counter loses the forecast.** Take those troughs, with a running total at
+  each. A 0 in place of the 61st total gives Feb 28, and in place of the 81st, "Too few troughs to
+  tell". It's taken for a reset, with no restart there and no notice.
+- **With one major collection, garbage is forecast as a leak.** Take 59 troughs from 500, each 12
+  above the last, but with the 31st at 560. The deep clearings rise 12 MB a day. The page says 72 and
+  Dec 26, with no caution, and only asks whether the process restarted.
+- **Two servers in one file get an all-clear.** Under `time,host,memory_mb`, follow each reading of a
+  leak of 60 MB a day with one from a level server, a minute later. It's "The floor is level", with no
+  notice, though the slope shown is beyond its margin: "+8.62 MB a day", give or take 5.83.
+- **A heading that begins with # is ignored.** Under `# time,requests,memory_mb`, the requests are
+  read as memory, and that leak is "level". Only the dialog's "up to 110 MB" shows it.
+- **A wrong guess at the unit puts the limit "In over ten years".** That happens to GB with no heading
+  or under `heap_gbytes`, and to 24 GB given in KB under `rss`. Under `rss web-gb-1`, MB are read as
+  GB. The dialog does show each guess.
+- **A floor that's already over the limit is just "The floor is level",** as with 28 troughs of 2,500.
