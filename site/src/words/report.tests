@@ -338,3 +338,32 @@ test "a young floor's halves are fitted with its jumps taken out" {
   expect finding.jumps().map(jump => jump.megabytes.round_to(6)) == [300.0]
   expect early(finding) == [early_at("20 hours")]
 }
+
+// Every peak is 2,000 MB, as in a heap of a fixed size.
+fn in_a_fixed_heap(heights: [F64]) -> Finding {
+  sizes = heights.flat_map(height => [2000.0, height]) + [2000.0]
+  readings = List.filled_by(sizes.size, i => Reading {
+    at: time_of(0) + 2 * (i + 1) * hour,
+    megabytes: sizes[i],
+  })
+
+  stretch = Stretch { from: 0, to: Int.max_value() }
+  examine(find_runs(Recording { readings }), stretch, Outlook { limit: 2048.0 })[0]
+}
+
+test "a leak is still followed when the heap is nearly full, and its teeth have shrunk" {
+  (heights, expected) = each(
+    (
+      ramp(60, 500.0, 0.0) + ramp(24, 1500.0, 15.0),
+      "A leak | +90 MB a day | Can't tell | Dec 17, 2026",
+    ),
+    (
+      ramp(60, 500.0, 15.0) + ramp(12, 1425.0, 40.0),
+      "A leak | +240 MB a day | Can't tell | Dec 13, 2026 18:18",
+    ),
+  )
+
+  finding = in_a_fixed_heap(heights)
+  expect gist(finding) == expected
+  expect finding.troughs.map(trough => trough.megabytes()) == heights
+}
