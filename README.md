@@ -273,8 +273,8 @@ below:
 - With no request counts, a few quiet days after days of climbing never give an all-clear without a
   caution.
 
-The first of those doesn't always hold today. A leak can be called level, with no caution, if its
-teeth shrink, if several readings are 0, or if it speeds up sharply. [REVIEWS.md](REVIEWS.md) has the
+The first of those doesn't always hold today. A leak can be called level, with no caution, if
+several readings are 0, or if it speeds up sharply. [REVIEWS.md](REVIEWS.md) has the
 cases. If the chart shows teeth with no trough marked, set a lower smallest clearing.
 
 The tests use answers worked out by hand, and simulated servers whose leaks are known. No recording
@@ -304,6 +304,12 @@ wanders at random, with no level to come back to, raises many more.
   first reading came between. A new heading above the same line resets nothing.
 - **A clearing** is a fall of 40% of the run's typical tooth, unless you set a size. Its trough is
   marked once memory has climbed back by half of that.
+  - *Teeth that shrink.* In a heap of a fixed size, the guess is lowered to take in smaller teeth
+    that fall from the same ceiling, once one of them is 5% of it. A fall from elsewhere is a wobble,
+    and so is one that's under 40% of any of the next three.
+  - *How far.* It goes down to 2% of the ceiling. With three wobbles or more it stops at 5%, or at
+    twice the third largest. So the last teeth may be lost, and one or two glitches may be marked.
+    Teeth that shrink while their peaks move aren't followed.
 - **Warm-up and jumps** are found in the whole run, so they don't change as the cursors move. A
   floor that keeps stepping up is a leak. Under one that keeps stepping down, only the deep
   clearings are fitted, until the wait for the next is twice as many troughs as any before. All the

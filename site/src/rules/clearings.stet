@@ -120,27 +120,61 @@ proof fn wider_gap(a: Megabytes, b: Megabytes, c: Megabytes, d: Megabytes) {
 }
 
 // Guesses the size that tells a clearing from noise: 40% of a typical fall, and no less than half
-// a percent of the memory in use.
+// a percent of the memory in use. It's lower if the teeth have shrunk in a heap that's filling up.
 pub fn guess_smallest_clearing(run: [Reading]) -> F64 {
   in_use = median(run.map(reading => F64(reading.megabytes)))
-  max(0.4 * typical_fall(falls(run)), max(0.005 * in_use, 1e-6))
+  falls = find_falls(run)
+  usual = max(0.4 * typical_fall(falls.map(fall => fall.size)), max(0.005 * in_use, 1e-6))
+  min(usual, size_for_shrunken_teeth(falls, usual) else usual)
 }
 
+// Both are in megabytes.
+type Fall { top: F64, size: F64 }
+
 // Measures each unbroken descent, since one clearing may be spread over several readings.
-fn falls(run: [Reading]) -> List<F64> {
-  var sizes = List<F64>()
+fn find_falls(run: [Reading]) -> List<Fall> {
+  var falls = List<Fall>()
   var fallen = 0.0
   for i in 1..run.size {
     change = run[i].megabytes - run[i - 1].megabytes
     if change <= 0.0 {
       fallen -= change
     } else if fallen > 0.0 {
-      sizes.push(fallen)
+      falls.push(Fall { top: run[i - 1].megabytes + fallen, size: fallen })
       fallen = 0.0
     }
   }
 
-  sizes
+  falls
+}
+
+// In a heap of a fixed size, a tooth that has shrunk still falls from the same ceiling, and the
+// next three don't dwarf it. Any other small fall is a wobble, and the size has to stay clear of
+// those.
+fn size_for_shrunken_teeth(falls: [Fall], usual: F64) -> F64? {
+  first = try falls.find_where(fall => fall.size >= usual)
+  ceiling = median(falls.filter(fall => fall.size >= usual).last_items(5).map(fall => fall.top))
+  plain = 0.05 * ceiling
+  var teeth = List<F64>(), wobbles = List<F64>()
+  for i in first..falls.size {
+    Fall { top, size } = falls[i]
+    if size >= usual { continue }
+    largest = falls[i..].first_items(4).map(fall => fall.size).max() else size
+    if (ceiling - top).abs() > size {
+      wobbles.push(size)
+    } else if largest > 2.5 * size {
+      // Where memory is stuck at the ceiling, the larger fall is only a wobble too.
+      wobbles.push(if largest < plain { largest } else { size })
+    } else {
+      teeth.push(size)
+    }
+  }
+
+  // The two largest wobbles may be glitches.
+  noise = wobbles.sorted().reversed().get(2)
+  least = noise.map(size => max(2.0 * size, plain)) else (0.4 * plain)
+  if not teeth.any(size => size >= max(least, plain)) { return none }
+  max(least, 0.4 * (try teeth.filter(size => size >= least).min()))
 }
 
 // This is the median when each fall weighs its square, so a crowd of small wobbles can't outvote
