@@ -339,16 +339,20 @@ test "a young floor's halves are fitted with its jumps taken out" {
   expect early(finding) == [early_at("20 hours")]
 }
 
-// Every peak is 2,000 MB, as in a heap of a fixed size.
-fn in_a_fixed_heap(heights: [F64]) -> Finding {
-  sizes = heights.flat_map(height => [2000.0, height]) + [2000.0]
-  readings = List.filled_by(sizes.size, i => Reading {
-    at: time_of(0) + 2 * (i + 1) * hour,
-    megabytes: sizes[i],
+// The readings are two hours apart, from 02:00 on December 1, and `until` is an hour since
+// midnight.
+fn from_sizes(sizes: [F64], until: Int = 9999) -> Finding {
+  readings = List.filled_by(sizes.size, i => {
+    Reading { at: time_of(0) + 2 * (i + 1) * hour, megabytes: sizes[i] }
   })
 
-  stretch = Stretch { from: 0, to: Int.max_value() }
+  stretch = Stretch { from: 0, to: time_of(0) + until * hour }
   examine(find_runs(Recording { readings }), stretch, Outlook { limit: 2048.0 })[0]
+}
+
+// Every peak is 2,000 MB.
+fn in_a_fixed_heap(heights: [F64]) -> Finding {
+  from_sizes(heights.flat_map(height => [2000.0, height]) + [2000.0])
 }
 
 test "a leak is still followed when the heap is nearly full, and its teeth have shrunk" {
@@ -366,4 +370,23 @@ test "a leak is still followed when the heap is nearly full, and its teeth have 
   finding = in_a_fixed_heap(heights)
   expect gist(finding) == expected
   expect finding.troughs.map(trough => trough.megabytes()) == heights
+}
+
+// The last trough is at hour 192, and the longest wait for one is four hours.
+fn never_cleared_again(until: Int = 9999) -> Finding {
+  teeth = ramp(48, 500.0, 0.0).flat_map(height => [700.0, height])
+  from_sizes(teeth + ramp(61, 700.0, 20.0), until: until)
+}
+
+test "a floor whose troughs stop long before its readings has a caution" {
+  finding = never_cleared_again(until: each(9999, 206))
+  expect gist(finding) == "The floor is level | 0 MB a day | No forecast"
+  expect summary.is_unsure(finding)
+    and report([finding], 100).lines().last()
+      == "- The last trough is on Dec 9 00:00, long before the readings end. The floor doesn't cover what follows."
+}
+
+test "that takes a reading between the cursors, over three waits after the last trough" {
+  finding = never_cleared_again(until: each(204, 205))
+  expect summary.cautions(finding).is_empty() and not summary.is_unsure(finding)
 }
