@@ -100,6 +100,17 @@ The rule has limits. A real leak under a warm-up, or one that slows at night, ma
 up" for its first day. With daily deploys that's the whole run, so look at "Compare runs". A slow or
 noisy warm-up may still pass for a leak, as it does in 9 of 100 runs of one simulated server.
 
+## Where a floor can miss a leak
+
+A caution here changes no verdict or figure. It's in the copied findings, and in a list of runs it's
+a warning sign.
+
+**Troughs that stop.** The last teeth may be lost in noise, or clearing may stop. So wherever there's
+a floor, the page takes the run's marked troughs and readings between the cursors. If the readings go
+on past the last trough for over three times the longest wait between troughs, a caution gives that
+trough's time, and says that the floor doesn't cover what follows. It comes whether or not memory
+has climbed since. One long wait, such as a hole in the readings, puts it off by three times as long.
+
 ## Comparing runs
 
 With daily deploys, warm-up hides a leak. So with two runs or more, "Compare runs" sets each run

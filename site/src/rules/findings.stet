@@ -19,6 +19,8 @@ pub type Finding {
   pub readonly run_number: Int,
   pub readonly stretch: Stretch,
   pub readonly restarted_at: Instant?,
+  // This is the time of the run's last reading in the stretch.
+  pub readonly last_reading_at: Instant?,
   // These include the troughs that the floor leaves out.
   pub readonly troughs: List<Trough>,
   // This is the last change of pace in the stretch. The floor is fitted from there on.
@@ -71,6 +73,8 @@ pub spec fn has_all_within(finding: Finding, run: Run, stretch: Stretch) -> Bool
 pub fn examine_run(run: Run, stretch: Stretch, outlook: Outlook) -> Finding {
   claim is_fitted_within(result, run)
   claim result.run_number == run.number and has_all_within(result, run, stretch)
+  claim result.last_reading_at
+    == run.readings.last_where(reading => stretch.from <= reading.at <= stretch.to)?.at
   claim if find_bends(steady_ones(result.troughs)) returns found { result.bend == found.last() }
   claim if result.floor is some(floor) { identical(floor.troughs, result.troughs_to_fit()) }
   claim if result.floor is some(floor) {
@@ -125,6 +129,7 @@ pub fn examine_run(run: Run, stretch: Stretch, outlook: Outlook) -> Finding {
     run_number: run.number,
     stretch: Stretch { from: max(stretch.from, run.start()), to: min(stretch.to, run.end()) },
     restarted_at: run.restarted_at,
+    last_reading_at: run.readings.last_where(reading => stretch.has(reading.at))?.at,
     troughs,
     bend,
     floor,

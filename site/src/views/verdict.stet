@@ -99,8 +99,7 @@ view EachRun() {
 
 const unsure_tip = "It's too soon to be sure. Select the run to see why."
 
-// Where a verdict is only listed, this stands in for its caution about a young run, or a quiet
-// or busy spell.
+// Where a verdict is only listed, this stands in for the cautions that could overturn it.
 pub view Unsure(...span) {
   <span class="unsure" role="img" aria-label={unsure_tip} data-tip={unsure_tip} ...>
     <Icon name={icons.triangle_alert}/>

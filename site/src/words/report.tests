@@ -390,3 +390,17 @@ test "that takes a reading between the cursors, over three waits after the last 
   finding = never_cleared_again(until: each(204, 205))
   expect summary.cautions(finding).is_empty() and not summary.is_unsure(finding)
 }
+
+test "the longest wait counts, and so does a last trough that isn't fitted" {
+  // The wait for the seventh trough is eight hours, and the last is a stray at hour 56.
+  six = ramp(6, 500.0, 0.0).flat_map(height => [700.0, height])
+  (readings, expected) = each((12, false), (13, true))
+  finding = from_sizes(six + [600.0, 650.0] + six + [800.0, 600.0] + ramp(readings, 800.0, 1.0))
+  expect finding.troughs.last()?.role == :stray and summary.is_unsure(finding) == expected
+  expect report([finding], 100).contains("The last trough is on Dec 3 08:00") == expected
+}
+
+test "with no floor, there's no such caution" {
+  teeth = ramp(5, 500.0, 0.0).flat_map(height => [700.0, height])
+  expect summary.cautions(from_sizes(teeth + ramp(61, 700.0, 20.0))).is_empty()
+}

@@ -1,5 +1,6 @@
 // Puts a finding into words.
 import ./format
+import ../rules/blind_spots { has_unmarked_end, troughs_stop_at }
 import ../rules/findings { Finding }
 import ../rules/floors { Driver, Floor, fewest_troughs }
 import ../rules/forecasts { Forecast }
@@ -145,8 +146,17 @@ pub fn cautions(finding: Finding) -> List<Text> {
     result.size > 0 and result[0].ends_with("may still be warming up.")
   }
 
+  claim if has_unmarked_end(finding) { says(result, "doesn't cover what follows.") }
+
+  doubts(finding) + lesser_cautions(finding)
+}
+
+pub spec fn says(cautions: [Text], ending: Str) -> Bool {
+  any caution in cautions { caution.ends_with(ending) }
+}
+
+fn lesser_cautions(finding: Finding) -> List<Text> {
   var found = List<Text>()
-  if early_caution(finding) is some(caution) { found.push(caution) }
   if finding.verdict == :too_few and finding.bend?.is_faster == true {
     climb = finding.growth().steady
     if climb > 0.0 {
@@ -155,7 +165,6 @@ pub fn cautions(finding: Finding) -> List<Text> {
   }
 
   floor = finding.floor else return found
-  if spell_caution(finding) is some(caution) { found.push(caution) }
   if finding.troughs.last()?.role == :stray {
     found.push("The last trough is well off the floor. It may be the start of a jump.")
   }
@@ -179,17 +188,38 @@ pub fn cautions(finding: Finding) -> List<Text> {
   found
 }
 
-// In a list of runs, a warning sign stands in for these cautions.
+// In a list of runs, a warning sign stands in for the doubts.
 pub fn is_unsure(finding: Finding) -> Bool {
   claim if finding.verdict == :rising and finding.young_age is not none { result }
+  claim if has_unmarked_end(finding) { result }
 
-  early_caution(finding) is not none or spell_caution(finding) is not none
+  not doubts(finding).is_empty()
+}
+
+// These are the cautions that could overturn the verdict.
+fn doubts(finding: Finding) -> List<Text> {
+  claim if has_unmarked_end(finding) { says(result, "doesn't cover what follows.") }
+
+  var found = List<Text>()
+  if early_caution(finding) is some(caution) { found.push(caution) }
+  if unmarked_caution(finding) is some(caution) { found.push(caution) }
+  if spell_caution(finding) is some(caution) { found.push(caution) }
+  found
 }
 
 fn early_caution(finding: Finding) -> Text? {
   if finding.verdict != :rising { return none }
   age = format.short_span(try finding.young_age)
   "It's early. The last fitted trough is only {age} into this run, which may still be warming up."
+}
+
+fn unmarked_caution(finding: Finding) -> Text? {
+  claim if has_unmarked_end(finding) {
+    result is some(text) and text.ends_with("doesn't cover what follows.")
+  }
+
+  at = format.moment(try troughs_stop_at(finding))
+  "The last trough is on {at}, long before the readings end. The floor doesn't cover what follows."
 }
 
 fn spell_caution(finding: Finding) -> Text? {
