@@ -404,3 +404,20 @@ test "with no floor, there's no such caution" {
   teeth = ramp(5, 500.0, 0.0).flat_map(height => [700.0, height])
   expect summary.cautions(from_sizes(teeth + ramp(61, 700.0, 20.0))).is_empty()
 }
+
+fn from_paste(readings: Str) -> Finding {
+  stretch = Stretch { from: 0, to: Int.max_value() }
+  examine(find_runs(parse(Paste { readings }).recording), stretch, Outlook { limit: 2048.0 })[0]
+}
+
+test "six readings of 0 are skipped, and don't hide a leak" {
+  zeros = [1, 3, 5, 7, 9, 11].map(date => "2026-12-{date.zero_pad(2)} 05:00,0\n")
+  readings = december(ramp(84, 510.0, 10.0)) + zeros.join("")
+  finding = from_paste(readings)
+  expect gist(finding) == "A leak | +60 MB a day | Can't tell | Dec 26, 2026"
+  expect finding.floor?.troughs.size == 84
+
+  parsed = parse(Paste { readings })
+  expect parsed.problems.map(problem => problem.line) == [170, 171, 172, 173, 174, 175]
+  expect parsed.can_be_inspected()
+}
