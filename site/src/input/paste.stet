@@ -57,6 +57,8 @@ pub fn parse(paste: Paste) -> Parsed {
     result.recording.readings[i - 1].at < result.recording.readings[i].at
   }
 
+  claim every reading in result.recording.readings { reading.megabytes > 0.0 }
+
   claim if split_restarts(paste.restarts) returns pasted
       and clocks_in(paste.restart_zone) returns chosen {
     names_bad_restarts(result.problems, pasted, chosen)

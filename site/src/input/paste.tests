@@ -483,3 +483,36 @@ test "the first reading's line is found below a heading, comments and any bad li
   expect first_reading_line("{above} 2026-03-05,600\r\n2026-03-04,500") == "2026-03-05,600"
   expect first_reading_line(above) is none
 }
+
+// With so few times, a 0 often has the time of a real reading, and may come before it.
+type Slot = Int where 0 <= it <= 11
+type Tenths = Int where 1 <= it <= 9999
+type Zero = Int where 0 <= it < zeros.size
+type Entry = real(Slot, Tenths) | missed(Slot, Zero)
+
+const zeros: List<Text> = ["0", "0.00", "-0", "0 MB", "0kB", "\"0\""]
+
+// The sizes are written in MB, KB or bytes, so that the unit has to be guessed.
+test "readings of 0 are named, and change no other reading" (entries: List<Entry>) {
+  (heading, scale) = (each("", "time,heap,requests\n"), each(0.1, 1e3, 1e6))
+  var with_zeros = Text(heading), without = Text(heading), missed = List<Int>()
+  for entry in entries {
+    match entry {
+      :real(slot, tenths) => {
+        line = "{1_796_706_000 + slot},{scale * F64(tenths)},7\n"
+        with_zeros += line
+        without += line
+      }
+      :missed(slot, zero) => {
+        with_zeros += "{1_796_706_000 + slot},{zeros[zero]},7\n"
+        without += "#\n"
+        missed.push(with_zeros.lines().size)
+      }
+    }
+  }
+
+  (found, expected) = (parse(Paste { readings: with_zeros }), parse(Paste { readings: without }))
+  expect found.recording.readings == expected.recording.readings and found.unit == expected.unit
+  expect found.problems.map(problem => problem.line)
+    == (expected.problems.map(problem => problem.line) + missed).sorted()
+}
