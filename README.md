@@ -285,7 +285,7 @@ below:
   caution.
 
 The first of those doesn't always hold today. A leak can be called level, with no caution, if
-several readings are 0, or if it speeds up sharply. [REVIEWS.md](REVIEWS.md) has the
+it speeds up sharply. [REVIEWS.md](REVIEWS.md) has the
 cases. If the chart shows teeth with no trough marked, set a lower smallest clearing.
 
 The tests use answers worked out by hand, and simulated servers whose leaks are known. No recording
@@ -307,6 +307,9 @@ wanders at random, with no level to come back to, raises many more.
   restart that can't be read has to be mended first. A first line of restarts is a heading if it's a
   name such as "time" or "restarted at". A line that begins with # is a comment. If the floor drops
   sharply where no restart is listed, the page asks whether there was one.
+- **A reading of exactly 0** is taken for a missed one, and is named and skipped, in saved data too.
+  Any other size is real. A count beside it still counts, unless a real reading with a count has the
+  same time. A 0 plays no part in guessing the unit, and is never the first reading.
 - **A column of notes.** Its rows are split at the heading's separator, so a note that holds that
   separator needs quotes or a #. A row with a cell past the heading's end, or with a note and no
   time, has to be mended. A zone or a time of day in a note is just part of the label.

@@ -72,7 +72,8 @@ pub fn parse(paste: Paste) -> Parsed {
   all_rows = split_rows(paste.readings)
   (columns, rows) = (find_columns(all_rows), without_heading(all_rows))
   parsed.unit = paste.unit else columns.unit else guess_unit(typical_number(rows, columns.memory))
-  parsed.read_readings(rows, columns.memory, heading_of(all_rows))
+  (taken, missed) = parsed.set_aside_zeros(rows, columns.memory)
+  parsed.read_readings(taken, columns.memory, heading_of(all_rows))
 
   var counts = List<Count>(), named_kind = columns.count_kind
   if not paste.requests.is_blank() {
@@ -81,7 +82,9 @@ pub fn parse(paste: Paste) -> Parsed {
     counts = parsed.read_counts(:requests, without_heading(own_rows), column, heading_of(own_rows))
     named_kind = kind
   } else if columns.requests is some(column) {
-    counted = rows.filter(row => cell(row, column) != "" and parse_time(row.cells[0]) is not none)
+    counted = (taken + missed).filter(
+      row => cell(row, column) != "" and parse_time(row.cells[0]) is not none
+    )
     counts = parsed.read_counts(:readings, counted, column, heading_of(all_rows))
   }
 
@@ -131,13 +134,38 @@ fn first_of_each_line(problems: [Problem]) -> List<Problem> {
 fn cell(row: Row, column: Int) -> Str { row.cells.get(column) else "" }
 
 fn typical_number(rows: [Row], column: Int) -> F64 {
-  median(rows.filter_map(row => parse_number(cell(row, column))))
+  median(rows.filter_map(row => parse_number(cell(row, column))).filter(number => number > 0.0))
+}
+
+// An export may write 0 for a missed reading. Those rows are named and given last, so that they
+// can't take the time of a real reading, or of its count.
+fn Parsed.set_aside_zeros(edit self, rows: [Row], column: Int) -> (List<Row>, List<Row>) {
+  claim every row in result.0 { rows.has(row) and not is_zero(cell(row, column), @unit) }
+  claim every row in rows { result.0.has(row) or is_named(row, :readings, @problems) }
+
+  var taken = List<Row>(), missed = List<Row>()
+  for row in rows {
+    if is_zero(cell(row, column), @unit) {
+      message = "a size of 0 is taken for a missed reading"
+      @problems.push(Problem { part: :readings, line: row.line, message })
+      missed.push(row)
+    } else {
+      taken.push(row)
+    }
+  }
+
+  (taken, missed)
+}
+
+fn is_zero(text: Str, unit: Unit) -> Bool {
+  parse_megabytes(text, unit) is some(megabytes) and megabytes == 0.0
 }
 
 fn Parsed.read_readings(edit self, rows: [Row], column: Int, heading: Row?) {
   proved require @recording.readings.is_empty()
   claim are_all_from(@recording.readings, rows, column, @unit) and @unit == old @unit
   claim every row in rows { is_read_or_named(row, @recording.readings, @problems) }
+  claim (old @problems).is_prefix_of(@problems)
   claim every i in 1..@recording.readings.size {
     @recording.readings[i - 1].at < @recording.readings[i].at
   }

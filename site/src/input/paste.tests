@@ -22,7 +22,7 @@ test "readings are put in order, and keep their times, values and lines" (values
     }
 
     text += "{reading.at},{reading.megabytes}\n"
-    expected.insert(0, reading)
+    if value > 0 { expected.insert(0, reading) }
   }
 
   expect parse(Paste { readings: text, unit: :megabytes }).recording.readings == expected
@@ -141,8 +141,13 @@ test "a reading comes back exactly, however it's written" (
   size = F64(eighths) / 8.0
   digits = size.to_fixed(3).replace(".", if separator == :semicolon { "," } else { "." })
   readings = "# exported\r\n\r\n{written(second, style)}{separator.text}{digits}{unit}\r\n"
-  expect parse(Paste { readings, unit: :megabytes }).recording.readings
-    == [Reading { at: 1000 * second, megabytes: size * times, line: 3 }]
+  parsed = parse(Paste { readings, unit: :megabytes })
+  if eighths == 0 {
+    expect parsed.recording.readings.is_empty() and parsed.problems.map(it => it.line) == [3]
+  } else {
+    expect parsed.recording.readings
+      == [Reading { at: 1000 * second, megabytes: size * times, line: 3 }]
+  }
 }
 
 test "every restart comes back exactly, however many share a line" (
@@ -208,7 +213,8 @@ test "a reading doesn't lose a time of day or a zone that's in the next column" 
 
 test "a number after a date is never taken for its time of day" (drawn: u32) {
   bytes = each(2_147_483_648, Int(drawn))
-  expect sizes(Paste { readings: "2026-03-04,{bytes}", unit: :bytes }) == [F64(bytes) / 1_048_576.0]
+  expected: List<F64> = if bytes == 0 { [] } else { [F64(bytes) / 1_048_576.0] }
+  expect sizes(Paste { readings: "2026-03-04,{bytes}", unit: :bytes }) == expected
 }
 
 // Each of these says that a clock is this many hours ahead of UTC.
@@ -515,4 +521,18 @@ test "readings of 0 are named, and change no other reading" (entries: List<Entry
   expect found.recording.readings == expected.recording.readings and found.unit == expected.unit
   expect found.problems.map(problem => problem.line)
     == (expected.problems.map(problem => problem.line) + missed).sorted()
+}
+
+test "a count beside a 0 still counts, unless a real reading has that time" {
+  paste = Paste { readings: "2026-03-04,500,9\n2026-03-05,0,7\n2026-03-06,0,0\n2026-03-06,510,4" }
+  expect sizes(paste) == [500.0, 510.0] and totals(paste) == [0.0, 7.0, 11.0]
+  expect problems(paste) == [
+    "readings 2: a size of 0 is taken for a missed reading",
+    "readings 3: a size of 0 is taken for a missed reading",
+  ]
+}
+
+test "any other size is a real reading, and a 0 is never the first" {
+  expect sizes(Paste { readings: "2026-03-04,0.001\n2026-03-05,1 B" }) == [0.001, 1.0 / 1_048_576.0]
+  expect first_reading_line("2026-03-04,0\n2026-03-05,600") == "2026-03-05,600"
 }

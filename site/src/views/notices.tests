@@ -1,5 +1,5 @@
 import test_tabs { css, open_tab }
-import ../helpers { inspect, ramp, sawtooth, with_a_drop }
+import ../helpers { december, inspect, ramp, sawtooth, with_a_drop }
 
 with test_tabs
 
@@ -53,4 +53,22 @@ test "saved data that's refused says so, until it's mended" {
   tab.type("Restart times", "2026-03-05 09:00")
   tab.click("Inspect")
   expect tab.texts(css("h1")) == ["Your readings"] and not tab.is_visible(notice)
+}
+
+test "readings of 0 are skipped in saved data too" {
+  zeros = [1, 3, 5, 7, 9, 11].map(date => "2026-12-{date.zero_pad(2)} 05:00,0\n")
+  readings = december(List.filled_by(84, i => F64(510 + 10 * i))) + zeros.join("")
+  tab = open_tab("/")
+  tab.store(
+    :local,
+    "own-data",
+    `{"paste":{"readings":"` + readings.replace("\n", `\n`) + `"},"limit":2048}`,
+  )
+  tab.reload()
+  expect tab.is_visible("Something was skipped on 6 lines. Edit your data to see why.")
+  expect tab.texts(css(".value")) == ["+60 MB a day", "Can't tell", "Dec 26, 2026"]
+
+  tab.click("Edit your data")
+  expect tab.texts(css(".problems p"))[0] == "Line 170: a size of 0 is taken for a missed reading."
+  expect not tab.is_disabled("Inspect")
 }
