@@ -70,5 +70,5 @@ test "readings of 0 are skipped in saved data too" {
 
   tab.click("Edit your data")
   expect tab.texts(css(".problems p"))[0] == "Line 170: a size of 0 is taken for a missed reading."
-  expect not tab.is_disabled("Inspect")
+  expect tab.is_visible("Also lines 173, 174, 175.") and not tab.is_disabled("Inspect")
 }

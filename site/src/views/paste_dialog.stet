@@ -4,13 +4,14 @@ import uploads
 import widgets/dialog
 import ./zone_choice { ZoneChoice }
 import ../input/cells { Unit }
-import ../input/paste { Parsed, Part, parse }
+import ../input/paste { Parsed, Part, Problem, parse }
 import ../rules/traffic { CountKind }
 import ../state/drafts { catch_up, set_readings }
 import ../state/source { Dataset }
 import ../words/format
 
 const problems_shown = 3
+const more_lines_listed = 20
 
 var is_open = false
 
@@ -185,7 +186,15 @@ view Problems(part: Part, parsed: Parsed) {
     for i, problem in problems.first_items(problems_shown) key i {
       <p>"Line {problem.line}: {problem.message}."</p>
     }
+    if problems.size > problems_shown { <div>{list_lines(problems[problems_shown..])}</div> }
   </div>
+}
+
+fn list_lines(problems: [Problem]) -> Text {
+  numbers = problems.first_items(more_lines_listed).map(problem => "{problem.line}").join(", ")
+  rest = problems.size - more_lines_listed
+  ending = if rest > 0 { " and {rest.with_commas()} more" } else { "" }
+  "Also {if problems.size == 1 { "line" } else { "lines" }} {numbers}{ending}."
 }
 
 view Choices(parsed: Parsed) {

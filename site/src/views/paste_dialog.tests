@@ -165,3 +165,10 @@ test "a file resets the choices too, and only those that are made for it stand" 
   tab.click("Edit your data")
   expect choices(tab) == ["kilobytes", "per_row"]
 }
+
+test "the bad lines after the first three are listed by number" {
+  problems = List.filled_by(22, i => Problem { part: :readings, line: i + 4, message: "" })
+  expect list_lines(problems[..1]) == "Also line 4."
+  expect list_lines(problems[..20]).ends_with(" 22, 23.")
+  expect list_lines(problems).ends_with(" 22, 23 and 2 more.")
+}
