@@ -421,3 +421,22 @@ test "six readings of 0 are skipped, and don't hide a leak" {
   expect parsed.problems.map(problem => problem.line) == [170, 171, 172, 173, 174, 175]
   expect parsed.can_be_inspected()
 }
+
+// Each day's job takes 120 MB for three troughs, and `kept` of that never comes back.
+fn daily_job(kept: F64) -> List<F64> {
+  List.filled_by(75, i => 500.0 + kept * F64(i / 6) + (if i % 6 < 3 { 0.0 } else { 120.0 }))
+}
+
+test "a daily job that keeps most of what it takes is a leak" {
+  finding = finding_for(daily_job(100.0))
+  expect summary.headline(finding) == "A leak" and finding.jumps().is_empty()
+  expect finding.forecast is some(forecast)
+    and 95.0 <= forecast.per_day <= 105.0
+    and summary.limit_date(forecast) == "Dec 16, 2026"
+}
+
+test "one that gives it all back isn't" {
+  finding = finding_for(daily_job(0.0))
+  expect gist(finding) == "23 jumps, and no sign of a leak | 0 MB a day | No forecast"
+  expect summary.cautions(finding).is_empty()
+}
