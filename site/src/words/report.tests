@@ -328,7 +328,7 @@ test "a young floor at exactly half its pace is still a leak" {
 
 test "rounding doesn't break that tie" (tenths: u16, scale: u8) {
   gains = [0.0, 30.0, 40.0, 55.0, 70.0, 75.0]
-  heights = gains.map(gain => ((F64(tenths) + gain * F64(Int(scale) + 5)) / 10.0).round_to(1))
+  heights = gains.map(gain => ((F64(tenths) + 1.0 + gain * F64(Int(scale) + 5)) / 10.0).round_to(1))
   expect hourly(heights).verdict == :rising
 }
 
