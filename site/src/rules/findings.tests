@@ -289,3 +289,45 @@ test "a jump that's not much more than the run's earlier rises is still a jump" 
   finding = finding_for(bent([(20, 20.0), (10, 0.0), (1, 50.0), (10, 0.0)]))
   expect finding.forecast is none and finding.jumps().size == 1
 }
+
+// A job takes memory for `busy` troughs, and gives some back in one or two steps of three troughs
+// or more. It has run `rounds` times.
+type Spell = Int where 3 <= it <= 18
+type Taken = Int where 100 <= it <= 400
+type Rounds = Int where 5 <= it <= 30
+type Job { idle: Spell, busy: Spell, taken: Taken, rounds: Rounds, gives_back_twice: Bool }
+
+fn Job.heights(self, kept: F64) -> List<F64> {
+  taken = F64(@taken)
+  halfway = ramp(if @gives_back_twice { 3 } else { 0 }, (taken + kept) / 2.0, 0.0)
+  round = ramp(@idle, 0.0, 0.0) + ramp(@busy, taken, 0.0) + halfway
+  List.filled_by(
+    @rounds * round.size,
+    i => 500.0 + kept * F64(i / round.size) + round[i % round.size],
+  )
+}
+
+type Percent = Int where 50 <= it <= 100
+
+test "a floor that keeps stepping up is a leak at what it keeps, whatever comes back" (
+  job: Job,
+  percent: Percent,
+  more: u8,
+  seed: u8,
+) {
+  kept = F64(job.taken * percent) / 100.0
+  heights = with_noise(job.heights(kept), each(0.0, 2.0), seed)
+  per_day = 4.0 * kept * F64(job.rounds) / F64(heights.size)
+  finding = finding_for(heights[..heights.size - more % (heights.size / job.rounds)])
+  expect finding.forecast is some(forecast) and forecast.per_day.is_near(per_day, 0.25 * per_day)
+}
+
+test "one that gives it all back is no leak" (job: Job, more: u8) {
+  heights = job.heights(0.0)
+  expect finding_for(heights[..heights.size - more % (heights.size / job.rounds)]).forecast is none
+}
+
+test "a job that has stopped keeping any for weeks gets no forecast" (more: u8) {
+  heights = List.filled_by(200 + more % 6, i => F64(500 + 100 * min(8, i / 6) + 120 * (i / 3 % 2)))
+  expect finding_for(heights).forecast is none
+}
