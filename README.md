@@ -325,12 +325,16 @@ wanders at random, with no level to come back to, raises many more.
     twice the third largest. So the last teeth may be lost, and one or two glitches may be marked.
     Teeth that shrink while their peaks move aren't followed.
 - **Warm-up and jumps** are found in the whole run, so they don't change as the cursors move. A
-  floor that keeps stepping up is a leak. Under one that keeps stepping down, only the deep
+  floor that keeps stepping up is a leak, even if part of each step comes back. Under one that keeps stepping down, only the deep
   clearings are fitted, until the wait for the next is twice as many troughs as any before. All the
   troughs since the last one then count. Three or more even rises in a row are a climb, and no jump.
   A jump of under 1% takes six troughs on each side to be found, and in a short run it can pass for
   a slow leak. Up to three odd troughs between two levels, or a tenth of the run, are strays, and so
   are one or two at the end. A longer climb stays in the trend.
+  - *Steps that partly come back.* Each rise is taken together with the drops that follow it. Once
+    that has left the floor higher three more times than lower, all the steps stay in the trend. A
+    job that gives it all back only makes jumps. What's kept is added up until it clears the noise
+    and 1% of the floor, so a job that keeps little of what it takes needs more rounds to show.
 - **A change of pace** counts when the lines before and after it part by **seven times the noise**,
   over the shorter of the two. The last one between the cursors is where the floor starts.
   - *How faint.* The noise is the troughs' typical miss, and a few troughs have to clear it by more.

@@ -15,13 +15,13 @@ type Pace { per_day: F64, per_request: F64, tolerance: F64, slack: F64 = 1.0 }
 // The troughs from `start` up to `end` have no sudden change among them.
 type Plateau { start: Int, end: Int }
 
-// `at` is the first trough on the new level.
-type Step { at: Int, is_up: Bool }
+// `at` is the first trough on the new level. `megabytes` leaves out the floor's own climb.
+type Step { at: Int, is_up: Bool, megabytes: F64 }
 
 // Sets the level of each trough, and marks those that belong to no level.
 pub fn mark_jumps(edit troughs: [Trough]) {
   steps = find_steps(edit troughs)
-  if net_rises(steps) <= -habit {
+  if net_rises(steps) <= -habit and not keeps_stepping_up(troughs, steps) {
     keep_deep_clearings(edit troughs, steps)
   } else {
     set_levels(edit troughs, steps)
@@ -30,7 +30,7 @@ pub fn mark_jumps(edit troughs: [Trough]) {
 
 // A floor that keeps stepping up is a leak that comes in lumps, so its steps stay in the trend.
 fn set_levels(edit troughs: [Trough], steps: [Step]) {
-  if net_rises(steps) >= habit { return }
+  if keeps_stepping_up(troughs, steps) { return }
   for step in steps {
     for edit trough in troughs[step.at..] { trough.level += 1 }
   }
@@ -48,13 +48,46 @@ fn keep_deep_clearings(edit troughs: [Trough], steps: [Step]) {
   for i, at in positions { troughs[at] = deep[i] }
 }
 
-// The drops have stopped once the wait for the next is twice as long as any before. The troughs
-// since then are all the floor that there is, and this gives their positions.
+// Once the drops have stopped, the troughs since then are all the floor that there is. This gives
+// their positions.
 fn after_drops_stop(drops: [Int], trough_count: Int) -> List<Int> {
   next = drops[drops.size - 1] + 1
-  waits = List.filled_by(drops.size - 1, i => drops[i + 1] - drops[i])
-  if waits.any(wait => trough_count - next < 2 * wait) { return [] }
+  if not have_stopped(drops, trough_count) { return [] }
   List.filled_by(trough_count - next, i => next + i)
+}
+
+// Steps at these positions have stopped once the wait for the next is twice as long as any before.
+fn have_stopped(positions: [Int], trough_count: Int) -> Bool {
+  waited = trough_count - 1 - positions[positions.size - 1]
+  waits = List.filled_by(positions.size - 1, i => positions[i + 1] - positions[i])
+  waits.all(wait => waited >= 2 * wait)
+}
+
+fn keeps_stepping_up(troughs: [Trough], steps: [Step]) -> Bool {
+  net_rises(steps) >= habit or net_rises(lasting_steps(troughs, steps)) >= habit
+}
+
+// The last rise may yet be given back, so the wait for the next is counted from the one before it.
+pub fn is_still_stepping_up(troughs: [Trough]) -> Bool {
+  var marked = troughs.list()
+  lasting = lasting_steps(troughs, find_steps(edit marked))
+  rises = lasting.filter(step => step.is_up).map(step => step.at)
+  net_rises(lasting) >= habit and not have_stopped(rises[..rises.size - 1], troughs.size)
+}
+
+// Makes one step of each rise and the drops that follow it. What's too little for a step is carried
+// on to the next.
+fn lasting_steps(troughs: [Trough], steps: [Step]) -> List<Step> {
+  tolerance = pace_of(troughs).tolerance
+  var lasting = List<Step>(), kept = 0.0
+  for i, step in steps {
+    kept += step.megabytes
+    if steps.get(i + 1)?.is_up == false or kept.abs() <= tolerance { continue }
+    lasting.push(Step { at: step.at, is_up: kept > 0.0, megabytes: kept })
+    kept = 0.0
+  }
+
+  lasting
 }
 
 fn net_rises(steps: [Step]) -> Int {
@@ -73,7 +106,8 @@ fn find_steps(edit troughs: [Trough]) -> List<Step> {
     mark_strays(edit troughs[end..start])
     (before, after) = (troughs[end - 1], troughs[start])
     if pace.is_sudden(before, after) and stands_out(troughs, end - 1, start) {
-      steps.push(Step { at: start, is_up: after.megabytes() > before.megabytes() })
+      is_up = after.megabytes() > before.megabytes()
+      steps.push(Step { at: start, is_up, megabytes: size_of_step(troughs, end - 1, start) })
     }
   }
 
@@ -95,9 +129,17 @@ fn stands_out(troughs: [Trough], before: Int, after: Int) -> Bool {
   distance(troughs, before, after) / F64(after - before) > nearby
 }
 
-fn distance(troughs: [Trough], from: Int, to: Int) -> F64 {
-  (troughs[to].megabytes() - troughs[from].megabytes()).abs()
+// This is the rise beyond what the pace just before and after it would have brought.
+fn size_of_step(troughs: [Trough], before: Int, after: Int) -> F64 {
+  nearby = rise_between(troughs, before - 2, before) + rise_between(troughs, after, after + 2)
+  rise_between(troughs, before, after) - nearby / 4.0 * F64(after - before)
 }
+
+fn rise_between(troughs: [Trough], from: Int, to: Int) -> F64 {
+  troughs[to].megabytes() - troughs[from].megabytes()
+}
+
+fn distance(troughs: [Trough], from: Int, to: Int) -> F64 { rise_between(troughs, from, to).abs() }
 
 fn find_plateaus(troughs: [Trough], pace: Pace) -> List<Plateau> {
   var plateaus = List<Plateau>()

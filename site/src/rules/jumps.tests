@@ -139,3 +139,14 @@ test "a jump has to clear the floor's usual rise, and seven times its wobble" {
   expect not levels(before + before.map(height => height + too_small)).has('1')
   expect levels(before + before.map(height => height + enough)).ends_with("1".repeat(before.size))
 }
+
+test "three rises that are partly given back are a staircase too" {
+  stairs = [500.0, 620.0, 600.0, 720.0, 700.0].flat_map(height => flat(3, height))
+  expect levels(stairs) == "000111222333444"
+  expect levels(stairs + flat(3, 820.0)) == "0".repeat(18)
+}
+
+test "a leak that begins under a job which gives it all back doesn't make a staircase of it" {
+  heights = List.filled_by(120, i => F64(500 + 5 * max(0, i - 84) + 120 * (i / 6 % 2)))
+  expect levels(heights).ends_with("19".repeat(6))
+}

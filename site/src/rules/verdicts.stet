@@ -2,6 +2,7 @@
 import ./bends { Bend, find_bends }
 import ./fading { is_fading }
 import ./floors { Floor, Trend, fit_floor, trend_of }
+import ./jumps { is_still_stepping_up }
 import ./troughs { Trough, since, steady_ones }
 import ./warm_up { is_tail_of_warm_up }
 
@@ -96,7 +97,11 @@ fn is_given_back(floor: Floor) -> Bool {
 fn has_leveled_off(floor: Floor) -> Bool {
   late = last_thirds(floor, 1) else return false
   later = last_thirds(floor, 2) else return false
-  has_slowed = later.per_day() <= later.margin_per_day() or pace_of(late, floor).most < 0.25
+
+  // Steps that are partly given back widen the margin, so there an unclear rise is no sign of a
+  // stop.
+  is_unclear = later.per_day() <= later.margin_per_day() and not is_still_stepping_up(floor.troughs)
+  has_slowed = is_unclear or pace_of(late, floor).most < 0.25
 
   // A floor that climbs in spells has no bends as a whole, and its next spell may have begun.
   has_slowed and find_bends(later.troughs).last()?.is_faster != true
