@@ -440,3 +440,19 @@ test "one that gives it all back isn't" {
   expect gist(finding) == "23 jumps, and no sign of a leak | 0 MB a day | No forecast"
   expect summary.cautions(finding).is_empty()
 }
+
+fn with_daily_swing(heights: [F64]) -> List<F64> {
+  swing = [0.0, 100.0, 200.0, 200.0, 100.0, 0.0]
+  List.filled_by(heights.size, i => heights[i] + swing[i % 6])
+}
+
+test "a steady leak under a daily swing is a leak" {
+  expect gist(finding_for(with_daily_swing(ramp(42, 505.0, 5.0))))
+    == "A leak | +30 MB a day | Can't tell | Jan 18, 2027"
+  expect finding_for(with_daily_swing(ramp(each(39..=62), 505.0, 5.0))).verdict == :rising
+}
+
+test "the swing by itself is level, with no caution" {
+  finding = finding_for(with_daily_swing(ramp(42, 500.0, 0.0)))
+  expect summary.headline(finding) == "The floor is level" and summary.cautions(finding).is_empty()
+}
