@@ -1,0 +1,58 @@
+import ./findings { Finding, Stretch, examine }
+import ./forecasts { Outlook }
+import ./readings { Reading, day }
+import ./runs { Recording, find_runs }
+import ./verdicts { has_clear_slope }
+
+// A sharp swing steps up and down, and a busy one is flat for two thirds of the day.
+type Shape = smooth | busy | sharp
+type Swing = Int where 20 <= it <= 300
+type Gain = Int where 5 <= it <= 100
+type Days = Int where 6 <= it <= 30
+type PerDay = Int where 6 <= it <= 48
+
+type Server {
+  shape: Shape,
+  swing: Swing,
+  gain: Gain,
+  days: Days,
+  per_day: PerDay,
+  phase: u8,
+  more: u8,
+}
+
+// The floor gains that much a day until it has run for `leaks_for` days.
+fn Server.finding(self, leaks_for: F64) -> Finding {
+  var readings = List<Reading>()
+  for i in 0..@days * @per_day + @more % @per_day {
+    share = F64((i + @phase) % @per_day) / F64(@per_day)
+    wave = (360.0 * share).to_radians().sin()
+    held = match @shape {
+      :smooth => (1.0 + wave) / 2.0
+      :busy => max(0.0, 2.0 * wave - 1.0)
+      :sharp => if share < 0.5 { 0.0 } else { 1.0 }
+    }
+
+    leaked = F64(@gain) * min(leaks_for, F64(i) / F64(@per_day))
+    (at, megabytes) = (day + i * day / @per_day, 500.0 + leaked + F64(@swing) * held)
+    readings.push(Reading { at: at - 1000, megabytes: megabytes + 1000.0 })
+    readings.push(Reading { at, megabytes })
+  }
+
+  last = readings[readings.size - 1]
+  readings.push(Reading { at: last.at + 1000, megabytes: last.megabytes + 1000.0 })
+  examine(find_runs(Recording { readings }), Stretch { from: 0, to: 99 * day }, Outlook {})[0]
+}
+
+// A short swing's own turn can still pass for a change of pace, as README.md says.
+test "a steady leak under any daily swing is a leak, if its slope is clear" (server: Server) {
+  finding = server.finding(leaks_for: 99.0)
+  if finding.bend is none and finding.floor is some(floor) and has_clear_slope(floor) {
+    expect finding.verdict == :rising
+  }
+}
+
+test "a daily swing is no leak by itself" (server: Server) {
+  finding = server.finding(leaks_for: 0.0)
+  if finding.bend is none { expect finding.verdict != :rising }
+}
