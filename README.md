@@ -372,6 +372,10 @@ wanders at random, with no level to come back to, raises many more.
   thousandth. A rise that has stopped, is fading like a warm-up or was given back gets no forecast
   either. If it was given back and has climbed again for six troughs, the page cautions that it may
   be a leak.
+  - *Under a daily swing.* A floor of four days or more hasn't leveled off if its last third clearly
+    gains on the day before, by three quarters of its whole pace or more. Nor was it given back if
+    every trough is above the floor a day before. Its slope still has to be clear of its margin,
+    which a swing widens. A swing of any other length gets no such help, unless it's made of steps.
 - **Time or traffic** goes to whichever fits clearly better, and otherwise the page says that it
   can't tell. Rows that are missing from per-row counts are taken as having no requests.
 - **The date** is when the floor reaches the limit, and the page also says when the peaks would. Its

@@ -56,3 +56,11 @@ test "a daily swing is no leak by itself" (server: Server) {
   finding = server.finding(leaks_for: 0.0)
   if finding.bend is none { expect finding.verdict != :rising }
 }
+
+test "a leak that stopped a third of the run ago doesn't keep its daily gain" (server: Server) {
+  finding = server.finding(leaks_for: F64(each(1, 2) * server.days) / 3.0)
+  if finding.bend is none and finding.floor is some(floor) {
+    expect not keeps_its_daily_gain(floor, finding.troughs)
+    expect not always_gains_in_a_day(floor, finding.troughs)
+  }
+}

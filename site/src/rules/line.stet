@@ -94,6 +94,16 @@ pub fn slope_of(points: [Point]) -> F64 {
   centered.sum(point => point.x * point.y) / centered.sum(point => point.x * point.x)
 }
 
+// The true mean is very likely to be within this distance of theirs, as with a slope's margin.
+pub fn margin_of_mean(values: [F64]) -> F64 {
+  require values.size >= 2
+
+  (middle, spare_points) = (mean(values), values.size - 1)
+  misses = values.map(value => value - middle)
+  standard_error = (mean(misses.map(miss => miss * miss)) / F64(spare_points)).sqrt()
+  errors_to_be_sure(spare_points) * standard_error * wander_factor(misses)
+}
+
 fn count_levels(points: [Point]) -> Int { points.chunks_by(point => point.level).size }
 
 fn center_each_level(points: [Point]) -> List<Point> {

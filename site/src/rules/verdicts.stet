@@ -1,5 +1,6 @@
 // Decides whether a floor is really rising.
 import ./bends { Bend, find_bends }
+import ./daily_gains { always_gains_in_a_day, keeps_its_daily_gain }
 import ./fading { is_fading }
 import ./floors { Floor, Trend, fit_floor, trend_of }
 import ./jumps { is_still_stepping_up }
@@ -74,10 +75,10 @@ pub fn judge(floor: Floor, run: [Trough]) -> Verdict {
 
   if not has_clear_slope(floor) { return :level }
   if floor.per_day() < 0.0 { return :falling }
-  if is_given_back(floor) { return :given_back }
+  if is_given_back(floor, run) { return :given_back }
   has_risen = floor.troughs.any(trough => trough.megabytes() < floor.last().megabytes())
   if not (has_risen and floor.per_day() > 0.0 and floor.by_time.slope > 0.0) { return :level }
-  if has_leveled_off(floor) { return :leveled_off }
+  if has_leveled_off(floor, run) { return :leveled_off }
   if is_tail_of_warm_up(floor, run) { :warming_up } else { :rising }
 }
 
@@ -89,19 +90,20 @@ pub fn has_clear_slope(floor: Floor) -> Bool {
 }
 
 // Memory that a deep clearing later frees was never lost.
-fn is_given_back(floor: Floor) -> Bool {
+fn is_given_back(floor: Floor, run: [Trough]) -> Bool {
   floor.jumps().sum(jump => jump.megabytes) <= -0.5 * floor.per_day() * floor.days()
+    and not always_gains_in_a_day(floor, run)
 }
 
 // Either the last two thirds show no clear rise, or the last third is clearly close to level.
-fn has_leveled_off(floor: Floor) -> Bool {
+fn has_leveled_off(floor: Floor, run: [Trough]) -> Bool {
   late = last_thirds(floor, 1) else return false
   later = last_thirds(floor, 2) else return false
 
-  // Steps that are partly given back widen the margin, so there an unclear rise is no sign of a
-  // stop.
+  // Steps and swings widen the margin, so under those an unclear rise is no sign of a stop.
   is_unclear = later.per_day() <= later.margin_per_day() and not is_still_stepping_up(floor.troughs)
-  has_slowed = is_unclear or pace_of(late, floor).most < 0.25
+  has_slowed =
+    (is_unclear or pace_of(late, floor).most < 0.25) and not keeps_its_daily_gain(floor, run)
 
   // A floor that climbs in spells has no bends as a whole, and its next spell may have begun.
   has_slowed and find_bends(later.troughs).last()?.is_faster != true
