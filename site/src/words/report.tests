@@ -456,3 +456,20 @@ test "the swing by itself is level, with no caution" {
   finding = finding_for(with_daily_swing(ramp(42, 500.0, 0.0)))
   expect summary.headline(finding) == "The floor is level" and summary.cautions(finding).is_empty()
 }
+
+fn low_caution(pace: Str) -> Text {
+  "The daily low has risen three days running, by {pace} MB a day, which may be a leak."
+}
+
+test "a floor that's called level has a caution once its daily low has risen three days running" {
+  finding = finding_for(with_daily_swing(ramp(24, 505.0, 5.0)))
+  expect summary.headline(finding) == "The floor is level" and finding.forecast is none
+  expect summary.cautions(finding) == [low_caution("30")] and summary.is_unsure(finding)
+  expect report([finding], 100).lines().last() == "- {low_caution("30")}"
+}
+
+test "that takes four days between the cursors, and a leak doesn't need it" {
+  heights = with_daily_swing(ramp(42, 505.0, 5.0))
+  finding = each(finding_for(heights[..18]), finding_for(heights, until: 18), finding_for(heights))
+  expect not report([finding], 100).contains("daily low") and not summary.is_unsure(finding)
+}
