@@ -27,3 +27,27 @@ pub spec fn stop_long_before(troughs: [Trough], end: Int) -> Bool {
       > 3 * (troughs[i].reading.at - troughs[i - 1].reading.at)
   }
 }
+
+// Each of the last four days has a low, and each low is over 1% above the one before.
+pub spec fn have_rising_lows(troughs: [Trough]) -> Bool {
+  last = troughs.last_where(trough => trough.role != :partial) else return false
+  end = last.reading.at
+  every back in 0..3 {
+    any later in troughs {
+      is_low_of_day(later, troughs, end, back) and any earlier in troughs {
+        is_low_of_day(earlier, troughs, end, back + 1)
+          and later.reading.megabytes > 1.010_000_000_001 * earlier.reading.megabytes
+      }
+    }
+  }
+}
+
+spec fn is_low_of_day(low: Trough, troughs: [Trough], end: Int, back: Int) -> Bool {
+  is_in_day(low, end, back) and every other in troughs {
+    if is_in_day(other, end, back) { low.reading.megabytes <= other.reading.megabytes }
+  }
+}
+
+spec fn is_in_day(trough: Trough, end: Int, back: Int) -> Bool {
+  trough.role != :partial and 86_400_000 * back <= end - trough.reading.at < 86_400_000 * (back + 1)
+}

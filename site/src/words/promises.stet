@@ -1,6 +1,6 @@
 // The cautions that an all-clear has to come with, stated from a run to the words that are shown.
 import ./summary { cautions, is_unsure, says }
-import ../rules/blind_spots { stop_long_before }
+import ../rules/blind_spots { have_rising_lows, stop_long_before }
 import ../rules/findings { Stretch, examine_run }
 import ../rules/forecasts { Outlook }
 import ../rules/runs { Run }
@@ -14,5 +14,18 @@ pub proof fn troughs_that_stop_early_get_a_caution(run: Run, stretch: Stretch, o
       and cautions(finding) returns said
       and is_unsure(finding) returns has_sign {
     has_sign and says(said, "doesn't cover what follows.")
+  }
+}
+
+pub proof fn a_rising_daily_low_is_a_leak_or_gets_a_caution(
+  run: Run,
+  stretch: Stretch,
+  outlook: Outlook,
+) {
+  claim if examine_run(run, stretch, outlook) returns finding
+      and have_rising_lows(finding.troughs)
+      and cautions(finding) returns said
+      and is_unsure(finding) returns has_sign {
+    finding.verdict == :rising or (has_sign and says(said, "which may be a leak."))
   }
 }
