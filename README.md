@@ -102,14 +102,29 @@ noisy warm-up may still pass for a leak, as it does in 9 of 100 runs of one simu
 
 ## Where a floor can miss a leak
 
-A caution here changes no verdict or figure. It's in the copied findings, and in a list of runs it's
-a warning sign.
+Neither of these two cautions changes a verdict or figure. Both are in the copied findings, and get
+the warning sign in a list of runs.
 
 **Troughs that stop.** The last teeth may be lost in noise, or clearing may stop. So wherever there's
 a floor, the page takes the run's marked troughs and readings between the cursors. If the readings go
 on past the last trough for over three times the longest wait between troughs, a caution gives that
 trough's time, and says that the floor doesn't cover what follows. It comes whether or not memory
 has climbed since. One long wait, such as a hole in the readings, puts it off by three times as long.
+
+**A daily low that keeps rising.** A wide swing can leave the slope unsure, or hide a late leak. So
+the page takes a run's marked troughs between the cursors, other than partial clearings, and counts
+back four days of 24 hours from the last of them. A trough exactly 24 hours before it belongs to the
+day before. A day's low is its lowest trough, with any jumps left in.
+
+If all four days have a low, and each is over 1% above the one before, any verdict but a leak gets a
+caution that the daily low has risen three days running, which may be a leak. It gives the MB a day,
+as a third of the rise from the first low to the last.
+
+- It misses a leak of under 1% a day, and one that's under three days old. A day with no trough, or
+  one very low stray, takes the caution away.
+- A slow warm-up gets it too, and so do jumps on three days running.
+- It goes by the labels in the table of troughs, so a partial clearing that's labeled as warm-up
+  counts. The ticket left that open.
 
 ## Comparing runs
 

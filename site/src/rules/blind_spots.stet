@@ -1,5 +1,6 @@
 // A floor can miss a leak. These plain rules say when it may have, and change no verdict or figure.
 import ./findings { Finding }
+import ./readings { Instant, Megabytes, day }
 import ./troughs { Trough }
 
 // If the readings go on past the last trough for over three times the longest wait between
@@ -26,6 +27,40 @@ pub spec fn stop_long_before(troughs: [Trough], end: Int) -> Bool {
     end - troughs[troughs.size - 1].reading.at
       > 3 * (troughs[i].reading.at - troughs[i - 1].reading.at)
   }
+}
+
+// The last digit keeps a rounding error from making exactly 1% into more.
+const least_rise = 1.010_000_000_001
+
+// If the daily low has risen by over 1% for three days running, this gives its megabytes a day.
+pub fn rise_of_daily_lows(troughs: [Trough]) -> F64? {
+  claim (result is not none) == have_rising_lows(troughs)
+
+  end = (try troughs.last_where(trough => trough.role != :partial)).reading.at
+  first = try low_of_day(troughs, end, 3)
+  second = try low_of_day(troughs, end, 2)
+  third = try low_of_day(troughs, end, 1)
+  last = try low_of_day(troughs, end, 0)
+  if second > least_rise * first and third > least_rise * second and last > least_rise * third {
+    (last - first) / 3.0
+  } else {
+    none
+  }
+}
+
+// The days are counted back from `end`, and a trough exactly a day before it is in the day before.
+fn low_of_day(troughs: [Trough], end: Instant, back: Int) -> Megabytes? {
+  require 0 <= back <= 3
+  claim (result is none) == every trough in troughs { not is_in_day(trough, end, back) }
+  claim if result is some(low) {
+    any trough in troughs {
+      is_low_of_day(trough, troughs, end, back) and identical(trough.reading.megabytes, low)
+    }
+  }
+
+  in_day =
+    troughs.filter(it => it.role != :partial and (end - it.reading.at).floor_div(day) == back)
+  in_day.min_by(trough => trough.reading.megabytes)?.reading.megabytes
 }
 
 // Each of the last four days has a low, and each low is over 1% above the one before.

@@ -176,3 +176,26 @@ test "a young leak's caution is shown and copied, and is a sign in both lists of
   tab.click("Run 1: Rising")
   expect tab.texts(css(".verdict h2")) == ["A leak"] and tab.texts(css(".caution"))[0] == caution
 }
+
+test "troughs that stop and a rising daily low are shown, copied and signed in both lists of runs" {
+  set_time_limit(120s)
+  stopped = "The last trough is on Dec 2 00:00, long before the readings end. The floor doesn't cover what follows."
+  rising = "The daily low has risen three days running, by 30 MB a day, which may be a leak."
+
+  // The runs begin on December 1 and 3, and have a reading every two hours.
+  swung = List.filled_by(24, i => 505 + 5 * i + [0, 100, 200, 200, 100, 0][i % 6])
+  first = ramp(6, 500, 0).flat_map(height => [700, height]) + ramp(12, 700, 20)
+  sizes = first + swung.flat_map(height => [height + 200, height]) + [820]
+  readings = List.filled_by(sizes.size, i => "{1_796_083_200 + 7200 * (i + 1)},{sizes[i]}\n")
+  tab = inspect(readings.join(""), restarts: "2026-12-03 01:00", limit: "2048")
+  tab.press_in("First cursor", "home")
+  expect tab.texts(css(".verdict h2")) == ["The floor is level"]
+    and tab.texts(css(".caution")) == [rising]
+  expect tab.texts(css(".each-run button:has(.unsure)")) == ["Run 1: Level", "Run 2: Level"]
+  expect tab.texts(css("tr:has(.unsure) .link")) == ["Run 1", "Run 2"]
+
+  tab.click("Copy the findings")
+  expect tab.copied() is some(text) and text.contains("- {stopped}") and text.contains("- {rising}")
+  tab.click("Run 1: Level")
+  expect tab.texts(css(".caution")) == [stopped]
+}

@@ -473,3 +473,8 @@ test "that takes four days between the cursors, and a leak doesn't need it" {
   finding = each(finding_for(heights[..18]), finding_for(heights, until: 18), finding_for(heights))
   expect not report([finding], 100).contains("daily low") and not summary.is_unsure(finding)
 }
+
+test "a rising daily low gets its caution with no floor too" {
+  finding = from_paste(december(ramp(4, 500.0, 10.0), hours: 24))
+  expect finding.verdict == :too_few and summary.cautions(finding) == [low_caution("10")]
+}

@@ -1,6 +1,8 @@
 // Puts a finding into words.
 import ./format
-import ../rules/blind_spots { has_unmarked_end, troughs_stop_at }
+import ../rules/blind_spots {
+  has_unmarked_end, have_rising_lows, rise_of_daily_lows, troughs_stop_at,
+}
 import ../rules/findings { Finding }
 import ../rules/floors { Driver, Floor, fewest_troughs }
 import ../rules/forecasts { Forecast }
@@ -147,6 +149,7 @@ pub fn cautions(finding: Finding) -> List<Text> {
   }
 
   claim if has_unmarked_end(finding) { says(result, "doesn't cover what follows.") }
+  claim if may_hide_a_leak(finding) { says(result, "which may be a leak.") }
 
   doubts(finding) + lesser_cautions(finding)
 }
@@ -191,7 +194,7 @@ fn lesser_cautions(finding: Finding) -> List<Text> {
 // In a list of runs, a warning sign stands in for the doubts.
 pub fn is_unsure(finding: Finding) -> Bool {
   claim if finding.verdict == :rising and finding.young_age is not none { result }
-  claim if has_unmarked_end(finding) { result }
+  claim if has_unmarked_end(finding) or may_hide_a_leak(finding) { result }
 
   not doubts(finding).is_empty()
 }
@@ -199,10 +202,12 @@ pub fn is_unsure(finding: Finding) -> Bool {
 // These are the cautions that could overturn the verdict.
 fn doubts(finding: Finding) -> List<Text> {
   claim if has_unmarked_end(finding) { says(result, "doesn't cover what follows.") }
+  claim if may_hide_a_leak(finding) { says(result, "which may be a leak.") }
 
   var found = List<Text>()
   if early_caution(finding) is some(caution) { found.push(caution) }
   if unmarked_caution(finding) is some(caution) { found.push(caution) }
+  if low_caution(finding) is some(caution) { found.push(caution) }
   if spell_caution(finding) is some(caution) { found.push(caution) }
   found
 }
@@ -220,6 +225,20 @@ fn unmarked_caution(finding: Finding) -> Text? {
 
   at = format.moment(try troughs_stop_at(finding))
   "The last trough is on {at}, long before the readings end. The floor doesn't cover what follows."
+}
+
+spec fn may_hide_a_leak(finding: Finding) -> Bool {
+  finding.verdict != :rising and have_rising_lows(finding.troughs)
+}
+
+fn low_caution(finding: Finding) -> Text? {
+  claim if may_hide_a_leak(finding) {
+    result is some(text) and text.ends_with("which may be a leak.")
+  }
+
+  if finding.verdict == :rising { return none }
+  pace = format.size(try rise_of_daily_lows(finding.troughs))
+  "The daily low has risen three days running, by {pace} a day, which may be a leak."
 }
 
 fn spell_caution(finding: Finding) -> Text? {
