@@ -478,3 +478,20 @@ test "a rising daily low gets its caution with no floor too" {
   finding = from_paste(december(ramp(4, 500.0, 10.0), hours: 24))
   expect finding.verdict == :too_few and summary.cautions(finding) == [low_caution("10")]
 }
+
+test "the memory in use is read, and not what's spare or the heap's size" {
+  names = each(
+    "mem_unused,mem_used",
+    "heap_idle_mb,heap_inuse_mb",
+    "mem_cached,mem_used",
+    "mem_remaining,used_mb",
+    "heap_size,heap_used",
+    "HeapMemoryUsage.init,HeapMemoryUsage.used",
+  )
+
+  rows = parse(Paste { readings: december(ramp(24, 510.0, 10.0)) }).recording.readings
+    .map(it => { "{it.at},{2048.0 - it.megabytes},{it.megabytes}\n" })
+
+  expect gist(from_paste("time,{names}\n" + rows.join("")))
+    == "A leak | +60 MB a day | Can't tell | Dec 26, 2026"
+}
