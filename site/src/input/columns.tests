@@ -78,3 +78,42 @@ test "a column that's the only candidate is read, whatever else is in its name" 
   expect read(Paste { readings: text }) == ([500.0, 400.0], none)
   expect read(Paste { requests: text }).1 == 400.0
 }
+
+// Writes a name in one of the ways that exports do.
+fn spelled(subject: Str, word: Str, style: Int) -> Text {
+  capital = word.first_bytes(1).upper_ascii() + (word.strip_prefix(word.first_bytes(1)) else "")
+  match style {
+    0 => "{subject}_{word}"
+    1 => "{word}_{subject}_mb"
+    2 => "{subject}{capital}"
+    3 => "{subject.upper_ascii()} {word.upper_ascii()} (MB)"
+    else => "{subject}Usage.{word}"
+  }
+}
+
+test "memory in use comes before any that's spare, and before a heap's size, however it's spelled" {
+  subject = each("mem", "Memory", "heap")
+  word = each("unused", "idle", "cached", "remaining", "free", "init", "initial", "size", "max")
+  other = spelled(subject, word, each(0..5))
+  used = each(spelled(subject, each("used", "inuse"), each(0..5)), "used_mb", "in_use", "rss")
+  expect read(Paste { readings: under("time,{other},{used}") }).0 == [500.0, 400.0]
+  expect read(Paste { readings: under("time,{used},{other}") }).0 == [9.0, 7.0]
+}
+
+test "one of those words doesn't hide the memory in use, or put a constant before it" {
+  names = each(
+    "total_heap_size,used_heap_size",
+    "heap_size,rss_size",
+    "heap_max,heap_size",
+    "heap_initial_size,heap_size",
+    "threads,heap_size",
+    "threads,memcached_rss",
+    "threads,cache_heap_used",
+    "mem_total,mem_used_without_cache",
+    "cache_mem_used,mem_used",
+    "affinity_heap_max,affinity_heap_used",
+    "mem_idle,working_set",
+  )
+
+  expect read(Paste { readings: under("time,{names}") }).0 == [500.0, 400.0]
+}
