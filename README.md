@@ -35,9 +35,10 @@ When the line of the first reading changes, the unit, the kind of count and the 
 back to being guessed. A choice that's made after that stands. Changes to other lines reset nothing,
 and the limit and the other boxes stay.
 
-A heading may name many columns. Memory in use is preferred to a total or a maximum, and those to
-free memory, a limit or a percentage. Of names that fit equally, such as rss and heap, the first is
-read. Where spaces separate the cells, a name has to be one word, with any unit in brackets.
+A heading may name many columns. Memory in use is preferred to a heap's size, and that to a total, a
+maximum or an initial size. Last come a limit, a percentage, and memory that's free, unused, idle,
+cached or remaining. Of names that fit equally, such as rss and heap, the first is read. Where
+spaces separate the cells, a name has to be one word, with any unit in brackets.
 
 A line of restarts may list several. Put # before a note, or keep notes in a column headed "reason",
 "note" or "notes", with commas, tabs or semicolons between the cells. A note labels the run that its

@@ -2,7 +2,7 @@
 import ./cells { Unit, parse_unit }
 
 // These go from the best name for the memory in use to the worst.
-pub type MemoryFit = memory | something_used | upper_bound | unknown | other_memory | other
+pub type MemoryFit = memory | something_used | size | bound | unknown | other_memory | other
 
 const memory_parts: List<Text> = ["mem", "heap", "rss"]
 const bound_parts: List<Text> = ["max", "total", "commit", "capacity", "peak", "reserved"]
@@ -12,15 +12,22 @@ const other_parts: List<Text> = [
   "non_heap", "non-heap",
 ]
 
+// These have to be whole words, since they're also in "unused", "memcached" and "affinity".
+const in_use_words: List<Text> = ["used", "inuse", "use", "rss"]
+const cache_words: List<Text> = ["cache", "cached"]
+const initial_words: List<Text> = ["init", "initial"]
+
 pub fn fit_as_memory(name: Str) -> MemoryFit {
-  is_memory = mentions(name, memory_parts)
-  if mentions(name, other_parts) {
+  (is_memory, is_in_use) = (mentions(name, memory_parts), has_word(name, in_use_words))
+  is_spare = mentions(name, ["unused", "idle", "remain"]) or has_word(name, cache_words)
+  if mentions(name, other_parts) or (is_spare and not is_in_use) {
     return if is_memory { :other_memory } else { :other }
   }
 
-  if not (is_memory or mentions(name, ["used", "usage"])) { return :unknown }
-  if mentions(name, bound_parts) { return :upper_bound }
-  if is_memory { :memory } else { :something_used }
+  if not (is_memory or is_in_use or mentions(name, ["used", "usage"])) { return :unknown }
+  if mentions(name, bound_parts) or has_word(name, initial_words) { return :bound }
+  if mentions(name, ["size"]) and not is_in_use { return :size }
+  if is_memory and not is_spare { :memory } else { :something_used }
 }
 
 const request_parts: List<Text> = ["req", "rps", "qps", "hits", "calls", "traffic"]
@@ -31,7 +38,7 @@ const other_measures: List<Text> = [
 ]
 
 pub fn names_requests(name: Str) -> Bool {
-  mentions(name, request_parts) and not words_of(name).any(word => other_measures.has(word))
+  mentions(name, request_parts) and not has_word(name, other_measures)
 }
 
 pub fn is_a_rate(name: Str) -> Bool {
@@ -48,6 +55,8 @@ pub fn unit_in(name: Str) -> Unit? {
 fn mentions(name: Str, parts: [Text]) -> Bool {
   parts.any(part => name.lower_ascii().contains(part))
 }
+
+fn has_word(name: Str, words: [Text]) -> Bool { words_of(name).any(word => words.has(word)) }
 
 // Gives the words of a name such as heap_used, heapUsedMB or "RSS (KiB)", in lower case.
 pub fn words_of(name: Str) -> List<Text> {
