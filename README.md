@@ -40,6 +40,9 @@ maximum or an initial size. Last come a limit, a percentage, and memory that's f
 cached or remaining. Of names that fit equally, such as rss and heap, the first is read. Where
 spaces separate the cells, a name has to be one word, with any unit in brackets.
 
+No list of names is complete, so under a heading the dialog names the columns that it read for memory
+and requests. If one is wrong, rename it.
+
 A line of restarts may list several. Put # before a note, or keep notes in a column headed "reason",
 "note" or "notes", with commas, tabs or semicolons between the cells. A note labels the run that its
 restart began, and never moves or adds a restart, even if it holds a time. Restarts on one line

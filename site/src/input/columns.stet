@@ -31,6 +31,12 @@ pub fn heading_of(rows: [Row]) -> Row? {
   if has_heading(rows) { rows[0] } else { none }
 }
 
+// A column that the heading gives no name is called by its number.
+pub fn name_of_column(heading: Row, column: Int) -> Text {
+  name = heading.cells.get(column) else ""
+  if name.is_empty() { "column {column + 1}" } else { "“{name}”" }
+}
+
 // A comma inside a number pushes the rest of the row past the heading's last name. Or else, as in
 // "2026-03-05 10,000", the number's first half passes for an hour.
 pub fn has_a_cut_number(row: Row, heading: Row) -> Bool {

@@ -3,7 +3,7 @@ import json { Json }
 import ./cells { Unit, parse_amount, parse_number, parse_time }
 import ./columns {
   find_columns, find_counts, guess_unit, has_a_cut_number, heading_of, is_heading_of_restarts,
-  without_heading,
+  name_of_column, without_heading,
 }
 import ./notes { read_notes, split_restarts }
 import ./qualifiers { goes_on_into }
@@ -38,6 +38,9 @@ pub data Parsed {
   unit: Unit = :megabytes,
   count_kind: CountKind = :per_row,
   problems: List<Problem> = [],
+  // These name the columns that were read under a heading.
+  memory_column: Text? = none,
+  requests_column: Text? = none,
 }
 
 // A bad reading can be skipped. A bad restart can't, since a trend would then be fitted across it.
@@ -74,6 +77,7 @@ pub fn parse(paste: Paste) -> Parsed {
   parsed.unit = paste.unit else columns.unit else guess_unit(typical_number(rows, columns.memory))
   (taken, missed) = parsed.set_aside_zeros(rows, columns.memory)
   parsed.read_readings(taken, columns.memory, heading_of(all_rows))
+  parsed.memory_column = heading_of(all_rows).map(names => name_of_column(names, columns.memory))
 
   var counts = List<Count>(), named_kind = columns.count_kind
   if not paste.requests.is_blank() {
@@ -196,6 +200,7 @@ fn Parsed.read_counts(
 ) -> List<Count> {
   claim (old @problems).is_prefix_of(@problems)
 
+  @requests_column = heading.map(names => name_of_column(names, column))
   var counts = List<Count>()
   for (at, row) in @in_order_of_time(part, rows, heading) {
     if parse_number(cell(row, column)) is some(number) and Requests.of(number) is some(requests) {

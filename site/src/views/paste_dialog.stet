@@ -97,6 +97,9 @@ view Form() {
       restarts={@parsed.recording.restarts}
     />
     <Choices parsed={@parsed}/>
+    if columns_read(@parsed) is some(sentence) {
+      <p class="columns-read muted">{sentence}</p>
+    }
     <footer>
       <p class="understood muted" role="status">{understood(@parsed)}</p>
       if source.own is not none {
@@ -213,6 +216,16 @@ view Choices(parsed: Parsed) {
     </label>
     <label>"Limit in MB" <input inputmode="decimal" value={edit @draft.limit}/></label>
   </div>
+}
+
+// No list of names is complete, so people have to be able to see a wrong choice.
+fn columns_read(parsed: Parsed) -> Text? {
+  match (parsed.memory_column, parsed.requests_column) {
+    (some(memory), some(requests)) => "Memory is read from {memory}, and requests from {requests}."
+    (some(memory), none) => "Memory is read from {memory}."
+    (none, some(requests)) => "Requests are read from {requests}."
+    (none, none) => none
+  }
 }
 
 // Saying what was read lets people catch a wrong unit or a wrong column before they go on.

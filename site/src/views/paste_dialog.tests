@@ -1,5 +1,6 @@
 import test_tabs { BrowserTab, css, open_tab }
 import ../helpers { december, inspect, ramp, sawtooth, time_at, with_a_drop }
+import ../input/paste { Paste }
 
 with test_tabs
 
@@ -171,4 +172,30 @@ test "the bad lines after the first three are listed by number" {
   expect list_lines(problems[..1]) == "Also line 4."
   expect list_lines(problems[..20]).ends_with(" 22, 23.")
   expect list_lines(problems).ends_with(" 22, 23 and 2 more.")
+}
+
+test "under a heading, the dialog names the columns that it read" {
+  tab = open_tab("/")
+  tab.click("Paste your data")
+  rows = "2026-03-04,1538,510,7\n2026-03-05,1528,520,9"
+  tab.type("Memory readings", rows)
+  expect tab.count(css(".columns-read")) == 0
+  tab.type("Memory readings", "time,mem_unused,mem_used,hits\n{rows}")
+  expect tab.is_visible("Memory is read from “mem_used”, and requests from “hits”.")
+}
+
+test "it names just the columns that were read, wherever the counts are" {
+  (readings, requests, expected) = each(
+    ("time,heap_size,heap_used", "", "Memory is read from “heap_used”."),
+    (
+      "time,heap,hits",
+      "time,errors,calls",
+      "Memory is read from “heap”, and requests from “calls”.",
+    ),
+    ("time,heap,hits", "2026-03-04,7", "Memory is read from “heap”."),
+    ("2026-03-04,500,7", "time,value", "Requests are read from “value”."),
+    ("time,hits", "", "Memory is read from column 3, and requests from “hits”."),
+  )
+
+  expect columns_read(parse(Paste { readings, requests })) == expected
 }
