@@ -495,3 +495,9 @@ test "the memory in use is read, and not what's spare or the heap's size" {
   expect gist(from_paste("time,{names}\n" + rows.join("")))
     == "A leak | +60 MB a day | Can't tell | Dec 26, 2026"
 }
+
+test "a first line of sep=, doesn't hide the heading or its unit" {
+  readings = "sep=,\ntime,heap_gb\n" + december(ramp(24, 1.01, 0.01), tooth: 0.2)
+  expect gist(from_paste(readings)) == "A leak | +61.4 MB a day | Can't tell | Dec 17, 2026"
+  expect parse(Paste { readings }).problems.is_empty()
+}
