@@ -117,3 +117,19 @@ test "one of those words doesn't hide the memory in use, or put a constant befor
 
   expect read(Paste { readings: under("time,{names}") }).0 == [500.0, 400.0]
 }
+
+test "among readings or counts, a first line that names the separator is a comment" {
+  (before, ending) = (each("", "\u{feff}", "\n# exported\n"), each("\n", "\r\n"))
+  separator = each(",", ";", "\t")
+  hint = each("sep={separator}", "SEP={separator}", "\"sep={separator}\"")
+  rows = each(under("time,rps,heap_gb"), "2026-03-04,500,9\n2026-03-05,oops,7", "")
+  rest = ending + rows.replace(",", separator)
+  (hinted, commented) = ("{before}{hint}{rest}", "{before}#{rest}")
+  expect parse(Paste { readings: hinted }) == parse(Paste { readings: commented })
+  expect parse(Paste { requests: hinted }) == parse(Paste { requests: commented })
+}
+
+test "anywhere else, that line is still named" {
+  parsed = parse(Paste { readings: "time,heap\nsep=,", restarts: "sep=,\n2026-03-04" })
+  expect parsed.problems.map(it => "{it.part.name} {it.line}") == ["restarts 1", "readings 2"]
+}
