@@ -324,7 +324,8 @@ wanders at random, with no level to come back to, raises many more.
   only a heading lets the page notice where they're missing.
 - **Bad lines.** A reading that can't be read, or that repeats a time, is named and skipped. A
   restart that can't be read has to be mended first. A first line of restarts is a heading if it's a
-  name such as "time" or "restarted at". A line that begins with # is a comment. If the floor drops
+  name such as "time" or "restarted at". A line that begins with # is a comment. Among readings or
+  counts, so is a first line such as `sep=,` or `sep=;`, which chooses no separator. If the floor drops
   sharply where no restart is listed, the page asks whether there was one.
 - **A reading of exactly 0** is taken for a missed one, and is named and skipped, in saved data too.
   Any other size is real. A count beside it still counts, unless a real reading with a count has the

@@ -7,7 +7,7 @@ import ./columns {
 }
 import ./notes { read_notes, split_restarts }
 import ./qualifiers { goes_on_into }
-import ./rows { Row, split_rows }
+import ./rows { Row, split_table }
 import ./tracing {
   are_all_from, are_all_pasted, has_a_bad_time, has_every_time, is_named, is_read_or_named,
   names_bad_restarts, names_no_line_twice,
@@ -49,7 +49,7 @@ pub fn Parsed.can_be_inspected(self) -> Bool {
 }
 
 pub fn parse(paste: Paste) -> Parsed {
-  claim if split_rows(paste.readings) returns pasted and find_columns(pasted) returns found {
+  claim if split_table(paste.readings) returns pasted and find_columns(pasted) returns found {
     are_all_from(result.recording.readings, without_heading(pasted), found.memory, result.unit)
       and every row in without_heading(pasted) {
         is_read_or_named(row, result.recording.readings, result.problems)
@@ -72,7 +72,7 @@ pub fn parse(paste: Paste) -> Parsed {
   claim names_no_line_twice(result.problems)
 
   var parsed = Parsed {}
-  all_rows = split_rows(paste.readings)
+  all_rows = split_table(paste.readings)
   (columns, rows) = (find_columns(all_rows), without_heading(all_rows))
   parsed.unit = paste.unit else columns.unit else guess_unit(typical_number(rows, columns.memory))
   (taken, missed) = parsed.set_aside_zeros(rows, columns.memory)
@@ -81,7 +81,7 @@ pub fn parse(paste: Paste) -> Parsed {
 
   var counts = List<Count>(), named_kind = columns.count_kind
   if not paste.requests.is_blank() {
-    own_rows = split_rows(paste.requests)
+    own_rows = split_table(paste.requests)
     (column, kind) = find_counts(own_rows)
     counts = parsed.read_counts(:requests, without_heading(own_rows), column, heading_of(own_rows))
     named_kind = kind

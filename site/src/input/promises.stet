@@ -2,7 +2,7 @@
 import ./columns { find_columns }
 import ./notes { split_restarts }
 import ./paste { Paste, parse }
-import ./rows { has_digit, split_rows }
+import ./rows { has_digit, split_table }
 import ./tracing { has_a_bad_time, is_read_from }
 import ./zones { clocks_in, parse_restart }
 import ../rules/findings { Stretch, examine }
@@ -47,7 +47,7 @@ pub proof fn a_bad_restart_has_to_be_mended(paste: Paste) {
 }
 
 pub proof fn every_trough_is_as_it_was_pasted(paste: Paste, smallest_clearing: F64?) {
-  claim if split_rows(paste.readings) returns rows
+  claim if split_table(paste.readings) returns rows
       and find_columns(rows) returns columns
       and parse(paste) returns parsed
       and find_runs(parsed.recording, smallest_clearing) returns runs {

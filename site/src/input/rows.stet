@@ -27,6 +27,28 @@ pub fn split_rows(text: Str) -> List<Row> {
   rows
 }
 
+// A spreadsheet may begin a table of readings or counts with a line such as "sep=,". It's a
+// comment.
+pub fn split_table(text: Str) -> List<Row> {
+  claim if split_rows(text) returns pasted {
+    result
+      == if pasted.first() is some(first) and names_a_separator(first) {
+        pasted[1..]
+      } else {
+        pasted
+      }
+  }
+
+  var rows = split_rows(text)
+  if rows.first() is some(first) and names_a_separator(first) { rows.remove(0) }
+  rows
+}
+
+// The separator is only left in a cell if the line is quoted.
+fn names_a_separator(row: Row) -> Bool {
+  row.cells.join("").lower_ascii() is "sep=" | "sep=," | "sep=;"
+}
+
 spec fn has_cells_of(row: Row, line: Str) -> Bool {
   row.cells == split_cells(line.trim(), separator_of(line.trim()))
 }
