@@ -71,17 +71,48 @@ pub fn parse(paste: Paste) -> Parsed {
 
   claim names_no_line_twice(result.problems)
 
+  var parsed = read_tables(paste.readings, paste.requests, paste.unit, paste.count_kind)
+
+  // The zone comes in last, so nothing that's read above can depend on it.
+  (restart_rows, clocks) = (split_restarts(paste.restarts), clocks_in(paste.restart_zone))
+  parsed.read_restarts(restart_rows, clocks)
+  parsed.recording.notes = read_notes(paste.restarts, restart_rows, clocks)
+  parsed.problems = first_of_each_line(parsed.problems.sorted_by(problem => problem.line))
+  parsed
+}
+
+// Reads the boxes of readings and counts.
+fn read_tables(readings: Str, requests: Str, unit: Unit?, count_kind: CountKind?) -> Parsed {
+  claim if split_table(readings) returns pasted and find_columns(pasted) returns found {
+    are_all_from(result.recording.readings, without_heading(pasted), found.memory, result.unit)
+      and every row in without_heading(pasted) {
+        is_read_or_named(row, result.recording.readings, result.problems)
+      }
+  }
+
+  claim every i in 1..result.recording.readings.size {
+    result.recording.readings[i - 1].at < result.recording.readings[i].at
+  }
+
+  claim every reading in result.recording.readings { reading.megabytes > 0.0 }
+
+  claim result.recording.restarts.is_empty()
+
   var parsed = Parsed {}
-  all_rows = split_table(paste.readings)
+  all_rows = split_table(readings)
   (columns, rows) = (find_columns(all_rows), without_heading(all_rows))
-  parsed.unit = paste.unit else columns.unit else guess_unit(typical_number(rows, columns.memory))
+  parsed.unit = unit else columns.unit else guess_unit(typical_number(rows, columns.memory))
   (taken, missed) = parsed.set_aside_zeros(rows, columns.memory)
   parsed.read_readings(taken, columns.memory, heading_of(all_rows))
+  prove every row in rows {
+    is_read_or_named(row, parsed.recording.readings, parsed.problems)
+  }
+
   parsed.memory_column = heading_of(all_rows).map(names => name_of_column(names, columns.memory))
 
   var counts = List<Count>(), named_kind = columns.count_kind
-  if not paste.requests.is_blank() {
-    own_rows = split_table(paste.requests)
+  if not requests.is_blank() {
+    own_rows = split_table(requests)
     (column, kind) = find_counts(own_rows)
     counts = parsed.read_counts(:requests, without_heading(own_rows), column, heading_of(own_rows))
     named_kind = kind
@@ -92,14 +123,9 @@ pub fn parse(paste: Paste) -> Parsed {
     counts = parsed.read_counts(:readings, counted, column, heading_of(all_rows))
   }
 
-  parsed.count_kind = paste.count_kind else named_kind else guess_kind(counts)
+  parsed.count_kind = count_kind else named_kind else guess_kind(counts)
   parsed.recording.totals = running_totals(counts, parsed.count_kind)
 
-  // The zone comes in last, so nothing that's read above can depend on it.
-  (restart_rows, clocks) = (split_restarts(paste.restarts), clocks_in(paste.restart_zone))
-  parsed.read_restarts(restart_rows, clocks)
-  parsed.recording.notes = read_notes(paste.restarts, restart_rows, clocks)
-  parsed.problems = first_of_each_line(parsed.problems.sorted_by(problem => problem.line))
   parsed
 }
 
@@ -144,7 +170,7 @@ fn typical_number(rows: [Row], column: Int) -> F64 {
 // An export may write 0 for a missed reading. Those rows are named and given last, so that they
 // can't take the time of a real reading, or of its count.
 fn Parsed.set_aside_zeros(edit self, rows: [Row], column: Int) -> (List<Row>, List<Row>) {
-  claim every row in result.0 { rows.has(row) and not is_zero(cell(row, column), @unit) }
+  claim result.0 == rows.filter(row => not is_zero(cell(row, column), @unit))
   claim every row in rows { result.0.has(row) or is_named(row, :readings, @problems) }
 
   var taken = List<Row>(), missed = List<Row>()
