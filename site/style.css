@@ -50,6 +50,7 @@ dialog.paste { width: 52rem }
 #pasted-readings { height: 9rem }
 .zone-choice { --gap: 0.35rem 0.75rem }
 #restart-zone { width: 16rem; max-width: 100% }
+.columns-read { overflow-wrap: anywhere }
 .understood { flex: 1 1 14rem; align-self: center }
 
 .problems { padding: 0.5rem 0.75rem; border-radius: var(--radius); background: var(--warning-soft); font-size: 0.8rem }
