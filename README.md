@@ -37,8 +37,8 @@ and the limit and the other boxes stay.
 
 A heading may name many columns. Memory in use is preferred to a heap's size, and that to a total, a
 maximum or an initial size. Last come a limit, a percentage, and memory that's free, unused, idle,
-cached or remaining. Of names that fit equally, such as rss and heap, the first is read. Where
-spaces separate the cells, a name has to be one word, with any unit in brackets.
+cached or remaining. Of names that fit equally, such as rss and heap, the first is read. Where spaces
+separate the cells, a name has to be one word, with any unit in brackets.
 
 No list of names is complete, so under a heading the dialog names the columns that it read for memory
 and requests. If one is wrong, rename it.
@@ -218,7 +218,8 @@ were found, and finding those is only tested, as are the other jobs in the list 
    judged by itself.
 2. **Every marked trough is an actual reading,** with the time and size that were read from its
    line. Every line but a blank, a comment or the heading becomes a reading or is named once as a
-   problem. Every reading is in a run, and only a time from the restart box ends a run.
+   problem, and no reading is 0. Every reading is in a run, and only a time from the restart box ends
+   a run.
 3. **Too few troughs, or a level or falling floor, get no forecast.** A forecast takes six fitted
    troughs between the cursors, with the last higher than an earlier one. Their slope has to be above
    its margin of error, and lift the floor by more than a thousandth. A floor that has all that, and
@@ -260,20 +261,29 @@ were found, and finding those is only tested, as are the other jobs in the list 
     time would be. A local date and time, from 1970 to 9998, is read as the instant when the zone's
     clocks showed it, and refused if they showed it twice or never. Changing the readings keeps the
     zone.
+13. **A floor whose troughs stop long before its readings do always has a caution,** and the warning
+    sign. That's when the last reading between the cursors is over three times the longest wait
+    after the last trough there.
+14. **A daily low that has risen by over 1% for three days running is called a leak, or has a
+    caution** and the warning sign. A rise within a trillionth of 1% counts as exactly 1%. Which
+    troughs are partial clearings is only tested.
 
 The main claims are in [input/promises.stet](site/src/input/promises.stet),
-[rules/promises.stet](site/src/rules/promises.stet) and
-[rules/comparison_promises.stet](site/src/rules/comparison_promises.stet), and the rest stand beside
-their functions.
+[rules/promises.stet](site/src/rules/promises.stet),
+[rules/comparison_promises.stet](site/src/rules/comparison_promises.stet) and
+[words/promises.stet](site/src/words/promises.stet), and the rest stand beside their functions.
 
 The proofs stop at these jobs, which are **only tested**:
 
-- Splitting a line into cells, and reading a cell as a time or a size. Telling a heading from data,
-  taking the notes out of the restart box, and choosing the columns and the unit.
+- Splitting a line into cells, and reading a cell as a time or a size. Telling a heading or a `sep=`
+  line from data, taking the notes out of the restart box, and choosing the columns and the unit.
 - Finding a zone's rules by its name, and telling a bare date from a time and placing it. That a
   local restart gives the same recording, with its note, as that instant with its offset is tested
   in drawn zones, around their changes of the clocks.
-- Turning request counts into totals, and guessing the smallest clearing.
+- That adding readings of 0 changes no other reading, and so no trough. A test draws zeros among real
+  readings, at the same times too. A count beside a 0 can still change how a trough is labeled.
+- Turning request counts into totals, and guessing the smallest clearing. That's tested on drawn
+  heaps that fill up, with wobbles and noise.
 - That six troughs do get a floor, how much rounding costs a fit, and how far the margin is widened
   for troughs that wander from their line.
 - Finding a change of pace. No proof rules out finding none, so a test sets the rule below against
@@ -281,6 +291,10 @@ The proofs stop at these jobs, which are **only tested**:
 - Which troughs are left out of a floor as warm-up, strays or partial clearings. Rule 3 is about the
   troughs that are fitted, so no proof rules out a forecast that ignores later, level ones.
 - Telling warm-up, jumps and a rise that has stopped from a leak, and choosing time or traffic.
+- That steps which partly come back, or a clear slope under a daily swing, are a leak. Tests draw
+  jobs that keep half or more for five rounds, and swings with no noise that make no change of pace.
+- The time and the MB a day in the cautions of rules 13 and 14, and that they're shown at no other
+  time.
 - The slopes of a young floor's halves, and whether one is under half of the other. A test sets that
   against a plain model, and another checks that an even climb keeps its leak and its date.
 - Saving, and following what another tab saves. Finding the first reading's line, how long its
@@ -303,9 +317,11 @@ below:
 - With no request counts, a few quiet days after days of climbing never give an all-clear without a
   caution.
 
-The first of those doesn't always hold today. A leak can be called level, with no caution, if
-it speeds up sharply. [REVIEWS.md](REVIEWS.md) has the
-cases. If the chart shows teeth with no trough marked, set a lower smallest clearing.
+The first and the fourth don't always hold today. A leak that speeds up sharply can be called level,
+with no caution, and [REVIEWS.md](REVIEWS.md) has the case. Under a daily swing, a leak can be called
+level or warming up, and a short swing's own turn can pass for a change of pace. Only a leak of over
+1% a day then gets the caution about its daily low. Such a swing can also make a false leak. If the
+chart shows teeth with no trough marked, set a lower smallest clearing.
 
 The tests use answers worked out by hand, and simulated servers whose leaks are known. No recording
 from a real server was at hand. Telling a leak from noise is statistical, and the tests allow two
@@ -322,11 +338,12 @@ wanders at random, with no level to come back to, raises many more.
 - **Size.** Everything is shown in MB, and an MB is 1,024 KB. A comma in a number is a decimal mark
   if semicolons separate the cells, and otherwise groups thousands. That takes tabs or quotes, and
   only a heading lets the page notice where they're missing.
-- **Bad lines.** A reading that can't be read, or that repeats a time, is named and skipped. A
-  restart that can't be read has to be mended first. A first line of restarts is a heading if it's a
-  name such as "time" or "restarted at". A line that begins with # is a comment. Among readings or
-  counts, so is a first line such as `sep=,` or `sep=;`, which chooses no separator. If the floor drops
-  sharply where no restart is listed, the page asks whether there was one.
+- **Bad lines.** A reading that can't be read, or that repeats a time, is named and skipped. The
+  dialog gives the reasons for three lines, and the numbers of twenty more. A restart that can't be
+  read has to be mended first. A first line of restarts is a heading if it's a name such as "time" or
+  "restarted at". A line that begins with # is a comment. Among readings or counts, so is a first
+  line such as `sep=,` or `sep=;`, which chooses no separator. If the floor drops sharply where no
+  restart is listed, the page asks whether there was one.
 - **A reading of exactly 0** is taken for a missed one, and is named and skipped, in saved data too.
   Any other size is real. A count beside it still counts, unless a real reading with a count has the
   same time. A 0 plays no part in guessing the unit, and is never the first reading.
@@ -344,13 +361,13 @@ wanders at random, with no level to come back to, raises many more.
   - *How far.* It goes down to 2% of the ceiling. With three wobbles or more it stops at 5%, or at
     twice the third largest. So the last teeth may be lost, and one or two glitches may be marked.
     Teeth that shrink while their peaks move aren't followed.
-- **Warm-up and jumps** are found in the whole run, so they don't change as the cursors move. A
-  floor that keeps stepping up is a leak, even if part of each step comes back. Under one that keeps stepping down, only the deep
-  clearings are fitted, until the wait for the next is twice as many troughs as any before. All the
-  troughs since the last one then count. Three or more even rises in a row are a climb, and no jump.
-  A jump of under 1% takes six troughs on each side to be found, and in a short run it can pass for
-  a slow leak. Up to three odd troughs between two levels, or a tenth of the run, are strays, and so
-  are one or two at the end. A longer climb stays in the trend.
+- **Warm-up and jumps** are found in the whole run, so they don't change as the cursors move. A floor
+  that keeps stepping up is a leak, even if part of each step comes back. Under one that keeps
+  stepping down, only the deep clearings are fitted, until the wait for the next is twice as many
+  troughs as any before. All the troughs since the last one then count. Three or more even rises in a
+  row are a climb, and no jump. A jump of under 1% takes six troughs on each side to be found, and in
+  a short run it can pass for a slow leak. Up to three odd troughs between two levels, or a tenth of
+  the run, are strays, and so are one or two at the end. A longer climb stays in the trend.
   - *Steps that partly come back.* Each rise is taken together with the drops that follow it. Once
     that has left the floor higher three more times than lower, all the steps stay in the trend. A
     job that gives it all back only makes jumps. What's kept is added up until it clears the noise

@@ -1,5 +1,9 @@
 # Reviews
 
+Bugs 1, 2, 4, 7 and 8 below have been mended. Bugs 3, 5 and 6 are open. So are 9, which now gets the
+caution about its daily low, and 10, whose column the dialog now names. Memory that's no longer
+cleared now gets a caution too.
+
 ## 2027-01-08, at 0f00246
 
 I read the code and its claims, and drove the built page in Chromium. I tried teeth that change size,
