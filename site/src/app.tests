@@ -55,7 +55,7 @@ test "a month of readings by the minute, with a deploy each day, shows which beg
 test "odd but readable data is drawn, and gets no forecast" {
   set_time_limit(120s)
   readings = each(
-    "1772323200000,0\n1772323200001,0",
+    "1772323200000,1 B\n1772323200001,1 B",
     "1970-01-01,5,0\n9999-12-31,1000000000000 MB,0",
     "2026-03-01,0.001\n2026-03-03,0.002",
   )

@@ -94,9 +94,9 @@ test "a lone trough is drawn, whether it's a millisecond old or thousands of yea
     ("1970-01-01", ["9999-12-01", "9999-12-02", "9999-12-03", "9999-12-31"]),
   )
 
-  readings = "{times[0]},900\n{times[1]},0\n{times[2]},900\n{times[3]},900"
+  readings = "{times[0]},900\n{times[1]},1 B\n{times[2]},900\n{times[3]},900"
   tab = inspect(readings, restarts: "{start}\n{times[3]}")
   tab.press_in("Troughs by age", "end")
-  expect readout(tab).starts_with("0 MB") and tab.count(css("[d*=NaN], [d*=inf]")) == 0
+  expect readout(tab).starts_with("0.000001 MB") and tab.count(css("[d*=NaN], [d*=inf]")) == 0
   expect tab.is_visible("No run could be compared")
 }
