@@ -78,7 +78,16 @@ pub fn cursor_times(tab: BrowserTab) -> Text {
 
 // Writes a sawtooth with a trough every so many hours from midnight UTC on December 1, 2026.
 pub fn december(troughs: [F64], tooth: F64 = 200.0, ending: Str = "", hours: Int = 4) -> Text {
-  sizes = troughs.flat_map(trough => [trough + tooth, trough]) + [(troughs.last() else 0.0) + tooth]
+  december_sizes(teeth(troughs, tooth: tooth), ending: ending, hours: hours)
+}
+
+// Puts a peak before each trough, and one more after the last.
+pub fn teeth(troughs: [F64], tooth: F64 = 200.0) -> List<F64> {
+  troughs.flat_map(trough => [trough + tooth, trough]) + [(troughs.last() else 0.0) + tooth]
+}
+
+// Writes any sizes at the times of that sawtooth's readings, which are two to a tooth.
+pub fn december_sizes(sizes: [F64], ending: Str = "", hours: Int = 4) -> Text {
   List
     .filled_by(sizes.size, i => "{1_796_083_200 + 1800 * hours * (i + 1)},{sizes[i]}{ending}\n")
     .join("")

@@ -1,5 +1,5 @@
 import test_tabs { BrowserTab, css, open_tab }
-import ../helpers { Deploy, deploys, edit_box, healthy, inspect, inspect_deploys, leaking }
+import ../helpers { Deploy, deploys, edit_box, healthy, inspect, inspect_deploys, leaking, spots }
 
 with test_tabs
 
@@ -130,6 +130,33 @@ test "a note is shown as plain text" {
   expect tab.texts(css(".run-note")) == [note, note]
   expect summary(tab)[1] == "Run 2 began on Dec 4 00:00: {note}"
   expect tab.count(css("#compare-runs :is(b, img)")) == 0
+}
+
+fn with_columns_of_notes() -> BrowserTab {
+  restarts = "time,reason,note\n2026-12-01 00:00,,first\n2026-12-04 00:00,OOM,fix #12"
+  inspect(deploys([healthy(), leaking()]).readings, restarts: restarts, limit: "2048")
+}
+
+test "several columns of notes make one note for each run" {
+  tab = with_columns_of_notes()
+  expect tab.texts(css(".run-note")) == ["first", "OOM, fix #12"]
+  expect summary(tab)[0] == "Worse since run 2"
+}
+
+test "the summary stays while the cursors are in a gap between two runs" {
+  set_time_limit(120s)
+  tab = with_columns_of_notes()
+
+  // The sixth trough after the warm-up is the first run's last, at midnight on December 3.
+  xs = spots(tab, "#chart .role-steady").map(spot => spot.x)
+  (midnight, an_hour) = (xs[5], (xs[5] - xs[4]) / 4.0)
+  tab.point_at(css("#chart"), midnight + 6.0 * an_hour, 200.0)
+  tab.pointer_down()
+  tab.point_at(css("#chart"), midnight + 18.0 * an_hour, 200.0)
+  tab.pointer_up()
+  expect tab.texts(css(".verdict :is(h2, p)"))
+    == ["No readings here", "The cursors are in a gap between two runs."]
+  expect summary(tab)[0] == "Worse since run 2"
 }
 
 test "the section fits a phone, however long a note is" {

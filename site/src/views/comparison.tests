@@ -1,5 +1,6 @@
 import test_tabs { css }
-import ../helpers { inspect, ramp, sawtooth, spots, traffic_leak }
+import ../helpers { december, inspect, ramp, sawtooth, spots, traffic_leak }
+import ../rules/helpers as shapes
 
 with test_tabs
 
@@ -23,4 +24,22 @@ test "a missing plot is explained" {
   expect tab.is_visible("Add request counts that cover this stretch to see it against traffic.")
   tab.press_in("First cursor", "end")
   expect tab.is_visible("There's no floor between the cursors. Move them further apart.")
+}
+
+test "a leak with no requests at all follows time, and has no plot against traffic" {
+  tab = inspect(december(shapes.ramp(24, 510.0, 10.0), ending: ",0"), limit: "2048")
+  expect tab.texts(css(".verdict h2")) == ["A leak that follows time"]
+  expect tab.texts(css(".value")) == ["+60 MB a day", "Time", "Dec 26, 2026"]
+  expect tab.is_visible("+2.5 MB an hour, busy or not.")
+  expect tab.is_visible("No requests came in this stretch.") and tab.count(css("#by-traffic")) == 0
+}
+
+test "under even traffic, neither plot is the better fit" {
+  tab = inspect(december(shapes.ramp(24, 510.0, 10.0), ending: ",100"), limit: "2048")
+  expect tab.texts(css(".verdict h2")) == ["A leak"]
+  expect tab.texts(css(".value")) == ["+60 MB a day", "Can't tell", "Dec 26, 2026"]
+  expect tab.is_visible("Both fit about as well. Try a stretch with busy and quiet days.")
+  expect tab.texts(css("figcaption .figures"))
+    == ["+60 MB a day, typical miss 0 MB", "+51.2 KB a request, typical miss 0 MB"]
+  expect tab.count(css("figure .badge")) == 0
 }

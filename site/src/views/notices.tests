@@ -1,5 +1,6 @@
 import test_tabs { css, open_tab }
 import ../helpers { december, inspect, ramp, sawtooth, with_a_drop }
+import ../rules/helpers as shapes
 
 with test_tabs
 
@@ -13,6 +14,21 @@ test "a restart that wasn't listed can be added, and then splits the trend" {
   expect tab.texts(css(".value"))[0] == "+40 MB a day"
   tab.click("Edit your data")
   expect tab.value("Restart times") == "2026-03-03 06:00:00 UTC"
+}
+
+test "several drops are asked about together, and split together" {
+  climb = shapes.ramp(12, 510.0, 10.0)
+  both = "The floor drops sharply on Dec 3 04:00 and 1 more time. Did the process restart?"
+  tab = inspect(december(climb + climb + climb), limit: "2048")
+  expect tab.is_visible(both)
+  tab.click("Yes, split the run there")
+  expect tab.count(css("main .alert")) == 0
+
+  // These are each run's troughs, slope and verdict.
+  runs = tab.texts(css("[role=tabpanel] tbody tr > *")).chunks(8)
+  expect runs.map(cells => "{cells[3]} | {cells[6]} | {cells[7]}")
+    == ["12 | +60 MB | A leak", "11 | +60 MB | A leak", "11 | +60 MB | A leak"]
+  expect tab.texts(css(".value")) == ["+60 MB a day", "Can't tell", "Dec 30, 2026"]
 }
 
 test "the question can be declined, but skipped lines stay in view" {

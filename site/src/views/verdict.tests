@@ -1,6 +1,7 @@
 import test_tabs { css }
 import ../helpers {
-  december, inspect, late_leak, noisy_warm_up, ramp, sawtooth, time_at, traffic_leak,
+  december, december_sizes, inspect, late_leak, noisy_warm_up, ramp, sawtooth, teeth, time_at,
+  traffic_leak,
 }
 import ../rules/helpers as shapes { bent }
 
@@ -198,4 +199,39 @@ test "troughs that stop and a rising daily low are shown, copied and signed in b
   expect tab.copied() is some(text) and text.contains("- {stopped}") and text.contains("- {rising}")
   tab.click("Run 1: Level")
   expect tab.texts(css(".caution")) == [stopped]
+}
+
+test "a young leak whose troughs stop has three cautions, in order" {
+  sizes = teeth(shapes.ramp(12, 510.0, 10.0)) + shapes.ramp(6, 830.0, 10.0)
+  tab = inspect(december_sizes(sizes, hours: 1), restarts: "2026-12-01 00:00", limit: "2048")
+  expect tab.texts(css(".verdict h2")) == ["A leak"]
+  expect tab.texts(css(".value")) == ["+240 MB a day", "Can't tell", "Dec 7, 2026"]
+  expect tab.texts(css(".caution")) == [
+    "It's early. The last fitted trough is only 12 hours into this run, which may still be warming up.",
+    "The last trough is on Dec 1 12:00, long before the readings end. The floor doesn't cover what follows.",
+    "That's a long way to look ahead from 11 hours of troughs.",
+  ]
+}
+
+test "a level floor is cautioned about troughs that stop, and then about its daily low" {
+  swung = List.filled_by(24, i => F64(505 + 5 * i + [0, 100, 200, 200, 100, 0][i % 6]))
+  tab = inspect(december_sizes(teeth(swung) + shapes.ramp(6, 830.0, 10.0)), limit: "2048")
+  expect tab.texts(css(".verdict h2")) == ["The floor is level"] and tab.is_visible("No forecast")
+  expect tab.texts(css(".caution")) == [
+    "The last trough is on Dec 5 00:00, long before the readings end. The floor doesn't cover what follows.",
+    "The daily low has risen three days running, by 30 MB a day, which may be a leak.",
+  ]
+}
+
+test "growth that was given back and climbs again has a caution, and no warning sign" {
+  climb = shapes.ramp(12, 510.0, 10.0)
+  tab = inspect(december(climb + climb), limit: "2048")
+  expect tab.texts(css(".verdict h2")) == ["It grew, and was given back"]
+  expect tab.texts(css(".value")) == ["+60 MB a day", "Can't tell", "No forecast"]
+  expect tab.is_visible("Drops took back at least half of the growth.")
+  expect tab.texts(css(".growth .number")) == ["0 MB", "−120 MB", "+230 MB"]
+  expect tab.texts(css(".caution"))
+    == ["The floor is climbing again. If no further drop comes, that's a leak."]
+  expect tab.texts(css("td .status")) == ["It grew, and was given back"]
+  expect tab.count(css(".unsure")) == 0
 }
