@@ -1,5 +1,7 @@
+// Text to paste, and steps on the page. The shapes of floors are in rules/fixtures.tests.
 import test_tabs { BrowserTab, css, open_tab }
 import ./input/paste { Paste }
+import ./rules/fixtures { ramp }
 
 // This is midnight UTC on March 1, 2026, in Unix seconds.
 const start = 1_772_323_200
@@ -8,7 +10,7 @@ pub fn time_at(hours: Int) -> Int { start + 3600 * hours }
 
 // Writes a sawtooth whose troughs are at 6, 12, 18… hours, each 200 MB under the peak before it.
 // `requests` has the count for each tooth, or is empty.
-pub fn sawtooth(troughs: [Int], requests: [Int] = []) -> Text {
+pub fn pasted_sawtooth(troughs: [F64], requests: [Int] = []) -> Text {
   var text = ""
   for i, trough in troughs {
     count = requests.get(i).map(total => ",{total / 2}") else ""
@@ -16,10 +18,6 @@ pub fn sawtooth(troughs: [Int], requests: [Int] = []) -> Text {
   }
 
   text + "{time_at(6 * troughs.size + 3)},{(troughs.last() else 0) + 200}\n"
-}
-
-pub fn ramp(count: Int, from: Int, step: Int) -> List<Int> {
-  List.filled_by(count, i => from + step * i)
 }
 
 pub fn inspect(readings: Str, restarts: Str = "", limit: Str = "1000") -> BrowserTab {
@@ -46,17 +44,17 @@ pub fn edit_box(tab: BrowserTab, label: Str, text: Str) {
 // Busy and quiet teeth take turns, and the floor gains 1 MB for each 1,024 requests. That makes
 // 48 MB and 49,152 requests a day, up to 620 MB at 18:00 on March 3.
 pub fn traffic_leak() -> Text {
-  troughs = List.filled_by(11, i => 500 + 24 * (i / 2) + 20 * (i % 2))
-  sawtooth(troughs, List.filled_by(11, i => if i % 2 == 1 { 20_480 } else { 4096 }))
+  troughs = List.filled_by(11, i => F64(500 + 24 * (i / 2) + 20 * (i % 2)))
+  pasted_sawtooth(troughs, List.filled_by(11, i => if i % 2 == 1 { 20_480 } else { 4096 }))
 }
 
 // The floor jumps by 100 MB, is flat until midnight on March 7, and then climbs 40 MB a day to 700.
 pub fn late_leak() -> Text {
-  sawtooth(ramp(12, 500, 0) + ramp(12, 600, 0) + ramp(10, 610, 10))
+  pasted_sawtooth(ramp(12, 500, 0) + ramp(12, 600, 0) + ramp(10, 610, 10))
 }
 
 // The floor drops at 06:00 on March 3, as it would at a restart.
-pub fn with_a_drop() -> Text { sawtooth(ramp(8, 500, 20) + ramp(8, 500, 10)) }
+pub fn with_a_drop() -> Text { pasted_sawtooth(ramp(8, 500, 20) + ramp(8, 500, 10)) }
 
 pub data Spot { x: F64, y: F64 }
 

@@ -1,5 +1,6 @@
 import test_tabs { BrowserTab, css }
-import ../helpers { inspect, late_leak, ramp, sawtooth, spots, time_at, traffic_leak }
+import ../helpers { inspect, late_leak, pasted_sawtooth, spots, time_at, traffic_leak }
+import ../rules/fixtures { ramp }
 
 with test_tabs
 
@@ -21,7 +22,7 @@ fn read_off(tab: BrowserTab, selector: Str) -> List<(Int, Int)> {
 }
 
 test "troughs are drawn at their readings, and the floor at its fit" {
-  tab = inspect(sawtooth([510, 500, 520, 530, 530, 560]), limit: "600")
+  tab = inspect(pasted_sawtooth([510, 500, 520, 530, 530, 560]), limit: "600")
   expect read_off(tab, "#chart .sawtooth")[..3] == [(3, 710), (6, 510), (9, 700)]
   expect read_off(tab, "#chart .role-steady")
     == [(6, 510), (12, 500), (18, 520), (24, 530), (30, 530), (36, 560)]
@@ -47,18 +48,18 @@ test "a late leak's floor is drawn from where it began, and an earlier jump stay
 }
 
 test "a forecast isn't drawn past its run's restart" {
-  tab = inspect(sawtooth(ramp(12, 500, 12)), restarts: "{time_at(52)}")
+  tab = inspect(pasted_sawtooth(ramp(12, 500, 12)), restarts: "{time_at(52)}")
   expect tab.count(css("#chart .forecast")) == 0
   tab.press_in("First cursor", "home")
   expect read_off(tab, "#chart .forecast") == [(48, 584), (52, 592)]
 }
 
 test "zooming shows the troughs between the cursors, until all is shown or other data is opened" {
-  tab = inspect(sawtooth(ramp(20, 500, 0)))
+  tab = inspect(pasted_sawtooth(ramp(20, 500, 0)))
   tab.press_in("Second cursor", "pagedown")
   tab.click("Zoom to cursors")
   tab.click("Zoom to cursors")
-  expect read_off(tab, "#chart .role-steady").map(spot => spot.0) == ramp(11, 6, 6)
+  expect read_off(tab, "#chart .role-steady").map(spot => F64(spot.0)) == ramp(11, 6, 6)
   tab.click("Show all")
   expect spots(tab, "#chart .role-steady").size == 20
 
@@ -70,14 +71,14 @@ test "zooming shows the troughs between the cursors, until all is shown or other
 }
 
 test "magnifying the floor fits the sizes to the troughs" {
-  tab = inspect(sawtooth(ramp(11, 500, 10)))
+  tab = inspect(pasted_sawtooth(ramp(11, 500, 10)))
   tab.click("Magnify the floor")
   expect tab.texts(css("#chart .size-tick")) == ["500", "520", "540", "560", "580", "600"]
   expect tab.texts(css(".limit-label")) == ["Limit 1,000 MB ↑"]
 }
 
 test "pointing near a trough or a peak shows the reading that it is" {
-  tab = inspect(sawtooth(ramp(11, 500, 10)))
+  tab = inspect(pasted_sawtooth(ramp(11, 500, 10)))
   readings = spots(tab, "#chart .sawtooth")
   tab.point_at(css("#chart"), readings[5].x + 3.0, 100.0)
   expect tab.texts(css(".readout text")) == ["520 MB", "2026-03-01 18:00:00", "Trough on line 6"]
@@ -89,7 +90,7 @@ test "pointing near a trough or a peak shows the reading that it is" {
 
 test "warm-up, strays and restarts are drawn where they are" {
   troughs = [200, 400] + ramp(6, 500, 0) + [600] + ramp(5, 500, 0)
-  tab = inspect(sawtooth(troughs), restarts: "{time_at(83)}")
+  tab = inspect(pasted_sawtooth(troughs), restarts: "{time_at(83)}")
   expect read_off(tab, "#chart .role-warm_up") == [(6, 200), (12, 400)]
   expect read_off(tab, "#chart .role-stray") == [(54, 600)]
 
@@ -100,7 +101,7 @@ test "warm-up, strays and restarts are drawn where they are" {
 }
 
 test "the keys show a trough or any other reading, as the pointer does" {
-  tab = inspect(sawtooth(ramp(200, 500, 10)))
+  tab = inspect(pasted_sawtooth(ramp(200, 500, 10)))
   tab.press_in("First cursor", "right")
   expect tab.texts(css(".readout text")) == ["500 MB", "2026-03-01 06:00:00", "Trough on line 2"]
   tab.press_in("First cursor", "shift+right")

@@ -1,5 +1,6 @@
 import test_tabs { BrowserTab, css }
-import ../helpers { cursor_times, inspect, ramp, sawtooth, spots, time_at }
+import ../helpers { cursor_times, inspect, pasted_sawtooth, spots, time_at }
+import ../rules/fixtures { ramp }
 
 with test_tabs
 
@@ -7,7 +8,7 @@ const second_run = "Mar 3 15:00 to Mar 6 03:00"
 
 // The first run falls by 20 MB a day, and the second rises by 40 MB a day.
 fn two_runs() -> BrowserTab {
-  inspect(sawtooth(ramp(10, 600, -5) + ramp(10, 500, 10)), restarts: "{time_at(62)}")
+  inspect(pasted_sawtooth(ramp(10, 600, -5) + ramp(10, 500, 10)), restarts: "{time_at(62)}")
 }
 
 // Points a little to the right of a trough. The first run has nine, since its tenth never ends.

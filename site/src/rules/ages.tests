@@ -1,4 +1,4 @@
-import ./helpers { ramp, sawtooth, spelled, warming }
+import ./fixtures { ramp, sawtooth, spelled, warming }
 import ./readings { hour }
 import ./runs { find_runs }
 

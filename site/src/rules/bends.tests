@@ -1,5 +1,5 @@
 import random
-import ./helpers { bent, ramp, troughs_of, with_noise, with_requests }
+import ./fixtures { bent, ramp, troughs_of, with_noise, with_requests }
 import ./readings { hour }
 
 // Spells each bend as its trough's position, and whether the floor gets faster or slower there.

@@ -1,4 +1,4 @@
-import ./helpers { ramp, troughs_of }
+import ./fixtures { ramp, troughs_of }
 
 // There are four troughs in a day, and the first of each is its low.
 fn days_with_lows(lows: [F64]) -> List<Trough> {

@@ -1,5 +1,5 @@
 import ./floors { Driver }
-import ./helpers { bent, ramp, sawtooth, warming, with_noise }
+import ./fixtures { bent, ramp, sawtooth, warming, with_noise }
 import ./readings { Reading, day, hour }
 import ./runs { Recording, find_runs }
 import ./traffic { Total }

@@ -1,4 +1,4 @@
-import ./helpers { ramp, troughs_of, with_requests }
+import ./fixtures { ramp, troughs_of, with_requests }
 
 const uneven_traffic: List<F64> = [0.0, 100.0, 1000.0, 1100.0, 2000.0, 2100.0, 3000.0]
 

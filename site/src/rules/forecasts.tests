@@ -1,5 +1,5 @@
 import ./floors { fit_floor }
-import ./helpers { ramp, troughs_of }
+import ./fixtures { ramp, troughs_of }
 
 test "the peaks are forecast from the latest teeth" {
   var troughs = troughs_of(ramp(31, 500.0, 10.0))

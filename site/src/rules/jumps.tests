@@ -1,4 +1,4 @@
-import ./helpers { ramp, spelled, troughs_of, with_noise, with_requests }
+import ./fixtures { ramp, spelled, troughs_of, with_noise, with_requests }
 import ./readings { day }
 
 fn marked(take troughs: List<Trough>) -> Text {

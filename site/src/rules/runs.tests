@@ -1,4 +1,4 @@
-import ./helpers { ramp, sawtooth, spelled }
+import ./fixtures { ramp, sawtooth, spelled }
 import ./readings { hour }
 
 test "a trough keeps its reading's time, value and line" {

@@ -1,4 +1,4 @@
-import ./helpers { ramp, spelled, troughs_of, with_noise }
+import ./fixtures { ramp, spelled, troughs_of, with_noise }
 
 fn marked(heights: [F64]) -> List<Trough> {
   var troughs = troughs_of(heights)

@@ -1,6 +1,6 @@
 import ./findings { Finding, Stretch, examine }
 import ./forecasts { Outlook }
-import ./helpers { bent, sawtooth, with_noise }
+import ./fixtures { bent, sawtooth, with_noise }
 import ./runs { Recording, find_runs }
 
 fn finding_for(heights: [F64]) -> Finding {

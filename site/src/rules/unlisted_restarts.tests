@@ -1,4 +1,4 @@
-import ./helpers { ramp, sawtooth, with_noise }
+import ./fixtures { ramp, sawtooth, with_noise }
 import ./runs { Recording, find_runs }
 
 test "a floor that's merely noisy has no suspects" (seed: u8) {

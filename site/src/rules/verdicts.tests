@@ -1,4 +1,4 @@
-import ./helpers { ramp, troughs_of, warming, with_noise, with_requests }
+import ./fixtures { ramp, troughs_of, warming, with_noise, with_requests }
 import ./troughs { Trough }
 
 fn floor_of(troughs: [Trough]) -> Floor { fit_floor(troughs) else panic("there is no floor") }

@@ -1,4 +1,4 @@
-import ./helpers { ramp, spelled, troughs_of, warming, with_noise }
+import ./fixtures { ramp, spelled, troughs_of, warming, with_noise }
 import ./jumps { mark_jumps }
 
 fn marked(heights: [F64]) -> List<Trough> {

@@ -1,10 +1,11 @@
 import test_tabs { css, open_tab }
-import ../helpers { edit_box, inspect, ramp, sawtooth, time_at }
+import ../helpers { edit_box, inspect, pasted_sawtooth, time_at }
+import ../rules/fixtures { ramp }
 
 with test_tabs
 
 test "own data and its limit outlast a reload and a look at a sample" {
-  readings = sawtooth(ramp(8, 500, 10))
+  readings = pasted_sawtooth(ramp(8, 500, 10))
   tab = inspect(readings)
   tab.type("Memory limit", "900")
   tab.click("Samples")
@@ -21,7 +22,7 @@ test "own data and its limit outlast a reload and a look at a sample" {
 }
 
 test "forgotten data is gone from the page, the dialog and the browser" {
-  tab = inspect(sawtooth(ramp(8, 500, 10)))
+  tab = inspect(pasted_sawtooth(ramp(8, 500, 10)))
   expect tab.stored(:local, "own-data") is not none
   tab.click("Edit your data")
   tab.click("Forget my data")
@@ -35,7 +36,7 @@ test "data that's too large to save can still be inspected" {
   tab = open_tab("/")
   tab.set_storage_full(true)
   tab.click("Paste your data")
-  tab.paste("Memory readings", sawtooth(ramp(8, 500, 10)))
+  tab.paste("Memory readings", pasted_sawtooth(ramp(8, 500, 10)))
   tab.click("Inspect")
   expect tab.texts(css(".value"))[0] == "+40 MB a day"
 }
@@ -49,7 +50,7 @@ test "saved data with no readings is passed over" {
 
 test "a limit that's set in one tab doesn't undo what was entered in another" {
   set_time_limit(120s)
-  (first, second) = (inspect(sawtooth(ramp(8, 500, 10))), open_tab("/"))
+  (first, second) = (inspect(pasted_sawtooth(ramp(8, 500, 10))), open_tab("/"))
   edit_box(second, "Restart times", "2026-03-02 01:00")
   first.type("Memory limit", "900")
   first.press("enter")
@@ -62,7 +63,7 @@ const fields: List<Text> = ["Memory limit", "Smallest clearing", "Restart times"
 
 test "whichever two fields are changed in two tabs, both changes are kept" {
   set_time_limit(120s)
-  tabs = [inspect(sawtooth(ramp(8, 500, 10))), open_tab("/")]
+  tabs = [inspect(pasted_sawtooth(ramp(8, 500, 10))), open_tab("/")]
   var latest = Map<Text, Text>(), number = time_at(0)
   for one in fields {
     for other in fields {
@@ -85,7 +86,7 @@ test "whichever two fields are changed in two tabs, both changes are kept" {
 
 test "data that's forgotten in one tab can't be saved again by another" {
   set_time_limit(120s)
-  (first, second) = (inspect(sawtooth(ramp(8, 500, 10))), open_tab("/"))
+  (first, second) = (inspect(pasted_sawtooth(ramp(8, 500, 10))), open_tab("/"))
   second.click("Edit your data")
   second.click("Forget my data")
   second.click("Remove")

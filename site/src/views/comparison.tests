@@ -1,6 +1,6 @@
 import test_tabs { css }
-import ../helpers { december, inspect, ramp, sawtooth, spots, traffic_leak }
-import ../rules/helpers as shapes
+import ../helpers { december, inspect, pasted_sawtooth, spots, traffic_leak }
+import ../rules/fixtures { ramp }
 
 with test_tabs
 
@@ -20,14 +20,14 @@ test "each plot has its own axis, slope and typical miss" {
 }
 
 test "a missing plot is explained" {
-  tab = inspect(sawtooth(ramp(8, 500, 10)))
+  tab = inspect(pasted_sawtooth(ramp(8, 500, 10)))
   expect tab.is_visible("Add request counts that cover this stretch to see it against traffic.")
   tab.press_in("First cursor", "end")
   expect tab.is_visible("There's no floor between the cursors. Move them further apart.")
 }
 
 test "a leak with no requests at all follows time, and has no plot against traffic" {
-  tab = inspect(december(shapes.ramp(24, 510.0, 10.0), ending: ",0"), limit: "2048")
+  tab = inspect(december(ramp(24, 510.0, 10.0), ending: ",0"), limit: "2048")
   expect tab.texts(css(".verdict h2")) == ["A leak that follows time"]
   expect tab.texts(css(".value")) == ["+60 MB a day", "Time", "Dec 26, 2026"]
   expect tab.is_visible("+2.5 MB an hour, busy or not.")
@@ -35,7 +35,7 @@ test "a leak with no requests at all follows time, and has no plot against traff
 }
 
 test "under even traffic, neither plot is the better fit" {
-  tab = inspect(december(shapes.ramp(24, 510.0, 10.0), ending: ",100"), limit: "2048")
+  tab = inspect(december(ramp(24, 510.0, 10.0), ending: ",100"), limit: "2048")
   expect tab.texts(css(".verdict h2")) == ["A leak"]
   expect tab.texts(css(".value")) == ["+60 MB a day", "Can't tell", "Dec 26, 2026"]
   expect tab.is_visible("Both fit about as well. Try a stretch with busy and quiet days.")

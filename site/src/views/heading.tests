@@ -1,10 +1,11 @@
 import test_tabs { css }
-import ../helpers { inspect, ramp, sawtooth, spots }
+import ../helpers { inspect, pasted_sawtooth, spots }
+import ../rules/fixtures { ramp }
 
 with test_tabs
 
 test "the smallest clearing decides which falls leave a trough" {
-  tab = inspect(sawtooth(ramp(8, 500, 10)))
+  tab = inspect(pasted_sawtooth(ramp(8, 500, 10)))
   tab.type("Smallest clearing", "201")
   tab.press("enter")
   expect spots(tab, "#chart .role-steady").is_empty() and tab.is_visible("No forecast")
@@ -14,7 +15,7 @@ test "the smallest clearing decides which falls leave a trough" {
 }
 
 test "a limit that isn't a size is refused, and the old one stays" {
-  tab = inspect(sawtooth(ramp(8, 500, 10)))
+  tab = inspect(pasted_sawtooth(ramp(8, 500, 10)))
   for text in ["0", "-5", "lots"] {
     tab.type("Memory limit", text)
     tab.press("tab")

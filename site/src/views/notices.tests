@@ -1,6 +1,6 @@
 import test_tabs { css, open_tab }
-import ../helpers { december, inspect, ramp, sawtooth, with_a_drop }
-import ../rules/helpers as shapes
+import ../helpers { december, inspect, pasted_sawtooth, with_a_drop }
+import ../rules/fixtures { ramp }
 
 with test_tabs
 
@@ -17,7 +17,7 @@ test "a restart that wasn't listed can be added, and then splits the trend" {
 }
 
 test "several drops are asked about together, and split together" {
-  climb = shapes.ramp(12, 510.0, 10.0)
+  climb = ramp(12, 510.0, 10.0)
   both = "The floor drops sharply on Dec 3 04:00 and 1 more time. Did the process restart?"
   tab = inspect(december(climb + climb + climb), limit: "2048")
   expect tab.is_visible(both)
@@ -39,7 +39,7 @@ test "the question can be declined, but skipped lines stay in view" {
 }
 
 test "one high trough raises no question" {
-  tab = inspect(sawtooth(ramp(4, 500, 0) + [680] + ramp(4, 500, 0)))
+  tab = inspect(pasted_sawtooth(ramp(4, 500, 0) + [680] + ramp(4, 500, 0)))
   expect tab.count(css("main .alert")) == 0
 }
 

@@ -1,11 +1,12 @@
 import test_tabs { BrowserTab, css, open_tab }
-import ../helpers { december, inspect, ramp, sawtooth, time_at, with_a_drop }
+import ../helpers { december, inspect, pasted_sawtooth, time_at, with_a_drop }
+import ../rules/fixtures { ramp }
 import ../input/paste { Paste }
 
 with test_tabs
 
 test "pasted readings and restarts are inspected" {
-  tab = inspect(sawtooth(ramp(12, 500, 10)), restarts: "{time_at(40)}")
+  tab = inspect(pasted_sawtooth(ramp(12, 500, 10)), restarts: "{time_at(40)}")
   expect tab.texts(css("h1")) == ["Your readings"]
   expect tab.is_visible("25 readings over 3 days, in 2 runs. Times are in UTC.")
   expect tab.value("Memory limit") == "1000"

@@ -1,11 +1,12 @@
 import test_tabs { css }
-import ../helpers { cursor_times, inspect, ramp, sawtooth, time_at }
+import ../helpers { cursor_times, inspect, pasted_sawtooth, time_at }
+import ../rules/fixtures { ramp }
 
 with test_tabs
 
 test "each run is listed with its own floor, and can be selected" {
   troughs = [200, 400] + ramp(8, 500, 1) + ramp(9, 758, 1) + ramp(3, 300, 10)
-  tab = inspect(sawtooth(troughs), restarts: "{time_at(113)}")
+  tab = inspect(pasted_sawtooth(troughs), restarts: "{time_at(113)}")
   expect tab.texts(css("[role=tabpanel] tbody tr:first-child > *")).join(" | ")
     == "Run 1 | Mar 1 03:00 | 4.5 days | 18 | +300 MB | +250 MB | +4 MB | A leak"
   expect tab.texts(css("[role=tabpanel] tbody tr:last-child > *")).join(" | ")

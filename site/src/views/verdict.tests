@@ -1,9 +1,9 @@
 import test_tabs { css }
 import ../helpers {
-  december, december_sizes, inspect, late_leak, noisy_warm_up, ramp, sawtooth, teeth, time_at,
+  december, december_sizes, inspect, late_leak, noisy_warm_up, pasted_sawtooth, teeth, time_at,
   traffic_leak,
 }
-import ../rules/helpers as shapes { bent }
+import ../rules/fixtures { bent, ramp }
 
 with test_tabs
 
@@ -19,7 +19,7 @@ test "a leak in step with the requests follows traffic" {
 }
 
 test "an even leak under uneven requests follows time, and its date follows the limit" {
-  tab = inspect(sawtooth(ramp(11, 500, 10), List.filled_by(11, i => 100 + 900 * (i % 2))))
+  tab = inspect(pasted_sawtooth(ramp(11, 500, 10), List.filled_by(11, i => 100 + 900 * (i % 2))))
   expect tab.texts(css(".value")) == ["+40 MB a day", "Time", "Mar 13, 2026"]
   tab.type("Memory limit", "800")
   tab.press("enter")
@@ -37,12 +37,12 @@ test "too few troughs, a level floor and a falling floor get no forecast" {
     (ramp(12, 500, -10), "A falling floor never gets there."),
   )
 
-  tab = inspect(sawtooth(troughs))
+  tab = inspect(pasted_sawtooth(troughs))
   expect tab.is_visible("No forecast") and tab.is_visible(reason)
 }
 
 test "the growth is divided among warm-up, jumps and the trend" {
-  tab = inspect(sawtooth([200, 400] + ramp(8, 500, 1) + ramp(8, 758, 1)))
+  tab = inspect(pasted_sawtooth([200, 400] + ramp(8, 500, 1) + ramp(8, 758, 1)))
   expect tab.texts(css(".growth .number")) == ["+300 MB", "+250 MB", "+15 MB"]
   expect tab.attribute(css(".bar-trend"), "style") == "width: 5%;"
   expect tab.texts(css(".jump-label")) == ["+250 MB"]
@@ -75,7 +75,7 @@ test "the findings are copied with what they assume" {
 
 test "a rough floor's forecast starts from its line, and has a wide range" {
   // The line ends at 550 MB. Its margin is 3.9 standard errors of 9.56 MB a day.
-  tab = inspect(sawtooth([510, 500, 520, 530, 530, 560]), limit: "950")
+  tab = inspect(pasted_sawtooth([510, 500, 520, 530, 530, 560]), limit: "950")
   expect tab.texts(css(".value")) == ["+40 MB a day", "Can't tell", "Mar 12, 2026"]
   expect tab.is_visible("Give or take 37.3 MB, from 6 troughs.")
   expect tab.texts(css(".note"))[2]
@@ -93,7 +93,7 @@ test "the panel, the bars, the plots and the table agree about a late leak" {
 }
 
 test "a climb that's too new for a forecast isn't hidden behind an earlier, level run" {
-  tab = inspect(sawtooth(ramp(24, 500, 0) + ramp(3, 550, 50)), restarts: "{time_at(62)}")
+  tab = inspect(pasted_sawtooth(ramp(24, 500, 0) + ramp(3, 550, 50)), restarts: "{time_at(62)}")
   tab.press_in("First cursor", "home")
   expect tab.texts(css(".verdict h2")) == ["Too few troughs to tell"]
   expect tab.is_visible("A floor takes 6 troughs, and the new pace has 4.")
@@ -102,7 +102,7 @@ test "a climb that's too new for a forecast isn't hidden behind an earlier, leve
 }
 
 test "a run that's all warm-up has no floor and no forecast" {
-  tab = inspect(sawtooth([500, 580, 630, 660, 680, 690, 696]))
+  tab = inspect(pasted_sawtooth([500, 580, 630, 660, 680, 690, 696]))
   expect tab.texts(css(".verdict h2")) == ["Still warming up"]
   expect tab.texts(css(".growth .number")) == ["+196 MB", "0 MB", "0 MB"]
   expect tab.count(css("#chart .floor, #chart .forecast")) == 0
@@ -139,7 +139,7 @@ test "a climb in lumps gets its own caution, unless counts cover it" {
 }
 
 test "a run's verdict is marked wherever it's listed without that caution" {
-  readings = december(weekday_leak() + shapes.ramp(12, 500.0, 0.0))
+  readings = december(weekday_leak() + ramp(12, 500.0, 0.0))
   tab = inspect(readings, restarts: "2026-12-14 03:00")
   tab.press_in("First cursor", "home")
   expect tab.texts(css(".verdict h2")) == ["The floor is level"] and tab.count(css(".caution")) == 0
@@ -165,7 +165,7 @@ test "a young floor whose pace has halved is warming up, in the panel and the ta
 test "a young leak's caution is shown and copied, and is a sign in both lists of runs" {
   set_time_limit(120s)
   caution = "It's early. The last fitted trough is only 12 hours into this run, which may still be warming up."
-  readings = december(shapes.ramp(12, 510.0, 10.0) + shapes.ramp(25, 510.0, 10.0), hours: 1)
+  readings = december(ramp(12, 510.0, 10.0) + ramp(25, 510.0, 10.0), hours: 1)
   tab = inspect(readings, restarts: "2026-12-01 00:00\n2026-12-01 12:45", limit: "2048")
   tab.press_in("First cursor", "home")
   expect tab.texts(css(".each-run button")) == ["Run 1: Rising", "Run 2: Rising"]
@@ -184,11 +184,9 @@ test "troughs that stop and a rising daily low are shown, copied and signed in b
   rising = "The daily low has risen three days running, by 30 MB a day, which may be a leak."
 
   // The runs begin on December 1 and 3, and have a reading every two hours.
-  swung = List.filled_by(24, i => 505 + 5 * i + [0, 100, 200, 200, 100, 0][i % 6])
-  first = ramp(6, 500, 0).flat_map(height => [700, height]) + ramp(12, 700, 20)
-  sizes = first + swung.flat_map(height => [height + 200, height]) + [820]
-  readings = List.filled_by(sizes.size, i => "{1_796_083_200 + 7200 * (i + 1)},{sizes[i]}\n")
-  tab = inspect(readings.join(""), restarts: "2026-12-03 01:00", limit: "2048")
+  swung = List.filled_by(24, i => F64(505 + 5 * i + [0, 100, 200, 200, 100, 0][i % 6]))
+  first = teeth(ramp(6, 500.0, 0.0)) + ramp(11, 720.0, 20.0)
+  tab = inspect(december_sizes(first + teeth(swung)), restarts: "2026-12-03 01:00", limit: "2048")
   tab.press_in("First cursor", "home")
   expect tab.texts(css(".verdict h2")) == ["The floor is level"]
     and tab.texts(css(".caution")) == [rising]
@@ -202,7 +200,7 @@ test "troughs that stop and a rising daily low are shown, copied and signed in b
 }
 
 test "a young leak whose troughs stop has three cautions, in order" {
-  sizes = teeth(shapes.ramp(12, 510.0, 10.0)) + shapes.ramp(6, 830.0, 10.0)
+  sizes = teeth(ramp(12, 510.0, 10.0)) + ramp(6, 830.0, 10.0)
   tab = inspect(december_sizes(sizes, hours: 1), restarts: "2026-12-01 00:00", limit: "2048")
   expect tab.texts(css(".verdict h2")) == ["A leak"]
   expect tab.texts(css(".value")) == ["+240 MB a day", "Can't tell", "Dec 7, 2026"]
@@ -215,7 +213,7 @@ test "a young leak whose troughs stop has three cautions, in order" {
 
 test "a level floor is cautioned about troughs that stop, and then about its daily low" {
   swung = List.filled_by(24, i => F64(505 + 5 * i + [0, 100, 200, 200, 100, 0][i % 6]))
-  tab = inspect(december_sizes(teeth(swung) + shapes.ramp(6, 830.0, 10.0)), limit: "2048")
+  tab = inspect(december_sizes(teeth(swung) + ramp(6, 830.0, 10.0)), limit: "2048")
   expect tab.texts(css(".verdict h2")) == ["The floor is level"] and tab.is_visible("No forecast")
   expect tab.texts(css(".caution")) == [
     "The last trough is on Dec 5 00:00, long before the readings end. The floor doesn't cover what follows.",
@@ -224,7 +222,7 @@ test "a level floor is cautioned about troughs that stop, and then about its dai
 }
 
 test "growth that was given back and climbs again has a caution, and no warning sign" {
-  climb = shapes.ramp(12, 510.0, 10.0)
+  climb = ramp(12, 510.0, 10.0)
   tab = inspect(december(climb + climb), limit: "2048")
   expect tab.texts(css(".verdict h2")) == ["It grew, and was given back"]
   expect tab.texts(css(".value")) == ["+60 MB a day", "Can't tell", "No forecast"]

@@ -1,8 +1,8 @@
-import ../helpers as pasted { december, noisy_warm_up }
+import ../helpers { december, noisy_warm_up }
 import ../input/paste { Paste, parse }
 import ../rules/findings { Stretch, examine }
 import ../rules/forecasts { Outlook }
-import ../rules/helpers { bent, ramp, with_noise }
+import ../rules/fixtures { bent, ramp, with_noise }
 import ../rules/readings { Reading, hour }
 import ../rules/runs { Recording, find_runs }
 

@@ -1,6 +1,6 @@
 import ../rules/findings { Stretch, examine }
 import ../rules/forecasts { Outlook }
-import ../rules/helpers { ramp, sawtooth }
+import ../rules/fixtures { ramp, sawtooth }
 import ../rules/readings { Instant, day }
 import ../rules/runs { Recording, find_runs }
 

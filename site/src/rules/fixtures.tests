@@ -1,3 +1,5 @@
+// Floors, troughs and readings of known shapes, for any test. What pastes them into the page is in
+// ../helpers.tests.
 import random
 import ./readings { Reading, hour }
 import ./troughs { Trough }
