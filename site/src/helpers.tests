@@ -1,7 +1,9 @@
 // Text to paste, and steps on the page. The shapes of floors are in rules/fixtures.tests.
 import test_tabs { BrowserTab, css, open_tab }
-import ./input/paste { Paste }
-import ./rules/fixtures { ramp }
+import ./input/paste { Paste, parse }
+import ./rules/findings { Finding, Stretch }
+import ./rules/fixtures { first_finding, ramp }
+import ./words/summary
 
 // This is midnight UTC on March 1, 2026, in Unix seconds.
 const start = 1_772_323_200
@@ -74,7 +76,10 @@ pub fn cursor_times(tab: BrowserTab) -> Text {
   times.join(" to ")
 }
 
-// Writes a sawtooth with a trough every so many hours from midnight UTC on December 1, 2026.
+// This is midnight UTC on December 1, 2026, in Unix seconds.
+const december_1 = 1_796_083_200
+
+// Writes a sawtooth with a trough every so many hours from then.
 pub fn december(troughs: [F64], tooth: F64 = 200.0, ending: Str = "", hours: Int = 4) -> Text {
   december_sizes(teeth(troughs, tooth: tooth), ending: ending, hours: hours)
 }
@@ -87,8 +92,29 @@ pub fn teeth(troughs: [F64], tooth: F64 = 200.0) -> List<F64> {
 // Writes any sizes at the times of that sawtooth's readings, which are two to a tooth.
 pub fn december_sizes(sizes: [F64], ending: Str = "", hours: Int = 4) -> Text {
   List
-    .filled_by(sizes.size, i => "{1_796_083_200 + 1800 * hours * (i + 1)},{sizes[i]}{ending}\n")
+    .filled_by(sizes.size, i => "{december_1 + 1800 * hours * (i + 1)},{sizes[i]}{ending}\n")
     .join("")
+}
+
+// Gives the first run's finding for such text. `from` and `until` are hours since December 1.
+pub fn pasted_finding(
+  readings: Str,
+  restarts: Str = "",
+  from: Int = 0,
+  until: Int = 99_999,
+  limit: F64? = 2048.0,
+) -> Finding {
+  stretch = Stretch {
+    from: 1000 * (december_1 + 3600 * from),
+    to: 1000 * (december_1 + 3600 * until),
+  }
+
+  first_finding(parse(Paste { readings, restarts }).recording, stretch: stretch, limit: limit)
+}
+
+// Gives a finding's headline and figures on one line.
+pub fn gist(finding: Finding) -> Text {
+  "{summary.headline(finding)} | {summary.facts(finding).map(fact => fact.value).join(" | ")}"
 }
 
 // These hourly troughs climb for eight hours, and then stay near 695 MB.
@@ -118,7 +144,7 @@ pub fn straight(from: F64, step: F64 = 0.0, troughs: Int = 12) -> Deploy {
 pub fn deploys(runs: [Deploy]) -> Paste {
   var paste = Paste {}
   for i, run in runs {
-    began = 1_796_083_200 + 72 * 3600 * i
+    began = december_1 + 72 * 3600 * i
     paste.restarts += if i == 3 { "2026-12-10 00:00 # build 412\n" } else { "{began}\n" }
     last_peak = (run.troughs.last() else 0.0) + 200.0
     count = run.count.map(requests => ",{requests}") else ""

@@ -1,8 +1,8 @@
 import ./paste { parse }
 import ../rules/ages { age_run }
 import ../rules/conclusions { conclude }
-import ../rules/findings { Finding, Stretch, examine }
-import ../rules/floors { Floor }
+import ../rules/findings { Finding, examine }
+import ../rules/fixtures { always }
 import ../rules/forecasts { Outlook }
 import ../rules/outcomes { Outcome, compare_runs }
 import ../rules/runs { find_runs }
@@ -11,22 +11,22 @@ import ../rules/runs { find_runs }
 fn findings_for(sample: Sample) -> List<Finding> {
   parsed = parse(sample.server().record())
   expect parsed.problems.is_empty() and parsed.recording.readings.size == 3025
-  examine(find_runs(parsed.recording), Stretch { from: 0, to: Int.max_value() }, Outlook {})
+  examine(find_runs(parsed.recording), always, Outlook {})
 }
-
-fn floor_of(finding: Finding) -> Floor { finding.floor else panic("there is no floor") }
 
 test "the checkout leaks 34 MB per million requests, apart from its jump of 170 MB" {
   finding = findings_for(:checkout)[2]
-  expect finding.verdict == :rising and floor_of(finding).driver == :traffic
-  expect (floor_of(finding).line().slope * 1e6).is_near(34.0, 0.5)
-  expect floor_of(finding).jumps().size == 1 and finding.growth().jumps.is_near(170.0, 8.0)
+  floor = finding.floor else panic("there is no floor")
+  expect finding.verdict == :rising and floor.driver == :traffic
+  expect (floor.line().slope * 1e6).is_near(34.0, 0.5)
+  expect floor.jumps().size == 1 and finding.growth().jumps.is_near(170.0, 8.0)
 }
 
 test "the scheduler leaks 28 MB a day in both runs" {
   for finding in findings_for(:scheduler) {
-    expect finding.verdict == :rising and floor_of(finding).driver == :time
-    expect floor_of(finding).per_day().is_near(28.0, 1.0)
+    floor = finding.floor else panic("there is no floor")
+    expect finding.verdict == :rising and floor.driver == :time
+    expect floor.per_day().is_near(28.0, 1.0)
   }
 }
 
@@ -44,8 +44,9 @@ test "the thumbnailer only jumps, by 410 MB" {
 
 test "the ledger leaks 40 MB a day under its deep clearings" {
   finding = findings_for(:ledger)[0]
-  expect finding.verdict == :rising and floor_of(finding).per_day().is_near(40.0, 1.0)
-  expect floor_of(finding).troughs.size == finding.troughs.size / 7
+  floor = finding.floor else panic("there is no floor")
+  expect finding.verdict == :rising and floor.per_day().is_near(40.0, 1.0)
+  expect floor.troughs.size == finding.troughs.size / 7
 }
 
 test "the gateway's last run is too short to judge" {
@@ -56,7 +57,7 @@ test "the gateway's last run is too short to judge" {
 test "every run of the storefront is warming up, and build 412 began a leak of 90 MB a day" {
   recording = parse(Sample.storefront.server().record()).recording
   runs = find_runs(recording)
-  findings = examine(runs, Stretch { from: 0, to: Int.max_value() }, Outlook {})
+  findings = examine(runs, always, Outlook {})
   expect findings.size == 11 and findings.all(finding => finding.verdict == :warming_up)
 
   compared = compare_runs(runs.map(run => age_run(run, recording)), none, recording.totals)

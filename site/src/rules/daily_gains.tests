@@ -1,7 +1,7 @@
-import ./findings { Finding, Stretch, examine }
-import ./forecasts { Outlook }
+import ./findings { Finding }
+import ./fixtures { first_finding }
 import ./readings { Reading, day }
-import ./runs { Recording, find_runs }
+import ./runs { Recording }
 import ./verdicts { has_clear_slope }
 
 // A sharp swing steps up and down, and a busy one is flat for two thirds of the day.
@@ -41,7 +41,7 @@ fn Server.finding(self, leaks_for: F64) -> Finding {
 
   last = readings[readings.size - 1]
   readings.push(Reading { at: last.at + 1000, megabytes: last.megabytes + 1000.0 })
-  examine(find_runs(Recording { readings }), Stretch { from: 0, to: 99 * day }, Outlook {})[0]
+  first_finding(Recording { readings })
 }
 
 // A short swing's own turn can still pass for a change of pace, as README.md says.

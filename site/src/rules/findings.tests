@@ -1,14 +1,8 @@
 import ./floors { Driver }
-import ./fixtures { bent, ramp, sawtooth, warming, with_noise }
+import ./fixtures { always, bent, finding_for, first_finding, ramp, sawtooth, warming, with_noise }
 import ./readings { Reading, day, hour }
 import ./runs { Recording, find_runs }
 import ./traffic { Total }
-
-const always = Stretch { from: 0, to: 999 * day }
-
-fn finding_for(heights: [F64], limit: F64? = 2000.0, stretch: Stretch = always) -> Finding {
-  examine(find_runs(Recording { readings: sawtooth(heights) }), stretch, Outlook { limit })[0]
-}
 
 test "a leak of 40 MB a day, with 1,400 MB to go, has 35 days left" {
   forecast = finding_for(ramp(11, 500.0, 10.0)).forecast else panic("there is no forecast")
@@ -190,9 +184,8 @@ test "a late leak follows whichever has driven it since it began" {
   })
 
   totals = List.filled_by(60, i => Total { at: 6 * (i + 1) * hour, requests: requests[i] })
-  runs = find_runs(Recording { readings: sawtooth(heights), totals })
-  floor = examine(runs, always, Outlook {})[0].floor else panic("there is no floor")
-  expect floor.driver == driver and floor.troughs.size == 20
+  finding = first_finding(Recording { readings: sawtooth(heights), totals })
+  expect finding.floor is some(floor) and floor.driver == driver and floor.troughs.size == 20
 }
 
 type HalfLives = Int where 3 <= it <= 8

@@ -1,7 +1,10 @@
-// Floors, troughs and readings of known shapes, for any test. What pastes them into the page is in
-// ../helpers.tests.
+// Floors of known shapes, and what the rules find in them. ../helpers.tests writes them as text.
 import random
-import ./readings { Reading, hour }
+import ./findings { Finding, Stretch, examine }
+import ./floors { Floor, fit_floor }
+import ./forecasts { Outlook }
+import ./readings { Instant, Reading, hour }
+import ./runs { Recording, find_runs }
 import ./troughs { Trough }
 
 // The troughs are six hours apart, and each is 100 MB under its peak.
@@ -62,4 +65,33 @@ pub fn sawtooth(heights: [F64]) -> List<Reading> {
 
   last_peak = (heights.last() else 0.0) + 1000.0
   readings + [Reading { at: (6 * heights.size + 3) * hour, megabytes: last_peak }]
+}
+
+// These troughs are four hours apart, and the 78th ends the second Sunday. Each on a weekday gains
+// 15 MB.
+pub fn two_weeks(weekend_gain: F64) -> List<F64> {
+  bent([(24, 15.0), (12, weekend_gain), (30, 15.0), (12, weekend_gain)])[1..].list()
+}
+
+pub fn floor_of(troughs: [Trough]) -> Floor { fit_floor(troughs) else panic("there is no floor") }
+
+pub const always = Stretch { from: 0, to: Int.max_value() }
+
+// Gives the finding for the recording's first run.
+pub fn first_finding(
+  recording: Recording,
+  stretch: Stretch = always,
+  limit: F64? = none,
+) -> Finding {
+  examine(find_runs(recording), stretch, Outlook { limit })[0]
+}
+
+// Gives the finding for a sawtooth with these troughs.
+pub fn finding_for(
+  heights: [F64],
+  limit: F64? = 2000.0,
+  stretch: Stretch = always,
+  restarts: List<Instant> = [],
+) -> Finding {
+  first_finding(Recording { readings: sawtooth(heights), restarts }, stretch: stretch, limit: limit)
 }

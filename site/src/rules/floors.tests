@@ -1,8 +1,6 @@
-import ./fixtures { ramp, troughs_of, with_requests }
+import ./fixtures { floor_of, ramp, troughs_of, with_requests }
 
 const uneven_traffic: List<F64> = [0.0, 100.0, 1000.0, 1100.0, 2000.0, 2100.0, 3000.0]
-
-fn floor_of(troughs: [Trough]) -> Floor { fit_floor(troughs) else panic("there is no floor") }
 
 test "a floor takes six troughs" {
   expect fit_floor(troughs_of(ramp(5, 500.0, 10.0))) is none

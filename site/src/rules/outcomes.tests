@@ -1,5 +1,6 @@
 import ./ages { Counted, age_run }
-import ./findings { Stretch, examine }
+import ./findings { examine }
+import ./fixtures { always }
 import ./forecasts { Outlook }
 import ./readings { Reading, hour }
 import ./runs { find_runs }
@@ -64,7 +65,7 @@ test "a longer run is compared only at the baseline's ages, between its troughs"
 
   // No change is no all-clear, and both keep their leak.
   runs = find_runs(parse(paste).recording)
-  for finding in examine(runs, Stretch { from: 0, to: Int.max_value() }, Outlook {}) {
+  for finding in examine(runs, always, Outlook {}) {
     expect finding.verdict == :rising and finding.floor?.per_day().round_to(6) == 60.0
   }
 }
@@ -126,7 +127,8 @@ fn aged(number: Int, steps: [(Hours, Offset)]) -> AgedRun {
   run
 }
 
-// This follows the ticket's words in whole numbers, by counting sizes in 24ths of a megabyte.
+// This is a plain model of the rules under "Comparing runs" in README.md. It keeps to whole
+// numbers, by counting sizes in 24ths of a megabyte.
 fn model(run: [(Hours, Offset)], baseline: [(Hours, Offset)]) -> Outcome {
   var heights = Map<Int, Int>(), age: Int = baseline[0].0
   heights[age] = 24 * (1000 + baseline[0].1)

@@ -1,12 +1,4 @@
-import ./findings { Finding, Stretch, examine }
-import ./forecasts { Outlook }
-import ./fixtures { bent, sawtooth, with_noise }
-import ./runs { Recording, find_runs }
-
-fn finding_for(heights: [F64]) -> Finding {
-  runs = find_runs(Recording { readings: sawtooth(heights) })
-  examine(runs, Stretch { from: 0, to: Int.max_value() }, Outlook { limit: 1e6 })[0]
-}
+import ./fixtures { bent, finding_for, with_noise }
 
 // A climb and a rest are counted in troughs.
 type Length = Int where 6 <= it <= 40

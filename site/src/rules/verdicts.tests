@@ -1,7 +1,4 @@
-import ./fixtures { ramp, troughs_of, warming, with_noise, with_requests }
-import ./troughs { Trough }
-
-fn floor_of(troughs: [Trough]) -> Floor { fit_floor(troughs) else panic("there is no floor") }
+import ./fixtures { floor_of, ramp, troughs_of, warming, with_noise, with_requests }
 
 fn verdict(heights: [F64]) -> Verdict { judge(floor_of(troughs_of(heights)), []) }
 

@@ -1,4 +1,4 @@
-import ./fixtures { ramp, spelled, troughs_of, warming, with_noise }
+import ./fixtures { floor_of, ramp, spelled, troughs_of, warming, with_noise }
 import ./jumps { mark_jumps }
 
 fn marked(heights: [F64]) -> List<Trough> {
@@ -28,8 +28,7 @@ test "a straight, noisy leak has no warm-up" (seed: u8) {
 
 test "the leak under a warm-up is measured to within a tenth" (seed: u8) {
   troughs = marked(with_noise(warming(80, 3.0, leak: 2.5), 8.0, seed))
-  floor = fit_floor(steady_ones(troughs)) else panic("there is no floor")
-  expect floor.per_day().is_near(10.0, 1.0)
+  expect floor_of(steady_ones(troughs)).per_day().is_near(10.0, 1.0)
 }
 
 test "a leak that begins late has no warm-up" {

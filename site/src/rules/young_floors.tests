@@ -1,4 +1,5 @@
-import ./findings { Finding, Stretch, examine }
+import ./findings { Finding, examine }
+import ./fixtures { always, first_finding }
 import ./forecasts { Outlook }
 import ./readings { Instant, Reading, minute }
 import ./runs { Recording, find_runs }
@@ -33,10 +34,11 @@ fn Climb.finding(self, restart: Instant) -> Finding {
   }
 
   recording.readings.push(Reading { at: at + 10 * minute, megabytes: height + 1000.0 })
-  examine(find_runs(recording), Stretch { from: 0, to: 99 * day }, Outlook { limit: 9000.0 })[0]
+  first_finding(recording, limit: 9000.0)
 }
 
-// This follows the ticket's words, with each level moved to start at zero.
+// This is a plain model of the rule under "A run's first day" in README.md. It takes the jumps out
+// by moving each level to start at zero.
 fn has_halved(floor: Floor) -> Bool {
   points = floor.troughs.map(trough => {
     level = floor.troughs.filter(other => other.level == trough.level)
@@ -100,8 +102,7 @@ fn leaks_among(warm_up: F64, leak_per_day: F64) -> List<Finding> {
   }
 
   runs = find_runs(parse(server.record()).recording)
-  examine(runs, Stretch { from: 0, to: Int.max_value() }, Outlook { limit: 2048.0 })
-    .filter(finding => finding.forecast is not none)
+  examine(runs, always, Outlook { limit: 2048.0 }).filter(finding => finding.forecast is not none)
 }
 
 test "at two deploys a day, a warm-up only passes for a leak if noise hides its slowing" {

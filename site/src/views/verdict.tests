@@ -3,7 +3,7 @@ import ../helpers {
   december, december_sizes, inspect, late_leak, noisy_warm_up, pasted_sawtooth, teeth, time_at,
   traffic_leak,
 }
-import ../rules/fixtures { bent, ramp }
+import ../rules/fixtures { bent, ramp, two_weeks }
 
 with test_tabs
 
@@ -109,14 +109,9 @@ test "a run that's all warm-up has no floor and no forecast" {
   expect tab.is_visible("There's no floor to plot until the warm-up is over.")
 }
 
-// The floor gains 795 MB in two working weeks, and ends on a Sunday.
-fn weekday_leak() -> List<F64> {
-  bent([(24, 15.0), (12, 0.0), (30, 15.0), (12, 0.0)])[1..].list()
-}
-
 test "a quiet weekend's caution is shown and copied" {
   caution = "With no request counts, this may be only a quiet or busy spell. Over the whole stretch the floor moved +61.9 MB a day, jumps aside."
-  tab = inspect(december(weekday_leak()), limit: "2048")
+  tab = inspect(december(two_weeks(0.0)), limit: "2048")
   expect tab.texts(css(".verdict h2")) == ["It grew, and has leveled off"]
   expect tab.texts(css(".caution")) == [caution]
   tab.click("Copy the findings")
@@ -124,7 +119,7 @@ test "a quiet weekend's caution is shown and copied" {
 }
 
 test "request counts that cover the floor take that caution away" {
-  tab = inspect(december(weekday_leak(), ending: ",100"), limit: "2048")
+  tab = inspect(december(two_weeks(0.0), ending: ",100"), limit: "2048")
   expect tab.texts(css(".verdict h2")) == ["It grew, and has leveled off"]
   expect tab.count(css(".caution")) == 0
 }
@@ -139,7 +134,7 @@ test "a climb in lumps gets its own caution, unless counts cover it" {
 }
 
 test "a run's verdict is marked wherever it's listed without that caution" {
-  readings = december(weekday_leak() + ramp(12, 500.0, 0.0))
+  readings = december(two_weeks(0.0) + ramp(12, 500.0, 0.0))
   tab = inspect(readings, restarts: "2026-12-14 03:00")
   tab.press_in("First cursor", "home")
   expect tab.texts(css(".verdict h2")) == ["The floor is level"] and tab.count(css(".caution")) == 0

@@ -1,30 +1,6 @@
-import ../helpers { december, noisy_warm_up }
+import ../helpers { december, december_sizes, gist, noisy_warm_up, pasted_finding }
 import ../input/paste { Paste, parse }
-import ../rules/findings { Stretch, examine }
-import ../rules/forecasts { Outlook }
-import ../rules/fixtures { bent, ramp, with_noise }
-import ../rules/readings { Reading, hour }
-import ../rules/runs { Recording, find_runs }
-
-// Troughs are four hours apart, and are counted from midnight UTC on December 1, 2026.
-fn time_of(trough: Int) -> Int { 1_796_083_200_000 + 4 * trough * hour }
-
-fn finding_for(heights: [F64], from: Int = 0, until: Int = 999) -> Finding {
-  var readings = List<Reading>()
-  for i, height in heights {
-    readings.push(Reading { at: time_of(i + 1) - 2 * hour, megabytes: height + 200.0 })
-    readings.push(Reading { at: time_of(i + 1), megabytes: height })
-  }
-
-  last = readings[readings.size - 1]
-  readings.push(Reading { at: last.at + 2 * hour, megabytes: last.megabytes + 200.0 })
-  stretch = Stretch { from: time_of(from), to: time_of(until) }
-  examine(find_runs(Recording { readings }), stretch, Outlook { limit: 2048.0 })[0]
-}
-
-fn gist(finding: Finding) -> Text {
-  "{summary.headline(finding)} | {summary.facts(finding).map(fact => fact.value).join(" | ")}"
-}
+import ../rules/fixtures { bent, ramp, two_weeks, with_noise }
 
 test "a leak that begins or quickens late is measured from then, and has no jump" {
   (heights, expected) = each(
@@ -37,7 +13,7 @@ test "a leak that begins or quickens late is measured from then, and has no jump
     ),
   )
 
-  finding = finding_for(heights)
+  finding = pasted_finding(december(heights))
   expect gist(finding) == expected
   expect finding.troughs.all(trough => trough.level == 0 and trough.role == :steady)
 }
@@ -52,34 +28,35 @@ test "the report says from when the figures are measured" {
     (bent([(1, 200.0), (1, 100.0), (30, 2.0)]), "Dec 1 12:00, after the opening climb"),
   )
 
-  expect report([finding_for(heights)], 100).lines()[2] == "Measured since {since}."
+  expect report([pasted_finding(december(heights))], 100).lines()[2] == "Measured since {since}."
 }
 
 test "a late leak is found under a wobble" {
   var heights = bent([(47, 0.0), (36, 10.0)])
   for i in 0..heights.size by 2 { heights[i] += 4.0 }
-  expect finding_for(heights).forecast is some(forecast) and 57.0 <= forecast.per_day <= 63.0
+  expect pasted_finding(december(heights)).forecast is some(forecast)
+    and 57.0 <= forecast.per_day <= 63.0
 }
 
 test "the floor is level up to where a late leak begins" {
-  expect gist(finding_for(bent([(47, 0.0), (36, 10.0)]), until: 48))
+  expect gist(pasted_finding(december(bent([(47, 0.0), (36, 10.0)])), until: 4 * 48))
     == "The floor is level | 0 MB a day | No forecast"
 }
 
 test "a climb that has stopped gets no forecast" {
-  finding = finding_for(bent([(47, 0.0), (18, 10.0), (18, 0.0)]))
+  finding = pasted_finding(december(bent([(47, 0.0), (18, 10.0), (18, 0.0)])))
   expect gist(finding) == "It grew, and has leveled off | 0 MB a day | No forecast"
   expect finding.growth().earlier == 180.0 and finding.growth().steady == 0.0
 }
 
 test "a late step is still a one-time jump" {
-  finding = finding_for(bent([(71, 0.0), (1, 300.0), (11, 0.0)]))
+  finding = pasted_finding(december(bent([(71, 0.0), (1, 300.0), (11, 0.0)])))
   expect gist(finding) == "A one-time jump, and no sign of a leak | 0 MB a day | No forecast"
   expect finding.growth().jumps == 300.0
 }
 
 test "a day-old process whose gains fade is warming up" {
-  finding = finding_for([500.0, 580.0, 630.0, 660.0, 680.0, 690.0, 696.0])
+  finding = pasted_finding(december([500.0, 580.0, 630.0, 660.0, 680.0, 690.0, 696.0]))
   expect gist(finding) == "Still warming up | No forecast"
   expect finding.growth().warm_up == 196.0 and finding.growth().steady == 0.0
 }
@@ -90,14 +67,15 @@ fn weekday_leak(count: Int) -> List<F64> {
 }
 
 test "a leak that rests at weekends is still a leak on its fourth Sunday night" {
-  expect gist(finding_for(weekday_leak(120)))
+  expect gist(pasted_finding(december(weekday_leak(120))))
     == "A leak | +64.4 MB a day | Can't tell | Dec 24, 2026"
-  expect gist(finding_for(weekday_leak(162))) == "A leak | +64.3 MB a day | Can't tell | Already"
+  expect gist(pasted_finding(december(weekday_leak(162))))
+    == "A leak | +64.3 MB a day | Can't tell | Already"
 }
 
 // The fifth turn is at trough 108, and takes three more to show. A week gains 450 MB.
 test "from its fifth turn on, it's measured as a whole, wherever the recording ends" {
-  finding = finding_for(weekday_leak(each(111..=400)))
+  finding = pasted_finding(december(weekday_leak(each(111..=400))))
   expect finding.bend is none
   expect finding.forecast is some(forecast) and forecast.per_day.is_near(450.0 / 7.0, 1.0)
 }
@@ -112,53 +90,50 @@ fn doubt_of(pace: Str) -> Text {
   "- With no request counts, this may be only a quiet or busy spell. Over the whole stretch the floor moved {pace} MB a day, jumps aside."
 }
 
-// Each weekday trough gains 15 MB, and the 78th ends the second Sunday.
-fn two_weeks(weekend_gain: F64) -> List<F64> {
-  bent([(24, 15.0), (12, weekend_gain), (30, 15.0), (12, weekend_gain)])[1..].list()
-}
-
 test "a weekday leak that ends on a quiet weekend gets a caution" {
   (count, expected, pace) = each(
     (78, "It grew, and has leveled off", "+61.9"),
     (36, "A warm-up, and no sign of a leak", "+59.1"),
   )
 
-  finding = finding_for(two_weeks(0.0)[..count])
+  finding = pasted_finding(december(two_weeks(0.0)[..count]))
   expect gist(finding) == "{expected} | 0 MB a day | No forecast"
   expect doubts(finding) == [doubt_of(pace)]
 }
 
 test "a leak that slows at weekends keeps its forecast, and gets the caution too" {
-  finding = finding_for(two_weeks(6.0))
+  finding = pasted_finding(december(two_weeks(6.0)))
   expect gist(finding) == "A leak | +36 MB a day | Can't tell | Dec 30, 2026"
   expect doubts(finding) == [doubt_of("+73.2")]
 }
 
 test "the caution lasts until the floor spans seven days" {
-  expect doubts(finding_for(two_weeks(0.0) + ramp(29, 1310.0, 0.0))) == [doubt_of("+45")]
-  expect summary.cautions(finding_for(two_weeks(0.0) + ramp(30, 1310.0, 0.0))).is_empty()
+  expect doubts(pasted_finding(december(two_weeks(0.0) + ramp(29, 1310.0, 0.0))))
+    == [doubt_of("+45")]
+  expect summary.cautions(pasted_finding(december(two_weeks(0.0) + ramp(30, 1310.0, 0.0))))
+    .is_empty()
 }
 
 test "it takes two days between the cursors before the floor begins" {
   // The first leg of each is a warm-up, and then a flat start.
   (before, after, pace) = each((15.0, 0.0, "+30"), (0.0, 15.0, "+60"))
-  expect doubts(finding_for(bent([(12, before), (24, after)]))) == [doubt_of(pace)]
-  expect doubts(finding_for(bent([(11, before), (24, after)]))).is_empty()
+  expect doubts(pasted_finding(december(bent([(12, before), (24, after)])))) == [doubt_of(pace)]
+  expect doubts(pasted_finding(december(bent([(11, before), (24, after)])))).is_empty()
 
   // The pace changes at trough 66.
-  expect doubts(finding_for(two_weeks(0.0), from: 54)) == [doubt_of("+45")]
-  expect summary.cautions(finding_for(two_weeks(0.0), from: 55)).is_empty()
+  expect doubts(pasted_finding(december(two_weeks(0.0)), from: 4 * 54)) == [doubt_of("+45")]
+  expect summary.cautions(pasted_finding(december(two_weeks(0.0)), from: 4 * 55)).is_empty()
 }
 
 test "the pace of the whole stretch leaves out jumps, and ends at the last fitted trough" {
   heights = bent([(12, 0.0), (1, 300.0), (11, 0.0), (24, 15.0), (12, 0.0), (2, 400.0)])
-  expect doubts(finding_for(heights)) == [doubt_of("+36")]
+  expect doubts(pasted_finding(december(heights))) == [doubt_of("+36")]
 }
 
 test "a short floor that's the whole stretch, or follows partial clearings, gets no such caution" {
   deep = List.filled_by(6, _ => ramp(6, 500.0, 20.0)).flat_map(tooth => tooth)
   heights = each(ramp(36, 500.0, 15.0), ramp(36, 500.0, 0.0), ramp(12, 380.0, 20.0) + deep)
-  finding = finding_for(heights)
+  finding = pasted_finding(december(heights))
   expect finding.floor is not none and doubts(finding).is_empty()
 }
 
@@ -186,7 +161,7 @@ test "a few quiet days after days of climbing never get an all-clear without a c
   quiet = each(3, 6, 12, 18, 24, 36)
   heights = bent([(Int(flat), 0.0)] + working.legs() + [(quiet, 0.0)])
   noise = each(0.0, 0.03 * F64(working.gain))
-  expect not is_a_bare_all_clear(finding_for(with_noise(heights, noise, seed), until: 9999))
+  expect not is_a_bare_all_clear(pasted_finding(december(with_noise(heights, noise, seed))))
 }
 
 test "nor do they if the climb came in lumps, and no change of pace is found" {
@@ -194,7 +169,7 @@ test "nor do they if the climb came in lumps, and no change of pace is found" {
     each((0, 4, 12, "It grew, and has leveled off"), (60, 3, 12, "The floor is level"))
 
   lumps = Working { days, busy: 1, gain: 90 }.legs()
-  finding = finding_for(bent([(flat, 0.0)] + lumps + [(quiet, 0.0)]))
+  finding = pasted_finding(december(bent([(flat, 0.0)] + lumps + [(quiet, 0.0)])))
   expect summary.headline(finding) == expected and summary.measured_since(finding) is none
   expect summary.cautions(finding) == [
     "The troughs have climbed in the last week. It takes request counts to tell a lasting stop from a few quiet days.",
@@ -205,7 +180,7 @@ test "nor if one of the lumps passes for a jump" {
   (flat, days, noise, seed) =
     each((30, 12, 0.0, 0), (31, 15, 0.0, 0), (10, 3, 0.9, 0), (26, 6, 0.9, 27))
   heights = bent([(flat, 0.0)] + Working { days, busy: 2, gain: 30 }.legs() + [(36, 0.0)])
-  finding = finding_for(with_noise(heights, noise, seed))
+  finding = pasted_finding(december(with_noise(heights, noise, seed)))
   expect not finding.jumps().is_empty() and not is_a_bare_all_clear(finding)
 }
 
@@ -216,56 +191,53 @@ test "a quiet week, a day's warm-up or a one-time jump gets its all-clear with n
     [(30, 0.0), (1, 300.0), (12, 0.0)],
   )
 
-  finding = finding_for(bent(legs))
+  finding = pasted_finding(december(bent(legs)))
   expect finding.verdict is :level | :leveled_off and summary.cautions(finding).is_empty()
 }
 
 test "noise, with or without a jump, gets that caution at most once in a hundred" {
   flat = ramp(each(14, 20, 40, 100), 500.0, 0.0) + ramp(each(0, 12), 800.0, 0.0)
-  findings = List.filled_by(200, seed => finding_for(with_noise(flat, 10.0, seed)))
+  findings = List.filled_by(200, seed => pasted_finding(december(with_noise(flat, 10.0, seed))))
   expect findings.count(finding => report([finding], 100).contains("last week")) <= 2
 }
 
 test "an uneven climb at the end is a leak, and isn't dropped as strays" {
-  finding =
-    finding_for(ramp(40, 500.0, 0.0) + [600.0, 620.0, 720.0, 740.0, 840.0, 860.0, 960.0, 980.0])
+  finding = pasted_finding(
+    december(ramp(40, 500.0, 0.0) + [600.0, 620.0, 720.0, 740.0, 840.0, 860.0, 960.0, 980.0])
+  )
   expect gist(finding).starts_with("A leak | +360 MB a day") and finding.forecast is not none
   expect finding.troughs.all(trough => trough.role != :stray)
 }
 
 test "a long, uneven climb that has stopped is no jump" {
   climb = [600.0, 610.0, 710.0, 720.0, 820.0, 830.0, 930.0, 940.0, 1040.0]
-  finding = finding_for(ramp(30, 500.0, 0.0) + climb + ramp(11, 1050.0, 0.0))
+  finding = pasted_finding(december(ramp(30, 500.0, 0.0) + climb + ramp(11, 1050.0, 0.0)))
   expect summary.headline(finding) == "It grew, and has leveled off" and finding.forecast is none
   expect finding.jumps().is_empty() and finding.troughs.all(trough => trough.role != :stray)
 }
 
 test "a deep clearing isn't overdue while the wait is under twice the longest before" {
-  finding = finding_for([6, 6, 18, 6, 6, 6, 6, 16].flat_map(count => ramp(count, 500.0, 20.0)))
+  finding =
+    pasted_finding(december([6, 6, 18, 6, 6, 6, 6, 16].flat_map(count => ramp(count, 500.0, 20.0))))
   expect gist(finding) == "The floor is level | 0 MB a day | No forecast"
   expect finding.floor?.final_height() == 500.0
 }
 
-// Trough k is k hours after midnight UTC on December 1, 2026, and `until` is one of them.
-fn hourly(
-  heights: [F64],
-  restarts: Str = "2026-12-01 00:00",
-  until: Int = 999,
-  limit: F64? = 2048.0,
-) -> Finding {
-  recording = parse(Paste { readings: december(heights, hours: 1), restarts }).recording
-  stretch = Stretch { from: 0, to: time_of(0) + until * hour }
-  examine(find_runs(recording), stretch, Outlook { limit })[0]
-}
+// Trough k is k hours after this time.
+const midnight = "2026-12-01 00:00"
+
+fn hourly(heights: [F64]) -> Text { december(heights, hours: 1) }
 
 test "a noisy warm-up that has stopped in a run's first day gets no forecast" {
-  expect gist(hourly(noisy_warm_up()))
+  expect gist(pasted_finding(hourly(noisy_warm_up()), restarts: midnight))
     == "Still warming up | +227 MB a day | Can't tell | No forecast"
 }
 
 test "nor does the last of a warm-up, after a change of pace" {
-  finding =
-    hourly([565.0, 590.0, 610.0, 660.0, 675.0, 690.0, 685.0, 685.0, 700.0, 695.0, 695.0, 700.0])
+  finding = pasted_finding(
+    hourly([565.0, 590.0, 610.0, 660.0, 675.0, 690.0, 685.0, 685.0, 700.0, 695.0, 695.0, 700.0]),
+    restarts: midnight,
+  )
   expect summary.measured_since(finding) == "Measured since Dec 1 05:00, when the pace changed."
   expect gist(finding) == "Still warming up | +70 MB a day | Can't tell | No forecast"
 }
@@ -281,17 +253,24 @@ fn early_at(age: Str) -> Text {
 }
 
 test "a leak has a caution until its last fitted trough is 24 hours old" {
-  (young, aged) = (hourly(ramp(23, 510.0, 10.0)), hourly(ramp(24, 510.0, 10.0)))
+  (young, aged) = (
+    pasted_finding(hourly(ramp(23, 510.0, 10.0)), restarts: midnight),
+    pasted_finding(hourly(ramp(24, 510.0, 10.0)), restarts: midnight),
+  )
   expect gist(young) == "A leak | +240 MB a day | Can't tell | Dec 7, 2026"
   expect gist(aged) == gist(young)
   expect early(young) == [early_at("23 hours")] and early(aged).is_empty()
 
   // A stray isn't fitted, so it doesn't make the floor older.
-  expect early(hourly(ramp(23, 510.0, 10.0) + [1200.0])) == [early_at("23 hours")]
+  expect early(pasted_finding(hourly(ramp(23, 510.0, 10.0) + [1200.0]), restarts: midnight))
+    == [early_at("23 hours")]
 }
 
 test "an old run's floor is young if the second cursor is in its first day" {
-  (whole, part) = (hourly(ramp(48, 510.0, 10.0)), hourly(ramp(48, 510.0, 10.0), until: 12))
+  (whole, part) = (
+    pasted_finding(hourly(ramp(48, 510.0, 10.0)), restarts: midnight),
+    pasted_finding(hourly(ramp(48, 510.0, 10.0)), restarts: midnight, until: 12),
+  )
   expect gist(whole) == "A leak | +240 MB a day | Can't tell | Dec 7, 2026"
   expect gist(part) == gist(whole)
   expect early(whole).is_empty() and early(part) == [early_at("12 hours")]
@@ -299,60 +278,55 @@ test "an old run's floor is young if the second cursor is in its first day" {
 
 test "the age is from the last restart before the run, or else from its first reading" {
   heights = ramp(12, 510.0, 10.0)
-  expect early(hourly(heights, restarts: "2026-11-30 12:00")).is_empty()
-  expect early(hourly(heights, restarts: "")) == [early_at("11.5 hours")]
-  expect early(hourly(heights, restarts: "2026-11-30 20:00\n2026-11-30 12:00"))
+  expect early(pasted_finding(hourly(heights), restarts: "2026-11-30 12:00")).is_empty()
+  expect early(pasted_finding(hourly(heights), restarts: "")) == [early_at("11.5 hours")]
+  expect early(pasted_finding(hourly(heights), restarts: "2026-11-30 20:00\n2026-11-30 12:00"))
     == [early_at("16 hours")]
 }
 
 test "the caution comes with no limit too, and after the run has ended" {
   heights = ramp(12, 510.0, 10.0)
-  expect early(hourly(heights, limit: none)) == [early_at("12 hours")]
-  ended = hourly(heights, restarts: "2026-12-01 00:00\n2026-12-01 13:00")
+  expect early(pasted_finding(hourly(heights), restarts: midnight, limit: none))
+    == [early_at("12 hours")]
+  ended = pasted_finding(hourly(heights), restarts: "2026-12-01 00:00\n2026-12-01 13:00")
   expect early(ended) == [early_at("12 hours")]
   expect summary.cautions(ended)[1..] == ["This run ended in a restart on Dec 1 13:00."]
 }
 
 test "a young floor that's no leak has no such caution" {
-  finding = hourly(each(noisy_warm_up(), ramp(12, 500.0, 0.0), ramp(12, 500.0, -10.0)))
+  finding = pasted_finding(
+    hourly(each(noisy_warm_up(), ramp(12, 500.0, 0.0), ramp(12, 500.0, -10.0))),
+    restarts: midnight,
+  )
   expect summary.cautions(finding).is_empty() and not summary.is_unsure(finding)
 }
 
 test "a young floor at exactly half its pace is still a leak" {
   heights: List<F64> = [500.0, 530.0, 540.0, 555.0, 570.0]
-  expect gist(hourly(heights + [575.0])) == "A leak | +350 MB a day | Can't tell | Dec 5, 2026"
-  expect early(hourly(heights + [575.0])) == [early_at("6 hours")]
-  expect gist(hourly(heights + [574.0]))
+  expect gist(pasted_finding(hourly(heights + [575.0]), restarts: midnight))
+    == "A leak | +350 MB a day | Can't tell | Dec 5, 2026"
+  expect early(pasted_finding(hourly(heights + [575.0]), restarts: midnight))
+    == [early_at("6 hours")]
+  expect gist(pasted_finding(hourly(heights + [574.0]), restarts: midnight))
     == "Still warming up | +346 MB a day | Can't tell | No forecast"
 }
 
 test "rounding doesn't break that tie" (tenths: u16, scale: u8) {
   gains = [0.0, 30.0, 40.0, 55.0, 70.0, 75.0]
   heights = gains.map(gain => ((F64(tenths) + 1.0 + gain * F64(Int(scale) + 5)) / 10.0).round_to(1))
-  expect hourly(heights).verdict == :rising
+  expect pasted_finding(hourly(heights), restarts: midnight).verdict == :rising
 }
 
 test "a young floor's halves are fitted with its jumps taken out" {
-  finding = hourly(ramp(6, 510.0, 10.0) + ramp(14, 870.0, 10.0))
+  finding = pasted_finding(hourly(ramp(6, 510.0, 10.0) + ramp(14, 870.0, 10.0)), restarts: midnight)
   expect gist(finding) == "A leak | +240 MB a day | Can't tell | Dec 6, 2026"
   expect finding.jumps().map(jump => jump.megabytes.round_to(6)) == [300.0]
   expect early(finding) == [early_at("20 hours")]
 }
 
-// The readings are two hours apart, from 02:00 on December 1, and `until` is an hour since
-// midnight.
-fn from_sizes(sizes: [F64], until: Int = 9999) -> Finding {
-  readings = List.filled_by(sizes.size, i => {
-    Reading { at: time_of(0) + 2 * (i + 1) * hour, megabytes: sizes[i] }
-  })
-
-  stretch = Stretch { from: 0, to: time_of(0) + until * hour }
-  examine(find_runs(Recording { readings }), stretch, Outlook { limit: 2048.0 })[0]
-}
-
 // Every peak is 2,000 MB.
 fn in_a_fixed_heap(heights: [F64]) -> Finding {
-  from_sizes(heights.flat_map(height => [2000.0, height]) + [2000.0])
+  pasted_finding(december_sizes(heights.flat_map(height => [2000.0, height]) + [2000.0]))
 }
 
 test "a leak is still followed when the heap is nearly full, and its teeth have shrunk" {
@@ -375,7 +349,7 @@ test "a leak is still followed when the heap is nearly full, and its teeth have 
 // The last trough is at hour 192, and the longest wait for one is four hours.
 fn never_cleared_again(until: Int = 9999) -> Finding {
   teeth = ramp(48, 500.0, 0.0).flat_map(height => [700.0, height])
-  from_sizes(teeth + ramp(61, 700.0, 20.0), until: until)
+  pasted_finding(december_sizes(teeth + ramp(61, 700.0, 20.0)), until: until)
 }
 
 test "a floor whose troughs stop long before its readings has a caution" {
@@ -395,25 +369,22 @@ test "the longest wait counts, and so does a last trough that isn't fitted" {
   // The wait for the seventh trough is eight hours, and the last is a stray at hour 56.
   six = ramp(6, 500.0, 0.0).flat_map(height => [700.0, height])
   (readings, expected) = each((12, false), (13, true))
-  finding = from_sizes(six + [600.0, 650.0] + six + [800.0, 600.0] + ramp(readings, 800.0, 1.0))
+  finding = pasted_finding(
+    december_sizes(six + [600.0, 650.0] + six + [800.0, 600.0] + ramp(readings, 800.0, 1.0))
+  )
   expect finding.troughs.last()?.role == :stray and summary.is_unsure(finding) == expected
   expect report([finding], 100).contains("The last trough is on Dec 3 08:00") == expected
 }
 
 test "with no floor, there's no such caution" {
   teeth = ramp(5, 500.0, 0.0).flat_map(height => [700.0, height])
-  expect summary.cautions(from_sizes(teeth + ramp(61, 700.0, 20.0))).is_empty()
-}
-
-fn from_paste(readings: Str) -> Finding {
-  stretch = Stretch { from: 0, to: Int.max_value() }
-  examine(find_runs(parse(Paste { readings }).recording), stretch, Outlook { limit: 2048.0 })[0]
+  expect summary.cautions(pasted_finding(december_sizes(teeth + ramp(61, 700.0, 20.0)))).is_empty()
 }
 
 test "six readings of 0 are skipped, and don't hide a leak" {
   zeros = [1, 3, 5, 7, 9, 11].map(date => "2026-12-{date.zero_pad(2)} 05:00,0\n")
   readings = december(ramp(84, 510.0, 10.0)) + zeros.join("")
-  finding = from_paste(readings)
+  finding = pasted_finding(readings)
   expect gist(finding) == "A leak | +60 MB a day | Can't tell | Dec 26, 2026"
   expect finding.floor?.troughs.size == 84
 
@@ -428,7 +399,7 @@ fn daily_job(kept: F64) -> List<F64> {
 }
 
 test "a daily job that keeps most of what it takes is a leak" {
-  finding = finding_for(daily_job(100.0))
+  finding = pasted_finding(december(daily_job(100.0)))
   expect summary.headline(finding) == "A leak" and finding.jumps().is_empty()
   expect finding.forecast is some(forecast)
     and 95.0 <= forecast.per_day <= 105.0
@@ -436,7 +407,7 @@ test "a daily job that keeps most of what it takes is a leak" {
 }
 
 test "one that gives it all back isn't" {
-  finding = finding_for(daily_job(0.0))
+  finding = pasted_finding(december(daily_job(0.0)))
   expect gist(finding) == "23 jumps, and no sign of a leak | 0 MB a day | No forecast"
   expect summary.cautions(finding).is_empty()
 }
@@ -447,13 +418,14 @@ fn with_daily_swing(heights: [F64]) -> List<F64> {
 }
 
 test "a steady leak under a daily swing is a leak" {
-  expect gist(finding_for(with_daily_swing(ramp(42, 505.0, 5.0))))
+  expect gist(pasted_finding(december(with_daily_swing(ramp(42, 505.0, 5.0)))))
     == "A leak | +30 MB a day | Can't tell | Jan 18, 2027"
-  expect finding_for(with_daily_swing(ramp(each(39..=62), 505.0, 5.0))).verdict == :rising
+  expect pasted_finding(december(with_daily_swing(ramp(each(39..=62), 505.0, 5.0)))).verdict
+    == :rising
 }
 
 test "the swing by itself is level, with no caution" {
-  finding = finding_for(with_daily_swing(ramp(42, 500.0, 0.0)))
+  finding = pasted_finding(december(with_daily_swing(ramp(42, 500.0, 0.0))))
   expect summary.headline(finding) == "The floor is level" and summary.cautions(finding).is_empty()
 }
 
@@ -462,7 +434,7 @@ fn low_caution(pace: Str) -> Text {
 }
 
 test "a floor that's called level has a caution once its daily low has risen three days running" {
-  finding = finding_for(with_daily_swing(ramp(24, 505.0, 5.0)))
+  finding = pasted_finding(december(with_daily_swing(ramp(24, 505.0, 5.0))))
   expect summary.headline(finding) == "The floor is level" and finding.forecast is none
   expect summary.cautions(finding) == [low_caution("30")] and summary.is_unsure(finding)
   expect report([finding], 100).lines().last() == "- {low_caution("30")}"
@@ -470,12 +442,16 @@ test "a floor that's called level has a caution once its daily low has risen thr
 
 test "that takes four days between the cursors, and a leak doesn't need it" {
   heights = with_daily_swing(ramp(42, 505.0, 5.0))
-  finding = each(finding_for(heights[..18]), finding_for(heights, until: 18), finding_for(heights))
+  finding = each(
+    pasted_finding(december(heights[..18])),
+    pasted_finding(december(heights), until: 4 * 18),
+    pasted_finding(december(heights)),
+  )
   expect not report([finding], 100).contains("daily low") and not summary.is_unsure(finding)
 }
 
 test "a rising daily low gets its caution with no floor too" {
-  finding = from_paste(december(ramp(4, 500.0, 10.0), hours: 24))
+  finding = pasted_finding(december(ramp(4, 500.0, 10.0), hours: 24))
   expect finding.verdict == :too_few and summary.cautions(finding) == [low_caution("10")]
 }
 
@@ -492,12 +468,12 @@ test "the memory in use is read, and not what's spare or the heap's size" {
   rows = parse(Paste { readings: december(ramp(24, 510.0, 10.0)) }).recording.readings
     .map(it => { "{it.at},{2048.0 - it.megabytes},{it.megabytes}\n" })
 
-  expect gist(from_paste("time,{names}\n" + rows.join("")))
+  expect gist(pasted_finding("time,{names}\n" + rows.join("")))
     == "A leak | +60 MB a day | Can't tell | Dec 26, 2026"
 }
 
 test "a first line of sep=, doesn't hide the heading or its unit" {
   readings = "sep=,\ntime,heap_gb\n" + december(ramp(24, 1.01, 0.01), tooth: 0.2)
-  expect gist(from_paste(readings)) == "A leak | +61.4 MB a day | Can't tell | Dec 17, 2026"
+  expect gist(pasted_finding(readings)) == "A leak | +61.4 MB a day | Can't tell | Dec 17, 2026"
   expect parse(Paste { readings }).problems.is_empty()
 }

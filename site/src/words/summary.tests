@@ -1,13 +1,5 @@
-import ../rules/findings { Stretch, examine }
-import ../rules/forecasts { Outlook }
-import ../rules/fixtures { ramp, sawtooth }
-import ../rules/readings { Instant, day }
-import ../rules/runs { Recording, find_runs }
-
-fn finding_for(heights: [F64], limit: F64? = 2000.0, restarts: List<Instant> = []) -> Finding {
-  runs = find_runs(Recording { readings: sawtooth(heights), restarts })
-  examine(runs, Stretch { from: 0, to: 99 * day }, Outlook { limit })[0]
-}
+import ../rules/fixtures { finding_for, ramp }
+import ../rules/readings { day }
 
 fn last_fact(finding: Finding) -> Text {
   fact = limit_fact(finding)
