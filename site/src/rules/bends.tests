@@ -1,6 +1,7 @@
 import random
 import ./fixtures { bent, ramp, troughs_of, with_noise, with_requests }
 import ./readings { hour }
+import ../helpers { december, gist, pasted_finding }
 
 // Spells each bend as its trough's position, and whether the floor gets faster or slower there.
 fn spelled(troughs: [Trough]) -> Text {
@@ -118,4 +119,38 @@ test "a plain change is found among troughs that are unevenly spaced" (before: G
   }
 
   expect find_bends(troughs) == [Bend { at: before.sum() * hour, is_faster: second > first }]
+}
+
+test "a leak that begins or quickens late is measured from then, and has no jump" {
+  (heights, expected) = each(
+    (bent([(47, 0.0), (36, 10.0)]), "A leak | +60 MB a day | Can't tell | Jan 3, 2027"),
+    (bent([(71, 0.0), (12, 50.0)]), "A leak | +300 MB a day | Can't tell | Dec 18, 2026"),
+    (bent([(41, 0.0), (42, 10.0)]), "A leak | +60 MB a day | Can't tell | Jan 2, 2027"),
+    (
+      bent([(59, 1.0), (24, 11.0)]).map(height => height + 1.0),
+      "A leak | +66 MB a day | Can't tell | Jan 2, 2027",
+    ),
+  )
+
+  finding = pasted_finding(december(heights))
+  expect gist(finding) == expected
+  expect finding.troughs.all(trough => trough.level == 0 and trough.role == :steady)
+}
+
+test "a late leak is found under a wobble" {
+  var heights = bent([(47, 0.0), (36, 10.0)])
+  for i in 0..heights.size by 2 { heights[i] += 4.0 }
+  expect pasted_finding(december(heights)).forecast is some(forecast)
+    and 57.0 <= forecast.per_day <= 63.0
+}
+
+test "the floor is level up to where a late leak begins" {
+  expect gist(pasted_finding(december(bent([(47, 0.0), (36, 10.0)])), until: 4 * 48))
+    == "The floor is level | 0 MB a day | No forecast"
+}
+
+test "a climb that has stopped gets no forecast" {
+  finding = pasted_finding(december(bent([(47, 0.0), (18, 10.0), (18, 0.0)])))
+  expect gist(finding) == "It grew, and has leveled off | 0 MB a day | No forecast"
+  expect finding.growth().earlier == 180.0 and finding.growth().steady == 0.0
 }

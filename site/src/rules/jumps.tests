@@ -1,5 +1,7 @@
-import ./fixtures { ramp, spelled, troughs_of, with_noise, with_requests }
+import ./fixtures { bent, ramp, spelled, troughs_of, with_noise, with_requests }
 import ./readings { day }
+import ../helpers { december, gist, pasted_finding }
+import ../words/summary
 
 fn marked(take troughs: List<Trough>) -> Text {
   mark_jumps(edit troughs)
@@ -149,4 +151,51 @@ test "three rises that are partly given back are a staircase too" {
 test "a leak that begins under a job which gives it all back doesn't make a staircase of it" {
   heights = List.filled_by(120, i => F64(500 + 5 * max(0, i - 84) + 120 * (i / 6 % 2)))
   expect levels(heights).ends_with("19".repeat(6))
+}
+
+test "a late step is still a one-time jump" {
+  finding = pasted_finding(december(bent([(71, 0.0), (1, 300.0), (11, 0.0)])))
+  expect gist(finding) == "A one-time jump, and no sign of a leak | 0 MB a day | No forecast"
+  expect finding.growth().jumps == 300.0
+}
+
+test "an uneven climb at the end is a leak, and isn't dropped as strays" {
+  finding = pasted_finding(
+    december(ramp(40, 500.0, 0.0) + [600.0, 620.0, 720.0, 740.0, 840.0, 860.0, 960.0, 980.0])
+  )
+  expect gist(finding).starts_with("A leak | +360 MB a day") and finding.forecast is not none
+  expect finding.troughs.all(trough => trough.role != :stray)
+}
+
+test "a long, uneven climb that has stopped is no jump" {
+  climb = [600.0, 610.0, 710.0, 720.0, 820.0, 830.0, 930.0, 940.0, 1040.0]
+  finding = pasted_finding(december(ramp(30, 500.0, 0.0) + climb + ramp(11, 1050.0, 0.0)))
+  expect summary.headline(finding) == "It grew, and has leveled off" and finding.forecast is none
+  expect finding.jumps().is_empty() and finding.troughs.all(trough => trough.role != :stray)
+}
+
+test "a deep clearing isn't overdue while the wait is under twice the longest before" {
+  finding =
+    pasted_finding(december([6, 6, 18, 6, 6, 6, 6, 16].flat_map(count => ramp(count, 500.0, 20.0))))
+  expect gist(finding) == "The floor is level | 0 MB a day | No forecast"
+  expect finding.floor?.final_height() == 500.0
+}
+
+// Each day's job takes 120 MB for three troughs, and `kept` of that never comes back.
+fn daily_job(kept: F64) -> List<F64> {
+  List.filled_by(75, i => 500.0 + kept * F64(i / 6) + (if i % 6 < 3 { 0.0 } else { 120.0 }))
+}
+
+test "a daily job that keeps most of what it takes is a leak" {
+  finding = pasted_finding(december(daily_job(100.0)))
+  expect summary.headline(finding) == "A leak" and finding.jumps().is_empty()
+  expect finding.forecast is some(forecast)
+    and 95.0 <= forecast.per_day <= 105.0
+    and summary.limit_date(forecast) == "Dec 16, 2026"
+}
+
+test "one that gives it all back isn't" {
+  finding = pasted_finding(december(daily_job(0.0)))
+  expect gist(finding) == "23 jumps, and no sign of a leak | 0 MB a day | No forecast"
+  expect summary.cautions(finding).is_empty()
 }

@@ -1,4 +1,5 @@
 import ./fixtures { bent, finding_for, with_noise }
+import ../helpers { december, gist, pasted_finding }
 
 // A climb and a rest are counted in troughs.
 type Length = Int where 6 <= it <= 40
@@ -78,4 +79,23 @@ test "a rest that stands out from earlier waves doesn't hide the climb after it"
   waves = [(20, 5.0), (20, -5.0), (20, 5.0), (20, -5.0)]
   heights = bent(waves.list() + [(50, 20.0), (50, 0.0), (8, 5.0)])
   expect finding_for(heights).forecast?.per_day == 20.0
+}
+
+// December 1 is a Tuesday. A trough gains 15 MB if its four hours were on a weekday.
+fn weekday_leak(count: Int) -> List<F64> {
+  bent(List.filled_by(count, i => (1, if (1 + i / 6) % 7 < 5 { 15.0 } else { 0.0 })))[1..].list()
+}
+
+test "a leak that rests at weekends is still a leak on its fourth Sunday night" {
+  expect gist(pasted_finding(december(weekday_leak(120))))
+    == "A leak | +64.4 MB a day | Can't tell | Dec 24, 2026"
+  expect gist(pasted_finding(december(weekday_leak(162))))
+    == "A leak | +64.3 MB a day | Can't tell | Already"
+}
+
+// The fifth turn is at trough 108, and takes three more to show. A week gains 450 MB.
+test "from its fifth turn on, it's measured as a whole, wherever the recording ends" {
+  finding = pasted_finding(december(weekday_leak(each(111..=400))))
+  expect finding.bend is none
+  expect finding.forecast is some(forecast) and forecast.per_day.is_near(450.0 / 7.0, 1.0)
 }

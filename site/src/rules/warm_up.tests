@@ -1,5 +1,6 @@
 import ./fixtures { floor_of, ramp, spelled, troughs_of, warming, with_noise }
 import ./jumps { mark_jumps }
+import ../helpers { december, gist, pasted_finding }
 
 fn marked(heights: [F64]) -> List<Trough> {
   var troughs = troughs_of(heights)
@@ -39,4 +40,10 @@ test "a later climb neither hides a warm-up nor passes for one" {
   later = ramp(10, 500.0, 0.0) + ramp(18, 510.0, 10.0)
   expect spelled(marked([300.0, 420.0, 480.0] + later)) == "www" + "0".repeat(28)
   expect spelled(marked(later + ramp(56, 680.0, 0.0))) == "0".repeat(84)
+}
+
+test "a day-old process whose gains fade is warming up" {
+  finding = pasted_finding(december([500.0, 580.0, 630.0, 660.0, 680.0, 690.0, 696.0]))
+  expect gist(finding) == "Still warming up | No forecast"
+  expect finding.growth().warm_up == 196.0 and finding.growth().steady == 0.0
 }

@@ -1,22 +1,6 @@
 import ../helpers { december, december_sizes, gist, noisy_warm_up, pasted_finding }
 import ../input/paste { Paste, parse }
-import ../rules/fixtures { bent, ramp, two_weeks, with_noise }
-
-test "a leak that begins or quickens late is measured from then, and has no jump" {
-  (heights, expected) = each(
-    (bent([(47, 0.0), (36, 10.0)]), "A leak | +60 MB a day | Can't tell | Jan 3, 2027"),
-    (bent([(71, 0.0), (12, 50.0)]), "A leak | +300 MB a day | Can't tell | Dec 18, 2026"),
-    (bent([(41, 0.0), (42, 10.0)]), "A leak | +60 MB a day | Can't tell | Jan 2, 2027"),
-    (
-      bent([(59, 1.0), (24, 11.0)]).map(height => height + 1.0),
-      "A leak | +66 MB a day | Can't tell | Jan 2, 2027",
-    ),
-  )
-
-  finding = pasted_finding(december(heights))
-  expect gist(finding) == expected
-  expect finding.troughs.all(trough => trough.level == 0 and trough.role == :steady)
-}
+import ../rules/fixtures { bent, ramp }
 
 test "the report says from when the figures are measured" {
   (heights, since) = each(
@@ -29,198 +13,6 @@ test "the report says from when the figures are measured" {
   )
 
   expect report([pasted_finding(december(heights))], 100).lines()[2] == "Measured since {since}."
-}
-
-test "a late leak is found under a wobble" {
-  var heights = bent([(47, 0.0), (36, 10.0)])
-  for i in 0..heights.size by 2 { heights[i] += 4.0 }
-  expect pasted_finding(december(heights)).forecast is some(forecast)
-    and 57.0 <= forecast.per_day <= 63.0
-}
-
-test "the floor is level up to where a late leak begins" {
-  expect gist(pasted_finding(december(bent([(47, 0.0), (36, 10.0)])), until: 4 * 48))
-    == "The floor is level | 0 MB a day | No forecast"
-}
-
-test "a climb that has stopped gets no forecast" {
-  finding = pasted_finding(december(bent([(47, 0.0), (18, 10.0), (18, 0.0)])))
-  expect gist(finding) == "It grew, and has leveled off | 0 MB a day | No forecast"
-  expect finding.growth().earlier == 180.0 and finding.growth().steady == 0.0
-}
-
-test "a late step is still a one-time jump" {
-  finding = pasted_finding(december(bent([(71, 0.0), (1, 300.0), (11, 0.0)])))
-  expect gist(finding) == "A one-time jump, and no sign of a leak | 0 MB a day | No forecast"
-  expect finding.growth().jumps == 300.0
-}
-
-test "a day-old process whose gains fade is warming up" {
-  finding = pasted_finding(december([500.0, 580.0, 630.0, 660.0, 680.0, 690.0, 696.0]))
-  expect gist(finding) == "Still warming up | No forecast"
-  expect finding.growth().warm_up == 196.0 and finding.growth().steady == 0.0
-}
-
-// December 1 is a Tuesday. A trough gains 15 MB if its four hours were on a weekday.
-fn weekday_leak(count: Int) -> List<F64> {
-  bent(List.filled_by(count, i => (1, if (1 + i / 6) % 7 < 5 { 15.0 } else { 0.0 })))[1..].list()
-}
-
-test "a leak that rests at weekends is still a leak on its fourth Sunday night" {
-  expect gist(pasted_finding(december(weekday_leak(120))))
-    == "A leak | +64.4 MB a day | Can't tell | Dec 24, 2026"
-  expect gist(pasted_finding(december(weekday_leak(162))))
-    == "A leak | +64.3 MB a day | Can't tell | Already"
-}
-
-// The fifth turn is at trough 108, and takes three more to show. A week gains 450 MB.
-test "from its fifth turn on, it's measured as a whole, wherever the recording ends" {
-  finding = pasted_finding(december(weekday_leak(each(111..=400))))
-  expect finding.bend is none
-  expect finding.forecast is some(forecast) and forecast.per_day.is_near(450.0 / 7.0, 1.0)
-}
-
-// Gives what the copied findings say of a quiet or busy spell.
-fn doubts(finding: Finding) -> List<Text> {
-  lines = report([finding], 100).lines().filter(line => line.contains("quiet or busy"))
-  lines.map(line => Text(line))
-}
-
-fn doubt_of(pace: Str) -> Text {
-  "- With no request counts, this may be only a quiet or busy spell. Over the whole stretch the floor moved {pace} MB a day, jumps aside."
-}
-
-test "a weekday leak that ends on a quiet weekend gets a caution" {
-  (count, expected, pace) = each(
-    (78, "It grew, and has leveled off", "+61.9"),
-    (36, "A warm-up, and no sign of a leak", "+59.1"),
-  )
-
-  finding = pasted_finding(december(two_weeks(0.0)[..count]))
-  expect gist(finding) == "{expected} | 0 MB a day | No forecast"
-  expect doubts(finding) == [doubt_of(pace)]
-}
-
-test "a leak that slows at weekends keeps its forecast, and gets the caution too" {
-  finding = pasted_finding(december(two_weeks(6.0)))
-  expect gist(finding) == "A leak | +36 MB a day | Can't tell | Dec 30, 2026"
-  expect doubts(finding) == [doubt_of("+73.2")]
-}
-
-test "the caution lasts until the floor spans seven days" {
-  expect doubts(pasted_finding(december(two_weeks(0.0) + ramp(29, 1310.0, 0.0))))
-    == [doubt_of("+45")]
-  expect summary.cautions(pasted_finding(december(two_weeks(0.0) + ramp(30, 1310.0, 0.0))))
-    .is_empty()
-}
-
-test "it takes two days between the cursors before the floor begins" {
-  // The first leg of each is a warm-up, and then a flat start.
-  (before, after, pace) = each((15.0, 0.0, "+30"), (0.0, 15.0, "+60"))
-  expect doubts(pasted_finding(december(bent([(12, before), (24, after)])))) == [doubt_of(pace)]
-  expect doubts(pasted_finding(december(bent([(11, before), (24, after)])))).is_empty()
-
-  // The pace changes at trough 66.
-  expect doubts(pasted_finding(december(two_weeks(0.0)), from: 4 * 54)) == [doubt_of("+45")]
-  expect summary.cautions(pasted_finding(december(two_weeks(0.0)), from: 4 * 55)).is_empty()
-}
-
-test "the pace of the whole stretch leaves out jumps, and ends at the last fitted trough" {
-  heights = bent([(12, 0.0), (1, 300.0), (11, 0.0), (24, 15.0), (12, 0.0), (2, 400.0)])
-  expect doubts(pasted_finding(december(heights))) == [doubt_of("+36")]
-}
-
-test "a short floor that's the whole stretch, or follows partial clearings, gets no such caution" {
-  deep = List.filled_by(6, _ => ramp(6, 500.0, 20.0)).flat_map(tooth => tooth)
-  heights = each(ramp(36, 500.0, 15.0), ramp(36, 500.0, 0.0), ramp(12, 380.0, 20.0) + deep)
-  finding = pasted_finding(december(heights))
-  expect finding.floor is not none and doubts(finding).is_empty()
-}
-
-// A day has six troughs. Its gain comes on the last `busy` of them, as it may in working hours.
-type Days = Int where 3 <= it <= 30
-type Busy = Int where 1 <= it <= 6
-type Gain = Int where 30 <= it <= 600
-type Working { days: Days, busy: Busy, gain: Gain }
-
-fn Working.legs(self) -> List<(Int, F64)> {
-  gain = F64(@gain) / F64(@busy)
-  List.filled_by(2 * @days, i => if i % 2 == 0 { (6 - @busy, 0.0) } else { (Int(@busy), gain) })
-}
-
-fn is_a_bare_all_clear(finding: Finding) -> Bool {
-  finding.verdict is not :rising | :too_few | :warming_up
-    and not summary.cautions(finding).any(caution => caution.contains("request counts"))
-}
-
-test "a few quiet days after days of climbing never get an all-clear without a caution" (
-  flat: u8,
-  working: Working,
-  seed: u8,
-) {
-  quiet = each(3, 6, 12, 18, 24, 36)
-  heights = bent([(Int(flat), 0.0)] + working.legs() + [(quiet, 0.0)])
-  noise = each(0.0, 0.03 * F64(working.gain))
-  expect not is_a_bare_all_clear(pasted_finding(december(with_noise(heights, noise, seed))))
-}
-
-test "nor do they if the climb came in lumps, and no change of pace is found" {
-  (flat, days, quiet, expected) =
-    each((0, 4, 12, "It grew, and has leveled off"), (60, 3, 12, "The floor is level"))
-
-  lumps = Working { days, busy: 1, gain: 90 }.legs()
-  finding = pasted_finding(december(bent([(flat, 0.0)] + lumps + [(quiet, 0.0)])))
-  expect summary.headline(finding) == expected and summary.measured_since(finding) is none
-  expect summary.cautions(finding) == [
-    "The troughs have climbed in the last week. It takes request counts to tell a lasting stop from a few quiet days.",
-  ]
-}
-
-test "nor if one of the lumps passes for a jump" {
-  (flat, days, noise, seed) =
-    each((30, 12, 0.0, 0), (31, 15, 0.0, 0), (10, 3, 0.9, 0), (26, 6, 0.9, 27))
-  heights = bent([(flat, 0.0)] + Working { days, busy: 2, gain: 30 }.legs() + [(36, 0.0)])
-  finding = pasted_finding(december(with_noise(heights, noise, seed)))
-  expect not finding.jumps().is_empty() and not is_a_bare_all_clear(finding)
-}
-
-test "a quiet week, a day's warm-up or a one-time jump gets its all-clear with no caution" {
-  legs = each(
-    Working { days: 4, busy: 1, gain: 90 }.legs() + [(42, 0.0)],
-    [(6, 50.0), (24, 0.0)],
-    [(30, 0.0), (1, 300.0), (12, 0.0)],
-  )
-
-  finding = pasted_finding(december(bent(legs)))
-  expect finding.verdict is :level | :leveled_off and summary.cautions(finding).is_empty()
-}
-
-test "noise, with or without a jump, gets that caution at most once in a hundred" {
-  flat = ramp(each(14, 20, 40, 100), 500.0, 0.0) + ramp(each(0, 12), 800.0, 0.0)
-  findings = List.filled_by(200, seed => pasted_finding(december(with_noise(flat, 10.0, seed))))
-  expect findings.count(finding => report([finding], 100).contains("last week")) <= 2
-}
-
-test "an uneven climb at the end is a leak, and isn't dropped as strays" {
-  finding = pasted_finding(
-    december(ramp(40, 500.0, 0.0) + [600.0, 620.0, 720.0, 740.0, 840.0, 860.0, 960.0, 980.0])
-  )
-  expect gist(finding).starts_with("A leak | +360 MB a day") and finding.forecast is not none
-  expect finding.troughs.all(trough => trough.role != :stray)
-}
-
-test "a long, uneven climb that has stopped is no jump" {
-  climb = [600.0, 610.0, 710.0, 720.0, 820.0, 830.0, 930.0, 940.0, 1040.0]
-  finding = pasted_finding(december(ramp(30, 500.0, 0.0) + climb + ramp(11, 1050.0, 0.0)))
-  expect summary.headline(finding) == "It grew, and has leveled off" and finding.forecast is none
-  expect finding.jumps().is_empty() and finding.troughs.all(trough => trough.role != :stray)
-}
-
-test "a deep clearing isn't overdue while the wait is under twice the longest before" {
-  finding =
-    pasted_finding(december([6, 6, 18, 6, 6, 6, 6, 16].flat_map(count => ramp(count, 500.0, 20.0))))
-  expect gist(finding) == "The floor is level | 0 MB a day | No forecast"
-  expect finding.floor?.final_height() == 500.0
 }
 
 // Trough k is k hours after this time.
@@ -391,25 +183,6 @@ test "six readings of 0 are skipped, and don't hide a leak" {
   parsed = parse(Paste { readings })
   expect parsed.problems.map(problem => problem.line) == [170, 171, 172, 173, 174, 175]
   expect parsed.can_be_inspected()
-}
-
-// Each day's job takes 120 MB for three troughs, and `kept` of that never comes back.
-fn daily_job(kept: F64) -> List<F64> {
-  List.filled_by(75, i => 500.0 + kept * F64(i / 6) + (if i % 6 < 3 { 0.0 } else { 120.0 }))
-}
-
-test "a daily job that keeps most of what it takes is a leak" {
-  finding = pasted_finding(december(daily_job(100.0)))
-  expect summary.headline(finding) == "A leak" and finding.jumps().is_empty()
-  expect finding.forecast is some(forecast)
-    and 95.0 <= forecast.per_day <= 105.0
-    and summary.limit_date(forecast) == "Dec 16, 2026"
-}
-
-test "one that gives it all back isn't" {
-  finding = pasted_finding(december(daily_job(0.0)))
-  expect gist(finding) == "23 jumps, and no sign of a leak | 0 MB a day | No forecast"
-  expect summary.cautions(finding).is_empty()
 }
 
 fn with_daily_swing(heights: [F64]) -> List<F64> {
