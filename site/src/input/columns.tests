@@ -1,5 +1,7 @@
 import random
 import ./paste { Paste, parse }
+import ../helpers { december, gist, pasted_finding }
+import ../rules/fixtures { ramp }
 
 // Gives the sizes, and the requests that came between the first row and the last.
 fn read(paste: Paste) -> (List<F64>, F64?) {
@@ -132,4 +134,27 @@ test "among readings or counts, a first line that names the separator is a comme
 test "anywhere else, that line is still named" {
   parsed = parse(Paste { readings: "time,heap\nsep=,", restarts: "sep=,\n2026-03-04" })
   expect parsed.problems.map(it => "{it.part.name} {it.line}") == ["restarts 1", "readings 2"]
+}
+
+test "the memory in use is read, and not what's spare or the heap's size" {
+  names = each(
+    "mem_unused,mem_used",
+    "heap_idle_mb,heap_inuse_mb",
+    "mem_cached,mem_used",
+    "mem_remaining,used_mb",
+    "heap_size,heap_used",
+    "HeapMemoryUsage.init,HeapMemoryUsage.used",
+  )
+
+  rows = parse(Paste { readings: december(ramp(24, 510.0, 10.0)) }).recording.readings
+    .map(it => { "{it.at},{2048.0 - it.megabytes},{it.megabytes}\n" })
+
+  expect gist(pasted_finding("time,{names}\n" + rows.join("")))
+    == "A leak | +60 MB a day | Can't tell | Dec 26, 2026"
+}
+
+test "a first line of sep=, doesn't hide the heading or its unit" {
+  readings = "sep=,\ntime,heap_gb\n" + december(ramp(24, 1.01, 0.01), tooth: 0.2)
+  expect gist(pasted_finding(readings)) == "A leak | +61.4 MB a day | Can't tell | Dec 17, 2026"
+  expect parse(Paste { readings }).problems.is_empty()
 }

@@ -1,4 +1,6 @@
 import time
+import ../helpers { december, gist, pasted_finding }
+import ../rules/fixtures { ramp }
 import ../rules/readings { minute }
 import ../words/format
 
@@ -535,4 +537,16 @@ test "a count beside a 0 still counts, unless a real reading has that time" {
 test "any other size is a real reading, and a 0 is never the first" {
   expect sizes(Paste { readings: "2026-03-04,0.001\n2026-03-05,1 B" }) == [0.001, 1.0 / 1_048_576.0]
   expect first_reading_line("2026-03-04,0\n2026-03-05,600") == "2026-03-05,600"
+}
+
+test "six readings of 0 are skipped, and don't hide a leak" {
+  missed = [1, 3, 5, 7, 9, 11].map(date => "2026-12-{date.zero_pad(2)} 05:00,0\n")
+  readings = december(ramp(84, 510.0, 10.0)) + missed.join("")
+  finding = pasted_finding(readings)
+  expect gist(finding) == "A leak | +60 MB a day | Can't tell | Dec 26, 2026"
+  expect finding.floor?.troughs.size == 84
+
+  parsed = parse(Paste { readings })
+  expect parsed.problems.map(problem => problem.line) == [170, 171, 172, 173, 174, 175]
+  expect parsed.can_be_inspected()
 }

@@ -1,5 +1,7 @@
 import random
+import ./fixtures { ramp }
 import ./readings { minute }
+import ../helpers { december_sizes, gist, pasted_finding }
 
 fn run_of(values: [Int]) -> List<Reading> {
   List.filled_by(values.size, i => Reading { at: i * minute, megabytes: F64(values[i]) })
@@ -140,4 +142,22 @@ test "nor is a dip at the top of a full tooth, however often it comes" (dip: Dip
   })
 
   expect guessed_lows(values + [700]).map(low => values[low]) == List.filled(teeth + 20, 500)
+}
+
+test "a leak is still followed when the heap is nearly full, and its teeth have shrunk" {
+  (heights, expected) = each(
+    (
+      ramp(60, 500.0, 0.0) + ramp(24, 1500.0, 15.0),
+      "A leak | +90 MB a day | Can't tell | Dec 17, 2026",
+    ),
+    (
+      ramp(60, 500.0, 15.0) + ramp(12, 1425.0, 40.0),
+      "A leak | +240 MB a day | Can't tell | Dec 13, 2026 18:18",
+    ),
+  )
+
+  // Every peak is 2,000 MB.
+  finding = pasted_finding(december_sizes(heights.flat_map(height => [2000.0, height]) + [2000.0]))
+  expect gist(finding) == expected
+  expect finding.troughs.map(trough => trough.megabytes()) == heights
 }

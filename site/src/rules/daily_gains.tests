@@ -1,8 +1,10 @@
 import ./findings { Finding }
-import ./fixtures { first_finding }
+import ./fixtures { first_finding, ramp, with_daily_swing }
 import ./readings { Reading, day }
 import ./runs { Recording }
 import ./verdicts { has_clear_slope }
+import ../helpers { december, gist, pasted_finding }
+import ../words/summary
 
 // A sharp swing steps up and down, and a busy one is flat for two thirds of the day.
 type Shape = smooth | busy | sharp
@@ -63,4 +65,16 @@ test "a leak that stopped a third of the run ago doesn't keep its daily gain" (s
     expect not keeps_its_daily_gain(floor, finding.troughs)
     expect not always_gains_in_a_day(floor, finding.troughs)
   }
+}
+
+test "a steady leak under a daily swing is a leak" {
+  expect gist(pasted_finding(december(with_daily_swing(ramp(42, 505.0, 5.0)))))
+    == "A leak | +30 MB a day | Can't tell | Jan 18, 2027"
+  expect pasted_finding(december(with_daily_swing(ramp(each(39..=62), 505.0, 5.0)))).verdict
+    == :rising
+}
+
+test "the swing by itself is level, with no caution" {
+  finding = pasted_finding(december(with_daily_swing(ramp(42, 500.0, 0.0))))
+  expect summary.headline(finding) == "The floor is level" and summary.cautions(finding).is_empty()
 }

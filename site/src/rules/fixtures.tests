@@ -73,6 +73,12 @@ pub fn two_weeks(weekend_gain: F64) -> List<F64> {
   bent([(24, 15.0), (12, weekend_gain), (30, 15.0), (12, weekend_gain)])[1..].list()
 }
 
+// The troughs are taken to be four hours apart.
+pub fn with_daily_swing(heights: [F64]) -> List<F64> {
+  swing = [0.0, 100.0, 200.0, 200.0, 100.0, 0.0]
+  List.filled_by(heights.size, i => heights[i] + swing[i % 6])
+}
+
 pub fn floor_of(troughs: [Trough]) -> Floor { fit_floor(troughs) else panic("there is no floor") }
 
 pub const always = Stretch { from: 0, to: Int.max_value() }

@@ -1,12 +1,15 @@
 import ./findings { Finding, examine }
-import ./fixtures { always, first_finding }
+import ./fixtures { always, first_finding, ramp }
 import ./forecasts { Outlook }
 import ./readings { Instant, Reading, minute }
 import ./runs { Recording, find_runs }
 import ./statistics { mean }
 import ./traffic { Total }
+import ../helpers { december, gist, noisy_warm_up, pasted_finding }
 import ../input/paste { parse }
 import ../input/simulator { Server }
+import ../words/report { report }
+import ../words/summary
 
 // Each step gives the minutes since the last trough, and the megabytes gained since then.
 type Wait = Int where 20 <= it <= 70
@@ -111,4 +114,105 @@ test "at two deploys a day, a warm-up only passes for a leak if noise hides its 
   expect false_alarms.all(finding => finding.young_age is not none)
   expect false_alarms.all(finding => finding.floor is some(floor) and not has_halved(floor))
   expect leaks_among(warm_up: 0.0, leak_per_day: 1000.0).size == 100
+}
+
+// Trough k is k hours after this time.
+const midnight = "2026-12-01 00:00"
+
+fn hourly(heights: [F64]) -> Text { december(heights, hours: 1) }
+
+test "a noisy warm-up that has stopped in a run's first day gets no forecast" {
+  expect gist(pasted_finding(hourly(noisy_warm_up()), restarts: midnight))
+    == "Still warming up | +227 MB a day | Can't tell | No forecast"
+}
+
+test "nor does the last of a warm-up, after a change of pace" {
+  finding = pasted_finding(
+    hourly([565.0, 590.0, 610.0, 660.0, 675.0, 690.0, 685.0, 685.0, 700.0, 695.0, 695.0, 700.0]),
+    restarts: midnight,
+  )
+  expect summary.measured_since(finding) == "Measured since Dec 1 05:00, when the pace changed."
+  expect gist(finding) == "Still warming up | +70 MB a day | Can't tell | No forecast"
+}
+
+// Gives what the copied findings say of its being early.
+fn early(finding: Finding) -> List<Text> {
+  lines = report([finding], 100).lines().filter(line => line.contains("may still be warming up"))
+  lines.map(line => Text(line))
+}
+
+fn early_at(age: Str) -> Text {
+  "- It's early. The last fitted trough is only {age} into this run, which may still be warming up."
+}
+
+test "a leak has a caution until its last fitted trough is 24 hours old" {
+  (young, aged) = (
+    pasted_finding(hourly(ramp(23, 510.0, 10.0)), restarts: midnight),
+    pasted_finding(hourly(ramp(24, 510.0, 10.0)), restarts: midnight),
+  )
+  expect gist(young) == "A leak | +240 MB a day | Can't tell | Dec 7, 2026"
+  expect gist(aged) == gist(young)
+  expect early(young) == [early_at("23 hours")] and early(aged).is_empty()
+
+  // A stray isn't fitted, so it doesn't make the floor older.
+  expect early(pasted_finding(hourly(ramp(23, 510.0, 10.0) + [1200.0]), restarts: midnight))
+    == [early_at("23 hours")]
+}
+
+test "an old run's floor is young if the second cursor is in its first day" {
+  (whole, part) = (
+    pasted_finding(hourly(ramp(48, 510.0, 10.0)), restarts: midnight),
+    pasted_finding(hourly(ramp(48, 510.0, 10.0)), restarts: midnight, until: 12),
+  )
+  expect gist(whole) == "A leak | +240 MB a day | Can't tell | Dec 7, 2026"
+  expect gist(part) == gist(whole)
+  expect early(whole).is_empty() and early(part) == [early_at("12 hours")]
+}
+
+test "the age is from the last restart before the run, or else from its first reading" {
+  heights = ramp(12, 510.0, 10.0)
+  expect early(pasted_finding(hourly(heights), restarts: "2026-11-30 12:00")).is_empty()
+  expect early(pasted_finding(hourly(heights), restarts: "")) == [early_at("11.5 hours")]
+  expect early(pasted_finding(hourly(heights), restarts: "2026-11-30 20:00\n2026-11-30 12:00"))
+    == [early_at("16 hours")]
+}
+
+test "the caution comes with no limit too, and after the run has ended" {
+  heights = ramp(12, 510.0, 10.0)
+  expect early(pasted_finding(hourly(heights), restarts: midnight, limit: none))
+    == [early_at("12 hours")]
+  ended = pasted_finding(hourly(heights), restarts: "2026-12-01 00:00\n2026-12-01 13:00")
+  expect early(ended) == [early_at("12 hours")]
+  expect summary.cautions(ended)[1..] == ["This run ended in a restart on Dec 1 13:00."]
+}
+
+test "a young floor that's no leak has no such caution" {
+  finding = pasted_finding(
+    hourly(each(noisy_warm_up(), ramp(12, 500.0, 0.0), ramp(12, 500.0, -10.0))),
+    restarts: midnight,
+  )
+  expect summary.cautions(finding).is_empty() and not summary.is_unsure(finding)
+}
+
+test "a young floor at exactly half its pace is still a leak" {
+  heights: List<F64> = [500.0, 530.0, 540.0, 555.0, 570.0]
+  expect gist(pasted_finding(hourly(heights + [575.0]), restarts: midnight))
+    == "A leak | +350 MB a day | Can't tell | Dec 5, 2026"
+  expect early(pasted_finding(hourly(heights + [575.0]), restarts: midnight))
+    == [early_at("6 hours")]
+  expect gist(pasted_finding(hourly(heights + [574.0]), restarts: midnight))
+    == "Still warming up | +346 MB a day | Can't tell | No forecast"
+}
+
+test "rounding doesn't break that tie" (tenths: u16, scale: u8) {
+  gains = [0.0, 30.0, 40.0, 55.0, 70.0, 75.0]
+  heights = gains.map(gain => ((F64(tenths) + 1.0 + gain * F64(Int(scale) + 5)) / 10.0).round_to(1))
+  expect pasted_finding(hourly(heights), restarts: midnight).verdict == :rising
+}
+
+test "a young floor's halves are fitted with its jumps taken out" {
+  finding = pasted_finding(hourly(ramp(6, 510.0, 10.0) + ramp(14, 870.0, 10.0)), restarts: midnight)
+  expect gist(finding) == "A leak | +240 MB a day | Can't tell | Dec 6, 2026"
+  expect finding.jumps().map(jump => jump.megabytes.round_to(6)) == [300.0]
+  expect early(finding) == [early_at("20 hours")]
 }

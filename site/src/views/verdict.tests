@@ -3,7 +3,7 @@ import ../helpers {
   december, december_sizes, inspect, late_leak, noisy_warm_up, pasted_sawtooth, teeth, time_at,
   traffic_leak,
 }
-import ../rules/fixtures { bent, ramp, two_weeks }
+import ../rules/fixtures { bent, ramp, two_weeks, with_daily_swing }
 
 with test_tabs
 
@@ -179,7 +179,7 @@ test "troughs that stop and a rising daily low are shown, copied and signed in b
   rising = "The daily low has risen three days running, by 30 MB a day, which may be a leak."
 
   // The runs begin on December 1 and 3, and have a reading every two hours.
-  swung = List.filled_by(24, i => F64(505 + 5 * i + [0, 100, 200, 200, 100, 0][i % 6]))
+  swung = with_daily_swing(ramp(24, 505.0, 5.0))
   first = teeth(ramp(6, 500.0, 0.0)) + ramp(11, 720.0, 20.0)
   tab = inspect(december_sizes(first + teeth(swung)), restarts: "2026-12-03 01:00", limit: "2048")
   tab.press_in("First cursor", "home")
@@ -207,7 +207,7 @@ test "a young leak whose troughs stop has three cautions, in order" {
 }
 
 test "a level floor is cautioned about troughs that stop, and then about its daily low" {
-  swung = List.filled_by(24, i => F64(505 + 5 * i + [0, 100, 200, 200, 100, 0][i % 6]))
+  swung = with_daily_swing(ramp(24, 505.0, 5.0))
   tab = inspect(december_sizes(teeth(swung) + ramp(6, 830.0, 10.0)), limit: "2048")
   expect tab.texts(css(".verdict h2")) == ["The floor is level"] and tab.is_visible("No forecast")
   expect tab.texts(css(".caution")) == [
