@@ -11,12 +11,12 @@ import ./chart/viewport { ZoomControls }
 import ./input/samples { Sample }
 import ./state/source
 import ./views/compare_runs { CompareRuns }
-import ./views/comparison { Comparison }
 import ./views/heading { Heading }
 import ./views/method { Method }
 import ./views/notices { Notices }
 import ./views/paste_dialog { PasteDialog }
 import ./views/tables { Tables }
+import ./views/time_or_traffic { TimeOrTraffic }
 import ./views/verdict { VerdictPanel }
 
 view Page() {
@@ -45,7 +45,7 @@ view Page() {
         </div>
         <VerdictPanel/>
       </div>
-      <Comparison/>
+      <TimeOrTraffic/>
       <CompareRuns/>
       <Tables/>
       <Method/>

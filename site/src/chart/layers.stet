@@ -117,7 +117,7 @@ pub view TrafficStrip(totals: [Total], frame: Frame, bottom: F64) {
 pub view Projection(finding: Finding, frame: Frame) {
   forecast = finding.forecast else return
   crossing = forecast.date()
-  last = min(frame.window.to, finding.restarted_at.map(at => Int(at)) else frame.window.to)
+  last = min(frame.window.to, finding.ended_at.map(at => Int(at)) else frame.window.to)
   end = min(last, crossing else last)
 
   if end <= forecast.at { return }

@@ -33,11 +33,11 @@ pub fn age_run(run: Run, recording: Recording) -> AgedRun {
     number: run.number,
     started_at: start,
     note: recording.notes.get(start) else "",
-    ended_at: run.restarted_at,
+    ended_at: run.ended_at,
     counted: counted_ones(run.troughs).map(trough => {
       Counted { age: trough.reading.at - start, reading: trough.reading }
     }),
-    has_counts: next_count is some(count) and count.at < (run.restarted_at else count.at + 1),
+    has_counts: next_count is some(count) and count.at < (run.ended_at else count.at + 1),
   }
 }
 

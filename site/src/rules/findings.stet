@@ -18,7 +18,7 @@ pub fn Stretch.length(self) -> Int { @to - @from }
 pub type Finding {
   pub readonly run_number: Int,
   pub readonly stretch: Stretch,
-  pub readonly restarted_at: Instant?,
+  pub readonly ended_at: Instant?,
   // This is the time of the run's last reading in the stretch.
   pub readonly last_reading_at: Instant?,
   // These include the troughs that the floor leaves out.
@@ -128,7 +128,7 @@ pub fn examine_run(run: Run, stretch: Stretch, outlook: Outlook) -> Finding {
   Finding {
     run_number: run.number,
     stretch: Stretch { from: max(stretch.from, run.start()), to: min(stretch.to, run.end()) },
-    restarted_at: run.restarted_at,
+    ended_at: run.ended_at,
     last_reading_at: run.readings.last_where(reading => stretch.has(reading.at))?.at,
     troughs,
     bend,

@@ -10,7 +10,7 @@ const habit = 3
 
 // This is how the floor usually moves from one trough to the next. A rise may be off by
 // `tolerance` megabytes, and by `slack` times what was expected as well.
-type Pace { per_day: F64, per_request: F64, tolerance: F64, slack: F64 = 1.0 }
+type UsualMove { per_day: F64, per_request: F64, tolerance: F64, slack: F64 = 1.0 }
 
 // The troughs from `start` up to `end` have no sudden change among them.
 type Plateau { start: Int, end: Int }
@@ -78,7 +78,7 @@ pub fn is_still_stepping_up(troughs: [Trough]) -> Bool {
 // Makes one step of each rise and the drops that follow it. What's too little for a step is carried
 // on to the next.
 fn lasting_steps(troughs: [Trough], steps: [Step]) -> List<Step> {
-  tolerance = pace_of(troughs).tolerance
+  tolerance = usual_move(troughs).tolerance
   var lasting = List<Step>(), kept = 0.0
   for i, step in steps {
     kept += step.megabytes
@@ -97,15 +97,15 @@ fn net_rises(steps: [Step]) -> Int {
 // Compares each plateau with the next, and marks the few troughs between them as strays. A long
 // steep climb is left alone, since that may be the very leak that someone is looking for.
 fn find_steps(edit troughs: [Trough]) -> List<Step> {
-  pace = pace_of(troughs)
-  plateaus = find_plateaus(troughs, pace)
+  usual = usual_move(troughs)
+  plateaus = find_plateaus(troughs, usual)
   var steps = List<Step>()
   for i in 1..plateaus.size {
     (end, start) = (plateaus[i - 1].end, plateaus[i].start)
     if start - end > max(3, troughs.size / 10) { continue }
     mark_strays(edit troughs[end..start])
     (before, after) = (troughs[end - 1], troughs[start])
-    if pace.is_sudden(before, after) and stands_out(troughs, end - 1, start) {
+    if usual.is_sudden(before, after) and stands_out(troughs, end - 1, start) {
       is_up = after.megabytes() > before.megabytes()
       steps.push(Step { at: start, is_up, megabytes: size_of_step(troughs, end - 1, start) })
     }
@@ -141,11 +141,11 @@ fn rise_between(troughs: [Trough], from: Int, to: Int) -> F64 {
 
 fn distance(troughs: [Trough], from: Int, to: Int) -> F64 { rise_between(troughs, from, to).abs() }
 
-fn find_plateaus(troughs: [Trough], pace: Pace) -> List<Plateau> {
+fn find_plateaus(troughs: [Trough], usual: UsualMove) -> List<Plateau> {
   var plateaus = List<Plateau>()
   var start = 0
   for end in 1..=troughs.size {
-    if end < troughs.size and not ends_plateau(troughs, end, pace) { continue }
+    if end < troughs.size and not ends_plateau(troughs, end, usual) { continue }
     if end - start >= shortest_plateau { plateaus.push(Plateau { start, end }) }
     start = end
   }
@@ -153,12 +153,12 @@ fn find_plateaus(troughs: [Trough], pace: Pace) -> List<Plateau> {
   plateaus
 }
 
-fn ends_plateau(troughs: [Trough], next: Int, pace: Pace) -> Bool {
-  if not pace.is_sudden(troughs[next - 1], troughs[next]) { return false }
+fn ends_plateau(troughs: [Trough], next: Int, usual: UsualMove) -> Bool {
+  if not usual.is_sudden(troughs[next - 1], troughs[next]) { return false }
 
   // A rise that's unusual for the run may be quite usual for the troughs around it.
   for start in max(0, next - shortest_pace)..min(next, troughs.size - shortest_pace) {
-    if is_even_climb(troughs[start..=start + shortest_pace], pace.tolerance) { return false }
+    if is_even_climb(troughs[start..=start + shortest_pace], usual.tolerance) { return false }
   }
 
   true
@@ -166,19 +166,19 @@ fn ends_plateau(troughs: [Trough], next: Int, pace: Pace) -> Bool {
 
 // Each trough takes a real share of the climb, and none is sudden at the climb's own pace.
 fn is_even_climb(troughs: [Trough], tolerance: F64) -> Bool {
-  pace = Pace { ..pace_of(troughs), tolerance, slack: 0.4 }
+  usual = UsualMove { ..usual_move(troughs), tolerance, slack: 0.4 }
   for i in 1..troughs.size {
     (before, after) = (troughs[i - 1], troughs[i])
-    least = 0.2 * pace.per_day.abs() * after.days_since(before)
+    least = 0.2 * usual.per_day.abs() * after.days_since(before)
     if after.megabytes() - before.megabytes() <= least { return false }
-    if pace.is_sudden(before, after) { return false }
+    if usual.is_sudden(before, after) { return false }
   }
 
   true
 }
 
 // Medians are used throughout, so that the jumps themselves don't count as usual.
-fn pace_of(troughs: [Trough]) -> Pace {
+fn usual_move(troughs: [Trough]) -> UsualMove {
   var rises = List<F64>(), per_day = List<F64>(), per_request = List<F64>()
   for i in 1..troughs.size {
     (before, after) = (troughs[i - 1], troughs[i])
@@ -193,7 +193,7 @@ fn pace_of(troughs: [Trough]) -> Pace {
   usual_rise = median(rises)
   height = median(troughs.map(trough => trough.megabytes()))
   tolerance = max(7.0 * wobble_of(rises, usual_rise), max(2.0 * usual_rise.abs(), 0.01 * height))
-  Pace { per_day: median(per_day), per_request: median(per_request), tolerance }
+  UsualMove { per_day: median(per_day), per_request: median(per_request), tolerance }
 }
 
 // Where a run has two paces, half of its rises are far from the usual one, but not from the next.
@@ -204,13 +204,13 @@ fn wobble_of(rises: [F64], usual: F64) -> F64 {
 }
 
 // A change is sudden if neither the time that passed nor the requests that came would explain it.
-fn Pace.is_sudden(self, before: Trough, after: Trough) -> Bool {
+fn UsualMove.is_sudden(self, before: Trough, after: Trough) -> Bool {
   rise = after.megabytes() - before.megabytes()
   if @explains(rise, @per_day * after.days_since(before)) { return false }
   requests = after.requests_since(before) else return true
   not @explains(rise, @per_request * requests)
 }
 
-fn Pace.explains(self, rise: F64, expected: F64) -> Bool {
+fn UsualMove.explains(self, rise: F64, expected: F64) -> Bool {
   (rise - expected).abs() <= @tolerance + @slack * expected.abs()
 }

@@ -31,7 +31,7 @@ pub data Run {
   // This is the last restart at or before the run's first reading, if one is listed.
   started_at: Instant?,
   // This is the first restart after the run's readings, if there has been one.
-  restarted_at: Instant?,
+  ended_at: Instant?,
 } where readings.size > 0
 
 pub fn Run.start(self) -> Int { @readings[0].at }
@@ -117,14 +117,14 @@ pub fn find_runs(recording: Recording, smallest_clearing: F64? = none) -> List<R
     smallest = smallest_clearing else guess_smallest_clearing(readings)
     troughs = with_roles(find_troughs(readings, recording.totals, smallest))
     started_at = recording.restarts.filter(at => at <= readings[0].at).max()
-    restarted_at = recording.restarts.filter(at => at > readings[0].at).min()
+    ended_at = recording.restarts.filter(at => at > readings[0].at).min()
     runs.push(Run {
       number: i + 1,
       readings,
       smallest_clearing: smallest,
       troughs,
       started_at,
-      restarted_at,
+      ended_at,
     })
   }
 

@@ -12,7 +12,7 @@ test "the fall at a restart is no clearing" {
   runs = find_runs(Recording { readings: sawtooth(ramp(5, 500.0, 10.0)), restarts: [17 * hour] })
   expect runs.map(run => run.troughs.map(trough => trough.megabytes()))
     == [[500.0, 510.0], [530.0, 540.0]]
-  expect runs[0].restarted_at == 17 * hour and runs[1].restarted_at is none
+  expect runs[0].ended_at == 17 * hour and runs[1].ended_at is none
 }
 
 test "one run can have a warm-up, a stray and a jump" {
@@ -30,5 +30,5 @@ test "a chosen size of clearing replaces the guess" {
 
 test "a run that begins at the instant of a restart wasn't ended by it" {
   runs = find_runs(Recording { readings: sawtooth(ramp(5, 500.0, 10.0)), restarts: [18 * hour] })
-  expect runs[0].restarted_at == 18 * hour and runs[1].restarted_at is none
+  expect runs[0].ended_at == 18 * hour and runs[1].ended_at is none
 }

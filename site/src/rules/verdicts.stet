@@ -103,7 +103,7 @@ fn has_leveled_off(floor: Floor, run: [Trough]) -> Bool {
   // Steps and swings widen the margin, so under those an unclear rise is no sign of a stop.
   is_unclear = later.per_day() <= later.margin_per_day() and not is_still_stepping_up(floor.troughs)
   has_slowed =
-    (is_unclear or pace_of(late, floor).most < 0.25) and not keeps_its_daily_gain(floor, run)
+    (is_unclear or slope_ratio(late, floor).most < 0.25) and not keeps_its_daily_gain(floor, run)
 
   // A floor that climbs in spells has no bends as a whole, and its next spell may have begun.
   has_slowed and find_bends(later.troughs).last()?.is_faster != true
@@ -111,7 +111,7 @@ fn has_leveled_off(floor: Floor, run: [Trough]) -> Bool {
 
 pub fn is_speeding_up(floor: Floor) -> Bool {
   late = last_thirds(floor, 1) else return false
-  pace_of(late, floor).least > 1.5
+  slope_ratio(late, floor).least > 1.5
 }
 
 fn last_thirds(floor: Floor, thirds: Int) -> Floor? {
@@ -119,12 +119,12 @@ fn last_thirds(floor: Floor, thirds: Int) -> Floor? {
 }
 
 // These bound a part's slope, as a multiple of the whole floor's.
-data Pace { least: F64, most: F64 }
+data SlopeRatio { least: F64, most: F64 }
 
 // A floor that follows traffic is compared per request, so a quiet weekend doesn't look like a
 // cure.
-fn pace_of(part: Floor, whole: Floor) -> Pace {
+fn slope_ratio(part: Floor, whole: Floor) -> SlopeRatio {
   line = if whole.driver == :traffic { part.by_traffic else whole.line() } else { part.by_time }
   slope = whole.line().slope
-  Pace { least: (line.slope - line.margin) / slope, most: (line.slope + line.margin) / slope }
+  SlopeRatio { least: (line.slope - line.margin) / slope, most: (line.slope + line.margin) / slope }
 }

@@ -92,7 +92,7 @@ fn limit_fact(finding: Finding) -> Fact {
     note: why_no_forecast(finding),
   }
 
-  label = if finding.restarted_at is none {
+  label = if finding.ended_at is none {
     "Reaches the limit"
   } else {
     "Would have reached the limit"
@@ -182,7 +182,7 @@ fn lesser_cautions(finding: Finding) -> List<Text> {
   }
 
   forecast = finding.forecast else return found
-  if finding.restarted_at is some(at) {
+  if finding.ended_at is some(at) {
     found.push("This run ended in a restart on {format.moment(at)}.")
   } else if forecast.days() > 5.0 * floor.days() {
     found.push("That's a long way to look ahead from {format.duration(floor.days())} of troughs.")

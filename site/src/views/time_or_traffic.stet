@@ -6,7 +6,7 @@ import ../rules/line { Line, Point }
 import ../state/cursors
 import ../words/format
 
-pub view Comparison() {
+pub view TimeOrTraffic() {
   <section>
     <hgroup>
       <h2>"Time or traffic?"</h2>
