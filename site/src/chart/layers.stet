@@ -41,7 +41,7 @@ pub view TroughDots(runs: [Run], frame: Frame) {
 
   for role in Role.all {
     spots =
-      visible.filter(trough => trough.role == role).map(it => paths.spot_of(it.reading, frame))
+      visible.filter(trough => trough.role() == role).map(it => paths.spot_of(it.reading, frame))
     <path
       class="dots role-{role.name}"
       class.crowded={visible.size > paths.crowd}

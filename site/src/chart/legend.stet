@@ -6,7 +6,7 @@ pub view Legend() {
   <ul aria-label="Legend">
     <Entry label="Readings"><path class="sawtooth" d="M1 9 9 1V9L17 1"/></Entry>
     for role in Role.all {
-      if not source.runs.any(run => run.troughs.any(trough => trough.role == role)) { continue }
+      if not source.runs.any(run => run.troughs.any(trough => trough.role() == role)) { continue }
       <Entry label={if role == :steady { "Trough" } else { role.label }}>
         <path class="dots role-{role.name}" d="M13 5h0"/>
       </Entry>

@@ -22,7 +22,7 @@ pub fn age_run(run: Run, recording: Recording) -> AgedRun {
   claim result.number == run.number and result.started_at == run.started_at
   claim every counted in result.counted {
     result.started_at == counted.reading.at - counted.age and any trough in run.troughs {
-      identical(trough.reading, counted.reading) and trough.role is not :stray | :partial
+      identical(trough.reading, counted.reading) and trough.kind == :ordinary
     }
   }
 
@@ -51,10 +51,10 @@ pub fn AgedRun.requests_between(self, from: Int, to: Int, totals: [Total]) -> F6
 // These are the troughs before the first jump, with the warm-up, but no strays or partial
 // clearings.
 fn counted_ones(troughs: [Trough]) -> List<Trough> {
-  kept = troughs.filter(trough => trough.role is :steady | :warm_up and not trough.is_odd_warm_up)
+  kept = troughs.filter(trough => trough.kind == :ordinary)
   for i in 1..kept.size {
     // As in `mark_warm_up`, a step in the first twentieth of a run is no jump.
-    is_opening = i <= kept.size / 20 and kept[i - 1].role == :warm_up
+    is_opening = i <= kept.size / 20 and kept[i - 1].is_in_warm_up
     if kept[i].level != kept[i - 1].level and not is_opening { return kept[..i].list() }
   }
 

@@ -134,7 +134,7 @@ test "a leak that begins or quickens late is measured from then, and has no jump
 
   finding = pasted_finding(december(heights))
   expect gist(finding) == expected
-  expect finding.troughs.all(trough => trough.level == 0 and trough.role == :steady)
+  expect finding.troughs.all(trough => trough.level == 0 and trough.role() == :steady)
 }
 
 test "a late leak is found under a wobble" {

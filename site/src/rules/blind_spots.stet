@@ -36,7 +36,7 @@ const least_rise = 1.010_000_000_001
 pub fn rise_of_daily_lows(troughs: [Trough]) -> F64? {
   claim (result is not none) == have_rising_lows(troughs)
 
-  end = (try troughs.last_where(trough => trough.role != :partial)).reading.at
+  end = (try troughs.last_where(trough => trough.role() != :partial)).reading.at
   first = try low_of_day(troughs, end, 3)
   second = try low_of_day(troughs, end, 2)
   third = try low_of_day(troughs, end, 1)
@@ -59,13 +59,13 @@ fn low_of_day(troughs: [Trough], end: Instant, back: Int) -> Megabytes? {
   }
 
   in_day =
-    troughs.filter(it => it.role != :partial and (end - it.reading.at).floor_div(day) == back)
+    troughs.filter(it => it.role() != :partial and (end - it.reading.at).floor_div(day) == back)
   in_day.min_by(trough => trough.reading.megabytes)?.reading.megabytes
 }
 
 // Each of the last four days has a low, and each low is over 1% above the one before.
 pub spec fn have_rising_lows(troughs: [Trough]) -> Bool {
-  last = troughs.last_where(trough => trough.role != :partial) else return false
+  last = troughs.last_where(trough => trough.role() != :partial) else return false
   end = last.reading.at
   every back in 0..3 {
     any later in troughs {
@@ -84,5 +84,6 @@ spec fn is_low_of_day(low: Trough, troughs: [Trough], end: Int, back: Int) -> Bo
 }
 
 spec fn is_in_day(trough: Trough, end: Int, back: Int) -> Bool {
-  trough.role != :partial and 86_400_000 * back <= end - trough.reading.at < 86_400_000 * (back + 1)
+  trough.role() != :partial
+    and 86_400_000 * back <= end - trough.reading.at < 86_400_000 * (back + 1)
 }

@@ -40,9 +40,9 @@ test "a day with no trough has no low" {
 
 test "warm-up, strays and jumps count, and partial clearings don't" {
   var troughs = days_with_lows([500.0, 530.0, 560.0, 590.0, 100.0])
-  for edit trough in troughs[16..] { trough.role = :partial }
-  troughs[0].role = :warm_up
-  troughs[4].role = :stray
+  for edit trough in troughs[16..] { trough.kind = :partial }
+  troughs[0].is_in_warm_up = true
+  troughs[4].kind = :stray
   for edit trough in troughs[8..] { trough.level = 1 }
   expect rise_of_daily_lows(troughs) == 30.0
 }
@@ -99,7 +99,7 @@ test "the longest wait counts, and so does a last trough that isn't fitted" {
   finding = pasted_finding(
     december_sizes(six + [600.0, 650.0] + six + [800.0, 600.0] + ramp(readings, 800.0, 1.0))
   )
-  expect finding.troughs.last()?.role == :stray and summary.is_unsure(finding) == expected
+  expect finding.troughs.last()?.role() == :stray and summary.is_unsure(finding) == expected
   expect report([finding], 100).contains("The last trough is on Dec 3 08:00") == expected
 }
 

@@ -32,7 +32,7 @@ pub fn always_gains_in_a_day(floor: Floor, run: [Trough]) -> Bool {
 // since a sharp swing is made of them.
 fn daily_gains(floor: Floor, run: [Trough]) -> List<F64> {
   if floor.days() < fewest_days { return [] }
-  troughs = since(run, floor.first().reading.at).filter(trough => trough.role != :partial)
+  troughs = since(run, floor.first().reading.at).filter(trough => trough.role() != :partial)
   floor.troughs.filter_map(it => it.megabytes() - (try height_at(troughs, it.reading.at - day)))
 }
 
@@ -40,7 +40,7 @@ fn daily_gains(floor: Floor, run: [Trough]) -> List<F64> {
 fn height_at(troughs: [Trough], at: Int) -> F64? {
   next = troughs.partition_point(trough => trough.reading.at <= at)
   (before, after) = (try troughs.get(next - 1), try troughs.get(next))
-  if before.role == :stray or (after.role == :stray and before.reading.at < at) { return none }
+  if before.role() == :stray or (after.role() == :stray and before.reading.at < at) { return none }
   share = F64(at - before.reading.at) / F64(after.reading.at - before.reading.at)
   before.megabytes() + share * (after.megabytes() - before.megabytes())
 }

@@ -78,7 +78,7 @@ pub fn examine_run(run: Run, stretch: Stretch, outlook: Outlook) -> Finding {
   claim if find_bends(steady_ones(result.troughs)) returns found { result.bend == found.last() }
   claim if result.floor is some(floor) { identical(floor.troughs, result.troughs_to_fit()) }
   claim if result.floor is some(floor) {
-    every fitted in floor.troughs { fitted.role == :steady and stretch.has(fitted.reading.at) }
+    every fitted in floor.troughs { fitted.role() == :steady and stretch.has(fitted.reading.at) }
   }
 
   claim (result.forecast is not none) == (result.verdict == :rising and outlook.limit is not none)
@@ -141,7 +141,7 @@ pub fn examine_run(run: Run, stretch: Stretch, outlook: Outlook) -> Finding {
 
 pub fn Finding.troughs_to_fit(self) -> List<Trough> { since(steady_ones(@troughs), @bend?.at) }
 
-fn is_warm_up(trough: Trough) -> Bool { trough.role == :warm_up }
+fn is_warm_up(trough: Trough) -> Bool { trough.is_in_warm_up }
 
 pub fn Finding.has_warm_up(self) -> Bool { @troughs.any(is_warm_up) }
 

@@ -128,7 +128,7 @@ type Rest = Int where 12 <= it <= 2000
 type Length = Int where 6 <= it <= 100
 
 fn has_jump(troughs: [Trough]) -> Bool {
-  troughs.any(trough => trough.level != troughs[0].level or trough.role == :stray)
+  troughs.any(trough => trough.level != troughs[0].level or trough.role() == :stray)
 }
 
 test "a floor that ends in a steady climb is a leak at that pace, whatever came before" (
@@ -270,7 +270,7 @@ test "once the deep clearings have stopped, the floor is what the troughs have d
   since_then = ramp(2 * width + length - 6, past[past.size - 1] + pace, pace)
   finding = finding_for(past + since_then)
   expect (finding.forecast is not none) == (pace > 0.0)
-  expect finding.troughs.last_items(since_then.size).all(trough => trough.role != :partial)
+  expect finding.troughs.last_items(since_then.size).all(trough => trough.role() != :partial)
 }
 
 test "a deep clearing that's only late raises no alarm" (teeth: Teeth, width: Width) {

@@ -44,7 +44,7 @@ pub fn with_noise(heights: [F64], size: F64, seed: Int) -> List<F64> {
 // Spells each trough as its level, or as w, s or p if it's warm-up, stray or partial.
 pub fn spelled(troughs: [Trough]) -> Text {
   letters = troughs.map(trough => {
-    if trough.role == :steady { "{trough.level}" } else { "{trough.role.name.first_bytes(1)}" }
+    if trough.role() == :steady { "{trough.level}" } else { "{trough.role().name.first_bytes(1)}" }
   })
 
   letters.join("")

@@ -44,7 +44,7 @@ fn keep_deep_clearings(edit troughs: [Trough], steps: [Step]) {
   var deep = positions.map(at => troughs[at])
   deep_steps = find_steps(edit deep)
   set_levels(edit deep, deep_steps)
-  for edit trough in troughs { trough.role = :partial }
+  for edit trough in troughs { trough.kind = :partial }
   for i, at in positions { troughs[at] = deep[i] }
 }
 
@@ -120,7 +120,7 @@ fn find_steps(edit troughs: [Trough]) -> List<Step> {
 }
 
 fn mark_strays(edit troughs: [Trough]) {
-  for edit trough in troughs { trough.role = :stray }
+  for edit trough in troughs { trough.kind = :stray }
 }
 
 // A jump has to be much larger than the floor's movement just before and after it.

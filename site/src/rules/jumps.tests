@@ -164,14 +164,14 @@ test "an uneven climb at the end is a leak, and isn't dropped as strays" {
     december(ramp(40, 500.0, 0.0) + [600.0, 620.0, 720.0, 740.0, 840.0, 860.0, 960.0, 980.0])
   )
   expect gist(finding).starts_with("A leak | +360 MB a day") and finding.forecast is not none
-  expect finding.troughs.all(trough => trough.role != :stray)
+  expect finding.troughs.all(trough => trough.role() != :stray)
 }
 
 test "a long, uneven climb that has stopped is no jump" {
   climb = [600.0, 610.0, 710.0, 720.0, 820.0, 830.0, 930.0, 940.0, 1040.0]
   finding = pasted_finding(december(ramp(30, 500.0, 0.0) + climb + ramp(11, 1050.0, 0.0)))
   expect summary.headline(finding) == "It grew, and has leveled off" and finding.forecast is none
-  expect finding.jumps().is_empty() and finding.troughs.all(trough => trough.role != :stray)
+  expect finding.jumps().is_empty() and finding.troughs.all(trough => trough.role() != :stray)
 }
 
 test "a deep clearing isn't overdue while the wait is under twice the longest before" {

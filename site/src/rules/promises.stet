@@ -51,7 +51,7 @@ pub proof fn only_a_rising_floor_gets_a_forecast(runs: [Run], stretch: Stretch, 
         finding.floor is some(floor)
           and floor.troughs.size >= 6
           and every trough in floor.troughs {
-            stretch.from <= trough.reading.at <= stretch.to and trough.role == :steady
+            stretch.from <= trough.reading.at <= stretch.to and trough.role() == :steady
           }
           and floor.by_time.slope > 0.0
           and any earlier in floor.troughs { earlier.megabytes() < floor.last().megabytes() }
@@ -92,7 +92,7 @@ pub proof fn a_floor_covers_just_its_latest_pace(runs: [Run], stretch: Stretch, 
       if finding.floor is some(floor) and finding.bend is some(bend) {
         every fitted in floor.troughs { fitted.reading.at >= bend.at }
           and every trough in finding.troughs {
-            if trough.role == :steady and trough.reading.at >= bend.at {
+            if trough.role() == :steady and trough.reading.at >= bend.at {
               any fitted in floor.troughs { identical(fitted, trough) }
             }
           }
@@ -106,7 +106,7 @@ pub proof fn a_floor_with_no_change_covers_it_all(runs: [Run], stretch: Stretch,
     every finding in findings {
       if finding.floor is some(floor) and finding.bend is none {
         every trough in finding.troughs {
-          if trough.role == :steady {
+          if trough.role() == :steady {
             any fitted in floor.troughs { identical(fitted, trough) }
           }
         }

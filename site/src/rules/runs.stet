@@ -157,8 +157,8 @@ fn with_roles(troughs: [Trough]) -> List<Trough> {
   mark_small_jumps(edit marked)
   List.filled_by(troughs.size, i => Trough {
     ..troughs[i],
-    role: marked[i].role,
+    kind: marked[i].kind,
+    is_in_warm_up: marked[i].is_in_warm_up,
     level: marked[i].level,
-    is_odd_warm_up: marked[i].is_odd_warm_up,
   })
 }

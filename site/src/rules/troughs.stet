@@ -1,8 +1,11 @@
 // A trough is the reading at the low point after a clearing.
 import ./readings { Reading, day }
 
-// Only steady troughs are fitted. A stray is far from its neighbors, and a partial one was left by
-// a clearing that did less than the deep ones around it.
+// A stray is far from its neighbors, and a partial trough was left by a clearing that did less than
+// the deep ones around it.
+pub type Kind = ordinary | stray | partial
+
+// This is what a trough counts as on the page. Only steady troughs are fitted.
 pub table Role | label: Str {
   steady       | "On the floor"
   warm_up      | "Warm-up"
@@ -16,11 +19,20 @@ pub data Trough {
   peak: F64,
   // This is the running total of requests, if the counts cover this time.
   requests: F64? = none,
-  role: Role = :steady,
+  kind: Kind = :ordinary,
+  is_in_warm_up: Bool = false,
   // This counts the one-time jumps that came before, in this run.
   level: Int = 0,
-  // A warm-up takes in any strays and partial clearings among its troughs. This was one of those.
-  is_odd_warm_up: Bool = false,
+}
+
+// A warm-up takes in any strays and partial clearings among its troughs.
+pub fn Trough.role(self) -> Role {
+  if @is_in_warm_up { return :warm_up }
+  match @kind {
+    :ordinary => :steady
+    :stray => :stray
+    :partial => :partial
+  }
 }
 
 pub fn Trough.megabytes(self) -> F64 { @reading.megabytes }
@@ -34,7 +46,7 @@ pub fn Trough.requests_since(self, earlier: Trough) -> F64? {
 }
 
 pub fn steady_ones(troughs: [Trough]) -> List<Trough> {
-  troughs.filter(trough => trough.role == :steady)
+  troughs.filter(trough => trough.role() == :steady)
 }
 
 // Keeps the troughs from that time on, or all of them if there's no time.

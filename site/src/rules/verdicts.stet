@@ -45,7 +45,7 @@ pub fn judge_stretch(troughs: [Trough], bends: [Bend], floor: Floor?, run: [Trou
   quickened_at = bends.last_where(bend => bend.is_faster)?.at
   verdict: Verdict = if floor is some(fitted) {
     judge(fitted, since(run, quickened_at))
-  } else if bends.is_empty() and troughs.any(trough => trough.role == :warm_up) {
+  } else if bends.is_empty() and troughs.any(trough => trough.is_in_warm_up) {
     :warming_up
   } else {
     :too_few
@@ -63,7 +63,7 @@ pub fn judge_stretch(troughs: [Trough], bends: [Bend], floor: Floor?, run: [Trou
 fn ends_by_fading(troughs: [Trough], bend: Bend?) -> Bool {
   latest = since(steady_ones(troughs), bend?.at)
   level = latest.last()?.level else return false
-  climb = troughs.filter(trough => trough.role is :warm_up | :steady and trough.level == level)
+  climb = troughs.filter(trough => trough.role() is :warm_up | :steady and trough.level == level)
   is_fading(climb, latest.size)
 }
 

@@ -43,7 +43,7 @@ test "a drop has to take back half of the growth" {
 
 fn verdict_after_warm_up(heights: [F64]) -> Verdict {
   var run = troughs_of(heights)
-  for edit trough in run[..20] { trough.role = :warm_up }
+  for edit trough in run[..20] { trough.is_in_warm_up = true }
   judge(floor_of(run[20..]), run)
 }
 

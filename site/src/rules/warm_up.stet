@@ -23,9 +23,7 @@ pub fn mark_warm_up(edit troughs: [Trough]) {
 
   end = steady.get(count).map(it => Int(it.reading.at)) else (steady[count - 1].reading.at + 1)
   for edit trough in troughs {
-    if trough.reading.at >= end { continue }
-    trough.is_odd_warm_up = trough.role != :steady
-    trough.role = :warm_up
+    if trough.reading.at < end { trough.is_in_warm_up = true }
   }
 }
 
@@ -71,9 +69,9 @@ fn is_much_steeper(troughs: [Trough], count: Int) -> Bool {
 // fades away to the run so far, and asks whether that follows the floor's troughs as well as its
 // line does.
 pub fn is_tail_of_warm_up(floor: Floor, run: [Trough]) -> Bool {
-  warm = run.last_where(trough => trough.role == :warm_up) else return false
+  warm = run.last_where(trough => trough.is_in_warm_up) else return false
   so_far = run.filter(trough => {
-    trough.role is :warm_up | :steady and trough.reading.at <= floor.last().reading.at
+    trough.role() is :warm_up | :steady and trough.reading.at <= floor.last().reading.at
   })
 
   curve = fit_fading_curve(points_by_time(so_far), warm.days_since(run[0])) else return false

@@ -17,7 +17,7 @@ fn rows_for(finding: Finding) -> List<TroughRow> {
     time: format.exact_moment(trough.reading.at),
     megabytes: trough.reading.megabytes,
     run: finding.run_number,
-    role: trough.role.label,
+    role: trough.role().label,
     line: trough.reading.line,
   })
 }

@@ -168,7 +168,7 @@ fn lesser_cautions(finding: Finding) -> List<Text> {
   }
 
   floor = finding.floor else return found
-  if finding.troughs.last()?.role == :stray {
+  if finding.troughs.last()?.role() == :stray {
     found.push("The last trough is well off the floor. It may be the start of a jump.")
   }
 
