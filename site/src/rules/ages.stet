@@ -3,6 +3,7 @@ import ./readings { Instant, Reading }
 import ./runs { Recording, Run }
 import ./traffic { Total, total_at }
 import ./troughs { Trough }
+import ./warm_up { end_of_opening }
 
 // `age` is in milliseconds since the restart.
 pub data Counted { age: Int, reading: Reading }
@@ -53,8 +54,8 @@ pub fn AgedRun.requests_between(self, from: Int, to: Int, totals: [Total]) -> F6
 fn counted_ones(troughs: [Trough]) -> List<Trough> {
   kept = troughs.filter(trough => trough.kind == :ordinary)
   for i in 1..kept.size {
-    // As in `mark_warm_up`, a step in the first twentieth of a run is no jump.
-    is_opening = i <= kept.size / 20 and kept[i - 1].is_in_warm_up
+    // As in `mark_warm_up`, a step in a run's opening is no jump.
+    is_opening = i <= end_of_opening(kept) and kept[i - 1].is_in_warm_up
     if kept[i].level != kept[i - 1].level and not is_opening { return kept[..i].list() }
   }
 

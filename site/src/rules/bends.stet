@@ -1,7 +1,7 @@
 // Finds where the floor plainly changes pace. It cuts the troughs into straight pieces, and keeps
 // the cuts at which the lines on either side part by far more than the noise.
 import ./clearings { find_clearings }
-import ./floors { fewest_troughs, points_by_time, points_by_traffic }
+import ./floors { fewest_troughs, least_move, points_by_time, points_by_traffic }
 import ./line { Fit, Point, running_fits }
 import ./statistics { median }
 import ./swings { Swings, find_swings }
@@ -34,7 +34,7 @@ pub fn find_bends(troughs: [Trough]) -> List<Bend> {
   if troughs.size <= 2 * shortest_pace { return [] }
 
   // A change has to move the floor by a thousandth, as any slope does.
-  least_noise = 0.001 * troughs[troughs.size - 1].megabytes() / plain
+  least_noise = least_move * troughs[troughs.size - 1].megabytes() / plain
   noise = max(typical_noise(troughs), least_noise)
   bends = bends_clear_of(troughs, noise)
   if bends.is_empty() { return bends }
@@ -54,7 +54,18 @@ pub fn find_bends(troughs: [Trough]) -> List<Bend> {
   if last.is_faster { larger } else { larger + bends.filter(bend => bend.at > last.at) }
 }
 
-// A floor comes in waves if it never drops sharply, and has twice sunk for a good while.
+// These three tell waves from noise, and were found by trial. Noise can fall most of its height in
+// one drop, while a wave's height is more than this many of its sharpest.
+const drops_in_a_wave = 2.5
+
+// A wave sinks by at least this share of the deepest fall.
+const least_wave_depth = 0.6
+
+// It sinks for so long that no more than this many such falls would fit in the floor.
+const most_falls = 16
+
+// A floor comes in waves if it never drops sharply, and has twice sunk for a good while. Its noise
+// is then half of their height.
 fn noise_of_waves(troughs: [Trough]) -> F64 {
   var top = troughs[0].reading, height = 0.0, sharpest_drop = 0.0
   for i in 1..troughs.size {
@@ -64,11 +75,11 @@ fn noise_of_waves(troughs: [Trough]) -> F64 {
     sharpest_drop = max(sharpest_drop, troughs[i - 1].megabytes() - now)
   }
 
-  if 2.5 * sharpest_drop >= height { return 0.0 }
+  if drops_in_a_wave * sharpest_drop >= height { return 0.0 }
 
   // The top is added so that a fall which is still going on counts too.
-  falls = find_clearings(troughs.map(trough => trough.reading) + [top], 0.6 * height)
-  long_falls = falls.count(fall => 16 * (fall.low - fall.peak) >= troughs.size)
+  falls = find_clearings(troughs.map(trough => trough.reading) + [top], least_wave_depth * height)
+  long_falls = falls.count(fall => most_falls * (fall.low - fall.peak) >= troughs.size)
   if long_falls >= 2 { height / 2.0 } else { 0.0 }
 }
 
@@ -100,9 +111,14 @@ fn bends_clear_of(troughs: [Trough], noise: F64, gauge: Gauge = :usual) -> List<
   bends.reversed()
 }
 
-// This is the rule. A few troughs say little about their noise, so they have to clear it by more.
+// A few troughs say little about their noise, so they have to clear it by more. This is shared out
+// among their spare points, which makes 13 times the noise for seven troughs, and 8 for 27. It was
+// found by trial.
+const extra_for_few = 24.0
+
+// This is the rule for a change of pace.
 fn Corner.is_bend(self, noise: F64) -> Bool {
-  times = plain + 24.0 / F64(max(1, @before.spare_points + @after.spare_points))
+  times = plain + extra_for_few / F64(max(1, @before.spare_points + @after.spare_points))
   if @parting() <= times * max(noise, max(@before.noise(), @after.noise())) { return false }
 
   // A pace that's too new for a floor would cost a leak its forecast, so it has to differ more.
@@ -132,17 +148,25 @@ fn best_corner_near(troughs: [Trough], cut: Int) -> Corner? {
   })
 }
 
+// A rhythm takes five turns, so this many cuts are plenty to find one in, and more only take time.
+const enough_fine_cuts = 32
+
+// With this many troughs, `typical_noise` has four parts to choose among. Both of these numbers
+// were found by trial.
+const fewest_for_own_noise = 16
+
 // Cuts where two lines fit best, and goes on cutting each side until it's straight.
 fn piece_starts(troughs: [Trough], least_noise: F64, gauge: Gauge) -> List<Int> {
   var starts: List<Int> = [0]
   var pieces: List<(Int, Int, F64)> = [(0, troughs.size, least_noise)]
   while pieces.pop() is some((start, end, noise_around)) {
-    // The latest pieces are cut first, and they are enough to count turns in.
-    if gauge == :fine and starts.count(cut => cut >= end) >= 32 { break }
+    // The latest pieces are cut first, so it's the oldest turns that go uncounted.
+    if gauge == :fine and starts.count(cut => cut >= end) >= enough_fine_cuts { break }
     piece = troughs[start..end]
 
     // A piece may be noisier than the rest, but in a short one the bends would pass for noise.
-    noise = if piece.size < 16 { noise_around } else { max(noise_around, gauge.noise(piece)) }
+    is_short = piece.size < fewest_for_own_noise
+    noise = if is_short { noise_around } else { max(noise_around, gauge.noise(piece)) }
     cuts = corners(piece).filter(corner => corner.parting() + corner.gap() > plain * noise)
     cut = start + (cuts.min_by(corner => corner.squares()) else continue).place
     starts.push(cut)
@@ -177,13 +201,25 @@ fn corners_along(points: [Point]) -> List<Corner> {
   })
 }
 
-// The fine measure takes four troughs at a time. It stops at a third of the usual one, since swings
-// that are fainter still make no bends, and could be very many.
+// The fine measure stops at a third of the usual one, since swings that are fainter still make no
+// bends, and could be very many.
 fn Gauge.noise(self, troughs: [Trough]) -> F64 {
   usual = typical_noise(troughs)
-  if self == :usual { return usual }
-  jitter = median(List.filled_by(15, i => noise_of(troughs[(troughs.size - 4) * i / 14..][..4])))
-  min(usual, max(usual / 3.0, jitter))
+  if self == :usual { usual } else { min(usual, max(usual / 3.0, jitter_of(troughs))) }
+}
+
+// This many samples give a steady median, at a cost that doesn't grow with the floor. It was found
+// by trial.
+const jitter_samples = 15
+
+// Measures the noise in samples that are too short to hold a swing. They are spread evenly from the
+// first trough to the last.
+fn jitter_of(troughs: [Trough]) -> F64 {
+  length = shortest_pace + 1
+  median(List.filled_by(jitter_samples, i => {
+    start = (troughs.size - length) * i / (jitter_samples - 1)
+    noise_of(troughs[start..start + length])
+  }))
 }
 
 // This is the middle one of up to seven parts, so that those with a bend in them don't count. In

@@ -119,12 +119,18 @@ proof fn wider_gap(a: Megabytes, b: Megabytes, c: Megabytes, d: Megabytes) {
   claim if a >= c and b <= d { a - b >= c - d }
 }
 
-// Guesses the size that tells a clearing from noise: 40% of a typical fall, and no less than half
-// a percent of the memory in use. It's lower if the teeth have shrunk in a heap that's filling up.
+// A fall of this share of a tooth counts as a clearing. Like the other numbers that guess the
+// smallest clearing, it was found by trial.
+const share_of_a_tooth = 0.4
+
+// Guesses the size that tells a clearing from noise: a share of the typical fall, and no less than
+// half a percent of the memory in use. It's lower if the teeth have shrunk in a heap that's filling
+// up.
 pub fn guess_smallest_clearing(run: [Reading]) -> F64 {
   in_use = median(run.map(reading => F64(reading.megabytes)))
   falls = find_falls(run)
-  usual = max(0.4 * typical_fall(falls.map(fall => fall.size)), max(0.005 * in_use, 1e-6))
+  tooth = typical_fall(falls.map(fall => fall.size))
+  usual = max(share_of_a_tooth * tooth, max(0.005 * in_use, 1e-6))
   min(usual, size_for_shrunken_teeth(falls, usual) else usual)
 }
 
@@ -148,33 +154,60 @@ fn find_falls(run: [Reading]) -> List<Fall> {
   falls
 }
 
-// In a heap of a fixed size, a tooth that has shrunk still falls from the same ceiling, and the
-// next three don't dwarf it. Any other small fall is a wobble, and the size has to stay clear of
-// those.
+// A heap's ceiling is the typical top of this many of its latest full teeth.
+const teeth_for_a_ceiling = 5
+
+// A tooth of this share of the ceiling is too large to be noise.
+const plain_share = 0.05
+
+// This many of the largest wobbles may be glitches, and so say nothing about the noise.
+const most_glitches = 2
+
+// In a heap of a fixed size, the teeth shrink as the floor rises. Once one of those is plain, this
+// gives a size that takes in as many of them as it can, and stays clear of the wobbles.
 fn size_for_shrunken_teeth(falls: [Fall], usual: F64) -> F64? {
   first = try falls.find_where(fall => fall.size >= usual)
-  ceiling = median(falls.filter(fall => fall.size >= usual).last_items(5).map(fall => fall.top))
-  plain = 0.05 * ceiling
-  var teeth = List<F64>(), wobbles = List<F64>()
-  for i in first..falls.size {
-    Fall { top, size } = falls[i]
+  full_teeth = falls.filter(fall => fall.size >= usual)
+  ceiling = median(full_teeth.last_items(teeth_for_a_ceiling).map(fall => fall.top))
+  SmallFalls { teeth, wobbles } = sort_out_small_falls(falls[first..], usual, ceiling)
+
+  plain = plain_share * ceiling
+  least = match wobbles.sorted().reversed().get(most_glitches) {
+    some(noise) => max(2.0 * noise, plain)
+    none => share_of_a_tooth * plain
+  }
+
+  if not teeth.any(size => size >= max(least, plain)) { return none }
+  smallest_tooth = try teeth.filter(size => size >= least).min()
+  max(least, share_of_a_tooth * smallest_tooth)
+}
+
+// These are the sizes of the falls that are too small for the usual guess.
+type SmallFalls { teeth: List<F64> = [], wobbles: List<F64> = [] }
+
+// A fall is set against this many that follow it.
+const falls_ahead = 3
+
+// A tooth that has shrunk still falls from the ceiling, and the next few don't dwarf it. Any other
+// small fall is a wobble.
+fn sort_out_small_falls(falls: [Fall], usual: F64, ceiling: F64) -> SmallFalls {
+  var small = SmallFalls {}
+  for i, Fall { top, size } in falls {
     if size >= usual { continue }
-    largest = falls[i..].first_items(4).map(fall => fall.size).max() else size
-    if (ceiling - top).abs() > size {
-      wobbles.push(size)
-    } else if largest > 2.5 * size {
+    largest = falls[i..].first_items(1 + falls_ahead).map(fall => fall.size).max() else size
+    is_from_ceiling = (ceiling - top).abs() <= size
+    is_dwarfed = largest > (1.0 / share_of_a_tooth) * size
+    if not is_from_ceiling {
+      small.wobbles.push(size)
+    } else if is_dwarfed {
       // Where memory is stuck at the ceiling, the larger fall is only a wobble too.
-      wobbles.push(if largest < plain { largest } else { size })
+      small.wobbles.push(if largest < plain_share * ceiling { largest } else { size })
     } else {
-      teeth.push(size)
+      small.teeth.push(size)
     }
   }
 
-  // The two largest wobbles may be glitches.
-  noise = wobbles.sorted().reversed().get(2)
-  least = noise.map(size => max(2.0 * size, plain)) else (0.4 * plain)
-  if not teeth.any(size => size >= max(least, plain)) { return none }
-  max(least, 0.4 * (try teeth.filter(size => size >= least).min()))
+  small
 }
 
 // This is the median when each fall weighs its square, so a crowd of small wobbles can't outvote

@@ -5,6 +5,10 @@ import ./troughs { Trough }
 
 pub const fewest_troughs = 6
 
+// A floor that moves by no more than this share of its height hasn't moved, however clean its
+// troughs are. The claims spell the number out, so that a slip here can't change them too.
+pub const least_move = 0.001
+
 // What the floor follows. It's `either` if both fit about as well, and `unknown` without counts.
 pub type Driver = time | traffic | either | unknown
 

@@ -1,7 +1,7 @@
 // Without request counts, a few quiet or busy days look just like a lasting change. These rules say
 // when a finding rests on so little. They change no verdict, and use no calendar.
 import ./findings { Finding }
-import ./floors { Jump, fewest_troughs }
+import ./floors { Jump, fewest_troughs, least_move }
 import ./troughs { Trough, steady_ones }
 
 const days_in_a_week = 7.0
@@ -40,7 +40,7 @@ fn ends_higher(troughs: [Trough], days: F64, set_aside: [Jump]) -> Bool {
   in_a_day = max(fewest_troughs, troughs.count(trough => last.days_since(trough) < 1.0))
   until = max(in_a_day, troughs.count(trough => last.days_since(trough) >= days))
   earlier = troughs[until - in_a_day..until].map(trough => without_jumps(trough, set_aside))
-  top = (earlier.max() else return false) + 0.001 * last.megabytes()
+  top = (earlier.max() else return false) + least_move * last.megabytes()
   troughs.last_items(in_a_day).all(trough => without_jumps(trough, set_aside) > top)
 }
 

@@ -1,7 +1,7 @@
 // Finds jumps that are too small to stand out from one trough to the next. They still tilt a line,
 // and so would pass for a slow leak.
 import ./bends { find_bends, typical_noise }
-import ./floors { Floor, fit_floor }
+import ./floors { Floor, fit_floor, least_move }
 import ./statistics { mean }
 import ./troughs { Trough, steady_ones }
 
@@ -76,7 +76,7 @@ fn is_sharp(floor: Floor, place: Int) -> Bool {
   // Noise alone often makes what looks like a step in a short climb.
   is_climbing = floor.per_day() > floor.margin_per_day()
   times = if is_climbing { 3.0 + 60.0 / F64(floor.line().spare_points) } else { 3.0 }
-  size > max(times * floor.line().scatter, 0.001 * floor.final_height())
+  size > max(times * floor.line().scatter, least_move * floor.final_height())
     and shift_at(floor.misses(), place).abs() < 0.4 * size
 }
 

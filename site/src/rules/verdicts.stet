@@ -2,7 +2,7 @@
 import ./bends { Bend, find_bends }
 import ./daily_gains { always_gains_in_a_day, keeps_its_daily_gain }
 import ./fading { is_fading }
-import ./floors { Floor, Trend, fit_floor, trend_of }
+import ./floors { Floor, Trend, fit_floor, least_move, trend_of }
 import ./jumps { is_still_stepping_up }
 import ./troughs { Trough, since, steady_ones }
 import ./warm_up { is_tail_of_warm_up }
@@ -86,7 +86,7 @@ pub fn has_clear_slope(floor: Floor) -> Bool {
   claim result == not is_level(trend_of(floor))
 
   rate = floor.per_day().abs()
-  rate > floor.margin_per_day() and rate * floor.days() > 0.001 * floor.final_height()
+  rate > floor.margin_per_day() and rate * floor.days() > least_move * floor.final_height()
 }
 
 // Memory that a deep clearing later frees was never lost.

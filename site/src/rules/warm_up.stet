@@ -27,18 +27,21 @@ pub fn mark_warm_up(edit troughs: [Trough]) {
   }
 }
 
-// A climb that begins after the first twentieth of a run is no part of its warm-up.
+// A run's opening is the first twentieth of its troughs. This gives the position where that ends.
+pub fn end_of_opening(troughs: [Trough]) -> Int { troughs.size / 20 }
+
+// A climb that begins after a run's opening is no part of its warm-up.
 fn until_it_quickens(troughs: [Trough]) -> List<Trough> {
   bend = find_bends(troughs)
-    .first_where(it => it.is_faster and it.at > troughs[troughs.size / 20].reading.at)
+    .first_where(it => it.is_faster and it.at > troughs[end_of_opening(troughs)].reading.at)
   end = bend?.at else Int.max_value()
   troughs.filter(trough => trough.reading.at < end)
 }
 
-// A step up within the first twentieth of a run is part of its warm-up.
+// A step up within a run's opening is part of its warm-up.
 fn count_opening_steps(troughs: [Trough]) -> Int {
   var count = 0
-  for i in 1..=troughs.size / 20 {
+  for i in 1..=end_of_opening(troughs) {
     (before, after) = (troughs[i - 1], troughs[i])
     if after.level != before.level and after.megabytes() > before.megabytes() { count = i }
   }
