@@ -10,12 +10,12 @@ import ./troughs { Trough }
 pub fn is_fading(troughs: [Trough], latest: Int) -> Bool {
   if troughs.size < fewest_troughs { return false }
   climb = once_under_way(troughs)
-  has_halved_its_pace(climb)
+  slows_enough_to_fade(climb)
     and (fades_along_a_curve(climb, latest) or fades_along_a_curve(climb[climb.size / 2..], latest))
 }
 
 fn fades_along_a_curve(climb: [Trough], latest: Int) -> Bool {
-  if not has_halved_its_pace(climb) { return false }
+  if not slows_enough_to_fade(climb) { return false }
   whole = fit_floor(climb) else return false
   (points, days) = (points_by_time(climb), whole.days() / 2.0)
   curve = fit_fading_curve(points, days) else return false
@@ -31,7 +31,10 @@ fn fades_along_a_curve(climb: [Trough], latest: Int) -> Bool {
     and not hides_a_leak(points, points_by_traffic(climb), curve, days)
 }
 
-fn has_halved_its_pace(climb: [Trough]) -> Bool {
+// This only says that a curve is worth trying, at any age. The halves share the middle trough, or
+// the middle two, and each is fitted with its own steps. A young floor's `slows_by_half` decides a
+// verdict by itself, and takes other halves, so the two can disagree.
+fn slows_enough_to_fade(climb: [Trough]) -> Bool {
   if climb.size < fewest_troughs { return false }
   half = climb.size / 2 + 1
   early = fit_line(points_by_time(climb[..half])) else return false

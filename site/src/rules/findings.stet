@@ -5,7 +5,7 @@ import ./forecasts { Forecast, Outlook, carries_on, project }
 import ./readings { Instant }
 import ./runs { Run }
 import ./troughs { Trough, since, steady_ones }
-import ./verdicts { Verdict, clearly_rises, has_clear_slope, judge_stretch }
+import ./verdicts { Verdict, clearly_rises, has_clear_slope, judge }
 import ./young_floors { age_if_young, slows_by_half }
 
 // Both ends are included.
@@ -97,7 +97,7 @@ pub fn examine_run(run: Run, stretch: Stretch, outlook: Outlook) -> Finding {
 
   // Youth changes no other verdict.
   claim if find_bends(steady_ones(result.troughs)) returns found
-      and judge_stretch(result.troughs, found, result.floor, run.troughs) returns usual
+      and judge(result.floor, result.troughs, found, run.troughs, is_young: false) returns usual
       and result.verdict != usual {
     usual == :rising
       and result.verdict == :warming_up
@@ -112,13 +112,7 @@ pub fn examine_run(run: Run, stretch: Stretch, outlook: Outlook) -> Finding {
   bend = bends.last()
   floor = fit_floor(since(steady, bend?.at))
   young_age = if floor is some(fitted) { age_if_young(fitted, run) } else { none }
-  var verdict = judge_stretch(troughs, bends, floor, run.troughs)
-  if verdict == :rising
-      and young_age is not none
-      and floor is some(fitted)
-      and slows_by_half(fitted) {
-    verdict = :warming_up
-  }
+  verdict = judge(floor, troughs, bends, run.troughs, is_young: young_age is not none)
 
   var forecast: Forecast? = none
   if verdict == :rising and floor is some(fitted) and outlook.limit is some(limit) {

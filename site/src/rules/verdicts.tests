@@ -1,6 +1,11 @@
 import ./fixtures { floor_of, ramp, troughs_of, warming, with_noise, with_requests }
 
-fn verdict(heights: [F64]) -> Verdict { judge(floor_of(troughs_of(heights)), []) }
+// With no stretch around it, only the floor and its run can decide.
+fn verdict_on(troughs: [Trough], run: [Trough] = []) -> Verdict {
+  judge(floor_of(troughs), [], [], run)
+}
+
+fn verdict(heights: [F64]) -> Verdict { verdict_on(troughs_of(heights)) }
 
 test "a straight floor is rising, level or falling" {
   expect verdict(ramp(6, 500.0, 1.0)) == :rising
@@ -24,13 +29,13 @@ test "a floor that has stopped climbing has leveled off" {
 
 test "a leak that only pauses because the traffic does is still rising" {
   heights = ramp(20, 500.0, 5.0) + ramp(10, 600.0, 0.1)
-  expect judge(floor_of(with_requests(troughs_of(heights), heights)), []) == :rising
+  expect verdict_on(with_requests(troughs_of(heights), heights)) == :rising
 }
 
 test "growth that a drop takes back is no leak" {
   var troughs = troughs_of(ramp(8, 500.0, 10.0) + ramp(4, 500.0, 10.0))
   for edit trough in troughs[8..] { trough.level = 1 }
-  expect judge(floor_of(troughs), []) == :given_back
+  expect verdict_on(troughs) == :given_back
 }
 
 test "a drop has to take back half of the growth" {
@@ -38,21 +43,16 @@ test "a drop has to take back half of the growth" {
   (drop, expected) = each((54.0, Verdict.rising), (56.0, Verdict.given_back))
   var troughs = troughs_of(ramp(8, 500.0, 10.0) + ramp(4, 580.0 - drop, 10.0))
   for edit trough in troughs[8..] { trough.level = 1 }
-  expect judge(floor_of(troughs), []) == expected
+  expect verdict_on(troughs) == expected
 }
 
 fn verdict_after_warm_up(heights: [F64]) -> Verdict {
   var run = troughs_of(heights)
   for edit trough in run[..20] { trough.is_in_warm_up = true }
-  judge(floor_of(run[20..]), run)
+  verdict_on(run[20..], run: run)
 }
 
 test "a climb that goes on fading is still warm-up, and one that doesn't is rising" {
   expect verdict_after_warm_up(warming(50, 20.0)) == :warming_up
   expect verdict_after_warm_up(warming(50, 4.0, leak: 2.0)) == :rising
-}
-
-test "a floor that bends upward is speeding up" {
-  expect is_speeding_up(floor_of(troughs_of(ramp(20, 500.0, 1.0) + ramp(10, 520.0, 8.0))))
-  expect not is_speeding_up(floor_of(troughs_of(ramp(30, 500.0, 1.0))))
 }

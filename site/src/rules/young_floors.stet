@@ -11,7 +11,9 @@ pub fn age_if_young(floor: Floor, run: Run) -> Int? {
 }
 
 // Whether the later half of a rising floor has under half the slope of the earlier. The halves
-// share the middle trough, if there is one.
+// share the middle trough, if there is one, and the whole floor's steps are taken out first. Those
+// aren't the halves of `slows_enough_to_fade` in fading.stet, which only leads on to fitting a
+// curve.
 pub fn slows_by_half(floor: Floor) -> Bool {
   points = floor.by_time.without_steps(points_by_time(floor.troughs))
   half = points.size.ceil_div(2)

@@ -3,11 +3,11 @@ import ./format
 import ../rules/blind_spots {
   has_unmarked_end, have_rising_lows, rise_of_daily_lows, troughs_stop_at,
 }
+import ../rules/endings { is_speeding_up }
 import ../rules/findings { Finding }
 import ../rules/floors { Driver, Floor, fewest_troughs }
 import ../rules/forecasts { Forecast }
 import ../rules/short_spells { has_climbed_lately, pace_around_a_spell }
-import ../rules/verdicts { is_speeding_up }
 
 pub data Fact { key label: Text, value: Text, note: Text }
 
