@@ -29,11 +29,16 @@ pub spec fn stop_long_before(troughs: [Trough], end: Int) -> Bool {
   }
 }
 
+// A floor that's already called a leak needs no warning of its daily lows.
+pub fn rise_that_may_be_a_leak(finding: Finding) -> F64? {
+  if finding.verdict == :rising { none } else { rise_of_daily_lows(finding.troughs) }
+}
+
 // The last digit keeps a rounding error from making exactly 1% into more.
 const least_rise = 1.010_000_000_001
 
 // If the daily low has risen by over 1% for three days running, this gives its megabytes a day.
-pub fn rise_of_daily_lows(troughs: [Trough]) -> F64? {
+fn rise_of_daily_lows(troughs: [Trough]) -> F64? {
   claim (result is not none) == have_rising_lows(troughs)
 
   end = (try troughs.last_where(trough => trough.role() != :partial)).reading.at

@@ -1,5 +1,6 @@
 import ./fixtures { ramp, troughs_of, with_daily_swing }
 import ../helpers { december, december_sizes, gist, pasted_finding }
+import ../words/cautions { cautions, is_unsure }
 import ../words/report { report }
 import ../words/summary
 
@@ -54,7 +55,7 @@ fn low_caution(pace: Str) -> Text {
 test "a floor that's called level has a caution once its daily low has risen three days running" {
   finding = pasted_finding(december(with_daily_swing(ramp(24, 505.0, 5.0))))
   expect summary.headline(finding) == "The floor is level" and finding.forecast is none
-  expect summary.cautions(finding) == [low_caution("30")] and summary.is_unsure(finding)
+  expect cautions(finding) == [low_caution("30")] and is_unsure(finding)
   expect report([finding], 100).lines().last() == "- {low_caution("30")}"
 }
 
@@ -65,12 +66,12 @@ test "that takes four days between the cursors, and a leak doesn't need it" {
     pasted_finding(december(heights), until: 4 * 18),
     pasted_finding(december(heights)),
   )
-  expect not report([finding], 100).contains("daily low") and not summary.is_unsure(finding)
+  expect not report([finding], 100).contains("daily low") and not is_unsure(finding)
 }
 
 test "a rising daily low gets its caution with no floor too" {
   finding = pasted_finding(december(ramp(4, 500.0, 10.0), hours: 24))
-  expect finding.verdict == :too_few and summary.cautions(finding) == [low_caution("10")]
+  expect finding.verdict == :too_few and cautions(finding) == [low_caution("10")]
 }
 
 // The last trough is at hour 192, and the longest wait for one is four hours.
@@ -82,14 +83,14 @@ fn never_cleared_again(until: Int = 9999) -> Finding {
 test "a floor whose troughs stop long before its readings has a caution" {
   finding = never_cleared_again(until: each(9999, 206))
   expect gist(finding) == "The floor is level | 0 MB a day | No forecast"
-  expect summary.is_unsure(finding)
+  expect is_unsure(finding)
     and report([finding], 100).lines().last()
       == "- The last trough is on Dec 9 00:00, long before the readings end. The floor doesn't cover what follows."
 }
 
 test "that takes a reading between the cursors, over three waits after the last trough" {
   finding = never_cleared_again(until: each(204, 205))
-  expect summary.cautions(finding).is_empty() and not summary.is_unsure(finding)
+  expect cautions(finding).is_empty() and not is_unsure(finding)
 }
 
 test "the longest wait counts, and so does a last trough that isn't fitted" {
@@ -99,11 +100,11 @@ test "the longest wait counts, and so does a last trough that isn't fitted" {
   finding = pasted_finding(
     december_sizes(six + [600.0, 650.0] + six + [800.0, 600.0] + ramp(readings, 800.0, 1.0))
   )
-  expect finding.troughs.last()?.role() == :stray and summary.is_unsure(finding) == expected
+  expect finding.troughs.last()?.role() == :stray and is_unsure(finding) == expected
   expect report([finding], 100).contains("The last trough is on Dec 3 08:00") == expected
 }
 
 test "with no floor, there's no such caution" {
   teeth = ramp(5, 500.0, 0.0).flat_map(height => [700.0, height])
-  expect summary.cautions(pasted_finding(december_sizes(teeth + ramp(61, 700.0, 20.0)))).is_empty()
+  expect cautions(pasted_finding(december_sizes(teeth + ramp(61, 700.0, 20.0)))).is_empty()
 }

@@ -4,6 +4,7 @@ import ./readings { Reading, day }
 import ./runs { Recording }
 import ./verdicts { has_clear_slope }
 import ../helpers { december, gist, pasted_finding }
+import ../words/cautions { cautions }
 import ../words/summary
 
 // A sharp swing steps up and down, and a busy one is flat for two thirds of the day.
@@ -76,5 +77,5 @@ test "a steady leak under a daily swing is a leak" {
 
 test "the swing by itself is level, with no caution" {
   finding = pasted_finding(december(with_daily_swing(ramp(42, 500.0, 0.0))))
-  expect summary.headline(finding) == "The floor is level" and summary.cautions(finding).is_empty()
+  expect summary.headline(finding) == "The floor is level" and cautions(finding).is_empty()
 }

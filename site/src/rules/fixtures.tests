@@ -83,6 +83,9 @@ pub fn floor_of(troughs: [Trough]) -> Floor { fit_floor(troughs) else panic("the
 
 pub const always = Stretch { from: 0, to: Int.max_value() }
 
+// In a `sawtooth`, this floor ends at 600 MB at 18:00 on January 3, 1970, and climbs 40 MB a day.
+pub fn even_leak() -> List<F64> { ramp(11, 500.0, 10.0) }
+
 // Gives the finding for the recording's first run.
 pub fn first_finding(
   recording: Recording,

@@ -1,6 +1,7 @@
 import ./fixtures { bent, ramp, spelled, troughs_of, with_noise, with_requests }
 import ./readings { day }
 import ../helpers { december, gist, pasted_finding }
+import ../words/cautions { cautions }
 import ../words/summary
 
 fn marked(take troughs: List<Trough>) -> Text {
@@ -197,5 +198,5 @@ test "a daily job that keeps most of what it takes is a leak" {
 test "one that gives it all back isn't" {
   finding = pasted_finding(december(daily_job(0.0)))
   expect gist(finding) == "23 jumps, and no sign of a leak | 0 MB a day | No forecast"
-  expect summary.cautions(finding).is_empty()
+  expect cautions(finding).is_empty()
 }

@@ -20,11 +20,12 @@ pub fn pace_around_a_spell(finding: Finding) -> F64? {
 }
 
 // A lumpy or noisy climb may show no change of pace, and then lies inside a floor that's called
-// level. This finds one that reached into the floor's last week.
+// level. This finds one that reached into the floor's last week, unless the rule above has already
+// cast that doubt.
 pub fn has_climbed_lately(finding: Finding) -> Bool {
   floor = finding.floor else return false
   if finding.verdict is not :level | :leveled_off or floor.driver != :unknown { return false }
-  if floor.days() <= 2.0 { return false }
+  if floor.days() <= 2.0 or pace_around_a_spell(finding) is not none { return false }
 
   troughs = steady_ones(finding.troughs)
   days = if floor.days() < days_in_a_week { floor.days() - 1.0 } else { days_in_a_week }

@@ -1,5 +1,6 @@
 import ./fixtures { bent, ramp, two_weeks, with_noise }
 import ../helpers { december, gist, pasted_finding }
+import ../words/cautions { cautions }
 import ../words/report { report }
 import ../words/summary
 
@@ -33,8 +34,7 @@ test "a leak that slows at weekends keeps its forecast, and gets the caution too
 test "the caution lasts until the floor spans seven days" {
   expect doubts(pasted_finding(december(two_weeks(0.0) + ramp(29, 1310.0, 0.0))))
     == [doubt_of("+45")]
-  expect summary.cautions(pasted_finding(december(two_weeks(0.0) + ramp(30, 1310.0, 0.0))))
-    .is_empty()
+  expect cautions(pasted_finding(december(two_weeks(0.0) + ramp(30, 1310.0, 0.0)))).is_empty()
 }
 
 test "it takes two days between the cursors before the floor begins" {
@@ -45,7 +45,7 @@ test "it takes two days between the cursors before the floor begins" {
 
   // The pace changes at trough 66.
   expect doubts(pasted_finding(december(two_weeks(0.0)), from: 4 * 54)) == [doubt_of("+45")]
-  expect summary.cautions(pasted_finding(december(two_weeks(0.0)), from: 4 * 55)).is_empty()
+  expect cautions(pasted_finding(december(two_weeks(0.0)), from: 4 * 55)).is_empty()
 }
 
 test "the pace of the whole stretch leaves out jumps, and ends at the last fitted trough" {
@@ -73,7 +73,7 @@ fn Working.legs(self) -> List<(Int, F64)> {
 
 fn is_a_bare_all_clear(finding: Finding) -> Bool {
   finding.verdict is not :rising | :too_few | :warming_up
-    and not summary.cautions(finding).any(caution => caution.contains("request counts"))
+    and not cautions(finding).any(caution => caution.contains("request counts"))
 }
 
 test "a few quiet days after days of climbing never get an all-clear without a caution" (
@@ -94,7 +94,7 @@ test "nor do they if the climb came in lumps, and no change of pace is found" {
   lumps = Working { days, busy: 1, gain: 90 }.legs()
   finding = pasted_finding(december(bent([(flat, 0.0)] + lumps + [(quiet, 0.0)])))
   expect summary.headline(finding) == expected and summary.measured_since(finding) is none
-  expect summary.cautions(finding) == [
+  expect cautions(finding) == [
     "The troughs have climbed in the last week. It takes request counts to tell a lasting stop from a few quiet days.",
   ]
 }
@@ -115,7 +115,7 @@ test "a quiet week, a day's warm-up or a one-time jump gets its all-clear with n
   )
 
   finding = pasted_finding(december(bent(legs)))
-  expect finding.verdict is :level | :leveled_off and summary.cautions(finding).is_empty()
+  expect finding.verdict is :level | :leveled_off and cautions(finding).is_empty()
 }
 
 test "noise, with or without a jump, gets that caution at most once in a hundred" {

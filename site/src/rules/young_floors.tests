@@ -8,6 +8,7 @@ import ./traffic { Total }
 import ../helpers { december, gist, noisy_warm_up, pasted_finding }
 import ../input/paste { parse }
 import ../input/simulator { Server }
+import ../words/cautions { cautions, is_unsure }
 import ../words/report { report }
 import ../words/summary
 
@@ -183,7 +184,7 @@ test "the caution comes with no limit too, and after the run has ended" {
     == [early_at("12 hours")]
   ended = pasted_finding(hourly(heights), restarts: "2026-12-01 00:00\n2026-12-01 13:00")
   expect early(ended) == [early_at("12 hours")]
-  expect summary.cautions(ended)[1..] == ["This run ended in a restart on Dec 1 13:00."]
+  expect cautions(ended)[1..] == ["This run ended in a restart on Dec 1 13:00."]
 }
 
 test "a young floor that's no leak has no such caution" {
@@ -191,7 +192,7 @@ test "a young floor that's no leak has no such caution" {
     hourly(each(noisy_warm_up(), ramp(12, 500.0, 0.0), ramp(12, 500.0, -10.0))),
     restarts: midnight,
   )
-  expect summary.cautions(finding).is_empty() and not summary.is_unsure(finding)
+  expect cautions(finding).is_empty() and not is_unsure(finding)
 }
 
 test "a young floor at exactly half its pace is still a leak" {

@@ -5,6 +5,7 @@ import ./verdict { Unsure }
 import ../rules/findings { Finding }
 import ../state/cursors
 import ../state/source
+import ../words/cautions { is_unsure }
 import ../words/format
 import ../words/summary
 
@@ -32,7 +33,7 @@ fn row_for(finding: Finding) -> RunRow {
     troughs: finding.troughs.size,
     verdict: summary.headline(finding),
     is_leaking: finding.verdict == :rising,
-    is_unsure: summary.is_unsure(finding),
+    is_unsure: is_unsure(finding),
     slope: finding.floor.map(floor => floor.per_day()),
     warm_up: growth.warm_up,
     jumps: growth.jumps,

@@ -4,6 +4,7 @@ import widgets/toasts
 import ../rules/findings { Finding, Growth }
 import ../state/baseline
 import ../state/cursors
+import ../words/cautions { cautions, is_unsure }
 import ../words/format
 import ../words/report { comparison_report, report }
 import ../words/summary
@@ -57,7 +58,7 @@ view Details(finding: Finding) {
     }
   </dl>
   <TrafficToCome finding={finding}/>
-  for caution in summary.cautions(finding) { <p class="caution">{caution}</p> }
+  for caution in cautions(finding) { <p class="caution">{caution}</p> }
   <GrowthBars growth={finding.growth()}/>
 }
 
@@ -88,7 +89,7 @@ view EachRun() {
   <p class="note">"The cursors span {cursors.findings.size} runs, and each is fitted by itself."</p>
   <div class="each-run">
     for finding in cursors.findings key finding.run_number {
-      tip = if summary.is_unsure(finding) { some(unsure_tip) } else { none }
+      tip = if is_unsure(finding) { some(unsure_tip) } else { none }
       <button class="small" data-tip={tip} on.click={cursors.select(finding.stretch)}>
         "Run {finding.run_number}: {finding.verdict.label}"
         if tip is not none { <Unsure aria-hidden="true"/> }

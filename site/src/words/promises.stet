@@ -1,9 +1,22 @@
-// The cautions that an all-clear has to come with, stated from a run to the words that are shown.
-import ./summary { cautions, is_unsure, says }
+// The cautions that a finding has to come with, stated all the way to the words that are shown.
+import ./cautions { cautions, is_unsure }
 import ../rules/blind_spots { have_rising_lows, stop_long_before }
-import ../rules/findings { Stretch, examine_run }
+import ../rules/findings { Finding, Stretch, examine_run }
 import ../rules/forecasts { Outlook }
 import ../rules/runs { Run }
+
+spec fn says(sentences: [Text], ending: Str) -> Bool {
+  any sentence in sentences { sentence.ends_with(ending) }
+}
+
+pub proof fn a_young_leak_gets_its_caution_first(finding: Finding) {
+  claim if finding.verdict == :rising
+      and finding.young_age is not none
+      and cautions(finding) returns said
+      and is_unsure(finding) returns has_sign {
+    has_sign and said.size > 0 and said[0].ends_with("may still be warming up.")
+  }
+}
 
 // `examine_run` claims that a finding has all the run's troughs between the cursors.
 pub proof fn troughs_that_stop_early_get_a_caution(run: Run, stretch: Stretch, outlook: Outlook) {

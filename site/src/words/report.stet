@@ -1,5 +1,6 @@
 // Writes findings as plain text, to paste into a bug report.
 import ./blame { blame }
+import ./cautions { cautions }
 import ./format
 import ./summary
 import ../rules/findings { Finding }
@@ -37,5 +38,5 @@ fn lines_for(finding: Finding, traffic_percent: Int) -> List<Text> {
     lines.push("- That's for a limit of {format.size(forecast.limit)}{traffic}.")
   }
 
-  lines + summary.cautions(finding).map(caution => "- {caution}")
+  lines + cautions(finding).map(caution => "- {caution}")
 }

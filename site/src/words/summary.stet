@@ -1,13 +1,8 @@
-// Puts a finding into words.
+// Puts a finding into words. Its cautions are in cautions.stet.
 import ./format
-import ../rules/blind_spots {
-  has_unmarked_end, have_rising_lows, rise_of_daily_lows, troughs_stop_at,
-}
-import ../rules/endings { is_speeding_up }
 import ../rules/findings { Finding }
 import ../rules/floors { Driver, Floor, fewest_troughs }
 import ../rules/forecasts { Forecast }
-import ../rules/short_spells { has_climbed_lately, pace_around_a_spell }
 
 pub data Fact { key label: Text, value: Text, note: Text }
 
@@ -140,112 +135,4 @@ fn why_no_forecast(finding: Finding) -> Text {
     :leveled_off => "The later troughs show no clear rise."
     :rising => "Enter a memory limit to get one."
   }
-}
-
-// These are reasons not to take the finding at its word.
-pub fn cautions(finding: Finding) -> List<Text> {
-  claim if finding.verdict == :rising and finding.young_age is not none {
-    result.size > 0 and result[0].ends_with("may still be warming up.")
-  }
-
-  claim if has_unmarked_end(finding) { says(result, "doesn't cover what follows.") }
-  claim if may_hide_a_leak(finding) { says(result, "which may be a leak.") }
-
-  doubts(finding) + lesser_cautions(finding)
-}
-
-pub spec fn says(cautions: [Text], ending: Str) -> Bool {
-  any caution in cautions { caution.ends_with(ending) }
-}
-
-fn lesser_cautions(finding: Finding) -> List<Text> {
-  var found = List<Text>()
-  if finding.verdict == :too_few and finding.bend?.is_faster == true {
-    climb = finding.growth().steady
-    if climb > 0.0 {
-      found.push("The floor has climbed {format.size(climb)} since the change. It may be a leak.")
-    }
-  }
-
-  floor = finding.floor else return found
-  if finding.troughs.last()?.role() == :stray {
-    found.push("The last trough is well off the floor. It may be the start of a jump.")
-  }
-
-  since_jump = floor.troughs.count(trough => trough.level == floor.last().level)
-  if finding.verdict == :given_back and since_jump >= fewest_troughs {
-    found.push("The floor is climbing again. If no further drop comes, that's a leak.")
-  }
-
-  if finding.verdict == :rising and is_speeding_up(floor) {
-    found.push("The leak is speeding up. Move the first cursor later to see its latest pace.")
-  }
-
-  forecast = finding.forecast else return found
-  if finding.ended_at is some(at) {
-    found.push("This run ended in a restart on {format.moment(at)}.")
-  } else if forecast.days() > 5.0 * floor.days() {
-    found.push("That's a long way to look ahead from {format.duration(floor.days())} of troughs.")
-  }
-
-  found
-}
-
-// In a list of runs, a warning sign stands in for the doubts.
-pub fn is_unsure(finding: Finding) -> Bool {
-  claim if finding.verdict == :rising and finding.young_age is not none { result }
-  claim if has_unmarked_end(finding) or may_hide_a_leak(finding) { result }
-
-  not doubts(finding).is_empty()
-}
-
-// These are the cautions that could overturn the verdict.
-fn doubts(finding: Finding) -> List<Text> {
-  claim if has_unmarked_end(finding) { says(result, "doesn't cover what follows.") }
-  claim if may_hide_a_leak(finding) { says(result, "which may be a leak.") }
-
-  var found = List<Text>()
-  if early_caution(finding) is some(caution) { found.push(caution) }
-  if unmarked_caution(finding) is some(caution) { found.push(caution) }
-  if low_caution(finding) is some(caution) { found.push(caution) }
-  if spell_caution(finding) is some(caution) { found.push(caution) }
-  found
-}
-
-fn early_caution(finding: Finding) -> Text? {
-  if finding.verdict != :rising { return none }
-  age = format.short_span(try finding.young_age)
-  "It's early. The last fitted trough is only {age} into this run, which may still be warming up."
-}
-
-fn unmarked_caution(finding: Finding) -> Text? {
-  claim if has_unmarked_end(finding) {
-    result is some(text) and text.ends_with("doesn't cover what follows.")
-  }
-
-  at = format.moment(try troughs_stop_at(finding))
-  "The last trough is on {at}, long before the readings end. The floor doesn't cover what follows."
-}
-
-spec fn may_hide_a_leak(finding: Finding) -> Bool {
-  finding.verdict != :rising and have_rising_lows(finding.troughs)
-}
-
-fn low_caution(finding: Finding) -> Text? {
-  claim if may_hide_a_leak(finding) {
-    result is some(text) and text.ends_with("which may be a leak.")
-  }
-
-  if finding.verdict == :rising { return none }
-  pace = format.size(try rise_of_daily_lows(finding.troughs))
-  "The daily low has risen three days running, by {pace} a day, which may be a leak."
-}
-
-fn spell_caution(finding: Finding) -> Text? {
-  if pace_around_a_spell(finding) is some(pace) {
-    return "With no request counts, this may be only a quiet or busy spell. Over the whole stretch the floor moved {format.change(pace)} a day, jumps aside."
-  }
-
-  if not has_climbed_lately(finding) { return none }
-  "The troughs have climbed in the last week. It takes request counts to tell a lasting stop from a few quiet days."
 }
