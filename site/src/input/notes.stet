@@ -1,25 +1,53 @@
 // Takes the notes out of the box of restarts. Whatever is left has to be a time or the heading.
 import csv
 import ./columns { is_heading_of_restarts }
-import ./rows { Row, separator_of, split_at, split_cells, split_rows }
-import ./zones { Clocks, parse_restart }
-import ../rules/readings { Instant }
+import ./rows { Row, separator_of, split_at, split_rows, with_decimal_points }
 
 const note_names: List<Text> = ["reason", "note", "notes"]
 const leniency = csv.Leniency { quotes: :allow_stray, trim_around_quotes: true }
 
-pub fn split_restarts(text: Str) -> List<Row> {
+// The rows have no notes left in them. Those are kept by the number of their line.
+pub data RestartBox { rows: List<Row>, notes: Map<Int, Text> }
+
+pub fn split_restarts(text: Str) -> RestartBox {
   // No row is lost with its notes, and only a heading makes a note of a cell.
-  claim if without_hash_notes(text) returns bare and split_rows(bare) returns pasted {
-    result.size == pasted.size
-      and every i, row in pasted { result[i].line == row.line }
-      and (result == pasted or any name in pasted[0].cells { is_note_name(name) })
+  claim if cut_lines(text) returns cut and rows_before_hashes(cut) returns pasted {
+    result.rows.size == pasted.size
+      and every i, row in pasted { result.rows[i].line == row.line }
+      and (result.rows == pasted or any name in pasted[0].cells { is_note_name(name) })
   }
 
-  rows = split_rows(without_hash_notes(text))
-  heading = heading_with_notes(rows) else return rows
-  lines = text.lines()
-  rows.map(row => Row { ..row, cells: cells_under(heading, row, lines[row.line - 1]) })
+  lines = cut_lines(text)
+  bare = rows_before_hashes(lines)
+  heading = heading_with_notes(bare)
+  parts = bare.map(row => take_apart(row, lines[row.line - 1], heading))
+  RestartBox {
+    rows: parts.map(part => part.row),
+    notes: Map.of(parts, part => (part.row.line, part.note)),
+  }
+}
+
+// A line is cut at its first #, and no time is ever read from what follows that.
+type Line { whole: Text, before_hash: Text, hash: Hash? = none }
+type Hash { after: Text, is_in_quotes: Bool }
+
+fn cut_lines(text: Str) -> List<Line> { text.lines().map(line => cut_at_hash(line)) }
+
+fn cut_at_hash(whole: Str) -> Line {
+  (before, some(after)) = whole.cut('#') else return Line { whole, before_hash: whole }
+  is_in_quotes = before.bytes.count(byte => byte == '"') % 2 == 1 and after.has('"')
+  before_hash: Text = if is_in_quotes { with_closing_quote(before) } else { before }
+  Line { whole, before_hash, hash: Hash { after, is_in_quotes } }
+}
+
+// A # inside a quoted cell takes the closing quote with it, so that's put back. A row such as
+// `"#12",2026-12-08 05:00` is no comment, so enough of it stays to be refused.
+fn with_closing_quote(before: Str) -> Text {
+  if before.replace("\"", "").is_blank() { `"#"` } else { "{before}\"" }
+}
+
+fn rows_before_hashes(lines: [Line]) -> List<Row> {
+  split_rows(lines.map(line => line.before_hash).join("\n"))
 }
 
 fn heading_with_notes(rows: [Row]) -> Row? {
@@ -31,40 +59,52 @@ fn heading_with_notes(rows: [Row]) -> Row? {
 
 fn is_note_name(name: Str) -> Bool { note_names.has(name.lower_ascii()) }
 
-fn without_hash_notes(text: Str) -> Text { text.lines().map(line => before_hash(line)).join("\n") }
+type Parts { row: Row, note: Text = "" }
 
-// A # inside a quoted cell takes the closing quote with it, so that's put back.
-fn before_hash(line: Str) -> Text {
-  (before, some(note)) = line.cut('#') else return line
-  if not is_in_quotes(before, note) { return before }
+// Divides a line between its times and its note. `row` has the cells before any #, as they'd be
+// split with no heading.
+fn take_apart(row: Row, line: Line, heading: Row?) -> Parts {
+  claim result.row.line == row.line
+  claim if heading is none { result.row == row }
 
-  // A row such as `"#12",2026-12-08 05:00` is no comment, so enough of it stays to be refused.
-  if before.replace("\"", "").is_blank() { `"#"` } else { "{before}\"" }
+  names = heading else return Parts { row, note: line.note_beside("") }
+  if row.line == names.line {
+    return Parts { row: Row { ..row, cells: outside_notes(row.cells, names) } }
+  }
+
+  if not has_columns(line.whole) { return Parts { row, note: line.note_beside("") } }
+
+  cells = split_under(names, line.before_hash)
+  in_columns: Text = if line.hash?.is_in_quotes == true {
+    // A quoted note goes on past its #.
+    notes_among(split_under(names, line.whole), names)
+  } else if has_columns(line.before_hash) {
+    notes_among(cells, names)
+  } else {
+    ""
+  }
+
+  times = Row { ..row, cells: times_among(cells, names, line) }
+  Parts { row: times, note: line.note_beside(in_columns) }
 }
 
-fn is_in_quotes(before: Str, after: Str) -> Bool {
-  before.bytes.count(byte => byte == '"') % 2 == 1 and after.has('"')
+// A line that the page added has none, and nor has one that lists restarts with spaces between.
+fn has_columns(text: Str) -> Bool { separator_of(text) != ' ' }
+
+// A note may hold another separator, or begin the line and be empty. So the line is split
+// untrimmed, and at the heading's separator.
+fn split_under(heading: Row, text: Str) -> List<Text> {
+  separator = csv.Separator.of(heading.separator) else panic("a heading has an odd separator")
+  split_at(csv.repair(text, separator, leniency), separator)
 }
 
-// A note may hold another separator, or begin the line and be empty. So the line is split again,
-// untrimmed and at the heading's separator.
-fn cells_under(heading: Row, row: Row, line: Str) -> List<Text> {
+fn times_among(cells: [Text], heading: Row, line: Line) -> List<Text> {
   claim result.size > 0
-
-  if row.line == heading.line { return outside_notes(row.cells, heading) }
-  if separator_of(line) == ' ' { return row.cells }
-
-  repaired = csv.repair(before_hash(line), separator_under(heading), leniency)
-  cells = split_cells(repaired, heading.separator)
 
   // A cell past the heading's end may be the rest of a note. The line stays whole, to be mended.
   last_filled = cells.find_last_where(cell => not cell.is_empty()) else 0
-  if last_filled >= heading.cells.size { return [line.trim()] }
-  outside_notes(cells, heading)
-}
-
-fn separator_under(heading: Row) -> csv.Separator {
-  csv.Separator.of(heading.separator) else panic("a heading has an odd separator")
+  if last_filled >= heading.cells.size { return [line.whole.trim()] }
+  outside_notes(cells.map(cell => with_decimal_points(cell, heading.separator)), heading)
 }
 
 // A row that's all notes keeps an empty cell, where its time is missing.
@@ -73,50 +113,34 @@ fn outside_notes(cells: [Text], heading: Row) -> List<Text> {
 
   var kept = List<Text>()
   for i, cell in cells {
-    if not is_note_name(heading.cells.get(i) else "") { kept.push(cell) }
+    if not has_notes_at(heading, i) { kept.push(cell) }
   }
 
   if kept.is_empty() { [""] } else { kept }
 }
 
-// Gives each restart the first note that's beside it. `rows` are what `split_restarts` made of the
-// text, so a time in a note is never looked at.
-pub fn read_notes(text: Str, rows: [Row], clocks: Clocks) -> Map<Instant, Text> {
-  var notes = Map<Instant, Text>()
-  (lines, first) = (text.lines(), rows.first() else return notes)
-  heading = heading_with_notes(split_rows(before_hash(lines[first.line - 1])))
-  for row in rows {
-    note = note_on(lines[row.line - 1], heading)
-    if note.is_empty() { continue }
-    for at in row.cells.filter_map(cell => parse_restart(cell, clocks)) {
-      if not notes.has(at) { notes[at] = note }
-    }
-  }
-
-  notes
-}
-
-// A # that comes inside a column of notes, as in "fix #12", is part of the note.
-fn note_on(line: Str, heading: Row?) -> Text {
-  (before, some(after)) = line.cut('#') else return in_note_columns(line, heading)
-  if is_in_quotes(before, after) {
-    whole = in_note_columns(line, heading)
-    return if whole.has('#') { whole } else { after.cut_last('"').0.trim() }
-  }
-
-  start = in_note_columns(before, heading)
-  space = if before.ends_with(" ") { " " } else { "" }
-  if start.is_empty() { after.trim() } else { "{start}{space}#{after}".trim() }
-}
-
-fn in_note_columns(line: Str, heading: Row?) -> Text {
-  names = heading else return ""
-  if separator_of(line) == ' ' { return "" }
-  separator = separator_under(names)
+fn notes_among(cells: [Text], heading: Row) -> Text {
   var notes = List<Text>()
-  for i, cell in split_at(csv.repair(line, separator, leniency), separator) {
-    if is_note_name(names.cells.get(i) else "") and not cell.is_empty() { notes.push(cell) }
+  for i, cell in cells {
+    if has_notes_at(heading, i) and not cell.is_empty() { notes.push(cell) }
   }
 
   notes.join(", ")
+}
+
+fn has_notes_at(heading: Row, column: Int) -> Bool {
+  is_note_name(heading.cells.get(column) else "")
+}
+
+// Joins what's in the columns of notes to what follows the #. A # that comes after the start of a
+// note, as in "fix #12", is part of it.
+fn Line.note_beside(self, in_columns: Str) -> Text {
+  hash = @hash else return in_columns
+  if hash.is_in_quotes {
+    return if in_columns.has('#') { in_columns } else { hash.after.cut_last('"').0.trim() }
+  }
+
+  if in_columns.is_empty() { return hash.after.trim() }
+  space = if @before_hash.ends_with(" ") { " " } else { "" }
+  "{in_columns}{space}#{hash.after}".trim()
 }

@@ -5,7 +5,7 @@ import ./columns {
   find_columns, find_counts, guess_unit, has_a_cut_number, heading_of, is_heading_of_restarts,
   name_of_column, without_heading,
 }
-import ./notes { read_notes, split_restarts }
+import ./notes { RestartBox, split_restarts }
 import ./qualifiers { goes_on_into }
 import ./rows { Row, split_table }
 import ./tracing {
@@ -64,9 +64,9 @@ pub fn parse(paste: Paste) -> Parsed {
 
   claim if split_restarts(paste.restarts) returns pasted
       and clocks_in(paste.restart_zone) returns chosen {
-    names_bad_restarts(result.problems, pasted, chosen)
-      and are_all_pasted(result.recording.restarts, pasted, chosen)
-      and every row in pasted { has_every_time(result.recording.restarts, row.cells, chosen) }
+    names_bad_restarts(result.problems, pasted.rows, chosen)
+      and are_all_pasted(result.recording.restarts, pasted.rows, chosen)
+      and every row in pasted.rows { has_every_time(result.recording.restarts, row.cells, chosen) }
   }
 
   claim names_no_line_twice(result.problems)
@@ -74,9 +74,9 @@ pub fn parse(paste: Paste) -> Parsed {
   var parsed = read_tables(paste.readings, paste.requests, paste.unit, paste.count_kind)
 
   // The zone comes in last, so nothing that's read above can depend on it.
-  (restart_rows, clocks) = (split_restarts(paste.restarts), clocks_in(paste.restart_zone))
-  parsed.read_restarts(restart_rows, clocks)
-  parsed.recording.notes = read_notes(paste.restarts, restart_rows, clocks)
+  (restart_box, clocks) = (split_restarts(paste.restarts), clocks_in(paste.restart_zone))
+  parsed.read_restarts(restart_box.rows, clocks)
+  parsed.recording.notes = read_notes(restart_box, clocks)
   parsed.problems = first_of_each_line(parsed.problems.sorted_by(problem => problem.line))
   parsed
 }
@@ -264,6 +264,20 @@ fn Parsed.read_restarts(edit self, rows: [Row], clocks: Clocks) {
       }
     }
   }
+}
+
+// Gives each restart the first note that's beside it.
+fn read_notes(restart_box: RestartBox, clocks: Clocks) -> Map<Instant, Text> {
+  var notes = Map<Instant, Text>()
+  for row in restart_box.rows {
+    note = restart_box.notes.get(row.line) else panic("a row has lost its note")
+    if note.is_empty() { continue }
+    for at in row.cells.filter_map(cell => parse_restart(cell, clocks)) {
+      if not notes.has(at) { notes[at] = note }
+    }
+  }
+
+  notes
 }
 
 // Where several rows have the same time, the first is kept.

@@ -469,6 +469,7 @@ test "a note is kept as it was written" {
     ("\u{feff}note\ttime\treason\r\nOOM\t1796706000\t2026-12-05\r\n", "OOM, 2026-12-05"),
     ("# exported\n\nreason,time\n,1796706000 # a;b", "a;b"),
     ("reason,time\n2026-12-08 05:00:00", ""),
+    ("time,reason\n1796706000\rOOM # 1,5", "1,5"),
     ("\"2026-12-08 05:00 # build 412\"", "build 412"),
   )
 

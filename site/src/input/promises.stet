@@ -15,13 +15,13 @@ pub proof fn no_trend_crosses_a_pasted_restart(
   stretch: Stretch,
   outlook: Outlook,
 ) {
-  claim if split_restarts(paste.restarts) returns rows
+  claim if split_restarts(paste.restarts) returns pasted
       and clocks_in(paste.restart_zone) returns clocks
       and parse(paste) returns parsed
       and find_runs(parsed.recording, smallest_clearing) returns runs
       and examine(runs, stretch, outlook) returns findings {
     every finding in findings {
-      every row in rows {
+      every row in pasted.rows {
         every cell in row.cells {
           if parse_restart(cell, clocks) is some(restart) and finding.floor is some(floor) {
             every a in floor.troughs {
@@ -35,10 +35,10 @@ pub proof fn no_trend_crosses_a_pasted_restart(
 }
 
 pub proof fn a_bad_restart_has_to_be_mended(paste: Paste) {
-  claim if split_restarts(paste.restarts) returns rows
+  claim if split_restarts(paste.restarts) returns pasted
       and clocks_in(paste.restart_zone) returns clocks
       and parse(paste) returns parsed {
-    every i, row in rows {
+    every i, row in pasted.rows {
       if has_a_bad_time(row.cells, clocks) and parsed.can_be_inspected() {
         i == 0 and not row.cells.any(text => has_digit(text))
       }

@@ -59,14 +59,18 @@ spec fn is_left_out(line: Str) -> Bool {
 
 pub fn separator_of(line: Str) -> u8 { "\t;,".bytes.first_where(byte => line.has(byte)) else ' ' }
 
-pub fn split_cells(line: Str, separator: u8) -> List<Text> {
+fn split_cells(line: Str, separator: u8) -> List<Text> {
   match separator {
     '\t' => split_at(line, '\t')
-    // Spreadsheets separate by semicolons where the comma is the decimal mark.
-    ';' => split_at(line.replace(",", "."), ';')
+    ';' => split_at(with_decimal_points(line, ';'), ';')
     ',' => split_at(line, ',')
     else => split_at_spaces(line.replace("\"", ""))
   }
+}
+
+// Spreadsheets separate by semicolons where the comma is the decimal mark.
+pub fn with_decimal_points(text: Str, separator: u8) -> Text {
+  if separator == ';' { text.replace(",", ".") } else { text }
 }
 
 // A line with broken quotes stays whole, and is then reported as having no time.
