@@ -61,13 +61,6 @@ pub fn find_columns(rows: [Row]) -> Columns {
   }
 }
 
-// In a box of their own, the counts are in the second column, unless a heading names another.
-pub fn find_counts(rows: [Row]) -> (Int, CountKind?) {
-  if not has_heading(rows) { return (1, none) }
-  columns = find_columns(rows)
-  (columns.requests else 1, columns.count_kind)
-}
-
 const time_words: List<Text> = ["time", "times", "timestamp", "ts", "date", "datetime"]
 
 const restart_words: List<Text> = [

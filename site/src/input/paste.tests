@@ -1,7 +1,7 @@
 import time
 import ../helpers { december, gist, pasted_finding }
 import ../rules/fixtures { ramp }
-import ../rules/readings { minute }
+import ../rules/readings { Instant, Reading, minute }
 import ../words/format
 
 fn sizes(paste: Paste) -> List<F64> {

@@ -4,6 +4,8 @@ import ./cells { parse_unit }
 
 pub data Row { line: Int, cells: List<Text>, separator: u8 } where cells.size > 0
 
+pub fn Row.cell(self, column: Int) -> Str { @cells.get(column) else "" }
+
 // Blank lines, and lines that begin with #, are left out.
 pub fn split_rows(text: Str) -> List<Row> {
   spec lines = (text.strip_prefix("\u{feff}") else text).lines()

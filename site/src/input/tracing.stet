@@ -1,6 +1,7 @@
 // What it means for a recording to come from the pasted rows. Only claims use these.
 import ./cells { Unit, parse_time }
-import ./paste { Part, Problem, parse_megabytes }
+import ./memory { parse_megabytes }
+import ./problems { Part, Problem }
 import ./rows { Row, has_digit }
 import ./zones { Clocks, parse_restart }
 import ../rules/readings { Instant, Reading }

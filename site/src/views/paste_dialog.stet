@@ -4,7 +4,8 @@ import uploads
 import widgets/dialog
 import ./zone_choice { ZoneChoice }
 import ../input/cells { Unit }
-import ../input/paste { Parsed, Part, Problem, parse }
+import ../input/paste { Parsed, parse }
+import ../input/problems { Part, Problem }
 import ../rules/traffic { CountKind }
 import ../state/drafts { catch_up, set_readings }
 import ../state/source { Dataset }
