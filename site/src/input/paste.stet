@@ -2,8 +2,8 @@
 import json { Json }
 import ./cells { Unit }
 import ./columns { find_columns, without_heading }
-import ./counts { counts_beside_readings, counts_in_own_box }
-import ./memory { read_memory }
+import ./counts { Counts, counts_beside_readings, counts_in_own_box }
+import ./memory { Memory, read_memory }
 import ./notes { split_restarts }
 import ./problems { Problem, first_of_each_line }
 import ./restarts { read_notes, read_restarts }
@@ -67,20 +67,14 @@ pub fn parse(paste: Paste) -> Parsed {
 
   claim names_no_line_twice(result.problems)
 
-  rows = split_table(paste.readings)
-  sheet = Sheet(:readings, rows)
-  memory = read_memory(sheet, paste.unit)
-  counts = if paste.requests.is_blank() {
-    counts_beside_readings(Sheet { ..sheet, rows: memory.rows_with_zeros_last }, paste.count_kind)
-  } else {
-    counts_in_own_box(paste.requests, paste.count_kind)
-  }
+  // The zone isn't passed to what reads the readings and the counts.
+  claim read_sheets(paste.readings, paste.requests, paste.unit, paste.count_kind) is (sizes, served)
+    and identical(result.recording.readings, sizes.readings)
+    and identical(result.recording.totals, served.totals)
 
-  // The zone comes in last, so nothing that's read above can depend on it.
+  (memory, counts) = read_sheets(paste.readings, paste.requests, paste.unit, paste.count_kind)
   (restart_box, clocks) = (split_restarts(paste.restarts), clocks_in(paste.restart_zone))
   restarts = read_restarts(restart_box.rows, clocks)
-
-  problems = memory.problems + counts.problems + restarts.problems
   Parsed {
     recording: Recording {
       readings: memory.readings,
@@ -90,10 +84,24 @@ pub fn parse(paste: Paste) -> Parsed {
     },
     unit: memory.unit,
     count_kind: counts.kind,
-    problems: first_of_each_line(problems.sorted_by(problem => problem.line)),
+    problems: first_of_each_line(memory.problems + counts.problems + restarts.problems),
     memory_column: memory.column_name,
     requests_column: counts.column_name,
   }
+}
+
+// Counts in their own box replace any that are beside the readings.
+fn read_sheets(readings: Str, requests: Str, unit: Unit?, kind: CountKind?) -> (Memory, Counts) {
+  rows = split_table(readings)
+  sheet = Sheet(:readings, rows)
+  memory = read_memory(sheet, unit)
+  counts = if requests.is_blank() {
+    counts_beside_readings(Sheet { ..sheet, rows: memory.rows_with_zeros_last }, kind)
+  } else {
+    counts_in_own_box(requests, kind)
+  }
+
+  (memory, counts)
 }
 
 // This is the topmost line that's read as a reading. It's asked for at each key press, and is

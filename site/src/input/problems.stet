@@ -4,6 +4,7 @@ import ./tracing { names_no_line_twice }
 pub type Part = readings | requests | restarts
 pub data Problem { part: Part, line: Int, message: Text }
 
+// Gives one problem for each bad line, in the order of the lines.
 pub fn first_of_each_line(problems: [Problem]) -> List<Problem> {
   claim names_no_line_twice(result)
   claim every problem in problems {
@@ -11,7 +12,7 @@ pub fn first_of_each_line(problems: [Problem]) -> List<Problem> {
   }
 
   var firsts = Map<(Part, Int), Problem>()
-  for problem in problems {
+  for problem in problems.sorted_by(it => it.line) {
     invariant every place, first in firsts { place == (first.part, first.line) }
 
     if not firsts.has((problem.part, problem.line)) {

@@ -23,6 +23,13 @@ pub table Caution  | has_sign: Bool {
 }
 
 pub fn cautions(finding: Finding) -> List<Text> {
+  // No caution that's called for is left out.
+  claim every caution: Caution {
+    if caution.words(finding) is some(sentence) { result.has(sentence) }
+  }
+
+  claim if Caution.young_leak.words(finding) is some(sentence) { result.first() == sentence }
+
   Caution.all.filter_map(caution => caution.words(finding))
 }
 
@@ -31,7 +38,17 @@ pub fn is_unsure(finding: Finding) -> Bool {
 }
 
 // This is none if the finding doesn't call for the caution.
-fn Caution.words(self, finding: Finding) -> Text? {
+pub fn Caution.words(self, finding: Finding) -> Text? {
+  // promises.stet says when these three are shown, and this is what they then say.
+  claim if result is some(sentence) {
+    match self {
+      :young_leak => sentence.ends_with("may still be warming up.")
+      :troughs_stop => sentence.ends_with("doesn't cover what follows.")
+      :rising_daily_low => sentence.ends_with("which may be a leak.")
+      else => true
+    }
+  }
+
   match self {
     :young_leak => {
       age = format.short_span(try caveats.age_of_young_leak(finding))

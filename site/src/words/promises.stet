@@ -1,12 +1,12 @@
 // The cautions that a finding has to come with, stated all the way to the words that are shown.
-import ./cautions { cautions, is_unsure }
+import ./cautions { Caution, cautions, is_unsure }
 import ../rules/blind_spots { have_rising_lows, stop_long_before }
 import ../rules/findings { Finding, Stretch, examine_run }
 import ../rules/forecasts { Outlook }
 import ../rules/runs { Run }
 
-spec fn says(sentences: [Text], ending: Str) -> Bool {
-  any sentence in sentences { sentence.ends_with(ending) }
+spec fn has_words_of(said: [Text], caution: Caution, finding: Finding) -> Bool {
+  caution.words(finding) is some(sentence) and said.has(sentence)
 }
 
 pub proof fn a_young_leak_gets_its_caution_first(finding: Finding) {
@@ -14,7 +14,7 @@ pub proof fn a_young_leak_gets_its_caution_first(finding: Finding) {
       and finding.young_age is not none
       and cautions(finding) returns said
       and is_unsure(finding) returns has_sign {
-    has_sign and said.size > 0 and said[0].ends_with("may still be warming up.")
+    has_sign and said.size > 0 and has_words_of(said[..1], :young_leak, finding)
   }
 }
 
@@ -26,7 +26,7 @@ pub proof fn troughs_that_stop_early_get_a_caution(run: Run, stretch: Stretch, o
       and stop_long_before(finding.troughs, last.at)
       and cautions(finding) returns said
       and is_unsure(finding) returns has_sign {
-    has_sign and says(said, "doesn't cover what follows.")
+    has_sign and has_words_of(said, :troughs_stop, finding)
   }
 }
 
@@ -39,6 +39,6 @@ pub proof fn a_rising_daily_low_is_a_leak_or_gets_a_caution(
       and have_rising_lows(finding.troughs)
       and cautions(finding) returns said
       and is_unsure(finding) returns has_sign {
-    finding.verdict == :rising or (has_sign and says(said, "which may be a leak."))
+    finding.verdict == :rising or (has_sign and has_words_of(said, :rising_daily_low, finding))
   }
 }
