@@ -15,6 +15,30 @@ test "the page opens on a sample, and the menu opens the others" {
   expect tab.texts(css(".limit-label")) == ["Limit 1,536 MB"]
 }
 
+test "the example in README.md is a leak that reaches its limit on December 26" {
+  readings = """
+    time,memory_mb
+    2026-12-01 00:00,700
+    2026-12-01 12:00,500
+    2026-12-02 00:00,720
+    2026-12-02 12:00,520
+    2026-12-03 00:00,740
+    2026-12-03 12:00,540
+    2026-12-04 00:00,760
+    2026-12-04 12:00,560
+    2026-12-05 00:00,780
+    2026-12-05 12:00,580
+    2026-12-06 00:00,800
+    2026-12-06 12:00,600
+    2026-12-07 00:00,820
+    """
+
+  tab = inspect(readings, limit: "1000")
+  expect tab.texts(css(".verdict h2")) == ["A leak"]
+  expect tab.texts(css(".value")) == ["+20 MB a day", "Can't tell", "Dec 26, 2026"]
+  expect tab.count(css(".caution, main .alert")) == 0
+}
+
 test "a month of readings by the minute, each at a random point of its tooth, shows its leak" {
   set_time_limit(120s)
   var dice = random.new(1), text = ""
